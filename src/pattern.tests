@@ -1,0 +1,36 @@
+fn read_values(pattern: Str, line: Str) -> Text? {
+  values = try Pattern.parse(pattern).read(squeeze(line))
+  values.map(value => "{value.name}={value.text}").join(" ")
+}
+
+expect read_values("WEIGHT (T)?", "  WEIGHT   (T)? ") == ""
+expect read_values(`GM ={gm} M`, "GM =    1.20 M") == "gm=1.20"
+expect read_values(`GM ={gm} M`, "GM =-11.20 M") == "gm=-11.20"
+expect read_values(`DRAFTS {fwd} {} {aft}`, "DRAFTS 4.1 4.3 .45E+01") == "fwd=4.1 aft=.45E+01"
+expect read_values(`{what:text} IS {how:text}`, "THE SHIP IS NOT OK") == "what=THE SHIP how=NOT OK"
+expect read_values(`{name:text}!`, "Åland!") == "name=Åland"
+
+// Only a whole line matches.
+expect read_values("WEIGHT?", each("WEIGHT", "TOTAL WEIGHT?", "WEIGHT? (Y/N)", "")) is none
+
+// A field that overflowed, or ran into the next, has no value.
+expect read_values(`GM = {gm}`, each("GM = *****", "GM = 1.2.3", "GM = 1,2", "GM = NaN")) is none
+expect read_values(`GM - {gm}`, "GM -1.2") is none
+expect read_values(`{a}.{b}`, "12.3456.78") is none
+
+expect Pattern.parse(each("", "  ", `{a}{b}`, `{a`)) fails Mistake { .. }
+
+test "no line that's cut short matches" {
+  line = "LEVEL OF TANK 12 (%)?"
+  pattern = Pattern.parse(`LEVEL OF TANK {} (%)?`)
+  expect pattern.matches(line) and not pattern.matches(line[..each(0..21)])
+}
+
+test "any number is read back as it was printed" (whole: Int, fraction: u16) {
+  expect read_values(`GM ={gm} M`, "GM = {whole}.{fraction} M") == "gm={whole}.{fraction}"
+}
+
+test "any line can be tried" (line: Text) {
+  _ = read_values(`{a:text} = {b} {c:text}`, line)
+  _ = read_values(`{a}é{b:text}`, line)
+}
