@@ -1,0 +1,37 @@
+const demo: [u8] = embed "../demo/stabcalc.json"
+
+// Returns what's wrong with the demo's description after one edit.
+fn mistake_after(original: Str, edited: Str) -> Text {
+  source = demo.utf8_lossy()
+  expect source.contains(original)
+  _ = parse(source.replace(original, edited)) catch e { return e.message }
+  ""
+}
+
+test "the demo's description" {
+  description = parse(demo)
+  expect description.result_names() == ["displacement_t", "draft_m", "kg_m", "gm_m", "criteria"]
+  expect description.escape_keys == ["Q\r", "\u{1b}\r"] and description.menus["tanks"] == "0\r"
+  expect description.prompts[1].lines.size == 2
+}
+
+test "each mistake is explained" {
+  expect mistake_after("escape_keys", "escapes")
+    == "line 16: the name at column 3 isn't allowed here"
+  expect mistake_after(`"at": "level"`, `"at": "levl"`) == `there's no prompt called "levl"`
+  expect mistake_after("Q<enter>", "Q<entr>") == `escape_keys: "Q<entr>": <entr> isn't a key`
+  expect mistake_after("Q<enter>", `{a}`)
+    == `escape_keys: only the steps of "case" can type a column`
+  expect mistake_after("-- MORE --", `{:text}`) == "more: a prompt needs some words of its own"
+  expect mistake_after(`{kg_m}`, each(`{gm_m}`, `{status}`)).contains("two columns")
+  expect mistake_after(`"home": "main"`, `"home": "tanks"`).contains("begin at the home menu")
+  expect mistake_after(`"more": "<enter>"`, `"level": "0"`).contains("has a standing answer")
+  expect mistake_after(`"ON BOARD: 0 WEIGHTS, 0 TANKS"`, "").contains("to confirm it")
+  expect mistake_after(`"5<enter>"`, `"5", "if": "a"`).contains(`have "if"`)
+}
+
+test "a damaged description is read or refused" (position: u16, new_byte: u8) {
+  var source = copy demo
+  source[Int(position) % demo.size] = new_byte
+  _ = parse(source) catch _ { return }
+}
