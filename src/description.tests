@@ -1,15 +1,15 @@
-const demo: [u8] = embed "../demo/stabcalc.json"
+import ./samples { demo_source }
 
 // Returns what's wrong with the demo's description after one edit.
 fn mistake_after(original: Str, edited: Str) -> Text {
-  source = demo.utf8_lossy()
+  source = demo_source.utf8_lossy()
   expect source.contains(original)
   _ = parse(source.replace(original, edited)) catch e { return e.message }
   ""
 }
 
 test "the demo's description" {
-  description = parse(demo)
+  description = parse(demo_source)
   expect description.result_names() == ["displacement_t", "draft_m", "kg_m", "gm_m", "criteria"]
   expect description.escape_keys == ["Q\r", "\u{1b}\r"] and description.menus["tanks"] == "0\r"
   expect description.prompts[1].lines.size == 2
@@ -31,7 +31,7 @@ test "each mistake is explained" {
 }
 
 test "a damaged description is read or refused" (position: u16, new_byte: u8) {
-  var source = copy demo
-  source[Int(position) % demo.size] = new_byte
+  var source = copy demo_source
+  source[Int(position) % demo_source.size] = new_byte
   _ = parse(source) catch _ { return }
 }

@@ -1,0 +1,49 @@
+import ./keys
+import ./samples { demo, header }
+
+// Returns all that would be typed for one row, or why nothing would be.
+fn typed_for(row: Str) -> Text {
+  [case] = parse("{header}{row}", demo()) else panic("there's one row")
+  match case.plan {
+    :steps(steps) => steps.map(step => keys.visible(step.keys)).join("|")
+    :untypable(reason) => reason
+  }
+}
+
+fn mistake_in(table: Str) -> Text {
+  _ = parse(table, demo()) catch e { return e.message }
+  ""
+}
+
+test "a row's cells are typed in the description's order" {
+  expect typed_for("Full load, 800 ,3.5,120,9,95,10")
+    == "1|Full load|2|800|3.5|2|120|9|3|1|95|3|10|0|4"
+}
+
+test "a blank cell skips the steps that depend on it" {
+  expect typed_for("Light,,,,,10,") == "1|Light|3|1|10|0|4"
+}
+
+test "a row that can't be typed as it stands has no steps" {
+  expect typed_for("A,800,,,,10,") == "hold_vcg is blank"
+  expect typed_for(`A,"1,200",3,,,10,`) == "hold_t isn't a number: 1,200"
+  expect typed_for("A,,3.5,,,10,").starts_with("hold_vcg is filled in")
+  expect typed_for("\"A\n9\",,,,,10,").starts_with("case has a line break")
+}
+
+test "a table that doesn't fit the description is refused" {
+  expect mistake_in(header.replace("deck_t", "deck")) == "the table needs one column called deck_t"
+  expect mistake_in(header.replace("\n", ", deck_t\n"))
+    == "the table needs one column called deck_t"
+  expect mistake_in(header.replace("\n", ",ice_t\n"))
+    .starts_with(`no step types the column "ice_t"`)
+  expect mistake_in("{header}A,,,,,1,\nA,,,,,2,\n") == "two cases are called A"
+  expect mistake_in("{header},,,,,1,\n") == "row 2 has no case name"
+  expect mistake_in("{header}A,1\n").contains("line 2")
+  expect mistake_in("") == "the table needs one column called case"
+}
+
+test "a spreadsheet's export is accepted" {
+  table = "\u{feff}{header.replace("\n", ",notes\r\n")}A,,,,,1,,draft\r\n,,,,,,,\r\n"
+  expect parse(table, demo()).map(case => case.name) == ["A"]
+}
