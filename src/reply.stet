@@ -1,0 +1,86 @@
+// What the calculator has printed since something was last typed, and what that means. Earlier
+// output is never looked at again, so an old prompt can't pass for a new one.
+import ./description { Prompt }
+import ./keys
+import ./pattern { Pattern, Value }
+
+// A line that isn't blank, with its spaces squeezed.
+pub data Line { text: Text, may_be_echo: Bool }
+
+// `typed` has the keys of each answer so far in this case, since a calculator may repeat any of
+// them, as it does a title.
+pub fn mark_echoes(printed: [Text], typed: [Text]) -> List<Line> {
+  echoes = typed.map(answer => pattern.squeeze(keys.visible(answer)).lower_ascii())
+  var lines = List<Line>()
+  for at, raw in printed {
+    text = pattern.squeeze(raw)
+    if text.is_empty() { continue }
+    lower = text.lower_ascii()
+
+    // A key that's pressed without Enter is echoed on the same line as what follows it.
+    runs_on = at == 0 and echoes.last() is some(echo) and echo != "" and lower.starts_with(echo)
+    lines.push(Line { text, may_be_echo: runs_on or echoes.has(lower) })
+  }
+
+  lines
+}
+
+// Whether the reply's last lines are the prompt's, and the calculator's own words.
+spec fn is_showing(lines: [Line], prompt: Prompt) -> Bool {
+  start = lines.size - prompt.lines.size
+  start >= 0 and every at in 0..prompt.lines.size {
+    not lines[start + at].may_be_echo and prompt.lines[at].matches(lines[start + at].text)
+  }
+}
+
+fn ends_with(lines: [Line], prompt: Prompt) -> Bool {
+  claim result == is_showing(lines, prompt)
+
+  start = lines.size - prompt.lines.size
+  if start < 0 { return false }
+  for at, expected in prompt.lines {
+    line = lines[start + at]
+    if line.may_be_echo or not expected.matches(line.text) { return false }
+  }
+
+  true
+}
+
+// Returns the position of the prompt that the reply ends with. If it could be either of two,
+// choosing would be a guess.
+pub fn recognize(lines: [Line], prompts: [Prompt]) -> Size? {
+  claim if result is some(found) {
+    found < prompts.size
+      and every at in 0..prompts.size { is_showing(lines, prompts[at]) == (at == found) }
+  }
+
+  var found: Size? = none
+  for at, prompt in prompts {
+    if not ends_with(lines, prompt) { continue }
+    if found is not none { return none }
+    found = at
+  }
+
+  found
+}
+
+pub fn find_complaint(lines: [Line], complaints: [Pattern]) -> Text? {
+  lines.first_where(
+    line => not line.may_be_echo and complaints.any(each => each.matches(line.text))
+  )?.text
+}
+
+pub type Reading = values(List<Value>) | missing | conflicting
+
+// Looks for an expected line. It may be printed twice, but not with different values.
+pub fn read_line(lines: [Line], expected: Pattern) -> Reading {
+  var found: List<Value>? = none
+  for line in lines {
+    if line.may_be_echo { continue }
+    values = expected.read(line.text) else continue
+    if found is some(earlier) and earlier != values { return :conflicting }
+    found = values
+  }
+
+  if found is some(values) { :values(values) } else { :missing }
+}

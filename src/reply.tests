@@ -1,0 +1,49 @@
+import ./printout
+import ./samples { demo }
+
+fn lines_of(output: Str, typed: [Text]) -> List<Line> { mark_echoes(printout.lines(output), typed) }
+
+fn prompt_in(output: Str, typed: [Text] = []) -> Text? {
+  prompts = demo().prompts
+  prompts[try recognize(lines_of(output, typed), prompts)].name
+}
+
+test "a prompt has to be the last thing printed" {
+  expect prompt_in("2\r\nWEIGHT (T)? ", ["2\r"]) == "weight"
+  expect prompt_in("ENTER VCG ABOVE KEEL (M)\r\n") == "height"
+  expect prompt_in(each("WEIGHT (T)?\r\nSURE?", "WEIGHT (T)? WITH", "WEIGHT (T", "")) is none
+}
+
+test "menus that end alike are told apart by the line before" {
+  expect prompt_in("4 COMPUTE   5 CLEAR   9 EXIT\r\nCHOICE? ") == "main"
+  expect prompt_in("1 FUEL  2 FRESH WATER  3 BALLAST  0 BACK\r\n\r\nCHOICE? ") == "tanks"
+  expect prompt_in(each("CHOICE? ", "1 DELETE ALL\r\nCHOICE? ")) is none
+}
+
+test "an echo isn't a prompt" {
+  expect prompt_in("WEIGHT (T)?\r\n", ["WEIGHT (T)?\r"]) is none
+  expect prompt_in("weight (t)?\r\nWEIGHT (T)?\r\n", ["weight  (t)?\r"]) is none
+  expect prompt_in("4\r\nWEIGHT (T)?\r\n", ["WEIGHT (T)?\r", "4\r"]) is none
+  expect prompt_in("WEIGHT (T)?", ["W"]) is none
+  expect prompt_in("W\r\nWEIGHT (T)?", ["W"]) == "weight"
+}
+
+test "a reply that fits two prompts is neither" {
+  prompts = demo().prompts + [Prompt { name: "any", lines: [Pattern.parse("CHOICE?")] }]
+  expect recognize(lines_of("4 COMPUTE 5 CLEAR 9 EXIT\nCHOICE?", []), prompts) is none
+}
+
+test "a result has to be printed by the calculator, with one value" {
+  gm = Pattern.parse(`GM {gm} M`)
+  once = Reading.values([Value { name: "gm", text: "1.5" }])
+  expect read_line(lines_of("GM 1.5 M\nGM  1.5 M", []), gm) == once
+  expect read_line(lines_of("GM 1.5 M\nGM 1.6 M", []), gm) == :conflicting
+  expect read_line(lines_of("GM 9 M\nGM 1.5 M", ["GM 9 M\r", "4\r"]), gm) == once
+  expect read_line(lines_of("GM 9 M\nGM **** M", ["GM 9 M\r", "4\r"]), gm) == :missing
+}
+
+test "a complaint is found anywhere in a reply, unless it was typed" {
+  complaints = demo().complaints
+  expect find_complaint(lines_of("*** BAD\nCHOICE?", []), complaints) == "*** BAD"
+  expect find_complaint(lines_of("*** worst\nCHOICE?", ["*** worst\r"]), complaints) is none
+}
