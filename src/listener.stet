@@ -1,0 +1,130 @@
+// Waits until the calculator asks something.
+//
+// Text can't show that a line is finished: "WEIGHT?" may go on with " IN POUNDS" a minute later.
+// So a question only counts once the system reports that the calculator is reading its terminal.
+import tasks
+import ./calculator { Calculator }
+import ./description { Prompt }
+import ./printout
+import ./reply { Line }
+
+pub data Patience {
+  // How long the calculator may take to get from an answer to its next question.
+  timeout: Duration,
+  // If this is set, a known prompt counts after this much silence, and the system isn't asked.
+  silence: Duration? = none,
+}
+
+// The batch was told to stop.
+pub data Interrupted {}
+
+pub type Ending =
+  | prompt(name: Text)
+  | unfamiliar
+  | hung(showing: Text?)
+  | runaway
+  | ended(how: Text)
+
+pub data Heard { printed: List<Text>, lines: List<Line>, ending: Ending }
+
+// What's left for one answer's reply, including any further pages of it.
+pub type Allowance { deadline: MonotonicTime, bytes: Int }
+
+// More than this in one reply is an endless loop, which would otherwise fill the memory.
+const max_reply_bytes = 16 << 20
+
+// How long the terminal has to be quiet before the system is asked.
+const settling_time = 10ms
+
+// Keys take a moment to reach the calculator, which until then is still reading for its last
+// question. So a question isn't called unfamiliar until it has stood for this long.
+const second_look = 500ms
+
+pub fn Allowance.new(patience: Patience) -> Allowance {
+  Allowance { deadline: Clock.monotonic() + patience.timeout, bytes: max_reply_bytes }
+}
+
+pub fn listen(
+  prompts: [Prompt],
+  typed: [Text],
+  patience: Patience,
+  edit allowance: Allowance,
+) -> Heard {
+  // A prompt is only reported if the calculator is reading, and has printed nothing more.
+  claim if succeeds and result.ending is :prompt(_) {
+    (patience.silence is not none or last Calculator.is_reading returned true)
+      and last Calculator.receive returned :nothing
+  }
+
+  claim Calculator.send never called
+
+  var output = List<u8>(), quiet_since = Clock.monotonic()
+  loop {
+    var received = Calculator.receive(settling_time)
+    if received is :nothing and seems_to_wait(patience, Clock.monotonic() - quiet_since) {
+      // It may have printed the rest of its question just before it began to read.
+      received = Calculator.receive(0s)
+      if received is :nothing {
+        heard = interpret(output, prompts, typed)
+        if heard.ending is :prompt(_) { return heard }
+        if patience.silence is none and Clock.monotonic() - quiet_since >= second_look {
+          return heard
+        }
+      }
+    }
+
+    if tasks.is_canceled() { fail Interrupted {} }
+    match received {
+      :nothing => {}
+      :timed_out | :canceled => fail Interrupted {}
+      :malformed => return Heard {
+        ..interpret(output, prompts, typed),
+        ending: :ended("lost its terminal"),
+      }
+      :ended(how) => return Heard { ..interpret(output, prompts, typed), ending: :ended(how) }
+      :output(bytes) => {
+        output.extend(bytes)
+        allowance.bytes -= bytes.size
+        quiet_since = Clock.monotonic()
+      }
+    }
+
+    if allowance.bytes < 0 {
+      return Heard { ..interpret(output, prompts, typed), ending: :runaway }
+    }
+
+    if Clock.monotonic() >= allowance.deadline {
+      heard = interpret(output, prompts, typed)
+      ending = ending_when_late(heard, patience, Clock.monotonic() - quiet_since)
+      return Heard { ..heard, ending }
+    }
+  }
+}
+
+fn seems_to_wait(patience: Patience, quiet: Duration) -> Bool {
+  if patience.silence is some(silence) { quiet >= silence } else { Calculator.is_reading() }
+}
+
+// Takes the output to end with a question.
+fn interpret(output: [u8], prompts: [Prompt], typed: [Text]) -> Heard {
+  printed = printout.lines(output)
+  lines = reply.mark_echoes(printed, typed)
+  found = reply.recognize(lines, prompts)
+  Heard {
+    printed,
+    lines,
+    ending: if found is some(at) { :prompt(prompts[at].name) } else { :unfamiliar },
+  }
+}
+
+// When only silence can be judged, a long calculation looks just like an unfamiliar question. So
+// it gets all of its time before any escape key is tried.
+fn ending_when_late(heard: Heard, patience: Patience, quiet: Duration) -> Ending {
+  if heard.ending is :prompt(name) {
+    return :hung(if quiet >= second_look { name } else { none })
+  }
+
+  has_spoken = heard.lines.any(line => not line.may_be_echo)
+  if patience.silence is some(silence) and quiet >= silence and has_spoken { return :unfamiliar }
+  :hung(none)
+}

@@ -1,0 +1,57 @@
+import ./fake_calculator { FakeCalculator }
+import ./samples { demo }
+import ./stabcalc { Action }
+
+fn next_ending(silence: Duration? = none) -> Ending {
+  _ = Calculator.start()
+  patience = Patience { timeout: 30s, silence }
+  var allowance = Allowance.new(patience)
+  listen(demo().prompts, [], patience, edit allowance).ending
+}
+
+fn ending_of(actions: List<Action>, silence: Duration? = none) -> Ending {
+  with Calculator = FakeCalculator.scripted([actions]) { next_ending(silence) }
+}
+
+test "a prompt may come in slow pieces" {
+  expect ending_of([:print("WEI"), :pause(20s), :print("GHT (T)? ")]) == :prompt("weight")
+}
+
+test "a half-printed line isn't a prompt, however long it stalls" {
+  stall = each(1ms, 10ms, 20ms, 600ms, 25s)
+  expect ending_of([:print("WEIGHT (T)? "), :pause(stall), :print("IN LB? ")]) == :unfamiliar
+}
+
+test "the rest of a line may come just before the calculator is seen to read"
+    with Calculator =
+      FakeCalculator.scripted([[:print("WEIGHT (T)? "), :pause(1ms), :print("IN LB? ")]]) {
+  Calculator.is_reading.answer_next(true)
+  expect next_ending() == :unfamiliar
+}
+
+test "a calculator that never reads has hung, even if it shows a prompt" {
+  expect ending_of([:print("WEIGHT (T)? "), :hang]) == :hung("weight")
+}
+
+test "one that keeps printing has hung too" {
+  dots = List.filled(40, [Action.print("."), :pause(1s)]).flat_map(pair => copy pair[..])
+  expect ending_of(dots) == :hung(none)
+}
+
+test "a flood is cut off" {
+  expect ending_of(List.filled(17, :print("\u{0}".repeat(1 << 20)))) == :runaway
+}
+
+test "a prompt from a calculator that then exits isn't one" {
+  expect ending_of([:print("WEIGHT (T)? "), :exit(1)]) == :ended("exited with code 1")
+}
+
+test "with --silence, quiet takes the place of the system's word" {
+  (actions, expected) = each<(List<Action>, Ending)>(
+    ([:print("WEIGHT (T)? "), :hang], :prompt("weight")),
+    ([:print("WEIGHT (T)? "), :pause(1s), :print("IN LB? "), :hang], :unfamiliar),
+    ([:print("COMPUTING"), :pause(20s), :print("\nWEIGHT (T)? "), :hang], :prompt("weight")),
+    ([:hang], :hung(none)),
+  )
+  expect ending_of(actions, 2s) == expected
+}
