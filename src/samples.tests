@@ -1,4 +1,5 @@
 // What several modules' tests share.
+import ./cases { Case }
 import ./description { Description }
 
 pub const demo_source: [u8] = embed "../demo/stabcalc.json"
@@ -6,4 +7,10 @@ pub const header = "case,hold_t,hold_vcg,deck_t,deck_vcg,fuel_pct,ballast_pct\n"
 
 pub fn demo() -> Description {
   description.parse(demo_source) catch e { panic("{e.message}") }
+}
+
+// The case in one row of a table that has `header`.
+pub fn case_of(row: Str) -> Case {
+  table = cases.parse("{header}{row}", demo()) catch e { panic("{e.message}") }
+  table[0]
 }

@@ -1,0 +1,129 @@
+// A conversation with the calculator, and its transcript. Between calls, the calculator is either
+// waiting at a question or stopped, so nothing is ever typed ahead.
+import tasks
+import ./calculator { Calculator }
+import ./description { Description }
+import ./keys
+import ./listener { Allowance, Interrupted, Patience }
+import ./reply { Line }
+
+pub type Position = stopped | prompt(name: Text) | unfamiliar(question: Text)
+
+// The calculator hung or ended, and has been stopped.
+pub data Lost { reason: Text }
+
+// The command can't be run at all.
+pub data CannotRun { reason: Text }
+
+pub type Session {
+  pub readonly description: Description,
+  pub readonly position: Position = :stopped,
+  patience: Patience,
+  // The answers in this case so far, whose echoes may come back.
+  typed: List<Text> = [],
+  transcript: Text = "",
+}
+
+pub fn Session.new(description: Description, patience: Patience) -> Session {
+  Session { description, patience }
+}
+
+// Replaces the calculator with a fresh one, and waits for its first question.
+pub fn Session.restart(edit self) {
+  claim if succeeds { Calculator.start returned :started }
+  claim before Calculator.start() { Calculator.stop called }
+
+  @stop()
+  @note("starting a fresh calculator")
+  match Calculator.start() {
+    :started => _ = @await_question()
+    :failed(reason) => fail CannotRun { reason }
+    :malformed => fail CannotRun { reason: "the system didn't answer" }
+    :timed_out | :canceled => fail Interrupted {}
+  }
+}
+
+pub fn Session.stop(edit self) {
+  _ = as_cleanup(() => Calculator.stop())
+  @position = :stopped
+}
+
+// Answers the current question, and returns what's printed up to the next one.
+pub fn Session.answer(edit self, answer: Str) -> List<Line> {
+  require @position is not :stopped
+
+  @press(answer)
+  @await_question()
+}
+
+fn Session.press(edit self, answer: Str) {
+  @transcript.add("> {keys.show(answer)}\n")
+  @typed.push(answer)
+  if Calculator.send(answer) is :sent { return }
+  if tasks.is_canceled() { fail Interrupted {} }
+  fail @give_up("the calculator stopped taking keys")
+}
+
+// Listens until there's a question that has no standing answer.
+fn Session.await_question(edit self) -> List<Line> {
+  // All that's typed on the way is the standing answer to the prompt that was just heard.
+  claim before Session.press(session, answer) {
+    last listener.listen returned heard
+      and heard.ending is :prompt(name)
+      and session.description.standing_answers.get(name) == answer
+  }
+
+  var allowance = Allowance.new(@patience), lines = List<Line>()
+  loop {
+    heard = listener.listen(@description.prompts, @typed, @patience, edit allowance)
+    @record(heard.printed)
+    lines.extend(heard.lines)
+    match heard.ending {
+      :prompt(name) => {
+        if @description.standing_answers.get(name) is some(answer) {
+          @press(answer)
+          continue
+        }
+
+        @position = :prompt(name)
+      }
+      :unfamiliar => @position = :unfamiliar(last_words(heard.lines))
+      :hung(showing) => fail @give_up(describe_hang(showing, @patience.timeout))
+      :runaway => fail @give_up("the calculator printed without end")
+      :ended(how) => fail @give_up("the calculator {how}")
+    }
+
+    return lines
+  }
+}
+
+fn last_words(lines: [Line]) -> Text {
+  lines.last_where(line => not line.may_be_echo)?.text else "(nothing was printed)"
+}
+
+fn describe_hang(showing: Text?, timeout: Duration) -> Text {
+  prompt = showing else return "the calculator hung (no question within {timeout})"
+  "the calculator showed the prompt {prompt}, but wasn't seen to wait for an answer within {timeout}"
+    + " (if it always does that, see --silence)"
+}
+
+fn Session.give_up(edit self, reason: Text) -> Lost {
+  @stop()
+  Lost { reason }
+}
+
+fn Session.record(edit self, printed: [Text]) {
+  for at, line in printed {
+    if line.is_empty() and at == printed.size - 1 { continue }
+    @transcript.add(if line.is_empty() { "|\n" } else { "| {line}\n" })
+  }
+}
+
+// Adds a remark of this program's to the transcript.
+pub fn Session.note(edit self, remark: Str) { @transcript.add("# {remark}\n") }
+
+// Ends a case, and returns its transcript.
+pub fn Session.take_transcript(edit self) -> Text {
+  @typed.clear()
+  replace(edit @transcript, "")
+}

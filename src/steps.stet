@@ -1,0 +1,76 @@
+// Follows a list of steps, and stops at the first thing that isn't as the description says.
+import ./description { Step }
+import ./pattern { Pattern, Value }
+import ./reply { Line }
+import ./session { Position, Session }
+
+// The calculator is waiting for an answer, but the steps can't go on.
+pub data Surprise { reason: Text }
+
+// Types each step's keys at its prompt, and returns the values that the replies showed.
+pub fn follow(edit session: Session, steps: [Step]) -> List<Value> {
+  // The answers are the steps', in order, and each is typed at its own prompt.
+  claim before Session.answer(asking, typed) {
+    steps.get(Session.answer.calls.size) is some(step)
+      and asking.position == :prompt(step.at)
+      and typed == step.keys
+  }
+
+  claim if succeeds { Session.answer.calls.size == steps.size }
+
+  // It only succeeds if every reply had the lines that its step should show.
+  claim if succeeds {
+    read_values.calls.size == steps.size and read_values never failed
+  }
+
+  var values = List<Value>()
+  expect_prompt(session.position, prompt_before(steps, 0, session.description.home))
+  for at, step in steps {
+    invariant session.position == :prompt(prompt_before(steps, at, session.description.home))
+
+    lines = session.answer(step.keys)
+    if reply.find_complaint(lines, session.description.complaints) is some(complaint) {
+      fail Surprise { reason: "the calculator complained: {complaint}" }
+    }
+
+    expect_prompt(session.position, prompt_before(steps, at + 1, session.description.home))
+    values.append(read_values(lines, step.shows))
+  }
+
+  values
+}
+
+// The home menu comes after the last step.
+fn prompt_before(steps: [Step], at: Int, home: Str) -> Text {
+  if steps.get(at) is some(step) { step.at } else { home }
+}
+
+fn expect_prompt(position: Position, wanted: Str) {
+  claim succeeds == (position is :prompt(name) and name == wanted)
+
+  reason = match position {
+    :prompt(name) if name == wanted => return
+    :prompt(name) => "expected the prompt {wanted}, but got {name}"
+    :unfamiliar(question) => "unfamiliar question in place of {wanted}: {question}"
+    :stopped => "no calculator is running"
+  }
+
+  fail Surprise { reason }
+}
+
+fn read_values(lines: [Line], shows: [Pattern]) -> List<Value> {
+  claim succeeds == shows.all(expected => reply.read_line(lines, expected) is :values(_))
+
+  var values = List<Value>()
+  for expected in shows {
+    match reply.read_line(lines, expected) {
+      :values(found) => values.extend(found)
+      :missing => fail Surprise { reason: "the calculator didn't show {expected.source}" }
+      :conflicting => fail Surprise {
+        reason: "the calculator showed different values for {expected.source}",
+      }
+    }
+  }
+
+  values
+}

@@ -1,0 +1,91 @@
+import ./calculator { Calculator }
+import ./fake_calculator { FakeCalculator }
+import ./listener { Patience }
+import ./samples { case_of, demo }
+import ./session { Lost }
+import ./stabcalc { Action }
+
+with Calculator = FakeCalculator.new()
+
+const main_menu = "4 COMPUTE 5 CLEAR 9 EXIT\nCHOICE? "
+
+fn at_main_menu() -> Session {
+  var talk = Session.new(demo(), Patience { timeout: 30s })
+  talk.restart()
+  _ = follow(edit talk, demo().start)
+  talk
+}
+
+// Returns a row's results, or why it has none.
+fn outcome_of(row: Str) -> Text {
+  :steps(steps) = case_of(row).plan else panic("the row can be typed")
+  var talk = at_main_menu()
+  values = follow(edit talk, steps) catch Surprise(e) { return e.reason }
+  values.map(value => value.text).join(" ")
+}
+
+test "a case is typed, and its results are read from both pages" {
+  expect outcome_of("A,700,3,,,100,") == "3000.0 3.33 4.85 2.32 MET"
+}
+
+test "nothing is typed at an unfamiliar question" {
+  expect outcome_of("A,1600,3,,,100,")
+    == "unfamiliar question in place of height: OVER THE DECK LIMIT. OVERRIDE CODE?"
+  expect Calculator.exchanges.last()?.answer == "1600\r"
+}
+
+test "a complaint ends a case, even if the right prompt follows it" {
+  expect outcome_of("A,,,,,101,") == "the calculator complained: *** LEVEL OUT OF RANGE. IGNORED"
+}
+
+test "a case that's named like a result doesn't change the result" {
+  expect outcome_of("GM 9.99 M,700,3,,,100,") == "3000.0 3.33 4.85 2.32 MET"
+}
+
+test "a familiar prompt isn't answered out of turn" {
+  var talk = at_main_menu()
+  Calculator.next_replies = [[:print("WEIGHT (T)? ")]]
+  expect follow(edit talk, demo().clear) fails Surprise {
+    reason: "expected the prompt confirm, but got weight",
+  }
+}
+
+test "the prompt that was just answered isn't taken for the next one" {
+  var talk = at_main_menu()
+  Calculator.next_replies = [[:pause(1s)]]
+  twice = List.filled(2, Step { at: "main", keys: "0\r", shows: [] })
+  expect follow(edit talk, twice) fails Surprise {
+    reason: "unfamiliar question in place of main: (nothing was printed)",
+  }
+}
+
+test "a line that should be shown has to be" {
+  var talk = at_main_menu()
+  Calculator.next_replies = [[], [:print("CLEARED.\n{main_menu}")]]
+  expect follow(edit talk, demo().clear) fails Surprise {
+    reason: "the calculator didn't show ON BOARD: 0 WEIGHTS, 0 TANKS",
+  }
+}
+
+test "a pager that never ends counts as a hang" {
+  var talk = at_main_menu()
+  Calculator.next_replies = List.filled(100, [Action.pause(1s), :print("-- MORE --")])
+  expect follow(edit talk, demo().clear) fails Lost { .. }
+  expect talk.position == :stopped and Calculator.running is none
+}
+
+test "the transcript says who said what" {
+  var talk = at_main_menu()
+  expect talk.take_transcript() == """
+    # starting a fresh calculator
+    | STABCALC 2.1 (1987)   M.V. IMAGINARY
+    | PRESS RETURN TO BEGIN
+    > <enter>
+    |
+    |
+    |  1 NAME      2 ADD WEIGHT   3 TANKS
+    |  4 COMPUTE   5 CLEAR        9 EXIT
+    | CHOICE?
+
+    """
+}
