@@ -1,0 +1,144 @@
+// Takes one case through the calculator, as a careful person would: clear it, type the case, and
+// back out if anything is unexpected.
+import ./calculator { Calculator }
+import ./cases { Case }
+import ./description { Step }
+import ./pattern { Value }
+import ./session { Lost, Session }
+import ./steps { Surprise }
+
+pub type Outcome = finished(results: List<Value>) | set_aside(reason: Text)
+pub type Attempts = Int where it >= 1
+
+// Several fresh calculators in a row didn't get to an empty home menu. That's no fault of the
+// case's, and every other case would fare the same.
+pub data NeverReady { reason: Text }
+
+const max_fresh_starts = 5
+
+// A hang or a crash may not happen again, so the case gets `attempts` tries. A surprise would.
+pub fn run_case(edit talk: Session, case: Case, attempts: Attempts) -> Outcome {
+  claim never uses Calculator.send except [attempt]
+
+  talk.note("case {case.name}")
+  planned = match case.plan {
+    :steps(planned) => planned
+    :untypable(reason) => return set_aside(edit talk, "nothing was typed: {reason}")
+  }
+
+  var tried = 0
+  loop {
+    tried += 1
+    return attempt(edit talk, planned) catch Lost(lost) {
+      if tried >= attempts { return set_aside(edit talk, lost.reason) }
+      talk.note("{lost.reason}, so the case is tried again")
+      continue
+    }
+  }
+}
+
+fn set_aside(edit talk: Session, reason: Text) -> Outcome {
+  talk.note("set aside: {reason}")
+  :set_aside(reason)
+}
+
+fn attempt(edit talk: Session, planned: [Step]) -> Outcome {
+  // The case is typed once, into a calculator that has been made clear since anything else was.
+  claim before enter_case(_, _) {
+    make_clear returned _ and not enter_case called and not back_out called
+  }
+
+  claim never uses Calculator.send except [make_clear, enter_case, back_out]
+
+  // The results are those of this case's own steps, all of which went as described.
+  claim if succeeds and result is :finished(results) { enter_case returned results }
+
+  make_clear(edit talk)
+  results = enter_case(edit talk, planned) catch Surprise(surprise) {
+    outcome = set_aside(edit talk, surprise.reason)
+    back_out(edit talk) catch Lost(lost) { talk.note(lost.reason) }
+    return outcome
+  }
+
+  :finished(results)
+}
+
+fn enter_case(edit talk: Session, planned: [Step]) -> List<Value> {
+  steps.follow(edit talk, planned)
+}
+
+fn make_clear(edit talk: Session) {
+  // The last thing that it does is a clearing that was confirmed, or if the description has no way
+  // to clear, starting a fresh calculator.
+  claim if succeeds { last clear returned true or last start_fresh returned _ }
+  claim before start_fresh(_) { not clear returned true }
+
+  if not talk.description.clear.is_empty() and is_at_home(talk) and clear(edit talk) { return }
+  var starts = 0
+  loop {
+    starts += 1
+    return start_fresh(edit talk) catch e {
+      reason = match e {
+        Surprise(surprise) => surprise.reason
+        Lost(lost) => lost.reason
+        else => fail e
+      }
+
+      talk.note(reason)
+      if starts == max_fresh_starts { fail NeverReady { reason } }
+      continue
+    }
+  }
+}
+
+fn is_at_home(talk: Session) -> Bool { talk.position == :prompt(talk.description.home) }
+
+// Returns whether the calculator confirmed that it's clear.
+fn clear(edit talk: Session) -> Bool {
+  _ = steps.follow(edit talk, talk.description.clear) catch e {
+    reason = match e {
+      Surprise(surprise) => surprise.reason
+      Lost(lost) => lost.reason
+      else => fail e
+    }
+
+    talk.note("can't tell that the calculator is clear: {reason}")
+    return false
+  }
+
+  true
+}
+
+// A fresh calculator is cleared too, in case it has reloaded what the last one saved.
+fn start_fresh(edit talk: Session) {
+  talk.restart()
+  _ = steps.follow(edit talk, talk.description.start)
+  _ = steps.follow(edit talk, talk.description.clear)
+}
+
+// Tries to reach the home menu. Each escape key is tried once, in order, and each menu is left
+// once.
+fn back_out(edit talk: Session) {
+  // All that it types is an escape key, or the way out of the menu that it's at.
+  claim before Session.answer(asking, typed) {
+    asking.description.escape_keys.has(typed)
+      or (asking.position is :prompt(name) and asking.description.menus.get(name) == typed)
+  }
+
+  var keys_tried = 0, menus_left = Set<Text>()
+  while not is_at_home(talk) {
+    if talk.position is :prompt(name) and talk.description.menus.get(name) is some(way_out) {
+      if not menus_left.add(name) { break }
+      _ = talk.answer(way_out)
+    } else {
+      key = talk.description.escape_keys.get(keys_tried) else break
+      keys_tried += 1
+      _ = talk.answer(key)
+    }
+  }
+
+  if not is_at_home(talk) {
+    talk.note("backing out didn't reach the home menu")
+    talk.stop()
+  }
+}

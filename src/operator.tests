@@ -1,0 +1,139 @@
+import ./description { Description }
+import ./fake_calculator { FakeCalculator }
+import ./listener { Patience }
+import ./samples { case_of, demo }
+import ./session { CannotRun }
+import ./stabcalc { Action, Percent }
+
+with Calculator = FakeCalculator.new()
+
+const light = "light,,,,,0,"
+
+fn new_session(described: Description = demo()) -> Session {
+  Session.new(described, Patience { timeout: 2s })
+}
+
+// Returns the case's displacement, or why it was set aside.
+fn run_row(edit talk: Session, row: Str) -> Text {
+  outcome = run_case(edit talk, case_of(row), 2)
+  _ = talk.take_transcript()
+  match outcome {
+    :finished(results) => results[0].text
+    :set_aside(reason) => reason
+  }
+}
+
+fn answers_to(question: Str) -> List<Text> {
+  Calculator.exchanges.filter(each => each.question.contains(question)).map(each => each.answer)
+}
+
+test "one calculator serves case after case" {
+  var talk = new_session()
+  expect run_row(edit talk, "A,700,3,,,100,50") == "3300.0"
+    and run_row(edit talk, light) == "2000.0"
+  expect Calculator.starts == 1
+}
+
+test "it escapes from an unfamiliar question, and the abandoned weights don't leak" {
+  var talk = new_session()
+  expect run_row(edit talk, "A,700,3,1600,9,100,").starts_with("unfamiliar question")
+  expect answers_to("OVERRIDE") == ["Q\r", "\u{1b}\r"]
+  expect run_row(edit talk, light) == "2000.0" and Calculator.starts == 1
+}
+
+test "it leaves another menu by that menu's own keys" {
+  var talk = new_session()
+  expect run_row(edit talk, "A,700,3,,,101,").contains("complained")
+  expect Calculator.exchanges.last()?.answer == "0\r" and is_at_home(talk)
+}
+
+test "if no escape key works, the next case gets a fresh calculator" {
+  var talk = new_session()
+  expect run_row(edit talk, "A,1400,12,,,0,").contains("ANGLE OF LOLL")
+  expect answers_to("LOLL") == ["Q\r", "\u{1b}\r"]
+  expect run_row(edit talk, light) == "2000.0" and Calculator.starts == 2
+}
+
+test "a menu that won't be left is given up on" {
+  var talk = new_session(Description { ..demo(), menus: Map.of_pairs([("tanks", "7\r")]) })
+  expect run_row(edit talk, "A,700,3,,,101,").contains("complained")
+  expect talk.position == :stopped
+}
+
+test "a calculator that doesn't confirm that it's clear is replaced" {
+  var talk = new_session()
+  _ = run_row(edit talk, "A,700,3,,,100,")
+  trouble =
+    each<Action>(:print("4 COMPUTE 5 CLEAR 9 EXIT\nCHOICE?"), :print("SURE?"), :hang, :exit(1))
+  Calculator.next_replies = [[], [trouble]]
+  expect run_row(edit talk, light) == "2000.0" and Calculator.starts == 2
+}
+
+test "with no way to clear, each case gets a fresh calculator" {
+  var talk = new_session(Description { ..demo(), clear: [] })
+  expect run_row(edit talk, "A,700,3,,,100,") == "3000.0" and run_row(edit talk, light) == "2000.0"
+  expect Calculator.starts == 2
+}
+
+test "after a hang or a crash, the case is tried again on a fresh calculator" {
+  var talk = new_session()
+  Calculator.next_replies = List.filled(8, []) + [[each<Action>(:hang, :exit(1))]]
+  expect run_row(edit talk, "A,700,3,,,100,") == "3000.0" and Calculator.starts == 2
+}
+
+test "a case that always hangs is set aside" {
+  var talk = new_session()
+  expect run_row(edit talk, "A,10,31,,,0,") == "the calculator hung (no question within 2s)"
+  expect Calculator.starts == 2 and run_row(edit talk, light) == "2000.0"
+}
+
+test "a row that can't be typed never reaches the calculator" {
+  var talk = new_session()
+  expect run_row(edit talk, "A,10,,,,0,") == "nothing was typed: hold_vcg is blank"
+  expect Calculator.starts == 0
+}
+
+test "a calculator that never gets ready stops the batch" {
+  var talk = new_session()
+  Calculator.next_replies = List.filled(5, [Action.print("LICENSE KEY?")])
+  expect run_row(edit talk, light) fails NeverReady {
+    reason: "unfamiliar question in place of welcome: LICENSE KEY?",
+  }
+
+  expect Calculator.exchanges.is_empty()
+
+  Calculator.is_missing = true
+  expect run_row(edit talk, light) fails CannotRun { .. }
+}
+
+// These are low enough, and light enough, never to upset the calculator by themselves.
+data Load { hold: u8?, deck: u8?, fuel: Percent, ballast: Percent? }
+
+fn cell(value: Int?) -> Text {
+  if value is some(number) { "{number}" } else { "" }
+}
+
+fn Load.row(self) -> Text {
+  weights = [@hold, @deck].map(tonnes => if tonnes is some(t) { "{t},2" } else { "," })
+  "A,{weights.join(",")},{@fuel},{cell(@ballast)}"
+}
+
+fn Load.displacement(self) -> Int {
+  2000 + Int(@hold else 0) + Int(@deck else 0) + 3 * @fuel + 6 * (@ballast else 0)
+}
+
+test "whatever its temper, a result has its own case's weights and no others" (
+  loads: [Load; 5],
+  temper: Percent,
+  seed: u16,
+) with Calculator = FakeCalculator.new(temper, seed) {
+  var talk = new_session()
+  for load in loads {
+    outcome = run_row(edit talk, load.row())
+    is_set_aside =
+      outcome.contains("LASHINGS") or outcome.contains("hung") or outcome.contains("136")
+    expect outcome == "{load.displacement()}.0" or (temper > 0 and is_set_aside)
+  }
+
+  expect answers_to("LASHINGS").all(answer => answer is "Q\r" | "\u{1b}\r")
+}
