@@ -1,0 +1,117 @@
+// Asks Linux whether a process, or one that it has started, is asleep waiting for its terminal.
+// proc(5) describes the files.
+import file_details
+import io
+
+// The system calls that can wait for a terminal.
+type Wait = read | select | epoll
+
+pub type Processor = x86 | generic
+
+pub fn Processor.named(machine: Str) -> Processor? {
+  match machine {
+    "x86_64" => :x86
+    "aarch64" | "riscv64" => :generic
+    else => none
+  }
+}
+
+// An old calculator may be a 32-bit program, whose read and readv are 3 and 145. The 64-bit calls
+// with those numbers don't sleep on a terminal.
+table wait_of(processor: Processor, call: Int) -> Wait? {
+  :x86     | 0 or 19 or 3 or 145 => :read
+  :x86     | 23 or 270           => :select
+  :x86     | 232 or 281 or 441   => :epoll
+  :generic | 63 or 65            => :read
+  :generic | 72                  => :select
+  :generic | 22 or 441           => :epoll
+  _        | _                   => none
+}
+
+// A process can end at any moment, and takes its files with it, and those of a set-id program are
+// closed to us. So whatever can't be read counts as not waiting, which at worst looks like a hang.
+pub fn is_reading_terminal(processor: Processor, pid: Int) -> Bool {
+  terminal = read_status("/proc/{pid}")?.terminal else return false
+  var processes: List<Int> = [pid]
+  while processes.pop() is some(process) {
+    for thread in io.list_names("/proc/{process}/task") catch _ { continue } {
+      folder: Path = "/proc/{process}/task/{thread}"
+      if is_waiting(processor, folder, terminal) { return true }
+      children = read_file("{folder}/children") else continue
+      processes.extend(children.words().filter_map(child => child.to_int()))
+    }
+  }
+
+  false
+}
+
+fn read_file(path: Path) -> Text? {
+  io.read(path).utf8_lossy() catch _ { return none }
+}
+
+// `terminal` is the device number of the controlling terminal.
+data Status { is_asleep: Bool, terminal: Int }
+
+fn read_status(folder: Path) -> Status? {
+  stat = try read_file("{folder}/stat")
+
+  // The fields come after the program's name, which may have any characters in it.
+  fields = (try stat.cut_last(')').1).words().list()
+  [state, _, _, _, terminal, ..] = fields else return none
+  Status { is_asleep: state == "S", terminal: try terminal.to_int() }
+}
+
+fn is_waiting(processor: Processor, thread: Path, terminal: Int) -> Bool {
+  watched = watched_descriptors(processor, thread) else return false
+
+  // A process that has been stopped still shows the call that it was in.
+  watched.any(descriptor => is_terminal(thread, descriptor, terminal) == true)
+    and read_status(thread) == Status { is_asleep: true, terminal }
+}
+
+// Returns the descriptors on which a thread is known to be waiting for input.
+fn watched_descriptors(processor: Processor, thread: Path) -> List<Int>? {
+  syscall = try read_file("{thread}/syscall")
+  [call, first, second, ..] = syscall.words().list() else return none
+  argument = try first.trim_prefix("0x").parse_digits(16)
+  match try wait_of(processor, try call.to_int()) {
+    :read => [argument]
+    // select's sets are in the process's memory. But if it has a set to read, and only room for one
+    // descriptor, that's standard input. This is how readline waits.
+    :select => if argument == 1 and second != "0x0" { [0] } else { none }
+    :epoll => (try read_file("{thread}/fdinfo/{argument}")).lines().filter_map(epoll_input)
+  }
+}
+
+fn epoll_input(line: Str) -> Int? {
+  ["tfd:", descriptor, "events:", events, ..] = line.words().list() else return none
+  is_for_input = (try events.parse_digits(16)) % 2 == 1
+  if is_for_input { descriptor.to_int() } else { none }
+}
+
+// Whether a descriptor is open on the terminal, by the terminal's own name or as /dev/tty.
+fn is_terminal(thread: Path, descriptor: Int, terminal: Int) -> Bool? {
+  info = try read_file("{thread}/fdinfo/{descriptor}")
+  inode = try field(info, "ino:")
+  mount = try find_mount(try read_file("{thread}/mountinfo"), try field(info, "mnt_id:"))
+  if mount.is_devpts { return inode == devpts_inode(terminal) }
+  if mount.place is not "/dev" | "/dev/tty" { return false }
+  alias = file_details.metadata("/dev/tty", true) catch _ { return none }
+  alias?.inode == inode
+}
+
+fn field(info: Str, label: Str) -> Int? {
+  line = try info.lines().first_where(each => each.starts_with(label))
+  line.trim_prefix(label).trim().to_int()
+}
+
+data Mount { place: Text, is_devpts: Bool }
+
+fn find_mount(mounts: Str, id: Int) -> Mount? {
+  line = try mounts.lines().first_where(each => each.starts_with("{id} "))
+  Mount { place: try line.words().get(4), is_devpts: line.contains(" - devpts ") }
+}
+
+// /dev/pts/N has the minor number N, whose bits are on both sides of the major's, and the inode
+// N + 3.
+fn devpts_inode(device: Int) -> Int { device % 256 + device / (1 << 20) * 256 + 3 }
