@@ -1,0 +1,83 @@
+// The output folder. Each case that's over has a transcript and a record, and those are all that a
+// later run needs in order to resume.
+import codec
+import io
+import json { Json }
+import sha256
+import ./cases { Case }
+import ./operator { Outcome }
+
+// The name of a case's files. It has a hash of all that decides the case's results, so after an
+// edit to its row, the description or the command, an old record is no longer found.
+pub type Key = distinct Text
+
+// The hash of what all of a batch's cases have in common.
+pub type Setup = distinct Text
+
+pub fn setup_of(description: [u8], command: [Text]) -> Setup {
+  Setup(hash(concat([json.encode(command), description])))
+}
+
+pub fn key_of(case: Case, setup: Setup) -> Key {
+  cells = case.row.map((column, cell) => [column, cell].join("=")).sorted()
+  digest = hash("{Text(setup)}{json.encode(cells)}")
+  var readable = ""
+  for byte in case.name.bytes.first_items(40) {
+    readable.push_char(if byte.is_letter() or byte.is_digit() { Char(byte) } else { '_' })
+  }
+
+  Key("{readable}-{digest.first_bytes(16)}")
+}
+
+fn hash(bytes: [u8]) -> Text { codec.hex(sha256.sha256(bytes)) }
+
+data Record { case: Text, outcome: Outcome }
+Record is Json { is_saved = true }
+
+pub data DamagedRecord { path: Text }
+
+pub type Archive { folder: Path, lock: io.Lock }
+
+// Fails with `:busy` while another run has the folder.
+pub fn Archive.open(folder: Path) -> Archive {
+  io.make_folders("{folder}/records")
+  io.make_folders("{folder}/transcripts")
+  Archive { folder, lock: io.lock("{folder}/", 0s) }
+}
+
+// Where a case's transcript is, from the output folder.
+pub fn transcript_name(key: Key) -> Text { "transcripts/{Text(key)}.txt" }
+
+fn Archive.record_path(self, key: Key) -> Path { "{@folder}/records/{Text(key)}.json" }
+
+pub fn Archive.load(self, key: Key) -> Outcome? {
+  path = @record_path(key)
+  saved = io.read(path) catch io.Error { reason: :missing, .. } { return none }
+  record = json.decode_saved<Record>(saved) catch _ { fail DamagedRecord { path: path.display() } }
+  record.outcome
+}
+
+pub fn Archive.save(self, key: Key, case: Case, outcome: Outcome, transcript: Str) {
+  // A case only counts as over once its transcript is safely on the disk.
+  claim before Archive.save_record(_, recorded, _) {
+    Archive.save_transcript(key: recorded, text: transcript) returned _
+  }
+
+  claim if succeeds { Archive.save_record(key: key) returned _ }
+
+  @save_transcript(key, transcript)
+  @save_record(key, Record { case: case.name, outcome })
+}
+
+fn Archive.save_transcript(self, key: Key, text: Str) {
+  claim if succeeds { io.save returned _ }
+
+  io.save("{@folder}/transcripts/{Text(key)}.txt", text)
+}
+
+fn Archive.save_record(self, key: Key, record: Record) {
+  io.save(@record_path(key), "{json.encode(record)}\n")
+}
+
+// Makes a case pending again.
+pub fn Archive.forget(self, key: Key) { io.remove(@record_path(key)) }
