@@ -81,3 +81,11 @@ fn Archive.save_record(self, key: Key, record: Record) {
 
 // Makes a case pending again.
 pub fn Archive.forget(self, key: Key) { io.remove(@record_path(key)) }
+
+pub fn Archive.save_results(self, table: Str) { io.save("{@folder}/results.csv", table) }
+
+// Keeps the transcript of a calculator that never got ready, or with none, removes an old one.
+pub fn Archive.set_failed_start(self, transcript: Str?) {
+  path: Path = "{@folder}/failed-start.txt"
+  if transcript is some(text) { io.save(path, text) } else { io.remove(path) }
+}

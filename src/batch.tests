@@ -1,0 +1,85 @@
+import system { FakeDisk, FakeLog }
+import tasks
+import ./calculator { Calculator }
+import ./fake_calculator { FakeCalculator }
+import ./listener { Interrupted, Patience }
+import ./samples { demo, demo_source, header }
+import ./stabcalc { Action }
+
+with Calculator = FakeCalculator.new(),
+  Fs, Disk, FileInfo, FileControl = FakeDisk.new(),
+  Log = FakeLog.new()
+
+const rows = "A,700,3,,,100,\nB,1600,3,,,0,\nC,10,31,,,0,\nD,,,,,0,\n"
+
+fn run_table(table: Str, retry: Bool = false) {
+  saved = Archive.open("out")
+  setup = archive.setup_of(demo_source, ["calc"])
+  var entries = resume(saved, cases.parse("{header}{table}", demo()), setup, retry)
+  var talk = Session.new(demo(), Patience { timeout: 10s })
+  run(saved, edit talk, edit entries, 1)
+}
+
+fn file(name: Str) -> Text { Fs.files["out/{name}"].utf8_lossy() }
+
+// The rows of results.csv, without their transcripts' names.
+fn result_rows() -> List<Text> {
+  file("results.csv").lines().map(line => copy line.cut_last(',').0)
+}
+
+fn names_typed() -> Text {
+  asked = Calculator.exchanges.filter(each => each.question == "CONDITION NAME?")
+  asked.map(each => each.answer.trim()).join("")
+}
+
+test "every case is finished, or set aside with its transcript" {
+  run_table(rows)
+  expect result_rows() == [
+    "case,status,displacement_t,draft_m,kg_m,gm_m,criteria,reason",
+    "A,finished,3000.0,3.33,4.85,2.32,MET,",
+    "B,set aside,,,,,,unfamiliar question in place of height: OVER THE DECK LIMIT. OVERRIDE CODE?",
+    "C,set aside,,,,,,the calculator hung (no question within 10s)",
+    "D,finished,2000.0,2.22,6.00,3.28,MET,",
+  ]
+
+  transcript = file(file("results.csv").lines()[2].cut_last(',').1 else "")
+  expect transcript.starts_with("# case B\n") and transcript.contains("> <esc><enter>\n")
+  expect Calculator.running is none
+}
+
+test "an interrupted batch resumes with the case that it was in" {
+  expect tasks.limit_waits(6s, () => run_table(rows)) fails Interrupted {}
+  expect result_rows()[3..] == ["C,pending,,,,,,", "D,pending,,,,,,"] and Calculator.running is none
+  run_table(rows)
+  expect names_typed() == "ABCCD" and result_rows()[4].starts_with("D,finished")
+}
+
+test "a finished batch doesn't start the calculator again" {
+  run_table(rows)
+  (results_before, starts_before) = (file("results.csv"), Calculator.starts)
+  run_table(rows)
+  expect file("results.csv") == results_before and Calculator.starts == starts_before
+}
+
+test "only new and edited rows are run again, wherever the others have moved" {
+  run_table(rows)
+  run_table("E,,,,,0,\nD,,,,,0,\nA,800,3,,,100,\n")
+  expect names_typed() == "ABCDEA"
+  expect result_rows().size == 4 and result_rows()[3].starts_with("A,finished,3100.0")
+}
+
+test "--retry runs only the cases that were set aside" {
+  run_table(rows)
+  run_table(rows, retry: true)
+  expect names_typed() == "ABCDBC"
+}
+
+test "if the calculator never gets ready, the cases stay pending" {
+  Calculator.next_replies = List.filled(5, [Action.print("LICENSE KEY?")])
+  expect run_table(rows) fails NeverReady { .. }
+  expect file("failed-start.txt").contains("| LICENSE KEY?")
+  expect result_rows()[1] == "A,pending,,,,,,"
+
+  run_table(rows)
+  expect not Fs.files.has("out/failed-start.txt")
+}
