@@ -82,7 +82,9 @@ fn Archive.save_record(self, key: Key, record: Record) {
 // Makes a case pending again.
 pub fn Archive.forget(self, key: Key) { io.remove(@record_path(key)) }
 
-pub fn Archive.save_results(self, table: Str) { io.save("{@folder}/results.csv", table) }
+fn Archive.results_path(self) -> Path { "{@folder}/results.csv" }
+pub fn Archive.save_results(self, table: Str) { io.save(@results_path(), table) }
+pub fn Archive.would_replace(self, input: Path) -> Bool { io.is_same_file(input, @results_path()) }
 
 // Keeps the transcript of a calculator that never got ready, or with none, removes an old one.
 pub fn Archive.set_failed_start(self, transcript: Str?) {

@@ -14,5 +14,5 @@ pub port Calculator {
   receive(wait: Duration) within forever -> output(List<u8>) | nothing | ended(how: Text)
 
   // Whether the system has it blocked, waiting for input from its terminal.
-  is_reading() -> Bool
+  activity() within forever -> reading | busy
 }

@@ -16,6 +16,7 @@ pub type FakeCalculator {
   pub starts: Int = 0,
   pub running: Stabcalc? = none,
   pending: List<Action> = [],
+  pause_end: MonotonicTime? = none,
   screen: Text = "",
 }
 
@@ -46,6 +47,7 @@ pub FakeCalculator is Calculator {
   fn stop(edit self) -> Calculator.stop {
     @running = none
     @pending.clear()
+    @pause_end = none
     @screen.clear()
     :stopped
   }
@@ -72,7 +74,13 @@ pub FakeCalculator is Calculator {
         }
         :exit(code) => return :ended("exited with code {code}")
         :hang => @pending.insert(0, :hang)
-        :pause(time) => if time > wait { @pending.insert(0, :pause(time - wait)) }
+        :pause(time) => {
+          end = @pause_end.take() else Clock.monotonic() + time
+          if Clock.monotonic() + wait < end {
+            @pause_end = end
+            @pending.insert(0, :pause(time))
+          }
+        }
       }
     }
 
@@ -80,5 +88,7 @@ pub FakeCalculator is Calculator {
     :nothing
   }
 
-  fn is_reading(self) -> Bool { @pending.is_empty() }
+  fn activity(self) -> Calculator.activity {
+    if @pending.is_empty() { :reading } else { :busy }
+  }
 }

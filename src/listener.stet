@@ -52,7 +52,7 @@ pub fn listen(
 ) -> Heard {
   // A prompt is only reported if the calculator is reading, and has printed nothing more.
   claim if succeeds and result.ending is :prompt(_) {
-    (patience.silence is not none or last Calculator.is_reading returned true)
+    (patience.silence is not none or last Calculator.activity returned :reading)
       and last Calculator.receive returned :nothing
   }
 
@@ -102,7 +102,11 @@ pub fn listen(
 }
 
 fn seems_to_wait(patience: Patience, quiet: Duration) -> Bool {
-  if patience.silence is some(silence) { quiet >= silence } else { Calculator.is_reading() }
+  if patience.silence is some(silence) {
+    quiet >= silence
+  } else {
+    Calculator.activity() is :reading
+  }
 }
 
 // Takes the output to end with a question.

@@ -25,7 +25,7 @@ test "a half-printed line isn't a prompt, however long it stalls" {
 test "the rest of a line may come just before the calculator is seen to read"
     with Calculator =
       FakeCalculator.scripted([[:print("WEIGHT (T)? "), :pause(1ms), :print("IN LB? ")]]) {
-  Calculator.is_reading.answer_next(true)
+  Calculator.activity.answer_next(:reading)
   expect next_ending() == :unfamiliar
 }
 

@@ -1,24 +1,140 @@
-// The command line.
+// The command line, the input files and the exit codes.
 import cli
 import io
+import sockets
+import system
+import tasks
+import unix { Process }
+import ./archive { Archive, DamagedRecord }
+import ./batch
+import ./calculator { Calculator }
+import ./cases
+import ./description
+import ./listener { Interrupted, Patience }
+import ./operator { Attempts, NeverReady }
 import ./pretend
+import ./procfs { Processor }
+import ./pty { Pty }
+import ./results { Entry }
+import ./session { CannotRun, Session }
 import ./stabcalc { Percent }
+import ./template { Mistake }
 
 // Types loading cases into an old stability calculator.
-type Command =
+type Subcommand =
+  | run(Run)          // run a table of cases, or resume it
   | pretend(Pretend)  // be a temperamental calculator with made-up figures, to practice on
+
+type Wait = Duration where it > 0s, "has to be more than 0s"
+
+data Run {
+  cases: cli.File,         // the table of cases, as CSV
+  prompts: cli.File,       // the description of the calculator's prompts and menus, as JSON
+  out: cli.File,           // the folder for the results and the transcripts
+  timeout: Wait = 30s,     // how long the calculator may take to ask its next question
+  attempts: Attempts = 2,  // how many times to try a case during which it hangs or crashes
+  retry: Bool,             // run the cases that were set aside again
+  silence: Wait?,          // accept a prompt after this much silence, without asking the system
+  program: cli.Setting,    // the calculator
+  arguments: cli.Rest,     // its arguments
+} where silence is not some(quiet) or quiet < timeout, "--silence has to be less than --timeout"
 
 data Pretend {
   temper: Percent = 5,  // how often each kind of trouble strikes, in percent
   seed: Int?,           // make the same trouble on every run
 }
 
-Command is cli.Cli
+Subcommand is cli.Cli
+
+Run is cli.Cli {
+  out as "--out FOLDER", program as "PROGRAM", arguments as "ARGUMENT"
+}
+
 Pretend is cli.Cli
 
+table Exit       | code: u8 {
+  all_finished   | 0
+  some_set_aside | 1
+  bad_input      | 2
+  stopped_early  | 3
+}
+
+fn report(exit: Exit, message: Str) -> u8 {
+  io.report(exit.code, "loadrun: {system.unquoted_line(message)}")
+}
+
+// Reads one of the user's files, and names it in any mistake.
+fn load<T: Owned>(file: cli.File, parse: fn(Str) -> T fails Mistake) -> T {
+  text = io.read_text(file.path()) catch e { fail Mistake { message: e.unquoted() } }
+  parse(text) catch e { fail Mistake { message: "{file.text()}: {e.message}" } }
+}
+
+fn run_batch(options: Run) -> List<Entry> {
+  command = [copy options.program.text()] + options.arguments.texts()
+  (described, setup) =
+    load(options.prompts, text => { (description.parse(text), archive.setup_of(text, command)) })
+  table = load(options.cases, text => cases.parse(text, described))
+
+  saved = Archive.open(options.out.path()) catch io.Error { reason: :busy, .. } {
+    fail Mistake { message: "another run is using {options.out.text()}" }
+  }
+
+  if saved.would_replace(options.cases.path()) {
+    fail Mistake { message: "{options.cases.text()} would be replaced by the results" }
+  }
+
+  var entries = batch.resume(saved, table, setup, options.retry)
+  var talk = Session.new(described, Patience { timeout: options.timeout, silence: options.silence })
+  batch.run(saved, edit talk, edit entries, options.attempts)
+  entries
+}
+
+fn run_and_report(options: Run) -> u8 {
+  entries = run_batch(options) catch e {
+    if tasks.is_canceled() {
+      return report(:stopped_early, "interrupted. Run it again to resume")
+    }
+
+    return match e {
+      Mistake(mistake) => report(:bad_input, mistake.message)
+      CannotRun(cause) =>
+        report(:stopped_early, "can't run {options.program.text()}: {cause.reason}")
+      NeverReady(cause) => report(
+        :stopped_early,
+        "the calculator never got ready: {cause.reason}. See failed-start.txt in {options.out.text()}",
+      )
+      DamagedRecord(record) =>
+        report(:stopped_early, "{record.path} is damaged. Remove it to run its case again")
+      Interrupted(_) => report(:stopped_early, "interrupted. Run it again to resume")
+      io.Error(cause) => report(:stopped_early, cause.unquoted())
+    }
+  }
+
+  finished = entries.count(entry => entry.outcome is some(:finished(_)))
+  Console.print("{finished} finished, {entries.size - finished} set aside")
+  if finished == entries.size { Exit.all_finished.code } else { Exit.some_set_aside.code }
+}
+
+fn run_on_terminal(options: Run) -> u8 {
+  processor = if Process.uname(:machine) is :ok(machine) { Processor.named(machine) } else { none }
+  if processor is none and options.silence is none {
+    return report(:bad_input, "this kind of processor needs --silence")
+  }
+
+  (code, signal) = sockets.until_signal([:int, :term, :hup], 10s, () => {
+    with Calculator = Pty.new(options.program.setting(), options.arguments.texts(), processor) {
+      run_and_report(options)
+    }
+  })
+
+  if signal is some(received) { Signals.exit_with_signal(received) }
+  code
+}
+
 fn main() -> u8 {
-  command = cli.read<Command>("loadrun") catch e { return cli.report(e) }
+  command = cli.read<Subcommand>("loadrun") catch e { return cli.report(e) }
   match command {
+    :run(options) => run_on_terminal(options)
     :pretend(options) => {
       seed = options.seed else Random.below(1 << 32)
       pretend.run(seed, options.temper) catch e { io.report(1, "loadrun: {e}") }
