@@ -75,6 +75,12 @@ pub fn show(keys: Str) -> Text {
 // The part of some keys that an echo would show.
 pub fn visible(keys: Str) -> Text { keys.bytes.filter(key => not is_control(key)).utf8_lossy() }
 
+// How a terminal echoes a control key that's pressed by itself or first, such as ^C.
+pub fn caret_echo(keys: Str) -> Text? {
+  key = try keys.bytes.first()
+  if key < 32 and key is not '\r' | '\n' | '\t' { "^{Char(key + 64)}" } else { none }
+}
+
 pub fn Keys.columns(self) -> List<Text> { template.hole_names(@parts) }
 
 // Puts a row's cells in the holes. Fails if one can't be typed just as it is.

@@ -11,9 +11,10 @@ pub data Line { text: Text, may_be_echo: Bool }
 // them, as it does a title.
 pub fn mark_echoes(printed: [Text], typed: [Text]) -> List<Line> {
   echoes = typed.map(answer => pattern.squeeze(keys.visible(answer)).lower_ascii())
+  caret = keys.caret_echo(typed.last() else "") else ""
   var lines = List<Line>()
   for at, raw in printed {
-    text = pattern.squeeze(raw)
+    text = pattern.squeeze(if at == 0 { raw.trim_prefix(caret) } else { raw })
     if text.is_empty() { continue }
     lower = text.lower_ascii()
 

@@ -28,6 +28,11 @@ test "an echo isn't a prompt" {
   expect prompt_in("W\r\nWEIGHT (T)?", ["W"]) == "weight"
 }
 
+test "the echo of a control key doesn't hide the prompt after it" {
+  expect prompt_in("^CWEIGHT (T)?", ["\u{3}"]) == "weight"
+  expect prompt_in("^CWEIGHT (T)?", ["\u{1b}"]) is none
+}
+
 test "a reply that fits two prompts is neither" {
   prompts = demo().prompts + [Prompt { name: "any", lines: [Pattern.parse("CHOICE?")] }]
   expect recognize(lines_of("4 COMPUTE 5 CLEAR 9 EXIT\nCHOICE?", []), prompts) is none

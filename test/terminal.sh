@@ -1,0 +1,65 @@
+#!/bin/sh
+# Tries awkward calculators, written as shell scripts, on real terminals and the real /proc.
+set -eu
+
+cat > prompts.json <<'END'
+{
+  "prompts": { "menu": "MENU?", "weight": "WEIGHT?" },
+  "home": "menu",
+  "escape_keys": ["<ctrl-c>"],
+  "case": [
+    { "at": "menu", "type": "{case:text}<enter>" },
+    { "at": "weight", "type": "{t}<enter>", "shows": ["TOTAL {total}"] }
+  ]
+}
+END
+
+# try NAME EXPECTED SCRIPT [OPTION...] runs one case, and compares its status, total and reason.
+try() {
+  printf 'case,t\n%s,12\n' "$1" > cases.csv
+  name=$1 expected=$2 script=$3
+  shift 3
+  rm -rf out
+  "$PROGRAM" run --cases cases.csv --prompts prompts.json --out out --timeout 4s --attempts 1 "$@" \
+    bash -c "$script" > /dev/null 2>&1 || true
+  got=$(sed -n '2s/^[^,]*,\(.*\),[^,]*$/\1/p' out/results.csv)
+  [ "$got" = "$expected" ] || { echo "$name: expected '$expected', but got '$got'"; exit 1; }
+}
+
+menu='printf "MENU? "; read -r name'
+weigh='printf "WEIGHT? "; read -r t; echo "TOTAL $t"'
+plain="$menu; $weigh; $menu"
+unfamiliar='set aside,,unfamiliar question in place of weight:'
+
+try plain finished,12, "$plain"
+try wrapped finished,12, "bash -c '$plain'; true"
+try reopened finished,12, "exec < /dev/null; { $plain; } < /dev/tty"
+try unechoed finished,12, "stty -echo; $plain"
+try selecting finished,12, "$menu; read -e -p 'WEIGHT? ' t; echo TOTAL \$t; $menu"
+
+# The line stalls while the calculator sleeps, and then while it reads something else.
+for stall in 'sleep 1' 'sleep 1 | cat'; do
+  try stalled "$unfamiliar WEIGHT? IN POUNDS?" \
+    "$menu; printf 'WEIGHT? '; $stall; printf 'IN POUNDS? '; read -r t"
+done
+
+try 'WEIGHT?' "$unfamiliar (nothing was printed)" "$menu; read -r t"
+
+try interrupted "$unfamiliar SURE?" "trap '$menu' INT; $menu; printf 'SURE? '; head -n 1"
+test "$(tail -n 1 out/transcripts/*)" = '| ^CMENU?'
+
+try crashed 'set aside,,the calculator was killed by signal 9' "$menu; kill -KILL \$\$"
+try flooding 'set aside,,the calculator printed without end' "$menu; cat /dev/zero" --timeout 60s
+
+# A hung calculator is ended along with all that it started, even if they ignore signals.
+try stuck 'set aside,,the calculator hung (no question within 4s)' \
+  "trap '' HUP TERM; setsid sleep 300 & echo \$! \$\$ > pids; $menu; kill -STOP \$\$"
+for pid in $(cat pids); do
+  if kill -0 "$pid" 2> /dev/null; then echo "process $pid was left running"; exit 1; fi
+done
+
+# This one only polls its terminal, so the system never sees it wait.
+polling="$menu; printf 'WEIGHT? '; until read -t 0; do sleep 0.05; done; read -r t; echo TOTAL \$t; $menu"
+unseen="showed the prompt weight, but wasn't seen to wait for an answer within 4s"
+try polling "set aside,,\"the calculator $unseen (if it always does that, see --silence)\"" "$polling"
+try polling finished,12, "$polling" --silence 300ms
