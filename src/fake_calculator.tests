@@ -15,7 +15,7 @@ pub type FakeCalculator {
   pub exchanges: List<Exchange> = [],
   pub starts: Int = 0,
   pub running: Stabcalc? = none,
-  pending: List<Action> = [],
+  pub pending: List<Action> = [],
   pause_end: MonotonicTime? = none,
   screen: Text = "",
 }

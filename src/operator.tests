@@ -69,6 +69,14 @@ test "a calculator that doesn't confirm that it's clear is replaced" {
   expect run_row(edit talk, light) == "2000.0" and Calculator.starts == 2
 }
 
+test "a question that comes up between two cases isn't answered" {
+  var talk = new_session()
+  _ = run_row(edit talk, "A,700,3,,,100,")
+  Calculator.pending.push(:print("IDLE. SAVE OVER THE MASTER FILE (1-9)?"))
+  expect run_row(edit talk, light) == "2000.0" and Calculator.starts == 2
+  expect answers_to("IDLE").is_empty()
+}
+
 test "with no way to clear, each case gets a fresh calculator" {
   var talk = new_session(Description { ..demo(), clear: [] })
   expect run_row(edit talk, "A,700,3,,,100,") == "3000.0" and run_row(edit talk, light) == "2000.0"

@@ -1,10 +1,12 @@
 // A conversation with the calculator, and its transcript. Between calls, the calculator is either
 // waiting at a question or stopped, so nothing is ever typed ahead.
+import printf
 import tasks
 import ./calculator { Calculator }
 import ./description { Description }
 import ./keys
 import ./listener { Allowance, Interrupted, Patience }
+import ./printout
 import ./reply { Line }
 
 pub type Position = stopped | prompt(name: Text) | unfamiliar(question: Text)
@@ -57,6 +59,23 @@ pub fn Session.answer(edit self, answer: Str) -> List<Line> {
 }
 
 fn Session.press(edit self, answer: Str) {
+  // Time may have passed, as while a case was saved. If the calculator has printed anything since
+  // its question, the keys could answer some other one.
+  claim before Calculator.send(sent) {
+    sent == answer and last Calculator.receive returned :nothing
+  }
+
+  match Calculator.receive(0s) {
+    :nothing => {}
+    :output(bytes) => {
+      @record(printout.lines(bytes))
+      fail @give_up("the calculator printed more after it had asked its question")
+    }
+    :ended(how) => fail @give_up("the calculator {how}")
+    :malformed => fail @give_up("the calculator lost its terminal")
+    :timed_out | :canceled => fail Interrupted {}
+  }
+
   @transcript.add("> {keys.show(answer)}\n")
   @typed.push(answer)
   if Calculator.send(answer) is :sent { return }
@@ -120,7 +139,9 @@ fn Session.record(edit self, printed: [Text]) {
 }
 
 // Adds a remark of this program's to the transcript.
-pub fn Session.note(edit self, remark: Str) { @transcript.add("# {remark}\n") }
+pub fn Session.note(edit self, remark: Str) {
+  @transcript.add("# {printf.replace_control_chars(remark)}\n")
+}
 
 // Ends a case, and returns its transcript.
 pub fn Session.take_transcript(edit self) -> Text {
