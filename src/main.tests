@@ -1,10 +1,111 @@
 // These tests run the program on a simulated machine.
-import server/scenarios { run_command }
+import sim
+import server/scenarios { CommandResult, check_concurrent, read_file, run_command, write_file }
+import ./fake_calculator { FakeCalculator }
+import ./samples { demo_source, header }
+import ./stabcalc { Action }
+
+const rows = "A,700,3,,,100,\nB,,,,,101,\nC,,,,,0,\n"
+const run = "run --cases cases.csv --prompts calc.json --out out calc"
+
+// The same as main, but with the pretend calculator in place of a child process.
+fn main_with_fake() -> u8 {
+  command = cli.read<Subcommand>("loadrun") catch e { return cli.report(e) }
+  :run(options) = command else panic("only batches are run")
+  var fake = FakeCalculator.new()
+  match options.program.text() {
+    "missing" => fake.is_missing = true
+    "broken" => fake.next_replies = List.filled(5, [Action.pause(1s), :exit(127)])
+    else => {}
+  }
+
+  with Calculator = edit fake { run_and_report(options) }
+}
+
+fn with_batch(scene: fn()) {
+  table = "{header}{rows}"
+  files: [(Str, [u8])] = [("cases.csv", table), ("calc.json", demo_source)]
+  scenarios.run(main_with_fake, autostart: false, files: files, scene)
+}
+
+fn refusal(message: Str) -> CommandResult {
+  CommandResult { exit_code: 2, stderr: "loadrun: {message}\n" }
+}
 
 test "the pretend calculator talks on standard input and output" with scenarios {
   scenarios.run(main, autostart: false, () => {
-    session = run_command("pretend --temper 0", input: "\n4\n\n9\n")
-    expect session.exit_code == 0 and session.stdout.contains("DISPLACEMENT   2000.0 T")
+    played = run_command("pretend --temper 0", input: "\n4\n\n9\n")
+    expect played.exit_code == 0 and played.stdout.contains("DISPLACEMENT   2000.0 T")
     expect run_command("pretend --temper 101").exit_code == 2
   })
+}
+
+test "the exit code says whether any case was set aside" with scenarios {
+  with_batch(() => {
+    first = run_command(run)
+    expect first.exit_code == 1 and first.stdout == "2 finished, 1 set aside\n"
+    expect first.stderr.starts_with(
+      "[1/3] A: finished\n[2/3] B: set aside: the calculator complained"
+    )
+
+    write_file("cases.csv", "{header}{rows.replace("101", "99")}")
+    expect run_command(run)
+      == CommandResult { stdout: "3 finished, 0 set aside\n", stderr: "[2/3] B: finished\n" }
+
+    write_file("cases.csv", header)
+    expect run_command(run) == CommandResult { stdout: "0 finished, 0 set aside\n" }
+  })
+}
+
+test "bad input is refused before anything is typed" with scenarios {
+  with_batch(() => {
+    expect run_command(run.replace("calc.json", "x")) == refusal("x: no such file or folder")
+    expect run_command(run.replace("--out", "--silence 1m --out")).exit_code == 2
+    expect run_command(run.replace("--out", "--attempts 0 --out")).exit_code == 2
+
+    write_file("out/results.csv", header)
+    expect run_command(run.replace("cases.csv", "out/results.csv"))
+      == refusal("out/results.csv would be replaced by the results")
+
+    write_file("cases.csv", "case\n")
+    expect run_command(run) == refusal("cases.csv: the table needs one column called hold_t")
+  })
+}
+
+test "a calculator that won't run stops the batch" with scenarios {
+  with_batch(() => {
+    expect run_command(run.replace("out calc", "out missing")) == CommandResult {
+      exit_code: 3,
+      stderr: "loadrun: can't run missing: no such file or folder\n",
+    }
+
+    broken = run_command(run.replace("out calc", "out broken"))
+    expect broken.exit_code == 3
+      and broken.stderr.contains("exited with code 127. See failed-start.txt")
+  })
+}
+
+test "after a kill, a power cut or a disk error, the next run completes the batch" with scenarios {
+  with_batch(() => {
+    _ = run_command(run.replace("--out out", "--out undisturbed"))
+    first = simulate(() => run_command(run))
+    second = run_command(run)
+    expect second.stdout == "2 finished, 1 set aside\n"
+
+    // No case that was reported is run again.
+    expect first.stderr.lines()
+      .all(line => not line.starts_with("[") or not second.stderr.contains(line))
+
+    table = read_file("out/results.csv") else ""
+    expect table == read_file("undisturbed/results.csv")
+    for row in table.lines()[1..] {
+      transcript = read_file("out/{row.cut_last(',').1 else ""}") else ""
+      expect transcript.starts_with("# case {row.cut(',').0}\n")
+        and transcript.ends_with("CHOICE?\n")
+    }
+  })
+}
+
+test "two runs at once don't share a folder" with scenarios {
+  with_batch(() => check_concurrent(run, run, busy: ["another run is using"]))
 }
