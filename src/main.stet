@@ -18,7 +18,13 @@ import ./pty { Pty }
 import ./results { Entry }
 import ./session { CannotRun, Session }
 import ./stabcalc { Percent }
+import ./steps
 import ./template { Mistake }
+
+// Each way of typing has claims of its own about what it may type, and there's no other way.
+claim never uses Calculator.send except [Session.press]
+claim never uses Session.press except [Session.answer, Session.await_question]
+claim never uses Session.answer except [steps.follow, operator.back_out]
 
 // Types loading cases into an old stability calculator.
 type Subcommand =

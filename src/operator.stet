@@ -64,14 +64,25 @@ fn attempt(edit talk: Session, planned: [Step]) -> Outcome {
 }
 
 fn enter_case(edit talk: Session, planned: [Step]) -> List<Value> {
+  claim if succeeds {
+    last steps.follow(_, followed) returned values
+      and identical(followed, planned)
+      and values == result
+  }
+
   steps.follow(edit talk, planned)
 }
 
 fn make_clear(edit talk: Session) {
-  // The last thing that it does is a clearing that was confirmed, or if the description has no way
-  // to clear, starting a fresh calculator.
-  claim if succeeds { last clear returned true or last start_fresh returned _ }
-  claim before start_fresh(_) { not clear returned true }
+  // The last steps that it follows are the clearing steps, and they all go as described.
+  claim if succeeds {
+    last steps.follow(_, followed) returned _ and identical(followed, old talk.description.clear)
+  }
+
+  claim never uses Calculator.send except [steps.follow, Session.restart]
+
+  // If there are no such steps, the calculator is a fresh one.
+  claim if succeeds and (old talk.description.clear).is_empty() { Session.restart returned _ }
 
   if not talk.description.clear.is_empty() and is_at_home(talk) and clear(edit talk) { return }
   var starts = 0

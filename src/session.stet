@@ -53,6 +53,7 @@ pub fn Session.stop(edit self) {
 // Answers the current question, and returns what's printed up to the next one.
 pub fn Session.answer(edit self, answer: Str) -> List<Line> {
   require @position is not :stopped
+  claim Session.press(answer: answer) called
 
   @press(answer)
   @await_question()
@@ -90,6 +91,11 @@ fn Session.await_question(edit self) -> List<Line> {
     last listener.listen returned heard
       and heard.ending is :prompt(name)
       and session.description.standing_answers.get(name) == answer
+  }
+
+  // The calculator only counts as being at a prompt if that's the last thing that was heard.
+  claim if succeeds and @position is :prompt(name) {
+    last listener.listen returned heard and heard.ending == :prompt(name)
   }
 
   var allowance = Allowance.new(@patience), lines = List<Line>()
