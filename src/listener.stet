@@ -30,8 +30,9 @@ pub data Heard { printed: List<Text>, lines: List<Line>, ending: Ending }
 // What's left for one answer's reply, including any further pages of it.
 pub type Allowance { deadline: MonotonicTime, bytes: Int }
 
-// More than this in one reply is an endless loop, which would otherwise fill the memory.
-const max_reply_bytes = 16 << 20
+// This is some 200 printed pages. More in one reply is an endless loop, which would otherwise fill
+// the memory and the disk.
+const max_reply_bytes = 1 << 20
 
 // How long the terminal has to be quiet before the system is asked.
 const settling_time = 10ms

@@ -39,7 +39,9 @@ test "one that keeps printing has hung too" {
 }
 
 test "a flood is cut off" {
-  expect ending_of(List.filled(17, :print("\u{0}".repeat(1 << 20)))) == :runaway
+  padding = Action.print("\u{0}".repeat((1 << 20) - "WEIGHT (T)?".size))
+  expect ending_of([padding, :print("WEIGHT (T)?")]) == :prompt("weight")
+  expect ending_of([padding, :print("WEIGHT (T)? ")]) == :runaway
 }
 
 test "a prompt from a calculator that then exits isn't one" {
