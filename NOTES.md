@@ -19,3 +19,28 @@
 5. **A result is what the calculator printed for that case, as my table now has it.**
 6. **An interrupted batch resumes where it stopped.** No saved case is lost or run again, and no
    calculator is left running.
+
+## Other rules
+- A known prompt out of turn, a complaint, and an expected line that's missing or has two different
+  values all set the case aside, as an unfamiliar question does. So does one after the results.
+- A reply that fits two prompts is unfamiliar. So is a line that repeats one of this case's answers.
+- While backing out, each escape key is tried once and each menu is left once. If that doesn't reach
+  the home menu, the calculator is replaced.
+- A surprise while starting or clearing gets a fresh calculator and no escape keys, since they could
+  skip a step that every case depends on.
+- After five fresh calculators in a row fail to get ready, the batch stops with its cases pending,
+  and the transcript is in failed-start.txt.
+- `--timeout` runs from an answer to the next prompt that has no standing answer, even while the
+  calculator prints. More than 1 MiB of output in that time counts as a hang, and so does output
+  that arrives after a question was accepted and before it's answered.
+- With `--silence`, a question is only called unfamiliar once `--timeout` has run out.
+- A calculator is ended by SIGHUP, and a second later by SIGKILL, along with all that it started.
+- Its terminal is 80 by 24, with TERM=dumb. Colors are ignored, and a cursor move begins a new line,
+  so full-screen forms aren't supported.
+- Cells are trimmed, and rows with only blank cells are skipped. A case is set aside if a cell has a
+  control character, if a cell is filled in but its step is skipped, or if an answer is over the
+  4,095 bytes that a terminal's line holds.
+- Results are copied as printed, except that a `'` goes before a cell that a spreadsheet would run
+  as a formula. A result whose step was skipped is blank.
+- Only one run can use an output folder at a time, and the calculator can't be kept inside it.
+  Transcripts and records of rows that have since been edited stay there, unused.
