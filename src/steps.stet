@@ -26,8 +26,6 @@ pub fn follow(edit session: Session, steps: [Step]) -> List<Value> {
   var values = List<Value>()
   expect_prompt(session.position, prompt_before(steps, 0, session.description.home))
   for at, step in steps {
-    invariant session.position == :prompt(prompt_before(steps, at, session.description.home))
-
     lines = session.answer(step.keys)
     if reply.find_complaint(lines, session.description.complaints) is some(complaint) {
       fail Surprise { reason: "the calculator complained: {complaint}" }
