@@ -94,7 +94,7 @@ Proved:
   A case's transcript is saved before its record.
 
 Only tested: reading /proc, marking echoes, matching patterns, picking out the values, checking the
-two input files, noticing hangs, ending processes, and results.csv. So is resuming, which is tried
-after simulated kills, power cuts and disk errors. The scripts in test/ use real terminals, signals
-and awkward calculators, and check hundreds of cases for leaked weights. Only x86-64 has been tried,
-though the system calls of ARM64 and RISC-V are listed too.
+two input files, turning rows into steps, noticing hangs, ending processes, and results.csv. So is
+resuming, which is tried after simulated kills, power cuts and disk errors. The scripts in test/ use
+real terminals, signals and awkward calculators, and check hundreds of cases for leaked weights.
+Only x86-64 has been tried, though the system calls of ARM64 and RISC-V are listed too.

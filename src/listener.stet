@@ -57,6 +57,10 @@ pub fn listen(
       and last Calculator.receive returned :nothing
   }
 
+  claim if succeeds and result.ending is :prompt(name) {
+    reply.recognize(result.lines, prompts) is some(at) and prompts[at].name == name
+  }
+
   claim Calculator.send never called
 
   var output = List<u8>(), quiet_since = Clock.monotonic()

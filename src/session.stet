@@ -53,7 +53,11 @@ pub fn Session.stop(edit self) {
 // Answers the current question, and returns what's printed up to the next one.
 pub fn Session.answer(edit self, answer: Str) -> List<Line> {
   require @position is not :stopped
-  claim Session.press(answer: answer) called
+
+  // It types the answer once. Anything else is typed by `await_question`, under its own claim.
+  claim before Session.press(_, pressed) { pressed == answer or Session.press called }
+  claim before Session.await_question(_) { Session.press.calls.size == 1 }
+  claim after Session.await_question(_) returned _ { Session.press never called }
 
   @press(answer)
   @await_question()

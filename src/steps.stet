@@ -23,6 +23,13 @@ pub fn follow(edit session: Session, steps: [Step]) -> List<Value> {
     read_values.calls.size == steps.size and read_values never failed
   }
 
+  claim before read_values(lines, shows) {
+    last Session.answer returned replied
+      and replied == lines
+      and steps.get(read_values.calls.size) is some(step)
+      and identical(shows, step.shows)
+  }
+
   var values = List<Value>()
   expect_prompt(session.position, prompt_before(steps, 0, session.description.home))
   for at, step in steps {
