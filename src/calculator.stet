@@ -13,6 +13,7 @@ pub port Calculator {
   // Returns output as soon as there is some, or `:nothing` once `wait` has passed.
   receive(wait: Duration) within forever -> output(List<u8>) | nothing | ended(how: Text)
 
-  // Whether the system has it blocked, waiting for input from its terminal.
-  activity() within forever -> reading | busy
+  // Whether the system has it blocked, waiting for input from its terminal. A look at a process
+  // that's stuck in the kernel can itself get stuck.
+  activity() within 1s -> reading | busy
 }

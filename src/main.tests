@@ -85,7 +85,7 @@ test "a calculator that won't run stops the batch" with scenarios {
   })
 }
 
-test "after a kill, a power cut or a disk error, the next run completes the batch" with scenarios {
+test "whatever fails, the next run completes the batch" with scenarios {
   with_batch(() => {
     _ = run_command(run.replace("--out out", "--out undisturbed"))
     first = simulate(() => run_command(run))
@@ -100,8 +100,13 @@ test "after a kill, a power cut or a disk error, the next run completes the batc
     expect table == read_file("undisturbed/results.csv")
     for row in table.lines()[1..] {
       transcript = read_file("out/{row.cut_last(',').1 else ""}") else ""
-      expect transcript.starts_with("# case {row.cut(',').0}\n")
-        and transcript.ends_with("CHOICE?\n")
+      verdict = if row.starts_with("B,") {
+        "# set aside: the calculator complained"
+      } else {
+        "| CRITERIA: MET"
+      }
+
+      expect transcript.starts_with("# case {row.cut(',').0}\n") and transcript.contains(verdict)
     }
   })
 }
