@@ -88,7 +88,9 @@ test "a calculator that won't run stops the batch" with scenarios {
 test "whatever fails, the next run completes the batch" with scenarios {
   with_batch(() => {
     _ = run_command(run.replace("--out out", "--out undisturbed"))
-    first = simulate(() => run_command(run))
+
+    // The faults hit the calculator too, and mustn't use up a case's attempts.
+    first = simulate(() => run_command(run.replace("--out", "--attempts 1000 --out")))
     second = run_command(run)
     expect second.stdout == "2 finished, 1 set aside\n"
 

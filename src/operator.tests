@@ -101,6 +101,13 @@ test "a row that can't be typed never reaches the calculator" {
   expect Calculator.starts == 0
 }
 
+test "no calculator is started while the last one may be running" {
+  var talk = new_session()
+  Calculator.stop.answer_next(:malformed)
+  expect run_row(edit talk, light) fails CannotRun { .. }
+  expect Calculator.starts == 0
+}
+
 test "a calculator that never gets ready stops the batch" {
   var talk = new_session()
   Calculator.next_replies = List.filled(5, [Action.print("LICENSE KEY?")])

@@ -33,9 +33,13 @@ pub fn Session.new(description: Description, patience: Patience) -> Session {
 // Replaces the calculator with a fresh one, and waits for its first question.
 pub fn Session.restart(edit self) {
   claim if succeeds { Calculator.start returned :started }
-  claim before Calculator.start() { Calculator.stop called }
+  claim before Calculator.start() { last Calculator.stop returned :stopped }
 
-  @stop()
+  @position = :stopped
+  if Calculator.stop() is not :stopped {
+    fail CannotRun { reason: "the last one couldn't be ended" }
+  }
+
   @note("starting a fresh calculator")
   match Calculator.start() {
     :started => _ = @await_question()
