@@ -1,11 +1,7 @@
 # Notes
 
 ## Open questions
-- **Is a fresh calculator always empty?** SPEC.md takes it to be, but some old programs reload a
-  scratch file. So if the description says how to clear the calculator, a fresh one is cleared too,
-  and has to confirm it. Without that, a fresh one is taken to be empty.
-- **Should a case be tried again after a hang or a crash?** SPEC.md only says to restart the
-  calculator. It's tried once more by default. A case that met an unfamiliar question isn't.
+None.
 
 ## Rules that must always hold
 1. **It never guesses an answer.** A value is typed only at the prompt that my description gives
@@ -26,6 +22,10 @@
 - A reply that fits two prompts is unfamiliar. So is a line that repeats one of this case's answers.
 - While backing out, each escape key is tried once and each menu is left once. If that doesn't reach
   the home menu, the calculator is replaced.
+- If the description says how to clear the calculator, a fresh one is cleared too, and has to
+  confirm it, since some old programs reload a scratch file. Without that, it's taken to be empty.
+- A case that hangs or crashes is tried once more by default. One that met an unfamiliar question
+  isn't.
 - A surprise while starting or clearing gets a fresh calculator and no escape keys, since they could
   skip a step that every case depends on.
 - After five fresh calculators in a row fail to get ready, the batch stops with its cases pending,
