@@ -52,3 +52,22 @@ test "a complaint is found anywhere in a reply, unless it was typed" {
   expect find_complaint(lines_of("*** BAD\nCHOICE?", []), complaints) == "*** BAD"
   expect find_complaint(lines_of("*** worst\nCHOICE?", ["*** worst\r"]), complaints) is none
 }
+
+fn complaint_in(output: Str, complaint: Str, typed: [Text] = []) -> Text? {
+  find_complaint(lines_of(output, typed), [Pattern.parse(complaint)])
+}
+
+test "a complaint's hole may hold the words that come after it" {
+  (complaint, line) = each(
+    (`ERROR: {:text}.`, "ERROR: 1650.0 T IS OVER THE LIMIT."),
+    (`NO ROOM IN HOLD {}.`, "NO ROOM IN HOLD 2."),
+    (`*** {:text} ***`, "*** WEIGHT ****** REJECTED ***"),
+    (`{:text} {} IS FULL`, "HOLD NO 2 IS FULL"),
+  )
+  expect complaint_in("{line}\nMENU?", complaint) == line
+}
+
+test "a complaint has to give the whole line" {
+  line = each("NO ERROR: ALL IS WELL.", "ERROR: 0.0 T LOST. NONE", "ERROR: .")
+  expect complaint_in(line, `ERROR: {:text}.`) is none
+}

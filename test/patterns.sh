@@ -1,0 +1,60 @@
+#!/bin/sh
+# Tries patterns on the lines of a small calculator, through the built program.
+set -eu
+printf 'case,t\nHeavy,1650\n' > cases.csv
+
+# A try uses these, and then puts them back.
+defaults() {
+  prompt='WEIGHT?' asked='WEIGHT?'
+  shows='DISPLACEMENT {d} T' shown='DISPLACEMENT 3650 T'
+  complaint='ERROR: {:text}.'
+}
+
+# try EXPECTED [SCRIPT] runs one case, whose weight is answered by the script and then by $shown.
+# It compares the case's status, result and reason, and checks the exit code.
+try() {
+  cat > prompts.json <<END
+{
+  "prompts": { "menu": "MENU?", "weight": "$prompt" },
+  "home": "menu",
+  "complaints": ["$complaint"],
+  "case": [
+    { "at": "menu", "type": "W<enter>" },
+    { "at": "weight", "type": "{t}<enter>", "shows": ["$shows"] }
+  ]
+}
+END
+  cat > calc.sh <<END
+while printf 'MENU? '; read -r c; do
+  printf '$asked '; read -r t
+  ${2:-}
+  echo '$shown'
+done
+END
+  rm -rf out
+  code=0
+  timeout 60 "$PROGRAM" run --cases cases.csv --prompts prompts.json --out out --timeout 20s \
+    sh calc.sh > /dev/null 2>&1 || code=$?
+  got=$(sed '1d; s/^[^,]*,//; s/,[^,]*$//' out/results.csv)
+  case $1 in finished,*) wanted=0 ;; *) wanted=1 ;; esac
+  if [ "$got" != "$1" ] || [ $code != $wanted ]; then
+    printf "expected '%.200s', but got '%.200s' and exit code %s\n" "$1" "$got" $code
+    exit 1
+  fi
+  defaults
+}
+
+complained='set aside,,the calculator complained:'
+
+# complains PATTERN LINE
+complains() {
+  complaint=$1
+  try "$complained $2" "echo '$2'"
+}
+
+defaults
+complains 'ERROR: {:text}.' 'ERROR: 1650.0 T IS OVER THE LIMIT.'
+complains 'NO ROOM IN HOLD {}.' 'NO ROOM IN HOLD 2.'
+complains '*** {:text} ***' '*** WEIGHT ****** REJECTED ***'
+complains '{:text} {} IS FULL' 'HOLD NO 2 IS FULL'
+try finished,3650, "echo 'NO ERROR: ALL IS WELL.'; echo 'ERROR: 0.0 T LOST. NONE'"
