@@ -1,5 +1,6 @@
 import ./printout
 import ./samples { demo }
+import ./template { Part }
 
 fn lines_of(output: Str, typed: [Text]) -> List<Line> { mark_echoes(printout.lines(output), typed) }
 
@@ -70,4 +71,71 @@ test "a complaint's hole may hold the words that come after it" {
 test "a complaint has to give the whole line" {
   line = each("NO ERROR: ALL IS WELL.", "ERROR: 0.0 T LOST. NONE", "ERROR: .")
   expect complaint_in(line, `ERROR: {:text}.`) is none
+}
+
+// There are few, so that a hole often holds the words around it.
+table Mark | written: Str {
+  digit    | "1"
+  stop     | "."
+  exponent | "E"
+  minus    | "-"
+  space    | " "
+  accented | "é"
+}
+
+type Marks = List<Mark> where 1 <= it.size <= 4
+data Filled { hole: Marks, is_number: Bool, words_after: Marks }
+
+fn spell(marks: [Mark]) -> Text { marks.map(mark => mark.written).join("") }
+
+test "however a complaint's holes are filled, the line is a complaint" (
+  opening: Marks?,
+  holes: List<Filled>,
+  ends_in_hole: Bool,
+) {
+  var complaint = if opening is some(marks) { spell(marks) } else { "" }
+  var line = copy complaint
+  for at, filled in holes {
+    text = spell(filled.hole)
+    if text.is_blank() { continue }
+    is_number = filled.is_number and template.is_number(text.trim_start())
+    words = if ends_in_hole and at == holes.size - 1 { "" } else { spell(filled.words_after) }
+    complaint.add(if is_number { `{}` } else { `{:text}` })
+    complaint.add(words)
+    line.add("{text}{words}")
+  }
+
+  if not line.is_blank() {
+    expect complaint_in(line, complaint) == pattern.squeeze(line)
+  }
+}
+
+// A slow model, which tries every way to share out the line among the parts.
+fn can_fill(parts: [Part], line: [u8]) -> Bool {
+  first = parts.first() else return line.is_empty()
+  for size in 1..=line.size {
+    piece = line[..size].utf8() else continue
+    fills = match first {
+      :literal(words) => piece == words
+      :hole(hole) => hole.kind is :text or template.is_number(piece.trim_start())
+    }
+
+    if fills and can_fill(parts[1..], line[size..]) { return true }
+  }
+
+  false
+}
+
+test "a short line is a complaint just if there's a way to fill the holes" {
+  source =
+    each(`{}`, `{}.`, `-{}1`, `{}.{}`, `{} {}`, `{}E{:text}`, `{:text}.{:text}`, `{:text}1{}é`)
+  (parts, complaints) = (template.parse(source), [Pattern.parse(source)])
+  var lines: List<Text> = [""]
+  for _ in 0..5 {
+    lines = lines.flat_map(line => Mark.all.map(mark => "{line}{mark.written}"))
+    for line in lines.filter(line => line == pattern.squeeze(line)) {
+      found = find_complaint(lines_of(line, []), complaints)
+      expect found == if can_fill(parts, line) { line } else { none }
+    }
+  }
 }
