@@ -1,7 +1,10 @@
 # Notes
 
 ## Open questions
-None.
+- **Should a saved case be checked for complaints again?** It isn't, by rule 6. So a folder from a
+  version that missed some complaints may still call such a case finished. Use a new output folder.
+- **Can a complaint's text hole be empty?** It can't, as in other patterns. So `ERROR: {:text}`
+  doesn't fit a bare `ERROR:`, which needs a complaint of its own.
 
 ## Rules that must always hold
 1. **It never guesses an answer.** A value is typed only at the prompt that my description gives
@@ -15,6 +18,8 @@ None.
 5. **A result is what the calculator printed for that case, as my table now has it.**
 6. **An interrupted batch resumes where it stopped.** No saved case is lost or run again, and no
    calculator is left running.
+7. **A case never finishes if the calculator answered it with a line that fits one of my
+   complaints.** Even a very long line doesn't hold up the batch.
 
 ## Other rules
 - A known prompt out of turn, a complaint, and an expected line that's missing or has two different

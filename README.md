@@ -60,7 +60,16 @@ its reply, and each named hole becomes a column of the results.
 
 **A pattern** matches a whole line, and any run of spaces counts as one. `{name}` stands for a
 number, `{name:text}` for any text, and `{{` for a brace. The name can be left out. A number may have
-a space before it, so `GM ={gm}` reads both `GM = 1.20` and `GM =-11.20`.
+a space before it, so `GM ={gm}` reads both `GM = 1.20` and `GM =-11.20`. A hole is
+never empty. There are two readings of a pattern:
+
+- **Prompts and `shows` are read strictly,** so that no answer or result is a guess. A text hole ends
+  where the words after it first appear, so `WEIGHT {:text}?` doesn't match
+  `WEIGHT (T)? WITH LASHINGS (Y/N)?`. A number isn't cut short, so `GM {gm}.{:text}` doesn't match
+  `GM 1.25 M`.
+- **Complaints are read generously,** so that none is missed. A line is a complaint if there's any
+  way to fill the holes that gives the whole line. So `ERROR: {:text}.` matches
+  `ERROR: 1650.0 T IS OVER THE LIMIT.`, and `{:text} {} IS FULL` matches `HOLD NO 2 IS FULL`.
 
 **Keys** are typed as written, with `{column}` for a number from the table and `{column:text}` for
 other text. The special keys are `<enter>`, `<esc>`, `<tab>`, `<ctrl-a>` to `<ctrl-z>`, and `<lt>`

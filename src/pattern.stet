@@ -1,7 +1,8 @@
 // Patterns for the lines that the calculator prints. A pattern always has to match a whole line.
+// Prompts and results are read strictly, here. Complaints are read in complaint.stet.
 import ./template { Mistake, Part }
 
-pub type Pattern { pub readonly source: Text, parts: List<Part> }
+pub type Pattern { pub readonly source: Text, pub readonly parts: List<Part> }
 
 // What a named hole matched.
 pub data Value { name: Text, text: Text }

@@ -1,5 +1,6 @@
 // What the calculator has printed since something was last typed, and what that means. Earlier
 // output is never looked at again, so an old prompt can't pass for a new one.
+import ./complaint
 import ./description { Prompt }
 import ./keys
 import ./pattern { Pattern, Value }
@@ -67,7 +68,7 @@ pub fn recognize(lines: [Line], prompts: [Prompt]) -> Size? {
 
 pub fn find_complaint(lines: [Line], complaints: [Pattern]) -> Text? {
   lines.first_where(
-    line => not line.may_be_echo and complaints.any(each => each.matches(line.text))
+    line => not line.may_be_echo and complaints.any(each => complaint.fits(each, line.text))
   )?.text
 }
 

@@ -139,3 +139,9 @@ test "a short line is a complaint just if there's a way to fill the holes" {
     }
   }
 }
+
+test "a complaint's number may have any form that a result's may" {
+  number = each("-12", "+.5", "5.", "0.15D+01", "1.e-30", "2d2", "1E+", "+-1", "1.2.3", "1E2.5")
+  expect (complaint_in("OVER BY {number} T", `OVER BY{} T`) is not none)
+    == template.is_number(number)
+}

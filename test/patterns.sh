@@ -58,3 +58,11 @@ complains 'NO ROOM IN HOLD {}.' 'NO ROOM IN HOLD 2.'
 complains '*** {:text} ***' '*** WEIGHT ****** REJECTED ***'
 complains '{:text} {} IS FULL' 'HOLD NO 2 IS FULL'
 try finished,3650, "echo 'NO ERROR: ALL IS WELL.'; echo 'ERROR: 0.0 T LOST. NONE'"
+
+# A line of nearly 1 MiB, the most that a reply can have, with countless ways to fill the holes.
+ones="head -c 1048000 /dev/zero | tr '\\0' 1"
+many_holes='{:text}1{}1{:text}1{}1{:text}1{}1{:text}1{}1{} IS FULL'
+complaint=$many_holes
+try finished,3650, "$ones; echo 'X IS FULL'"
+complaint=$many_holes
+try "$complained $(eval "$ones") IS FULL" "$ones; echo ' IS FULL'"
