@@ -34,3 +34,24 @@ test "any line can be tried" (line: Text) {
   _ = read_values(`{a:text} = {b} {c:text}`, line)
   _ = read_values(`{a}é{b:text}`, line)
 }
+
+test "a full stop after a whole number may be the pattern's own" {
+  expect read_values(`WEIGHT FOR HOLD {}.`, "WEIGHT FOR HOLD 2.") == ""
+  expect read_values(`TONNES ON BOARD: {d}.`, "TONNES ON BOARD: 2900.") == "d=2900"
+  expect read_values(`TRIM {cm}. {how:text}`, "TRIM -12. BY THE STERN") == "cm=-12 how=BY THE STERN"
+  expect read_values(`LEVEL ({low}..{high})?`, "LEVEL (0..100)?") == "low=0 high=100"
+}
+
+test "a number isn't cut short otherwise" {
+  expect read_values(`GM {gm}.{:text}`, each("GM 1.25 M", "GM 1.E-2 M")) is none
+  expect read_values(`GM {gm}5 M`, "GM 1.25 M") is none
+}
+
+test "a number keeps its full stop if the line matches that way" {
+  expect read_values(`TONNES {d}`, "TONNES 2900.") == "d=2900."
+  expect read_values(`TONNES {d}.`, "TONNES 2900..") == "d=2900."
+  expect read_values(`{d}.{rest:text}`, "2900..T") == "d=2900. rest=T"
+}
+
+// A text hole ends where the words after it first appear.
+expect read_values(`WEIGHT {:text}?`, "WEIGHT (T)? WITH LASHINGS (Y/N)?") is none

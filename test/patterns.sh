@@ -59,6 +59,16 @@ complains '*** {:text} ***' '*** WEIGHT ****** REJECTED ***'
 complains '{:text} {} IS FULL' 'HOLD NO 2 IS FULL'
 try finished,3650, "echo 'NO ERROR: ALL IS WELL.'; echo 'ERROR: 0.0 T LOST. NONE'"
 
+prompt='WEIGHT FOR HOLD {}.' asked='WEIGHT FOR HOLD 2.'
+shows='TONNES ON BOARD: {d}.' shown='TONNES ON BOARD: 2900.'
+try finished,2900,
+
+shows='GM {gm}.{:text}' shown='GM 1.25 M'
+try "set aside,,the calculator didn't show $shows"
+
+prompt='WEIGHT {:text}?' asked='WEIGHT (T)? WITH LASHINGS (Y/N)?'
+try "set aside,,unfamiliar question in place of weight: $asked"
+
 # A line of nearly 1 MiB, the most that a reply can have, with countless ways to fill the holes.
 ones="head -c 1048000 /dev/zero | tr '\\0' 1"
 many_holes='{:text}1{}1{:text}1{}1{:text}1{}1{:text}1{}1{} IS FULL'
