@@ -1,3 +1,5 @@
+import ./template { Hole }
+
 fn read_values(pattern: Str, line: Str) -> Text? {
   values = try Pattern.parse(pattern).read(squeeze(line))
   values.map(value => "{value.name}={value.text}").join(" ")
@@ -55,3 +57,59 @@ test "a number keeps its full stop if the line matches that way" {
 
 // A text hole ends where the words after it first appear.
 expect read_values(`WEIGHT {:text}?`, "WEIGHT (T)? WITH LASHINGS (Y/N)?") is none
+
+// A slow model of the strict reading. It tries every size for each hole, the longest first.
+fn model_read(parts: [Part], line: Str) -> List<Text>? {
+  first = parts.first() else return if line.is_empty() { List<Text>() } else { none }
+  for size in reverse 1..=line.size {
+    if not may_take(parts, line, size) { continue }
+    later = model_read(parts[1..], line[size..]) else continue
+    return if first is :hole(_) { [copy line[..size].trim()] + later } else { later }
+  }
+
+  none
+}
+
+fn may_take(parts: [Part], line: Str, size: Size) -> Bool {
+  match parts {
+    [:literal(words), ..] => line[..size] == words
+    [:hole(Hole { kind: :number, .. }), ..] =>
+      is_uncut_number(line[..size].trim_start(), line[size..])
+    [_, :literal(words), ..] => line.find_bytes(words) == size
+    else => size == line.size
+  }
+}
+
+// All that a number may leave behind is a bare full stop. Nor may it run into another number.
+fn is_uncut_number(number: Str, after: Str) -> Bool {
+  for more in 1..=after.size {
+    if after[..more] != "." and template.is_number("{number}{after[..more]}") { return false }
+  }
+
+  template.is_number(number) and after.bytes is not ['.', '0'..='9', ..]
+}
+
+test "a short line is read just as a slow model reads it" {
+  source = each(
+    `{a}`,
+    `{a}.`,
+    `{a}..`,
+    `{a}.{b}`,
+    `{a}..{b}`,
+    `{a}. {b}`,
+    `{a}.{b:text}`,
+    `{a}.{b:text}E`,
+    `{a}.E{b}`,
+    `{a}1`,
+    `{a:text} {b}.`,
+  )
+  pattern = Pattern.parse(source)
+  var lines: List<Text> = [""]
+  for _ in 0..6 {
+    lines = lines.flat_map(line => ["1", ".", "E", "-", " "].map(mark => "{line}{mark}"))
+    for line in lines.filter(line => line == squeeze(line)) {
+      texts = pattern.read(line).map(values => values.map(value => value.text))
+      expect (line, texts) == (line, model_read(pattern.parts, line))
+    }
+  }
+}
