@@ -24,7 +24,9 @@
 ## Other rules
 - A known prompt out of turn, a complaint, and an expected line that's missing or has two different
   values all set the case aside, as an unfamiliar question does. So does one after the results.
-- A reply that fits two prompts is unfamiliar. So is a line that repeats one of this case's answers.
+- A reply that fits two prompts is unfamiliar, as `HOLD 2.` is with both `HOLD {}` and `HOLD {}.`.
+  So is a line that repeats one of this case's answers.
+- In a prompt or a result, the full stop in `2.E+03` is always the number's, as that in `2.5` is.
 - While backing out, each escape key is tried once and each menu is left once. If that doesn't reach
   the home menu, the calculator is replaced.
 - If the description says how to clear the calculator, a fresh one is cleared too, and has to

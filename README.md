@@ -71,6 +71,10 @@ never empty. There are two readings of a pattern:
   way to fill the holes that gives the whole line. So `ERROR: {:text}.` matches
   `ERROR: 1650.0 T IS OVER THE LIMIT.`, and `{:text} {} IS FULL` matches `HOLD NO 2 IS FULL`.
 
+In both, a full stop that follows a whole number, with no digit after it, may be the pattern's own.
+So `TONNES ON BOARD: {d}.` reads `TONNES ON BOARD: 2900.` as `2900`. If the line also matches with
+the full stop in the number, that comes first, so `TONNES ON BOARD: {d}` reads it as `2900.`.
+
 **Keys** are typed as written, with `{column}` for a number from the table and `{column:text}` for
 other text. The special keys are `<enter>`, `<esc>`, `<tab>`, `<ctrl-a>` to `<ctrl-z>`, and `<lt>`
 for `<`.

@@ -31,32 +31,47 @@ pub fn Pattern.has_words(self) -> Bool {
 
 pub fn Pattern.matches(self, line: Str) -> Bool { @read(line) is not none }
 
+// One way to read the start of a line.
+data Progress { values: List<Value>, rest: Str }
+
 // Returns the values of the named holes, or none unless the whole of a squeezed line matches.
 pub fn Pattern.read(self, line: Str) -> List<Value>? {
-  var values = List<Value>(), rest = line
+  // The best comes first. Of two that reach the same place only the better is kept, so they stay
+  // few.
+  var ways: List<Progress> = [Progress { values: [], rest: line }]
   for at, part in @parts {
-    match part {
-      :literal(words) => rest = try rest.strip_prefix(words)
-      :hole(hole) => {
-        (text, after) = try match hole.kind {
-          :number => cut_number(rest)
-          :text => cut_before(rest, @parts[at + 1..])
+    for way in replace(edit ways, []) {
+      for (text, rest) in cuts(way.rest, part, @parts[at + 1..]) {
+        if ways.any(better => better.rest.size == rest.size) { continue }
+        var values = way.values
+        if part is :hole(hole) and not hole.name.is_empty() {
+          values.push(Value { name: hole.name, text })
         }
 
-        if not hole.name.is_empty() { values.push(Value { name: hole.name, text }) }
-        rest = after
+        ways.push(Progress { values, rest })
       }
     }
   }
 
-  if rest.is_empty() { values } else { none }
+  ways.first_where(way => way.rest.is_empty())?.values
+}
+
+// Returns each start of `text` that a part may take, the best first, along with what's left.
+fn cuts(text: Str, part: Part, following: [Part]) -> List<(Str, Str)> {
+  match part {
+    :literal(words) => if text.strip_prefix(words) is some(rest) { [(words, rest)] } else { [] }
+    :hole(hole) => match hole.kind {
+      :number => number_cuts(text)
+      :text => [cut_before(text, following) else return []]
+    }
+  }
 }
 
 // A number may have padding before it, so "GM ={gm}" reads both "GM = 1.20" and "GM =-11.20".
-fn cut_number(text: Str) -> (Str, Str)? {
+fn number_cuts(text: Str) -> List<(Str, Str)> {
   unpadded = text.trim_start()
-  size = try template.number_size(unpadded)
-  (unpadded[..size], unpadded[size..])
+  sizes = [template.number_size(unpadded), template.size_before_full_stop(unpadded)]
+  sizes.filter_map(found => found.map(size => (unpadded[..size], unpadded[size..])))
 }
 
 // A text hole ends where the words after it first appear, or else at the end of the line.

@@ -63,15 +63,27 @@ pub fn number_size(text: [u8]) -> Size? {
   }
 
   if not has_digits { return none }
-  if text.get(end) is some('e' | 'E' | 'd' | 'D') {
-    exponent = skip_sign(text, end + 1)
-    exponent_end = text.skip(exponent, digits)
-    if exponent_end > exponent { end = exponent_end }
-  }
+  end = skip_exponent(text, end)
 
   // Columns that have run together, as in 12.3456.78, can't be told apart.
   if text.get(end) is some('.') and text.get(end + 1) is some('0'..='9') { return none }
   end
+}
+
+// Returns the size of the whole number that `text` starts with, if the full stop after it could be
+// a sentence's, as in "2. NEXT". That in 2.5 or 2.E+03 couldn't.
+pub fn size_before_full_stop(text: [u8]) -> Size? {
+  start = skip_sign(text, 0)
+  stop = text.skip(start, digits)
+  if stop == start or text.get(stop) is not some('.') { return none }
+  if skip_exponent(text, text.skip(stop + 1, digits)) == stop + 1 { stop } else { none }
+}
+
+fn skip_exponent(text: [u8], at: Size) -> Size {
+  if text.get(at) is not some('e' | 'E' | 'd' | 'D') { return at }
+  start = skip_sign(text, at + 1)
+  end = text.skip(start, digits)
+  if end > start { end } else { at }
 }
 
 fn skip_sign(text: [u8], at: Size) -> Size {
