@@ -145,3 +145,15 @@ test "a complaint's number may have any form that a result's may" {
   expect (complaint_in("OVER BY {number} T", `OVER BY{} T`) is not none)
     == template.is_number(number)
 }
+
+test "a complaint isn't hidden by its likeness to an answer" {
+  // With echoes turned off, it begins as the answer does.
+  expect complaint_in("1650 T IS TOO MUCH\n", `{} T IS TOO MUCH`, ["1650\r"])
+    == "1650 T IS TOO MUCH"
+
+  // It follows the echo of a key that was pressed without Enter.
+  expect complaint_in("YNO ROOM\n", "NO ROOM", ["Y"]) == "NO ROOM"
+
+  // The case has the same name.
+  expect complaint_in("1650\nOVERLOAD\n", "OVERLOAD", ["Overload\r", "1650\r"]) == "OVERLOAD"
+}

@@ -7,7 +7,7 @@ printf 'case,t\nHeavy,1650\n' > cases.csv
 defaults() {
   prompt='WEIGHT?' asked='WEIGHT?'
   shows='DISPLACEMENT {d} T' shown='DISPLACEMENT 3650 T'
-  complaint='ERROR: {:text}.'
+  complaint='ERROR: {:text}.' setup=''
 }
 
 # try EXPECTED [SCRIPT] runs one case, whose weight is answered by the script and then by $shown.
@@ -25,6 +25,7 @@ try() {
 }
 END
   cat > calc.sh <<END
+$setup
 while printf 'MENU? '; read -r c; do
   printf '$asked '; read -r t
   ${2:-}
@@ -58,6 +59,10 @@ complains 'NO ROOM IN HOLD {}.' 'NO ROOM IN HOLD 2.'
 complains '*** {:text} ***' '*** WEIGHT ****** REJECTED ***'
 complains '{:text} {} IS FULL' 'HOLD NO 2 IS FULL'
 try finished,3650, "echo 'NO ERROR: ALL IS WELL.'; echo 'ERROR: 0.0 T LOST. NONE'"
+
+# This terminal doesn't echo, so the complaint comes where an echo would.
+complaint='{} T IS TOO MUCH' setup='stty -echo' prompt='LOAD?' asked='LOAD?'
+try "$complained 1650 T IS TOO MUCH" 'echo "$t T IS TOO MUCH"'
 
 prompt='WEIGHT FOR HOLD {}.' asked='WEIGHT FOR HOLD 2.'
 shows='TONNES ON BOARD: {d}.' shown='TONNES ON BOARD: 2900.'
