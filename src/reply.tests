@@ -157,3 +157,27 @@ test "a complaint isn't hidden by its likeness to an answer" {
   // The case has the same name.
   expect complaint_in("1650\nOVERLOAD\n", "OVERLOAD", ["Overload\r", "1650\r"]) == "OVERLOAD"
 }
+
+type Terminal = echoes_line | echoes_key | echoes_nothing
+
+test "whatever was typed, a complaint is found and the echo of an answer isn't" (
+  earlier: List<Marks>,
+  latest: Marks,
+  said: Marks,
+  terminal: Terminal,
+) {
+  (answer, complaint) = (pattern.squeeze(spell(latest)), pattern.squeeze(spell(said)))
+  if complaint.is_empty() { return }
+  (keys, echo) = match terminal {
+    :echoes_line => ("{answer}\r", "{answer}\r\n")
+    :echoes_key => (copy answer, copy answer)
+    :echoes_nothing => ("{answer}\r", "")
+  }
+
+  typed = earlier.map(marks => "{spell(marks)}\r") + [keys]
+  expect complaint_in(echo, `{:text}`, typed) is none
+
+  // A reply that's just the answer over again is what an echo is.
+  if terminal is :echoes_nothing and complaint == answer { return }
+  expect complaint_in("{echo}{complaint}\r\n", complaint, typed) == complaint
+}
