@@ -3,6 +3,8 @@
 ## Open questions
 - **Should a saved case be checked for complaints again?** It isn't, by rule 6. So a folder from a
   version that missed some complaints may still call such a case finished. Use a new output folder.
+- **What if a case's name fits a complaint, and the calculator prints it again as a title?** That
+  can't be told from a real complaint, so by rule 7 the case is set aside, and needs another name.
 - **Can a complaint's text hole be empty?** It can't, as in other patterns. So `ERROR: {:text}`
   doesn't fit a bare `ERROR:`, which needs a complaint of its own.
 
@@ -27,6 +29,8 @@
 - A reply that fits two prompts is unfamiliar, as `HOLD 2.` is with both `HOLD {}` and `HOLD {}.`.
   So is a line that repeats one of this case's answers.
 - In a prompt or a result, the full stop in `2.E+03` is always the number's, as that in `2.5` is.
+- A reply's first line is an echo, and no complaint, if it's just the latest answer. If it only
+  begins with that answer, it's tried as a complaint both with and without it.
 - While backing out, each escape key is tried once and each menu is left once. If that doesn't reach
   the home menu, the calculator is replaced.
 - If the description says how to clear the calculator, a fresh one is cleared too, and has to

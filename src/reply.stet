@@ -6,12 +6,18 @@ import ./keys
 import ./pattern { Pattern, Value }
 
 // A line that isn't blank, with its spaces squeezed.
-pub data Line { text: Text, may_be_echo: Bool }
+pub data Line {
+  text: Text,
+  may_be_echo: Bool,
+  // The size of the latest answer, if this line opens the reply and begins with it.
+  echo_size: Size,
+}
 
 // `typed` has the keys of each answer so far in this case, since a calculator may repeat any of
 // them, as it does a title.
 pub fn mark_echoes(printed: [Text], typed: [Text]) -> List<Line> {
   echoes = typed.map(answer => pattern.squeeze(keys.visible(answer)).lower_ascii())
+  latest = echoes.last() else ""
   caret = keys.caret_echo(typed.last() else "") else ""
   var lines = List<Line>()
   for at, raw in printed {
@@ -20,8 +26,9 @@ pub fn mark_echoes(printed: [Text], typed: [Text]) -> List<Line> {
     lower = text.lower_ascii()
 
     // A key that's pressed without Enter is echoed on the same line as what follows it.
-    runs_on = at == 0 and echoes.last() is some(echo) and echo != "" and lower.starts_with(echo)
-    lines.push(Line { text, may_be_echo: runs_on or echoes.has(lower) })
+    echo_size = if lines.is_empty() and lower.starts_with(latest) { latest.size } else { 0 }
+    runs_on = at == 0 and echo_size > 0
+    lines.push(Line { text, may_be_echo: runs_on or echoes.has(lower), echo_size })
   }
 
   lines
@@ -66,10 +73,21 @@ pub fn recognize(lines: [Line], prompts: [Prompt]) -> Size? {
   found
 }
 
+// A line that only may be an echo could be a complaint too, so all that's passed over is a first
+// line that has nothing but the latest answer.
 pub fn find_complaint(lines: [Line], complaints: [Pattern]) -> Text? {
-  lines.first_where(
-    line => not line.may_be_echo and complaints.any(each => complaint.fits(each, line.text))
-  )?.text
+  for line in lines {
+    after_echo = line.text[line.echo_size..].trim_start()
+    if after_echo.is_empty() { continue }
+    if fits_any(complaints, line.text) { return line.text }
+    if line.echo_size > 0 and fits_any(complaints, after_echo) { return after_echo }
+  }
+
+  none
+}
+
+fn fits_any(complaints: [Pattern], text: Str) -> Bool {
+  complaints.any(each => complaint.fits(each, text))
 }
 
 pub type Reading = values(List<Value>) | missing | conflicting

@@ -48,7 +48,7 @@ test "a result has to be printed by the calculator, with one value" {
   expect read_line(lines_of("GM 9 M\nGM **** M", ["GM 9 M\r", "4\r"]), gm) == :missing
 }
 
-test "a complaint is found anywhere in a reply, unless it was typed" {
+test "a complaint is found anywhere in a reply, unless it was just typed" {
   complaints = demo().complaints
   expect find_complaint(lines_of("*** BAD\nCHOICE?", []), complaints) == "*** BAD"
   expect find_complaint(lines_of("*** worst\nCHOICE?", ["*** worst\r"]), complaints) is none
