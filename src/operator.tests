@@ -89,6 +89,14 @@ test "after a hang or a crash, the case is tried again on a fresh calculator" {
   expect run_row(edit talk, "A,700,3,,,100,") == "3000.0" and Calculator.starts == 2
 }
 
+test "a case that drew a complaint isn't tried again, though a hang or a crash follows" {
+  var talk = new_session()
+  trouble = each<Action>(:hang, :exit(1))
+  Calculator.next_replies = List.filled(8, []) + [[Action.print("*** NO ROOM\n"), trouble]]
+  expect run_row(edit talk, "A,700,3,,,100,") == "the calculator complained: *** NO ROOM"
+  expect Calculator.starts == 1 and run_row(edit talk, light) == "2000.0"
+}
+
 test "a case that always hangs is set aside" {
   var talk = new_session()
   expect run_row(edit talk, "A,10,31,,,0,") == "the calculator hung (no question within 2s)"

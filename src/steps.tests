@@ -38,6 +38,14 @@ test "a complaint ends a case, even if the right prompt follows it" {
   expect outcome_of("A,,,,,101,") == "the calculator complained: *** LEVEL OUT OF RANGE. IGNORED"
 }
 
+test "a complaint that comes after the next question is still heard" {
+  var talk = at_main_menu()
+  Calculator.pending.push(:print("\n*** NO ROOM\n"))
+  expect follow(edit talk, demo().clear) fails Surprise {
+    reason: "the calculator complained: *** NO ROOM",
+  }
+}
+
 test "a case that's named like a result doesn't change the result" {
   expect outcome_of("GM 9.99 M,700,3,,,100,") == "3000.0 3.33 4.85 2.32 MET"
 }
