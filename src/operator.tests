@@ -97,6 +97,22 @@ test "a case that drew a complaint isn't tried again, though a hang or a crash f
   expect Calculator.starts == 1 and run_row(edit talk, light) == "2000.0"
 }
 
+test "a complaint sets a case aside, whichever answer it's to and whatever follows it" {
+  // Four replies get the calculator ready, and the case has eleven.
+  usual = List.filled(4 + each(0..11), List<Action>())
+  complaint = Action.print("*** NO ROOM\n")
+  sequel = each<Action>(:print("SURE?"), :print("WEIGHT (T)?"), :hang, :exit(1))
+  replies = each<List<List<Action>>>(
+    [[complaint, sequel]],
+    [[complaint, :print("-- MORE --")], [sequel]],
+    [[:print("-- MORE --")], [complaint, sequel]],
+  )
+
+  var talk = new_session()
+  Calculator.next_replies = usual + replies
+  expect run_row(edit talk, "A,700,3,,,100,") == "the calculator complained: *** NO ROOM"
+}
+
 test "a case that always hangs is set aside" {
   var talk = new_session()
   expect run_row(edit talk, "A,10,31,,,0,") == "the calculator hung (no question within 2s)"

@@ -1,11 +1,16 @@
 // Follows a list of steps, and stops at the first thing that isn't as the description says.
 import ./description { Step }
+import ./listener
 import ./pattern { Pattern, Value }
 import ./reply { Line }
-import ./session { Position, Session }
+import ./session { Lost, Position, Session }
 
 // The calculator is waiting for an answer, but the steps can't go on.
 pub data Surprise { reason: Text }
+
+pub spec fn heard_no_complaint(complaints: [Pattern]) -> Bool {
+  every listener.listen returned heard { reply.find_complaint(heard.lines, complaints) is none }
+}
 
 // Types each step's keys at its prompt, and returns the values that the replies showed.
 pub fn follow(edit session: Session, steps: [Step]) -> List<Value> {
@@ -29,6 +34,9 @@ pub fn follow(edit session: Session, steps: [Step]) -> List<Value> {
       and steps.get(read_values.calls.size) is some(step)
       and identical(shows, step.shows)
   }
+
+  // After a complaint it neither succeeds, nor fails in the way that earns another try.
+  claim if succeeds or fails Lost(_) { heard_no_complaint((old session).description.complaints) }
 
   var values = List<Value>()
   expect_prompt(session.position, prompt_before(steps, 0, session.description.home))
