@@ -36,7 +36,7 @@
 - If the description says how to clear the calculator, a fresh one is cleared too, and has to
   confirm it, since some old programs reload a scratch file. Without that, it's taken to be empty.
 - A case that hangs or crashes is tried once more by default. One that met an unfamiliar question
-  isn't.
+  isn't, and nor is one that drew a complaint before the hang or the crash.
 - A surprise while starting or clearing gets a fresh calculator and no escape keys, since they could
   skip a step that every case depends on.
 - After five fresh calculators in a row fail to get ready, the batch stops with its cases pending,

@@ -103,11 +103,15 @@ Proved:
 - Each try at a case comes straight after the clearing steps went as described, or if there are
   none, after a fresh start.
 - A case only finishes if each of its replies showed the lines that it should.
+- A case never finishes if a complaint was found in a reply to any of its tries, even in a reply
+  that ended in a hang or a crash. Every reply is searched, up to its next question. The search
+  itself is only tested, and so is noticing a complaint that comes after that question.
 - A batch that runs to its end leaves every case with an outcome, and changes none that it resumed.
   A case's transcript is saved before its record.
 
 Only tested: reading /proc, marking echoes, matching patterns, picking out the values, checking the
 two input files, turning rows into steps, noticing hangs, ending processes, and results.csv. So is
-resuming, which is tried after simulated kills, power cuts and disk errors. The scripts in test/ use
-real terminals, signals and awkward calculators, and check hundreds of cases for leaked weights.
+resuming, which is tried after simulated kills, power cuts and disk errors. Both readings of a
+pattern are compared with slow models. The scripts in test/ use real terminals, signals, awkward
+calculators and lines of 1 MiB, and check hundreds of cases for leaked weights.
 Only x86-64 has been tried, though the system calls of ARM64 and RISC-V are listed too.

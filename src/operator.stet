@@ -20,6 +20,9 @@ const max_fresh_starts = 5
 pub fn run_case(edit talk: Session, case: Case, attempts: Attempts) -> Outcome {
   claim never uses Calculator.send except [attempt]
 
+  // A case only finishes if none of its tries met a surprise, such as a complaint.
+  claim if succeeds and result is :finished(_) { enter_case never failed Surprise(_) }
+
   talk.note("case {case.name}")
   planned = match case.plan {
     :steps(planned) => planned
@@ -68,6 +71,10 @@ fn enter_case(edit talk: Session, planned: [Step]) -> List<Value> {
     last steps.follow(_, followed) returned values
       and identical(followed, planned)
       and values == result
+  }
+
+  claim if succeeds or fails Lost(_) {
+    session.heard_no_complaint((old talk).description.complaints)
   }
 
   steps.follow(edit talk, planned)
@@ -136,6 +143,7 @@ fn back_out(edit talk: Session) {
       or (asking.position is :prompt(name) and asking.description.menus.get(name) == typed)
   }
 
+  if talk.position is :stopped { return }
   var keys_tried = 0, menus_left = Set<Text>()
   while not is_at_home(talk) {
     if talk.position is :prompt(name) and talk.description.menus.get(name) is some(way_out) {

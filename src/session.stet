@@ -6,6 +6,7 @@ import ./calculator { Calculator }
 import ./description { Description }
 import ./keys
 import ./listener { Allowance, Interrupted, Patience }
+import ./pattern { Pattern }
 import ./printout
 import ./reply { Line }
 
@@ -20,6 +21,8 @@ pub data CannotRun { reason: Text }
 pub type Session {
   pub readonly description: Description,
   pub readonly position: Position = :stopped,
+  // The first complaint in the latest answer's reply, even one that ended in a hang or a crash.
+  pub readonly complaint: Text? = none,
   patience: Patience,
   // The answers in this case so far, whose echoes may come back.
   typed: List<Text> = [],
@@ -54,6 +57,11 @@ pub fn Session.stop(edit self) {
   @position = :stopped
 }
 
+// Whether nothing that was heard while waiting for a question had a complaint in it.
+pub spec fn heard_no_complaint(complaints: [Pattern]) -> Bool {
+  every listener.listen returned heard { reply.find_complaint(heard.lines, complaints) is none }
+}
+
 // Answers the current question, and returns what's printed up to the next one.
 pub fn Session.answer(edit self, answer: Str) -> List<Line> {
   require @position is not :stopped
@@ -63,6 +71,9 @@ pub fn Session.answer(edit self, answer: Str) -> List<Line> {
   claim before Session.await_question(_) { Session.press.calls.size == 1 }
   claim after Session.await_question(_) returned _ { Session.press never called }
 
+  claim if @complaint is none { heard_no_complaint(@description.complaints) }
+
+  @complaint = none
   @press(answer)
   @await_question()
 }
@@ -77,7 +88,8 @@ fn Session.press(edit self, answer: Str) {
   match Calculator.receive(0s) {
     :nothing => {}
     :output(bytes) => {
-      @record(printout.lines(bytes))
+      printed = printout.lines(bytes)
+      @record(printed, reply.mark_echoes(printed, @typed))
       fail @give_up("the calculator printed more after it had asked its question")
     }
     :ended(how) => fail @give_up("the calculator {how}")
@@ -106,10 +118,12 @@ fn Session.await_question(edit self) -> List<Line> {
     last listener.listen returned heard and heard.ending == :prompt(name)
   }
 
+  claim if @complaint is none { heard_no_complaint(@description.complaints) }
+
   var allowance = Allowance.new(@patience), lines = List<Line>()
   loop {
     heard = listener.listen(@description.prompts, @typed, @patience, edit allowance)
-    @record(heard.printed)
+    @record(heard.printed, heard.lines)
     lines.extend(heard.lines)
     match heard.ending {
       :prompt(name) => {
@@ -145,7 +159,11 @@ fn Session.give_up(edit self, reason: Text) -> Lost {
   Lost { reason }
 }
 
-fn Session.record(edit self, printed: [Text]) {
+fn Session.record(edit self, printed: [Text], lines: [Line]) {
+  if @complaint is none {
+    @complaint = reply.find_complaint(lines, @description.complaints)
+  }
+
   for at, line in printed {
     if line.is_empty() and at == printed.size - 1 { continue }
     @transcript.add(if line.is_empty() { "|\n" } else { "| {line}\n" })

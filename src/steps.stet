@@ -1,16 +1,12 @@
 // Follows a list of steps, and stops at the first thing that isn't as the description says.
 import ./description { Step }
-import ./listener
 import ./pattern { Pattern, Value }
 import ./reply { Line }
-import ./session { Lost, Position, Session }
+import ./session { Lost, Position, Session, heard_no_complaint }
 
-// The calculator is waiting for an answer, but the steps can't go on.
+// The steps can't go on, and another try wouldn't help. The calculator is waiting for an answer,
+// unless it was lost after it had complained.
 pub data Surprise { reason: Text }
-
-pub spec fn heard_no_complaint(complaints: [Pattern]) -> Bool {
-  every listener.listen returned heard { reply.find_complaint(heard.lines, complaints) is none }
-}
 
 // Types each step's keys at its prompt, and returns the values that the replies showed.
 pub fn follow(edit session: Session, steps: [Step]) -> List<Value> {
@@ -41,11 +37,12 @@ pub fn follow(edit session: Session, steps: [Step]) -> List<Value> {
   var values = List<Value>()
   expect_prompt(session.position, prompt_before(steps, 0, session.description.home))
   for at, step in steps {
-    lines = session.answer(step.keys)
-    if reply.find_complaint(lines, session.description.complaints) is some(complaint) {
-      fail Surprise { reason: "the calculator complained: {complaint}" }
+    lines = session.answer(step.keys) catch Lost(lost) {
+      expect_no_complaint(session)
+      fail lost
     }
 
+    expect_no_complaint(session)
     expect_prompt(session.position, prompt_before(steps, at + 1, session.description.home))
     values.append(read_values(lines, step.shows))
   }
@@ -56,6 +53,12 @@ pub fn follow(edit session: Session, steps: [Step]) -> List<Value> {
 // The home menu comes after the last step.
 fn prompt_before(steps: [Step], at: Int, home: Str) -> Text {
   if steps.get(at) is some(step) { step.at } else { home }
+}
+
+fn expect_no_complaint(session: Session) {
+  if session.complaint is some(complaint) {
+    fail Surprise { reason: "the calculator complained: {complaint}" }
+  }
 }
 
 fn expect_prompt(position: Position, wanted: Str) {
