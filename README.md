@@ -60,8 +60,8 @@ its reply, and each named hole becomes a column of the results.
 
 **A pattern** matches a whole line, and any run of spaces counts as one. `{name}` stands for a
 number, `{name:text}` for any text, and `{{` for a brace. The name can be left out. A number may have
-a space before it, so `GM ={gm}` reads both `GM = 1.20` and `GM =-11.20`. A hole is
-never empty. There are two readings of a pattern:
+a space before it, so `GM ={gm}` reads both `GM = 1.20` and `GM =-11.20`. A hole takes at least
+one character. There are two readings of a pattern:
 
 - **Prompts and `shows` are read strictly,** so that no answer or result is a guess. A text hole ends
   where the words after it first appear, so `WEIGHT {:text}?` doesn't match
@@ -103,9 +103,9 @@ Proved:
 - Each try at a case comes straight after the clearing steps went as described, or if there are
   none, after a fresh start.
 - A case only finishes if each of its replies showed the lines that it should.
-- A case never finishes if a complaint was found in a reply to any of its tries, even in a reply
-  that ended in a hang or a crash. Every reply is searched, up to its next question. The search
-  itself is only tested, and so is noticing a complaint that comes after that question.
+- The reply to each of a case's steps is searched for complaints, up to the next question, hang or
+  crash. If one is found on any try, the case doesn't finish. The search itself is only tested, and
+  so is noticing a complaint that comes after the question.
 - A batch that runs to its end leaves every case with an outcome, and changes none that it resumed.
   A case's transcript is saved before its record.
 

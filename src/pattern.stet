@@ -36,8 +36,7 @@ data Progress { values: List<Value>, rest: Str }
 
 // Returns the values of the named holes, or none unless the whole of a squeezed line matches.
 pub fn Pattern.read(self, line: Str) -> List<Value>? {
-  // The best comes first. Of two that reach the same place only the better is kept, so they stay
-  // few.
+  // The best comes first. To keep them few, one is dropped if a better one reached the same place.
   var ways: List<Progress> = [Progress { values: [], rest: line }]
   for at, part in @parts {
     for way in replace(edit ways, []) {
