@@ -65,6 +65,10 @@ pub fn recognize(lines: [Line], prompts: [Prompt]) -> Size? {
 
   var found: Size? = none
   for at, prompt in prompts {
+    // So far, the one that was found is the only one that's showing.
+    invariant found is not some(known) or known < at
+    invariant every seen in 0..at { is_showing(lines, prompts[seen]) == (found == seen) }
+
     if not ends_with(lines, prompt) { continue }
     if found is not none { return none }
     found = at
