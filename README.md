@@ -46,7 +46,7 @@ unnoticed. A case is set aside, untyped, if a cell that it needs is blank or isn
 | `prompts` | A name and a pattern for each question. It's the last line that isn't blank, or the last few with `\n` between them |
 | `home` | The main menu's prompt. `start`, `clear` and `case` all have to end there |
 | `start` | The steps from starting the calculator to the main menu |
-| `clear` | The steps that empty it before each case. The last has to `show` a line that confirms it. Without these, each case gets a fresh calculator |
+| `clear` | The steps that empty it before each case. The last has to `show` a line that confirms it, as described below. Without these, each case gets a fresh calculator |
 | `case` | The steps that type a case |
 | `escape_keys` | What to try, in order, to get from anything unexpected to a menu |
 | `menus` | The keys that leave each of the other menus |
@@ -74,6 +74,16 @@ one character. There are two readings of a pattern:
 In both, a full stop that follows a whole number, with no digit after it, may be the pattern's own.
 So `TONNES ON BOARD: {d}.` reads `TONNES ON BOARD: 2900.` as `2900`. If the line also matches with
 the full stop in the number, that comes first, so `TONNES ON BOARD: {d}` reads it as `2900.`.
+
+**A clearing step's `shows` are the evidence that nothing is left on board,** so more is asked of
+them. If the evidence is in doubt, the calculator is replaced.
+
+- A number hole has to hold zero, so `ITEMS {}` is confirmed by `ITEMS 0` and not by `ITEMS 1`. Write
+  out any other figure, as in `DISPLACEMENT 2000.0 T`.
+- No other line of the reply may have the same words with other figures, as `ITEMS 1` does beside
+  `ITEMS 0`. If such a line is normal, as `TANK 2: 0` is beside `TANK 1: 0`, list it too.
+- A text hole could hold anything. So with one, as in `CLEARED AT {:text}`, each case gets a fresh
+  calculator, which is still cleared.
 
 **Keys** are typed as written, with `{column}` for a number from the table and `{column:text}` for
 other text. The special keys are `<enter>`, `<esc>`, `<tab>`, `<ctrl-a>` to `<ctrl-z>`, and `<lt>`

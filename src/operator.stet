@@ -2,6 +2,7 @@
 // back out if anything is unexpected.
 import ./calculator { Calculator }
 import ./cases { Case }
+import ./clearing
 import ./description { Step }
 import ./pattern { Value }
 import ./session { Lost, Session }
@@ -91,7 +92,10 @@ fn make_clear(edit talk: Session) {
   // If there are no such steps, the calculator is a fresh one.
   claim if succeeds and (old talk.description.clear).is_empty() { Session.restart returned _ }
 
-  if not talk.description.clear.is_empty() and is_at_home(talk) and clear(edit talk) { return }
+  if clearing.can_confirm(talk.description.clear) and is_at_home(talk) and clear(edit talk) {
+    return
+  }
+
   var starts = 0
   loop {
     starts += 1
@@ -113,7 +117,7 @@ fn is_at_home(talk: Session) -> Bool { talk.position == :prompt(talk.description
 
 // Returns whether the calculator confirmed that it's clear.
 fn clear(edit talk: Session) -> Bool {
-  _ = steps.follow(edit talk, talk.description.clear) catch e {
+  _ = steps.follow(edit talk, talk.description.clear, is_clearing: true) catch e {
     reason = match e {
       Surprise(surprise) => surprise.reason
       Lost(lost) => lost.reason
@@ -131,7 +135,7 @@ fn clear(edit talk: Session) -> Bool {
 fn start_fresh(edit talk: Session) {
   talk.restart()
   _ = steps.follow(edit talk, talk.description.start)
-  _ = steps.follow(edit talk, talk.description.clear)
+  _ = steps.follow(edit talk, talk.description.clear, is_clearing: true)
 }
 
 // Tries to reach the home menu. Each escape key is tried once, in order, and each menu is left

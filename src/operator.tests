@@ -1,7 +1,7 @@
 import ./description { Description }
 import ./fake_calculator { FakeCalculator }
 import ./listener { Patience }
-import ./samples { case_of, demo }
+import ./samples { case_of, demo, demo_source }
 import ./session { CannotRun }
 import ./stabcalc { Action, Percent }
 
@@ -161,12 +161,20 @@ fn Load.displacement(self) -> Int {
   2000 + Int(@hold else 0) + Int(@deck else 0) + 3 * @fuel + 6 * (@ballast else 0)
 }
 
+table Confirmation | shows: Str {
+  exact            | "ON BOARD: 0 WEIGHTS, 0 TANKS"
+  counts           | `ON BOARD: {} WEIGHTS, {tanks} TANKS`
+  vague            | `ON BOARD: {:text}`
+}
+
 test "whatever its temper, a result has its own case's weights and no others" (
   loads: [Load; 5],
   temper: Percent,
   seed: u16,
+  confirmation: Confirmation,
 ) with Calculator = FakeCalculator.new(temper, seed) {
-  var talk = new_session()
+  source = demo_source.replace(Confirmation.exact.shows, confirmation.shows)
+  var talk = new_session(description.parse(source))
   for load in loads {
     outcome = run_row(edit talk, load.row())
     is_set_aside =

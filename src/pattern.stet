@@ -1,10 +1,10 @@
 // Patterns for the lines that the calculator prints. A pattern always has to match a whole line.
 // Prompts and results are read strictly, here. Complaints are read in complaint.stet.
-import ./template { Mistake, Part }
+import ./template { Hole, Mistake, Part }
 
 pub type Pattern { pub readonly source: Text, pub readonly parts: List<Part> }
 
-// What a named hole matched.
+// What a hole matched.
 pub data Value { name: Text, text: Text }
 
 // Trims a line and reduces each run of spaces to one, since old programs pad their columns.
@@ -29,6 +29,10 @@ pub fn Pattern.has_words(self) -> Bool {
   @parts.any(part => part is :literal(words) and not words.is_blank())
 }
 
+pub fn Pattern.has_text_hole(self) -> Bool {
+  @parts.any(part => part is :hole(hole) and hole.kind is :text)
+}
+
 pub fn Pattern.matches(self, line: Str) -> Bool { @read(line) is not none }
 
 // One way to read the start of a line.
@@ -36,6 +40,15 @@ data Progress { values: List<Value>, rest: Str }
 
 // Returns the values of the named holes, or none unless the whole of a squeezed line matches.
 pub fn Pattern.read(self, line: Str) -> List<Value>? {
+  @read_holes(line, hole => not hole.name.is_empty())
+}
+
+// The same, for the number holes, with or without a name.
+pub fn Pattern.read_numbers(self, line: Str) -> List<Value>? {
+  @read_holes(line, hole => hole.kind is :number)
+}
+
+fn Pattern.read_holes(self, line: Str, is_wanted: fn(Hole) -> Bool) -> List<Value>? {
   // The best comes first. To keep them few, one is dropped if a better one reached the same place.
   var ways: List<Progress> = [Progress { values: [], rest: line }]
   for at, part in @parts {
@@ -43,9 +56,7 @@ pub fn Pattern.read(self, line: Str) -> List<Value>? {
       for (text, rest) in cuts(way.rest, part, @parts[at + 1..]) {
         if ways.any(better => better.rest.size == rest.size) { continue }
         var values = way.values
-        if part is :hole(hole) and not hole.name.is_empty() {
-          values.push(Value { name: hole.name, text })
-        }
+        if part is :hole(hole) and is_wanted(hole) { values.push(Value { name: hole.name, text }) }
 
         ways.push(Progress { values, rest })
       }

@@ -1,5 +1,3 @@
-import ./template { Hole }
-
 fn read_values(pattern: Str, line: Str) -> Text? {
   values = try Pattern.parse(pattern).read(squeeze(line))
   values.map(value => "{value.name}={value.text}").join(" ")

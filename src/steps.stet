@@ -1,4 +1,5 @@
 // Follows a list of steps, and stops at the first thing that isn't as the description says.
+import ./clearing
 import ./description { Step }
 import ./pattern { Pattern, Value }
 import ./reply { Line }
@@ -8,8 +9,9 @@ import ./session { Lost, Position, Session, heard_no_complaint }
 // unless it was lost after it had complained.
 pub data Surprise { reason: Text }
 
-// Types each step's keys at its prompt, and returns the values that the replies showed.
-pub fn follow(edit session: Session, steps: [Step]) -> List<Value> {
+// Types each step's keys at its prompt, and returns the values that the replies showed. With
+// `is_clearing`, no reply may leave a doubt that the calculator is clear.
+pub fn follow(edit session: Session, steps: [Step], is_clearing: Bool = false) -> List<Value> {
   // The answers are the steps', in order, and each is typed at its own prompt.
   claim before Session.answer(asking, typed) {
     steps.get(Session.answer.calls.size) is some(step)
@@ -45,6 +47,7 @@ pub fn follow(edit session: Session, steps: [Step]) -> List<Value> {
     expect_no_complaint(session)
     expect_prompt(session.position, prompt_before(steps, at + 1, session.description.home))
     values.append(read_values(lines, step.shows))
+    if is_clearing { expect_no_doubt(lines, step.shows) }
   }
 
   values
@@ -58,6 +61,12 @@ fn prompt_before(steps: [Step], at: Int, home: Str) -> Text {
 fn expect_no_complaint(session: Session) {
   if session.complaint is some(complaint) {
     fail Surprise { reason: "the calculator complained: {complaint}" }
+  }
+}
+
+fn expect_no_doubt(lines: [Line], shows: [Pattern]) {
+  if clearing.find_doubt(lines, shows) is some(line) {
+    fail Surprise { reason: "the calculator showed {line} when it should have been clear" }
   }
 }
 
