@@ -51,7 +51,7 @@ unnoticed. A case is set aside, untyped, if a cell that it needs is blank or isn
 | `escape_keys` | What to try, in order, to get from anything unexpected to a menu |
 | `menus` | The keys that leave each of the other menus |
 | `standing_answers` | The keys for prompts that can come at any time, such as a pager's |
-| `complaints` | Patterns for lines that mean that an answer was rejected, which sets the case aside |
+| `complaints` | Patterns for lines that mean that an answer was rejected, which sets the case aside. One may have several lines, with `\n` between them |
 | `ignore_columns` | Columns of the table that aren't typed |
 
 **A step** is `{ "at": "weight", "type": "{hold_t}<enter>" }`. With `"if": "hold_t"` it's skipped

@@ -13,7 +13,7 @@ pub fn can_confirm(steps: [Step]) -> Bool {
 // Returns a line that suggests that something is still on board.
 pub fn find_doubt(lines: [Line], shows: [Pattern]) -> Text? {
   // A line that only may be an echo could be the calculator's own.
-  texts = lines.filter(line => line.echo_size < line.text.size).map(line => copy line.text)
+  texts = lines.filter(line => not line.is_bare_echo()).map(line => copy line.text)
   confirming = Set.of(texts.filter(text => is_expected(text, shows)).map(text => outline(text)))
   for text in texts {
     if shows.any(expected => counts_something(expected, text)) { return text }

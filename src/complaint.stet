@@ -1,70 +1,55 @@
-// The generous way to read a pattern. It's for complaints, where the harm is in missing a line.
-//
-// Trying one way after another to fill the holes could take hours on a long line. So all of them
-// are followed at once, in a few passes over the line for each part of the pattern.
+// Searches a reply for the user's complaints.
+import ./description { Complaint }
+import ./generous
 import ./pattern { Pattern }
+import ./reply { Line }
 
-// For each position in a line, including its end, whether the pattern so far can end there.
-type Ends = List<Bool>
-
-const digits = ascii_set("0123456789")
-const signs = ascii_set("+-")
-const exponent_letters = ascii_set("eEdD")
-
-// Whether there's any way to fill the pattern's holes that gives the whole of a squeezed line.
-pub fn fits(complaint: Pattern, line: [u8]) -> Bool {
-  var ends = List.filled_by(line.size + 1, at => at == 0)
-  for part in complaint.parts {
-    ends = match part {
-      :literal(words) => after_words(ends, line, words)
-      :hole(hole) => match hole.kind {
-        :number => after_number(ends, line)
-        :text => after_text(ends)
-      }
-    }
-
-    if not ends.has(true) { return false }
+// Returns the words of the complaint that comes first.
+pub fn find(lines: [Line], complaints: [Complaint]) -> Text? {
+  var first: Text? = none, searched = lines.size
+  for complaint in complaints {
+    end = ends_of(complaint.lines, lines[..searched]).find(true) else continue
+    first = quote(complaint.lines, lines[..end])
+    searched = max(end - 1, 0)
   }
 
-  ends[line.size]
+  first
 }
 
-fn after_words(starts: Ends, line: [u8], words: [u8]) -> Ends {
-  List.filled_by(
-    starts.size,
-    at => at >= words.size and starts[at - words.size] and line[..at].ends_with(words),
-  )
-}
-
-fn after_text(starts: Ends) -> Ends {
-  first = starts.find(true) else starts.size
-  List.filled_by(starts.size, at => at > first)
-}
-
-// The numbers are those of `template.is_number`, with or without a space before them.
-fn after_number(starts: Ends, line: [u8]) -> Ends {
-  signed = after_optional(after_optional(starts, line, " "), line, signs)
-  whole = after_digits(signed, line)
-  fraction = after_digits(after_one(either(signed, whole), line, "."), line)
-  decimal = either(after_optional(whole, line, "."), fraction)
-  exponent = after_optional(after_one(decimal, line, exponent_letters), line, signs)
-  either(decimal, after_digits(exponent, line))
-}
-
-fn after_one(starts: Ends, line: [u8], set: AsciiSet) -> Ends {
-  List.filled_by(starts.size, at => at > 0 and starts[at - 1] and set.has(line[at - 1]))
-}
-
-fn after_optional(starts: Ends, line: [u8], set: AsciiSet) -> Ends {
-  either(starts, after_one(starts, line, set))
-}
-
-fn after_digits(starts: Ends, line: [u8]) -> Ends {
-  var ends = List.filled(starts.size, false)
-  for at, byte in line { ends[at + 1] = digits.has(byte) and (starts[at] or ends[at]) }
+// For each position between the lines, whether the patterns can end there.
+fn ends_of(patterns: [Pattern], lines: [Line]) -> List<Bool> {
+  var ends = List.filled(lines.size + 1, true)
+  for pattern in patterns { ends = after_pattern(ends, lines, pattern) }
   ends
 }
 
-fn either(some_ends: Ends, other_ends: Ends) -> Ends {
-  List.filled_by(some_ends.size, at => some_ends[at] or other_ends[at])
+fn after_pattern(starts: [Bool], lines: [Line], pattern: Pattern) -> List<Bool> {
+  var ends = List.filled(lines.size + 1, false)
+  for at, line in lines {
+    ends[at + 1] = (ends[at] and (line.is_fleeting or line.is_bare_echo()))
+      or (starts[at] and fitting_words(pattern, line) is not none)
+  }
+
+  ends
+}
+
+// A line that only may be an echo could be a complaint too, with or without the answer that it
+// begins with. So all that's passed over is a bare echo.
+fn fitting_words(pattern: Pattern, line: Line) -> Text? {
+  if line.is_bare_echo() { return none }
+  if generous.fits(pattern, line.text) { return line.text }
+  if line.echo_size == 0 { return none }
+  after_echo = line.text[line.echo_size..].trim_start()
+  if generous.fits(pattern, after_echo) { after_echo } else { none }
+}
+
+// The words of a complaint that ends with the last line.
+fn quote(patterns: [Pattern], lines: [Line]) -> Text {
+  var quoted = List<Text>()
+  for line in reverse lines {
+    pattern = patterns.get(patterns.size - 1 - quoted.size) else break
+    if fitting_words(pattern, line) is some(words) { quoted.insert(0, words) }
+  }
+
+  quoted.join(" ")
 }

@@ -7,6 +7,9 @@ import ./template { Mistake }
 // The last lines that the calculator prints before it waits for an answer.
 pub data Prompt { name: Text, lines: List<Pattern> }
 
+// Lines, one after another, which mean that the calculator has rejected something.
+pub data Complaint { lines: List<Pattern> }
+
 // At the prompt named `at`, type `keys`. The reply has to have a line for each of `shows`.
 pub data Step { at: Text, keys: Text, shows: List<Pattern> }
 
@@ -22,8 +25,7 @@ pub data Description {
   // The keys for prompts that may come at any time, such as a pager's.
   standing_answers: Map<Text, Text>,
   escape_keys: List<Text>,
-  // Lines which mean that the calculator has rejected something.
-  complaints: List<Pattern>,
+  complaints: List<Complaint>,
   start: List<Step>,
   clear: List<Step>,
   case: List<CaseStep>,
@@ -64,7 +66,10 @@ pub fn parse(source: [u8]) -> Description {
     menus: inside("menus", () => fixed_answers(written.menus)),
     standing_answers: inside("standing_answers", () => fixed_answers(written.standing_answers)),
     escape_keys: inside("escape_keys", () => written.escape_keys.map(each => fixed_keys(each))),
-    complaints: inside("complaints", () => parse_patterns(written.complaints)),
+    complaints: inside(
+      "complaints",
+      () => written.complaints.flat_map(each => parse_complaint(each)),
+    ),
     start: inside("start", () => written.start.map(step => fixed_step(step))),
     clear: inside("clear", () => written.clear.map(step => fixed_step(step))),
     case: inside("case", () => written.case.map(step => case_step(step))),
@@ -91,8 +96,19 @@ fn parse_patterns(sources: [Text]) -> List<Pattern> {
 
 fn parse_keys(source: Str) -> Keys { inside(json.quote(source), () => Keys.parse(source)) }
 
+fn parse_lines(source: Str) -> List<Pattern> {
+  parse_patterns(source.lines().filter(line => not line.is_blank()).map(line => copy line))
+}
+
+// One that's written over several lines also counts if it's printed on one.
+pub fn parse_complaint(source: Str) -> List<Complaint> {
+  on_one_line = Complaint { lines: parse_patterns([copy source]) }
+  lines = parse_lines(source)
+  if lines.size > 1 { [Complaint { lines }, on_one_line] } else { [on_one_line] }
+}
+
 fn parse_prompt(name: Str, source: Str) -> Prompt {
-  lines = parse_patterns(source.lines().filter(line => not line.is_blank()).map(line => copy line))
+  lines = parse_lines(source)
   if not lines.any(line => line.has_words()) {
     fail Mistake { message: "a prompt needs some words of its own" }
   }

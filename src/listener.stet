@@ -25,7 +25,14 @@ pub type Ending =
   | runaway
   | ended(how: Text)
 
-pub data Heard { printed: List<Text>, lines: List<Line>, ending: Ending }
+pub data Heard {
+  printed: List<Text>,
+  // The lines that prompts and results are read from.
+  lines: List<Line>,
+  // The lines that are searched for complaints.
+  seen: List<Line>,
+  ending: Ending,
+}
 
 // What's left for one answer's reply, including any further pages of it.
 pub type Allowance { deadline: MonotonicTime, bytes: Int }
@@ -118,12 +125,13 @@ fn seems_to_wait(patience: Patience, quiet: Duration) -> Bool {
 fn interpret(output: [u8], prompts: [Prompt], typed: [Text]) -> Heard {
   printed = printout.lines(output)
   lines = reply.mark_echoes(printed, typed)
-  found = reply.recognize(lines, prompts)
-  Heard {
-    printed,
-    lines,
-    ending: if found is some(at) { :prompt(prompts[at].name) } else { :unfamiliar },
+  var seen = copy lines, ending = Ending.unfamiliar
+  if reply.recognize(lines, prompts) is some(at) {
+    reply.mark_prompt(edit seen, prompts[at])
+    ending = :prompt(prompts[at].name)
   }
+
+  Heard { printed, lines, seen, ending }
 }
 
 // When only silence can be judged, a long calculation looks just like an unfamiliar question. So

@@ -1,5 +1,5 @@
 // Patterns for the lines that the calculator prints. A pattern always has to match a whole line.
-// Prompts and results are read strictly, here. Complaints are read in complaint.stet.
+// Prompts and results are read strictly, here. Complaints are read in generous.stet.
 import ./template { Hole, Mistake, Part }
 
 pub type Pattern { pub readonly source: Text, pub readonly parts: List<Part> }

@@ -1,6 +1,5 @@
 // What the calculator has printed since something was last typed, and what that means. Earlier
 // output is never looked at again, so an old prompt can't pass for a new one.
-import ./complaint
 import ./description { Prompt }
 import ./keys
 import ./pattern { Pattern, Value }
@@ -11,7 +10,12 @@ pub data Line {
   may_be_echo: Bool,
   // The size of the latest answer, if this line opens the reply and begins with it.
   echo_size: Size,
+  // Whether it could come between two lines that belong together, as a pager's prompt could.
+  is_fleeting: Bool = false,
 }
+
+// Whether it opens the reply, and has nothing but the latest answer.
+pub fn Line.is_bare_echo(self) -> Bool { @echo_size >= @text.size }
 
 // `typed` has the keys of each answer so far in this case, since a calculator may repeat any of
 // them, as it does a title.
@@ -77,21 +81,9 @@ pub fn recognize(lines: [Line], prompts: [Prompt]) -> Size? {
   found
 }
 
-// A line that only may be an echo could be a complaint too, so all that's passed over is a first
-// line that has nothing but the latest answer.
-pub fn find_complaint(lines: [Line], complaints: [Pattern]) -> Text? {
-  for line in lines {
-    after_echo = line.text[line.echo_size..].trim_start()
-    if after_echo.is_empty() { continue }
-    if fits_any(complaints, line.text) { return line.text }
-    if line.echo_size > 0 and fits_any(complaints, after_echo) { return after_echo }
-  }
-
-  none
-}
-
-fn fits_any(complaints: [Pattern], text: Str) -> Bool {
-  complaints.any(each => complaint.fits(each, text))
+// Marks the lines of the prompt that a reply ends with as fleeting.
+pub fn mark_prompt(edit lines: List<Line>, prompt: Prompt) {
+  for edit line in lines[lines.size - prompt.lines.size..] { line.is_fleeting = true }
 }
 
 pub type Reading = values(List<Value>) | missing | conflicting

@@ -3,10 +3,10 @@
 import printf
 import tasks
 import ./calculator { Calculator }
-import ./description { Description }
+import ./complaint
+import ./description { Complaint, Description }
 import ./keys
 import ./listener { Allowance, Interrupted, Patience }
-import ./pattern { Pattern }
 import ./printout
 import ./reply { Line }
 
@@ -21,8 +21,8 @@ pub data CannotRun { reason: Text }
 pub type Session {
   pub readonly description: Description,
   pub readonly position: Position = :stopped,
-  // The first complaint in the latest answer's reply, even one that ended in a hang or a crash.
-  pub readonly complaint: Text? = none,
+  // Every page of the latest answer's reply, even one that ended in a hang or a crash.
+  pub readonly seen: List<Line> = [],
   patience: Patience,
   // The answers in this case so far, whose echoes may come back.
   typed: List<Text> = [],
@@ -58,8 +58,8 @@ pub fn Session.stop(edit self) {
 }
 
 // Whether nothing that was heard while waiting for a question had a complaint in it.
-pub spec fn heard_no_complaint(complaints: [Pattern]) -> Bool {
-  every listener.listen returned heard { reply.find_complaint(heard.lines, complaints) is none }
+pub spec fn heard_no_complaint(complaints: [Complaint]) -> Bool {
+  every listener.listen returned heard { complaint.find(heard.seen, complaints) is none }
 }
 
 // Answers the current question, and returns what's printed up to the next one.
@@ -71,9 +71,11 @@ pub fn Session.answer(edit self, answer: Str) -> List<Line> {
   claim before Session.await_question(_) { Session.press.calls.size == 1 }
   claim after Session.await_question(_) returned _ { Session.press never called }
 
-  claim if @complaint is none { heard_no_complaint(@description.complaints) }
+  claim if complaint.find(@seen, @description.complaints) is none {
+    heard_no_complaint(@description.complaints)
+  }
 
-  @complaint = none
+  @seen.clear()
   @press(answer)
   @await_question()
 }
@@ -118,12 +120,14 @@ fn Session.await_question(edit self) -> List<Line> {
     last listener.listen returned heard and heard.ending == :prompt(name)
   }
 
-  claim if @complaint is none { heard_no_complaint(@description.complaints) }
+  claim if complaint.find(@seen, @description.complaints) is none {
+    heard_no_complaint(@description.complaints)
+  }
 
   var allowance = Allowance.new(@patience), lines = List<Line>()
   loop {
     heard = listener.listen(@description.prompts, @typed, @patience, edit allowance)
-    @record(heard.printed, heard.lines)
+    @record(heard.printed, heard.seen)
     lines.extend(heard.lines)
     match heard.ending {
       :prompt(name) => {
@@ -159,11 +163,8 @@ fn Session.give_up(edit self, reason: Text) -> Lost {
   Lost { reason }
 }
 
-fn Session.record(edit self, printed: [Text], lines: [Line]) {
-  if @complaint is none {
-    @complaint = reply.find_complaint(lines, @description.complaints)
-  }
-
+fn Session.record(edit self, printed: [Text], seen: [Line]) {
+  @seen.extend(seen)
   for at, line in printed {
     if line.is_empty() and at == printed.size - 1 { continue }
     @transcript.add(if line.is_empty() { "|\n" } else { "| {line}\n" })

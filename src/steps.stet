@@ -1,5 +1,6 @@
 // Follows a list of steps, and stops at the first thing that isn't as the description says.
 import ./clearing
+import ./complaint
 import ./description { Step }
 import ./pattern { Pattern, Value }
 import ./reply { Line }
@@ -59,8 +60,8 @@ fn prompt_before(steps: [Step], at: Int, home: Str) -> Text {
 }
 
 fn expect_no_complaint(session: Session) {
-  if session.complaint is some(complaint) {
-    fail Surprise { reason: "the calculator complained: {complaint}" }
+  if complaint.find(session.seen, session.description.complaints) is some(words) {
+    fail Surprise { reason: "the calculator complained: {words}" }
   }
 }
 

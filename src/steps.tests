@@ -1,4 +1,5 @@
 import ./calculator { Calculator }
+import ./description { Description }
 import ./fake_calculator { FakeCalculator }
 import ./listener { Patience }
 import ./samples { case_of, demo }
@@ -9,8 +10,8 @@ with Calculator = FakeCalculator.new()
 
 const main_menu = "4 COMPUTE 5 CLEAR 9 EXIT\nCHOICE? "
 
-fn at_main_menu() -> Session {
-  var talk = Session.new(demo(), Patience { timeout: 30s })
+fn at_main_menu(described: Description = demo()) -> Session {
+  var talk = Session.new(described, Patience { timeout: 30s })
   talk.restart()
   _ = follow(edit talk, demo().start)
   talk
@@ -43,6 +44,15 @@ test "a complaint that comes after the next question is still heard" {
   Calculator.pending.push(:print("\n*** NO ROOM\n"))
   expect follow(edit talk, demo().clear) fails Surprise {
     reason: "the calculator complained: *** NO ROOM",
+  }
+}
+
+test "a complaint is heard across a pager's prompt" {
+  complaints = description.parse_complaint("ERROR\nTOO HEAVY")
+  var talk = at_main_menu(Description { ..demo(), complaints })
+  Calculator.next_replies = [[:print("ERROR\n-- MORE --")], [:print("TOO HEAVY\n{main_menu}")]]
+  expect follow(edit talk, demo().clear) fails Surprise {
+    reason: "the calculator complained: ERROR TOO HEAVY",
   }
 }
 

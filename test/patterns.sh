@@ -60,6 +60,9 @@ complains '*** {:text} ***' '*** WEIGHT ****** REJECTED ***'
 complains '{:text} {} IS FULL' 'HOLD NO 2 IS FULL'
 try finished,3650, "echo 'NO ERROR: ALL IS WELL.'; echo 'ERROR: 0.0 T LOST. NONE'"
 
+complaint='ERROR\nTOO HEAVY'
+try "$complained ERROR TOO HEAVY" "echo ERROR; echo 'TOO HEAVY'"
+
 # This terminal doesn't echo, so the complaint comes where an echo would.
 complaint='{} T IS TOO MUCH' setup='stty -echo' prompt='LOAD?' asked='LOAD?'
 try "$complained 1650 T IS TOO MUCH" 'echo "$t T IS TOO MUCH"'

@@ -1,0 +1,158 @@
+import ./printout
+import ./samples { demo }
+import ./template { Part }
+
+fn lines_of(output: Str, typed: [Text]) -> List<Line> {
+  reply.mark_echoes(printout.lines(output), typed)
+}
+
+test "a complaint is found anywhere in a reply, unless it was just typed" {
+  complaints = demo().complaints
+  expect find(lines_of("*** BAD\nCHOICE?", []), complaints) == "*** BAD"
+  expect find(lines_of("*** worst\nCHOICE?", ["*** worst\r"]), complaints) is none
+}
+
+fn complaint_in(output: Str, complaint: Str, typed: [Text] = []) -> Text? {
+  find(lines_of(output, typed), description.parse_complaint(complaint))
+}
+
+test "a complaint's hole may hold the words that come after it" {
+  (complaint, line) = each(
+    (`ERROR: {:text}.`, "ERROR: 1650.0 T IS OVER THE LIMIT."),
+    (`NO ROOM IN HOLD {}.`, "NO ROOM IN HOLD 2."),
+    (`*** {:text} ***`, "*** WEIGHT ****** REJECTED ***"),
+    (`{:text} {} IS FULL`, "HOLD NO 2 IS FULL"),
+  )
+  expect complaint_in("{line}\nMENU?", complaint) == line
+}
+
+test "a complaint has to give the whole line" {
+  line = each("NO ERROR: ALL IS WELL.", "ERROR: 0.0 T LOST. NONE", "ERROR: .")
+  expect complaint_in(line, `ERROR: {:text}.`) is none
+}
+
+// There are few, so that a hole often holds the words around it.
+table Mark | written: Str {
+  digit    | "1"
+  stop     | "."
+  exponent | "E"
+  minus    | "-"
+  space    | " "
+  accented | "é"
+}
+
+type Marks = List<Mark> where 1 <= it.size <= 4
+data Filled { hole: Marks, is_number: Bool, words_after: Marks }
+
+fn spell(marks: [Mark]) -> Text { marks.map(mark => mark.written).join("") }
+
+test "however a complaint's holes are filled, the line is a complaint" (
+  opening: Marks?,
+  holes: List<Filled>,
+  ends_in_hole: Bool,
+) {
+  var complaint = if opening is some(marks) { spell(marks) } else { "" }
+  var line = copy complaint
+  for at, filled in holes {
+    text = spell(filled.hole)
+    if text.is_blank() { continue }
+    is_number = filled.is_number and template.is_number(text.trim_start())
+    words = if ends_in_hole and at == holes.size - 1 { "" } else { spell(filled.words_after) }
+    complaint.add(if is_number { `{}` } else { `{:text}` })
+    complaint.add(words)
+    line.add("{text}{words}")
+  }
+
+  if not line.is_blank() {
+    expect complaint_in(line, complaint) == pattern.squeeze(line)
+  }
+}
+
+// A slow model, which tries every way to share out the line among the parts.
+fn can_fill(parts: [Part], line: [u8]) -> Bool {
+  first = parts.first() else return line.is_empty()
+  for size in 1..=line.size {
+    piece = line[..size].utf8() else continue
+    fills = match first {
+      :literal(words) => piece == words
+      :hole(hole) => hole.kind is :text or template.is_number(piece.trim_start())
+    }
+
+    if fills and can_fill(parts[1..], line[size..]) { return true }
+  }
+
+  false
+}
+
+test "a short line is a complaint just if there's a way to fill the holes" {
+  source =
+    each(`{}`, `{}.`, `-{}1`, `{}.{}`, `{} {}`, `{}E{:text}`, `{:text}.{:text}`, `{:text}1{}é`)
+  (parts, complaints) = (template.parse(source), description.parse_complaint(source))
+  var lines: List<Text> = [""]
+  for _ in 0..5 {
+    lines = lines.flat_map(line => Mark.all.map(mark => "{line}{mark.written}"))
+    for line in lines.filter(line => line == pattern.squeeze(line)) {
+      found = find(lines_of(line, []), complaints)
+      expect found == if can_fill(parts, line) { line } else { none }
+    }
+  }
+}
+
+test "a complaint's number may have any form that a result's may" {
+  number = each("-12", "+.5", "5.", "0.15D+01", "1.e-30", "2d2", "1E+", "+-1", "1.2.3", "1E2.5")
+  expect (complaint_in("OVER BY {number} T", `OVER BY{} T`) is not none)
+    == template.is_number(number)
+}
+
+test "a complaint isn't hidden by its likeness to an answer" {
+  // With echoes turned off, it begins as the answer does.
+  expect complaint_in("1650 T IS TOO MUCH\n", `{} T IS TOO MUCH`, ["1650\r"])
+    == "1650 T IS TOO MUCH"
+
+  // It follows the echo of a key that was pressed without Enter.
+  expect complaint_in("YNO ROOM\n", "NO ROOM", ["Y"]) == "NO ROOM"
+
+  // The case has the same name.
+  expect complaint_in("1650\nOVERLOAD\n", "OVERLOAD", ["Overload\r", "1650\r"]) == "OVERLOAD"
+}
+
+type Terminal = echoes_line | echoes_key | echoes_nothing
+
+test "whatever was typed, a complaint is found and the echo of an answer isn't" (
+  earlier: List<Marks>,
+  latest: Marks,
+  said: Marks,
+  terminal: Terminal,
+) {
+  (answer, complaint) = (pattern.squeeze(spell(latest)), pattern.squeeze(spell(said)))
+  if complaint.is_empty() { return }
+  (keys, echo) = match terminal {
+    :echoes_line => ("{answer}\r", "{answer}\r\n")
+    :echoes_key => (copy answer, copy answer)
+    :echoes_nothing => ("{answer}\r", "")
+  }
+
+  typed = earlier.map(marks => "{spell(marks)}\r") + [keys]
+  expect complaint_in(echo, `{:text}`, typed) is none
+
+  // A reply that's just the answer over again is what an echo is.
+  if terminal is :echoes_nothing and complaint == answer { return }
+  expect complaint_in("{echo}{complaint}\r\n", complaint, typed) == complaint
+}
+
+test "a complaint may be written over several lines, as a prompt may" {
+  output = each("ERROR\nTOO HEAVY", "ERROR\nERROR\r\n\r\n  TOO HEAVY\nMENU?", "ERROR TOO HEAVY")
+  expect complaint_in(output, "ERROR\nTOO HEAVY") == "ERROR TOO HEAVY"
+  expect complaint_in("YERROR 7\nHOLD 2.\nIS FULL", "ERROR \{}\nHOLD \{}.\n\{:text} FULL", ["Y"])
+    == "ERROR 7 HOLD 2. IS FULL"
+}
+
+test "all of its lines have to come, one after another" {
+  output = each("ERROR", "TOO HEAVY", "TOO HEAVY\nERROR", "ERROR\nNONE\nTOO HEAVY")
+  expect complaint_in(output, "ERROR\nTOO HEAVY") is none
+}
+
+test "of several complaints, the one that's printed first is reported" {
+  complaints = ["B", "A", "C"].flat_map(source => description.parse_complaint(source))
+  expect find(lines_of("OK\nA\nB\nC", []), complaints) == "A"
+}
