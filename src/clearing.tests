@@ -1,7 +1,7 @@
 import ./printout
 
 fn doubt_in(output: Str, shows: [Text], typed: [Text] = []) -> Text? {
-  lines = reply.mark_echoes(printout.lines(output), typed)
+  lines = reply.mark_echoes(printout.read(output), typed)
   find_doubt(lines, shows.map(source => Pattern.parse(source)))
 }
 

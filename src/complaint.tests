@@ -3,7 +3,7 @@ import ./samples { demo }
 import ./template { Part }
 
 fn lines_of(output: Str, typed: [Text]) -> List<Line> {
-  reply.mark_echoes(printout.lines(output), typed)
+  reply.mark_echoes(printout.read(output), typed)
 }
 
 test "a complaint is found anywhere in a reply, unless it was just typed" {
@@ -155,4 +155,25 @@ test "all of its lines have to come, one after another" {
 test "of several complaints, the one that's printed first is reported" {
   complaints = ["B", "A", "C"].flat_map(source => description.parse_complaint(source))
   expect find(lines_of("OK\nA\nB\nC", []), complaints) == "A"
+}
+
+// Here < stands for a backspace.
+fn rubbed_complaint_in(output: Str, complaint: Str, typed: [Text] = []) -> Text? {
+  complaint_in(output.replace("<", "\u{8}"), complaint, typed)
+}
+
+test "a complaint counts though it's rubbed out" {
+  rubbing = each("<<<", "< << << <", "<<<   <<<", "<<<OK", "<<<<<<")
+  opening = each("", "Y", "Y\n", "Y\nWAIT<<<<", "YWAIT<<<<")
+  expect rubbed_complaint_in("{opening}BAD{rubbing}\nMENU?", "BAD", ["Y"]) == "BAD"
+}
+
+test "so does one of several lines, and what's rubbed out can't split it" {
+  output = each("NO<<\nROOM", "NO\nROOM<<<<", "NO<<ROOM", "NO\n/<-<\nROOM", "NO\nWAIT<<<<ROOM")
+  expect rubbed_complaint_in(output, "NO\nROOM") == "NO ROOM"
+}
+
+test "rubbing out doesn't make a complaint of a longer line, or of an echo" {
+  expect rubbed_complaint_in(each("BADGE< << << << << <", "B<BA<AD<DG<GE<E"), "BAD") is none
+  expect rubbed_complaint_in("BAD<<<\nMENU?", "BAD", ["BAD"]) is none
 }

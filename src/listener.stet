@@ -29,7 +29,7 @@ pub data Heard {
   printed: List<Text>,
   // The lines that prompts and results are read from.
   lines: List<Line>,
-  // The lines that are searched for complaints.
+  // Those and what was rubbed out, which are all searched for complaints.
   seen: List<Line>,
   ending: Ending,
 }
@@ -78,7 +78,7 @@ pub fn listen(
       received = Calculator.receive(0s)
       if received is :nothing {
         heard = interpret(output, prompts, typed)
-        if heard.ending is :prompt(_) { return heard }
+        if heard.ending is not :unfamiliar { return heard }
         if patience.silence is none and Clock.monotonic() - quiet_since >= second_look {
           return heard
         }
@@ -123,20 +123,24 @@ fn seems_to_wait(patience: Patience, quiet: Duration) -> Bool {
 
 // Takes the output to end with a question.
 fn interpret(output: [u8], prompts: [Prompt], typed: [Text]) -> Heard {
-  printed = printout.lines(output)
-  lines = reply.mark_echoes(printed, typed)
-  var seen = copy lines, ending = Ending.unfamiliar
-  if reply.recognize(lines, prompts) is some(at) {
+  printed = printout.read(output)
+  var seen = reply.mark_echoes(printed, typed), ending = Ending.unfamiliar
+  lines = seen.filter(line => not line.is_fleeting)
+  if printed.lacks_drafts {
+    // One of them could have been a complaint.
+    ending = :runaway
+  } else if reply.recognize(lines, prompts) is some(at) {
     reply.mark_prompt(edit seen, prompts[at])
     ending = :prompt(prompts[at].name)
   }
 
-  Heard { printed, lines, seen, ending }
+  Heard { printed: printed.lines, lines, seen, ending }
 }
 
 // When only silence can be judged, a long calculation looks just like an unfamiliar question. So
 // it gets all of its time before any escape key is tried.
 fn ending_when_late(heard: Heard, patience: Patience, quiet: Duration) -> Ending {
+  if heard.ending is :runaway { return :runaway }
   if heard.ending is :prompt(name) {
     return :hung(if quiet >= second_look { name } else { none })
   }

@@ -44,6 +44,10 @@ test "a flood is cut off" {
   expect ending_of([padding, :print("WEIGHT (T)? ")]) == :runaway
 }
 
+test "a prompt that has been rubbed out isn't one" {
+  expect ending_of([:print("WEIGHT (T)?{"\u{8}".repeat(11)}")]) == :unfamiliar
+}
+
 test "a prompt from a calculator that then exits isn't one" {
   expect ending_of([:print("WEIGHT (T)? "), :exit(1)]) == :ended("exited with code 1")
 }

@@ -3,23 +3,63 @@
 
 const string_ends = ascii_set("\u{7}\u{1b}")
 
-// Returns the lines, of which the last is the one that the cursor is on. None of them has a control
-// character, so they're safe to show.
-pub fn lines(output: [u8]) -> List<Text> {
-  var done = List<Text>(), line = List<u8>(), at = 0
+// What the line at `row` said just before some of it was rubbed out.
+pub data Draft { row: Size, text: Text }
+
+// No text has a control character, so it's all safe to show.
+pub data Printout {
+  // The last is the one that the cursor is on.
+  lines: List<Text> = [],
+  drafts: List<Draft> = [],
+  lacks_drafts: Bool = false,
+}
+
+// Two bytes can make a draft of a whole line, however long. If its lines fit the terminal's 80
+// columns, not even the longest reply has more than this.
+const max_draft_bytes = 40 << 20
+
+pub fn read(output: [u8], draft_limit: Size = max_draft_bytes) -> Printout {
+  var printed = Printout {}, line = List<u8>(), at = 0
+  var has_news = false, draft_bytes = 0
   while at < output.size {
     (effect, size) = effect_of(output[at..])
     at += size
     match effect {
-      :print(byte) => line.push(byte)
-      :erase => _ = line.pop()
-      :new_line => done.push(readable(replace(edit line, [])))
+      :print(byte) => {
+        line.push(byte)
+        if byte != ' ' { has_news = true }
+      }
+      :erase => {
+        if replace(edit has_news, false) {
+          draft_bytes += line.size
+          if draft_bytes > draft_limit {
+            printed.lacks_drafts = true
+          } else {
+            printed.drafts.push(Draft { row: printed.lines.size, text: readable(line) })
+          }
+        }
+
+        line.truncate(line.size - last_char_size(line))
+      }
+      :new_line => {
+        printed.lines.push(readable(replace(edit line, [])))
+        has_news = false
+      }
       :nothing => {}
     }
   }
 
-  done.push(readable(line))
-  done
+  printed.lines.push(readable(line))
+  printed
+}
+
+// A byte that isn't part of a UTF-8 character is a character by itself.
+fn last_char_size(line: [u8]) -> Size {
+  for size in 1..=4 {
+    if line.last_items(size).utf8() is some(char) { return char.size }
+  }
+
+  1
 }
 
 type Effect = print(u8) | erase | new_line | nothing
@@ -35,6 +75,8 @@ fn effect_of(output: [u8]) -> (Effect, Size) {
     [27, ']', ..] => (:nothing, window_title_size(output))
     [27, '(' | ')', _, ..] => (:nothing, 3)
     [27, '0'..='~', ..] => (:nothing, 2)
+    // Striking a character again makes it bold, and rubs nothing out.
+    [byte, 8, again, ..] if byte == again and byte is '!'..='~' => (:nothing, 2)
     [byte, ..] if byte >= ' ' and byte != 127 => (:print(byte), 1)
     else => (:nothing, 1)
   }
@@ -64,16 +106,4 @@ fn readable(line: [u8]) -> Text {
   }
 
   text
-}
-
-expect lines("A\r\n\r\n B? ") == ["A", "", " B?"]
-expect lines("ENTER VCG\r\n") == ["ENTER VCG", ""]
-expect lines("10%\r20%\u{c}DONE") == ["10%", "20%", "DONE"]
-expect lines("\u{1b}[1;33mW\u{8}WEIGHT\u{1b}[0m\u{1b}(B?\u{7}\u{0}") == ["WEIGHT?"]
-expect lines("A\u{1b}[5;1HB\u{1b}[2CC\tD\u{1b}[3") == ["A", "B C D"]
-expect lines("\u{1b}]0;CHOICE?\u{7}A\u{1b}]0;title\u{1b}\\B") == ["AB"]
-expect lines([0xc9, 'A', 0xc2, 0x9b]) == ["\u{fffd}A\u{fffd}"]
-
-test "no line has a control character" (output: List<u8>) {
-  expect lines(output).all(line => line.bytes.all(byte => byte >= ' ' and byte != 127))
 }

@@ -3,6 +3,7 @@
 import ./description { Prompt }
 import ./keys
 import ./pattern { Pattern, Value }
+import ./printout { Printout }
 
 // A line that isn't blank, with its spaces squeezed.
 pub data Line {
@@ -10,32 +11,43 @@ pub data Line {
   may_be_echo: Bool,
   // The size of the latest answer, if this line opens the reply and begins with it.
   echo_size: Size,
-  // Whether it could come between two lines that belong together, as a pager's prompt could.
+  // Whether it could come between two lines that belong together, as one that's rubbed out could,
+  // or a pager's prompt.
   is_fleeting: Bool = false,
 }
 
 // Whether it opens the reply, and has nothing but the latest answer.
 pub fn Line.is_bare_echo(self) -> Bool { @echo_size >= @text.size }
 
-// `typed` has the keys of each answer so far in this case, since a calculator may repeat any of
-// them, as it does a title.
-pub fn mark_echoes(printed: [Text], typed: [Text]) -> List<Line> {
+// Returns the lines, with each one's drafts before it as fleeting lines. `typed` has the keys of
+// each answer so far in this case, since a calculator may repeat any of them, as it does a title.
+pub fn mark_echoes(printed: Printout, typed: [Text]) -> List<Line> {
   echoes = typed.map(answer => pattern.squeeze(keys.visible(answer)).lower_ascii())
   latest = echoes.last() else ""
   caret = keys.caret_echo(typed.last() else "") else ""
-  var lines = List<Line>()
-  for at, raw in printed {
-    text = pattern.squeeze(if at == 0 { raw.trim_prefix(caret) } else { raw })
+  var lines = List<Line>(), is_opening = true
+  for (row, raw, is_fleeting) in in_order(printed) {
+    text = pattern.squeeze(if row == 0 { raw.trim_prefix(caret) } else { raw })
     if text.is_empty() { continue }
     lower = text.lower_ascii()
 
     // A key that's pressed without Enter is echoed on the same line as what follows it.
-    echo_size = if lines.is_empty() and lower.starts_with(latest) { latest.size } else { 0 }
-    runs_on = at == 0 and echo_size > 0
-    lines.push(Line { text, may_be_echo: runs_on or echoes.has(lower), echo_size })
+    echo_size = if is_opening and lower.starts_with(latest) { latest.size } else { 0 }
+    runs_on = row == 0 and echo_size > 0
+    lines.push(Line { text, may_be_echo: runs_on or echoes.has(lower), echo_size, is_fleeting })
+    if not is_fleeting { is_opening = false }
   }
 
   lines
+}
+
+// Each text with its row, and whether it's a draft.
+fn in_order(printed: Printout) -> List<(Size, Str, Bool)> {
+  var texts = List<(Size, Str, Bool)>()
+  for draft in printed.drafts { texts.push((draft.row, draft.text, true)) }
+  for row, line in printed.lines { texts.push((row, line, false)) }
+  texts.sort_by_int(text => text.0)
+  texts
 }
 
 // Whether the reply's last lines are the prompt's, and the calculator's own words.
@@ -83,7 +95,11 @@ pub fn recognize(lines: [Line], prompts: [Prompt]) -> Size? {
 
 // Marks the lines of the prompt that a reply ends with as fleeting.
 pub fn mark_prompt(edit lines: List<Line>, prompt: Prompt) {
-  for edit line in lines[lines.size - prompt.lines.size..] { line.is_fleeting = true }
+  var unmarked = prompt.lines.size
+  for edit line in reverse lines {
+    if unmarked == 0 { break }
+    if not replace(edit line.is_fleeting, true) { unmarked -= 1 }
+  }
 }
 
 pub type Reading = values(List<Value>) | missing | conflicting

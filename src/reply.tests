@@ -1,7 +1,7 @@
 import ./printout
 import ./samples { demo }
 
-fn lines_of(output: Str, typed: [Text]) -> List<Line> { mark_echoes(printout.lines(output), typed) }
+fn lines_of(output: Str, typed: [Text]) -> List<Line> { mark_echoes(printout.read(output), typed) }
 
 fn prompt_in(output: Str, typed: [Text] = []) -> Text? {
   prompts = demo().prompts

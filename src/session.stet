@@ -90,8 +90,8 @@ fn Session.press(edit self, answer: Str) {
   match Calculator.receive(0s) {
     :nothing => {}
     :output(bytes) => {
-      printed = printout.lines(bytes)
-      @record(printed, reply.mark_echoes(printed, @typed))
+      printed = printout.read(bytes)
+      @record(printed.lines, reply.mark_echoes(printed, @typed))
       fail @give_up("the calculator printed more after it had asked its question")
     }
     :ended(how) => fail @give_up("the calculator {how}")

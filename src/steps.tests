@@ -56,6 +56,16 @@ test "a complaint is heard across a pager's prompt" {
   }
 }
 
+test "what's rubbed out may be a complaint, but isn't a line that was shown" {
+  (line, reason) = each(
+    ("*** NO ROOM", "the calculator complained: *** NO ROOM"),
+    ("ON BOARD: 0 WEIGHTS, 0 TANKS", "the calculator didn't show ON BOARD: 0 WEIGHTS, 0 TANKS"),
+  )
+  var talk = at_main_menu()
+  Calculator.next_replies = [[], [:print("{line}{"\u{8}".repeat(line.size)}{main_menu}")]]
+  expect follow(edit talk, demo().clear) fails Surprise { reason }
+}
+
 test "a case that's named like a result doesn't change the result" {
   expect outcome_of("GM 9.99 M,700,3,,,100,") == "3000.0 3.33 4.85 2.32 MET"
 }

@@ -63,6 +63,9 @@ try finished,3650, "echo 'NO ERROR: ALL IS WELL.'; echo 'ERROR: 0.0 T LOST. NONE
 complaint='ERROR\nTOO HEAVY'
 try "$complained ERROR TOO HEAVY" "echo ERROR; echo 'TOO HEAVY'"
 
+complaint=ERROR
+try "$complained ERROR" "printf 'ERROR\\b\\b\\b\\b\\b     \\b\\b\\b\\b\\b'"
+
 # This terminal doesn't echo, so the complaint comes where an echo would.
 complaint='{} T IS TOO MUCH' setup='stty -echo' prompt='LOAD?' asked='LOAD?'
 try "$complained 1650 T IS TOO MUCH" 'echo "$t T IS TOO MUCH"'
@@ -84,3 +87,8 @@ complaint=$many_holes
 try finished,3650, "$ones; echo 'X IS FULL'"
 complaint=$many_holes
 try "$complained $(eval "$ones") IS FULL" "$ones; echo ' IS FULL'"
+
+# A spinner may take up a whole reply at the end of a full line, but not of an endless one.
+spin="yes \"\$(printf '\\b/\\b-')\" | tr -d '\\n' | head -c"
+try finished,3650, "printf %080d 1; $spin 1048000; echo"
+try 'set aside,,the calculator printed without end' "printf %0500000d 1; $spin 500000; echo"
