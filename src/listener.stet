@@ -52,11 +52,13 @@ pub fn Allowance.new(patience: Patience) -> Allowance {
   Allowance { deadline: Clock.monotonic() + patience.timeout, bytes: max_reply_bytes }
 }
 
+// `so_far` is what has already been received.
 pub fn listen(
   prompts: [Prompt],
   typed: [Text],
   patience: Patience,
   edit allowance: Allowance,
+  so_far: [u8] = [],
 ) -> Heard {
   // A prompt is only reported if the calculator is reading, and has printed nothing more.
   claim if succeeds and result.ending is :prompt(_) {
@@ -70,7 +72,7 @@ pub fn listen(
 
   claim Calculator.send never called
 
-  var output = List<u8>(), quiet_since = Clock.monotonic()
+  var output = copy so_far, quiet_since = Clock.monotonic()
   loop {
     var received = Calculator.receive(settling_time)
     if received is :nothing and seems_to_wait(patience, Clock.monotonic() - quiet_since) {

@@ -6,8 +6,7 @@ import ./calculator { Calculator }
 import ./complaint
 import ./description { Complaint, Description }
 import ./keys
-import ./listener { Allowance, Interrupted, Patience }
-import ./printout
+import ./listener { Allowance, Heard, Interrupted, Patience }
 import ./reply { Line }
 
 pub type Position = stopped | prompt(name: Text) | unfamiliar(question: Text)
@@ -90,8 +89,9 @@ fn Session.press(edit self, answer: Str) {
   match Calculator.receive(0s) {
     :nothing => {}
     :output(bytes) => {
-      printed = printout.read(bytes)
-      @record(printed.lines, reply.mark_echoes(printed, @typed))
+      // It's heard out, since this may be only the start of a complaint.
+      var allowance = Allowance.new(@patience)
+      @record(listener.listen(@description.prompts, @typed, @patience, edit allowance, bytes))
       fail @give_up("the calculator printed more after it had asked its question")
     }
     :ended(how) => fail @give_up("the calculator {how}")
@@ -127,7 +127,7 @@ fn Session.await_question(edit self) -> List<Line> {
   var allowance = Allowance.new(@patience), lines = List<Line>()
   loop {
     heard = listener.listen(@description.prompts, @typed, @patience, edit allowance)
-    @record(heard.printed, heard.seen)
+    @record(heard)
     lines.extend(heard.lines)
     match heard.ending {
       :prompt(name) => {
@@ -163,10 +163,10 @@ fn Session.give_up(edit self, reason: Text) -> Lost {
   Lost { reason }
 }
 
-fn Session.record(edit self, printed: [Text], seen: [Line]) {
-  @seen.extend(seen)
-  for at, line in printed {
-    if line.is_empty() and at == printed.size - 1 { continue }
+fn Session.record(edit self, heard: Heard) {
+  @seen.extend(heard.seen)
+  for at, line in heard.printed {
+    if line.is_empty() and at == heard.printed.size - 1 { continue }
     @transcript.add(if line.is_empty() { "|\n" } else { "| {line}\n" })
   }
 }

@@ -41,7 +41,12 @@ test "a complaint ends a case, even if the right prompt follows it" {
 
 test "a complaint that comes after the next question is still heard" {
   var talk = at_main_menu()
-  Calculator.pending.push(:print("\n*** NO ROOM\n"))
+  Calculator.pending = each<List<Action>>(
+    [:print("\n*** NO ROOM\n")],
+    [:print("\n"), :print("*** NO ROOM\n")],
+    [:print("\n**"), :pause(3s), :print("* NO ROOM\n"), :hang],
+    [:print("\nSORRY\n"), :print("*** NO ROOM\n"), :exit(1)],
+  )
   expect follow(edit talk, demo().clear) fails Surprise {
     reason: "the calculator complained: *** NO ROOM",
   }
