@@ -94,7 +94,8 @@ for `<`.
 
 `WEIGHT (T)?` may be a prompt, or the first half of `WEIGHT (T)? WITH LASHINGS (Y/N)?`. So loadrun
 asks Linux, through /proc, whether the calculator is asleep waiting for its terminal, and only then
-looks at the text. It doesn't matter how long the line stalls.
+looks at the text. It doesn't matter how long the line stalls. In a pipeline such as `cat | calc` or
+`calc | tee log`, each program has to be waiting for the one before it.
 
 That doesn't work through ssh, a container or an emulator, or for a program that polls its keyboard
 or listens to it while it prints, since those seem to wait either always or never. For them, pass

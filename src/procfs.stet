@@ -32,17 +32,78 @@ table wait_of(processor: Processor, call: Int) -> Wait? {
 // closed to us. So whatever can't be read counts as not waiting, which at worst looks like a hang.
 pub fn is_reading_terminal(processor: Processor, pid: Int) -> Bool {
   terminal = read_status("/proc/{pid}")?.terminal else return false
-  var processes: List<Int> = [pid]
+  threads = threads_under(pid)
+  threads.any(thread => {
+    is_waiting(processor, thread, terminal, input => is_terminal(thread, input, terminal) == true)
+      and are_pipes_idle(processor, thread, threads, terminal)
+  })
+}
+
+// The folders of a process's threads, and of those of all that it has started.
+fn threads_under(pid: Int) -> List<Path> {
+  var processes: List<Int> = [pid], threads = List<Path>()
   while processes.pop() is some(process) {
     for thread in io.list_names("/proc/{process}/task") catch _ { continue } {
       folder: Path = "/proc/{process}/task/{thread}"
-      if is_waiting(processor, folder, terminal) { return true }
+      threads.push(folder)
       children = read_file("{folder}/children") else continue
       processes.extend(children.words().filter_map(child => child.to_int()))
     }
   }
 
-  false
+  threads
+}
+
+// In `cat | calc`, cat is reading even while the calculator is in the middle of a line. So each
+// pipe that a reader feeds has to have a reader that's waiting too, and so on down the pipeline.
+fn are_pipes_idle(processor: Processor, first: Path, threads: [Path], terminal: Int) -> Bool {
+  inputs = Set.of(threads.filter_map(thread => read_descriptor(thread, 0)?.file))
+  var writers: List<Path> = [first], followed = Set<File>()
+  while writers.pop() is some(writer) {
+    for pipe in pipes_fed_by(writer, inputs) else return false {
+      if not followed.add(pipe) { continue }
+      reader = threads.first_where(thread => {
+        is_waiting(processor, thread, terminal, at => read_descriptor(thread, at)?.file == pipe)
+      })
+
+      writers.push(reader else return false)
+    }
+  }
+
+  true
+}
+
+// Those are its standard output if that's a pipe, and any of `inputs` that it writes, other than a
+// device such as /dev/null.
+fn pipes_fed_by(thread: Path, inputs: Set<File>) -> List<File>? {
+  names = io.list_names("{thread}/fdinfo") catch _ { return none }
+  var pipes = List<File>()
+  for number in names.filter_map(name => name.to_int()) {
+    descriptor = try read_descriptor(thread, number)
+    is_input = inputs.has(descriptor.file)
+    if not descriptor.is_write_only or not (is_input or number == 1) { continue }
+
+    // A pipe with no name is on no mount that's listed.
+    mount = find_mount(try read_file("{thread}/mountinfo"), descriptor.file.mount)
+    if mount is not some(listed) or (is_input and not listed.place.starts_with("/dev")) {
+      pipes.push(descriptor.file)
+    }
+  }
+
+  pipes
+}
+
+// A pipe's two ends are the same file.
+data File { mount: Int, inode: Int }
+data Descriptor { file: File, is_write_only: Bool }
+
+fn read_descriptor(thread: Path, number: Int) -> Descriptor? {
+  info = try read_file("{thread}/fdinfo/{number}")
+  Descriptor {
+    file: File { mount: try field(info, "mnt_id:"), inode: try field(info, "ino:") },
+    // The flags are in octal, and O_WRONLY is 1.
+    is_write_only: (try field(info, "flags:")) % 10 == 1,
+  }
 }
 
 fn read_file(path: Path) -> Text? {
@@ -61,11 +122,16 @@ fn read_status(folder: Path) -> Status? {
   Status { is_asleep: state == "S", terminal: try terminal.to_int() }
 }
 
-fn is_waiting(processor: Processor, thread: Path, terminal: Int) -> Bool {
+fn is_waiting(
+  processor: Processor,
+  thread: Path,
+  terminal: Int,
+  is_wanted: fn(Int) -> Bool,
+) -> Bool {
   watched = watched_descriptors(processor, thread) else return false
 
   // A process that has been stopped still shows the call that it was in.
-  watched.any(descriptor => is_terminal(thread, descriptor, terminal) == true)
+  watched.any(descriptor => is_wanted(descriptor))
     and read_status(thread) == Status { is_asleep: true, terminal }
 }
 
@@ -91,13 +157,12 @@ fn epoll_input(line: Str) -> Int? {
 
 // Whether a descriptor is open on the terminal, by the terminal's own name or as /dev/tty.
 fn is_terminal(thread: Path, descriptor: Int, terminal: Int) -> Bool? {
-  info = try read_file("{thread}/fdinfo/{descriptor}")
-  inode = try field(info, "ino:")
-  mount = try find_mount(try read_file("{thread}/mountinfo"), try field(info, "mnt_id:"))
-  if mount.is_devpts { return inode == devpts_inode(terminal) }
+  file = (try read_descriptor(thread, descriptor)).file
+  mount = try find_mount(try read_file("{thread}/mountinfo"), file.mount)
+  if mount.is_devpts { return file.inode == devpts_inode(terminal) }
   if mount.place is not "/dev" | "/dev/tty" { return false }
   alias = file_details.metadata("/dev/tty", true) catch _ { return none }
-  alias?.inode == inode
+  alias?.inode == file.inode
 }
 
 fn field(info: Str, label: Str) -> Int? {

@@ -4,6 +4,7 @@ import system { FakeDisk }
 with Fs, Disk, FileInfo, FileControl = FakeDisk.new()
 
 const mounts = "32 2 254:0 / / rw - ext4 /dev/vda rw\n34 31 0:30 / /dev/pts rw - devpts devpts rw\n"
+const epoll = "flags:\t02\nmnt_id:\t16\nino:\t9\n"
 
 // Its terminal is /dev/pts/2, which is descriptor 0. Descriptor 5 is a pipe, and 6 is a file with
 // the terminal's inode number. The epoll at 7 waits to read the terminal, and the one at 8 to
@@ -16,14 +17,22 @@ fn add_process(pid: Int, syscall: Str, state: Str = "S", children: Str = "") {
     ("syscall", syscall),
     ("children", children),
     ("mountinfo", mounts),
-    ("fdinfo/0", "pos:\t0\nmnt_id:\t34\nino:\t5\n"),
-    ("fdinfo/5", "pos:\t0\nmnt_id:\t15\nino:\t5\n"),
-    ("fdinfo/6", "pos:\t0\nmnt_id:\t32\nino:\t5\n"),
-    ("fdinfo/7", "ino:\t9\ntfd:  5 events: 19 data: 0\ntfd:  0 events: 8000201b data: 1\n"),
-    ("fdinfo/8", "ino:\t9\ntfd:  5 events: 19 data: 0\ntfd:  0 events: 1c data: 1\n"),
+    ("fdinfo/0", "pos:\t0\nflags:\t02\nmnt_id:\t34\nino:\t5\n"),
+    ("fdinfo/5", "pos:\t0\nflags:\t02\nmnt_id:\t15\nino:\t5\n"),
+    ("fdinfo/6", "pos:\t0\nflags:\t02\nmnt_id:\t32\nino:\t5\n"),
+    ("fdinfo/7", "{epoll}tfd:  5 events: 19 data: 0\ntfd:  0 events: 8000201b data: 1\n"),
+    ("fdinfo/8", "{epoll}tfd:  5 events: 19 data: 0\ntfd:  0 events: 1c data: 1\n"),
   ] {
     Fs.files["/proc/{pid}/task/{pid}/{name}"] = contents.bytes
   }
+}
+
+const for_reading = "02000000"
+const for_writing = "02000001"
+
+fn open_pipe(pid: Int, descriptor: Int, inode: Int, flags: Str) {
+  info = "flags:\t{flags}\nmnt_id:\t15\nino:\t{inode}\n"
+  Fs.files["/proc/{pid}/task/{pid}/fdinfo/{descriptor}"] = info.bytes
 }
 
 test "read, select and epoll on the terminal are all waits for it" {
@@ -50,6 +59,34 @@ test "a process that's stopped, or gone, isn't reading" {
 test "the reader may be a child of a wrapper script" {
   add_process(70, "61 0xffffffff 0x7ffd", children: "71 72 ")
   add_process(71, "0 0x0 0x7ffd 0x1")
+  expect is_reading_terminal(:x86, 70)
+}
+
+test "a reader that feeds a pipeline only counts if all of that is waiting" {
+  (reads, sleeps) = ("0 0x0 0x7ffd 0x1", "230 0x0 0x0")
+  (middle, last) = (each(reads, "running"), each(reads, sleeps, "0 0x5 0x7f"))
+  add_process(70, reads, children: "71 72")
+  open_pipe(70, each(1, 4), 101, for_writing)
+  add_process(71, middle)
+  open_pipe(71, 0, 101, for_reading)
+  open_pipe(71, 1, 102, for_writing)
+  add_process(72, last)
+  open_pipe(72, 0, 102, for_reading)
+  expect is_reading_terminal(:x86, 70) == (middle == reads and last == reads)
+}
+
+test "a reader whose output goes to a process that can't be seen doesn't count" {
+  add_process(70, "0 0x0 0x7ffd 0x1")
+  open_pipe(70, 1, 101, for_writing)
+  expect not is_reading_terminal(:x86, 70)
+}
+
+test "a busy helper that it doesn't feed makes no difference" {
+  add_process(70, "0 0x0 0x7ffd 0x1", children: "71")
+  open_pipe(70, 3, 101, for_reading)
+  open_pipe(70, 4, 102, for_writing)
+  add_process(71, "running")
+  open_pipe(71, 0, 101, for_reading)
   expect is_reading_terminal(:x86, 70)
 }
 

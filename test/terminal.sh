@@ -43,6 +43,19 @@ for stall in 'sleep 1' 'sleep 1 | cat'; do
     "$menu; printf 'WEIGHT? '; $stall; printf 'IN POUNDS? '; read -r t"
 done
 
+# Here cat is always reading the terminal, so the calculator behind it has to be waiting too.
+stalling="$menu; printf 'WEIGHT? '; sleep 1; printf 'IN POUNDS? '; read -r t"
+mkfifo fifo
+for front in 'cat |' 'cat | cat |' 'cat < /dev/tty > fifo & exec < fifo;'; do
+  try relayed finished,12, "$front { $plain; }"
+  try relayed "$unfamiliar WEIGHT? IN POUNDS?" "$front { $stalling; }"
+done
+
+# Other pipes and helpers don't keep it from being seen to wait.
+try logged finished,12, "{ $plain; } | tee log"
+try captured finished,12, "$menu; printf 'WEIGHT? '; t=\$(head -n 1); echo TOTAL \$t; $menu"
+try helped finished,12, "sleep 300 | sleep 300 & sleep 300 & exec 2> /dev/null; $plain"
+
 try 'WEIGHT?' "$unfamiliar (nothing was printed)" "$menu; read -r t"
 
 try interrupted "$unfamiliar SURE?" "trap '$menu' INT; $menu; printf 'SURE? '; head -n 1"
