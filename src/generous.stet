@@ -3,6 +3,56 @@
 // Trying one way after another to fill the holes could take hours on a long line. So all of them
 // are followed at once, in a few passes over the line for each part of the pattern.
 import ./pattern { Pattern }
+import ./template { Part }
+
+// Whether the parts can be filled in to give the line up to `to`.
+pub spec fn can_fill(parts: [Part], line: [u8], to: Int) -> Bool {
+  last = parts.last() else return to == 0
+  any from in 0..=to {
+    can_fill(parts[..parts.size - 1], line, from) and fills(last, line, from, to)
+  }
+}
+
+spec fn fills(part: Part, line: [u8], from: Int, to: Int) -> Bool {
+  0 <= from <= to <= line.size and match part {
+    :literal(words) => line[from..to] == words.bytes
+    :hole(hole) => if hole.kind is :text { from < to } else { is_number(line, from, to) }
+  }
+}
+
+// A space, a sign, a decimal and an exponent, of which only the decimal has to be there.
+spec fn is_number(line: [u8], from: Int, to: Int) -> Bool {
+  any start in from..=to {
+    is_lead(line, from, start) and any end in start..=to {
+      is_decimal(line, start, end) and (end == to or is_exponent(line, end, to))
+    }
+  }
+}
+
+spec fn is_lead(line: [u8], from: Int, to: Int) -> Bool {
+  to == from
+    or (to == from + 1 and line.get(from) is some(' ' | '+' | '-'))
+    or (to == from + 2 and line.get(from) is some(' ') and line.get(from + 1) is some('+' | '-'))
+}
+
+// As in 12, 12., .5 or 12.5.
+spec fn is_decimal(line: [u8], from: Int, to: Int) -> Bool {
+  (from < to and are_digits(line, from, to))
+    or (to - from >= 2 and any stop in from..to {
+      line.get(stop) is some('.')
+        and are_digits(line, from, stop)
+        and are_digits(line, stop + 1, to)
+    })
+}
+
+spec fn is_exponent(line: [u8], from: Int, to: Int) -> Bool {
+  start = if line.get(from + 1) is some('+' | '-') { from + 2 } else { from + 1 }
+  line.get(from) is some('e' | 'E' | 'd' | 'D') and start < to and are_digits(line, start, to)
+}
+
+spec fn are_digits(line: [u8], from: Int, to: Int) -> Bool {
+  every at in from..to { line.get(at) is some('0'..='9') }
+}
 
 // For each position in a line, including its end, whether the pattern so far can end there.
 type Ends = List<Bool>
@@ -13,23 +63,55 @@ const exponent_letters = ascii_set("eEdD")
 
 // Whether there's any way to fill the pattern's holes that gives the whole of a squeezed line.
 pub fn fits(complaint: Pattern, line: [u8]) -> Bool {
+  claim result == can_fill(complaint.parts, line, line.size)
+
   var ends = List.filled_by(line.size + 1, at => at == 0)
-  for part in complaint.parts {
-    ends = match part {
-      :literal(words) => after_words(ends, line, words)
-      :hole(hole) => match hole.kind {
-        :number => after_number(ends, line)
-        :text => after_text(ends)
-      }
+  for done, part in complaint.parts {
+    invariant ends.size == line.size + 1
+    invariant every to in 0..=line.size { ends[to] == can_fill(complaint.parts[..done], line, to) }
+
+    if not ends.has(true) {
+      proof stays_unfilled(complaint.parts, done, line)
+      return false
     }
 
-    if not ends.has(true) { return false }
+    ends = after_part(ends, line, part)
   }
 
   ends[line.size]
 }
 
+proof fn stays_unfilled(parts: [Part], done: Int, line: [u8]) {
+  require 0 <= done <= parts.size
+  require every to in 0..=line.size { not can_fill(parts[..done], line, to) }
+  claim every to in 0..=line.size { not can_fill(parts, line, to) }
+
+  if done < parts.size { stays_unfilled(parts[..parts.size - 1], done, line) }
+}
+
+fn after_part(starts: Ends, line: [u8], part: Part) -> Ends {
+  require starts.size == line.size + 1
+  claim result.size == starts.size
+  claim every to in 0..=line.size {
+    result[to] == any from in 0..=to { starts[from] and fills(part, line, from, to) }
+  }
+
+  match part {
+    :literal(words) => after_words(starts, line, words)
+    :hole(hole) => match hole.kind {
+      :number => after_number(starts, line)
+      :text => after_text(starts)
+    }
+  }
+}
+
 fn after_words(starts: Ends, line: [u8], words: [u8]) -> Ends {
+  require starts.size == line.size + 1
+  claim result.size == starts.size
+  claim every to in 0..=line.size {
+    result[to] == any from in 0..=to { starts[from] and line[from..to] == words }
+  }
+
   List.filled_by(
     starts.size,
     at => at >= words.size and starts[at - words.size] and line[..at].ends_with(words),
@@ -37,18 +119,57 @@ fn after_words(starts: Ends, line: [u8], words: [u8]) -> Ends {
 }
 
 fn after_text(starts: Ends) -> Ends {
+  claim result.size == starts.size
+  claim every to in 0..starts.size {
+    result[to] == any from in 0..to { starts[from] }
+  }
+
   first = starts.find(true) else starts.size
   List.filled_by(starts.size, at => at > first)
 }
 
 // The numbers are those of `template.is_number`, with or without a space before them.
 fn after_number(starts: Ends, line: [u8]) -> Ends {
-  signed = after_optional(after_optional(starts, line, " "), line, signs)
-  whole = after_digits(signed, line)
-  fraction = after_digits(after_one(either(signed, whole), line, "."), line)
-  decimal = either(after_optional(whole, line, "."), fraction)
-  exponent = after_optional(after_one(decimal, line, exponent_letters), line, signs)
-  either(decimal, after_digits(exponent, line))
+  require starts.size == line.size + 1
+  claim result.size == starts.size
+  claim every to in 0..=line.size {
+    result[to] == any from in 0..=to { starts[from] and is_number(line, from, to) }
+  }
+
+  decimal = after_decimal(after_lead(starts, line), line)
+  either(decimal, after_exponent(decimal, line))
+}
+
+fn after_lead(starts: Ends, line: [u8]) -> Ends {
+  require starts.size == line.size + 1
+  claim result.size == starts.size
+  claim every to in 0..=line.size {
+    result[to] == any from in 0..=to { starts[from] and is_lead(line, from, to) }
+  }
+
+  after_optional(after_optional(starts, line, " "), line, signs)
+}
+
+fn after_decimal(starts: Ends, line: [u8]) -> Ends {
+  require starts.size == line.size + 1
+  claim result.size == starts.size
+  claim every to in 0..=line.size {
+    result[to] == any from in 0..=to { starts[from] and is_decimal(line, from, to) }
+  }
+
+  whole = after_digits(starts, line)
+  fraction = after_digits(after_one(either(starts, whole), line, "."), line)
+  either(after_optional(whole, line, "."), fraction)
+}
+
+fn after_exponent(starts: Ends, line: [u8]) -> Ends {
+  require starts.size == line.size + 1
+  claim result.size == starts.size
+  claim every to in 0..=line.size {
+    result[to] == any from in 0..=to { starts[from] and is_exponent(line, from, to) }
+  }
+
+  after_digits(after_optional(after_one(starts, line, exponent_letters), line, signs), line)
 }
 
 fn after_one(starts: Ends, line: [u8], set: AsciiSet) -> Ends {
@@ -60,8 +181,22 @@ fn after_optional(starts: Ends, line: [u8], set: AsciiSet) -> Ends {
 }
 
 fn after_digits(starts: Ends, line: [u8]) -> Ends {
+  require starts.size == line.size + 1
+  claim result.size == starts.size
+  claim every to in 0..=line.size {
+    result[to] == any from in 0..to { starts[from] and are_digits(line, from, to) }
+  }
+
   var ends = List.filled(starts.size, false)
-  for at, byte in line { ends[at + 1] = digits.has(byte) and (starts[at] or ends[at]) }
+  for at, byte in line {
+    invariant ends.size == starts.size
+    invariant every to in 0..=at {
+      ends[to] == any from in 0..to { starts[from] and are_digits(line, from, to) }
+    }
+
+    ends[at + 1] = digits.has(byte) and (starts[at] or ends[at])
+  }
+
   ends
 }
 
