@@ -4,10 +4,84 @@ import ./generous
 import ./pattern { Pattern }
 import ./reply { Line }
 
+pub spec fn has_complaint(lines: [Line], complaints: [Complaint]) -> Bool {
+  any complaint in complaints {
+    any end in 0..=lines.size { ends_with(lines[..end], complaint.lines) }
+  }
+}
+
+// Whether the last lines say what the patterns do, apart from fleeting ones and a bare echo.
+spec fn ends_with(lines: [Line], patterns: [Pattern]) -> Bool {
+  pattern = patterns.last() else return true
+  line = lines.last() else return false
+  earlier = lines[..lines.size - 1]
+  (says(line, pattern) and ends_with(earlier, patterns[..patterns.size - 1]))
+    or ((line.is_fleeting or line.echo_size >= line.text.size) and ends_with(earlier, patterns))
+}
+
+spec fn says(line: Line, pattern: Pattern) -> Bool {
+  text = line.text.bytes
+  line.echo_size < text.size
+    and (is_filled(pattern, text)
+      or (line.echo_size > 0 and is_filled(pattern, text[line.echo_size..].trim_start())))
+}
+
+spec fn is_filled(pattern: Pattern, text: [u8]) -> Bool {
+  generous.can_fill(pattern.parts, text, text.size)
+}
+
+// The harm: whatever comes before or after them, lines that spell out a complaint aren't missed.
+pub proof fn none_is_missed(
+  lines: [Line],
+  complaints: [Complaint],
+  complaint: Complaint,
+  start: Size,
+) {
+  require complaints.has(complaint) and start + complaint.lines.size <= lines.size
+  require every at, pattern in complaint.lines { says(lines[start + at], pattern) }
+  claim has_complaint(lines, complaints)
+
+  prove every count in 0..=complaint.lines.size {
+    ends_with(lines[..start + count], complaint.lines[..count])
+  }
+}
+
+// A complaint on one page is a complaint in the whole reply.
+pub proof fn survives_joining(earlier: [Line], later: [Line], complaints: [Complaint]) {
+  claim if has_complaint(earlier, complaints) or has_complaint(later, complaints) {
+    has_complaint(earlier + later, complaints)
+  }
+
+  prove every end in 0..=earlier.size { identical((earlier + later)[..end], earlier[..end]) }
+  prove every complaint in complaints {
+    every end in 0..=later.size {
+      if ends_with(later[..end], complaint.lines) {
+        ends_with((earlier + later)[..earlier.size + end], complaint.lines)
+      }
+    }
+  } by {
+    ignores_earlier(earlier, later[..end], complaint.lines)
+  }
+}
+
+proof fn ignores_earlier(earlier: [Line], later: [Line], patterns: [Pattern]) {
+  claim if ends_with(later, patterns) { ends_with(earlier + later, patterns) }
+
+  if not later.is_empty() and not patterns.is_empty() {
+    ignores_earlier(earlier, later[..later.size - 1], patterns)
+    ignores_earlier(earlier, later[..later.size - 1], patterns[..patterns.size - 1])
+  }
+}
+
 // Returns the words of the complaint that comes first.
 pub fn find(lines: [Line], complaints: [Complaint]) -> Text? {
+  claim (result is not none) == has_complaint(lines, complaints)
+
   var first: Text? = none, searched = lines.size
-  for complaint in complaints {
+  for done, complaint in complaints {
+    invariant 0 <= searched <= lines.size and (first is not none or searched == lines.size)
+    invariant (first is not none) == has_complaint(lines, complaints[..done])
+
     end = ends_of(complaint.lines, lines[..searched]).find(true) else continue
     first = quote(complaint.lines, lines[..end])
     searched = max(end - 1, 0)
@@ -18,16 +92,22 @@ pub fn find(lines: [Line], complaints: [Complaint]) -> Text? {
 
 // For each position between the lines, whether the patterns can end there.
 fn ends_of(patterns: [Pattern], lines: [Line]) -> List<Bool> {
-  var ends = List.filled(lines.size + 1, true)
-  for pattern in patterns { ends = after_pattern(ends, lines, pattern) }
-  ends
-}
+  claim result.size == lines.size + 1
+  claim every end in 0..=lines.size { result[end] == ends_with(lines[..end], patterns) }
 
-fn after_pattern(starts: [Bool], lines: [Line], pattern: Pattern) -> List<Bool> {
-  var ends = List.filled(lines.size + 1, false)
-  for at, line in lines {
-    ends[at + 1] = (ends[at] and (line.is_fleeting or line.is_bare_echo()))
-      or (starts[at] and fitting_words(pattern, line) is not none)
+  var ends = List.filled(lines.size + 1, true)
+  for done, pattern in patterns {
+    invariant ends.size == lines.size + 1
+    invariant every end in 0..=lines.size { ends[end] == ends_with(lines[..end], patterns[..done]) }
+
+    starts = replace(edit ends, List.filled(lines.size + 1, false))
+    for at, line in lines {
+      invariant ends.size == lines.size + 1
+      invariant every end in 0..=at { ends[end] == ends_with(lines[..end], patterns[..done + 1]) }
+
+      ends[at + 1] = (ends[at] and (line.is_fleeting or line.is_bare_echo()))
+        or (starts[at] and fitting_words(pattern, line) is not none)
+    }
   }
 
   ends
@@ -36,6 +116,8 @@ fn after_pattern(starts: [Bool], lines: [Line], pattern: Pattern) -> List<Bool> 
 // A line that only may be an echo could be a complaint too, with or without the answer that it
 // begins with. So all that's passed over is a bare echo.
 fn fitting_words(pattern: Pattern, line: Line) -> Text? {
+  claim (result is not none) == says(line, pattern)
+
   if line.is_bare_echo() { return none }
   if generous.fits(pattern, line.text) { return line.text }
   if line.echo_size == 0 { return none }

@@ -52,6 +52,14 @@ pub fn Allowance.new(patience: Patience) -> Allowance {
   Allowance { deadline: Clock.monotonic() + patience.timeout, bytes: max_reply_bytes }
 }
 
+spec fn received_bytes() -> [u8] {
+  Calculator.receive.calls.flat_map(call => if call.result is some(:output(bytes)) {
+    bytes
+  } else {
+    []
+  })
+}
+
 // `so_far` is what has already been received.
 pub fn listen(
   prompts: [Prompt],
@@ -70,10 +78,19 @@ pub fn listen(
     reply.recognize(result.lines, prompts) is some(at) and prompts[at].name == name
   }
 
+  // However the reply ends, no byte of it is left out of what's searched for complaints.
+  claim if succeeds {
+    last interpret(output, _, _) returned heard
+      and output == so_far + received_bytes()
+      and identical(heard.seen, result.seen)
+  }
+
   claim Calculator.send never called
 
   var output = copy so_far, quiet_since = Clock.monotonic()
   loop {
+    invariant output == so_far + received_bytes()
+
     var received = Calculator.receive(settling_time)
     if received is :nothing and seems_to_wait(patience, Clock.monotonic() - quiet_since) {
       // It may have printed the rest of its question just before it began to read.

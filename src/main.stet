@@ -26,6 +26,10 @@ claim never uses Calculator.send except [Session.press]
 claim never uses Session.press except [Session.answer, Session.await_question]
 claim never uses Session.answer except [steps.follow, operator.back_out]
 
+// Nor is there another way to take what the calculator has printed, which could lose a complaint.
+claim never uses Calculator.receive except [listener.listen, Session.press]
+claim never uses listener.listen except [Session.await_question, Session.press]
+
 // Types loading cases into an old stability calculator.
 type Subcommand =
   | run(Run)          // run a table of cases, or resume it

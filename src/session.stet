@@ -3,7 +3,7 @@
 import printf
 import tasks
 import ./calculator { Calculator }
-import ./complaint
+import ./complaint { has_complaint }
 import ./description { Complaint, Description }
 import ./keys
 import ./listener { Allowance, Heard, Interrupted, Patience }
@@ -58,7 +58,11 @@ pub fn Session.stop(edit self) {
 
 // Whether nothing that was heard while waiting for a question had a complaint in it.
 pub spec fn heard_no_complaint(complaints: [Complaint]) -> Bool {
-  every listener.listen returned heard { complaint.find(heard.seen, complaints) is none }
+  every listener.listen returned heard { not has_complaint(heard.seen, complaints) }
+}
+
+spec fn all_pages() -> [Line] {
+  listener.listen.calls.flat_map(call => if call.result is some(heard) { heard.seen } else { [] })
 }
 
 // Answers the current question, and returns what's printed up to the next one.
@@ -70,7 +74,9 @@ pub fn Session.answer(edit self, answer: Str) -> List<Line> {
   claim before Session.await_question(_) { Session.press.calls.size == 1 }
   claim after Session.await_question(_) returned _ { Session.press never called }
 
-  claim if complaint.find(@seen, @description.complaints) is none {
+  // However the reply ends, all of it is kept to be searched.
+  claim identical(@seen, all_pages())
+  claim if not has_complaint(@seen, @description.complaints) {
     heard_no_complaint(@description.complaints)
   }
 
@@ -86,10 +92,15 @@ fn Session.press(edit self, answer: Str) {
     sent == answer and last Calculator.receive returned :nothing
   }
 
+  // What it has printed is heard out from its first byte, in case it's a complaint.
+  claim not Calculator.receive returned :output(_) or listener.listen called
+  claim before listener.listen(_, _, _, _, so_far) {
+    last Calculator.receive returned :output(bytes) and bytes == so_far
+  }
+
   match Calculator.receive(0s) {
     :nothing => {}
     :output(bytes) => {
-      // It's heard out, since this may be only the start of a complaint.
       var allowance = Allowance.new(@patience)
       @record(listener.listen(@description.prompts, @typed, @patience, edit allowance, bytes))
       fail @give_up("the calculator printed more after it had asked its question")
@@ -120,12 +131,18 @@ fn Session.await_question(edit self) -> List<Line> {
     last listener.listen returned heard and heard.ending == :prompt(name)
   }
 
-  claim if complaint.find(@seen, @description.complaints) is none {
+  claim identical(@seen, old @seen + all_pages())
+  claim if not has_complaint(@seen, @description.complaints) {
     heard_no_complaint(@description.complaints)
   }
 
   var allowance = Allowance.new(@patience), lines = List<Line>()
   loop {
+    invariant identical(@seen, old @seen + all_pages())
+    invariant if not has_complaint(@seen, @description.complaints) {
+      heard_no_complaint(@description.complaints)
+    }
+
     heard = listener.listen(@description.prompts, @typed, @patience, edit allowance)
     @record(heard)
     lines.extend(heard.lines)
@@ -164,6 +181,13 @@ fn Session.give_up(edit self, reason: Text) -> Lost {
 }
 
 fn Session.record(edit self, heard: Heard) {
+  claim identical(@description, old @description) and identical(@seen, old @seen + heard.seen)
+  claim if not has_complaint(@seen, @description.complaints) {
+    not has_complaint(old @seen, @description.complaints)
+      and not has_complaint(heard.seen, @description.complaints)
+  }
+
+  proof complaint.survives_joining(@seen, heard.seen, @description.complaints)
   @seen.extend(heard.seen)
   for at, line in heard.printed {
     if line.is_empty() and at == heard.printed.size - 1 { continue }

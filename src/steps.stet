@@ -1,6 +1,6 @@
 // Follows a list of steps, and stops at the first thing that isn't as the description says.
 import ./clearing
-import ./complaint
+import ./complaint { has_complaint }
 import ./description { Step }
 import ./pattern { Pattern, Value }
 import ./reply { Line }
@@ -9,6 +9,10 @@ import ./session { Lost, Position, Session, heard_no_complaint }
 // The steps can't go on, and another try wouldn't help. The calculator is waiting for an answer,
 // unless it was lost after it had complained.
 pub data Surprise { reason: Text }
+
+spec fn is_content(session: Session) -> Bool {
+  not has_complaint(session.seen, session.description.complaints)
+}
 
 // Types each step's keys at its prompt, and returns the values that the replies showed. With
 // `is_clearing`, no reply may leave a doubt that the calculator is clear.
@@ -37,6 +41,12 @@ pub fn follow(edit session: Session, steps: [Step], is_clearing: Bool = false) -
   // After a complaint it neither succeeds, nor fails in the way that earns another try.
   claim if succeeds or fails Lost(_) { heard_no_complaint((old session).description.complaints) }
 
+  // The same goes for one that runs from one page of a reply to the next.
+  claim if succeeds or fails Lost(_) {
+    every Session.answer(asked, _) returned _ { is_content(asked) }
+      and every Session.answer(asked, _) failed _ { is_content(asked) }
+  }
+
   var values = List<Value>()
   expect_prompt(session.position, prompt_before(steps, 0, session.description.home))
   for at, step in steps {
@@ -60,6 +70,8 @@ fn prompt_before(steps: [Step], at: Int, home: Str) -> Text {
 }
 
 fn expect_no_complaint(session: Session) {
+  claim succeeds == is_content(session)
+
   if complaint.find(session.seen, session.description.complaints) is some(words) {
     fail Surprise { reason: "the calculator complained: {words}" }
   }
