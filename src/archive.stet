@@ -63,6 +63,11 @@ pub fn Archive.save(self, key: Key, case: Case, outcome: Outcome, transcript: St
     Archive.save_transcript(key: recorded, text: transcript) returned _
   }
 
+  claim before Archive.save_record(_, recorded, record) {
+    recorded == key and record.case == case.name and record.outcome == outcome
+  }
+
+  claim before Archive.save_transcript(_, under, text) { under == key and text == transcript }
   claim if succeeds { Archive.save_record(key: key) returned _ }
 
   @save_transcript(key, transcript)
@@ -70,6 +75,7 @@ pub fn Archive.save(self, key: Key, case: Case, outcome: Outcome, transcript: St
 }
 
 fn Archive.save_transcript(self, key: Key, text: Str) {
+  claim before io.save(_, bytes, _) { bytes == text.bytes }
   claim if succeeds { io.save returned _ }
 
   io.save("{@folder}/transcripts/{Text(key)}.txt", text)

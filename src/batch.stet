@@ -6,10 +6,37 @@ import ./operator { Attempts, NeverReady }
 import ./results { Entry }
 import ./session { Session }
 
+spec fn is_resumed(entry: Entry, setup: Setup, retry: Bool) -> Bool {
+  any archive.key_of(case, from) returned key {
+    identical(case, entry.case) and from == setup and key == entry.key
+  }
+    and any Archive.load(_, key) returned saved {
+      key == entry.key
+        and entry.outcome == if retry and saved is some(:set_aside(_)) { none } else { saved }
+    }
+}
+
 // Returns the cases with their saved outcomes. With `retry`, those that were set aside lose theirs.
 pub fn resume(saved: Archive, table: [Case], setup: Setup, retry: Bool) -> List<Entry> {
+  // There's an entry for each row, with that row's key, and no outcome but one saved under that
+  // key.
+  claim if succeeds {
+    result.size == table.size and every at, entry in result {
+      identical(entry.case, table[at]) and is_resumed(entry, setup, retry)
+    }
+  }
+
+  claim before Archive.forget(_, key) {
+    retry and last Archive.load(_, key) returned some(:set_aside(_))
+  }
+
   var entries = List<Entry>()
-  for case in table {
+  for done, case in table {
+    invariant entries.size == done
+    invariant every at, entry in entries {
+      identical(entry.case, table[at]) and is_resumed(entry, setup, retry)
+    }
+
     key = archive.key_of(case, setup)
     var outcome = saved.load(key)
     if retry and outcome is some(:set_aside(_)) {
@@ -24,6 +51,8 @@ pub fn resume(saved: Archive, table: [Case], setup: Setup, retry: Bool) -> List<
 }
 
 pub fn run(saved: Archive, edit talk: Session, edit entries: List<Entry>, attempts: Attempts) {
+  proved require talk.transcript.is_empty()
+
   // Even a run that's killed mustn't leave results that belong to an older table.
   result_names = talk.description.result_names()
   saved.save_results(results.to_csv(entries, result_names))
@@ -43,7 +72,37 @@ pub fn run(saved: Archive, edit talk: Session, edit entries: List<Entry>, attemp
   as_cleanup(() => saved.save_results(results.to_csv(entries, result_names)))
 }
 
+spec fn is_kept_or_saved(entry: Entry, was: Entry) -> Bool {
+  identical(entry.case, was.case)
+    and entry.key == was.key
+    and (entry.outcome == was.outcome
+      or any Archive.save(_, key, case, outcome, _) returned _ {
+        key == entry.key and identical(case, entry.case) and entry.outcome == outcome
+      })
+}
+
 fn run_pending(saved: Archive, edit talk: Session, edit entries: List<Entry>, attempts: Attempts) {
+  proved require talk.transcript.is_empty()
+
+  // Only a case with no outcome is run, and it starts with an empty transcript.
+  claim before operator.run_case(running, case, _) {
+    running.transcript.is_empty()
+      and any entry in old entries { identical(entry.case, case) and entry.outcome is none }
+  }
+
+  // What's saved under a key is the outcome and the transcript of that key's case, just after it
+  // ran.
+  claim before Archive.save(_, key, case, outcome, transcript) {
+    any entry in old entries { entry.key == key and identical(entry.case, case) }
+      and last operator.run_case(ran, typed, _) returned outcome
+      and identical(typed, case)
+      and ran.transcript == transcript
+  }
+
+  // Each entry keeps its case and its key, and the only outcome that it gets is the one saved for
+  // it.
+  claim every at, entry in entries { is_kept_or_saved(entry, (old entries)[at]) }
+
   // Unless the batch is stopped, every case ends with an outcome, and each new one has been saved.
   claim entries.size == old entries.size
   claim if succeeds {

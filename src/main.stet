@@ -30,6 +30,9 @@ claim never uses Session.answer except [steps.follow, operator.back_out]
 claim never uses Calculator.receive except [listener.listen, Session.press]
 claim never uses listener.listen except [Session.await_question, Session.press]
 
+// An outcome is only saved by the loop that claims it for its own case.
+claim never uses Archive.save except [batch.run_pending]
+
 // Types loading cases into an old stability calculator.
 type Subcommand =
   | run(Run)          // run a table of cases, or resume it

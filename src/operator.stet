@@ -21,6 +21,21 @@ const max_fresh_starts = 5
 pub fn run_case(edit talk: Session, case: Case, attempts: Attempts) -> Outcome {
   claim never uses Calculator.send except [attempt]
 
+  // The steps that are typed are this case's own, and the outcome is that of its last try.
+  claim before enter_case(_, entered) { case.plan is :steps(own) and identical(entered, own) }
+  claim if succeeds and result is :finished(results) { last enter_case returned results }
+  claim if succeeds {
+    every enter_case returned results { result == :finished(results) }
+  }
+
+  // It's only set aside untried if its row can't be typed.
+  claim if succeeds { (attempt called) == (case.plan is :steps(_)) }
+  claim attempt.calls.size <= attempts
+
+  // Its transcript opens with its name, and none of that is taken away.
+  claim before attempt(_, _) { Session.note(_, "case {case.name}") returned _ }
+  claim Session.take_transcript never called
+
   // A case only finishes if none of its tries met a surprise, such as a complaint.
   claim if succeeds and result is :finished(_) { enter_case never failed Surprise(_) }
 
@@ -32,6 +47,8 @@ pub fn run_case(edit talk: Session, case: Case, attempts: Attempts) -> Outcome {
 
   var tried = 0
   loop {
+    invariant attempt.calls.size == tried and tried < attempts
+
     tried += 1
     return attempt(edit talk, planned) catch Lost(lost) {
       if tried >= attempts { return set_aside(edit talk, lost.reason) }
@@ -68,6 +85,11 @@ fn attempt(edit talk: Session, planned: [Step]) -> Outcome {
 }
 
 fn enter_case(edit talk: Session, planned: [Step]) -> List<Value> {
+  claim before steps.follow(_, followed, _) {
+    identical(followed, planned) and not steps.follow called
+  }
+
+  claim never uses Calculator.send except [steps.follow]
   claim if succeeds {
     last steps.follow(_, followed) returned values
       and identical(followed, planned)

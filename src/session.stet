@@ -25,7 +25,7 @@ pub type Session {
   patience: Patience,
   // The answers in this case so far, whose echoes may come back.
   typed: List<Text> = [],
-  transcript: Text = "",
+  pub readonly transcript: Text = "",
 }
 
 pub fn Session.new(description: Description, patience: Patience) -> Session {
@@ -202,6 +202,8 @@ pub fn Session.note(edit self, remark: Str) {
 
 // Ends a case, and returns its transcript.
 pub fn Session.take_transcript(edit self) -> Text {
+  claim result == old @transcript and @transcript.is_empty()
+
   @typed.clear()
   replace(edit @transcript, "")
 }
