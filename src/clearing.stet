@@ -4,6 +4,40 @@ import ./description { Step }
 import ./pattern { Pattern }
 import ./reply { Line }
 
+pub spec fn accepts_any_text(steps: [Step]) -> Bool {
+  any step in steps {
+    any line in step.shows {
+      any part in line.parts { part is :hole(hole) and hole.kind is :text }
+    }
+  }
+}
+
+// Every count is zero, and a line that's like an expected one is expected too.
+pub spec fn leaves_no_doubt(lines: [Line], shows: [Pattern]) -> Bool {
+  every line in lines {
+    if line.echo_size < line.text.size {
+      has_only_zeros(line.text, shows)
+        and (is_expected(line.text, shows) or not has_twin(line.text, lines, shows))
+    }
+  }
+}
+
+spec fn has_only_zeros(text: Str, shows: [Pattern]) -> Bool {
+  every expected in shows {
+    if expected.read_numbers(text) is some(numbers) {
+      every number in numbers { is_zero(number.text) }
+    }
+  }
+}
+
+spec fn has_twin(text: Str, lines: [Line], shows: [Pattern]) -> Bool {
+  any other in lines {
+    other.echo_size < other.text.size
+      and is_expected(other.text, shows)
+      and outline(other.text) == outline(text)
+  }
+}
+
 // Whether these steps can tell that a calculator that has been used is clear. A text hole could
 // hold anything, such as a count or the word NOT.
 pub fn can_confirm(steps: [Step]) -> Bool {
@@ -12,12 +46,28 @@ pub fn can_confirm(steps: [Step]) -> Bool {
 
 // Returns a line that suggests that something is still on board.
 pub fn find_doubt(lines: [Line], shows: [Pattern]) -> Text? {
+  claim (result is none) == leaves_no_doubt(lines, shows)
+
+  var confirming = Set<List<u8>>()
+  for done, line in lines {
+    invariant every key: List<u8> {
+      confirming.has(key) == any other in lines[..done] {
+        other.echo_size < other.text.size
+          and is_expected(other.text, shows)
+          and outline(other.text) == key
+      }
+    }
+
+    if not line.is_bare_echo() and is_expected(line.text, shows) {
+      confirming.add(outline(line.text))
+    }
+  }
+
   // A line that only may be an echo could be the calculator's own.
-  texts = lines.filter(line => not line.is_bare_echo()).map(line => copy line.text)
-  confirming = Set.of(texts.filter(text => is_expected(text, shows)).map(text => outline(text)))
-  for text in texts {
-    if shows.any(expected => counts_something(expected, text)) { return text }
-    if not is_expected(text, shows) and confirming.has(outline(text)) { return text }
+  for line in lines {
+    if line.is_bare_echo() { continue }
+    if shows.any(expected => counts_something(expected, line.text)) { return line.text }
+    if not is_expected(line.text, shows) and confirming.has(outline(line.text)) { return line.text }
   }
 
   none

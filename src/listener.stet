@@ -78,11 +78,12 @@ pub fn listen(
     reply.recognize(result.lines, prompts) is some(at) and prompts[at].name == name
   }
 
-  // However the reply ends, no byte of it is left out of what's searched for complaints.
+  // However the reply ends, no byte of it is left out of what's read and searched.
   claim if succeeds {
     last interpret(output, _, _) returned heard
       and output == so_far + received_bytes()
       and identical(heard.seen, result.seen)
+      and identical(heard.lines, result.lines)
   }
 
   claim Calculator.send never called

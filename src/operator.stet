@@ -106,13 +106,19 @@ fn enter_case(edit talk: Session, planned: [Step]) -> List<Value> {
 fn make_clear(edit talk: Session) {
   // The last steps that it follows are the clearing steps, and they all go as described.
   claim if succeeds {
-    last steps.follow(_, followed) returned _ and identical(followed, old talk.description.clear)
+    last steps.follow(_, followed, true) returned _
+      and identical(followed, old talk.description.clear)
   }
 
   claim never uses Calculator.send except [steps.follow, Session.restart]
 
   // If there are no such steps, the calculator is a fresh one.
   claim if succeeds and (old talk.description.clear).is_empty() { Session.restart returned _ }
+
+  // So it is if they'd accept any text at all in a hole.
+  claim if succeeds and clearing.accepts_any_text(old talk.description.clear) {
+    Session.restart returned _
+  }
 
   if clearing.can_confirm(talk.description.clear) and is_at_home(talk) and clear(edit talk) {
     return

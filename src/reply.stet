@@ -106,6 +106,17 @@ pub type Reading = values(List<Value>) | missing | conflicting
 
 // Looks for an expected line. It may be printed twice, but not with different values.
 pub fn read_line(lines: [Line], expected: Pattern) -> Reading {
+  // The values come from a line of the calculator's own, and no such line has others.
+  claim if result is :values(values) {
+    any line in lines { not line.may_be_echo and expected.read(line.text) == values }
+      and every line in lines {
+        if not line.may_be_echo and expected.read(line.text) is some(shown) { shown == values }
+      }
+  }
+
+  claim (result is :missing)
+    == every line in lines { line.may_be_echo or expected.read(line.text) is none }
+
   var found: List<Value>? = none
   for line in lines {
     if line.may_be_echo { continue }

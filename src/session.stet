@@ -65,6 +65,10 @@ spec fn all_pages() -> [Line] {
   listener.listen.calls.flat_map(call => if call.result is some(heard) { heard.seen } else { [] })
 }
 
+spec fn lines_heard() -> [Line] {
+  listener.listen.calls.flat_map(call => if call.result is some(heard) { heard.lines } else { [] })
+}
+
 // Answers the current question, and returns what's printed up to the next one.
 pub fn Session.answer(edit self, answer: Str) -> List<Line> {
   require @position is not :stopped
@@ -73,6 +77,8 @@ pub fn Session.answer(edit self, answer: Str) -> List<Line> {
   claim before Session.press(_, pressed) { pressed == answer or Session.press called }
   claim before Session.await_question(_) { Session.press.calls.size == 1 }
   claim after Session.await_question(_) returned _ { Session.press never called }
+
+  claim if succeeds { result == lines_heard() }
 
   // However the reply ends, all of it is kept to be searched.
   claim identical(@seen, all_pages())
@@ -131,6 +137,7 @@ fn Session.await_question(edit self) -> List<Line> {
     last listener.listen returned heard and heard.ending == :prompt(name)
   }
 
+  claim if succeeds { result == lines_heard() }
   claim identical(@seen, old @seen + all_pages())
   claim if not has_complaint(@seen, @description.complaints) {
     heard_no_complaint(@description.complaints)
@@ -138,7 +145,7 @@ fn Session.await_question(edit self) -> List<Line> {
 
   var allowance = Allowance.new(@patience), lines = List<Line>()
   loop {
-    invariant identical(@seen, old @seen + all_pages())
+    invariant identical(@seen, old @seen + all_pages()) and lines == lines_heard()
     invariant if not has_complaint(@seen, @description.complaints) {
       heard_no_complaint(@description.complaints)
     }

@@ -38,6 +38,24 @@ pub fn follow(edit session: Session, steps: [Step], is_clearing: Bool = false) -
       and identical(shows, step.shows)
   }
 
+  // The values are those of these replies, and no others.
+  claim if succeeds {
+    result
+      == read_values.calls.flat_map(call => if call.result is some(found) { found } else { [] })
+  }
+
+  // When it's clearing, it only succeeds if every reply has left no doubt.
+  claim if succeeds and is_clearing {
+    expect_no_doubt.calls.size == steps.size and expect_no_doubt never failed
+  }
+
+  claim before expect_no_doubt(lines, shows) {
+    last Session.answer returned replied
+      and replied == lines
+      and steps.get(expect_no_doubt.calls.size) is some(step)
+      and identical(shows, step.shows)
+  }
+
   // After a complaint it neither succeeds, nor fails in the way that earns another try.
   claim if succeeds or fails Lost(_) { heard_no_complaint((old session).description.complaints) }
 
@@ -78,6 +96,8 @@ fn expect_no_complaint(session: Session) {
 }
 
 fn expect_no_doubt(lines: [Line], shows: [Pattern]) {
+  claim succeeds == clearing.leaves_no_doubt(lines, shows)
+
   if clearing.find_doubt(lines, shows) is some(line) {
     fail Surprise { reason: "the calculator showed {line} when it should have been clear" }
   }
@@ -98,6 +118,13 @@ fn expect_prompt(position: Position, wanted: Str) {
 
 fn read_values(lines: [Line], shows: [Pattern]) -> List<Value> {
   claim succeeds == shows.all(expected => reply.read_line(lines, expected) is :values(_))
+  claim if succeeds {
+    result == shows.flat_map(expected => if reply.read_line(lines, expected) is :values(found) {
+      found
+    } else {
+      []
+    })
+  }
 
   var values = List<Value>()
   for expected in shows {
