@@ -8,9 +8,14 @@ fn key_for(row: Str, description: Str = "\{}", command: List<Text> = ["calc", "a
   key_of(case_of(row), setup_of(description, command))
 }
 
+fn with_columns_reversed(case: Case) -> Case {
+  Case { ..case, row: Map.of(case.row.entry_list().reversed(), entry => (entry.key, entry.value)) }
+}
+
 test "a key changes with anything that could change the results" {
   key = key_for("A,1,2,,,3,")
   expect key == key_for("A, 1,2,,,3,")
+  expect key == key_of(with_columns_reversed(case_of("A,1,2,,,3,")), setup_of("\{}", ["calc", "a"]))
   expect key != key_for(each("a,1,2,,,3,", "A,1,2,,,4,", "A,,,1,2,3,", "A,1,2,,,3,0"))
   expect key != key_for("A,1,2,,,3,", description: "[]")
   expect key != key_for("A,1,2,,,3,", command: ["calc a"])
@@ -33,6 +38,19 @@ test "an outcome is kept, with its transcript, until it's forgotten" {
 
   archive.forget(key)
   expect archive.load(key) is none
+}
+
+// If this fails, an upgrade would lose the cases in the user's output folders.
+test "a record that an earlier version saved is still found and read" {
+  (saved, outcome) = each<(Str, Outcome)>(
+    (
+      `{"finished":[{"name":"gm_m","text":"2.32"}]}`,
+      :finished([Value { name: "gm_m", text: "2.32" }]),
+    ),
+    (`{"set_aside":"hung"}`, :set_aside("hung")),
+  )
+  Fs.files["out/records/A-e36561de918e6977.json"] = "\{\"case\":\"A\",\"outcome\":{saved}}\n".bytes
+  expect Archive.open("out").load(key_for("A,1,2,,,3,")) == outcome
 }
 
 test "a damaged record isn't taken for a missing one" {

@@ -4,6 +4,7 @@ import ./calculator { Calculator }
 import ./fake_calculator { FakeCalculator }
 import ./listener { Interrupted, Patience }
 import ./samples { demo, demo_source, header }
+import ./session { CannotRun }
 import ./stabcalc { Action }
 
 with Calculator = FakeCalculator.new(),
@@ -82,4 +83,31 @@ test "if the calculator never gets ready, the cases stay pending" {
 
   run_table(rows)
   expect not Fs.files.has("out/failed-start.txt")
+}
+
+test "a case that --retry didn't get to stays pending" {
+  run_table(rows)
+  Calculator.is_missing = true
+  expect run_table(rows, retry: true) fails CannotRun { .. }
+  Calculator.is_missing = false
+  run_table(rows)
+  expect names_typed() == "ABCDBC"
+}
+
+test "an edited row's old result is gone before the calculator is started" {
+  run_table("A,700,3,,,100,\n")
+  (_, early_rows) = tasks.all(
+    () => run_table("A,800,3,,,100,\n"),
+    () => {
+      _ = tasks.sleep(20ms)
+      result_rows()
+    },
+  )
+
+  expect early_rows[1] == "A,pending,,,,,,"
+}
+
+test "one case's name isn't taken for an echo in the next" {
+  run_table("LEVEL OF TANK 1 (%)?,,,,,0,\nD,,,,,0,\n")
+  expect result_rows()[2].starts_with("D,finished")
 }

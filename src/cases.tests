@@ -25,6 +25,7 @@ test "a blank cell skips the steps that depend on it" {
 }
 
 test "a row that can't be typed as it stands has no steps" {
+  expect typed_for("A,,,,,,") == "fuel_pct is blank"
   expect typed_for("A,800,,,,10,") == "hold_vcg is blank"
   expect typed_for(`A,"1,200",3,,,10,`) == "hold_t isn't a number: 1,200"
   expect typed_for("A,,3.5,,,10,").starts_with("hold_vcg is filled in")

@@ -29,6 +29,12 @@ test "the rest of a line may come just before the calculator is seen to read"
   expect next_ending() == :unfamiliar
 }
 
+test "a calculator that's still reading for its last question gets a second look"
+    with Calculator = FakeCalculator.scripted([[:pause(100ms), :print("WEIGHT (T)? ")]]) {
+  Calculator.activity.answer_next(:reading)
+  expect next_ending() == :prompt("weight")
+}
+
 test "a calculator that never reads has hung, even if it shows a prompt" {
   expect ending_of([:print("WEIGHT (T)? "), :hang]) == :hung("weight")
 }

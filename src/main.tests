@@ -57,6 +57,34 @@ test "the exit code says whether any case was set aside" with scenarios {
   })
 }
 
+// The names of the cases that a command runs.
+fn cases_run(command: Str) -> Text {
+  run_command(command).stderr.lines().map(line => copy line.words().get(1) else "?").join("")
+}
+
+test "a saved case is only run again after a change that could alter it" with scenarios {
+  with_batch(() => {
+    expect cases_run(run) == "A:B:C:"
+    expect cases_run(run.replace("--out", "--timeout 9s --out")) == ""
+    expect cases_run(run.replace("--out", "--retry --out")) == "B:"
+    expect cases_run("{run}2") == "A:B:C:"
+    expect cases_run("{run} other-ship") == "A:B:C:"
+
+    write_file("calc.json", demo_source.replace("gm_m", "gm"))
+    expect cases_run(run) == "A:B:C:"
+  })
+}
+
+test "a case that hangs gets as many tries as were asked for" with scenarios {
+  (option, retries) = each(("", 1), ("--attempts 1", 0), ("--attempts 3", 2))
+  with_batch(() => {
+    write_file("cases.csv", "{header}A,10,31,,,0,\n")
+    expect run_command(run.replace("--out", "{option} --timeout 1s --out")).exit_code == 1
+    name = (read_file("out/results.csv") else "").trim().cut_last(',').1 else ""
+    expect (read_file("out/{name}") else "").count("so the case is tried again") == retries
+  })
+}
+
 test "bad input is refused before anything is typed" with scenarios {
   with_batch(() => {
     expect run_command(run.replace("calc.json", "x")) == refusal("x: no such file or folder")

@@ -77,6 +77,13 @@ test "a question that comes up between two cases isn't answered" {
   expect answers_to("IDLE").is_empty()
 }
 
+test "a calculator that ends between two cases is replaced" {
+  var talk = new_session()
+  _ = run_row(edit talk, "A,700,3,,,100,")
+  Calculator.pending.push(:exit(0))
+  expect run_row(edit talk, light) == "2000.0" and Calculator.starts == 2
+}
+
 test "with no way to clear, each case gets a fresh calculator" {
   var talk = new_session(Description { ..demo(), clear: [] })
   expect run_row(edit talk, "A,700,3,,,100,") == "3000.0" and run_row(edit talk, light) == "2000.0"

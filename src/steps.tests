@@ -107,6 +107,13 @@ test "a pager that never ends counts as a hang" {
   expect talk.position == :stopped and Calculator.running is none
 }
 
+test "a calculator that ends while it waits is stopped, and sent nothing" {
+  var talk = at_main_menu()
+  Calculator.pending.push(:exit(0))
+  expect follow(edit talk, demo().clear) fails Lost { reason: "the calculator exited with code 0" }
+  expect talk.position == :stopped and Calculator.running is none and Calculator.exchanges.size == 1
+}
+
 test "the transcript says who said what" {
   var talk = at_main_menu()
   expect talk.take_transcript() == """
