@@ -1,8 +1,14 @@
 # Notes
 
 ## Open questions
-- **Should a saved case be checked for complaints again?** It isn't, by rule 6. So a folder from a
-  version that missed some complaints may still call such a case finished. Use a new output folder.
+- **Should a saved case be checked again?** It isn't, by rule 6. So a folder from a version that
+  missed some complaints, or took any count for a clearing, may still call such a case finished. Use
+  a new output folder.
+- **What should a hole in a clearing step's `shows` accept?** For rule 3, a number has to be zero. So
+  `DISPLACEMENT {} T` stops the batch until its figure is written out. Any text is accepted, but only
+  from a fresh calculator, so a text hole can't notice one that reloads weights and fails to clear.
+- **How long after a case's last question could a complaint still come?** No time is allowed for it,
+  since the calculator was seen to be waiting. One that comes later only gets the calculator replaced.
 - **What if a case's name fits a complaint, and the calculator prints it again as a title?** That
   can't be told from a real complaint, so by rule 7 the case is set aside, and needs another name.
 - **Can a complaint's text hole be empty?** It can't, as in other patterns. So `ERROR: {:text}`
@@ -31,6 +37,8 @@
 - In a prompt or a result, the full stop in `2.E+03` is always the number's, as that in `2.5` is.
 - A reply's first line is an echo, and no complaint, if it's just the latest answer. If it only
   begins with that answer, it's tried as a complaint both with and without it.
+- A complaint of several lines also counts on one line, or with a pager's prompt or rubbed-out text
+  between its lines. What's rubbed out is never a prompt or a result, and isn't in the transcript.
 - While backing out, each escape key is tried once and each menu is left once. If that doesn't reach
   the home menu, the calculator is replaced.
 - If the description says how to clear the calculator, a fresh one is cleared too, and has to
@@ -43,7 +51,11 @@
   and the transcript is in failed-start.txt.
 - `--timeout` runs from an answer to the next prompt that has no standing answer, even while the
   calculator prints. More than 1 MiB of output in that time counts as a hang, and so does output
-  that arrives after a question was accepted and before it's answered.
+  that arrives after a question was accepted and before it's answered. That's first heard to its
+  end, in case it's a complaint. Lines of over 80 columns that are rubbed out and redrawn count as a
+  hang once their versions add up to 40 MiB.
+- A calculator that writes to a helper's input by a pipe only counts as waiting if the helper is seen
+  to wait too. If the helper polls, it needs `--silence`.
 - With `--silence`, a question is only called unfamiliar once `--timeout` has run out.
 - A calculator is ended by SIGHUP, and a second later by SIGKILL, along with all that it started.
 - Its terminal is 80 by 24, with TERM=dumb. Colors are ignored, and a cursor move begins a new line,

@@ -97,33 +97,66 @@ asks Linux, through /proc, whether the calculator is asleep waiting for its term
 looks at the text. It doesn't matter how long the line stalls. In a pipeline such as `cat | calc` or
 `calc | tee log`, each program has to be waiting for the one before it.
 
-That doesn't work through ssh, a container or an emulator, or for a program that polls its keyboard
-or listens to it while it prints, since those seem to wait either always or never. For them, pass
+That doesn't work through ssh, a socket, a container or an emulator, or for a program that polls its
+keyboard or listens to it while it prints, since those seem to wait either always or never. One that
+never does is set aside with a hint, but nothing warns of one that always does. For both, pass
 `--silence 2s`, with a time that's longer than any pause in the middle of a line. A known prompt
 then counts after that much silence, which is only as safe as the time that you chose.
 
 ## What's proved, and what's tested
 
-Proved:
+**Proved about what's typed:**
 
-- A step's keys are typed only at that step's prompt, and in order. All else that's typed is a
-  standing answer at its own prompt, a menu's way out at that menu, or an escape key.
-- A cell that fills a hole is unchanged, isn't blank and has no control key in it.
+- A case's keys are those of the steps that were made from its own row. Each step's are typed only at
+  that step's prompt, and in order. All else that's typed is the steps that start and clear the
+  calculator, a standing answer at its own prompt, a menu's way out at that menu, or an escape key.
+- A cell that fills a hole is unchanged, isn't blank and has no control key in it. The rest of turning
+  a row into steps is only tested.
 - A prompt is accepted only after the calculator was reported to be reading, unless you pass
-  `--silence`, and had printed nothing more. Nothing is typed if more has arrived since.
-- The lines taken for a prompt fit that prompt and no other, and none is marked as an echo.
-- Each try at a case comes straight after the clearing steps went as described, or if there are
-  none, after a fresh start.
-- A case only finishes if each of its replies showed the lines that it should.
-- The reply to each of a case's steps is searched for complaints, up to the next question, hang or
-  crash. If one is found on any try, the case doesn't finish. The search itself is only tested, and
-  so is noticing a complaint that comes after the question.
-- A batch that runs to its end leaves every case with an outcome, and changes none that it resumed.
-  A case's transcript is saved before its record.
+  `--silence`, and had printed nothing more. Nothing is typed if more has arrived since. Whether that
+  report is right, which depends on reading /proc, is only tested.
+- The lines taken for a prompt fit that prompt and no other, and none is marked as an echo. Marking
+  echoes, and the strict reading of a pattern, are only tested.
 
-Only tested: reading /proc, marking echoes, matching patterns, picking out the values, checking the
-two input files, turning rows into steps, noticing hangs, ending processes, and results.csv. So is
-resuming, which is tried after simulated kills, power cuts and disk errors. Both readings of a
-pattern are compared with slow models. The scripts in test/ use real terminals, signals, awkward
-calculators and lines of 1 MiB, and check hundreds of cases for leaked weights.
-Only x86-64 has been tried, though the system calls of ARM64 and RISC-V are listed too.
+**About clearing:**
+
+- Each try at a case comes straight after the clearing steps went as described. If there are none, or
+  their `shows` have a text hole, it's also on a calculator that was started for that try.
+- In each of their replies, every count was zero, and no unlisted line was like an expected one.
+  Reading a number as zero, and telling that two lines differ only in their figures, are only tested.
+  That the lines you chose mean that the calculator is empty is up to you.
+
+**About complaints:**
+
+- A line fits a complaint's pattern just if there's a way to fill its holes. A complaint is found just
+  if its lines come one after another, apart from any that are marked as rubbed out, as a prompt or as
+  the echo of the latest answer.
+- All that's received in reply to a case's steps is searched, up to the next question, hang or crash.
+  So is what comes after a question, if it's there before the next answer is typed. If a complaint is
+  in it on any try, the case doesn't finish in that run.
+- Turning the terminal's bytes into those lines, with their marks, is only tested. What comes after a
+  case's last question has been accepted isn't counted against it.
+
+**About results and resuming:**
+
+- A case only finishes if each of its replies showed the lines that it should. Its results are the
+  values that were read from those lines, on its last try, and no line with other values fitted too,
+  unless it was marked as an echo.
+- A pending case whose row can be typed is tried, and no more often than `--attempts` allows.
+- What's saved under a case's key is that case's outcome, and the transcript that was taken while it
+  ran, with nothing of another case's. The transcript is saved before the record. What a transcript
+  says, and the names and format of the files, are only tested.
+- A resumed case only gets an outcome that was loaded by its own key, and isn't then run again, unless
+  `--retry` drops it for having been set aside. That a key changes with the row, the description and
+  the command is only tested.
+- A batch that runs to its end leaves every case with an outcome, and changes none that it resumed.
+
+**Also only tested:** checking the two input files, noticing hangs, ending processes, and writing
+results.csv. Resuming is tried after simulated kills, power cuts and disk errors, and from an earlier
+version's records. Both readings of a pattern are compared with slow models. The scripts in test/ use
+real terminals, signals, pipelines, calculators that fail to clear and lines of 1 MiB, and check
+hundreds of cases for leaked weights. Only x86-64 has been tried, though the system calls of ARM64 and
+RISC-V are listed too.
+
+The proofs don't rule out a panic. Indexes and sizes that aren't proved are checked at run time, and a
+failed check would stop the batch, with its saved cases kept.
