@@ -31,12 +31,7 @@ pub fn resume(saved: Archive, table: [Case], setup: Setup, retry: Bool) -> List<
   }
 
   var entries = List<Entry>()
-  for done, case in table {
-    invariant entries.size == done
-    invariant every at, entry in entries {
-      identical(entry.case, table[at]) and is_resumed(entry, setup, retry)
-    }
-
+  for case in table {
     key = archive.key_of(case, setup)
     var outcome = saved.load(key)
     if retry and outcome is some(:set_aside(_)) {

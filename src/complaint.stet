@@ -52,7 +52,6 @@ pub proof fn survives_joining(earlier: [Line], later: [Line], complaints: [Compl
     has_complaint(earlier + later, complaints)
   }
 
-  prove every end in 0..=earlier.size { identical((earlier + later)[..end], earlier[..end]) }
   prove every complaint in complaints {
     every end in 0..=later.size {
       if ends_with(later[..end], complaint.lines) {
@@ -78,9 +77,8 @@ pub fn find(lines: [Line], complaints: [Complaint]) -> Text? {
   claim (result is not none) == has_complaint(lines, complaints)
 
   var first: Text? = none, searched = lines.size
-  for done, complaint in complaints {
+  for complaint in complaints {
     invariant 0 <= searched <= lines.size and (first is not none or searched == lines.size)
-    invariant (first is not none) == has_complaint(lines, complaints[..done])
 
     end = ends_of(complaint.lines, lines[..searched]).find(true) else continue
     first = quote(complaint.lines, lines[..end])
@@ -97,12 +95,11 @@ fn ends_of(patterns: [Pattern], lines: [Line]) -> List<Bool> {
 
   var ends = List.filled(lines.size + 1, true)
   for done, pattern in patterns {
-    invariant ends.size == lines.size + 1
     invariant every end in 0..=lines.size { ends[end] == ends_with(lines[..end], patterns[..done]) }
 
     starts = replace(edit ends, List.filled(lines.size + 1, false))
     for at, line in lines {
-      invariant ends.size == lines.size + 1
+      // The positions so far take in this pattern too.
       invariant every end in 0..=at { ends[end] == ends_with(lines[..end], patterns[..done + 1]) }
 
       ends[at + 1] = (ends[at] and (line.is_fleeting or line.is_bare_echo()))

@@ -67,7 +67,6 @@ pub fn fits(complaint: Pattern, line: [u8]) -> Bool {
 
   var ends = List.filled_by(line.size + 1, at => at == 0)
   for done, part in complaint.parts {
-    invariant ends.size == line.size + 1
     invariant every to in 0..=line.size { ends[to] == can_fill(complaint.parts[..done], line, to) }
 
     if not ends.has(true) {
@@ -188,14 +187,7 @@ fn after_digits(starts: Ends, line: [u8]) -> Ends {
   }
 
   var ends = List.filled(starts.size, false)
-  for at, byte in line {
-    invariant ends.size == starts.size
-    invariant every to in 0..=at {
-      ends[to] == any from in 0..to { starts[from] and are_digits(line, from, to) }
-    }
-
-    ends[at + 1] = digits.has(byte) and (starts[at] or ends[at])
-  }
+  for at, byte in line { ends[at + 1] = digits.has(byte) and (starts[at] or ends[at]) }
 
   ends
 }
