@@ -107,8 +107,8 @@ then counts after that much silence, which is only as safe as the time that you 
 
 **Proved about what's typed:**
 
-- A case's keys are those of the steps that were made from its own row. Each step's are typed only at
-  that step's prompt, and in order. All else that's typed is the steps that start and clear the
+- What's typed for a case is the steps that were planned for that case. Each step's keys are typed only
+  at its prompt, and in order. All else that's typed is the steps that start and clear the
   calculator, a standing answer at its own prompt, a menu's way out at that menu, or an escape key.
 - A cell that fills a hole is unchanged, isn't blank and has no control key in it. The rest of turning
   a row into steps is only tested.

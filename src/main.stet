@@ -25,6 +25,9 @@ import ./template { Mistake }
 claim never uses Calculator.send except [Session.press]
 claim never uses Session.press except [Session.answer, Session.await_question]
 claim never uses Session.answer except [steps.follow, operator.back_out]
+claim never uses steps.follow except [operator.enter_case, operator.make_clear]
+claim never uses operator.enter_case except [operator.run_case]
+claim never uses operator.run_case except [batch.run_pending]
 
 // Nor is there another way to take what the calculator has printed, which could lose a complaint.
 claim never uses Calculator.receive except [listener.listen, Session.press]

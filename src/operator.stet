@@ -100,6 +100,8 @@ fn enter_case(edit talk: Session, planned: [Step]) -> List<Value> {
     session.heard_no_complaint((old talk).description.complaints)
   }
 
+  claim if fails Lost(_) { steps.follow never failed Surprise(_) }
+
   steps.follow(edit talk, planned)
 }
 
@@ -111,6 +113,10 @@ fn make_clear(edit talk: Session) {
   }
 
   claim never uses Calculator.send except [steps.follow, Session.restart]
+  claim before steps.follow(_, followed, _) {
+    identical(followed, old talk.description.start)
+      or identical(followed, old talk.description.clear)
+  }
 
   // If there are no such steps, the calculator is a fresh one.
   claim if succeeds and (old talk.description.clear).is_empty() { Session.restart returned _ }
