@@ -32,7 +32,7 @@ pub fn run_case(edit talk: Session, case: Case, attempts: Attempts) -> Outcome {
   claim if succeeds { (attempt called) == (case.plan is :steps(_)) }
   claim attempt.calls.size <= attempts
 
-  // Its transcript opens with its name, and none of that is taken away.
+  // Its name is noted before any try, and its transcript is left for the caller to take.
   claim before attempt(_, _) { Session.note(_, "case {case.name}") returned _ }
   claim Session.take_transcript never called
 
