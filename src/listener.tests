@@ -51,7 +51,8 @@ test "a flood is cut off" {
 }
 
 test "a prompt that has been rubbed out isn't one" {
-  expect ending_of([:print("WEIGHT (T)?{"\u{8}".repeat(11)}")]) == :unfamiliar
+  rubbing = each<Text>("\u{8}".repeat(11), "\r{" ".repeat(11)}\r", "\r\u{1b}[K", "\u{1b}[2K")
+  expect ending_of([:print("WEIGHT (T)?{rubbing}")]) == :unfamiliar
 }
 
 test "a prompt from a calculator that then exits isn't one" {

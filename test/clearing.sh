@@ -42,6 +42,7 @@ try '12,5 exit 0, 1 started' 'ITEMS {}' "items=0 total=0; $count"
 try '12,5 exit 0, 2 started' 'ITEMS {}' "$count"
 try '12,5 exit 0, 2 started' 'ITEMS {:text}' "$count"
 try '12,5 exit 0, 2 started' 'ITEMS 0' "echo 'ITEMS 0'; $count"
+try '12,5 exit 0, 2 started' 'ITEMS {}' 'printf "ITEMS 0\033[D$items\n"'
 
 # Even a fresh one isn't clear if it reloads the last one's weights, so the batch has to stop.
 reload='if [ -f scratch ]; then . ./scratch; fi'

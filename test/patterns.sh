@@ -66,6 +66,15 @@ try "$complained ERROR TOO HEAVY" "echo ERROR; echo 'TOO HEAVY'"
 complaint=ERROR
 try "$complained ERROR" "printf 'ERROR\\b\\b\\b\\b\\b     \\b\\b\\b\\b\\b'"
 
+# A figure that's rubbed out or written over isn't the result.
+shown='NO CONVERGENCE'
+try "set aside,,the calculator didn't show $shows" "printf 'DISPLACEMENT 10 T\\r\\033[K'"
+try finished,3650, "printf 'DISPLACEMENT 10 T\\r'"
+shows='GM {gm}' shown='1.25'
+try finished,1.25, "printf 'GM 0.00\\033[4D'"
+shows='GM {gm}' shown='2'
+try "set aside,,the calculator didn't show $shows" "printf 'GM 1.25\\b\\b\\b\\b'"
+
 # This terminal doesn't echo, so the complaint comes where an echo would.
 complaint='{} T IS TOO MUCH' setup='stty -echo' prompt='LOAD?' asked='LOAD?'
 try "$complained 1650 T IS TOO MUCH" 'echo "$t T IS TOO MUCH"'
