@@ -1,3 +1,5 @@
+import ./pattern
+
 fn lines(output: [u8]) -> List<Text> { read(output).lines }
 
 expect lines("A\r\n\r\n B? ") == ["A", "", " B?"]
@@ -32,4 +34,66 @@ test "a backspace rubs out a whole character" {
 test "drafts beyond the limit are known to be missing" {
   output = "ABC\u{8}D\u{8}"
   expect not read(output, 6).lacks_drafts and read(output, 5).lacks_drafts
+}
+
+// What a calculator can do within one line.
+type Stroke =
+  | print(Glyph)
+  | backspace
+  | carriage_return
+  | left(Columns)
+  | right(Columns)
+  | to_column(Columns)
+  | erase_to_end
+  | erase_line
+
+table Glyph | char: Char {
+  one       | '1'
+  two       | '2'
+  letter    | 'M'
+  space     | ' '
+}
+
+type Columns = Int where 1 <= it <= 4
+type Strokes = List<Stroke> where it.size <= 20
+
+// A model of one row of a screen, and the output that has led to it.
+type Screen { cells: [Char; 81] = [' '; 81], cursor: Int = 0, output: Text = "" }
+
+fn Screen.apply(edit self, stroke: Stroke) {
+  (output, cursor) = match stroke {
+    :print(glyph) => ("{glyph.char}", @cursor + 1)
+    :backspace => ("\u{8}", @cursor - 1)
+    :carriage_return => ("\r", 0)
+    :left(count) => ("\u{1b}[{count}D", @cursor - count)
+    :right(count) => ("\u{1b}[{count}C", @cursor + count)
+    :to_column(column) => ("\u{1b}[{column}G", column - 1)
+    :erase_to_end => ("\u{1b}[K", @cursor)
+    :erase_line => ("\u{1b}[2K", @cursor)
+  }
+
+  if stroke is :print(glyph) { @cells[@cursor] = glyph.char }
+  for at, edit cell in @cells {
+    if stroke is :erase_line or (stroke is :erase_to_end and at >= @cursor) { cell = ' ' }
+  }
+
+  @output.add(output)
+  @cursor = max(cursor, 0)
+}
+
+test "however a line is edited, what's read is on the screen, and no figure is cut short" (
+  strokes: Strokes,
+) {
+  var screen = Screen {}
+  for stroke in strokes { screen.apply(stroke) }
+  shown = pattern.squeeze(screen.cells.map(cell => "{cell}").join(""))
+  line = pattern.squeeze(lines("{screen.output}{each("", "\r\n")}").join(" "))
+
+  expect shown.starts_with(line.replace("\u{fffd}", ""))
+  if line.bytes.last() is some('0'..='9') and shown.starts_with(line) {
+    expect shown.get(line.size) is not some('0'..='9')
+  }
+
+  // All of it is read, unless the cursor has been left before some of it.
+  if screen.cells[screen.cursor..].all(cell => cell == ' ') { expect line == shown }
 }
