@@ -58,8 +58,10 @@
   to wait too. If the helper polls, it needs `--silence`.
 - With `--silence`, a question is only called unfamiliar once `--timeout` has run out.
 - A calculator is ended by SIGHUP, and a second later by SIGKILL, along with all that it started.
-- Its terminal is 80 by 24, with TERM=dumb. Colors are ignored, and a cursor move begins a new line,
-  so full-screen forms aren't supported.
+- Its terminal is 80 by 24, with TERM=dumb. Colors are ignored, and a move to another row begins a new
+  line, so full-screen forms aren't supported.
+- Text is rubbed out once it's backspaced over, erased or written over, and so is the rest of its line.
+  But a figure that's only partly written over is no number, and has U+FFFD where the two parts meet.
 - Cells are trimmed, and rows with only blank cells are skipped. A case is set aside if a cell has a
   control character, if a cell is filled in but its step is skipped, or if an answer is over the
   4,095 bytes that a terminal's line holds.

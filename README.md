@@ -70,7 +70,7 @@ one character. There are two readings of a pattern:
 - **Complaints are read generously,** so that none is missed. A line is a complaint if there's any
   way to fill the holes that gives the whole line. So `ERROR: {:text}.` matches
   `ERROR: 1650.0 T IS OVER THE LIMIT.`, and `{:text} {} IS FULL` matches `HOLD NO 2 IS FULL`.
-  A line counts even if it's then rubbed out with backspaces.
+  A line counts even if it's then rubbed out or written over.
 
 In both, a full stop that follows a whole number, with no digit after it, may be the pattern's own.
 So `TONNES ON BOARD: {d}.` reads `TONNES ON BOARD: 2900.` as `2900`. If the line also matches with

@@ -163,7 +163,7 @@ fn rubbed_complaint_in(output: Str, complaint: Str, typed: [Text] = []) -> Text?
 }
 
 test "a complaint counts though it's rubbed out" {
-  rubbing = each("<<<", "< << << <", "<<<   <<<", "<<<OK", "<<<<<<")
+  rubbing = each("<<<", "< << << <", "<<<   <<<", "<<<OK", "<<<<<<", "\rOK", "\u{1b}[2K")
   opening = each("", "Y", "Y\n", "Y\nWAIT<<<<", "YWAIT<<<<")
   expect rubbed_complaint_in("{opening}BAD{rubbing}\nMENU?", "BAD", ["Y"]) == "BAD"
 }

@@ -4,9 +4,9 @@ fn lines(output: [u8]) -> List<Text> { read(output).lines }
 
 expect lines("A\r\n\r\n B? ") == ["A", "", " B?"]
 expect lines("ENTER VCG\r\n") == ["ENTER VCG", ""]
-expect lines("10%\r20%\u{c}DONE") == ["10%", "20%", "DONE"]
+expect lines("A\r\r\n10%\r20%\u{c}DONE\r") == ["A", "20%", "DONE"]
 expect lines("\u{1b}[1;33mW\u{8}WEIGHT\u{1b}[0m\u{1b}(B?\u{7}\u{0}") == ["WEIGHT?"]
-expect lines("A\u{1b}[5;1HB\u{1b}[2CC\tD\u{1b}[3") == ["A", "B C D"]
+expect lines("A\u{1b}[5;1HB\u{1b}[2CC\tD\u{1b}[3") == ["A", "B  C D"]
 expect lines("\u{1b}]0;CHOICE?\u{7}A\u{1b}]0;title\u{1b}\\B") == ["AB"]
 expect lines([0xc9, 'A', 0xc2, 0x9b]) == ["\u{fffd}A\u{fffd}"]
 
@@ -34,6 +34,23 @@ test "a backspace rubs out a whole character" {
 test "drafts beyond the limit are known to be missing" {
   output = "ABC\u{8}D\u{8}"
   expect not read(output, 6).lacks_drafts and read(output, 5).lacks_drafts
+}
+
+test "a figure that's partly written over is marked, and its newest part is a draft" {
+  (before, after) = each(("2", ".25"), ("1.", "5"), ("1.5", "E+02"))
+  output = "\nGM {"9".repeat(before.size)}{after}\rGM {before}"
+  expect lines(output) == ["", "GM {before}\u{fffd}{after}"]
+  expect drafts(output).last() == "1:GM {before}"
+}
+
+test "what else is left of a longer line isn't read" {
+  expect lines("\nWORKING ON IT, 90%\rGM 2") == ["", "GM 2"]
+  expect lines("WEIGHT? 0.0\u{8}\u{8}\u{8}") == ["WEIGHT?"]
+}
+
+test "a wild move of the cursor doesn't make a huge line" {
+  move = "\u{1b}[{"9".repeat(each(3, 18, 19))}{each("C", "G")}"
+  expect lines("A{move}{move}B")[0].size <= columns + 2
 }
 
 // What a calculator can do within one line.

@@ -3,6 +3,7 @@ import exec
 import net
 import tasks
 import ./calculator { Calculator }
+import ./printout
 import ./procfs { Processor }
 
 type Running { child: exec.Child, terminal: net.ConnId }
@@ -26,7 +27,7 @@ pub Pty is Calculator {
       output: :terminal,
       error: :terminal,
       rows: 24,
-      columns: 80,
+      columns: printout.columns,
       // What it prints shouldn't depend on the terminal that the batch was started from.
       settings: [exec.EnvVar { name: "TERM", value: "dumb" }],
       // The command may be a wrapper script, and nothing that it starts may outlive it.

@@ -28,6 +28,10 @@ test "an echo isn't a prompt" {
   expect prompt_in("W\r\nWEIGHT (T)?", ["W"]) == "weight"
 }
 
+test "a prompt that's written over a key's echo is the calculator's own" {
+  expect prompt_in("W{each("\r", "\r\u{1b}[K")}WEIGHT (T)?", ["W"]) == "weight"
+}
+
 test "the echo of a control key doesn't hide the prompt after it" {
   expect prompt_in("^CWEIGHT (T)?", ["\u{3}"]) == "weight"
   expect prompt_in("^CWEIGHT (T)?", ["\u{1b}"]) is none
