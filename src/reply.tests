@@ -50,3 +50,10 @@ test "a result has to be printed by the calculator, with one value" {
   expect read_line(lines_of("GM 9 M\nGM 1.5 M", ["GM 9 M\r", "4\r"]), gm) == once
   expect read_line(lines_of("GM 9 M\nGM **** M", ["GM 9 M\r", "4\r"]), gm) == :missing
 }
+
+test "the echo of two figures with a tab between them isn't a result" {
+  pair = Pattern.parse(`{gm} {kg}`)
+  expect read_line(lines_of("900\t3.5\r\nNO SOLUTION", ["900\t3.5\r"]), pair) == :missing
+  expect read_line(lines_of("900\t3.5\r\n1.2 4.4", ["900\t3.5\r"]), pair)
+    == :values([Value { name: "gm", text: "1.2" }, Value { name: "kg", text: "4.4" }])
+}
