@@ -57,3 +57,27 @@ test "the echo of two figures with a tab between them isn't a result" {
   expect read_line(lines_of("900\t3.5\r\n1.2 4.4", ["900\t3.5\r"]), pair)
     == :values([Value { name: "gm", text: "1.2" }, Value { name: "kg", text: "4.4" }])
 }
+
+// Each kind of key, and how Linux echoes it.
+table Key        | typed: Str | echoed: Str {
+  letter         | "A"        | "A"
+  digit          | "1"        | "1"
+  space          | " "        | " "
+  accented       | "é"        | "é"
+  direction_mark | "\u{200e}" | "\u{200e}"
+  tab            | "\t"       | "\t"
+  escape         | "\u{1b}"   | "^["
+  control        | "\u{1}"    | "^A"
+}
+
+test "whatever the keys, their echo is marked, and the next line isn't" (pressed: List<Key>) {
+  answer = "{pressed.map(key => key.typed).join("")}\r"
+
+  // A calculator that does its own echoing may leave out the special keys.
+  hidden = each<List<Key>>([], [:escape, :control], [:escape, :control, :tab])
+  echo = pressed.filter(key => not hidden.has(key)).map(key => key.echoed).join("")
+  for line in lines_of("{echo}\r\nMENU?", [answer]) {
+    is_echo = line.text != "MENU?"
+    expect line.may_be_echo == is_echo and line.is_bare_echo() == is_echo
+  }
+}
