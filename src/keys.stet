@@ -72,12 +72,26 @@ pub fn show(keys: Str) -> Text {
   shown
 }
 
-// The part of some keys that an echo would show.
+// Some keys without the special ones.
 pub fn visible(keys: Str) -> Text { keys.bytes.filter(key => not is_control(key)).utf8_lossy() }
 
+// What some keys may be echoed as, after any `caret_echo`. A terminal shows each special key, but a
+// calculator that does its own echoing may only show the tabs, or none of them.
+pub fn echoes(keys: Str) -> List<Text> {
+  spaced = keys.replace("\t", " ")
+  in_full = spaced.bytes.flat_map(key => if caret_form(key) is some(form) {
+    copy form.bytes
+  } else {
+    [key]
+  })
+
+  [copy in_full.utf8_lossy().trim_prefix(caret_echo(keys) else ""), visible(spaced), visible(keys)]
+}
+
 // How a terminal echoes a control key that's pressed by itself or first, such as ^C.
-pub fn caret_echo(keys: Str) -> Text? {
-  key = try keys.bytes.first()
+pub fn caret_echo(keys: Str) -> Text? { caret_form(try keys.bytes.first()) }
+
+fn caret_form(key: u8) -> Text? {
   if key < 32 and key is not '\r' | '\n' | '\t' { "^{Char(key + 64)}" } else { none }
 }
 

@@ -9,7 +9,7 @@ import ./printout { Printout }
 pub data Line {
   text: Text,
   may_be_echo: Bool,
-  // The size of the latest answer, if this line opens the reply and begins with it.
+  // The size of the latest answer's echo, if this line opens the reply and begins with it.
   echo_size: Size,
   // Whether it could come between two lines that belong together, as one that's rubbed out could,
   // or a pager's prompt.
@@ -22,8 +22,8 @@ pub fn Line.is_bare_echo(self) -> Bool { @echo_size >= @text.size }
 // Returns the lines, with each one's drafts before it as fleeting lines. `typed` has the keys of
 // each answer so far in this case, since a calculator may repeat any of them, as it does a title.
 pub fn mark_echoes(printed: Printout, typed: [Text]) -> List<Line> {
-  echoes = typed.map(answer => pattern.squeeze(keys.visible(answer)).lower_ascii())
-  latest = echoes.last() else ""
+  echoes = Set.of(typed.flat_map(answer => echoes_of(answer)))
+  latest = echoes_of(typed.last() else "")
   caret = keys.caret_echo(typed.last() else "") else ""
   var lines = List<Line>(), is_opening = true
   for (row, raw, is_fleeting) in in_order(printed) {
@@ -32,13 +32,22 @@ pub fn mark_echoes(printed: Printout, typed: [Text]) -> List<Line> {
     lower = text.lower_ascii()
 
     // A key that's pressed without Enter is echoed on the same line as what follows it.
-    echo_size = if is_opening and lower.starts_with(latest) { latest.size } else { 0 }
+    echo_size = if is_opening { leading_echo_size(lower, latest) } else { 0 }
     runs_on = row == 0 and echo_size > 0
     lines.push(Line { text, may_be_echo: runs_on or echoes.has(lower), echo_size, is_fleeting })
     if not is_fleeting { is_opening = false }
   }
 
   lines
+}
+
+// The lines that an answer's echo may be read as, squeezed and in lower case.
+fn echoes_of(answer: Str) -> List<Text> {
+  keys.echoes(answer).map(echo => pattern.squeeze(printout.read(echo).lines[0]).lower_ascii())
+}
+
+fn leading_echo_size(line: Str, echoes: [Text]) -> Size {
+  echoes.filter(echo => line.starts_with(echo)).map(echo => echo.size).max() else 0
 }
 
 // Each text with its row, and whether it's a draft.
