@@ -1,5 +1,5 @@
 import ./keys
-import ./samples { demo, header }
+import ./samples { demo, demo_source, header }
 
 // Returns all that would be typed for one row, or why nothing would be.
 fn typed_for(row: Str) -> Text {
@@ -30,6 +30,15 @@ test "a row that can't be typed as it stands has no steps" {
   expect typed_for(`A,"1,200",3,,,10,`) == "hold_t isn't a number: 1,200"
   expect typed_for("A,,3.5,,,10,").starts_with("hold_vcg is filled in")
   expect typed_for("\"A\n9\",,,,,10,").starts_with("case has a line break")
+}
+
+test "a weight isn't left out because it's also the condition of another step" {
+  source = demo_source
+    .replace(`"{hold_t}<enter>", "if": "hold_t"`, `"{hold_t}<enter>", "if": "hold_vcg"`)
+    .replace(`"{hold_vcg}<enter>", "if": "hold_t"`, `"{hold_vcg}<enter>", "if": "hold_vcg"`)
+  [case] = parse("{header}A,800,,,,10,", description.parse(source)) else panic("there's one row")
+  expect case.plan
+    is :untypable("hold_t is filled in, but a blank cell skips the step that types it")
 }
 
 test "a table that doesn't fit the description is refused" {
