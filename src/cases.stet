@@ -70,20 +70,18 @@ fn check_header(header: [Text], used: Set<Text>, ignored: [Text]) {
 }
 
 fn steps_for(row: Map<Text, Text>, case_steps: [CaseStep]) -> List<Step> {
-  var steps = List<Step>(), used = Set<Text>()
-  used.add(name_column)
+  var steps = List<Step>(), typed = Set<Text>(), skipped = List<Text>()
   for step in case_steps {
-    if step.only_if is some(column) {
-      if row[column].is_empty() { continue }
-      used.add(column)
+    if step.only_if is some(column) and row[column].is_empty() {
+      skipped.append(step.keys.columns())
+    } else {
+      typed.extend(step.keys.columns())
+      steps.push(Step { at: step.at, keys: step.keys.fill(row), shows: step.shows })
     }
-
-    used.extend(step.keys.columns())
-    steps.push(Step { at: step.at, keys: step.keys.fill(row), shows: step.shows })
   }
 
-  for column, cell in row {
-    if not cell.is_empty() and not used.has(column) {
+  for column in skipped {
+    if column != name_column and not row[column].is_empty() and not typed.has(column) {
       fail Mistake {
         message: "{column} is filled in, but a blank cell skips the step that types it",
       }
