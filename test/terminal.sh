@@ -44,11 +44,41 @@ for stall in 'sleep 1' 'sleep 1 | cat'; do
 done
 
 # Here cat is always reading the terminal, so the calculator behind it has to be waiting too.
-stalling="$menu; printf 'WEIGHT? '; sleep 1; printf 'IN POUNDS? '; read -r t"
+stalling="$menu"'; printf "WEIGHT? "; sleep 1; printf "IN POUNDS? "; read -r t'
 mkfifo fifo
 for front in 'cat |' 'cat | cat |' 'cat < /dev/tty > fifo & exec < fifo;'; do
   try relayed finished,12, "$front { $plain; }"
   try relayed "$unfamiliar WEIGHT? IN POUNDS?" "$front { $stalling; }"
+done
+
+# So it does behind a named pipe that isn't its standard input, a socket or a second terminal.
+cat > relay.py <<'END'
+import os, pty, socket, sys, threading, tty
+
+def pass_on(source, target):
+    while data := os.read(source, 1024):
+        os.write(target, data)
+
+if sys.argv[1] == "socket":
+    ours, theirs = (end.detach() for end in socket.socketpair())
+    if (child := os.fork()) == 0:
+        os.dup2(theirs, 0)
+        os.dup2(theirs, 1)
+else:
+    tty.setraw(0)
+    child, ours = pty.fork()
+
+if child == 0:
+    os.execvp("bash", ["bash", "-c", sys.argv[2]])
+threading.Thread(target=pass_on, args=(ours, 1), daemon=True).start()
+pass_on(0, ours)
+END
+by_name() { printf '%s' "cat < /dev/tty > fifo & exec 3< fifo; read() { builtin read -u 3 \"\$@\"; }; $1"; }
+by_socket() { printf '%s' "python3 relay.py socket '$1'"; }
+by_terminal() { printf '%s' "python3 relay.py terminal '$1'"; }
+for relay in by_name by_socket by_terminal; do
+  try $relay finished,12, "$($relay "$plain")"
+  try $relay "$unfamiliar WEIGHT? IN POUNDS?" "$($relay "$stalling")"
 done
 
 # Other pipes and helpers don't keep it from being seen to wait.
