@@ -3,7 +3,13 @@ import system { FakeDisk }
 
 with Fs, Disk, FileInfo, FileControl = FakeDisk.new()
 
-const mounts = "32 2 254:0 / / rw - ext4 /dev/vda rw\n34 31 0:30 / /dev/pts rw - devpts devpts rw\n"
+const mounts = """
+  31 32 0:6 / /dev rw - devtmpfs devtmpfs rw
+  32 2 254:0 / / rw - ext4 /dev/vda rw
+  34 31 0:30 / /dev/pts rw - devpts devpts rw
+  35 31 0:31 / /dev/shm rw - tmpfs tmpfs rw
+  """
+
 const epoll = "flags:\t02\nmnt_id:\t16\nino:\t9\n"
 
 // Its terminal is /dev/pts/2, which is descriptor 0. Descriptor 5 is a pipe, and 6 is a file with
@@ -29,9 +35,14 @@ fn add_process(pid: Int, syscall: Str, state: Str = "S", children: Str = "") {
 
 const for_reading = "02000000"
 const for_writing = "02000001"
+const for_both = "02000002"
 
 fn open_pipe(pid: Int, descriptor: Int, inode: Int, flags: Str) {
-  info = "flags:\t{flags}\nmnt_id:\t15\nino:\t{inode}\n"
+  open_file(pid, descriptor, 15, inode, flags)
+}
+
+fn open_file(pid: Int, descriptor: Int, mount: Int, inode: Int, flags: Str) {
+  info = "flags:\t{flags}\nmnt_id:\t{mount}\nino:\t{inode}\n"
   Fs.files["/proc/{pid}/task/{pid}/fdinfo/{descriptor}"] = info.bytes
 }
 
@@ -73,6 +84,45 @@ test "a reader that feeds a pipeline only counts if all of that is waiting" {
   add_process(72, last)
   open_pipe(72, 0, 102, for_reading)
   expect is_reading_terminal(:x86, 70) == (middle == reads and last == reads)
+}
+
+// How one program's output can be the next one's input, and the descriptor that that one reads.
+table Link      | mount: Int | input: Int | has_two_ends: Bool {
+  pipe          | 15         | 0          | false
+  other_pipe    | 15         | 3          | false
+  named         | 32         | 0          | false
+  other_named   | 32         | 3          | false
+  shared_memory | 35         | 0          | false
+  socket        | 9          | 0          | true
+  terminal      | 34         | 0          | true
+}
+
+type Doing = waiting | sleeping | running
+type Chain = List<(Link, Doing)> where it.size <= 4
+
+test "however programs are chained, the first only counts if each is waiting for its input" (
+  chain: Chain,
+) {
+  add_process(70, "0 0x0 0x7ffd 0x1", children: "71")
+  for at, (link, doing) in chain {
+    (pid, inode) = (71 + at, 100 + at)
+    syscall: Text = match doing {
+      :waiting => "0 0x{link.input} 0x7ffd 0x1"
+      :sleeping => "230 0x0 0x0"
+      :running => "running"
+    }
+
+    add_process(pid, syscall, children: "{pid + 1}")
+    if link.has_two_ends {
+      open_file(pid - 1, 1, link.mount, inode + 100, for_both)
+      open_file(pid, link.input, link.mount, inode, for_both)
+    } else {
+      open_file(pid - 1, 1, link.mount, inode, for_writing)
+      open_file(pid, link.input, link.mount, inode, for_reading)
+    }
+  }
+
+  expect is_reading_terminal(:x86, 70) == chain.all(((_, doing)) => doing is :waiting)
 }
 
 test "a reader whose output goes to a process that can't be seen doesn't count" {
