@@ -54,8 +54,9 @@
   that arrives after a question was accepted and before it's answered. That's first heard to its
   end, in case it's a complaint. Lines of over 80 columns that are rubbed out and redrawn count as a
   hang once their versions add up to 40 MiB.
-- A calculator that writes to a helper's input by a pipe only counts as waiting if the helper is seen
-  to wait too. If the helper polls, it needs `--silence`.
+- A calculator only counts as waiting if these helpers are seen to wait too: one whose input it writes
+  by a pipe, one that reads its output, and one whose input is a socket or a second terminal. With that
+  last kind, no helper may be running at that moment. If such a helper polls, it needs `--silence`.
 - With `--silence`, a question is only called unfamiliar once `--timeout` has run out.
 - A calculator is ended by SIGHUP, and a second later by SIGKILL, along with all that it started.
 - Its terminal is 80 by 24, with TERM=dumb. Colors are ignored, and a move to another row begins a new

@@ -95,11 +95,12 @@ for `<`.
 `WEIGHT (T)?` may be a prompt, or the first half of `WEIGHT (T)? WITH LASHINGS (Y/N)?`. So loadrun
 asks Linux, through /proc, whether the calculator is asleep waiting for its terminal, and only then
 looks at the text. It doesn't matter how long the line stalls. In a pipeline such as `cat | calc` or
-`calc | tee log`, each program has to be waiting for the one before it.
+`calc | tee log`, each program has to be waiting for the one before it. So does one that the command
+starts behind a socket or a second terminal, though a relay that holds output back can still mislead.
 
-That doesn't work through ssh, a socket, a container or an emulator, or for a program that polls its
-keyboard or listens to it while it prints, since those seem to wait either always or never. One that
-never does is set aside with a hint, but nothing warns of one that always does. For both, pass
+That doesn't work if the calculator runs elsewhere, as through ssh, a container or an emulator, or if
+it polls its keyboard or listens to it while it prints or pauses. Those seem to wait either always or
+never. One that never does fails with a hint, but nothing warns of one that always does. For both, pass
 `--silence 2s`, with a time that's longer than any pause in the middle of a line. A known prompt
 then counts after that much silence, which is only as safe as the time that you chose.
 

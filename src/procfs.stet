@@ -33,9 +33,10 @@ table wait_of(processor: Processor, call: Int) -> Wait? {
 pub fn is_reading_terminal(processor: Processor, pid: Int) -> Bool {
   terminal = read_status("/proc/{pid}")?.terminal else return false
   threads = threads_under(pid)
-  threads.any(thread => {
-    is_waiting(processor, thread, terminal, input => is_terminal(thread, input, terminal) == true)
-      and are_pipes_idle(processor, thread, threads, terminal)
+  are_relays_idle(processor, threads, terminal) and threads.any(thread => {
+    is_waiting(processor, thread, input => is_terminal(thread, input, terminal) == true)
+      and read_status(thread)?.terminal == terminal
+      and are_pipes_idle(processor, thread, threads)
   })
 }
 
@@ -54,55 +55,96 @@ fn threads_under(pid: Int) -> List<Path> {
   threads
 }
 
+// The two ends of a socket or a second terminal can't be matched up. So any that's a program's
+// standard input is taken to be fed from our terminal, and has to have a reader that's waiting.
+fn are_relays_idle(processor: Processor, threads: [Path], terminal: Int) -> Bool {
+  var inputs = Set<File>(), is_relayed = false
+  for thread in threads {
+    input = read_descriptor(thread, 0) else continue
+    if not inputs.add(input.file) or not is_relay(thread, input, terminal) { continue }
+    reader = find_reader(processor, threads, input.file) else return false
+    if not are_pipes_idle(processor, reader, threads) { return false }
+    is_relayed = true
+  }
+
+  // A thread that's running may be passing on the rest of a line.
+  not is_relayed or not threads.any(thread => read_status(thread)?.state == "R")
+}
+
+fn is_relay(thread: Path, input: Descriptor, terminal: Int) -> Bool {
+  mounts = read_file("{thread}/mountinfo") else return false
+
+  // Neither a socket nor a pipe is on a mount that's listed, but a pipe only goes one way.
+  mount = find_mount(mounts, input.file.mount) else return input.access is :both
+  mount.is_devpts and input.file.inode != devpts_inode(terminal)
+}
+
 // In `cat | calc`, cat is reading even while the calculator is in the middle of a line. So each
 // pipe that a reader feeds has to have a reader that's waiting too, and so on down the pipeline.
-fn are_pipes_idle(processor: Processor, first: Path, threads: [Path], terminal: Int) -> Bool {
+fn are_pipes_idle(processor: Processor, first: Path, threads: [Path]) -> Bool {
   inputs = Set.of(threads.filter_map(thread => read_descriptor(thread, 0)?.file))
   var writers: List<Path> = [first], followed = Set<File>()
   while writers.pop() is some(writer) {
-    for pipe in pipes_fed_by(writer, inputs) else return false {
-      if not followed.add(pipe) { continue }
-      reader = threads.first_where(thread => {
-        is_waiting(processor, thread, terminal, at => read_descriptor(thread, at)?.file == pipe)
-      })
-
-      writers.push(reader else return false)
+    for pipe in pipes_fed_by(writer, inputs, threads) else return false {
+      if followed.add(pipe) {
+        writers.push(find_reader(processor, threads, pipe) else return false)
+      }
     }
   }
 
   true
 }
 
-// Those are its standard output if that's a pipe, and any of `inputs` that it writes, other than a
-// device such as /dev/null.
-fn pipes_fed_by(thread: Path, inputs: Set<File>) -> List<File>? {
-  names = io.list_names("{thread}/fdinfo") catch _ { return none }
+// Returns a thread that's waiting for input from the file.
+fn find_reader(processor: Processor, threads: [Path], file: File) -> Path? {
+  threads.first_where(thread => {
+    is_waiting(processor, thread, at => read_descriptor(thread, at)?.file == file)
+  })
+}
+
+// Those are any of `inputs` that it writes, and its standard output if that's a pipe or one of
+// `threads` reads it. A device such as /dev/null isn't one.
+fn pipes_fed_by(thread: Path, inputs: Set<File>, threads: [Path]) -> List<File>? {
   var pipes = List<File>()
-  for number in names.filter_map(name => name.to_int()) {
+  for number in try open_descriptors(thread) {
     descriptor = try read_descriptor(thread, number)
     is_input = inputs.has(descriptor.file)
-    if not descriptor.is_write_only or not (is_input or number == 1) { continue }
+    if descriptor.access is not :write or not (is_input or number == 1) { continue }
 
     // A pipe with no name is on no mount that's listed.
     mount = find_mount(try read_file("{thread}/mountinfo"), descriptor.file.mount)
-    if mount is not some(listed) or (is_input and not listed.place.starts_with("/dev")) {
-      pipes.push(descriptor.file)
+    if mount is some(listed) {
+      if listed.has_devices() { continue }
+      if not is_input and not threads.any(other => reads(other, descriptor.file)) { continue }
     }
+
+    pipes.push(descriptor.file)
   }
 
   pipes
 }
 
+fn reads(thread: Path, file: File) -> Bool {
+  numbers = open_descriptors(thread) else return false
+  numbers.any(number => read_descriptor(thread, number) == Descriptor { file, access: :read })
+}
+
+fn open_descriptors(thread: Path) -> List<Int>? {
+  names = io.list_names("{thread}/fdinfo") catch _ { return none }
+  names.filter_map(name => name.to_int())
+}
+
 // A pipe's two ends are the same file.
 data File { mount: Int, inode: Int }
-data Descriptor { file: File, is_write_only: Bool }
+type Access = read | write | both
+data Descriptor { file: File, access: Access }
 
 fn read_descriptor(thread: Path, number: Int) -> Descriptor? {
   info = try read_file("{thread}/fdinfo/{number}")
   Descriptor {
     file: File { mount: try field(info, "mnt_id:"), inode: try field(info, "ino:") },
-    // The flags are in octal, and O_WRONLY is 1.
-    is_write_only: (try field(info, "flags:")) % 10 == 1,
+    // The flags are in octal, and end with O_RDONLY, O_WRONLY or O_RDWR, which are 0, 1 and 2.
+    access: try Access.all.get((try field(info, "flags:")) % 10),
   }
 }
 
@@ -110,8 +152,9 @@ fn read_file(path: Path) -> Text? {
   io.read(path).utf8_lossy() catch _ { return none }
 }
 
-// `terminal` is the device number of the controlling terminal.
-data Status { is_asleep: Bool, terminal: Int }
+// `state` is S if it's asleep and R if it's running. `terminal` is the device number of the
+// controlling terminal.
+data Status { state: Text, terminal: Int }
 
 fn read_status(folder: Path) -> Status? {
   stat = try read_file("{folder}/stat")
@@ -119,20 +162,14 @@ fn read_status(folder: Path) -> Status? {
   // The fields come after the program's name, which may have any characters in it.
   fields = (try stat.cut_last(')').1).words().list()
   [state, _, _, _, terminal, ..] = fields else return none
-  Status { is_asleep: state == "S", terminal: try terminal.to_int() }
+  Status { state, terminal: try terminal.to_int() }
 }
 
-fn is_waiting(
-  processor: Processor,
-  thread: Path,
-  terminal: Int,
-  is_wanted: fn(Int) -> Bool,
-) -> Bool {
+fn is_waiting(processor: Processor, thread: Path, is_wanted: fn(Int) -> Bool) -> Bool {
   watched = watched_descriptors(processor, thread) else return false
 
   // A process that has been stopped still shows the call that it was in.
-  watched.any(descriptor => is_wanted(descriptor))
-    and read_status(thread) == Status { is_asleep: true, terminal }
+  watched.any(descriptor => is_wanted(descriptor)) and read_status(thread)?.state == "S"
 }
 
 // Returns the descriptors on which a thread is known to be waiting for input.
@@ -171,6 +208,10 @@ fn field(info: Str, label: Str) -> Int? {
 }
 
 data Mount { place: Text, is_devpts: Bool }
+
+fn Mount.has_devices(self) -> Bool {
+  @place == "/dev" or (@place.starts_with("/dev/") and @place != "/dev/shm")
+}
 
 fn find_mount(mounts: Str, id: Int) -> Mount? {
   line = try mounts.lines().first_where(each => each.starts_with("{id} "))

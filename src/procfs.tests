@@ -125,6 +125,24 @@ test "however programs are chained, the first only counts if each is waiting for
   expect is_reading_terminal(:x86, 70) == chain.all(((_, doing)) => doing is :waiting)
 }
 
+test "a relay doesn't count while one of its threads is passing output on" {
+  state = each("S", "R")
+  add_process(70, "0 0x0 0x7ffd 0x1", children: "71 72")
+  add_process(71, "0 0x0 0x7ffd 0x1")
+  open_file(71, 0, Link.socket.mount, 100, for_both)
+  add_process(72, "", state: state)
+  expect is_reading_terminal(:x86, 70) == (state == "S")
+}
+
+test "output that goes to a device, or to a file that nothing reads, feeds nothing" {
+  (mount, helpers_input) = each((31, 100), (32, 200))
+  add_process(70, "0 0x0 0x7ffd 0x1", children: "71")
+  open_file(70, 1, mount, 100, for_writing)
+  add_process(71, "running")
+  open_file(71, 0, mount, helpers_input, for_reading)
+  expect is_reading_terminal(:x86, 70)
+}
+
 test "a reader whose output goes to a process that can't be seen doesn't count" {
   add_process(70, "0 0x0 0x7ffd 0x1")
   open_pipe(70, 1, 101, for_writing)
