@@ -82,6 +82,8 @@ fn Archive.save_transcript(self, key: Key, text: Str) {
 }
 
 fn Archive.save_record(self, key: Key, record: Record) {
+  claim if succeeds { io.save returned _ }
+
   io.save(@record_path(key), "{json.encode(record)}\n")
 }
 

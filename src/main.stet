@@ -33,6 +33,9 @@ claim never uses operator.run_case except [batch.run_pending]
 claim never uses Calculator.receive except [listener.listen, Session.press]
 claim never uses listener.listen except [Session.await_question, Session.press]
 
+// A calculator is only started where it's then cleared.
+claim never uses Calculator.start except [operator.make_clear]
+
 // An outcome is only saved by the loop that claims it for its own case.
 claim never uses Archive.save except [batch.run_pending]
 

@@ -112,6 +112,9 @@ fn make_clear(edit talk: Session) {
       and identical(followed, old talk.description.clear)
   }
 
+  // No fresh calculator takes the place of the one that they were typed into.
+  claim after Session.restart(_) returned _ { steps.follow called }
+
   claim never uses Calculator.send except [steps.follow, Session.restart]
   claim before steps.follow(_, followed, _) {
     identical(followed, old talk.description.start)

@@ -26,6 +26,9 @@ pub fn follow(edit session: Session, steps: [Step], is_clearing: Bool = false) -
 
   claim if succeeds { Session.answer.calls.size == steps.size }
 
+  // A question after the last step, even one that follows the results, isn't overlooked.
+  claim if succeeds { session.position == :prompt(session.description.home) }
+
   // It only succeeds if every reply had the lines that its step should show.
   claim if succeeds {
     read_values.calls.size == steps.size and read_values never failed
