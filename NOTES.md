@@ -2,15 +2,29 @@
 
 ## Open questions
 - **Should a saved case be checked again?** It isn't, by rule 6. So a folder from a version that
-  missed some complaints, or took any count for a clearing, may still call such a case finished. Use
-  a new output folder.
+  misread the calculator may still call such a case finished. Use a new output folder.
+- **Should the working folder count as part of the command?** It doesn't, so that a batch can be moved.
+  The same command and output folder, run from another ship's folder, give the first ship's results.
+- **Should a wait with a time limit count as waiting?** It does, or a calculator that logs off when
+  idle would need `--silence`. So one that listens for a key while it pauses in the middle of a line
+  has that half answered, against rule 2, unless it gets `--silence`.
+- **Should a move to another row be followed?** It isn't. So a result that's then erased by moving up
+  to it still counts. Following it would mean keeping a whole screen.
 - **What should a hole in a clearing step's `shows` accept?** For rule 3, a number has to be zero. So
   `DISPLACEMENT {} T` stops the batch until its figure is written out. Any text is accepted, but only
   from a fresh calculator, so a text hole can't notice one that reloads weights and fails to clear.
+  Nor is `ITEMS 0` contradicted by a line with no figure, such as `ITEMS ***`, unless that's a complaint.
+- **Should a complaint count before anything is typed?** It doesn't, since a banner often has stars.
+  So `*** NO SHIP FILE` before the first prompt stops nothing.
 - **How long after a case's last question could a complaint still come?** No time is allowed for it,
   since the calculator was seen to be waiting. One that comes later only gets the calculator replaced.
 - **What if a case's name fits a complaint, and the calculator prints it again as a title?** That
   can't be told from a real complaint, so by rule 7 the case is set aside, and needs another name.
+- **Should a line that's like an answer always be passed over?** It is, for rule 2. So a result that's
+  a bare `0` isn't seen in a case that typed `0`, and nor is its conflict with another bare number. With
+  echoes off, `WEIGHT?` straight after `W<enter>` isn't seen either.
+- **Should a hole's name be allowed a colon?** It is, so a misspelled `{:txt}` is a number hole, and a
+  complaint that has one misses its line.
 - **Can a complaint's text hole be empty?** It can't, as in other patterns. So `ERROR: {:text}`
   doesn't fit a bare `ERROR:`, which needs a complaint of its own.
 

@@ -121,9 +121,10 @@ then counts after that much silence, which is only as safe as the time that you 
 
 **About clearing:**
 
-- Each try at a case comes straight after the clearing steps went as described. If there are none, or
-  their `shows` have a text hole, it's also on a calculator that was started for that try.
-- In each of their replies, every count was zero, and no unlisted line was like an expected one.
+- Each try at a case comes straight after the clearing steps went as described, on the same
+  calculator. If there are none, or their `shows` have a text hole, it was started for that try.
+- In each of their replies, every count was zero, and no unlisted line was like an expected one. That
+  leaves out an echo, and what was rubbed out.
   Reading a number as zero, and telling that two lines differ only in their figures, are only tested.
   That the lines you chose mean that the calculator is empty is up to you.
 
@@ -135,14 +136,15 @@ then counts after that much silence, which is only as safe as the time that you 
 - All that's received in reply to a case's steps is searched, up to the next question, hang or crash.
   So is what comes after a question, if it's there before the next answer is typed. If a complaint is
   in it on any try, the case doesn't finish in that run.
-- Turning the terminal's bytes into those lines, with their marks, is only tested. What comes after a
-  case's last question has been accepted isn't counted against it.
+- Turning the terminal's bytes into those lines, with their marks, is only tested, here and for prompts,
+  clearing and results. What comes after a case's last question has been accepted isn't counted against
+  it.
 
 **About results and resuming:**
 
-- A case only finishes if each of its replies showed the lines that it should. Its results are the
-  values that were read from those lines, on its last try, and no line with other values fitted too,
-  unless it was marked as an echo.
+- A case only finishes if each of its replies showed the lines that it should, and it ended at the home
+  menu. Its results are the values that were read from those lines, on its last try, and no line with
+  other values fitted too, unless it was marked as an echo or as rubbed out.
 - A pending case whose row can be typed is tried, and no more often than `--attempts` allows.
 - What's saved under a case's key is that case's outcome, and the transcript that was taken while it
   ran, with nothing of another case's. The transcript is saved before the record. What a transcript
@@ -154,10 +156,10 @@ then counts after that much silence, which is only as safe as the time that you 
 
 **Also only tested:** checking the two input files, noticing hangs, ending processes, and writing
 results.csv. Resuming is tried after simulated kills, power cuts and disk errors, and from an earlier
-version's records. Both readings of a pattern are compared with slow models. The scripts in test/ use
-real terminals, signals, pipelines, calculators that fail to clear and lines of 1 MiB, and check
-hundreds of cases for leaked weights. Only x86-64 has been tried, though the system calls of ARM64 and
-RISC-V are listed too.
+version's records. Both readings of a pattern are compared with slow models, and edited lines with a
+model of the screen. The scripts in test/ use real terminals, signals, pipelines, relays, calculators
+that fail to clear and lines of 1 MiB, and check hundreds of cases for leaked weights. Only x86-64 has
+been tried, though the system calls of ARM64 and RISC-V are listed too.
 
 The proofs don't rule out a panic. Indexes and sizes that aren't proved are checked at run time, and a
 failed check would stop the batch, with its saved cases kept.
