@@ -1,0 +1,38 @@
+#!/bin/sh
+# Runs one command from the folders of several ships, through the built program.
+set -eu
+top=$PWD
+
+# ship FOLDER LIGHTSHIP makes a folder whose calculator reads the ship's weight from it.
+ship() {
+  mkdir -p "$1"
+  echo "$2" > "$1/lightship"
+  printf 'case,t\nLight,900\n' > "$1/cases.csv"
+  cat > "$1/prompts.json" <<'END'
+{
+  "prompts": { "menu": "MENU?" },
+  "home": "menu",
+  "case": [{ "at": "menu", "type": "{t}<enter>", "shows": ["DISPLACEMENT {d} T"] }]
+}
+END
+  cat > "$1/calc.sh" <<'END'
+while printf 'MENU? '; read -r t; do echo "DISPLACEMENT $(($(cat lightship) + t)) T"; done
+END
+}
+
+# try EXPECTED FOLDER OUT runs the batch from a folder. It compares the displacement, and how many
+# cases were run.
+try() {
+  cd "$2"
+  "$PROGRAM" run --cases cases.csv --prompts prompts.json --out "$3" --timeout 20s sh calc.sh \
+    > /dev/null 2> "$top/progress"
+  got="$(sed 1d "$3/results.csv" | cut -d, -f3), $(wc -l < "$top/progress") run"
+  [ "$got" = "$1" ] || { echo "from $2: expected '$1', but got '$got'"; exit 1; }
+  cd "$top"
+}
+
+ship first 2000
+try '2900, 1 run' first out
+cp -R first sister
+echo 2100 > sister/lightship
+try '3000, 1 run' sister out
