@@ -36,3 +36,28 @@ try '2900, 1 run' first out
 cp -R first sister
 echo 2100 > sister/lightship
 try '3000, 1 run' sister out
+
+# However alike their paths are, each folder gets its own ship's result from a shared output folder,
+# and keeps it. The last two names aren't UTF-8.
+set -- a/ship b/ship a/ship/ship a/ship2 a/Ship 'a/ship ' "a/$(printf '\350')" "a/$(printf '\351')"
+for runs in 1 0; do
+  weight=2000
+  for folder; do
+    weight=$((weight + 100))
+    ship "$folder" $weight
+    try "$((weight + 900)), $runs run" "$folder" "$top/shared"
+  done
+done
+
+# A link counts as the folder that it leads to now.
+ln -s a/ship current
+try '3000, 0 run' current "$top/shared"
+ship c/ship 5000
+ln -sfn c/ship current
+try '5900, 1 run' current "$top/shared"
+
+# Moving only the output folder reruns nothing, even if a link is left in its place.
+mv first/out moved
+try '2900, 0 run' first "$top/moved"
+ln -s ../moved first/out
+try '2900, 0 run' first out
