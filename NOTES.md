@@ -3,8 +3,6 @@
 ## Open questions
 - **Should a saved case be checked again?** It isn't, by rule 6. So a folder from a version that
   misread the calculator may still call such a case finished. Use a new output folder.
-- **Should the working folder count as part of the command?** It doesn't, so that a batch can be moved.
-  The same command and output folder, run from another ship's folder, give the first ship's results.
 - **Should a wait with a time limit count as waiting?** It does, or a calculator that logs off when
   idle would need `--silence`. So one that listens for a key while it pauses in the middle of a line
   has that half answered, against rule 2, unless it gets `--silence`.
@@ -42,6 +40,7 @@
    calculator is left running.
 7. **A case never finishes if the calculator answered it with a line that fits one of my
    complaints.** Even a very long line doesn't hold up the batch.
+8. **A result that was saved from one working folder is never reported from another.**
 
 ## Other rules
 - A known prompt out of turn, a complaint, and an expected line that's missing or has two different
@@ -84,3 +83,4 @@
   as a formula. A result whose step was skipped is blank.
 - Only one run can use an output folder at a time, and the calculator can't be kept inside it.
   Transcripts and records of rows that have since been edited stay there, unused.
+- Cases that were saved by a version that didn't count the working folder are run again.

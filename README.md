@@ -25,7 +25,8 @@ The output folder gets:
 
 **To resume, run the same command again.** A case is only run again if its row has changed. A change
 to the description or the calculator's command runs them all again, and `--retry` reruns those that
-were set aside. If the ship's own data changes, use a new output folder.
+were set aside. The working folder counts as part of the command, by its full path with links
+resolved, but the output folder can be moved. If the ship's own data changes, use a new output folder.
 
 The exit code is 0 if every case finished, 1 if some were set aside, 2 for a mistake in the input,
 and 3 if the batch had to stop. `loadrun run --help` lists the options.
@@ -150,13 +151,13 @@ then counts after that much silence, which is only as safe as the time that you 
   ran, with nothing of another case's. The transcript is saved before the record. What a transcript
   says, and the names and format of the files, are only tested.
 - A resumed case only gets an outcome that was loaded by its own key, and isn't then run again, unless
-  `--retry` drops it for having been set aside. That a key changes with the row, the description and
-  the command is only tested.
+  `--retry` drops it for having been set aside. That a key changes with the row, the description,
+  the command and the working folder is only tested.
 - A batch that runs to its end leaves every case with an outcome, and changes none that it resumed.
 
 **Also only tested:** checking the two input files, noticing hangs, ending processes, and writing
-results.csv. Resuming is tried after simulated kills, power cuts and disk errors, and from an earlier
-version's records. Both readings of a pattern are compared with slow models, and edited lines with a
+results.csv. Resuming is tried after simulated kills, power cuts and disk errors, and from other
+folders. Both readings of a pattern are compared with slow models, and edited lines with a
 model of the screen. The scripts in test/ use real terminals, signals, pipelines, relays, calculators
 that fail to clear and lines of 1 MiB, and check hundreds of cases for leaked weights. Only x86-64 has
 been tried, though the system calls of ARM64 and RISC-V are listed too.

@@ -8,14 +8,16 @@ import ./cases { Case }
 import ./operator { Outcome }
 
 // The name of a case's files. It has a hash of all that decides the case's results, so after an
-// edit to its row, the description or the command, an old record is no longer found.
+// change to its row, the description, the command or the working folder, an old record is no longer
+// found.
 pub type Key = distinct Text
 
 // The hash of what all of a batch's cases have in common.
 pub type Setup = distinct Text
 
-pub fn setup_of(description: [u8], command: [Text]) -> Setup {
-  Setup(hash(concat([json.encode(command), description])))
+// `folder` is the full path that the command is run from, since the ship's data may be there.
+pub fn setup_of(description: [u8], folder: Str, command: [Text]) -> Setup {
+  Setup(hash(concat([json.quote(folder), json.encode(command), description])))
 }
 
 pub fn key_of(case: Case, setup: Setup) -> Key {

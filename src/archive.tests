@@ -4,8 +4,13 @@ import ./samples { case_of }
 
 with Fs, Disk, FileInfo, FileControl = FakeDisk.new()
 
-fn key_for(row: Str, description: Str = "\{}", command: List<Text> = ["calc", "a"]) -> Key {
-  key_of(case_of(row), setup_of(description, command))
+fn key_for(
+  row: Str,
+  description: Str = "\{}",
+  folder: Str = "/ship",
+  command: List<Text> = ["calc", "a"],
+) -> Key {
+  key_of(case_of(row), setup_of(description, folder, command))
 }
 
 fn with_columns_reversed(case: Case) -> Case {
@@ -15,10 +20,13 @@ fn with_columns_reversed(case: Case) -> Case {
 test "a key changes with anything that could change the results" {
   key = key_for("A,1,2,,,3,")
   expect key == key_for("A, 1,2,,,3,")
-  expect key == key_of(with_columns_reversed(case_of("A,1,2,,,3,")), setup_of("\{}", ["calc", "a"]))
+  expect key
+    == key_of(with_columns_reversed(case_of("A,1,2,,,3,")), setup_of("\{}", "/ship", ["calc", "a"]))
   expect key != key_for(each("a,1,2,,,3,", "A,1,2,,,4,", "A,,,1,2,3,", "A,1,2,,,3,0"))
   expect key != key_for("A,1,2,,,3,", description: "[]")
   expect key != key_for("A,1,2,,,3,", command: ["calc a"])
+  expect key != key_for("A,1,2,,,3,", folder: "/sister")
+  expect key != key_for("A,1,2,,,3,", folder: "/shipcalc", command: ["a"])
 }
 
 test "any case name makes a harmless file name" {
@@ -41,7 +49,7 @@ test "an outcome is kept, with its transcript, until it's forgotten" {
 }
 
 // If this fails, an upgrade would lose the cases in the user's output folders.
-test "a record that an earlier version saved is still found and read" {
+test "a record is still found and read as it's saved today" {
   (saved, outcome) = each<(Str, Outcome)>(
     (
       `{"finished":[{"name":"gm_m","text":"2.32"}]}`,
@@ -49,8 +57,13 @@ test "a record that an earlier version saved is still found and read" {
     ),
     (`{"set_aside":"hung"}`, :set_aside("hung")),
   )
-  Fs.files["out/records/A-e36561de918e6977.json"] = "\{\"case\":\"A\",\"outcome\":{saved}}\n".bytes
+  Fs.files["out/records/A-c7846f3291bc792b.json"] = "\{\"case\":\"A\",\"outcome\":{saved}}\n".bytes
   expect Archive.open("out").load(key_for("A,1,2,,,3,")) == outcome
+}
+
+test "a record from before the working folder counted isn't found" {
+  Fs.files["out/records/A-e36561de918e6977.json"] = `{"case":"A","outcome":{"finished":[]}}`.bytes
+  expect Archive.open("out").load(key_for("A,1,2,,,3,")) is none
 }
 
 test "a damaged record isn't taken for a missing one" {

@@ -15,7 +15,7 @@ const rows = "A,700,3,,,100,\nB,1600,3,,,0,\nC,10,31,,,0,\nD,,,,,0,\n"
 
 fn run_table(table: Str, retry: Bool = false) {
   saved = Archive.open("out")
-  setup = archive.setup_of(demo_source, ["calc"])
+  setup = archive.setup_of(demo_source, "/ship", ["calc"])
   var entries = resume(saved, cases.parse("{header}{table}", demo()), setup, retry)
   var talk = Session.new(demo(), Patience { timeout: 10s })
   run(saved, edit talk, edit entries, 1)

@@ -89,9 +89,12 @@ fn load<T: Owned>(file: cli.File, parse: fn(Str) -> T fails Mistake) -> T {
 }
 
 fn run_batch(options: Run) -> List<Entry> {
+  folder = io.real_path(".")
   command = [copy options.program.text()] + options.arguments.texts()
-  (described, setup) =
-    load(options.prompts, text => { (description.parse(text), archive.setup_of(text, command)) })
+  (described, setup) = load(options.prompts, text => {
+    (description.parse(text), archive.setup_of(text, folder, command))
+  })
+
   table = load(options.cases, text => cases.parse(text, described))
 
   saved = Archive.open(options.out.path()) catch io.Error { reason: :busy, .. } {
