@@ -112,6 +112,12 @@ fn make_clear(edit talk: Session) {
       and identical(followed, old talk.description.clear)
   }
 
+  // No step is followed on a calculator that opened with a complaint.
+  claim before steps.follow(_, _, _) {
+    not Session.restart called
+      or (last Session.restart(opened) returned _ and steps.is_content(opened))
+  }
+
   // No fresh calculator takes the place of the one that they were typed into.
   claim after Session.restart(_) returned _ { steps.follow called }
 

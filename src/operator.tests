@@ -152,6 +152,33 @@ test "a calculator that never gets ready stops the batch" {
   expect run_row(edit talk, light) fails CannotRun { .. }
 }
 
+test "a calculator that opens with a complaint is replaced, whatever comes before or after it" {
+  (complaint, pager) = (Action.print("*** NO SHIP\n"), Action.print("-- MORE --"))
+  sequel = each<Action>(:print("PRESS RETURN TO BEGIN"), :print("SURE?"), :hang, :exit(1))
+  opening = each<List<List<Action>>>(
+    [[complaint, sequel]],
+    [[complaint, pager], [sequel]],
+    [[pager], [complaint, sequel]],
+  )
+
+  var talk = new_session()
+  Calculator.next_replies = List.filled(5, opening).flat_map(pages => copy pages[..]) + opening
+  expect run_row(edit talk, light) fails NeverReady {
+    reason: "the calculator complained: *** NO SHIP",
+  }
+
+  expect Calculator.exchanges.all(each => each.question == "-- MORE --")
+  expect run_row(edit talk, light) == "2000.0" and Calculator.starts == 7
+}
+
+test "so is one whose complaint is like the last answer that another was given" {
+  var talk = new_session(Description { ..demo(), complaints: description.parse_complaint("1") })
+
+  // The first crashes at the case's first answer, which is 1.
+  Calculator.next_replies = List.filled(4, []) + [[:exit(1)], [:print("1\nPRESS RETURN TO BEGIN")]]
+  expect run_row(edit talk, light) == "2000.0" and Calculator.starts == 3
+}
+
 // These are low enough, and light enough, never to upset the calculator by themselves.
 data Load { hold: u8?, deck: u8?, fuel: Percent, ballast: Percent? }
 

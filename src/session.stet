@@ -37,6 +37,9 @@ pub fn Session.restart(edit self) {
   claim if succeeds { Calculator.start returned :started }
   claim before Calculator.start() { last Calculator.stop returned :stopped }
 
+  // However its opening ends, all of it is kept to be searched.
+  claim identical(@seen, all_pages())
+
   @position = :stopped
   if Calculator.stop() is not :stopped {
     fail CannotRun { reason: "the last one couldn't be ended" }

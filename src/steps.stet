@@ -10,7 +10,7 @@ import ./session { Lost, Position, Session, heard_no_complaint }
 // unless it was lost after it had complained.
 pub data Surprise { reason: Text }
 
-spec fn is_content(session: Session) -> Bool {
+pub spec fn is_content(session: Session) -> Bool {
   not has_complaint(session.seen, session.description.complaints)
 }
 
