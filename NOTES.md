@@ -12,8 +12,6 @@
   `DISPLACEMENT {} T` stops the batch until its figure is written out. Any text is accepted, but only
   from a fresh calculator, so a text hole can't notice one that reloads weights and fails to clear.
   Nor is `ITEMS 0` contradicted by a line with no figure, such as `ITEMS ***`, unless that's a complaint.
-- **Should a complaint count before anything is typed?** It doesn't, since a banner often has stars.
-  So `*** NO SHIP FILE` before the first prompt stops nothing.
 - **How long after a case's last question could a complaint still come?** No time is allowed for it,
   since the calculator was seen to be waiting. One that comes later only gets the calculator replaced.
 - **What if a case's name fits a complaint, and the calculator prints it again as a title?** That
@@ -41,6 +39,7 @@
 7. **A case never finishes if the calculator answered it with a line that fits one of my
    complaints.** Even a very long line doesn't hold up the batch.
 8. **A result that was saved from one working folder is never reported from another.**
+9. **A case never finishes on a calculator that opened with one of my complaints.**
 
 ## Other rules
 - A known prompt out of turn, a complaint, and an expected line that's missing or has two different
@@ -59,7 +58,7 @@
 - A case that hangs or crashes is tried once more by default. One that met an unfamiliar question
   isn't, and nor is one that drew a complaint before the hang or the crash.
 - A surprise while starting or clearing gets a fresh calculator and no escape keys, since they could
-  skip a step that every case depends on.
+  skip a step that every case depends on. So does a complaint before the first step's keys.
 - After five fresh calculators in a row fail to get ready, the batch stops with its cases pending,
   and the transcript is in failed-start.txt.
 - `--timeout` runs from an answer to the next prompt that has no standing answer, even while the

@@ -119,7 +119,9 @@ fn make_clear(edit talk: Session) {
   }
 
   // No fresh calculator takes the place of the one that they were typed into.
-  claim after Session.restart(_) returned _ { steps.follow called }
+  claim if succeeds {
+    after Session.restart(_) returned _ { steps.follow called }
+  }
 
   claim never uses Calculator.send except [steps.follow, Session.restart]
   claim before steps.follow(_, followed, _) {
@@ -176,7 +178,12 @@ fn clear(edit talk: Session) -> Bool {
 
 // A fresh calculator is cleared too, in case it has reloaded what the last one saved.
 fn start_fresh(edit talk: Session) {
-  talk.restart()
+  talk.restart() catch Lost(lost) {
+    steps.expect_no_complaint(talk)
+    fail lost
+  }
+
+  steps.expect_no_complaint(talk)
   _ = steps.follow(edit talk, talk.description.start)
   _ = steps.follow(edit talk, talk.description.clear, is_clearing: true)
 }

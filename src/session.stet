@@ -20,7 +20,7 @@ pub data CannotRun { reason: Text }
 pub type Session {
   pub readonly description: Description,
   pub readonly position: Position = :stopped,
-  // Every page of the latest answer's reply, even one that ended in a hang or a crash.
+  // Every page of the opening or the latest answer's reply, even if it ended in a hang or a crash.
   pub readonly seen: List<Line> = [],
   patience: Patience,
   // The answers in this case so far, whose echoes may come back.
@@ -41,6 +41,10 @@ pub fn Session.restart(edit self) {
   claim identical(@seen, all_pages())
 
   @position = :stopped
+  @seen.clear()
+
+  // It has had no answer, so its first line can't be the echo of the latest.
+  @typed.push("")
   if Calculator.stop() is not :stopped {
     fail CannotRun { reason: "the last one couldn't be ended" }
   }

@@ -90,7 +90,7 @@ fn prompt_before(steps: [Step], at: Int, home: Str) -> Text {
   if steps.get(at) is some(step) { step.at } else { home }
 }
 
-fn expect_no_complaint(session: Session) {
+pub fn expect_no_complaint(session: Session) {
   claim succeeds == is_content(session)
 
   if complaint.find(session.seen, session.description.complaints) is some(words) {
