@@ -39,7 +39,8 @@
 7. **A case never finishes if the calculator answered it with a line that fits one of my
    complaints.** Even a very long line doesn't hold up the batch.
 8. **A result that was saved from one working folder is never reported from another.**
-9. **A case never finishes on a calculator that opened with one of my complaints.**
+9. **A case never finishes on a calculator that opened with one of my complaints,** unless I listed
+   that line as its banner.
 
 ## Other rules
 - A known prompt out of turn, a complaint, and an expected line that's missing or has two different
@@ -51,6 +52,7 @@
   begins with that answer, it's tried as a complaint both with and without it.
 - A complaint of several lines also counts on one line, or with a pager's prompt or rubbed-out text
   between its lines. What's rubbed out is never a prompt or a result, and isn't in the transcript.
+- A banner's line parts the lines around it, as any other does, so they don't make one complaint.
 - While backing out, each escape key is tried once and each menu is left once. If that doesn't reach
   the home menu, the calculator is replaced.
 - If the description says how to clear the calculator, a fresh one is cleared too, and has to

@@ -53,6 +53,7 @@ unnoticed. A case is set aside, untyped, if a cell that it needs is blank or isn
 | `menus` | The keys that leave each of the other menus |
 | `standing_answers` | The keys for prompts that can come at any time, such as a pager's |
 | `complaints` | Patterns for lines that mean that an answer was rejected, which sets the case aside. One may have several lines, with `\n` between them |
+| `banner` | One-line patterns for what a healthy calculator opens with, such as `*** STABCALC {} ***`, as described below |
 | `ignore_columns` | Columns of the table that aren't typed |
 
 **A step** is `{ "at": "weight", "type": "{hold_t}<enter>" }`. With `"if": "hold_t"` it's skipped
@@ -64,7 +65,7 @@ number, `{name:text}` for any text, and `{{` for a brace. The name can be left o
 a space before it, so `GM ={gm}` reads both `GM = 1.20` and `GM =-11.20`. A hole takes at least
 one character. There are two readings of a pattern:
 
-- **Prompts and `shows` are read strictly,** so that no answer or result is a guess. A text hole ends
+- **Prompts, `shows` and `banner` are read strictly,** so that no answer or result is a guess. A text hole ends
   where the words after it first appear, so `WEIGHT {:text}?` doesn't match
   `WEIGHT (T)? WITH LASHINGS (Y/N)?`. A number isn't cut short, so `GM {gm}.{:text}` doesn't match
   `GM 1.25 M`.
@@ -76,6 +77,10 @@ one character. There are two readings of a pattern:
 In both, a full stop that follows a whole number, with no digit after it, may be the pattern's own.
 So `TONNES ON BOARD: {d}.` reads `TONNES ON BOARD: 2900.` as `2900`. If the line also matches with
 the full stop in the number, that comes first, so `TONNES ON BOARD: {d}` reads it as `2900.`.
+
+**A calculator that opens with a complaint is replaced,** and after five in a row the batch stops.
+Before the first step's keys, a line that fits a pattern in `banner` isn't a complaint or part of one.
+It needn't appear, and later it excuses nothing.
 
 **A clearing step's `shows` are the evidence that nothing is left on board,** so more is asked of
 them. If the evidence is in doubt, the calculator is replaced.
@@ -137,6 +142,10 @@ then counts after that much silence, which is only as safe as the time that you 
 - All that's received in reply to a case's steps is searched, up to the next question, hang or crash.
   So is what comes after a question, if it's there before the next answer is typed. If a complaint is
   in it on any try, the case doesn't finish in that run.
+- So is all that a fresh calculator prints up to its first question, on every page. If a complaint is
+  in that, no step is typed into it.
+- The only other lines that can't be in a complaint are those that fit `banner`, and only until the first
+  step's keys. That a banner's line may follow the echo of a pager's key is only tested.
 - Turning the terminal's bytes into those lines, with their marks, is only tested, here and for prompts,
   clearing and results. What comes after a case's last question has been accepted isn't counted against
   it.

@@ -22,6 +22,7 @@ spec fn ends_with(lines: [Line], patterns: [Pattern]) -> Bool {
 spec fn says(line: Line, pattern: Pattern) -> Bool {
   text = line.text.bytes
   line.echo_size < text.size
+    and not line.is_banner
     and (is_filled(pattern, text)
       or (line.echo_size > 0 and is_filled(pattern, text[line.echo_size..].trim_start())))
 }
@@ -111,14 +112,14 @@ fn ends_of(patterns: [Pattern], lines: [Line]) -> List<Bool> {
 }
 
 // A line that only may be an echo could be a complaint too, with or without the answer that it
-// begins with. So all that's passed over is a bare echo.
+// begins with. So all that's passed over is a bare echo, and the banner.
 fn fitting_words(pattern: Pattern, line: Line) -> Text? {
   claim (result is not none) == says(line, pattern)
 
-  if line.is_bare_echo() { return none }
+  if line.is_bare_echo() or line.is_banner { return none }
   if generous.fits(pattern, line.text) { return line.text }
   if line.echo_size == 0 { return none }
-  after_echo = line.text[line.echo_size..].trim_start()
+  after_echo = line.after_echo()
   if generous.fits(pattern, after_echo) { after_echo } else { none }
 }
 

@@ -177,3 +177,16 @@ test "rubbing out doesn't make a complaint of a longer line, or of an echo" {
   expect rubbed_complaint_in(each("BADGE< << << << << <", "B<BA<AD<DG<GE<E"), "BAD") is none
   expect rubbed_complaint_in("BAD<<<\nMENU?", "BAD", ["BAD"]) is none
 }
+
+test "a banner may follow a key's echo, but doesn't excuse a line that only ends like it" {
+  (complaints, banner) =
+    (description.parse_complaint(`{} FILES LOST`), Pattern.parse("0 FILES LOST"))
+  (key, line, expected) = each<(Text, Str, Text?)>(
+    ("Y", "Y0 FILES LOST", none),
+    ("Y", "Y2 FILES LOST", "2 FILES LOST"),
+    ("1", "10 FILES LOST", "10 FILES LOST"),
+  )
+  var lines = lines_of(line, [key])
+  reply.mark_banner(edit lines, [banner])
+  expect find(lines, complaints) == expected
+}

@@ -26,6 +26,8 @@ pub data Description {
   standing_answers: Map<Text, Text>,
   escape_keys: List<Text>,
   complaints: List<Complaint>,
+  // Lines that aren't complaints if they come before the first step's keys.
+  banner: List<Pattern>,
   start: List<Step>,
   clear: List<Step>,
   case: List<CaseStep>,
@@ -39,6 +41,7 @@ data Written is Json {
   standing_answers: Map<Text, Text> = Map(),
   escape_keys: List<Text> = [],
   complaints: List<Text> = [],
+  banner: List<Text> = [],
   start: List<WrittenStep> = [],
   clear: List<WrittenStep> = [],
   case: List<WrittenStep>,
@@ -70,6 +73,7 @@ pub fn parse(source: [u8]) -> Description {
       "complaints",
       () => written.complaints.flat_map(each => parse_complaint(each)),
     ),
+    banner: inside("banner", () => parse_banner(written.banner)),
     start: inside("start", () => written.start.map(step => fixed_step(step))),
     clear: inside("clear", () => written.clear.map(step => fixed_step(step))),
     case: inside("case", () => written.case.map(step => case_step(step))),
@@ -105,6 +109,14 @@ pub fn parse_complaint(source: Str) -> List<Complaint> {
   on_one_line = Complaint { lines: parse_patterns([copy source]) }
   lines = parse_lines(source)
   if lines.size > 1 { [Complaint { lines }, on_one_line] } else { [on_one_line] }
+}
+
+fn parse_banner(sources: [Text]) -> List<Pattern> {
+  if sources.first_where(source => source.trim().has('\n')) is some(source) {
+    fail Mistake { message: "{json.quote(source)}: each line needs a pattern of its own" }
+  }
+
+  parse_patterns(sources)
 }
 
 fn parse_prompt(name: Str, source: Str) -> Prompt {

@@ -27,6 +27,8 @@ test "each mistake is explained" {
   expect mistake_after(`"home": "main"`, `"home": "tanks"`).contains("begin at the home menu")
   expect mistake_after(`"more": "<enter>"`, `"level": "0"`).contains("has a standing answer")
   expect mistake_after(`"ON BOARD: 0 WEIGHTS, 0 TANKS"`, "").contains("to confirm it")
+  expect mistake_after(`"home"`, `"banner": ["A\nB"], "home"`)
+    == `banner: "A\nB": each line needs a pattern of its own`
   expect mistake_after(`"5<enter>"`, `"5", "if": "a"`).contains(`have "if"`)
 }
 

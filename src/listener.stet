@@ -5,6 +5,7 @@
 import tasks
 import ./calculator { Calculator }
 import ./description { Prompt }
+import ./pattern { Pattern }
 import ./printout
 import ./reply { Line }
 
@@ -63,6 +64,7 @@ spec fn received_bytes() -> [u8] {
 // `so_far` is what has already been received.
 pub fn listen(
   prompts: [Prompt],
+  banner: [Pattern],
   typed: [Text],
   patience: Patience,
   edit allowance: Allowance,
@@ -80,10 +82,17 @@ pub fn listen(
 
   // However the reply ends, no byte of it is left out of what's read and searched.
   claim if succeeds {
-    last interpret(output, _, _) returned heard
+    last interpret(output, _, _, _) returned heard
       and output == so_far + received_bytes()
       and identical(heard.seen, result.seen)
       and identical(heard.lines, result.lines)
+  }
+
+  // A line is marked as the banner just if it fits one of its patterns.
+  claim if succeeds {
+    every line in result.seen {
+      line.is_banner == banner.any(listed => listed.matches(line.text))
+    }
   }
 
   claim Calculator.send never called
@@ -97,7 +106,7 @@ pub fn listen(
       // It may have printed the rest of its question just before it began to read.
       received = Calculator.receive(0s)
       if received is :nothing {
-        heard = interpret(output, prompts, typed)
+        heard = interpret(output, prompts, banner, typed)
         if heard.ending is not :unfamiliar { return heard }
         if patience.silence is none and Clock.monotonic() - quiet_since >= second_look {
           return heard
@@ -110,10 +119,13 @@ pub fn listen(
       :nothing => {}
       :timed_out | :canceled => fail Interrupted {}
       :malformed => return Heard {
-        ..interpret(output, prompts, typed),
+        ..interpret(output, prompts, banner, typed),
         ending: :ended("lost its terminal"),
       }
-      :ended(how) => return Heard { ..interpret(output, prompts, typed), ending: :ended(how) }
+      :ended(how) => return Heard {
+        ..interpret(output, prompts, banner, typed),
+        ending: :ended(how),
+      }
       :output(bytes) => {
         output.extend(bytes)
         allowance.bytes -= bytes.size
@@ -122,11 +134,11 @@ pub fn listen(
     }
 
     if allowance.bytes < 0 {
-      return Heard { ..interpret(output, prompts, typed), ending: :runaway }
+      return Heard { ..interpret(output, prompts, banner, typed), ending: :runaway }
     }
 
     if Clock.monotonic() >= allowance.deadline {
-      heard = interpret(output, prompts, typed)
+      heard = interpret(output, prompts, banner, typed)
       ending = ending_when_late(heard, patience, Clock.monotonic() - quiet_since)
       return Heard { ..heard, ending }
     }
@@ -142,7 +154,7 @@ fn seems_to_wait(patience: Patience, quiet: Duration) -> Bool {
 }
 
 // Takes the output to end with a question.
-fn interpret(output: [u8], prompts: [Prompt], typed: [Text]) -> Heard {
+fn interpret(output: [u8], prompts: [Prompt], banner: [Pattern], typed: [Text]) -> Heard {
   printed = printout.read(output)
   var seen = reply.mark_echoes(printed, typed), ending = Ending.unfamiliar
   lines = seen.filter(line => not line.is_fleeting)
@@ -154,6 +166,7 @@ fn interpret(output: [u8], prompts: [Prompt], typed: [Text]) -> Heard {
     ending = :prompt(prompts[at].name)
   }
 
+  reply.mark_banner(edit seen, banner)
   Heard { printed: printed.lines, lines, seen, ending }
 }
 

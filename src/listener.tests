@@ -6,7 +6,7 @@ fn next_ending(silence: Duration? = none) -> Ending {
   _ = Calculator.start()
   patience = Patience { timeout: 30s, silence }
   var allowance = Allowance.new(patience)
-  listen(demo().prompts, [], patience, edit allowance).ending
+  listen(demo().prompts, [], [], patience, edit allowance).ending
 }
 
 fn ending_of(actions: List<Action>, silence: Duration? = none) -> Ending {

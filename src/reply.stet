@@ -14,10 +14,14 @@ pub data Line {
   // Whether it could come between two lines that belong together, as one that's rubbed out could,
   // or a pager's prompt.
   is_fleeting: Bool = false,
+  // Whether it's listed as the calculator's banner, and came before the first step's keys.
+  is_banner: Bool = false,
 }
 
 // Whether it opens the reply, and has nothing but the latest answer.
 pub fn Line.is_bare_echo(self) -> Bool { @echo_size >= @text.size }
+
+pub fn Line.after_echo(self) -> Str { @text[@echo_size..].trim_start() }
 
 // Returns the lines, with each one's drafts before it as fleeting lines. `typed` has the keys of
 // each answer so far in this case, since a calculator may repeat any of them, as it does a title.
@@ -108,6 +112,17 @@ pub fn mark_prompt(edit lines: List<Line>, prompt: Prompt) {
   for edit line in reverse lines {
     if unmarked == 0 { break }
     if not replace(edit line.is_fleeting, true) { unmarked -= 1 }
+  }
+}
+
+// Marks the lines that fit the banner's patterns.
+pub fn mark_banner(edit lines: List<Line>, banner: [Pattern]) {
+  for edit line in lines {
+    line.is_banner = banner.any(listed => listed.matches(line.text))
+
+    // If the banner follows what may be a pager key's echo, only the whole line could be a
+    // complaint.
+    if banner.any(listed => listed.matches(line.after_echo())) { line.echo_size = 0 }
   }
 }
 

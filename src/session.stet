@@ -7,6 +7,7 @@ import ./complaint { has_complaint }
 import ./description { Complaint, Description }
 import ./keys
 import ./listener { Allowance, Heard, Interrupted, Patience }
+import ./pattern { Pattern }
 import ./reply { Line }
 
 pub type Position = stopped | prompt(name: Text) | unfamiliar(question: Text)
@@ -23,6 +24,8 @@ pub type Session {
   // Every page of the opening or the latest answer's reply, even if it ended in a hang or a crash.
   pub readonly seen: List<Line> = [],
   patience: Patience,
+  // The description's, until a fresh calculator has had its first step's keys.
+  banner: List<Pattern> = [],
   // The answers in this case so far, whose echoes may come back.
   typed: List<Text> = [],
   pub readonly transcript: Text = "",
@@ -40,8 +43,12 @@ pub fn Session.restart(edit self) {
   // However its opening ends, all of it is kept to be searched.
   claim identical(@seen, all_pages())
 
+  // All that's excused in it is the banner that the user listed.
+  claim before listener.listen(_, banner, _, _, _, _) { identical(banner, old @description.banner) }
+
   @position = :stopped
   @seen.clear()
+  @banner = @description.banner
 
   // It has had no answer, so its first line can't be the echo of the latest.
   @typed.push("")
@@ -93,8 +100,16 @@ pub fn Session.answer(edit self, answer: Str) -> List<Line> {
     heard_no_complaint(@description.complaints)
   }
 
+  // Once an answer has been typed, the banner excuses nothing.
+  claim before listener.listen(_, banner, _, _, _, _) {
+    banner.is_empty() or (identical(banner, old @banner) and not Calculator.send called)
+  }
+
+  claim if succeeds { @banner.is_empty() }
+
   @seen.clear()
   @press(answer)
+  @banner.clear()
   @await_question()
 }
 
@@ -107,7 +122,7 @@ fn Session.press(edit self, answer: Str) {
 
   // What it has printed is heard out from its first byte, in case it's a complaint.
   claim not Calculator.receive returned :output(_) or listener.listen called
-  claim before listener.listen(_, _, _, _, so_far) {
+  claim before listener.listen(_, _, _, _, _, so_far) {
     last Calculator.receive returned :output(bytes) and bytes == so_far
   }
 
@@ -115,7 +130,9 @@ fn Session.press(edit self, answer: Str) {
     :nothing => {}
     :output(bytes) => {
       var allowance = Allowance.new(@patience)
-      @record(listener.listen(@description.prompts, @typed, @patience, edit allowance, bytes))
+      @record(
+        listener.listen(@description.prompts, @banner, @typed, @patience, edit allowance, bytes)
+      )
       fail @give_up("the calculator printed more after it had asked its question")
     }
     :ended(how) => fail @give_up("the calculator {how}")
@@ -157,7 +174,7 @@ fn Session.await_question(edit self) -> List<Line> {
       heard_no_complaint(@description.complaints)
     }
 
-    heard = listener.listen(@description.prompts, @typed, @patience, edit allowance)
+    heard = listener.listen(@description.prompts, @banner, @typed, @patience, edit allowance)
     @record(heard)
     lines.extend(heard.lines)
     match heard.ending {

@@ -71,6 +71,53 @@ test "what's rubbed out may be a complaint, but isn't a line that was shown" {
   expect follow(edit talk, demo().clear) fails Surprise { reason }
 }
 
+fn with_banner(source: Str) -> Description {
+  banner = [`*** STABCALC {} ***`, `*** {:text} COPY`].map(line => Pattern.parse(line))
+  Description { ..demo(), complaints: description.parse_complaint(source), banner }
+}
+
+// Returns the complaint in an opening whose pages are turned by the key Y.
+fn complaint_in_opening(pages: [Str], source: Str = `*** {:text}`) -> Text? {
+  standing_answers: Map<Text, Text> = Map.of_pairs([("more", "Y")])
+  described = Description { ..with_banner(source), standing_answers }
+  var talk = Session.new(described, Patience { timeout: 30s })
+  with Calculator = FakeCalculator.scripted(pages.map(page => [Action.print(page)])) {
+    talk.restart()
+  }
+
+  complaint.find(talk.seen, talk.description.complaints)
+}
+
+test "a line that's listed as the banner isn't a complaint, but another beside it is" {
+  listed = each("", "*** STABCALC 2.1 ***\n", "***  TRIAL COPY\n", "*** STABCALC 2 ***\r\u{1b}[K")
+  expect complaint_in_opening(["{listed}-- MORE --", "{listed}READY?"]) is none
+  expect complaint_in_opening(["{listed}*** NO SHIP\n{listed}READY?"]) == "*** NO SHIP"
+}
+
+test "the banner is read strictly" {
+  line = each("*** COPY", "*** NO COPY OF THE COPY", "*** STABCALC FAILED ***")
+  expect complaint_in_opening(["{line}\nREADY?"]) == line
+}
+
+test "it's no part of a longer complaint, and doesn't join the lines around it" {
+  expect complaint_in_opening(["*** TRIAL COPY\nNO\nREADY?"], "*** \{:text}\nNO") is none
+  expect complaint_in_opening(["NO\n*** TRIAL COPY\nSHIP\nREADY?"], "NO\nSHIP") is none
+}
+
+test "it excuses a line until the first step's keys, and not after them" {
+  line = Action.print("\n*** TRIAL COPY\n")
+  var talk = Session.new(with_banner(`*** {:text}`), Patience { timeout: 30s })
+  talk.restart()
+  Calculator.pending.push(line)
+  expect follow(edit talk, demo().start) fails Lost { .. }
+
+  talk.restart()
+  Calculator.next_replies = [[line, :print(main_menu)]]
+  expect follow(edit talk, demo().start) fails Surprise {
+    reason: "the calculator complained: *** TRIAL COPY",
+  }
+}
+
 test "a case that's named like a result doesn't change the result" {
   expect outcome_of("GM 9.99 M,700,3,,,100,") == "3000.0 3.33 4.85 2.32 MET"
 }
