@@ -29,7 +29,10 @@ while printf 'MENU? '; read -r choice; do
   echo "TOTAL \$total"
 done
 END
-  rm -rf out starts scratch
+  rm -rf out scratch
+  mkdir out
+  : > out/results.csv
+  : > starts
   code=0
   "$PROGRAM" run --cases cases.csv --prompts prompts.json --out out --timeout 20s sh calc.sh \
     > /dev/null 2>&1 || code=$?
@@ -48,3 +51,6 @@ try '12,5 exit 0, 2 started' 'ITEMS {}' 'printf "ITEMS 0\033[D$items\n"'
 reload='if [ -f scratch ]; then . ./scratch; fi'
 try '12, exit 3, 6 started' 'ITEMS {}' "$count" "$reload"
 try '12, exit 3, 6 started' 'ITEMS 0' "echo 'ITEMS 0'; $count" "$reload"
+
+# A text hole couldn't notice that, so it's refused.
+try ' exit 2, 0 started' 'ITEMS {:text}' "$count" "$reload"
