@@ -4,14 +4,6 @@ import ./description { Step }
 import ./pattern { Pattern }
 import ./reply { Line }
 
-pub spec fn accepts_any_text(steps: [Step]) -> Bool {
-  any step in steps {
-    any line in step.shows {
-      any part in line.parts { part is :hole(hole) and hole.kind is :text }
-    }
-  }
-}
-
 // Every count is zero, and a line that's like an expected one is expected too.
 pub spec fn leaves_no_doubt(lines: [Line], shows: [Pattern]) -> Bool {
   every line in lines {

@@ -58,9 +58,20 @@ WrittenStep is Json {
 // The columns of results.csv that aren't results.
 pub const reserved_columns: List<Text> = ["case", "status", "reason", "transcript"]
 
+pub spec fn accepts_any_text(steps: [Step]) -> Bool {
+  any step in steps {
+    any line in step.shows {
+      any part in line.parts { part is :hole(hole) and hole.kind is :text }
+    }
+  }
+}
+
 pub fn parse(source: [u8]) -> Description {
   // Without a line to confirm it, nothing could tell that clearing had worked.
   claim if succeeds and result.clear.last() is some(step) { not step.shows.is_empty() }
+
+  // Nor could a line with a text hole, which may hold a count or the word NOT.
+  claim if succeeds { not accepts_any_text(result.clear) }
 
   written = json.decode_strict<Written>(source) catch e { fail Mistake { message: "{e}" } }
   description = Description {

@@ -133,7 +133,7 @@ fn make_clear(edit talk: Session) {
   claim if succeeds and (old talk.description.clear).is_empty() { Session.restart returned _ }
 
   // So it is if they'd accept any text at all in a hole.
-  claim if succeeds and clearing.accepts_any_text(old talk.description.clear) {
+  claim if succeeds and description.accepts_any_text(old talk.description.clear) {
     Session.restart returned _
   }
 
