@@ -9,9 +9,8 @@
 - **Should a move to another row be followed?** It isn't. So a result that's then erased by moving up
   to it still counts. Following it would mean keeping a whole screen.
 - **What should a hole in a clearing step's `shows` accept?** For rule 3, a number has to be zero. So
-  `DISPLACEMENT {} T` stops the batch until its figure is written out. Any text is accepted, but only
-  from a fresh calculator, so a text hole can't notice one that reloads weights and fails to clear.
-  Nor is `ITEMS 0` contradicted by a line with no figure, such as `ITEMS ***`, unless that's a complaint.
+  `DISPLACEMENT {} T` stops the batch until its figure is written out.
+  `ITEMS 0` isn't contradicted by a line with no figure, such as `ITEMS ***`, unless that's a complaint.
 - **How long after a case's last question could a complaint still come?** No time is allowed for it,
   since the calculator was seen to be waiting. One that comes later only gets the calculator replaced.
 - **What if a case's name fits a complaint, and the calculator prints it again as a title?** That

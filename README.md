@@ -89,8 +89,8 @@ them. If the evidence is in doubt, the calculator is replaced.
   out any other figure, as in `DISPLACEMENT 2000.0 T`.
 - No other line of the reply may have the same words with other figures, as `ITEMS 1` does beside
   `ITEMS 0`. If such a line is normal, as `TANK 2: 0` is beside `TANK 1: 0`, list it too.
-- A text hole could hold anything. So with one, as in `CLEARED AT {:text}`, each case gets a fresh
-  calculator, which is still cleared.
+- A text hole could hold anything, so it's refused. For a line such as `CLEARED AT {:text}`, move the
+  steps to `start` and leave out `clear`. Each case then gets a fresh calculator.
 
 **Keys** are typed as written, with `{column}` for a number from the table and `{column:text}` for
 other text. The special keys are `<enter>`, `<esc>`, `<tab>`, `<ctrl-a>` to `<ctrl-z>`, and `<lt>`
@@ -128,7 +128,8 @@ then counts after that much silence, which is only as safe as the time that you 
 **About clearing:**
 
 - Each try at a case comes straight after the clearing steps went as described, on the same
-  calculator. If there are none, or their `shows` have a text hole, it was started for that try.
+  calculator. If there are none, it was started for that try.
+- No description is accepted if its clearing steps' `shows` have a text hole.
 - In each of their replies, every count was zero, and no unlisted line was like an expected one. That
   leaves out an echo, and what was rubbed out.
   Reading a number as zero, and telling that two lines differ only in their figures, are only tested.

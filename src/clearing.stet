@@ -1,6 +1,5 @@
 // Judges the reply to a clearing step. That it has the expected lines isn't enough: `ITEMS {}` is
 // matched by any count, and `ITEMS 0` may be followed by `ITEMS 1`.
-import ./description { Step }
 import ./pattern { Pattern }
 import ./reply { Line }
 
@@ -28,12 +27,6 @@ spec fn has_twin(text: Str, lines: [Line], shows: [Pattern]) -> Bool {
       and is_expected(other.text, shows)
       and outline(other.text) == outline(text)
   }
-}
-
-// Whether these steps can tell that a calculator that has been used is clear. A text hole could
-// hold anything, such as a count or the word NOT.
-pub fn can_confirm(steps: [Step]) -> Bool {
-  not steps.is_empty() and not steps.any(step => step.shows.any(line => line.has_text_hole()))
 }
 
 // Returns a line that suggests that something is still on board.

@@ -58,7 +58,11 @@ WrittenStep is Json {
 // The columns of results.csv that aren't results.
 pub const reserved_columns: List<Text> = ["case", "status", "reason", "transcript"]
 
-pub spec fn accepts_any_text(steps: [Step]) -> Bool {
+const text_hole_advice =
+  "a text hole can't confirm that it's clear. Use a number hole or write the line"
+    + " out, or else move the steps to \"start\" and leave out \"clear\""
+
+spec fn accepts_any_text(steps: [Step]) -> Bool {
   any step in steps {
     any line in step.shows {
       any part in line.parts { part is :hole(hole) and hole.kind is :text }
@@ -95,6 +99,14 @@ pub fn parse(source: [u8]) -> Description {
   description.check_results()
   if description.clear.last() is some(step) and step.shows.is_empty() {
     fail Mistake { message: "clear: its last step needs a line in \"shows\" to confirm it" }
+  }
+
+  for step in description.clear {
+    for line in step.shows {
+      if line.has_text_hole() {
+        fail Mistake { message: "clear: {json.quote(line.source)}: {text_hole_advice}" }
+      }
+    }
   }
 
   description

@@ -32,6 +32,16 @@ test "each mistake is explained" {
   expect mistake_after(`"5<enter>"`, `"5", "if": "a"`).contains(`have "if"`)
 }
 
+test "no clearing step may show a text hole, even one that isn't the last" {
+  (original, edited) = each(
+    (`"ON BOARD: 0 WEIGHTS, 0 TANKS"`, `"CLEARED", "ITEMS {n:text}"`),
+    (`"5<enter>"`, `"5<enter>", "shows": ["ITEMS {n:text}"]`),
+  )
+  expect mistake_after(original, edited)
+    == `clear: "ITEMS {n:text}": a text hole can't confirm that it's clear. Use a number hole or `
+      + `write the line out, or else move the steps to "start" and leave out "clear"`
+}
+
 test "a damaged description is read or refused" (position: u16, new_byte: u8) {
   var source = copy demo_source
   source[Int(position) % demo_source.size] = new_byte

@@ -2,7 +2,6 @@
 // back out if anything is unexpected.
 import ./calculator { Calculator }
 import ./cases { Case }
-import ./clearing
 import ./description { Step }
 import ./pattern { Value }
 import ./session { Lost, Session }
@@ -132,14 +131,7 @@ fn make_clear(edit talk: Session) {
   // If there are no such steps, the calculator is a fresh one.
   claim if succeeds and (old talk.description.clear).is_empty() { Session.restart returned _ }
 
-  // So it is if they'd accept any text at all in a hole.
-  claim if succeeds and description.accepts_any_text(old talk.description.clear) {
-    Session.restart returned _
-  }
-
-  if clearing.can_confirm(talk.description.clear) and is_at_home(talk) and clear(edit talk) {
-    return
-  }
+  if not talk.description.clear.is_empty() and is_at_home(talk) and clear(edit talk) { return }
 
   var starts = 0
   loop {

@@ -198,7 +198,7 @@ fn Load.displacement(self) -> Int {
 table Confirmation | shows: Str {
   exact            | "ON BOARD: 0 WEIGHTS, 0 TANKS"
   counts           | `ON BOARD: {} WEIGHTS, {tanks} TANKS`
-  vague            | `ON BOARD: {:text}`
+  vague            | `ON BOARD: {:text}`  // This one's steps have to be moved to `start`.
 }
 
 test "whatever its temper, a result has its own case's weights and no others" (
@@ -207,7 +207,8 @@ test "whatever its temper, a result has its own case's weights and no others" (
   seed: u16,
   confirmation: Confirmation,
 ) with Calculator = FakeCalculator.new(temper, seed) {
-  source = demo_source.replace(Confirmation.exact.shows, confirmation.shows)
+  var source = demo_source.replace(Confirmation.exact.shows, confirmation.shows)
+  if confirmation is :vague { source = source.replace("],\n  \"clear\": [", ",") }
   var talk = new_session(description.parse(source))
   for load in loads {
     outcome = run_row(edit talk, load.row())

@@ -43,7 +43,7 @@ END
 count='echo "ITEMS $items"'
 try '12,5 exit 0, 1 started' 'ITEMS {}' "items=0 total=0; $count"
 try '12,5 exit 0, 2 started' 'ITEMS {}' "$count"
-try '12,5 exit 0, 2 started' 'ITEMS {:text}' "$count"
+try ' exit 2, 0 started' 'ITEMS {:text}' "$count"
 try '12,5 exit 0, 2 started' 'ITEMS 0' "echo 'ITEMS 0'; $count"
 try '12,5 exit 0, 2 started' 'ITEMS {}' 'printf "ITEMS 0\033[D$items\n"'
 
