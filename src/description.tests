@@ -42,6 +42,11 @@ test "no clearing step may show a text hole, even one that isn't the last" {
       + `write the line out, or else move the steps to "start" and leave out "clear"`
 }
 
+test "a misspelled hole is refused" {
+  expect mistake_after(`*** {:text}`, `ERROR: {:txt}`)
+    == `complaints: "ERROR: {:txt}": {:txt} has a colon that isn't that of a final :text`
+}
+
 test "a damaged description is read or refused" (position: u16, new_byte: u8) {
   var source = copy demo_source
   source[Int(position) % demo_source.size] = new_byte
