@@ -41,6 +41,13 @@ test "a weight isn't left out because it's also the condition of another step" {
     is :untypable("hold_t is filled in, but a blank cell skips the step that types it")
 }
 
+test "keys and conditions may name a column with a colon" {
+  source = demo_source.replace("hold_t", "hold:1")
+  [case] = parse("{header.replace("hold_t", "hold:1")}A,800,3,,,10,", description.parse(source))
+    else panic("there's one row")
+  expect case.plan is :steps(steps) and steps.any(step => step.keys == "800\r")
+}
+
 type Column = hold | deck | ice
 data DrawnStep { types: Column?, only_if: Column? }
 

@@ -47,6 +47,35 @@ test "a misspelled hole is refused" {
     == `complaints: "ERROR: {:txt}": {:txt} has a colon that isn't that of a final :text`
 }
 
+table Piece | written: Str {
+  name      | "a"
+  colon     | ":"
+  text      | "text"
+  kind      | ":text"
+  capitals  | ":TEXT"
+  space     | " "
+}
+
+// Each place for a pattern, as an edit to the demo's description.
+const pattern_places: List<(Text, Text)> = [
+  ("-- MORE --", `MORE\nX HOLE`),
+  (`*** {:text}`, "X HOLE"),
+  (`"home"`, `"banner": ["X HOLE"], "home"`),
+  (`"at": "welcome"`, `"at": "welcome", "shows": ["X HOLE"]`),
+  (`GM {gm_m} M`, "X HOLE"),
+]
+
+test "in any pattern, a hole is refused and quoted just if it has a stray colon" (
+  pieces: [Piece?; 3],
+) {
+  hole = pattern.squeeze("\{{pieces.filter_map(piece => piece?.written).join("")}}")
+  is_sound = hole.count(":") == if hole.ends_with(":text}") { 1 } else { 0 }
+  for (original, edited) in pattern_places {
+    mistake = mistake_after(original, edited.replace("HOLE", hole))
+    expect if is_sound { mistake == "" } else { mistake.contains(": {hole} has a colon") }
+  }
+}
+
 test "a damaged description is read or refused" (position: u16, new_byte: u8) {
   var source = copy demo_source
   source[Int(position) % demo_source.size] = new_byte
