@@ -18,8 +18,6 @@
 - **Should a line that's like an answer always be passed over?** It is, for rule 2. So a result that's
   a bare `0` isn't seen in a case that typed `0`, and nor is its conflict with another bare number. With
   echoes off, `WEIGHT?` straight after `W<enter>` isn't seen either.
-- **Should a hole's name be allowed a colon?** It is, so a misspelled `{:txt}` is a number hole, and a
-  complaint that has one misses its line.
 - **Can a complaint's text hole be empty?** It can't, as in other patterns. So `ERROR: {:text}`
   doesn't fit a bare `ERROR:`, which needs a complaint of its own.
 

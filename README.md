@@ -61,9 +61,10 @@ when that cell is blank. With `"shows": ["GM {gm_m} M"]` the calculator has to p
 its reply, and each named hole becomes a column of the results.
 
 **A pattern** matches a whole line, and any run of spaces counts as one. `{name}` stands for a
-number, `{name:text}` for any text, and `{{` for a brace. The name can be left out. A number may have
-a space before it, so `GM ={gm}` reads both `GM = 1.20` and `GM =-11.20`. A hole takes at least
-one character. There are two readings of a pattern:
+number, `{name:text}` for any text, and `{{` for a brace. The name can be left out, and can't have a
+colon, so a misspelled `{:txt}` is refused. A number may have a space before it, so `GM ={gm}` reads
+both `GM = 1.20` and `GM =-11.20`. A hole takes at least one character.
+There are two readings of a pattern:
 
 - **Prompts, `shows` and `banner` are read strictly,** so that no answer or result is a guess. A text hole ends
   where the words after it first appear, so `WEIGHT {:text}?` doesn't match

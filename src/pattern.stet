@@ -13,6 +13,12 @@ pub fn squeeze(line: Str) -> Text { line.words().list().join(" ") }
 pub fn Pattern.parse(source: Str) -> Pattern {
   parts = template.parse(squeeze(source))
   if parts.is_empty() { fail Mistake { message: "a pattern can't be blank" } }
+  for part in parts {
+    if part is :hole(hole) and hole.name.has(':') {
+      fail Mistake { message: "{hole.written()} has a colon that isn't that of a final :text" }
+    }
+  }
+
   for at in 1..parts.size {
     if parts[at - 1] is :hole(_) and parts[at] is :hole(_) {
       fail Mistake { message: "two holes need something between them" }

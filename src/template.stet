@@ -38,6 +38,10 @@ fn parse_hole(label: Str) -> Hole {
   Hole { name: label, kind: :number }
 }
 
+pub fn Hole.written(self) -> Text {
+  if @kind is :text { "\{{@name}:text}" } else { "\{{@name}}" }
+}
+
 pub fn hole_names(parts: [Part]) -> List<Text> {
   var names = List<Text>()
   for part in parts {
