@@ -27,8 +27,29 @@ test "a complaint's hole may hold the words that come after it" {
 }
 
 test "a complaint has to give the whole line" {
-  line = each("NO ERROR: ALL IS WELL.", "ERROR: 0.0 T LOST. NONE", "ERROR: .")
+  line = each("NO ERROR: ALL IS WELL.", "ERROR: 0.0 T LOST. NONE")
   expect complaint_in(line, `ERROR: {:text}.`) is none
+}
+
+test "a complaint's text hole may be empty" {
+  (complaint, line) = each(
+    (`ERROR: {:text}`, "ERROR:"),
+    (`ERROR: {:text}.`, "ERROR: ."),
+    (`TANK {:text} IS FULL`, "TANK     IS FULL"),
+    (`*** {:text}`, "***"),
+    (`{:text} {} IS FULL`, "2 IS FULL"),
+  )
+  expect complaint_in("{line}\nMENU?", complaint) == pattern.squeeze(line)
+}
+
+test "its spaces still count, and a number hole still needs a number" {
+  (complaint, line) = each(
+    (`*** {:text}`, "*****"),
+    (`TANK {:text} IS FULL`, "TANKIS FULL"),
+    (`ERROR: {:text}.`, "ERROR:."),
+    (`HOLD {} IS FULL`, "HOLD IS FULL"),
+  )
+  expect complaint_in("{line}\nMENU?", complaint) is none
 }
 
 // There are few, so that a hole often holds the words around it.

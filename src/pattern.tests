@@ -13,6 +13,10 @@ expect read_values(`{name:text}!`, "Åland!") == "name=Åland"
 // Only a whole line matches.
 expect read_values("WEIGHT?", each("WEIGHT", "TOTAL WEIGHT?", "WEIGHT? (Y/N)", "")) is none
 
+// No hole is empty.
+expect read_values(`NAME: {name:text}`, "NAME:") is none
+expect read_values(`TANK {:text} LEVEL?`, "TANK LEVEL?") is none
+
 // A field that overflowed, or ran into the next, has no value.
 expect read_values(`GM = {gm}`, each("GM = *****", "GM = 1.2.3", "GM = 1,2", "GM = NaN")) is none
 expect read_values(`GM - {gm}`, "GM -1.2") is none

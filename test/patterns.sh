@@ -58,6 +58,7 @@ complains 'ERROR: {:text}.' 'ERROR: 1650.0 T IS OVER THE LIMIT.'
 complains 'NO ROOM IN HOLD {}.' 'NO ROOM IN HOLD 2.'
 complains '*** {:text} ***' '*** WEIGHT ****** REJECTED ***'
 complains '{:text} {} IS FULL' 'HOLD NO 2 IS FULL'
+complains 'ERROR: {:text}' 'ERROR:'
 try finished,3650, "echo 'NO ERROR: ALL IS WELL.'; echo 'ERROR: 0.0 T LOST. NONE'"
 
 complaint='ERROR\nTOO HEAVY'
