@@ -1,6 +1,6 @@
 import ./printout
 import ./samples { demo }
-import ./template { Part }
+import ./template { Hole, Part }
 
 fn lines_of(output: Str, typed: [Text]) -> List<Line> {
   reply.mark_echoes(printout.read(output), typed)
@@ -63,7 +63,7 @@ table Mark | written: Str {
 }
 
 type Marks = List<Mark> where 1 <= it.size <= 4
-data Filled { hole: Marks, is_number: Bool, words_after: Marks }
+data Filled { hole: Marks?, is_number: Bool, words_after: Marks }
 
 fn spell(marks: [Mark]) -> Text { marks.map(mark => mark.written).join("") }
 
@@ -75,8 +75,7 @@ test "however a complaint's holes are filled, the line is a complaint" (
   var complaint = if opening is some(marks) { spell(marks) } else { "" }
   var line = copy complaint
   for at, filled in holes {
-    text = spell(filled.hole)
-    if text.is_blank() { continue }
+    text = if filled.hole is some(marks) { spell(marks) } else { "" }
     is_number = filled.is_number and template.is_number(text.trim_start())
     words = if ends_in_hole and at == holes.size - 1 { "" } else { spell(filled.words_after) }
     complaint.add(if is_number { `{}` } else { `{:text}` })
@@ -89,25 +88,37 @@ test "however a complaint's holes are filled, the line is a complaint" (
   }
 }
 
-// A slow model, which tries every way to share out the line among the parts.
-fn can_fill(parts: [Part], line: [u8]) -> Bool {
-  first = parts.first() else return line.is_empty()
-  for size in 1..=line.size {
-    piece = line[..size].utf8() else continue
-    fills = match first {
-      :literal(words) => piece == words
-      :hole(hole) => hole.kind is :text or template.is_number(piece.trim_start())
-    }
-
-    if fills and can_fill(parts[1..], line[size..]) { return true }
+// A slow model, which fills the holes in every way, and only then counts the spaces.
+fn can_fill(parts: [Part], line: Str, filled: Str = "") -> Bool {
+  rest = line.strip_prefix(pattern.squeeze(filled)) else return false
+  first = parts.first() else return rest.is_empty()
+  if first is :literal(words) { return can_fill(parts[1..], line, "{filled}{words}") }
+  for size in 0..=rest.size {
+    piece = rest.bytes[..size].utf8() else continue
+    may_hold = first is :hole(Hole { kind: :text, .. }) or template.is_number(piece.trim_start())
+    if may_hold and can_fill(parts[1..], line, "{filled}{piece}") { return true }
   }
 
   false
 }
 
 test "a short line is a complaint just if there's a way to fill the holes" {
-  source =
-    each(`{}`, `{}.`, `-{}1`, `{}.{}`, `{} {}`, `{}E{:text}`, `{:text}.{:text}`, `{:text}1{}é`)
+  source = each(
+    `{}`,
+    `{}.`,
+    `-{}1`,
+    `{}.{}`,
+    `{} {}`,
+    `{}E{:text}`,
+    `{:text}.{:text}`,
+    `{:text}1{}é`,
+    `- {:text}`,
+    `- {:text} .`,
+    `-{:text} .`,
+    `- {:text}.`,
+    `{:text} {} {:text}`,
+    `- {:text} {:text} .`,
+  )
   (parts, complaints) = (template.parse(source), description.parse_complaint(source))
   var lines: List<Text> = [""]
   for _ in 0..5 {
@@ -166,6 +177,21 @@ test "a complaint may be written over several lines, as a prompt may" {
   expect complaint_in(output, "ERROR\nTOO HEAVY") == "ERROR TOO HEAVY"
   expect complaint_in("YERROR 7\nHOLD 2.\nIS FULL", "ERROR \{}\nHOLD \{}.\n\{:text} FULL", ["Y"])
     == "ERROR 7 HOLD 2. IS FULL"
+}
+
+table Row | written: Str | printed: Str {
+  error   | "ERROR"      | "ERROR"
+  bare    | `IN {:text}` | "IN"
+  filled  | `{:text}`    | "HOLD 2"
+  blank   | `{:text}`    | ""
+}
+
+test "however the holes in its lines are filled, it's found, though a line is left blank" (
+  rows: List<Row>,
+) {
+  output = rows.map(row => row.printed).join("\n")
+  if output.is_blank() { return }
+  expect complaint_in(output, rows.map(row => row.written).join("\n")) is not none
 }
 
 test "all of its lines have to come, one after another" {
