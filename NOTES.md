@@ -18,8 +18,6 @@
 - **Should a line that's like an answer always be passed over?** It is, for rule 2. So a result that's
   a bare `0` isn't seen in a case that typed `0`, and nor is its conflict with another bare number. With
   echoes off, `WEIGHT?` straight after `W<enter>` isn't seen either.
-- **Can a complaint's text hole be empty?** It can't, as in other patterns. So `ERROR: {:text}`
-  doesn't fit a bare `ERROR:`, which needs a complaint of its own.
 
 ## Rules that must always hold
 1. **It never guesses an answer.** A value is typed only at the prompt that my description gives
@@ -48,7 +46,8 @@
 - A reply's first line is an echo, and no complaint, if it's just the latest answer. If it only
   begins with that answer, it's tried as a complaint both with and without it.
 - A complaint of several lines also counts on one line, or with a pager's prompt or rubbed-out text
-  between its lines. What's rubbed out is never a prompt or a result, and isn't in the transcript.
+  between its lines. One of them that's only text holes may be blank, and so needn't come at all.
+- What's rubbed out is never a prompt or a result, and isn't in the transcript.
 - A banner's line parts the lines around it, as any other does, so they don't make one complaint.
 - While backing out, each escape key is tried once and each menu is left once. If that doesn't reach
   the home menu, the calculator is replaced.

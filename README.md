@@ -63,17 +63,17 @@ its reply, and each named hole becomes a column of the results.
 **A pattern** matches a whole line, and any run of spaces counts as one. `{name}` stands for a
 number, `{name:text}` for any text, and `{{` for a brace. The name can be left out, and can't have a
 colon, so a misspelled `{:txt}` is refused. A number may have a space before it, so `GM ={gm}` reads
-both `GM = 1.20` and `GM =-11.20`. A hole takes at least one character.
-There are two readings of a pattern:
+both `GM = 1.20` and `GM =-11.20`. There are two readings of a pattern:
 
-- **Prompts, `shows` and `banner` are read strictly,** so that no answer or result is a guess. A text hole ends
-  where the words after it first appear, so `WEIGHT {:text}?` doesn't match
-  `WEIGHT (T)? WITH LASHINGS (Y/N)?`. A number isn't cut short, so `GM {gm}.{:text}` doesn't match
-  `GM 1.25 M`.
+- **Prompts, `shows` and `banner` are read strictly,** so that no answer or result is a guess. No
+  hole is empty. A text hole ends where the words after it first appear, so `WEIGHT {:text}?` doesn't
+  match `WEIGHT (T)? WITH LASHINGS (Y/N)?`. A number isn't cut short, so `GM {gm}.{:text}` doesn't
+  match `GM 1.25 M`.
 - **Complaints are read generously,** so that none is missed. A line is a complaint if there's any
   way to fill the holes that gives the whole line. So `ERROR: {:text}.` matches
   `ERROR: 1650.0 T IS OVER THE LIMIT.`, and `{:text} {} IS FULL` matches `HOLD NO 2 IS FULL`.
-  A line counts even if it's then rubbed out or written over.
+  A text hole may be empty, so `TANK {:text} IS FULL` matches `TANK IS FULL`, and `*** {:text}`
+  matches `***` but not `*****`. A line counts even if it's then rubbed out or written over.
 
 In both, a full stop that follows a whole number, with no digit after it, may be the pattern's own.
 So `TONNES ON BOARD: {d}.` reads `TONNES ON BOARD: 2900.` as `2900`. If the line also matches with

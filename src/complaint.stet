@@ -6,23 +6,26 @@ import ./reply { Line }
 
 pub spec fn has_complaint(lines: [Line], complaints: [Complaint]) -> Bool {
   any complaint in complaints {
-    any end in 0..=lines.size { ends_with(lines[..end], complaint.lines) }
+    any at, line in lines { counts(line) and ends_with(lines[..at + 1], complaint.lines) }
   }
 }
 
-// Whether the last lines say what the patterns do, apart from fleeting ones and a bare echo.
+// Whether the last lines say what the patterns do, apart from fleeting ones and a bare echo. Blank
+// lines aren't kept, so a pattern that's only text holes needs none.
 spec fn ends_with(lines: [Line], patterns: [Pattern]) -> Bool {
   pattern = patterns.last() else return true
+  if is_filled(pattern, []) and ends_with(lines, patterns[..patterns.size - 1]) { return true }
   line = lines.last() else return false
   earlier = lines[..lines.size - 1]
   (says(line, pattern) and ends_with(earlier, patterns[..patterns.size - 1]))
     or ((line.is_fleeting or line.echo_size >= line.text.size) and ends_with(earlier, patterns))
 }
 
+spec fn counts(line: Line) -> Bool { line.echo_size < line.text.size and not line.is_banner }
+
 spec fn says(line: Line, pattern: Pattern) -> Bool {
   text = line.text.bytes
-  line.echo_size < text.size
-    and not line.is_banner
+  counts(line)
     and (is_filled(pattern, text)
       or (line.echo_size > 0 and is_filled(pattern, text[line.echo_size..].trim_start())))
 }
@@ -38,7 +41,7 @@ pub proof fn none_is_missed(
   complaint: Complaint,
   start: Size,
 ) {
-  require complaints.has(complaint) and start + complaint.lines.size <= lines.size
+  require complaints.has(complaint) and start < start + complaint.lines.size <= lines.size
   require every at, pattern in complaint.lines { says(lines[start + at], pattern) }
   claim has_complaint(lines, complaints)
 
@@ -71,6 +74,10 @@ proof fn ignores_earlier(earlier: [Line], later: [Line], patterns: [Pattern]) {
     ignores_earlier(earlier, later[..later.size - 1], patterns)
     ignores_earlier(earlier, later[..later.size - 1], patterns[..patterns.size - 1])
   }
+
+  if not patterns.is_empty() {
+    ignores_earlier(earlier, later, patterns[..patterns.size - 1])
+  }
 }
 
 // Returns the words of the complaint that comes first.
@@ -81,9 +88,14 @@ pub fn find(lines: [Line], complaints: [Complaint]) -> Text? {
   for complaint in complaints {
     invariant 0 <= searched <= lines.size and (first is not none or searched == lines.size)
 
-    end = ends_of(complaint.lines, lines[..searched]).find(true) else continue
-    first = quote(complaint.lines, lines[..end])
-    searched = max(end - 1, 0)
+    ends = ends_of(complaint.lines, lines[..searched])
+    for at, line in lines[..searched] {
+      if ends[at + 1] and not is_passed_over(line) {
+        first = quote(complaint.lines, lines, at + 1)
+        searched = at
+        break
+      }
+    }
   }
 
   first
@@ -99,11 +111,14 @@ fn ends_of(patterns: [Pattern], lines: [Line]) -> List<Bool> {
     invariant every end in 0..=lines.size { ends[end] == ends_with(lines[..end], patterns[..done]) }
 
     starts = replace(edit ends, List.filled(lines.size + 1, false))
+    is_optional = may_be_blank(pattern)
+    ends[0] = starts[0] and is_optional
     for at, line in lines {
       // The positions so far take in this pattern too.
       invariant every end in 0..=at { ends[end] == ends_with(lines[..end], patterns[..done + 1]) }
 
       ends[at + 1] = (ends[at] and (line.is_fleeting or line.is_bare_echo()))
+        or (starts[at + 1] and is_optional)
         or (starts[at] and fitting_words(pattern, line) is not none)
     }
   }
@@ -111,25 +126,38 @@ fn ends_of(patterns: [Pattern], lines: [Line]) -> List<Bool> {
   ends
 }
 
+fn may_be_blank(pattern: Pattern) -> Bool { generous.fits(pattern, []) }
+fn is_passed_over(line: Line) -> Bool { line.is_bare_echo() or line.is_banner }
+
 // A line that only may be an echo could be a complaint too, with or without the answer that it
-// begins with. So all that's passed over is a bare echo, and the banner.
+// begins with.
 fn fitting_words(pattern: Pattern, line: Line) -> Text? {
   claim (result is not none) == says(line, pattern)
 
-  if line.is_bare_echo() or line.is_banner { return none }
+  if is_passed_over(line) { return none }
   if generous.fits(pattern, line.text) { return line.text }
   if line.echo_size == 0 { return none }
   after_echo = line.after_echo()
   if generous.fits(pattern, after_echo) { after_echo } else { none }
 }
 
-// The words of a complaint that ends with the last line.
-fn quote(patterns: [Pattern], lines: [Line]) -> Text {
-  var quoted = List<Text>()
-  for line in reverse lines {
-    pattern = patterns.get(patterns.size - 1 - quoted.size) else break
-    if fitting_words(pattern, line) is some(words) { quoted.insert(0, words) }
+// The words of a complaint that's complete at `end`.
+fn quote(patterns: [Pattern], lines: [Line], end: Size) -> Text {
+  // Its last lines may not be needed, but they say what's wrong.
+  spare = patterns.size - 1 - (last_needed(patterns) else 0)
+  var quoted = List<Text>(), left = patterns
+  for line in reverse lines.first_items(end + spare) {
+    if left.is_empty() { break }
+    for at in [last_needed(left) else left.size - 1, left.size - 1] {
+      quoted.insert(0, fitting_words(left[at], line) else continue)
+      left = left[..at]
+      break
+    }
   }
 
   quoted.join(" ")
+}
+
+fn last_needed(patterns: [Pattern]) -> Size? {
+  patterns.find_last_where(pattern => not may_be_blank(pattern))
 }

@@ -194,6 +194,16 @@ test "however the holes in its lines are filled, it's found, though a line is le
   expect complaint_in(output, rows.map(row => row.written).join("\n")) is not none
 }
 
+test "a line that may be blank is quoted if it's there" {
+  (output, complaint) = each(
+    ("ERROR\nTOO HEAVY", "ERROR\n\{:text}"),
+    ("ERROR", "ERROR\n\{:text}"),
+    ("HOLD 2\nIS FULL", "\{:text}\nIS FULL"),
+    ("ERROR\nIN\nHOLD 2\nSTOP", "ERROR\nIN\n\{:text}\n\{:text}\nSTOP"),
+  )
+  expect complaint_in(output, complaint) == output.replace("\n", " ")
+}
+
 test "all of its lines have to come, one after another" {
   output = each("ERROR", "TOO HEAVY", "TOO HEAVY\nERROR", "ERROR\nNONE\nTOO HEAVY")
   expect complaint_in(output, "ERROR\nTOO HEAVY") is none

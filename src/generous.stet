@@ -15,9 +15,25 @@ pub spec fn can_fill(parts: [Part], line: [u8], to: Int) -> Bool {
 
 spec fn fills(part: Part, line: [u8], from: Int, to: Int) -> Bool {
   0 <= from <= to <= line.size and match part {
-    :literal(words) => line[from..to] == words.bytes
-    :hole(hole) => if hole.kind is :text { from < to } else { is_number(line, from, to) }
+    :literal(words) => spells(words.bytes, line, from, to)
+    :hole(hole) => hole.kind is :text or is_number(line, from, to)
   }
+}
+
+// Beside an empty hole, a space is squeezed out if it's last on the line, first, or after another.
+spec fn spells(words: [u8], line: [u8], from: Int, to: Int) -> Bool {
+  spells_to_end(words, line, from, to)
+    or (to == line.size
+      and words.last() is some(' ')
+      and spells_to_end(words[..words.size - 1], line, from, to))
+}
+
+spec fn spells_to_end(words: [u8], line: [u8], from: Int, to: Int) -> Bool {
+  0 <= from <= to <= line.size
+    and (line[from..to] == words
+      or (words.first() is some(' ')
+        and (from == 0 or line[from - 1] == ' ')
+        and line[from..to] == words[1..]))
 }
 
 // A space, a sign, a decimal and an exponent, of which only the decimal has to be there.
@@ -108,23 +124,40 @@ fn after_words(starts: Ends, line: [u8], words: [u8]) -> Ends {
   require starts.size == line.size + 1
   claim result.size == starts.size
   claim every to in 0..=line.size {
-    result[to] == any from in 0..=to { starts[from] and line[from..to] == words }
+    result[to] == any from in 0..=to { starts[from] and spells(words, line, from, to) }
   }
 
-  List.filled_by(
-    starts.size,
-    at => at >= words.size and starts[at - words.size] and line[..at].ends_with(words),
-  )
+  var ends = List.filled_by(starts.size, to => words_reach(starts, line, words, to))
+  if words.last() is some(' ') and words_reach(starts, line, words[..words.size - 1], line.size) {
+    ends[line.size] = true
+  }
+
+  ends
+}
+
+fn words_reach(starts: Ends, line: [u8], words: [u8], to: Size) -> Bool {
+  require starts.size == line.size + 1 and to <= line.size
+  claim result == any from in 0..=to { starts[from] and spells_to_end(words, line, from, to) }
+
+  from = to - words.size
+  if from >= 0 and starts[from] and line[from..to] == words { return true }
+
+  // The first space may be one that the line has already had, or its start.
+  words.first() is some(' ')
+    and from >= -1
+    and starts[from + 1]
+    and (from == -1 or line[from] == ' ')
+    and line[from + 1..to] == words[1..]
 }
 
 fn after_text(starts: Ends) -> Ends {
   claim result.size == starts.size
   claim every to in 0..starts.size {
-    result[to] == any from in 0..to { starts[from] }
+    result[to] == any from in 0..=to { starts[from] }
   }
 
   first = starts.find(true) else starts.size
-  List.filled_by(starts.size, at => at > first)
+  List.filled_by(starts.size, at => at >= first)
 }
 
 // The numbers are those of `template.is_number`, with or without a space before them.
