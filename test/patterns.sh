@@ -80,6 +80,10 @@ try "set aside,,the calculator didn't show $shows" "printf 'GM 1.25\\b\\b\\b\\b'
 complaint='{} T IS TOO MUCH' setup='stty -echo' prompt='LOAD?' asked='LOAD?'
 try "$complained 1650 T IS TOO MUCH" 'echo "$t T IS TOO MUCH"'
 
+# And here the prompt could be the echo of W, with more after it.
+setup='stty -echo'
+try 'set aside,,unfamiliar question in place of weight: WEIGHT? (passed over as a possible echo)'
+
 prompt='WEIGHT FOR HOLD {}.' asked='WEIGHT FOR HOLD 2.'
 shows='TONNES ON BOARD: {d}.' shown='TONNES ON BOARD: 2900.'
 try finished,2900,
