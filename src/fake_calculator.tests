@@ -12,6 +12,7 @@ pub type FakeCalculator {
   // These replace what it does at its next starts or answers. An empty one replaces nothing.
   pub next_replies: List<List<Action>> = [],
   pub is_missing: Bool = false,
+  pub has_echo: Bool = true,
   pub exchanges: List<Exchange> = [],
   pub starts: Int = 0,
   pub running: Stabcalc? = none,
@@ -58,7 +59,7 @@ pub FakeCalculator is Calculator {
     @exchanges.push(Exchange { question, answer: keys })
     @screen.clear()
     line = keys.trim_suffix("\r")
-    @pending.push(:print("{line.replace("\u{1b}", "^[")}\r\n"))
+    if @has_echo { @pending.push(:print("{line.replace("\u{1b}", "^[")}\r\n")) }
     edit running = @running else panic("keys were sent to no calculator")
     @play(running.answer(line))
     :sent

@@ -139,6 +139,34 @@ test "the prompt that was just answered isn't taken for the next one" {
   }
 }
 
+test "whatever was typed and printed, the reason has the last line, unless that's the latest answer" {
+  (earlier, latest) = (each("A", "WEIGHT?"), each("W", "w", "WEIGHT?", "5"))
+  (opening, last) = (each("", "{latest}\n", "NOTE\n"), each("W", "WEIGHT?", "A", "5 T?"))
+  silence = each<Duration?>(none, 1s)
+
+  var talk = Session.new(demo(), Patience { timeout: 3s, silence })
+  talk.restart()
+  Calculator.has_echo = false
+  Calculator.next_replies = [[:print("SURE?")], [:print("{opening}{last}")]]
+  _ = talk.answer("{earlier}\r")
+  reason = {
+    _ = talk.answer("{latest}\r")
+    :unfamiliar(question) = talk.position else panic("no prompt was printed")
+    question
+  } catch Lost(lost) {
+    lost.reason
+  }
+
+  is_passed_over = last == earlier or (opening == "" and last.starts_with(latest.upper_ascii()))
+  if last == latest.upper_ascii() {
+    expect not reason.contains("echo")
+  } else if is_passed_over {
+    expect reason.ends_with("{last} (passed over as a possible echo)")
+  } else {
+    expect reason == last
+  }
+}
+
 test "a line that should be shown has to be" {
   var talk = at_main_menu()
   Calculator.next_replies = [[], [:print("CLEARED.\n{main_menu}")]]
