@@ -49,6 +49,8 @@
   between its lines. One of them that's only text holes may be blank, and so needn't come at all.
 - What's rubbed out is never a prompt or a result, and isn't in the transcript.
 - A banner's line parts the lines around it, as any other does, so they don't make one complaint.
+- If an unfamiliar reply's last line was passed over as a possible echo, and isn't just the latest
+  answer, the reason quotes it and says so. With `--silence`, so does the reason for a hang.
 - While backing out, each escape key is tried once and each menu is left once. If that doesn't reach
   the home menu, the calculator is replaced.
 - If the description says how to clear the calculator, a fresh one is cleared too, and has to

@@ -45,6 +45,13 @@ pub fn mark_echoes(printed: Printout, typed: [Text]) -> List<Line> {
   lines
 }
 
+// Returns the last line if it's marked as an echo, though it's more than the latest answer.
+pub fn doubtful_echo(lines: [Line], typed: [Text]) -> Text? {
+  last = try lines.last()
+  is_latest = echoes_of(typed.last() else "").has(last.text.lower_ascii())
+  if last.may_be_echo and not is_latest { last.text } else { none }
+}
+
 // The lines that an answer's echo may be read as, squeezed and in lower case.
 fn echoes_of(answer: Str) -> List<Text> {
   keys.echoes(answer).map(echo => pattern.squeeze(printout.read(echo).lines[0]).lower_ascii())

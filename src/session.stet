@@ -186,8 +186,8 @@ fn Session.await_question(edit self) -> List<Line> {
 
         @position = :prompt(name)
       }
-      :unfamiliar => @position = :unfamiliar(last_words(heard.lines))
-      :hung(showing) => fail @give_up(describe_hang(showing, @patience.timeout))
+      :unfamiliar => @position = :unfamiliar(@last_words(heard.lines))
+      :hung(showing) => fail @give_up(@describe_hang(showing, heard.lines))
       :runaway => fail @give_up("the calculator printed without end")
       :ended(how) => fail @give_up("the calculator {how}")
     }
@@ -196,14 +196,27 @@ fn Session.await_question(edit self) -> List<Line> {
   }
 }
 
-fn last_words(lines: [Line]) -> Text {
+const passed_over = "(passed over as a possible echo)"
+
+fn Session.last_words(self, lines: [Line]) -> Text {
+  if reply.doubtful_echo(lines, @typed) is some(line) { return "{line} {passed_over}" }
   lines.last_where(line => not line.may_be_echo)?.text else "(nothing was printed)"
 }
 
-fn describe_hang(showing: Text?, timeout: Duration) -> Text {
-  prompt = showing else return "the calculator hung (no question within {timeout})"
-  "the calculator showed the prompt {prompt}, but wasn't seen to wait for an answer within {timeout}"
-    + " (if it always does that, see --silence)"
+fn Session.describe_hang(self, showing: Text?, lines: [Line]) -> Text {
+  timeout = @patience.timeout
+  if showing is some(prompt) {
+    return "the calculator showed the prompt {prompt}, but wasn't seen to wait for an answer"
+      + " within {timeout} (if it always does that, see --silence)"
+  }
+
+  // If only silence was judged, it may have been waiting at its last line.
+  hung = "the calculator hung (no question within {timeout})"
+  if @patience.silence is not none and reply.doubtful_echo(lines, @typed) is some(line) {
+    return "{hung} after {line} {passed_over}"
+  }
+
+  hung
 }
 
 fn Session.give_up(edit self, reason: Text) -> Lost {
