@@ -100,6 +100,14 @@ test "bad input is refused before anything is typed" with scenarios {
   })
 }
 
+test "a description isn't replaced by the results" with scenarios {
+  with_batch(() => {
+    write_file("out/results.csv", demo_source)
+    expect run_command(run.replace("calc.json", "out/results.csv"))
+      == refusal("out/results.csv would be replaced by the results")
+  })
+}
+
 test "a calculator that won't run stops the batch" with scenarios {
   with_batch(() => {
     expect run_command(run.replace("out calc", "out missing")) == CommandResult {
