@@ -108,6 +108,19 @@ test "a description isn't replaced by the results" with scenarios {
   })
 }
 
+test "wherever an input is kept in the output folder, it's left as it was" with scenarios {
+  input = each("cases.csv", "calc.json")
+  name = each("results.csv", "failed-start.txt", "input", "records/input", "transcripts/input")
+  program = each("calc", "broken")
+  with_batch(() => {
+    contents = read_file(input) else panic("the batch has both")
+    write_file("out/{name}", contents)
+    ran = run_command(run.replace("out calc", "out {program}").replace(input, "out/{name}"))
+    expect read_file("out/{name}") == contents
+    expect (ran.exit_code == 2) == not name.ends_with("input")
+  })
+}
+
 test "a calculator that won't run stops the batch" with scenarios {
   with_batch(() => {
     expect run_command(run.replace("out calc", "out missing")) == CommandResult {
