@@ -82,4 +82,5 @@
   as a formula. A result whose step was skipped is blank.
 - Only one run can use an output folder at a time, and the calculator can't be kept inside it.
   Transcripts and records of rows that have since been edited stay there, unused.
+- A table or a description is refused if it's that folder's results.csv or failed-start.txt.
 - Cases that were saved by a version that didn't count the working folder are run again.

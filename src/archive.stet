@@ -94,10 +94,15 @@ pub fn Archive.forget(self, key: Key) { io.remove(@record_path(key)) }
 
 fn Archive.results_path(self) -> Path { "{@folder}/results.csv" }
 pub fn Archive.save_results(self, table: Str) { io.save(@results_path(), table) }
-pub fn Archive.would_replace(self, input: Path) -> Bool { io.is_same_file(input, @results_path()) }
+
+fn Archive.failed_start_path(self) -> Path { "{@folder}/failed-start.txt" }
 
 // Keeps the transcript of a calculator that never got ready, or with none, removes an old one.
 pub fn Archive.set_failed_start(self, transcript: Str?) {
-  path: Path = "{@folder}/failed-start.txt"
+  path = @failed_start_path()
   if transcript is some(text) { io.save(path, text) } else { io.remove(path) }
+}
+
+pub fn Archive.would_replace(self, input: Path) -> Bool {
+  io.is_same_file(input, @results_path()) or io.is_same_file(input, @failed_start_path())
 }

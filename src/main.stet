@@ -101,8 +101,10 @@ fn run_batch(options: Run) -> List<Entry> {
     fail Mistake { message: "another run is using {options.out.text()}" }
   }
 
-  if saved.would_replace(options.cases.path()) {
-    fail Mistake { message: "{options.cases.text()} would be replaced by the results" }
+  for input in [options.cases, options.prompts] {
+    if saved.would_replace(input.path()) {
+      fail Mistake { message: "{input.text()} would be replaced by the results" }
+    }
   }
 
   var entries = batch.resume(saved, table, setup, options.retry)
