@@ -1,23 +1,7 @@
 # Notes
 
 ## Open questions
-- **Should a saved case be checked again?** It isn't, by rule 6. So a folder from a version that
-  misread the calculator may still call such a case finished. Use a new output folder.
-- **Should a wait with a time limit count as waiting?** It does, or a calculator that logs off when
-  idle would need `--silence`. So one that listens for a key while it pauses in the middle of a line
-  has that half answered, against rule 2, unless it gets `--silence`.
-- **Should a move to another row be followed?** It isn't. So a result that's then erased by moving up
-  to it still counts. Following it would mean keeping a whole screen.
-- **What should a hole in a clearing step's `shows` accept?** For rule 3, a number has to be zero. So
-  `DISPLACEMENT {} T` stops the batch until its figure is written out.
-  `ITEMS 0` isn't contradicted by a line with no figure, such as `ITEMS ***`, unless that's a complaint.
-- **How long after a case's last question could a complaint still come?** No time is allowed for it,
-  since the calculator was seen to be waiting. One that comes later only gets the calculator replaced.
-- **What if a case's name fits a complaint, and the calculator prints it again as a title?** That
-  can't be told from a real complaint, so by rule 7 the case is set aside, and needs another name.
-- **Should a line that's like an answer always be passed over?** It is, for rule 2. So a result that's
-  a bare `0` isn't seen in a case that typed `0`, and nor is its conflict with another bare number. With
-  echoes off, `WEIGHT?` straight after `W<enter>` isn't seen either.
+None. README.md lists the settled limits that can give a wrong result.
 
 ## Rules that must always hold
 1. **It never guesses an answer.** A value is typed only at the prompt that my description gives
@@ -41,20 +25,26 @@
 - A known prompt out of turn, a complaint, and an expected line that's missing or has two different
   values all set the case aside, as an unfamiliar question does. So does one after the results.
 - A reply that fits two prompts is unfamiliar, as `HOLD 2.` is with both `HOLD {}` and `HOLD {}.`.
-  So is a line that repeats one of this case's answers.
+  So is a line that repeats one of this case's answers, and with echoes off, one that opens the reply
+  and begins as the latest answer does, such as `WEIGHT?` after `W<enter>`.
 - In a prompt or a result, the full stop in `2.E+03` is always the number's, as that in `2.5` is.
 - A reply's first line is an echo, and no complaint, if it's just the latest answer. If it only
   begins with that answer, it's tried as a complaint both with and without it.
 - A complaint of several lines also counts on one line, or with a pager's prompt or rubbed-out text
   between its lines. One of them that's only text holes may be blank, and so needn't come at all.
+- A case whose name fits a complaint is set aside if the calculator prints it again, as in a title.
+- A complaint that comes once a question has been accepted counts against the step that was about to be
+  typed. So after a case's last question, it only gets the calculator replaced.
 - What's rubbed out is never a prompt or a result, and isn't in the transcript.
-- A banner's line parts the lines around it, as any other does, so they don't make one complaint.
+- A banner's line parts the lines around it, as any other does, so they don't make one complaint. A
+  `banner` pattern of several lines is refused.
 - If an unfamiliar reply's last line was passed over as a possible echo, and isn't just the latest
   answer, the reason quotes it and says so. With `--silence`, so does the reason for a hang.
 - While backing out, each escape key is tried once and each menu is left once. If that doesn't reach
   the home menu, the calculator is replaced.
 - If the description says how to clear the calculator, a fresh one is cleared too, and has to
   confirm it, since some old programs reload a scratch file. Without that, it's taken to be empty.
+- A clearing step that shows `DISPLACEMENT {} T` stops the batch until its figure is written out.
 - A case that hangs or crashes is tried once more by default. One that met an unfamiliar question
   isn't, and nor is one that drew a complaint before the hang or the crash.
 - A surprise while starting or clearing gets a fresh calculator and no escape keys, since they could

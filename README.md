@@ -26,7 +26,7 @@ The output folder gets:
 **To resume, run the same command again.** A case is only run again if its row has changed. A change
 to the description or the calculator's command runs them all again, and `--retry` reruns those that
 were set aside. The working folder counts as part of the command, by its full path with links
-resolved, but the output folder can be moved. If the ship's own data changes, use a new output folder.
+resolved, but the output folder can be moved. If the ship's data changes, use a new output folder.
 
 The exit code is 0 if every case finished, 1 if some were set aside, 2 for a mistake in the input,
 and 3 if the batch had to stop. `loadrun run --help` lists the options.
@@ -111,6 +111,21 @@ never. One that never does fails with a hint, but nothing warns of one that alwa
 `--silence 2s`, with a time that's longer than any pause in the middle of a line. A known prompt
 then counts after that much silence, which is only as safe as the time that you chose.
 
+## What can still give a wrong result
+
+Nothing warns of these, so check them for each calculator.
+
+| What happens | What you can do |
+|-|-|
+| **The ship's data changes** in the same folder, or the calculator does. The saved results are still reported | Use a new output folder |
+| **A saved case isn't checked again,** even by a later version that reads the calculator better | Use a new output folder after an upgrade |
+| **A wait with a time limit counts as waiting.** A calculator that listens for a key while it pauses in the middle of a line has that half answered. So may one behind ssh, a container or an emulator | Pass `--silence`, with a time that's longer than any pause |
+| **Moves between rows aren't followed.** A result that's erased by moving up to it still counts | Use the calculator's plain or teletype mode, or list what it prints in the result's place as a complaint |
+| **No time is allowed for a late complaint.** One that comes after a case's last question has been accepted doesn't count against that case | Pass `--silence`, with a time that's longer than the delay |
+| **A line that's like an answer is passed over.** If a result is a bare number that the case also typed, another bare number in that reply is taken for it | Read the result from a line that has words too, or else check it in the transcript |
+| **`ITEMS ***` doesn't contradict `ITEMS 0`,** since it has no figure. So a calculator that prints both counts as clear | List `ITEMS ***` as a complaint |
+| **Without `clear`, a fresh calculator is taken to be empty,** even one that reloads its weights. A hole in a `start` step accepts any count | Write the line out, as in `ITEMS 0`, or have the command remove the calculator's scratch file |
+
 ## What's proved, and what's tested
 
 **Proved about what's typed:**
@@ -130,24 +145,24 @@ then counts after that much silence, which is only as safe as the time that you 
 
 - Each try at a case comes straight after the clearing steps went as described, on the same
   calculator. If there are none, it was started for that try.
-- No description is accepted if its clearing steps' `shows` have a text hole.
 - In each of their replies, every count was zero, and no unlisted line was like an expected one. That
   leaves out an echo, and what was rubbed out.
   Reading a number as zero, and telling that two lines differ only in their figures, are only tested.
   That the lines you chose mean that the calculator is empty is up to you.
+- No description is accepted if its clearing steps' `shows` have a text hole.
 
 **About complaints:**
 
 - A line fits a complaint's pattern just if there's a way to fill its holes. A complaint is found just
   if its lines come one after another, apart from any that are marked as rubbed out, as a prompt or as
-  the echo of the latest answer.
+  the echo of the latest answer. One of its lines that may be blank needn't come.
 - All that's received in reply to a case's steps is searched, up to the next question, hang or crash.
   So is what comes after a question, if it's there before the next answer is typed. If a complaint is
   in it on any try, the case doesn't finish in that run.
 - So is all that a fresh calculator prints up to its first question, on every page. If a complaint is
   in that, no step is typed into it.
-- The only other lines that can't be in a complaint are those that fit `banner`, and only until the first
-  step's keys. That a banner's line may follow the echo of a pager's key is only tested.
+- A line is excused as the banner just if it fits `banner`, and never after a step's keys. That it may
+  follow the echo of a pager's key is only tested.
 - Turning the terminal's bytes into those lines, with their marks, is only tested, here and for prompts,
   clearing and results. What comes after a case's last question has been accepted isn't counted against
   it.
