@@ -20,6 +20,10 @@ None. README.md lists the settled limits that can give a wrong result.
 8. **A result that was saved from one working folder is never reported from another.**
 9. **A case never finishes on a calculator that opened with one of my complaints,** unless I listed
    that line as its banner.
+10. **A case only finishes if each of its items, and no other, went through each block of its kind**
+    exactly once, in order, since the calculator was last clear.
+11. **An item's results are what the calculator printed for that item,** on its case's last try, as
+    my tables now have it.
 
 ## Other rules
 - A known prompt out of turn, a complaint, and an expected line that's missing or has two different
@@ -72,5 +76,16 @@ None. README.md lists the settled limits that can give a wrong result.
   as a formula. A result whose step was skipped is blank.
 - Only one run can use an output folder at a time, and the calculator can't be kept inside it.
   Transcripts and records of rows that have since been edited stay there, unused.
-- A table or a description is refused if it's that folder's results.csv or failed-start.txt.
+- A table or a description is refused if it's that folder's results.csv, item-results.csv or
+  failed-start.txt, with or without `--items`.
 - Cases that were saved by a version that didn't count the working folder are run again.
+- An item with a blank `load`, `kind` or `item` is refused, and so is a block with a blank `each`.
+  Kinds and items' names are matched exactly, as loads are.
+- A case that names a load twice has each of its items twice, so it's set aside.
+- `case`, `loads`, `load`, `kind` and `item` may be filled in though the step that types them is skipped.
+- A case's cell that only blocks type has to be typed for at least one item. An item's steps are
+  counted over all the blocks of its kind, so it may skip the whole of one.
+- A column that's in `ignore_columns` still counts where a step uses it, so editing it there reruns the
+  case. In an item whose kind's blocks don't use it, it's ignored.
+- `loads` is part of a case's row, so even a change to the spaces between its names reruns the case.
+- An item's result may have the name of a column of results.csv, other than `case`.
