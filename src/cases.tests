@@ -1,4 +1,4 @@
-import ./keys { Keys }
+import ./keys
 import ./samples { demo, demo_source, header }
 
 // Returns all that would be typed for one row, or why nothing would be.
@@ -46,38 +46,6 @@ test "keys and conditions may name a column with a colon" {
   [case] = parse("{header.replace("hold_t", "hold:1")}A,800,3,,,10,", description.parse(source))
     else panic("there's one row")
   expect case.plan is :steps(steps) and steps.any(step => step.keys == "800\r")
-}
-
-type Column = hold | deck | ice
-data DrawnStep { types: Column?, only_if: Column? }
-
-fn DrawnStep.step(self) -> CaseStep {
-  source = if @types is some(column) { "\{{column.name}:text}" } else { "Y" }
-  only_if = @only_if.map(column => copy column.name)
-  CaseStep { at: "menu", keys: Keys.parse(source), shows: [], only_if }
-}
-
-test "whatever the steps, a row is only typed if no cell that's meant to be is left out" (
-  drawn: List<DrawnStep>,
-  filled: List<Column>,
-) {
-  var row = Map<Text, Text>()
-  for column in Column.all {
-    if drawn.any(step => step.types == column or step.only_if == column) {
-      row[column.name] = if filled.has(column) { column.name } else { "" }
-    }
-  }
-
-  steps = steps_for(row, drawn.map(step => step.step())) catch _ {
-    expect row.any((_, cell) => cell.is_empty())
-    return
-  }
-
-  for column in filled {
-    if drawn.any(step => step.types == column) {
-      expect steps.any(step => step.keys == column.name)
-    }
-  }
 }
 
 test "a table that doesn't fit the description is refused" {

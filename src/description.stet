@@ -55,6 +55,8 @@ WrittenStep is Json {
   only_if as "if"
 }
 
+pub const name_column = "case"
+
 // The columns of results.csv that aren't results.
 pub const reserved_columns: List<Text> = ["case", "status", "reason", "transcript"]
 
