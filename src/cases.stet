@@ -11,7 +11,7 @@ pub data Case { name: Text, row: Map<Text, Text>, plan: Plan }
 
 pub fn parse(table: Str, description: Description) -> List<Case> {
   var rows = Sheet.open(table)
-  used = used_columns(description.case)
+  used = used_columns(description.case_steps())
   for column in used { rows.expect_column(column) }
   if rows.find_unused(used, description.ignore_columns) is some(column) {
     fail Mistake { message: "no step types the column \"{column}\", and ignore_columns lacks it" }
@@ -25,7 +25,10 @@ pub fn parse(table: Str, description: Description) -> List<Case> {
     }
 
     if not names.add(name) { fail Mistake { message: "two cases are called {name}" } }
-    plan = Plan.steps(steps_for(row, description.case)) catch e { Plan.untypable(e.message) }
+    plan = Plan.steps(steps_for(row, description.case_steps())) catch e {
+      Plan.untypable(e.message)
+    }
+
     cases.push(Case { name, row, plan })
   }
 

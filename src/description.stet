@@ -16,6 +16,9 @@ pub data Step { at: Text, keys: Text, shows: List<Pattern> }
 // A step that still needs a row of the table. It's skipped if the column `only_if` is blank.
 pub data CaseStep { at: Text, keys: Keys, shows: List<Pattern>, only_if: Text? }
 
+// An entry of `case`. It's a block if it's for `each` item of a kind, and otherwise a single step.
+pub data Stage { each: Text?, steps: List<CaseStep> }
+
 pub data Description {
   prompts: List<Prompt>,
   // The menu at which `start`, `clear` and `case` all end, and the last two begin.
@@ -30,7 +33,7 @@ pub data Description {
   banner: List<Pattern>,
   start: List<Step>,
   clear: List<Step>,
-  case: List<CaseStep>,
+  case: List<Stage>,
   ignore_columns: List<Text>,
 }
 
@@ -48,7 +51,15 @@ data Written is Json {
   ignore_columns: List<Text> = [],
 }
 
-data WrittenStep { at: Text, keys: Text, shows: List<Text> = [], only_if: Text? }
+// A step has the first four of these, and a block the last two.
+data WrittenStep {
+  at: Text?,
+  keys: Text?,
+  shows: List<Text> = [],
+  only_if: Text?,
+  each: Text?,
+  steps: List<WrittenStep>?,
+}
 
 WrittenStep is Json {
   keys as "type"
@@ -56,6 +67,9 @@ WrittenStep is Json {
 }
 
 pub const name_column = "case"
+
+// The columns that say which item a row is, in the table of items and in item-results.csv.
+pub const label_columns: List<Text> = ["load", "kind", "item"]
 
 // The columns of results.csv that aren't results.
 pub const reserved_columns: List<Text> = ["case", "status", "reason", "transcript"]
@@ -80,6 +94,10 @@ pub fn parse(source: [u8]) -> Description {
   claim if succeeds { not accepts_any_text(result.clear) }
 
   written = json.decode_strict<Written>(source) catch e { fail Mistake { message: "{e}" } }
+  check_fields("start", written.start)
+  check_fields("clear", written.clear)
+  check_fields("case", written.case)
+
   description = Description {
     prompts: written.prompts.map((name, lines) => inside(name, () => parse_prompt(name, lines))),
     home: written.home,
@@ -93,7 +111,7 @@ pub fn parse(source: [u8]) -> Description {
     banner: inside("banner", () => parse_banner(written.banner)),
     start: inside("start", () => written.start.map(step => fixed_step(step))),
     clear: inside("clear", () => written.clear.map(step => fixed_step(step))),
-    case: inside("case", () => written.case.map(step => case_step(step))),
+    case: inside("case", () => written.case.map(entry => parse_stage(entry))),
     ignore_columns: written.ignore_columns,
   }
 
@@ -168,22 +186,81 @@ fn fixed_answers(written: Map<Text, Text>) -> Map<Text, Text> {
   answers
 }
 
+fn WrittenStep.is_block(self) -> Bool { @each is not none or @steps is not none }
+
+// The JSON reader can't ask for a step's fields, since a block has none of them.
+fn check_fields(path: Str, entries: [WrittenStep]) {
+  for at, entry in entries {
+    if entry.is_block() {
+      check_fields("{path}[{at}].steps", entry.steps else [])
+    } else if entry.at is none or entry.keys is none {
+      field = if entry.at is none { "at" } else { "type" }
+      fail Mistake { message: "\"{path}[{at}].{field}\": is needed" }
+    }
+  }
+}
+
+fn checked(field: Text?) -> Text { field else panic("check_fields has found it") }
+
 fn fixed_step(step: WrittenStep) -> Step {
+  if step.is_block() {
+    fail Mistake { message: "only \"case\" can have a block, with \"each\" and \"steps\"" }
+  }
+
   if step.only_if is not none {
     fail Mistake { message: "only the steps of \"case\" have \"if\"" }
   }
 
-  Step { at: step.at, keys: fixed_keys(step.keys), shows: parse_patterns(step.shows) }
+  Step {
+    at: checked(step.at),
+    keys: fixed_keys(checked(step.keys)),
+    shows: parse_patterns(step.shows),
+  }
 }
 
 fn case_step(step: WrittenStep) -> CaseStep {
+  if step.is_block() {
+    fail Mistake { message: "a block can't be nested in another" }
+  }
+
   shows = parse_patterns(step.shows)
-  CaseStep { at: step.at, keys: parse_keys(step.keys), shows, only_if: step.only_if }
+  CaseStep {
+    at: checked(step.at),
+    keys: parse_keys(checked(step.keys)),
+    shows,
+    only_if: step.only_if,
+  }
+}
+
+fn parse_stage(entry: WrittenStep) -> Stage {
+  if not entry.is_block() { return Stage { each: none, steps: [case_step(entry)] } }
+
+  kind = entry.each else ""
+  if kind.is_blank() {
+    fail Mistake { message: "a block needs a kind of item in \"each\"" }
+  }
+
+  Stage { each: kind, steps: inside("each {kind}", () => block_steps(entry)) }
+}
+
+fn block_steps(block: WrittenStep) -> List<CaseStep> {
+  if (block.at else block.keys else block.only_if) is not none or not block.shows.is_empty() {
+    fail Mistake { message: "a block only has \"each\" and \"steps\"" }
+  }
+
+  steps = block.steps else []
+  if steps.is_empty() {
+    fail Mistake { message: "a block's \"steps\" can't be empty" }
+  }
+
+  steps.map(step => case_step(step))
 }
 
 fn Description.check_prompt_names(self) {
-  expected =
-    [@home] + @menus.keys() + (@start + @clear).map(step => step.at) + @case.map(step => step.at)
+  expected = [@home]
+    + @menus.keys()
+    + (@start + @clear).map(step => step.at)
+    + @case_steps().map(step => step.at)
   for name in expected + @standing_answers.keys() {
     if not @prompts.any(prompt => prompt.name == name) {
       fail Mistake { message: "there's no prompt called {json.quote(name)}" }
@@ -194,7 +271,7 @@ fn Description.check_prompt_names(self) {
     fail Mistake { message: "{name} has a standing answer, so it can't be a menu or have a step" }
   }
 
-  if @case.first()?.at != @home or (@clear.first() is some(step) and step.at != @home) {
+  if @case_steps().first()?.at != @home or (@clear.first() is some(step) and step.at != @home) {
     fail Mistake { message: "\"case\" and \"clear\" have to begin at the home menu" }
   }
 }
@@ -206,9 +283,39 @@ fn Description.check_results(self) {
       fail Mistake { message: "the results would have two columns called {name}" }
     }
   }
+
+  for kind in @kinds() {
+    taken = Set.of([copy name_column] + copy label_columns)
+    for name in shown_names(@steps_of(kind)) {
+      if not taken.add(name) {
+        fail Mistake { message: "the results of each {kind} would have two columns called {name}" }
+      }
+    }
+  }
 }
 
-// The named holes in the lines that a case's steps show.
-pub fn Description.result_names(self) -> List<Text> {
-  @case.flat_map(step => step.shows.flat_map(line => line.names()))
+// The kinds of item that have a block.
+pub fn Description.kinds(self) -> Set<Text> { Set.of(@case.filter_map(stage => stage.each)) }
+
+pub fn Description.case_steps(self) -> List<CaseStep> { @case.flat_map(stage => stage.steps) }
+
+// The steps of all of a kind's blocks, or with none, those that are in no block.
+pub fn Description.steps_of(self, kind: Text?) -> List<CaseStep> {
+  @case.filter(stage => stage.each == kind).flat_map(stage => stage.steps)
+}
+
+pub fn Description.item_steps(self) -> List<CaseStep> {
+  @case.filter(stage => stage.each is not none).flat_map(stage => stage.steps)
+}
+
+// The named holes in the lines that some steps show.
+fn shown_names(steps: [CaseStep]) -> List<Text> {
+  steps.flat_map(step => step.shows.flat_map(line => line.names()))
+}
+
+pub fn Description.result_names(self) -> List<Text> { shown_names(@steps_of(none)) }
+
+// Kinds that share a name share its column.
+pub fn Description.item_result_names(self) -> List<Text> {
+  Set.of(shown_names(@item_steps())).keys()
 }

@@ -1,4 +1,4 @@
-import ./samples { demo_source }
+import ./samples { demo_source, loads_source }
 
 // Returns what's wrong with the demo's description after one edit.
 fn mistake_after(original: Str, edited: Str) -> Text {
@@ -30,6 +30,64 @@ test "each mistake is explained" {
   expect mistake_after(`"home"`, `"banner": ["A\nB"], "home"`)
     == `banner: "A\nB": each line needs a pattern of its own`
   expect mistake_after(`"5<enter>"`, `"5", "if": "a"`).contains(`have "if"`)
+}
+
+test "a block's results are its items', and kinds may share them" {
+  description = parse(loads_source)
+  expect description.kinds().keys() == ["tank", "weight"]
+  expect description.item_result_names() == ["running_t", "running_gm_m"]
+  expect description.result_names() == parse(demo_source).result_names()
+}
+
+const plain_step = `{"at": "main", "type": "0"}`
+
+fn block(steps: Str, kind: Str = "tank") -> Text { "\{\"each\": \"{kind}\", \"steps\": [{steps}]}" }
+
+// Returns what's wrong once `entries` are put first in one of the demo's lists of steps.
+fn mistake_with(entries: Str, list: Str = "case") -> Text {
+  mistake_after("\"{list}\": [", "\"{list}\": [{entries},")
+}
+
+test "a block is refused if it's empty, nested, out of place or partly a step" {
+  expect mistake_with(block(plain_step)) == ""
+  expect mistake_with(each(block(""), `{"each": "tank"}`))
+    == `case: each tank: a block's "steps" can't be empty`
+  expect mistake_with(block("{plain_step}, {block(plain_step, "weight")}"))
+    == "case: each tank: a block can't be nested in another"
+  expect mistake_with(each(block(plain_step, " "), `{"steps": []}`))
+    == `case: a block needs a kind of item in "each"`
+  expect mistake_with(block(plain_step.replace("main", "mian")))
+    == `there's no prompt called "mian"`
+  expect mistake_with(block(plain_step.replace("main", "tanks"))).contains("begin at the home menu")
+
+  for list in ["start", "clear"] {
+    expect mistake_with(block(plain_step), list)
+      .starts_with("{list}: only \"case\" can have a block")
+  }
+
+  for field in [`"at": "main"`, `"type": "0"`, `"if": "t"`, `"shows": ["A"]`] {
+    expect mistake_with(block(plain_step).replace(`"each"`, "{field}, \"each\""))
+      == `case: each tank: a block only has "each" and "steps"`
+  }
+}
+
+test "a step that lacks a field is refused, by its place" {
+  list = each("start", "clear", "case")
+  (step, field) = each((`{"type": "0"}`, "at"), (`{"at": "main"}`, "type"))
+  expect mistake_with(step, list) == "\"{list}[0].{field}\": is needed"
+  expect mistake_with(block("{plain_step}, {step}")) == "\"case[0].steps[1].{field}\": is needed"
+}
+
+fn showing(name: Str, kind: Str = "tank") -> Text {
+  block(`{"at": "main", "type": "0", "shows": ["HOLDS {NAME}"]}`.replace("NAME", name), kind)
+}
+
+test "no kind has two columns of one name" {
+  name = each("case", "load", "kind", "item")
+  expect mistake_with(showing(name)).ends_with("each tank would have two columns called {name}")
+  expect mistake_with("{showing("t")}, {showing("t")}").ends_with("two columns called t")
+  expect mistake_with("{showing("t")}, {showing("t", "weight")}") == ""
+  expect mistake_with("{showing("status")}, {showing("gm_m")}") == ""
 }
 
 test "no clearing step may show a text hole, even one that isn't the last" {
@@ -77,7 +135,9 @@ test "in any pattern, a hole is refused and quoted just if it has a stray colon"
 }
 
 test "a damaged description is read or refused" (position: u16, new_byte: u8) {
-  var source = copy demo_source
-  source[Int(position) % demo_source.size] = new_byte
-  _ = parse(source) catch _ { return }
+  for sound in [demo_source, loads_source] {
+    var source = copy sound
+    source[Int(position) % sound.size] = new_byte
+    _ = parse(source) catch _ { continue }
+  }
 }

@@ -95,6 +95,12 @@ fn run_batch(options: Run) -> List<Entry> {
     (description.parse(text), archive.setup_of(text, folder, command))
   })
 
+  if not described.kinds().is_empty() {
+    fail Mistake {
+      message: "{options.prompts.text()} has a block with \"each\", which needs --items",
+    }
+  }
+
   table = load(options.cases, text => cases.parse(text, described))
 
   saved = Archive.open(options.out.path()) catch io.Error { reason: :busy, .. } {

@@ -3,6 +3,7 @@ import ./cases { Case }
 import ./description { Description }
 
 pub const demo_source: [u8] = embed "../demo/stabcalc.json"
+pub const loads_source: [u8] = embed "../demo/loads/stabcalc.json"
 pub const header = "case,hold_t,hold_vcg,deck_t,deck_vcg,fuel_pct,ballast_pct\n"
 
 pub fn demo() -> Description {
