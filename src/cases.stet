@@ -1,5 +1,5 @@
 // The table of loading cases.
-import ./description { CaseStep, Description, Step, name_column }
+import ./description { Description, Step, columns_of, name_column }
 import ./plan { steps_for }
 import ./sheet { Sheet }
 import ./template { Mistake }
@@ -11,7 +11,7 @@ pub data Case { name: Text, row: Map<Text, Text>, plan: Plan }
 
 pub fn parse(table: Str, description: Description) -> List<Case> {
   var rows = Sheet.open(table)
-  used = used_columns(description.case_steps())
+  used = Set.of([copy name_column]).union(columns_of(description.case_steps()))
   for column in used { rows.expect_column(column) }
   if rows.find_unused(used, description.ignore_columns) is some(column) {
     fail Mistake { message: "no step types the column \"{column}\", and ignore_columns lacks it" }
@@ -33,15 +33,4 @@ pub fn parse(table: Str, description: Description) -> List<Case> {
   }
 
   cases
-}
-
-fn used_columns(steps: [CaseStep]) -> Set<Text> {
-  var used = Set<Text>()
-  used.add(name_column)
-  for step in steps {
-    used.extend(step.keys.columns())
-    if step.only_if is some(column) { used.add(column) }
-  }
-
-  used
 }

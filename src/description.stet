@@ -10,6 +10,11 @@ pub data Prompt { name: Text, lines: List<Pattern> }
 // Lines, one after another, which mean that the calculator has rejected something.
 pub data Complaint { lines: List<Pattern> }
 
+// Which item of which load something is about.
+pub data Label { load: Text, kind: Text, name: Text }
+
+pub fn Label.describe(self) -> Text { "{@kind} {@name} of load {@load}" }
+
 // At the prompt named `at`, type `keys`. The reply has to have a line for each of `shows`.
 pub data Step { at: Text, keys: Text, shows: List<Pattern> }
 
@@ -306,6 +311,17 @@ pub fn Description.steps_of(self, kind: Text?) -> List<CaseStep> {
 
 pub fn Description.item_steps(self) -> List<CaseStep> {
   @case.filter(stage => stage.each is not none).flat_map(stage => stage.steps)
+}
+
+// The columns that some steps type or test.
+pub fn columns_of(steps: [CaseStep]) -> Set<Text> {
+  var used = Set<Text>()
+  for step in steps {
+    used.extend(step.keys.columns())
+    if step.only_if is some(column) { used.add(column) }
+  }
+
+  used
 }
 
 // The named holes in the lines that some steps show.

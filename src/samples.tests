@@ -5,9 +5,14 @@ import ./description { Description }
 pub const demo_source: [u8] = embed "../demo/stabcalc.json"
 pub const loads_source: [u8] = embed "../demo/loads/stabcalc.json"
 pub const header = "case,hold_t,hold_vcg,deck_t,deck_vcg,fuel_pct,ballast_pct\n"
+pub const items_header = "load,kind,item,t,vcg,tank_no,pct\n"
 
 pub fn demo() -> Description {
   description.parse(demo_source) catch e { panic("{e.message}") }
+}
+
+pub fn loads_demo() -> Description {
+  description.parse(loads_source) catch e { panic("{e.message}") }
 }
 
 // The case in one row of a table that has `header`.
