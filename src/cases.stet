@@ -11,7 +11,7 @@ pub data Case { name: Text, row: Map<Text, Text>, plan: Plan }
 
 pub fn parse(table: Str, description: Description) -> List<Case> {
   var rows = Sheet.open(table)
-  used = Set.of([copy name_column]).union(columns_of(description.case_steps()))
+  used = Set.of(description.case_columns()).union(columns_of(description.case_steps()))
   for column in used { rows.expect_column(column) }
   if rows.find_unused(used, description.ignore_columns) is some(column) {
     fail Mistake { message: "no step types the column \"{column}\", and ignore_columns lacks it" }
@@ -25,9 +25,7 @@ pub fn parse(table: Str, description: Description) -> List<Case> {
     }
 
     if not names.add(name) { fail Mistake { message: "two cases are called {name}" } }
-    plan = Plan.steps(steps_for(row, description.case_steps())) catch e {
-      Plan.untypable(e.message)
-    }
+    plan = Plan.steps(steps_for(row, [], description)) catch e { Plan.untypable(e.message) }
 
     cases.push(Case { name, row, plan })
   }

@@ -16,7 +16,8 @@ pub data Label { load: Text, kind: Text, name: Text }
 pub fn Label.describe(self) -> Text { "{@kind} {@name} of load {@load}" }
 
 // At the prompt named `at`, type `keys`. The reply has to have a line for each of `shows`.
-pub data Step { at: Text, keys: Text, shows: List<Pattern> }
+// A step of a block says which item it's for.
+pub data Step { at: Text, keys: Text, shows: List<Pattern>, item: Label? = none }
 
 // A step that still needs a row of the table. It's skipped if the column `only_if` is blank.
 pub data CaseStep { at: Text, keys: Keys, shows: List<Pattern>, only_if: Text? }
@@ -72,6 +73,7 @@ WrittenStep is Json {
 }
 
 pub const name_column = "case"
+pub const loads_column = "loads"
 
 // The columns that say which item a row is, in the table of items and in item-results.csv.
 pub const label_columns: List<Text> = ["load", "kind", "item"]
@@ -301,6 +303,13 @@ fn Description.check_results(self) {
 
 // The kinds of item that have a block.
 pub fn Description.kinds(self) -> Set<Text> { Set.of(@case.filter_map(stage => stage.each)) }
+
+pub fn Description.has_blocks(self) -> Bool { @case.any(stage => stage.each is not none) }
+
+// The columns that the table of cases needs, even if no step uses them.
+pub fn Description.case_columns(self) -> List<Text> {
+  if @has_blocks() { [name_column, loads_column] } else { [name_column] }
+}
 
 pub fn Description.case_steps(self) -> List<CaseStep> { @case.flat_map(stage => stage.steps) }
 

@@ -95,7 +95,7 @@ fn run_batch(options: Run) -> List<Entry> {
     (description.parse(text), archive.setup_of(text, folder, command))
   })
 
-  if not described.kinds().is_empty() {
+  if described.has_blocks() {
     fail Mistake {
       message: "{options.prompts.text()} has a block with \"each\", which needs --items",
     }
