@@ -7,9 +7,9 @@ import sha256
 import ./cases { Case }
 import ./operator { Outcome }
 
-// The name of a case's files. It has a hash of all that decides the case's results, so after an
-// change to its row, the description, the command or the working folder, an old record is no longer
-// found.
+// The name of a case's files. It has a hash of all that decides the case's results, so after a
+// change to its row, its items, the description, the command or the working folder, an old record
+// is no longer found.
 pub type Key = distinct Text
 
 // The hash of what all of a batch's cases have in common.
@@ -21,14 +21,18 @@ pub fn setup_of(description: [u8], folder: Str, command: [Text]) -> Setup {
 }
 
 pub fn key_of(case: Case, setup: Setup) -> Key {
-  cells = case.row.map((column, cell) => [column, cell].join("=")).sorted()
-  digest = hash("{Text(setup)}{json.encode(cells)}")
+  items = case.items.map(item => encode_cells(item.cells)).join("")
+  digest = hash("{Text(setup)}{encode_cells(case.row)}{items}")
   var readable = ""
   for byte in case.name.bytes.first_items(40) {
     readable.push_char(if byte.is_letter() or byte.is_digit() { Char(byte) } else { '_' })
   }
 
   Key("{readable}-{digest.first_bytes(16)}")
+}
+
+fn encode_cells(row: Map<Text, Text>) -> Text {
+  json.encode(row.map((column, cell) => [column, cell].join("=")).sorted())
 }
 
 fn hash(bytes: [u8]) -> Text { codec.hex(sha256.sha256(bytes)) }

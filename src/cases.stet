@@ -1,5 +1,6 @@
 // The table of loading cases.
-import ./description { Description, Step, columns_of, name_column }
+import ./description { Description, Step, columns_of, loads_column, name_column }
+import ./items { Item, ItemTable }
 import ./plan { steps_for }
 import ./sheet { Sheet }
 import ./template { Mistake }
@@ -7,15 +8,12 @@ import ./template { Mistake }
 pub type Plan = steps(List<Step>) | untypable(reason: Text)
 
 // `row` has the cells that the description uses.
-pub data Case { name: Text, row: Map<Text, Text>, plan: Plan }
+pub data Case { name: Text, row: Map<Text, Text>, items: List<Item>, plan: Plan }
 
-pub fn parse(table: Str, description: Description) -> List<Case> {
+pub fn parse(table: Str, description: Description, listed: ItemTable = ItemTable {}) -> List<Case> {
   var rows = Sheet.open(table)
-  used = Set.of(description.case_columns()).union(columns_of(description.case_steps()))
-  for column in used { rows.expect_column(column) }
-  if rows.find_unused(used, description.ignore_columns) is some(column) {
-    fail Mistake { message: "no step types the column \"{column}\", and ignore_columns lacks it" }
-  }
+  used = check_header(rows, listed.header, description)
+  loads = listed.items.group_by(item => item.label.load)
 
   var cases = List<Case>(), names = Set<Text>()
   while rows.next_row(used) is some(row) {
@@ -25,10 +23,58 @@ pub fn parse(table: Str, description: Description) -> List<Case> {
     }
 
     if not names.add(name) { fail Mistake { message: "two cases are called {name}" } }
-    plan = Plan.steps(steps_for(row, [], description)) catch e { Plan.untypable(e.message) }
+    cases.push(case_for(row, loads, description))
+  }
 
-    cases.push(Case { name, row, plan })
+  // A misspelled load would drop its weight from every case that should have it.
+  named = Set.of(cases.flat_map(case => load_names(case.row, description)))
+  if listed.items.first_where(item => not named.has(item.label.load)) is some(item) {
+    fail Mistake {
+      message: "no case names the load {item.label.load}, which has {item.label.name}",
+    }
   }
 
   cases
+}
+
+// Returns the columns that are used.
+fn check_header(rows: Sheet, items_header: [Text], description: Description) -> Set<Text> {
+  var used = Set.of(description.case_columns()).union(columns_of(description.steps_of(none)))
+  for column in columns_of(description.case_steps()) {
+    match (rows.header.has(column), items_header.has(column)) {
+      (true, true) => fail Mistake {
+        message: "a step uses {column}, and both tables have that column",
+      }
+      (true, false) => _ = used.add(column)
+      (false, true) => {}
+      (false, false) => if not used.has(column) {
+        fail Mistake { message: "a block uses {column}, and neither table has that column" }
+      }
+    }
+  }
+
+  for column in used { rows.expect_column(column) }
+  if rows.find_unused(used, description.ignore_columns) is some(column) {
+    fail Mistake { message: "no step types the column \"{column}\", and ignore_columns lacks it" }
+  }
+
+  used
+}
+
+// Without blocks, `loads` is a column like any other.
+fn load_names(row: Map<Text, Text>, description: Description) -> List<Text> {
+  if not description.has_blocks() { return [] }
+  row[loads_column].split(';').map(name => copy name.trim()).filter(name => not name.is_empty())
+}
+
+fn case_for(row: Map<Text, Text>, loads: Map<Text, List<Item>>, description: Description) -> Case {
+  named = load_names(row, description)
+  items = named.flat_map(load => loads.get(load) else [])
+  plan = if named.first_where(load => not loads.has(load)) is some(load) {
+    Plan.untypable("the load {load} has no items")
+  } else {
+    Plan.steps(steps_for(row, items, description)) catch e { Plan.untypable(e.message) }
+  }
+
+  Case { name: row[name_column], row, items, plan }
 }

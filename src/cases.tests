@@ -1,5 +1,5 @@
 import ./keys
-import ./samples { demo, demo_source, header }
+import ./samples { demo, demo_source, header, items_header, loads_source }
 
 // Returns all that would be typed for one row, or why nothing would be.
 fn typed_for(row: Str) -> Text {
@@ -63,4 +63,77 @@ test "a table that doesn't fit the description is refused" {
 test "a spreadsheet's export is accepted" {
   table = "\u{feff}{header.replace("\n", ",notes\r\n")}A,,,,,1,,draft\r\n,,,,,,,\r\n"
   expect parse(table, demo()).map(case => case.name) == ["A"]
+}
+
+const item_rows = """
+  Grain,weight,Hold 2,700,4,,
+  Departure,tank,Fuel,,,1,98
+  Grain,weight,Hold 1,650,3,,
+  Departure,weight,Stores,20,7,,
+  """
+
+fn with_items(
+  table: Str,
+  listed: Str = items_header + item_rows,
+  source: [u8] = loads_source,
+) -> List<Case> {
+  described = description.parse(source)
+  parse(table, described, items.parse(listed, described))
+}
+
+// Returns the names of a case's items, or why it can't be typed.
+fn items_for(loads: Str) -> Text {
+  case = with_items("case,loads\nA,{loads}\nB,Grain;Departure")[0]
+  if case.plan is :untypable(reason) { return reason }
+  case.items.map(item => item.label.name).join("|")
+}
+
+test "a case has its loads' items, load by load and then in the table's order" {
+  expect items_for("Grain;Departure") == "Hold 2|Hold 1|Fuel|Stores"
+  expect items_for("; Departure ;; Grain;") == "Fuel|Stores|Hold 2|Hold 1"
+  expect items_for(each("", " ; ")) == ""
+}
+
+test "a case isn't typed if it names a load that has no rows, or names one twice" {
+  expect items_for("Departure; grain") == "the load grain has no items"
+  expect items_for("Grain; Grain")
+    == "weight Hold 2 of load Grain: the case already has it from load Grain"
+}
+
+test "tables that don't fit each other are refused" {
+  (table, message) = each(
+    ("case,loads\nA,Grain", "no case names the load Departure, which has Fuel"),
+    ("case,loads", "no case names the load Grain, which has Hold 2"),
+    ("case", "the table needs one column called loads"),
+    ("case,loads,vcg", "a step uses vcg, and both tables have that column"),
+  )
+  expect with_items(table) fails Mistake { message }
+  expect with_items("case,loads", "load,kind,item,t,vcg,pct") fails Mistake {
+    message: "a block uses tank_no, and neither table has that column",
+  }
+}
+
+test "a block may name either table's columns, and other steps only the cases'" {
+  [case] = with_items(
+    "case,loads,vcg,notes\nA,L,3.5,x",
+    "load,kind,item,t,tank_no,pct,notes\nL,weight,H,700,,,y",
+  ) else panic("there's one row")
+  expect case.plan is :steps(steps)
+    and steps.map(step => keys.visible(step.keys)).join("|") == "1|A|2|700|3.5|4|4"
+
+  source = loads_source.replace(`{case:text}`, `{t}`)
+  expect with_items("case,loads", items_header, source) fails Mistake {
+    message: "the table needs one column called t",
+  }
+
+  expect with_items("case,loads,t", items_header, source) fails Mistake {
+    message: "a step uses t, and both tables have that column",
+  }
+}
+
+test "without blocks, the columns that items bring are like any others" {
+  column = each("loads", "load", "kind", "item")
+  described = description.parse(demo_source.replace("hold_vcg", column))
+  table = parse("{header.replace("hold_vcg", column)}A,800,3,,,10,\nB,,3,,,10,", described)
+  expect table[0].plan is :steps(_) and table[1].plan is :untypable(_)
 }

@@ -6,7 +6,8 @@ import ./template { Mistake }
 // `cells` lacks those that are ignored, unless a block of this kind uses them.
 pub data Item { label: Label, cells: Map<Text, Text> }
 
-pub data ItemTable { header: List<Text>, items: List<Item> }
+// A batch without --items has an empty one.
+pub data ItemTable { header: List<Text> = [], items: List<Item> = [] }
 
 pub fn parse(table: Str, description: Description) -> ItemTable {
   var rows = Sheet.open(table), used = Set.of(label_columns)

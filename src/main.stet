@@ -9,7 +9,8 @@ import ./archive { Archive, DamagedRecord }
 import ./batch
 import ./calculator { Calculator }
 import ./cases
-import ./description
+import ./description { Description }
+import ./items { ItemTable }
 import ./listener { Interrupted, Patience }
 import ./operator { Attempts, NeverReady }
 import ./pretend
@@ -48,6 +49,7 @@ type Wait = Duration where it > 0s, "has to be more than 0s"
 
 data Run {
   cases: cli.File,         // the table of cases, as CSV
+  items: cli.File?,        // the table of each load's weights and tanks, as CSV
   prompts: cli.File,       // the description of the calculator's prompts and menus, as JSON
   out: cli.File,           // the folder for the results and the transcripts
   timeout: Wait = 30s,     // how long the calculator may take to ask its next question
@@ -88,6 +90,18 @@ fn load<T: Owned>(file: cli.File, parse: fn(Str) -> T fails Mistake) -> T {
   parse(text) catch e { fail Mistake { message: "{file.text()}: {e.message}" } }
 }
 
+fn load_items(options: Run, described: Description) -> ItemTable {
+  prompts = options.prompts.text()
+  match (options.items, described.has_blocks()) {
+    (some(file), true) => load(file, text => items.parse(text, described))
+    (some(_), false) => fail Mistake { message: "--items needs a block with \"each\" in {prompts}" }
+    (none, true) => fail Mistake {
+      message: "{prompts} has a block with \"each\", which needs --items",
+    }
+    (none, false) => ItemTable {}
+  }
+}
+
 fn run_batch(options: Run) -> List<Entry> {
   folder = io.real_path(".")
   command = [copy options.program.text()] + options.arguments.texts()
@@ -95,20 +109,15 @@ fn run_batch(options: Run) -> List<Entry> {
     (description.parse(text), archive.setup_of(text, folder, command))
   })
 
-  if described.has_blocks() {
-    fail Mistake {
-      message: "{options.prompts.text()} has a block with \"each\", which needs --items",
-    }
-  }
-
-  table = load(options.cases, text => cases.parse(text, described))
+  listed = load_items(options, described)
+  table = load(options.cases, text => cases.parse(text, described, listed))
 
   saved = Archive.open(options.out.path()) catch io.Error { reason: :busy, .. } {
     fail Mistake { message: "another run is using {options.out.text()}" }
   }
 
-  for input in [options.cases, options.prompts] {
-    if saved.would_replace(input.path()) {
+  for given in [some(options.cases), options.items, some(options.prompts)] {
+    if given is some(input) and saved.would_replace(input.path()) {
       fail Mistake { message: "{input.text()} would be replaced by the results" }
     }
   }

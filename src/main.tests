@@ -2,7 +2,7 @@
 import sim
 import server/scenarios { CommandResult, check_concurrent, read_file, run_command, write_file }
 import ./fake_calculator { FakeCalculator }
-import ./samples { demo_source, header }
+import ./samples { demo_source, header, items_header, loads_source }
 import ./stabcalc { Action }
 
 const rows = "A,700,3,,,100,\nB,,,,,101,\nC,,,,,0,\n"
@@ -164,4 +164,67 @@ test "whatever fails, the next run completes the batch" with scenarios {
 
 test "two runs at once don't share a folder" with scenarios {
   with_batch(() => check_concurrent(run, run, busy: ["another run is using"]))
+}
+
+const loads_run = run.replace("--prompts", "--items items.csv --prompts")
+const loads_cases = "case,loads\nA,Grain;Departure\nB,Arrival;Grain\nC,\n"
+const loads_items = """
+  load,kind,item,t,vcg,tank_no,pct,notes
+  Grain,weight,Hold 1,700,4,,,
+  Grain,weight,Hold 2,650,3,,,
+  Departure,tank,Fuel,,,1,98,sounded
+  Arrival,tank,Fuel,,,1,10,
+
+  """
+
+fn with_loads(scene: fn()) {
+  files: [(Str, [u8])] = [
+    ("cases.csv", loads_cases),
+    ("items.csv", loads_items),
+    ("calc.json", loads_source),
+  ]
+  scenarios.run(main_with_fake, autostart: false, files: files, scene)
+}
+
+test "--items and blocks are refused without each other" with scenarios {
+  with_loads(() => {
+    expect run_command(run) == refusal(`calc.json has a block with "each", which needs --items`)
+
+    write_file("items.csv", "{items_header},tank,Fuel,,,1,98")
+    expect run_command(loads_run) == refusal("items.csv: row 2 has no load")
+
+    write_file("calc.json", demo_source)
+    expect run_command(loads_run) == refusal(`--items needs a block with "each" in calc.json`)
+  })
+}
+
+fn items_in_order(order: [Int]) -> Text { order.map(at => copy loads_items.lines()[at]).join("\n") }
+
+test "a case is run again just if its items or their order change" with scenarios {
+  (edited, rerun) = each<(Text, Str)>(
+    (loads_items.replace("98", "97"), "A:"),
+    (loads_items.replace("Hold 2", "Hold 3"), "A:B:"),
+    ("{loads_items}Arrival,tank,Ballast,,,3,50,", "B:"),
+    (items_in_order([0, 1, 3, 4]), "A:B:"),
+    (items_in_order([0, 1, 2, 3]), "B:"),
+    (items_in_order([0, 2, 1, 3, 4]), "A:B:"),
+    (items_in_order([0, 4, 1, 3, 2]), ""),
+    (loads_items.replace("sounded", "guessed"), ""),
+  )
+  with_loads(() => {
+    expect run_command(loads_run).stdout == "3 finished, 0 set aside\n"
+    write_file("items.csv", edited)
+    expect cases_run(loads_run) == rerun
+  })
+}
+
+test "a case that couldn't be typed is run once its load is corrected" with scenarios {
+  faulty =
+    each<Text>(loads_items.replace("Fuel,,,1,10", "Fuel,30,,1,10"), items_in_order([0, 1, 2, 3]))
+  with_loads(() => {
+    write_file("items.csv", faulty)
+    expect run_command(loads_run).stdout == "2 finished, 1 set aside\n"
+    write_file("items.csv", loads_items)
+    expect run_command(loads_run).stderr == "[2/3] B: finished\n"
+  })
 }
