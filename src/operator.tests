@@ -1,7 +1,7 @@
 import ./description { Description }
 import ./fake_calculator { FakeCalculator }
 import ./listener { Patience }
-import ./samples { case_of, demo, demo_source }
+import ./samples { case_of, case_with, demo, demo_source, loads_demo }
 import ./session { CannotRun }
 import ./stabcalc { Action, Percent }
 
@@ -177,6 +177,30 @@ test "so is one whose complaint is like the last answer that another was given" 
   // The first crashes at the case's first answer, which is 1.
   Calculator.next_replies = List.filled(4, []) + [[:exit(1)], [:print("1\nPRESS RETURN TO BEGIN")]]
   expect run_row(edit talk, light) == "2000.0" and Calculator.starts == 3
+}
+
+// Six replies come before its items. Then the tank has six, the weight five and the report two.
+const two_items = "L,weight,Hold,700,4,,\nL,tank,Fuel,,,1,100"
+
+test "trouble in the reply to an item's keys names that item, and other trouble names none" {
+  replies = each(4..19)
+  trouble = each<Action>(:print("*** NO ROOM\n"), :print("SURE?"), :hang, :exit(1))
+  var talk = new_session(loads_demo())
+  Calculator.next_replies = List.filled(replies, []) + [[trouble]]
+  :set_aside(reason) = run_case(edit talk, case_with(two_items), 1) else panic("it can't finish")
+
+  match replies {
+    6..=11 => expect reason.starts_with("tank Fuel of load L: ")
+    12..=16 => expect reason.starts_with("weight Hold of load L: ")
+    else => expect not reason.contains("load")
+  }
+}
+
+test "so does a line that the reply lacks" {
+  var talk = new_session(loads_demo())
+  Calculator.next_replies = List.filled(10, []) + [[Action.print("-- MORE --")]]
+  expect run_case(edit talk, case_with(two_items), 1)
+    == :set_aside(`tank Fuel of load L: the calculator didn't show DISPLACEMENT {running_t} T`)
 }
 
 // These are low enough, and light enough, never to upset the calculator by themselves.

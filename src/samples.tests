@@ -1,6 +1,7 @@
 // What several modules' tests share.
 import ./cases { Case }
 import ./description { Description }
+import ./items
 
 pub const demo_source: [u8] = embed "../demo/stabcalc.json"
 pub const loads_source: [u8] = embed "../demo/loads/stabcalc.json"
@@ -18,5 +19,16 @@ pub fn loads_demo() -> Description {
 // The case in one row of a table that has `header`.
 pub fn case_of(row: Str) -> Case {
   table = cases.parse("{header}{row}", demo()) catch e { panic("{e.message}") }
+  table[0]
+}
+
+// The case whose one load, L, has these rows of a table that has `items_header`.
+pub fn case_with(rows: Str) -> Case {
+  table = {
+    cases.parse("case,loads\nA,L", loads_demo(), items.parse("{items_header}{rows}", loads_demo()))
+  } catch e {
+    panic("{e.message}")
+  }
+
   table[0]
 }

@@ -71,18 +71,37 @@ pub fn follow(edit session: Session, steps: [Step], is_clearing: Bool = false) -
   var values = List<Value>()
   expect_prompt(session.position, prompt_before(steps, 0, session.description.home))
   for at, step in steps {
-    lines = session.answer(step.keys) catch Lost(lost) {
-      expect_no_complaint(session)
-      fail lost
+    next = prompt_before(steps, at + 1, session.description.home)
+    shown = take_step(edit session, step, next, is_clearing) catch e {
+      match e {
+        Surprise(surprise) => fail Surprise { reason: with_item(step, surprise.reason) }
+        Lost(lost) => fail Lost { reason: with_item(step, lost.reason) }
+        else => fail e
+      }
     }
 
-    expect_no_complaint(session)
-    expect_prompt(session.position, prompt_before(steps, at + 1, session.description.home))
-    values.append(read_values(lines, step.shows))
-    if is_clearing { expect_no_doubt(lines, step.shows) }
+    values.append(shown)
   }
 
   values
+}
+
+// Types a step's keys, and reads its reply, which has to end at the prompt `next`.
+fn take_step(edit session: Session, step: Step, next: Str, is_clearing: Bool) -> List<Value> {
+  lines = session.answer(step.keys) catch Lost(lost) {
+    expect_no_complaint(session)
+    fail lost
+  }
+
+  expect_no_complaint(session)
+  expect_prompt(session.position, next)
+  values = read_values(lines, step.shows)
+  if is_clearing { expect_no_doubt(lines, step.shows) }
+  values
+}
+
+fn with_item(step: Step, reason: Text) -> Text {
+  if step.item is some(item) { "{item.describe()}: {reason}" } else { reason }
 }
 
 // The home menu comes after the last step.
