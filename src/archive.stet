@@ -99,14 +99,23 @@ pub fn Archive.forget(self, key: Key) { io.remove(@record_path(key)) }
 fn Archive.results_path(self) -> Path { "{@folder}/results.csv" }
 pub fn Archive.save_results(self, table: Str) { io.save(@results_path(), table) }
 
+fn Archive.item_results_path(self) -> Path { "{@folder}/item-results.csv" }
+
+// With none, it removes those of an earlier run.
+pub fn Archive.set_item_results(self, table: Str?) { save_or_remove(@item_results_path(), table) }
+
 fn Archive.failed_start_path(self) -> Path { "{@folder}/failed-start.txt" }
 
 // Keeps the transcript of a calculator that never got ready, or with none, removes an old one.
 pub fn Archive.set_failed_start(self, transcript: Str?) {
-  path = @failed_start_path()
-  if transcript is some(text) { io.save(path, text) } else { io.remove(path) }
+  save_or_remove(@failed_start_path(), transcript)
+}
+
+fn save_or_remove(path: Path, contents: Str?) {
+  if contents is some(text) { io.save(path, text) } else { io.remove(path) }
 }
 
 pub fn Archive.would_replace(self, input: Path) -> Bool {
-  io.is_same_file(input, @results_path()) or io.is_same_file(input, @failed_start_path())
+  outputs = [@results_path(), @item_results_path(), @failed_start_path()]
+  outputs.any(output => io.is_same_file(input, output))
 }

@@ -1,6 +1,7 @@
 import system { FakeDisk }
-import ./pattern { Value }
+import ./description { Label }
 import ./samples { case_of }
+import ./steps { Finding }
 
 with Fs, Disk, FileInfo, FileControl = FakeDisk.new()
 
@@ -35,7 +36,7 @@ test "any case name makes a harmless file name" {
 }
 
 test "an outcome is kept, with its transcript, until it's forgotten" {
-  outcome = each<Outcome>(:finished([Value { name: "gm", text: "1.50" }]), :set_aside("hung"))
+  outcome = each<Outcome>(:finished([Finding { name: "gm", text: "1.50" }]), :set_aside("hung"))
   archive = Archive.open("out")
   key = key_for("A,,,,,3,")
   expect archive.load(key) is none
@@ -53,7 +54,13 @@ test "a record is still found and read as it's saved today" {
   (saved, outcome) = each<(Str, Outcome)>(
     (
       `{"finished":[{"name":"gm_m","text":"2.32"}]}`,
-      :finished([Value { name: "gm_m", text: "2.32" }]),
+      :finished([Finding { name: "gm_m", text: "2.32" }]),
+    ),
+    (
+      `{"finished":[{"name":"t","text":"294","item":{"load":"L","kind":"tank","name":"FO1"}}]}`,
+      :finished([
+        Finding { name: "t", text: "294", item: Label { load: "L", kind: "tank", name: "FO1" } },
+      ]),
     ),
     (`{"set_aside":"hung"}`, :set_aside("hung")),
   )

@@ -2,6 +2,7 @@
 import system
 import ./archive { Archive, Setup }
 import ./cases { Case }
+import ./description { Description }
 import ./operator { Attempts, NeverReady }
 import ./results { Entry }
 import ./session { Session }
@@ -49,14 +50,13 @@ pub fn run(saved: Archive, edit talk: Session, edit entries: List<Entry>, attemp
   proved require talk.transcript.is_empty()
 
   // Even a run that's killed mustn't leave results that belong to an older table.
-  result_names = talk.description.result_names()
-  saved.save_results(results.to_csv(entries, result_names))
+  save_tables(saved, entries, talk.description)
   saved.set_failed_start(none)
 
   run_pending(saved, edit talk, edit entries, attempts) catch e {
     talk.stop()
     as_cleanup(() => {
-      saved.save_results(results.to_csv(entries, result_names))
+      save_tables(saved, entries, talk.description)
       if e is NeverReady(_) { saved.set_failed_start(talk.take_transcript()) }
     })
 
@@ -64,7 +64,18 @@ pub fn run(saved: Archive, edit talk: Session, edit entries: List<Entry>, attemp
   }
 
   talk.stop()
-  as_cleanup(() => saved.save_results(results.to_csv(entries, result_names)))
+  as_cleanup(() => save_tables(saved, entries, talk.description))
+}
+
+// The items' table goes first, so that a kill can't leave an old one beside a new results.csv.
+fn save_tables(saved: Archive, entries: [Entry], description: Description) {
+  if description.has_blocks() {
+    saved.set_item_results(results.items_to_csv(entries, description.item_result_names()))
+  } else {
+    saved.set_item_results(none)
+  }
+
+  saved.save_results(results.to_csv(entries, description.result_names()))
 }
 
 spec fn is_kept_or_saved(entry: Entry, was: Entry) -> Bool {

@@ -2,8 +2,9 @@ import system { FakeDisk, FakeLog }
 import tasks
 import ./calculator { Calculator }
 import ./fake_calculator { FakeCalculator }
+import ./items
 import ./listener { Interrupted, Patience }
-import ./samples { demo, demo_source, header }
+import ./samples { demo, demo_source, header, items_header, loads_demo, loads_source }
 import ./session { CannotRun }
 import ./stabcalc { Action }
 
@@ -110,4 +111,33 @@ test "an edited row's old result is gone before the calculator is started" {
 test "one case's name isn't taken for an echo in the next" {
   run_table("LEVEL OF TANK 1 (%)?,,,,,0,\nD,,,,,0,\n")
   expect result_rows()[2].starts_with("D,finished")
+}
+
+// Case A has the load Grain, and B has Coal.
+fn run_loads(grain: Str, coal: Str) {
+  saved = Archive.open("out")
+  listed = items.parse(
+    "{items_header}Grain,weight,Hold,{grain},,\nCoal,weight,Hold,{coal},,",
+    loads_demo(),
+  )
+  table = cases.parse("case,loads\nA,Grain\nB,Coal", loads_demo(), listed)
+  var entries = resume(saved, table, archive.setup_of(loads_source, "/ship", ["calc"]), false)
+  var talk = Session.new(loads_demo(), Patience { timeout: 10s })
+  run(saved, edit talk, edit entries, 1)
+}
+
+test "the items' results are written when a run starts, and when it's interrupted" {
+  run_loads("700,3", "500,3")
+  _ = tasks.all(
+    () => {
+      expect tasks.limit_waits(6s, () => run_loads("800,3", "500,31")) fails Interrupted {}
+    },
+    () => {
+      _ = tasks.sleep(20ms)
+      expect file("item-results.csv").lines().size == 1
+    },
+  )
+
+  expect file("item-results.csv").lines() is [_, row]
+    and row.starts_with("A,Grain,weight,Hold,2800.0,")
 }

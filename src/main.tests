@@ -110,7 +110,14 @@ test "a description isn't replaced by the results" with scenarios {
 
 test "wherever an input is kept in the output folder, it's left as it was" with scenarios {
   input = each("cases.csv", "calc.json")
-  name = each("results.csv", "failed-start.txt", "input", "records/input", "transcripts/input")
+  name = each(
+    "results.csv",
+    "item-results.csv",
+    "failed-start.txt",
+    "input",
+    "records/input",
+    "transcripts/input",
+  )
   program = each("calc", "broken")
   with_batch(() => {
     contents = read_file(input) else panic("the batch has both")
@@ -226,5 +233,48 @@ test "a case that couldn't be typed is run once its load is corrected" with scen
     expect run_command(loads_run).stdout == "2 finished, 1 set aside\n"
     write_file("items.csv", loads_items)
     expect run_command(loads_run).stderr == "[2/3] B: finished\n"
+  })
+}
+
+const item_results = """
+  case,load,kind,item,running_t,running_gm_m
+  A,Grain,weight,Hold 1,2994.0,2.08
+  A,Grain,weight,Hold 2,3644.0,1.87
+  A,Departure,tank,Fuel,2294.0,
+  B,Arrival,tank,Fuel,2030.0,
+  B,Grain,weight,Hold 1,2730.0,2.10
+  B,Grain,weight,Hold 2,3380.0,1.81
+
+  """
+
+test "item-results.csv has resumed cases too, and nothing from an older table" with scenarios {
+  with_loads(() => {
+    expect cases_run(loads_run) == "A:B:C:" and read_file("out/item-results.csv") == item_results
+
+    write_file("items.csv", items_in_order([0, 4, 1, 3, 2]).replace(",10,", ",101,"))
+    expect cases_run(loads_run) == "B:"
+    expect read_file("out/item-results.csv") == item_results.cut_text("B,").0
+
+    write_file("cases.csv", header)
+    write_file("calc.json", demo_source)
+    expect run_command(run).exit_code == 0 and read_file("out/item-results.csv") is none
+  })
+}
+
+test "the table of items isn't replaced by the results" with scenarios {
+  name = each("results.csv", "item-results.csv", "failed-start.txt")
+  with_loads(() => {
+    write_file("out/{name}", loads_items)
+    expect run_command(loads_run.replace("items.csv", "out/{name}"))
+      == refusal("out/{name} would be replaced by the results")
+    expect read_file("out/{name}") == loads_items
+  })
+}
+
+test "whatever fails, the next run gives each item its own results" with scenarios {
+  with_loads(() => {
+    _ = simulate(() => run_command(loads_run.replace("--out", "--attempts 1000 --out")))
+    expect run_command(loads_run).exit_code == 0
+    expect read_file("out/item-results.csv") == item_results
   })
 }

@@ -3,11 +3,10 @@
 import ./calculator { Calculator }
 import ./cases { Case }
 import ./description { Step }
-import ./pattern { Value }
 import ./session { Lost, Session }
-import ./steps { Surprise }
+import ./steps { Finding, Surprise }
 
-pub type Outcome = finished(results: List<Value>) | set_aside(reason: Text)
+pub type Outcome = finished(results: List<Finding>) | set_aside(reason: Text)
 pub type Attempts = Int where it >= 1
 
 // Several fresh calculators in a row didn't get to an empty home menu. That's no fault of the
@@ -83,7 +82,7 @@ fn attempt(edit talk: Session, planned: [Step]) -> Outcome {
   :finished(results)
 }
 
-fn enter_case(edit talk: Session, planned: [Step]) -> List<Value> {
+fn enter_case(edit talk: Session, planned: [Step]) -> List<Finding> {
   claim before steps.follow(_, followed, _) {
     identical(followed, planned) and not steps.follow called
   }

@@ -243,3 +243,34 @@ test "whatever its temper, a result has its own case's weights and no others" (
 
   expect answers_to("LASHINGS").all(answer => answer is "Q\r" | "\u{1b}\r")
 }
+
+test "whatever its temper, each item is on board once, and its results are from the last try" (
+  loads: [[u8; 3]; 3],
+  temper: Percent,
+  seed: u16,
+) with Calculator = FakeCalculator.new(temper, seed) {
+  var talk = new_session(loads_demo())
+  for weights in loads {
+    case = case_with(List.filled_by(3, at => "L,weight,No {at},{weights[at]},2,,").join("\n"))
+    outcome = run_case(edit talk, case, 3)
+    _ = talk.take_transcript()
+    match outcome {
+      :set_aside(reason) =>
+        expect temper > 0 and ["LASHINGS", "hung", "136"].any(trouble => reason.contains(trouble))
+      :finished(results) => expect results.filter(found => found.name == "running_t")
+        == List.filled_by(3, at => Finding {
+          name: "running_t",
+          text: "{2000 + weights[..at + 1].sum(tonnes => Int(tonnes))}.0",
+          item: case.items[at].label,
+        })
+    }
+  }
+}
+
+test "wherever it crashes, another try begins the whole case again" {
+  var talk = new_session(loads_demo())
+  Calculator.next_replies = List.filled(each(4..19), []) + [[Action.exit(1)]]
+  outcome = run_case(edit talk, case_with(two_items), 2)
+  expect outcome is :finished(_) and Calculator.starts == 2
+  expect outcome == run_case(edit talk, case_with(two_items), 1)
+}

@@ -1,7 +1,7 @@
 // Follows a list of steps, and stops at the first thing that isn't as the description says.
 import ./clearing
 import ./complaint { has_complaint }
-import ./description { Step }
+import ./description { Label, Step }
 import ./pattern { Pattern, Value }
 import ./reply { Line }
 import ./session { Lost, Position, Session, heard_no_complaint }
@@ -10,13 +10,17 @@ import ./session { Lost, Position, Session, heard_no_complaint }
 // unless it was lost after it had complained.
 pub data Surprise { reason: Text }
 
+// A value that a reply showed. It's a result of the item that its step was for, or else of the
+// case.
+pub data Finding { name: Text, text: Text, item: Label? = none }
+
 pub spec fn is_content(session: Session) -> Bool {
   not has_complaint(session.seen, session.description.complaints)
 }
 
 // Types each step's keys at its prompt, and returns the values that the replies showed. With
 // `is_clearing`, no reply may leave a doubt that the calculator is clear.
-pub fn follow(edit session: Session, steps: [Step], is_clearing: Bool = false) -> List<Value> {
+pub fn follow(edit session: Session, steps: [Step], is_clearing: Bool = false) -> List<Finding> {
   // The answers are the steps', in order, and each is typed at its own prompt.
   claim before Session.answer(asking, typed) {
     steps.get(Session.answer.calls.size) is some(step)
@@ -34,11 +38,13 @@ pub fn follow(edit session: Session, steps: [Step], is_clearing: Bool = false) -
     read_values.calls.size == steps.size and read_values never failed
   }
 
-  claim before read_values(lines, shows) {
+  // Each reply is read for its own step, and for that step's item.
+  claim before read_values(lines, shows, item) {
     last Session.answer returned replied
       and replied == lines
       and steps.get(read_values.calls.size) is some(step)
       and identical(shows, step.shows)
+      and item == step.item
   }
 
   // The values are those of these replies, and no others.
@@ -68,7 +74,7 @@ pub fn follow(edit session: Session, steps: [Step], is_clearing: Bool = false) -
       and every Session.answer(asked, _) failed _ { is_content(asked) }
   }
 
-  var values = List<Value>()
+  var findings = List<Finding>()
   expect_prompt(session.position, prompt_before(steps, 0, session.description.home))
   for at, step in steps {
     next = prompt_before(steps, at + 1, session.description.home)
@@ -80,14 +86,14 @@ pub fn follow(edit session: Session, steps: [Step], is_clearing: Bool = false) -
       }
     }
 
-    values.append(shown)
+    findings.append(shown)
   }
 
-  values
+  findings
 }
 
 // Types a step's keys, and reads its reply, which has to end at the prompt `next`.
-fn take_step(edit session: Session, step: Step, next: Str, is_clearing: Bool) -> List<Value> {
+fn take_step(edit session: Session, step: Step, next: Str, is_clearing: Bool) -> List<Finding> {
   lines = session.answer(step.keys) catch Lost(lost) {
     expect_no_complaint(session)
     fail lost
@@ -95,9 +101,9 @@ fn take_step(edit session: Session, step: Step, next: Str, is_clearing: Bool) ->
 
   expect_no_complaint(session)
   expect_prompt(session.position, next)
-  values = read_values(lines, step.shows)
+  findings = read_values(lines, step.shows, step.item)
   if is_clearing { expect_no_doubt(lines, step.shows) }
-  values
+  findings
 }
 
 fn with_item(step: Step, reason: Text) -> Text {
@@ -138,20 +144,26 @@ fn expect_prompt(position: Position, wanted: Str) {
   fail Surprise { reason }
 }
 
-fn read_values(lines: [Line], shows: [Pattern]) -> List<Value> {
+fn finding_of(value: Value, item: Label?) -> Finding {
+  claim result.name == value.name and result.text == value.text and result.item == item
+
+  Finding { name: value.name, text: value.text, item }
+}
+
+fn read_values(lines: [Line], shows: [Pattern], item: Label?) -> List<Finding> {
   claim succeeds == shows.all(expected => reply.read_line(lines, expected) is :values(_))
   claim if succeeds {
     result == shows.flat_map(expected => if reply.read_line(lines, expected) is :values(found) {
-      found
+      found.map(value => finding_of(value, item))
     } else {
       []
     })
   }
 
-  var values = List<Value>()
+  var values = List<Finding>()
   for expected in shows {
     match reply.read_line(lines, expected) {
-      :values(found) => values.extend(found)
+      :values(found) => values.append(found.map(value => finding_of(value, item)))
       :missing => fail Surprise { reason: "the calculator didn't show {expected.source}" }
       :conflicting => fail Surprise {
         reason: "the calculator showed different values for {expected.source}",
