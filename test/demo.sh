@@ -26,3 +26,33 @@ END
 
 test "$(ls out/transcripts | wc -l)" = 10
 grep -qx '> <esc><enter>' out/transcripts/Heavy_lift-*.txt
+
+code=0
+"$PROGRAM" run --cases "$demo/loads/cases.csv" --items "$demo/loads/items.csv" \
+  --prompts "$demo/loads/stabcalc.json" --out loads "$PROGRAM" pretend --temper 0 > summary || code=$?
+test "$code" = 1
+test "$(cat summary)" = "3 finished, 2 set aside"
+
+cut -d, -f1,3,8 loads/results.csv > got
+diff - got <<'END'
+case,displacement_t,reason
+Lightship,2000.0,
+Grain departure,3764.0,
+Grain arrival,3560.0,
+Heavy lift,,weight Transformer of load Project: unfamiliar question in place of height: OVER THE DECK LIMIT. OVERRIDE CODE?
+Both ends,,nothing was typed: tank Fuel of load Arrival: the case already has it from load Departure
+END
+
+cut -d, -f1-5 loads/item-results.csv > got
+diff - got <<'END'
+case,load,kind,item,running_t
+Grain departure,Grain,weight,Hold 1,3094.0
+Grain departure,Grain,weight,Hold 2,3744.0
+Grain departure,Departure,tank,Fuel,2294.0
+Grain departure,Departure,tank,Fresh water,2394.0
+Grain departure,Departure,weight,Stores,3764.0
+Grain arrival,Grain,weight,Hold 1,2910.0
+Grain arrival,Grain,weight,Hold 2,3560.0
+Grain arrival,Arrival,tank,Fuel,2030.0
+Grain arrival,Arrival,tank,Ballast,2210.0
+END
