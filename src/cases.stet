@@ -1,22 +1,39 @@
 // The table of loading cases.
 import ./description { Description, Step, columns_of, loads_column, name_column }
 import ./items { Item, ItemTable }
-import ./plan { steps_for }
+import ./plan { visits, steps_for, wanted }
 import ./sheet { Sheet }
 import ./template { Mistake }
 
 pub type Plan = steps(List<Step>) | untypable(reason: Text)
 
 // `row` has the cells that the description uses.
-pub data Case { name: Text, row: Map<Text, Text>, items: List<Item>, plan: Plan }
+pub data Case { name: Text, row: Map<Text, Text>, loads: List<Text>, items: List<Item>, plan: Plan }
+
+// Its items are the rows of the loads that it names, and any steps are those for just these items.
+spec fn is_built_from(case: Case, listed: [Item], description: Description) -> Bool {
+  identical(case.items, case.loads.flat_map(load => listed.filter(item => item.label.load == load)))
+    and if case.plan is :steps(steps) {
+      visits(steps) == wanted(description.case, case.row, case.items)
+    }
+}
 
 pub fn parse(table: Str, description: Description, listed: ItemTable = ItemTable {}) -> List<Case> {
+  claim if succeeds {
+    every case in result { is_built_from(case, listed.items, description) }
+  }
+
   var rows = Sheet.open(table)
   used = check_header(rows, listed.header, description)
   loads = listed.items.group_by(item => item.label.load)
+  prove every load: Text {
+    identical(loads.get(load) else [], listed.items.filter(item => item.label.load == load))
+  }
 
   var cases = List<Case>(), names = Set<Text>()
   while rows.next_row(used) is some(row) {
+    invariant every case in cases { is_built_from(case, listed.items, description) }
+
     name = row[name_column]
     if name.is_empty() {
       fail Mistake { message: "row {rows.row_number()} has no case name" }
@@ -27,7 +44,7 @@ pub fn parse(table: Str, description: Description, listed: ItemTable = ItemTable
   }
 
   // A misspelled load would drop its weight from every case that should have it.
-  named = Set.of(cases.flat_map(case => load_names(case.row, description)))
+  named = Set.of(cases.flat_map(case => case.loads))
   if listed.items.first_where(item => not named.has(item.label.load)) is some(item) {
     fail Mistake {
       message: "no case names the load {item.label.load}, which has {item.label.name}",
@@ -68,6 +85,11 @@ fn load_names(row: Map<Text, Text>, description: Description) -> List<Text> {
 }
 
 fn case_for(row: Map<Text, Text>, loads: Map<Text, List<Item>>, description: Description) -> Case {
+  claim identical(result.items, result.loads.flat_map(load => loads.get(load) else []))
+  claim if result.plan is :steps(steps) {
+    visits(steps) == wanted(description.case, result.row, result.items)
+  }
+
   named = load_names(row, description)
   items = named.flat_map(load => loads.get(load) else [])
   plan = if named.first_where(load => not loads.has(load)) is some(load) {
@@ -76,5 +98,5 @@ fn case_for(row: Map<Text, Text>, loads: Map<Text, List<Item>>, description: Des
     Plan.steps(steps_for(row, items, description)) catch e { Plan.untypable(e.message) }
   }
 
-  Case { name: row[name_column], row, items, plan }
+  Case { name: row[name_column], row, loads: named, items, plan }
 }

@@ -315,6 +315,10 @@ pub fn Description.case_steps(self) -> List<CaseStep> { @case.flat_map(stage => 
 
 // The steps of all of a kind's blocks, or with none, those that are in no block.
 pub fn Description.steps_of(self, kind: Text?) -> List<CaseStep> {
+  claim every step in result {
+    any stage in @case { stage.each == kind and stage.steps.has(step) }
+  }
+
   @case.filter(stage => stage.each == kind).flat_map(stage => stage.steps)
 }
 
