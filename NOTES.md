@@ -38,7 +38,7 @@ None. README.md lists the settled limits that can give a wrong result.
   between its lines. One of them that's only text holes may be blank, and so needn't come at all.
 - A case whose name fits a complaint is set aside if the calculator prints it again, as in a title.
 - A complaint that comes once a question has been accepted counts against the step that was about to be
-  typed. So after a case's last question, it only gets the calculator replaced.
+  typed, and its item. So after a case's last question, it only gets the calculator replaced.
 - What's rubbed out is never a prompt or a result, and isn't in the transcript.
 - A banner's line parts the lines around it, as any other does, so they don't make one complaint. A
   `banner` pattern of several lines is refused.

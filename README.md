@@ -19,14 +19,16 @@ The output folder gets:
 
 - `results.csv`, with a row for each case: `finished` with its results, `set aside` with the reason,
   or `pending` if the batch was stopped. It's written when a run starts and when it ends.
+- `item-results.csv`, if the cases are [built from items](#building-cases-from-items).
 - `transcripts/`, with one for each case. `|` marks what the calculator printed, `>` what was typed
   and `#` a remark.
 - `records/`, which is how the next run knows what's done.
 
-**To resume, run the same command again.** A case is only run again if its row has changed. A change
-to the description or the calculator's command runs them all again, and `--retry` reruns those that
-were set aside. The working folder counts as part of the command, by its full path with links
-resolved, but the output folder can be moved. If the ship's data changes, use a new output folder.
+**To resume, run the same command again.** A case is only run again if its row or its items have
+changed. A change to the description or the calculator's command runs them all again, and `--retry`
+reruns those that were set aside. The working folder counts as part of the command, by its full path
+with links resolved, but the output folder can be moved. If the ship's data changes, use a new output
+folder.
 
 The exit code is 0 if every case finished, 1 if some were set aside, 2 for a mistake in the input,
 and 3 if the batch had to stop. `loadrun run --help` lists the options.
@@ -48,13 +50,13 @@ unnoticed. A case is set aside, untyped, if a cell that it needs is blank or isn
 | `home` | The main menu's prompt. `start`, `clear` and `case` all have to end there |
 | `start` | The steps from starting the calculator to the main menu |
 | `clear` | The steps that empty it before each case. The last has to `show` a line that confirms it, as described below. Without these, each case gets a fresh calculator |
-| `case` | The steps that type a case |
+| `case` | The steps that type a case, and any blocks for its items |
 | `escape_keys` | What to try, in order, to get from anything unexpected to a menu |
 | `menus` | The keys that leave each of the other menus |
 | `standing_answers` | The keys for prompts that can come at any time, such as a pager's |
 | `complaints` | Patterns for lines that mean that an answer was rejected, which sets the case aside. One may have several lines, with `\n` between them |
 | `banner` | One-line patterns for what a healthy calculator opens with, such as `*** STABCALC {} ***`, as described below |
-| `ignore_columns` | Columns of the table that aren't typed |
+| `ignore_columns` | Columns of either table that aren't typed |
 
 **A step** is `{ "at": "weight", "type": "{hold_t}<enter>" }`. With `"if": "hold_t"` it's skipped
 when that cell is blank. With `"shows": ["GM {gm_m} M"]` the calculator has to print such a line in
@@ -97,6 +99,58 @@ them. If the evidence is in doubt, the calculator is replaced.
 other text. The special keys are `<enter>`, `<esc>`, `<tab>`, `<ctrl-a>` to `<ctrl-z>`, and `<lt>`
 for `<`.
 
+## Building cases from items
+
+With `--items`, you list each load once, and the cases name their loads:
+
+    tmp/loadrun run --cases demo/loads/cases.csv --items demo/loads/items.csv \
+      --prompts demo/loads/stabcalc.json --out tmp/loads tmp/loadrun pretend --temper 0
+
+Three of this demo's cases finish. Another has a weight that's over the deck limit, and the last fills
+one tank twice. It computes after each item, so tmp/loads/item-results.csv has the displacement so far.
+
+**The table of items** is read as that of the cases is. It needs the columns `load`, `kind` and `item`,
+never blank, and the rest are your own:
+
+    load,kind,item,t,vcg,tank_no,pct
+    Grain,weight,Hold 1,700,3.8,,
+    Departure,tank,Fuel,,,1,98
+
+The cases then need a column `loads`, such as `Grain; Departure`. Its names are trimmed and matched
+exactly, and empty ones are skipped. A case's items are those loads' rows: load by load as it names
+them, and within a load in the table's order. It may have none.
+
+**A block** goes among the steps of `case`, as `{ "each": "weight", "steps": [...] }`. Each of the
+case's items of that kind goes through all of its steps before the next begins. Several blocks may
+share a kind. Their keys and `if` may name either table's columns, and other steps only the cases'. A
+block without items counts as skipped.
+
+**Named holes in a block's `shows`** are results of the item. `item-results.csv` has the columns `case`,
+`load`, `kind` and `item`, and then those names. Kinds may share a name, and so a column. It has a row
+for each item of each finished case, with a blank for a result that the item lacks. It's written along
+with results.csv, and a run without `--items` removes it.
+
+**Correcting a load reruns just the cases that name it,** and so does reordering its rows. Editing an
+ignored column or moving other loads' rows reruns nothing.
+
+**The batch is refused** for any of these:
+
+- `--items` without a block, or the reverse.
+- A block that's empty, nested, or in `start` or `clear`.
+- An item whose kind no block has, or whose load no case names.
+- A column of your own that no block uses, unless it's in `ignore_columns`.
+- A column that a step uses and both tables have.
+- A result that one kind has twice, or that's called `case`, `load`, `kind` or `item`.
+
+**A case is set aside, untyped,** if:
+
+- it names a load that has no rows;
+- two of its items have the same kind and name;
+- an item breaks the rules for a row's cells, or has all its steps skipped;
+- an item has a filled cell of your own, not ignored, that no block of its kind uses.
+
+The reason names the load, and any item. So does the reason for trouble in the reply to an item's keys.
+
 ## How it knows that a question is complete
 
 `WEIGHT (T)?` may be a prompt, or the first half of `WEIGHT (T)? WITH LASHINGS (Y/N)?`. So loadrun
@@ -122,9 +176,11 @@ Nothing warns of these, so check them for each calculator.
 | **A wait with a time limit counts as waiting.** A calculator that listens for a key while it pauses in the middle of a line has that half answered. So may one behind ssh, a container or an emulator | Pass `--silence`, with a time that's longer than any pause |
 | **Moves between rows aren't followed.** A result that's erased by moving up to it still counts | Use the calculator's plain or teletype mode, or list what it prints in the result's place as a complaint |
 | **No time is allowed for a late complaint.** One that comes after a case's last question has been accepted doesn't count against that case | Pass `--silence`, with a time that's longer than the delay |
-| **A line that's like an answer is passed over.** If a result is a bare number that the case also typed, another bare number in that reply is taken for it | Read the result from a line that has words too, or else check it in the transcript |
+| **A line that's like an answer is passed over.** If a result is a bare number that the case also typed, for any of its items, another bare number in that reply is taken for it | Read the result from a line that has words too, or else check it in the transcript |
 | **`ITEMS ***` doesn't contradict `ITEMS 0`,** since it has no figure. So a calculator that prints both counts as clear | List `ITEMS ***` as a complaint |
 | **Without `clear`, a fresh calculator is taken to be empty,** even one that reloads its weights. A hole in a `start` step accepts any count | Write the line out, as in `ITEMS 0`, or have the command remove the calculator's scratch file |
+| **Items are only told apart by their kinds and names.** If two loads call one tank `FO1` and `FO 1`, it's filled twice | Give a tank one name in every load, or have the block type `{item:text}` |
+| **A block whose kind is misspelled has no items,** so it's skipped. If the kind has another block, its items may finish without those steps | Give each block a result, and look for a blank column in item-results.csv |
 
 ## What's proved, and what's tested
 
@@ -133,13 +189,26 @@ Nothing warns of these, so check them for each calculator.
 - What's typed for a case is the steps that were planned for that case. Each step's keys are typed only
   at its prompt, and in order. All else that's typed is the steps that start and clear the
   calculator, a standing answer at its own prompt, a menu's way out at that menu, or an escape key.
-- A cell that fills a hole is unchanged, isn't blank and has no control key in it. The rest of turning
-  a row into steps is only tested.
+- A cell that fills a hole is unchanged, isn't blank and has no control key in it. The rest of filling
+  in a step is only tested.
 - A prompt is accepted only after the calculator was reported to be reading, unless you pass
   `--silence`, and had printed nothing more. Nothing is typed if more has arrived since. Whether that
   report is right, which depends on reading /proc, is only tested.
 - The lines taken for a prompt fit that prompt and no other, and none is marked as an echo. Marking
   echoes, and the strict reading of a pattern, are only tested.
+
+**About items:**
+
+- A case's items are the rows of its loads, in order, and no others. Splitting `loads` into names is
+  only tested.
+- The steps that are planned for it take each of those items through each block of its kind once, in
+  order, leaving out just the steps whose `if` is blank. That's proved of each step's prompt and item.
+  That its keys have that item's cells, and that its `shows` are the block's, is only tested.
+- In such a plan every item has a step, no step is for any other item, and no two items have the same
+  kind and name. The other reasons for setting a case aside, and that a sound case gets a plan at all,
+  are only tested.
+- A value is kept for the item whose step's reply it was read from. Finding it again for that item's
+  row of item-results.csv is only tested.
 
 **About clearing:**
 
@@ -177,12 +246,12 @@ Nothing warns of these, so check them for each calculator.
   ran, with nothing of another case's. The transcript is saved before the record. What a transcript
   says, and the names and format of the files, are only tested.
 - A resumed case only gets an outcome that was loaded by its own key, and isn't then run again, unless
-  `--retry` drops it for having been set aside. That a key changes with the row, the description,
-  the command and the working folder is only tested.
+  `--retry` drops it for having been set aside. That a key changes with the row, the items, the
+  description, the command and the working folder is only tested.
 - A batch that runs to its end leaves every case with an outcome, and changes none that it resumed.
 
-**Also only tested:** checking the two input files, noticing hangs, ending processes, and writing
-results.csv. Resuming is tried after simulated kills, power cuts and disk errors, and from other
+**Also only tested:** checking the input files, noticing hangs, ending processes, and writing
+the results. Resuming is tried after simulated kills, power cuts and disk errors, and from other
 folders. Both readings of a pattern are compared with slow models, and edited lines with a
 model of the screen. The scripts in test/ use real terminals, signals, pipelines, relays, calculators
 that fail to clear and lines of 1 MiB, and check hundreds of cases for leaked weights. Only x86-64 has

@@ -1,7 +1,7 @@
 // The table of loading cases.
 import ./description { Description, Step, columns_of, loads_column, name_column }
 import ./items { Item, ItemTable }
-import ./plan { visits, steps_for, wanted }
+import ./plan { steps_for, visits, wanted }
 import ./sheet { Sheet }
 import ./template { Mistake }
 
