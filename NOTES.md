@@ -1,7 +1,12 @@
 # Notes
 
 ## Open questions
-None. README.md lists the settled limits that can give a wrong result.
+- **Should a case that has the same keys be kept even if the edited description rejects its replies?**
+  It isn't, since that would break rule 1, 3, 5, 7, 9 or 11. So a case runs again if it drew a new
+  complaint, ran on a calculator that opened with one, lacks a line that it or its clearing now has to
+  show, or was asked a question that no longer fits its step's prompt. The others are kept.
+
+README.md lists the settled limits that can give a wrong result.
 
 ## Rules that must always hold
 1. **It never guesses an answer.** A value is typed only at the prompt that my description gives
@@ -24,6 +29,7 @@ None. README.md lists the settled limits that can give a wrong result.
     exactly once, in order, since the calculator was last clear.
 11. **An item's results are what the calculator printed for that item,** on its case's last try, as
     my tables now have it.
+12. **A case is never kept if its steps would now type other keys.**
 
 ## Other rules
 - A known prompt out of turn, a complaint, and an expected line that's missing or has two different
@@ -75,7 +81,8 @@ None. README.md lists the settled limits that can give a wrong result.
 - Results are copied as printed, except that a `'` goes before a cell that a spreadsheet would run
   as a formula. A result whose step was skipped is blank.
 - Only one run can use an output folder at a time, and the calculator can't be kept inside it.
-  Transcripts and records of rows that have since been edited stay there, unused.
+  A case's transcript and record are replaced when it's run again with the same keys. Those from other
+  keys stay there, so undoing an edit to the keys brings back the earlier outcome, even a setting aside.
 - A table or a description is refused if it's that folder's results.csv, item-results.csv or
   failed-start.txt, with or without `--items`.
 - Cases that were saved by a version that didn't count the working folder are run again.
@@ -89,3 +96,10 @@ None. README.md lists the settled limits that can give a wrong result.
   case. In an item whose kind's blocks don't use it, it's ignored.
 - `loads` is part of a case's row, so even a change to the spaces between its names reruns the case.
 - An item's result may have the name of a column of results.csv, other than `case`.
+- Keys are compared step by step, so splitting a step, or moving one from `start` to `clear`, changes them.
+- A kept case's results are read again from its saved replies, so a result can be added or renamed.
+- A standing answer is unchanged if it has the same keys, and its prompt the same name or the same pattern.
+  Once a run has kept a case with a new standing answer, changing or removing that answer reruns it.
+- A new prompt keeps a case even if one of its questions now fits two prompts.
+- Moving a column into or out of use doesn't change a row. Filling in a new column that's used, or
+  dropping or renaming a filled one that was, does.
