@@ -28,6 +28,8 @@ pub type Ending =
 
 pub data Heard {
   printed: List<Text>,
+  // `seen`, before any prompt or banner was marked in it.
+  unmarked: List<Line>,
   // The lines that prompts and results are read from.
   lines: List<Line>,
   // Those and what was rubbed out, which are all searched for complaints.
@@ -156,7 +158,8 @@ fn seems_to_wait(patience: Patience, quiet: Duration) -> Bool {
 // Takes the output to end with a question.
 fn interpret(output: [u8], prompts: [Prompt], banner: [Pattern], typed: [Text]) -> Heard {
   printed = printout.read(output)
-  var seen = reply.mark_echoes(printed, typed), ending = Ending.unfamiliar
+  unmarked = reply.mark_echoes(printed, typed)
+  var seen = unmarked, ending = Ending.unfamiliar
   lines = seen.filter(line => not line.is_fleeting)
   if printed.lacks_drafts {
     // One of them could have been a complaint.
@@ -167,7 +170,7 @@ fn interpret(output: [u8], prompts: [Prompt], banner: [Pattern], typed: [Text]) 
   }
 
   reply.mark_banner(edit seen, banner)
-  Heard { printed: printed.lines, lines, seen, ending }
+  Heard { printed: printed.lines, unmarked, lines, seen, ending }
 }
 
 // When only silence can be judged, a long calculation looks just like an unfamiliar question. So

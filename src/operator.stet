@@ -38,6 +38,7 @@ pub fn run_case(edit talk: Session, case: Case, attempts: Attempts) -> Outcome {
   claim if succeeds and result is :finished(_) { enter_case never failed Surprise(_) }
 
   talk.note("case {case.name}")
+  talk.recorder.begin_case()
   planned = match case.plan {
     :steps(planned) => planned
     :untypable(reason) => return set_aside(edit talk, "nothing was typed: {reason}")
@@ -73,6 +74,7 @@ fn attempt(edit talk: Session, planned: [Step]) -> Outcome {
   claim if succeeds and result is :finished(results) { enter_case returned results }
 
   make_clear(edit talk)
+  talk.recorder.begin_phase(:case)
   results = enter_case(edit talk, planned) catch Surprise(surprise) {
     outcome = set_aside(edit talk, surprise.reason)
     back_out(edit talk) catch Lost(lost) { talk.note(lost.reason) }
@@ -153,6 +155,7 @@ fn is_at_home(talk: Session) -> Bool { talk.position == :prompt(talk.description
 
 // Returns whether the calculator confirmed that it's clear.
 fn clear(edit talk: Session) -> Bool {
+  talk.recorder.begin_phase(:clear)
   _ = steps.follow(edit talk, talk.description.clear, is_clearing: true) catch e {
     reason = match e {
       Surprise(surprise) => surprise.reason
@@ -176,6 +179,7 @@ fn start_fresh(edit talk: Session) {
 
   steps.expect_no_complaint(talk)
   _ = steps.follow(edit talk, talk.description.start)
+  talk.recorder.begin_phase(:clear)
   _ = steps.follow(edit talk, talk.description.clear, is_clearing: true)
 }
 

@@ -5,6 +5,7 @@ import tasks
 import ./calculator { Calculator }
 import ./complaint { has_complaint }
 import ./description { Complaint, Description }
+import ./evidence { Page, Recorder }
 import ./keys
 import ./listener { Allowance, Heard, Interrupted, Patience }
 import ./pattern { Pattern }
@@ -29,6 +30,7 @@ pub type Session {
   // The answers in this case so far, whose echoes may come back.
   typed: List<Text> = [],
   pub readonly transcript: Text = "",
+  pub recorder: Recorder = Recorder.new(),
 }
 
 pub fn Session.new(description: Description, patience: Patience) -> Session {
@@ -49,6 +51,8 @@ pub fn Session.restart(edit self) {
   @position = :stopped
   @seen.clear()
   @banner = @description.banner
+  @recorder.begin_phase(:start)
+  @recorder.begin_reply()
 
   // It has had no answer, so its first line can't be the echo of the latest.
   @typed.push("")
@@ -108,6 +112,7 @@ pub fn Session.answer(edit self, answer: Str) -> List<Line> {
   claim if succeeds { @banner.is_empty() }
 
   @seen.clear()
+  @recorder.begin_reply()
   @press(answer)
   @banner.clear()
   @await_question()
@@ -233,6 +238,7 @@ fn Session.record(edit self, heard: Heard) {
 
   proof complaint.survives_joining(@seen, heard.seen, @description.complaints)
   @seen.extend(heard.seen)
+  @recorder.add_page(Page { keys: @typed.last() else "", lines: heard.unmarked })
   for at, line in heard.printed {
     if line.is_empty() and at == heard.printed.size - 1 { continue }
     @transcript.add(if line.is_empty() { "|\n" } else { "| {line}\n" })
