@@ -78,7 +78,7 @@ spec fn is_showing(lines: [Line], prompt: Prompt) -> Bool {
   }
 }
 
-fn ends_with(lines: [Line], prompt: Prompt) -> Bool {
+pub fn ends_with(lines: [Line], prompt: Prompt) -> Bool {
   claim result == is_showing(lines, prompt)
 
   start = lines.size - prompt.lines.size

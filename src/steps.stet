@@ -111,7 +111,7 @@ fn with_item(step: Step, reason: Text) -> Text {
 }
 
 // The home menu comes after the last step.
-fn prompt_before(steps: [Step], at: Int, home: Str) -> Text {
+pub fn prompt_before(steps: [Step], at: Int, home: Str) -> Text {
   if steps.get(at) is some(step) { step.at } else { home }
 }
 
@@ -150,7 +150,7 @@ fn finding_of(value: Value, item: Label?) -> Finding {
   Finding { name: value.name, text: value.text, item }
 }
 
-fn read_values(lines: [Line], shows: [Pattern], item: Label?) -> List<Finding> {
+pub fn read_values(lines: [Line], shows: [Pattern], item: Label?) -> List<Finding> {
   claim succeeds == shows.all(expected => reply.read_line(lines, expected) is :values(_))
   claim if succeeds {
     result == shows.flat_map(expected => if reply.read_line(lines, expected) is :values(found) {

@@ -1,0 +1,87 @@
+// Tries a description on the replies that a finished case got, in place of typing the case again.
+import ./clearing
+import ./complaint
+import ./description { Description, Prompt, Step }
+import ./evidence { Evidence, Page, Reply }
+import ./pattern { Pattern }
+import ./reply { Line }
+import ./steps { Finding, prompt_before }
+
+// Returns the case's results, if its steps have the keys that were typed and accept the replies.
+pub fn results(evidence: Evidence, planned: [Step], description: Description) -> List<Finding>? {
+  opening = try evidence.start.first()
+  if is_complaint(opening, description, description.banner)
+      or not ends_at(opening, prompt_before(description.start, 0, description.home), description) {
+    return none
+  }
+
+  _ = try follow(evidence.start[1..], description.start, description)
+  _ = try follow(evidence.clear, description.clear, description, is_clearing: true)
+  if evidence.earlier_tries.any(answered => is_complaint(answered, description)) { return none }
+  if prompt_before(planned, 0, description.home) != description.home { return none }
+  follow(evidence.case, planned, description)
+}
+
+// Asks of each reply what steps.follow asks of a new one.
+fn follow(
+  replies: [Reply],
+  planned: [Step],
+  description: Description,
+  is_clearing: Bool = false,
+) -> List<Finding>? {
+  if replies.size != planned.size { return none }
+  var findings = List<Finding>()
+  for at, step in planned {
+    answered = replies[at]
+    if answered.pages.first()?.keys != step.keys
+        or is_complaint(answered, description)
+        or not ends_at(answered, prompt_before(planned, at + 1, description.home), description) {
+      return none
+    }
+
+    lines = answered.pages.flat_map(page => lines_of(page))
+    if is_clearing and clearing.find_doubt(lines, step.shows) is not none { return none }
+    shown = steps.read_values(lines, step.shows, step.item) catch _ { return none }
+    findings.append(shown)
+  }
+
+  findings
+}
+
+// Whether it ends at the prompt `name`, and each page on the way still calls for the keys that it
+// got.
+fn ends_at(answered: Reply, name: Str, description: Description) -> Bool {
+  pages = answered.pages
+  last = pages.last() else return false
+  for at in 1..pages.size {
+    asked = prompts_on(pages[at - 1], description)
+    if not asked.any(prompt => description.standing_answers.get(prompt.name) == pages[at].keys) {
+      return false
+    }
+  }
+
+  prompts_on(last, description).any(prompt => prompt.name == name)
+}
+
+// A prompt that's been added since may fit too, but that doesn't make the earlier answer a guess.
+fn prompts_on(page: Page, description: Description) -> List<Prompt> {
+  lines = lines_of(page)
+  description.prompts.filter(prompt => reply.ends_with(lines, prompt))
+}
+
+fn lines_of(page: Page) -> List<Line> { page.lines.filter(line => not line.is_fleeting) }
+
+fn is_complaint(answered: Reply, description: Description, banner: [Pattern] = []) -> Bool {
+  seen = answered.pages.flat_map(page => marked(page, description, banner))
+  complaint.find(seen, description.complaints) is not none
+}
+
+fn marked(page: Page, description: Description, banner: [Pattern]) -> List<Line> {
+  var lines = page.lines
+  if prompts_on(page, description).max_by(prompt => prompt.lines.size) is some(longest) {
+    reply.mark_prompt(edit lines, longest)
+  }
+
+  reply.mark_banner(edit lines, banner)
+  lines
+}
