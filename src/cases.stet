@@ -7,8 +7,15 @@ import ./template { Mistake }
 
 pub type Plan = steps(List<Step>) | untypable(reason: Text)
 
-// `row` has the cells that the description uses.
-pub data Case { name: Text, row: Map<Text, Text>, loads: List<Text>, items: List<Item>, plan: Plan }
+// `row` has the cells that the description uses, and `ignored` the others that are filled in.
+pub data Case {
+  name: Text,
+  row: Map<Text, Text>,
+  ignored: Map<Text, Text>,
+  loads: List<Text>,
+  items: List<Item>,
+  plan: Plan,
+}
 
 // Its items are the rows of the loads that it names, and any steps are those for just these items.
 spec fn is_built_from(case: Case, listed: [Item], description: Description) -> Bool {
@@ -40,7 +47,7 @@ pub fn parse(table: Str, description: Description, listed: ItemTable = ItemTable
     }
 
     if not names.add(name) { fail Mistake { message: "two cases are called {name}" } }
-    cases.push(case_for(row, loads, description))
+    cases.push(case_for(row, rows.cells_besides(row), loads, description))
   }
 
   // A misspelled load would drop its weight from every case that should have it.
@@ -84,7 +91,12 @@ fn load_names(row: Map<Text, Text>, description: Description) -> List<Text> {
   row[loads_column].split(';').map(name => copy name.trim()).filter(name => not name.is_empty())
 }
 
-fn case_for(row: Map<Text, Text>, loads: Map<Text, List<Item>>, description: Description) -> Case {
+fn case_for(
+  row: Map<Text, Text>,
+  ignored: Map<Text, Text>,
+  loads: Map<Text, List<Item>>,
+  description: Description,
+) -> Case {
   claim identical(result.items, result.loads.flat_map(load => loads.get(load) else []))
   claim if result.plan is :steps(steps) {
     visits(steps) == wanted(description.case, result.row, result.items)
@@ -98,5 +110,5 @@ fn case_for(row: Map<Text, Text>, loads: Map<Text, List<Item>>, description: Des
     Plan.steps(steps_for(row, items, description)) catch e { Plan.untypable(e.message) }
   }
 
-  Case { name: row[name_column], row, loads: named, items, plan }
+  Case { name: row[name_column], row, ignored, loads: named, items, plan }
 }

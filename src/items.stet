@@ -3,8 +3,8 @@ import ./description { Description, Label, columns_of, label_columns }
 import ./sheet { Sheet }
 import ./template { Mistake }
 
-// `cells` lacks those that are ignored, unless a block of this kind uses them.
-pub data Item { label: Label, cells: Map<Text, Text> }
+// A cell of `ignore_columns` is in `ignored`, unless it's blank or a block of this kind uses it.
+pub data Item { label: Label, cells: Map<Text, Text>, ignored: Map<Text, Text> = Map() }
 
 // A batch without --items has an empty one.
 pub data ItemTable { header: List<Text> = [], items: List<Item> = [] }
@@ -29,7 +29,8 @@ pub fn parse(table: Str, description: Description) -> ItemTable {
     label = Label { load: row["load"], kind: row["kind"], name: row["item"] }
     unread = ignored.get(label.kind)
       else fail Mistake { message: "{label.describe()}: no block has the kind {label.kind}" }
-    items.push(Item { label, cells: row.filter((column, _) => not unread.has(column)) })
+    cells = row.filter((column, _) => not unread.has(column))
+    items.push(Item { label, cells, ignored: rows.cells_besides(cells) })
   }
 
   ItemTable { header: rows.header, items }

@@ -38,5 +38,16 @@ pub fn Sheet.next_row(edit self, used: Set<Text>) -> Map<Text, Text>? {
   }
 }
 
+// Returns the latest row's other cells, trimmed, without the blank ones.
+pub fn Sheet.cells_besides(self, used: Map<Text, Text>) -> Map<Text, Text> {
+  var others = Map<Text, Text>()
+  for at, column in @header {
+    cell = @reader.row[at].trim()
+    if not cell.is_empty() and not used.has(column) { others[column] = cell }
+  }
+
+  others
+}
+
 // The number that a spreadsheet shows beside the latest row.
 pub fn Sheet.row_number(self) -> Size { @reader.row_number }
