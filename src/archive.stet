@@ -5,24 +5,40 @@ import io
 import json { Json }
 import sha256
 import ./cases { Case }
+import ./description { Description, Step }
 import ./operator { Outcome }
 
-// The name of a case's files. It has a hash of all that decides the case's results, so after a
-// change to its row, its items, the description, the command or the working folder, an old record
-// is no longer found.
+// The name of a case's files.
 pub type Key = distinct Text
 
-// The hash of what all of a batch's cases have in common.
-pub type Setup = distinct Text
+// Hashes of what all of a batch's cases have in common. Both cover the command and the working
+// folder. `typing` adds the keys of `start` and `clear`, and `exact` the whole description.
+pub type Setup { typing: Text, exact: Text }
 
 // `folder` is the full path that the command is run from, since the ship's data may be there.
-pub fn setup_of(description: [u8], folder: Str, command: [Text]) -> Setup {
-  Setup(hash(concat([json.quote(folder), json.encode(command), description])))
+pub fn setup_of(source: [u8], description: Description, folder: Str, command: [Text]) -> Setup {
+  place = "{json.quote(folder)}{json.encode(command)}"
+  Setup {
+    typing: hash("{place}{encode_keys(description.start)}{encode_keys(description.clear)}"),
+    exact: hash(concat([place, source])),
+  }
 }
 
+// It only changes with the case's name, what's typed for it, the command and the working folder. So
+// its record is still found after an edit that could keep it.
 pub fn key_of(case: Case, setup: Setup) -> Key {
+  typed = if case.plan is :steps(planned) { encode_keys(planned) } else { "" }
+  named(case, hash("{setup.typing}{json.quote(case.name)}{typed}"))
+}
+
+// It changes with the case's row, its items, the command, the working folder or any byte of the
+// description. Earlier versions named the case's files by it.
+pub fn stamp_of(case: Case, setup: Setup) -> Key {
   items = case.items.map(item => encode_cells(item.cells)).join("")
-  digest = hash("{Text(setup)}{encode_cells(case.row)}{items}")
+  named(case, hash("{setup.exact}{encode_cells(case.row)}{items}"))
+}
+
+fn named(case: Case, digest: Str) -> Key {
   var readable = ""
   for byte in case.name.bytes.first_items(40) {
     readable.push_char(if byte.is_letter() or byte.is_digit() { Char(byte) } else { '_' })
@@ -31,13 +47,16 @@ pub fn key_of(case: Case, setup: Setup) -> Key {
   Key("{readable}-{digest.first_bytes(16)}")
 }
 
+fn encode_keys(steps: [Step]) -> Text { json.encode(steps.map(step => step.keys)) }
+
 fn encode_cells(row: Map<Text, Text>) -> Text {
   json.encode(row.map((column, cell) => [column, cell].join("=")).sorted())
 }
 
 fn hash(bytes: [u8]) -> Text { codec.hex(sha256.sha256(bytes)) }
 
-data Record { case: Text, outcome: Outcome }
+// The outcome holds for the inputs that have this stamp. Earlier versions saved none.
+pub data Record { case: Text, outcome: Outcome, stamp: Text? = none }
 Record is Json { is_saved = true }
 
 pub data DamagedRecord { path: Text }
@@ -56,14 +75,13 @@ pub fn transcript_name(key: Key) -> Text { "transcripts/{Text(key)}.txt" }
 
 fn Archive.record_path(self, key: Key) -> Path { "{@folder}/records/{Text(key)}.json" }
 
-pub fn Archive.load(self, key: Key) -> Outcome? {
+pub fn Archive.load(self, key: Key) -> Record? {
   path = @record_path(key)
   saved = io.read(path) catch io.Error { reason: :missing, .. } { return none }
-  record = json.decode_saved<Record>(saved) catch _ { fail DamagedRecord { path: path.display() } }
-  record.outcome
+  json.decode_saved<Record>(saved) catch _ { fail DamagedRecord { path: path.display() } }
 }
 
-pub fn Archive.save(self, key: Key, case: Case, outcome: Outcome, transcript: Str) {
+pub fn Archive.save(self, key: Key, case: Case, outcome: Outcome, transcript: Str, setup: Setup) {
   // A case only counts as over once its transcript is safely on the disk.
   claim before Archive.save_record(_, recorded, _) {
     Archive.save_transcript(key: recorded, text: transcript) returned _
@@ -73,11 +91,16 @@ pub fn Archive.save(self, key: Key, case: Case, outcome: Outcome, transcript: St
     recorded == key and record.case == case.name and record.outcome == outcome
   }
 
-  claim before Archive.save_transcript(_, under, text) { under == key and text == transcript }
+  // Nor is an earlier run's record ever left with this run's transcript.
+  claim before Archive.save_transcript(_, under, text) {
+    under == key and text == transcript and Archive.forget(key: key) returned _
+  }
+
   claim if succeeds { Archive.save_record(key: key) returned _ }
 
+  @forget(key)
   @save_transcript(key, transcript)
-  @save_record(key, Record { case: case.name, outcome })
+  @save_record(key, Record { case: case.name, outcome, stamp: Text(stamp_of(case, setup)) })
 }
 
 fn Archive.save_transcript(self, key: Key, text: Str) {

@@ -1,48 +1,67 @@
 import system { FakeDisk }
 import ./description { Label }
-import ./samples { case_of }
+import ./samples { case_of, demo }
 import ./steps { Finding }
 
 with Fs, Disk, FileInfo, FileControl = FakeDisk.new()
 
-fn key_for(
+fn stamp_for(
   row: Str,
   description: Str = "\{}",
   folder: Str = "/ship",
   command: List<Text> = ["calc", "a"],
 ) -> Key {
-  key_of(case_of(row), setup_of(description, folder, command))
+  stamp_of(case_of(row), setup_of(description, demo(), folder, command))
 }
+
+fn usual_setup() -> Setup { setup_of("\{}", demo(), "/ship", ["calc", "a"]) }
 
 fn with_columns_reversed(case: Case) -> Case {
   Case { ..case, row: Map.of(case.row.entry_list().reversed(), entry => (entry.key, entry.value)) }
 }
 
-test "a key changes with anything that could change the results" {
-  key = key_for("A,1,2,,,3,")
-  expect key == key_for("A, 1,2,,,3,")
-  expect key
-    == key_of(with_columns_reversed(case_of("A,1,2,,,3,")), setup_of("\{}", "/ship", ["calc", "a"]))
-  expect key != key_for(each("a,1,2,,,3,", "A,1,2,,,4,", "A,,,1,2,3,", "A,1,2,,,3,0"))
-  expect key != key_for("A,1,2,,,3,", description: "[]")
-  expect key != key_for("A,1,2,,,3,", command: ["calc a"])
-  expect key != key_for("A,1,2,,,3,", folder: "/sister")
-  expect key != key_for("A,1,2,,,3,", folder: "/shipcalc", command: ["a"])
+test "a stamp changes with anything that could change the results" {
+  key = stamp_for("A,1,2,,,3,")
+  expect key == stamp_for("A, 1,2,,,3,")
+  expect key == stamp_of(with_columns_reversed(case_of("A,1,2,,,3,")), usual_setup())
+  expect key != stamp_for(each("a,1,2,,,3,", "A,1,2,,,4,", "A,,,1,2,3,", "A,1,2,,,3,0"))
+  expect key != stamp_for("A,1,2,,,3,", description: "[]")
+  expect key != stamp_for("A,1,2,,,3,", command: ["calc a"])
+  expect key != stamp_for("A,1,2,,,3,", folder: "/sister")
+  expect key != stamp_for("A,1,2,,,3,", folder: "/shipcalc", command: ["a"])
+}
+
+test "a key changes with what's typed and where, but not with how that's described" {
+  case = case_of("A,1,2,,,3,")
+  key = key_of(case, usual_setup())
+  expect key == key_of(case, setup_of("[]", Description { ..demo(), complaints: [] }, "/ship", [
+    "calc", "a",
+  ]))
+  expect key != key_of(case_of(each("a,1,2,,,3,", "A,1,2,,,4,", "A,1,2,,,,")), usual_setup())
+  expect key != key_of(
+    case,
+    each(
+      setup_of("\{}", Description { ..demo(), start: [] }, "/ship", ["calc", "a"]),
+      setup_of("\{}", Description { ..demo(), clear: [] }, "/ship", ["calc", "a"]),
+      setup_of("\{}", demo(), "/sister", ["calc", "a"]),
+      setup_of("\{}", demo(), "/ship", ["calc a"]),
+    ),
+  )
 }
 
 test "any case name makes a harmless file name" {
-  expect Text(key_for("../Å 50%,,,,,3,")).starts_with("______50_-")
-  expect Text(key_for("{"x".repeat(300)},,,,,3,")).size == 57
+  expect Text(key_of(case_of("../Å 50%,,,,,3,"), usual_setup())).starts_with("______50_-")
+  expect Text(key_of(case_of("{"x".repeat(300)},,,,,3,"), usual_setup())).size == 57
 }
 
 test "an outcome is kept, with its transcript, until it's forgotten" {
   outcome = each<Outcome>(:finished([Finding { name: "gm", text: "1.50" }]), :set_aside("hung"))
   archive = Archive.open("out")
-  key = key_for("A,,,,,3,")
+  key = key_of(case_of("A,,,,,3,"), usual_setup())
   expect archive.load(key) is none
 
-  archive.save(key, case_of("A,,,,,3,"), outcome, "> 4<enter>\n")
-  expect archive.load(key) == outcome
+  archive.save(key, case_of("A,,,,,3,"), outcome, "> 4<enter>\n", usual_setup())
+  expect archive.load(key) == Record { case: "A", outcome, stamp: Text(stamp_for("A,,,,,3,")) }
   expect Fs.files["out/{transcript_name(key)}"] == "> 4<enter>\n"
 
   archive.forget(key)
@@ -65,17 +84,17 @@ test "a record is still found and read as it's saved today" {
     (`{"set_aside":"hung"}`, :set_aside("hung")),
   )
   Fs.files["out/records/A-c7846f3291bc792b.json"] = "\{\"case\":\"A\",\"outcome\":{saved}}\n".bytes
-  expect Archive.open("out").load(key_for("A,1,2,,,3,")) == outcome
+  expect Archive.open("out").load(stamp_for("A,1,2,,,3,"))?.outcome == outcome
 }
 
 test "a record from before the working folder counted isn't found" {
   Fs.files["out/records/A-e36561de918e6977.json"] = `{"case":"A","outcome":{"finished":[]}}`.bytes
-  expect Archive.open("out").load(key_for("A,1,2,,,3,")) is none
+  expect Archive.open("out").load(stamp_for("A,1,2,,,3,")) is none
 }
 
 test "a damaged record isn't taken for a missing one" {
   archive = Archive.open("out")
-  key = key_for("A,,,,,3,")
+  key = stamp_for("A,,,,,3,")
   Fs.files["out/records/{Text(key)}.json"] = copy "\{".bytes
   expect archive.load(key) fails DamagedRecord { .. }
 }

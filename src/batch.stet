@@ -1,26 +1,15 @@
 // Runs the cases that an earlier run hasn't, and saves each outcome as it comes.
 import system
-import ./archive { Archive, Setup }
+import ./archive { Archive, Key, Setup }
 import ./cases { Case }
 import ./description { Description }
 import ./operator { Attempts, NeverReady }
 import ./results { Entry }
 import ./session { Session }
 
-spec fn is_resumed(entry: Entry, setup: Setup, retry: Bool) -> Bool {
-  any archive.key_of(case, from) returned key {
-    identical(case, entry.case) and from == setup and key == entry.key
-  }
-    and any Archive.load(_, key) returned saved {
-      key == entry.key
-        and entry.outcome == if retry and saved is some(:set_aside(_)) { none } else { saved }
-    }
-}
-
 // Returns the cases with their saved outcomes. With `retry`, those that were set aside lose theirs.
 pub fn resume(saved: Archive, table: [Case], setup: Setup, retry: Bool) -> List<Entry> {
-  // There's an entry for each row, with that row's key, and no outcome but one saved under that
-  // key.
+  // There's an entry for each row, with no outcome but the one that was found for that row.
   claim if succeeds {
     result.size == table.size and every at, entry in result {
       identical(entry.case, table[at]) and is_resumed(entry, setup, retry)
@@ -28,32 +17,66 @@ pub fn resume(saved: Archive, table: [Case], setup: Setup, retry: Bool) -> List<
   }
 
   claim before Archive.forget(_, key) {
-    retry and last Archive.load(_, key) returned some(:set_aside(_))
+    retry and last find returned found and found.key == key and found.outcome is some(:set_aside(_))
   }
 
   var entries = List<Entry>()
   for case in table {
-    key = archive.key_of(case, setup)
-    var outcome = saved.load(key)
-    if retry and outcome is some(:set_aside(_)) {
-      saved.forget(key)
-      outcome = none
+    var entry = find(saved, case, setup)
+    if retry and entry.outcome is some(:set_aside(_)) {
+      saved.forget(entry.key)
+      entry = Entry { case, key: archive.key_of(case, setup), outcome: none }
     }
 
-    entries.push(Entry { case, key, outcome })
+    entries.push(entry)
   }
 
   entries
 }
 
-pub fn run(saved: Archive, edit talk: Session, edit entries: List<Entry>, attempts: Attempts) {
+spec fn is_resumed(entry: Entry, setup: Setup, retry: Bool) -> Bool {
+  any find(_, case, from) returned found {
+    identical(case, entry.case)
+      and from == setup
+      and if retry and found.outcome is some(:set_aside(_)) {
+        entry.outcome is none and is_key_of(entry.key, entry.case, setup)
+      } else {
+        identical(entry, found)
+      }
+  }
+}
+
+spec fn is_key_of(key: Key, case: Case, setup: Setup) -> Bool {
+  any archive.key_of(keyed, from) returned made {
+    identical(keyed, case) and from == setup and made == key
+  }
+}
+
+fn find(saved: Archive, case: Case, setup: Setup) -> Entry {
+  (key, stamp) = (archive.key_of(case, setup), archive.stamp_of(case, setup))
+  record = saved.load(key) else {
+    // An earlier version may have saved it.
+    outcome = saved.load(stamp)?.outcome
+    return Entry { case, key: if outcome is none { key } else { stamp }, outcome }
+  }
+
+  Entry { case, key, outcome: if record.stamp == Text(stamp) { record.outcome } else { none } }
+}
+
+pub fn run(
+  saved: Archive,
+  setup: Setup,
+  edit talk: Session,
+  edit entries: List<Entry>,
+  attempts: Attempts,
+) {
   proved require talk.transcript.is_empty()
 
   // Even a run that's killed mustn't leave results that belong to an older table.
   save_tables(saved, entries, talk.description)
   saved.set_failed_start(none)
 
-  run_pending(saved, edit talk, edit entries, attempts) catch e {
+  run_pending(saved, setup, edit talk, edit entries, attempts) catch e {
     talk.stop()
     as_cleanup(() => {
       save_tables(saved, entries, talk.description)
@@ -82,12 +105,18 @@ spec fn is_kept_or_saved(entry: Entry, was: Entry) -> Bool {
   identical(entry.case, was.case)
     and entry.key == was.key
     and (entry.outcome == was.outcome
-      or any Archive.save(_, key, case, outcome, _) returned _ {
+      or any Archive.save(_, key, case, outcome, _, _) returned _ {
         key == entry.key and identical(case, entry.case) and entry.outcome == outcome
       })
 }
 
-fn run_pending(saved: Archive, edit talk: Session, edit entries: List<Entry>, attempts: Attempts) {
+fn run_pending(
+  saved: Archive,
+  setup: Setup,
+  edit talk: Session,
+  edit entries: List<Entry>,
+  attempts: Attempts,
+) {
   proved require talk.transcript.is_empty()
 
   // Only a case with no outcome is run, and it starts with an empty transcript.
@@ -98,8 +127,9 @@ fn run_pending(saved: Archive, edit talk: Session, edit entries: List<Entry>, at
 
   // What's saved under a key is the outcome and the transcript of that key's case, just after it
   // ran.
-  claim before Archive.save(_, key, case, outcome, transcript) {
-    any entry in old entries { entry.key == key and identical(entry.case, case) }
+  claim before Archive.save(_, key, case, outcome, transcript, from) {
+    from == setup
+      and any entry in old entries { entry.key == key and identical(entry.case, case) }
       and last operator.run_case(ran, typed, _) returned outcome
       and identical(typed, case)
       and ran.transcript == transcript
@@ -128,7 +158,7 @@ fn run_pending(saved: Archive, edit talk: Session, edit entries: List<Entry>, at
   for at, edit entry in entries {
     if entry.outcome is not none { continue }
     outcome = operator.run_case(edit talk, entry.case, attempts)
-    saved.save(entry.key, entry.case, outcome, talk.take_transcript())
+    saved.save(entry.key, entry.case, outcome, talk.take_transcript(), setup)
     entry.outcome = outcome
 
     why = if outcome is :set_aside(reason) { ": {reason}" } else { "" }

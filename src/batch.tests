@@ -16,10 +16,10 @@ const rows = "A,700,3,,,100,\nB,1600,3,,,0,\nC,10,31,,,0,\nD,,,,,0,\n"
 
 fn run_table(table: Str, retry: Bool = false) {
   saved = Archive.open("out")
-  setup = archive.setup_of(demo_source, "/ship", ["calc"])
+  setup = archive.setup_of(demo_source, demo(), "/ship", ["calc"])
   var entries = resume(saved, cases.parse("{header}{table}", demo()), setup, retry)
   var talk = Session.new(demo(), Patience { timeout: 10s })
-  run(saved, edit talk, edit entries, 1)
+  run(saved, setup, edit talk, edit entries, 1)
 }
 
 fn file(name: Str) -> Text { Fs.files["out/{name}"].utf8_lossy() }
@@ -76,6 +76,23 @@ test "--retry runs only the cases that were set aside" {
   expect names_typed() == "ABCDBC"
 }
 
+test "what an earlier version saved is resumed, with its transcript, until it's retried" {
+  setup = archive.setup_of(demo_source, demo(), "/ship", ["calc"])
+  [a, b] = cases.parse("{header}{rows}", demo())[..2]
+      .map(case => Text(archive.stamp_of(case, setup)))
+    else panic("there are two")
+  Fs.files["out/records/{a}.json"] = `{"case":"A","outcome":{"finished":[]}}`.bytes
+  Fs.files["out/records/{b}.json"] = `{"case":"B","outcome":{"set_aside":"hung"}}`.bytes
+  run_table(rows)
+  expect names_typed() == "CD"
+    and file("results.csv").lines()[1..3]
+      == ["A,finished,,,,,,,transcripts/{a}.txt", "B,set aside,,,,,,hung,transcripts/{b}.txt"]
+
+  run_table(rows, retry: true)
+  run_table(rows)
+  expect names_typed() == "CDBC" and result_rows()[2].contains("OVERRIDE CODE?")
+}
+
 test "if the calculator never gets ready, the cases stay pending" {
   Calculator.next_replies = List.filled(5, [Action.print("LICENSE KEY?")])
   expect run_table(rows) fails NeverReady { .. }
@@ -121,9 +138,10 @@ fn run_loads(grain: Str, coal: Str) {
     loads_demo(),
   )
   table = cases.parse("case,loads\nA,Grain\nB,Coal", loads_demo(), listed)
-  var entries = resume(saved, table, archive.setup_of(loads_source, "/ship", ["calc"]), false)
+  setup = archive.setup_of(loads_source, loads_demo(), "/ship", ["calc"])
+  var entries = resume(saved, table, setup, false)
   var talk = Session.new(loads_demo(), Patience { timeout: 10s })
-  run(saved, edit talk, edit entries, 1)
+  run(saved, setup, edit talk, edit entries, 1)
 }
 
 test "the items' results are written when a run starts, and when it's interrupted" {

@@ -106,7 +106,8 @@ fn run_batch(options: Run) -> List<Entry> {
   folder = io.real_path(".")
   command = [copy options.program.text()] + options.arguments.texts()
   (described, setup) = load(options.prompts, text => {
-    (description.parse(text), archive.setup_of(text, folder, command))
+    parsed = description.parse(text)
+    (parsed, archive.setup_of(text, parsed, folder, command))
   })
 
   listed = load_items(options, described)
@@ -124,7 +125,7 @@ fn run_batch(options: Run) -> List<Entry> {
 
   var entries = batch.resume(saved, table, setup, options.retry)
   var talk = Session.new(described, Patience { timeout: options.timeout, silence: options.silence })
-  batch.run(saved, edit talk, edit entries, options.attempts)
+  batch.run(saved, setup, edit talk, edit entries, options.attempts)
   entries
 }
 
