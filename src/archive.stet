@@ -1,12 +1,16 @@
 // The output folder. Each case that's over has a transcript and a record, and those are all that a
-// later run needs in order to resume.
+// later run needs in order to resume. One that finished has its grounds too, which are only read
+// after an edit.
+import bytes
 import codec
 import io
 import json { Json }
 import sha256
 import ./cases { Case }
 import ./description { Description, Step }
+import ./grounds { Grounds }
 import ./operator { Outcome }
+import ./steps { Finding }
 
 // The name of a case's files.
 pub type Key = distinct Text
@@ -81,7 +85,24 @@ pub fn Archive.load(self, key: Key) -> Record? {
   json.decode_saved<Record>(saved) catch _ { fail DamagedRecord { path: path.display() } }
 }
 
-pub fn Archive.save(self, key: Key, case: Case, outcome: Outcome, transcript: Str, setup: Setup) {
+fn Archive.grounds_path(self, key: Key) -> Path { "{@folder}/records/{Text(key)}.grounds" }
+
+pub fn Archive.load_grounds(self, key: Key) -> Grounds? {
+  path = @grounds_path(key)
+  saved = io.read(path) catch io.Error { reason: :missing, .. } { return none }
+  grounds = bytes.try_decode<Grounds>(saved) else fail DamagedRecord { path: path.display() }
+  grounds
+}
+
+pub fn Archive.save(
+  self,
+  key: Key,
+  case: Case,
+  outcome: Outcome,
+  transcript: Str,
+  setup: Setup,
+  grounds: Grounds,
+) {
   // A case only counts as over once its transcript is safely on the disk.
   claim before Archive.save_record(_, recorded, _) {
     Archive.save_transcript(key: recorded, text: transcript) returned _
@@ -100,11 +121,33 @@ pub fn Archive.save(self, key: Key, case: Case, outcome: Outcome, transcript: St
 
   @forget(key)
   @save_transcript(key, transcript)
-  @save_record(key, Record { case: case.name, outcome, stamp: Text(stamp_of(case, setup)) })
+  if outcome is :finished(_) { @save_grounds(key, grounds) }
+  @save_record(key, record_of(case, outcome, setup))
+}
+
+// Brings a finished case's files up to date with an edited description. Its transcript stays.
+pub fn Archive.keep(
+  self,
+  key: Key,
+  case: Case,
+  results: List<Finding>,
+  setup: Setup,
+  grounds: Grounds,
+) {
+  @save_grounds(key, grounds)
+  @save_record(key, record_of(case, :finished(results), setup))
+}
+
+fn record_of(case: Case, outcome: Outcome, setup: Setup) -> Record {
+  Record { case: case.name, outcome, stamp: Text(stamp_of(case, setup)) }
+}
+
+fn Archive.save_grounds(self, key: Key, grounds: Grounds) {
+  io.save(@grounds_path(key), bytes.encode(grounds))
 }
 
 fn Archive.save_transcript(self, key: Key, text: Str) {
-  claim before io.save(_, bytes, _) { bytes == text.bytes }
+  claim before io.save(_, saved, _) { saved == text.bytes }
   claim if succeeds { io.save returned _ }
 
   io.save("{@folder}/transcripts/{Text(key)}.txt", text)

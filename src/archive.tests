@@ -1,5 +1,6 @@
 import system { FakeDisk }
 import ./description { Label }
+import ./evidence { Evidence }
 import ./samples { case_of, demo }
 import ./steps { Finding }
 
@@ -60,7 +61,9 @@ test "an outcome is kept, with its transcript, until it's forgotten" {
   key = key_of(case_of("A,,,,,3,"), usual_setup())
   expect archive.load(key) is none
 
-  archive.save(key, case_of("A,,,,,3,"), outcome, "> 4<enter>\n", usual_setup())
+  grounds = Grounds.of(case_of("A,,,,,3,"), demo(), Evidence {})
+  archive.save(key, case_of("A,,,,,3,"), outcome, "> 4<enter>\n", usual_setup(), grounds)
+  expect archive.load_grounds(key) == if outcome is :finished(_) { grounds } else { none }
   expect archive.load(key) == Record { case: "A", outcome, stamp: Text(stamp_for("A,,,,,3,")) }
   expect Fs.files["out/{transcript_name(key)}"] == "> 4<enter>\n"
 
@@ -97,6 +100,9 @@ test "a damaged record isn't taken for a missing one" {
   key = stamp_for("A,,,,,3,")
   Fs.files["out/records/{Text(key)}.json"] = copy "\{".bytes
   expect archive.load(key) fails DamagedRecord { .. }
+
+  Fs.files["out/records/{Text(key)}.grounds"] = []
+  expect archive.load_grounds(key) fails DamagedRecord { .. }
 }
 
 test "two runs can't share a folder" {

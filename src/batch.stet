@@ -3,16 +3,23 @@ import system
 import ./archive { Archive, Key, Setup }
 import ./cases { Case }
 import ./description { Description }
-import ./operator { Attempts, NeverReady }
+import ./grounds { Grounds }
+import ./operator { Attempts, NeverReady, Outcome }
 import ./results { Entry }
 import ./session { Session }
 
 // Returns the cases with their saved outcomes. With `retry`, those that were set aside lose theirs.
-pub fn resume(saved: Archive, table: [Case], setup: Setup, retry: Bool) -> List<Entry> {
+pub fn resume(
+  saved: Archive,
+  table: [Case],
+  setup: Setup,
+  description: Description,
+  retry: Bool,
+) -> List<Entry> {
   // There's an entry for each row, with no outcome but the one that was found for that row.
   claim if succeeds {
     result.size == table.size and every at, entry in result {
-      identical(entry.case, table[at]) and is_resumed(entry, setup, retry)
+      identical(entry.case, table[at]) and is_resumed(entry, setup, description, retry)
     }
   }
 
@@ -22,7 +29,7 @@ pub fn resume(saved: Archive, table: [Case], setup: Setup, retry: Bool) -> List<
 
   var entries = List<Entry>()
   for case in table {
-    var entry = find(saved, case, setup)
+    var entry = find(saved, case, setup, description)
     if retry and entry.outcome is some(:set_aside(_)) {
       saved.forget(entry.key)
       entry = Entry { case, key: archive.key_of(case, setup), outcome: none }
@@ -34,10 +41,11 @@ pub fn resume(saved: Archive, table: [Case], setup: Setup, retry: Bool) -> List<
   entries
 }
 
-spec fn is_resumed(entry: Entry, setup: Setup, retry: Bool) -> Bool {
-  any find(_, case, from) returned found {
+spec fn is_resumed(entry: Entry, setup: Setup, description: Description, retry: Bool) -> Bool {
+  any find(_, case, from, described) returned found {
     identical(case, entry.case)
       and from == setup
+      and identical(described, description)
       and if retry and found.outcome is some(:set_aside(_)) {
         entry.outcome is none and is_key_of(entry.key, entry.case, setup)
       } else {
@@ -52,7 +60,7 @@ spec fn is_key_of(key: Key, case: Case, setup: Setup) -> Bool {
   }
 }
 
-fn find(saved: Archive, case: Case, setup: Setup) -> Entry {
+fn find(saved: Archive, case: Case, setup: Setup, description: Description) -> Entry {
   (key, stamp) = (archive.key_of(case, setup), archive.stamp_of(case, setup))
   record = saved.load(key) else {
     // An earlier version may have saved it.
@@ -60,7 +68,25 @@ fn find(saved: Archive, case: Case, setup: Setup) -> Entry {
     return Entry { case, key: if outcome is none { key } else { stamp }, outcome }
   }
 
-  Entry { case, key, outcome: if record.stamp == Text(stamp) { record.outcome } else { none } }
+  if record.stamp == Text(stamp) { return Entry { case, key, outcome: record.outcome } }
+  if record.outcome is :set_aside(_) { return Entry { case, key, outcome: none } }
+  Entry { case, key, outcome: try_to_keep(saved, key, case, setup, description) }
+}
+
+// Returns the outcome of a case that finished before an edit, unless it has to be run again.
+fn try_to_keep(
+  saved: Archive,
+  key: Key,
+  case: Case,
+  setup: Setup,
+  description: Description,
+) -> Outcome? {
+  earlier = try saved.load_grounds(key)
+  findings = try earlier.results_for(case, description)
+
+  // The next edit is compared with this description, which may have more standing answers.
+  saved.keep(key, case, findings, setup, Grounds.of(case, description, earlier.evidence))
+  :finished(findings)
 }
 
 pub fn run(
@@ -105,7 +131,7 @@ spec fn is_kept_or_saved(entry: Entry, was: Entry) -> Bool {
   identical(entry.case, was.case)
     and entry.key == was.key
     and (entry.outcome == was.outcome
-      or any Archive.save(_, key, case, outcome, _, _) returned _ {
+      or any Archive.save(_, key, case, outcome, _, _, _) returned _ {
         key == entry.key and identical(case, entry.case) and entry.outcome == outcome
       })
 }
@@ -127,7 +153,7 @@ fn run_pending(
 
   // What's saved under a key is the outcome and the transcript of that key's case, just after it
   // ran.
-  claim before Archive.save(_, key, case, outcome, transcript, from) {
+  claim before Archive.save(_, key, case, outcome, transcript, from, _) {
     from == setup
       and any entry in old entries { entry.key == key and identical(entry.case, case) }
       and last operator.run_case(ran, typed, _) returned outcome
@@ -158,7 +184,8 @@ fn run_pending(
   for at, edit entry in entries {
     if entry.outcome is not none { continue }
     outcome = operator.run_case(edit talk, entry.case, attempts)
-    saved.save(entry.key, entry.case, outcome, talk.take_transcript(), setup)
+    grounds = Grounds.of(entry.case, talk.description, copy talk.recorder.evidence)
+    saved.save(entry.key, entry.case, outcome, talk.take_transcript(), setup, grounds)
     entry.outcome = outcome
 
     why = if outcome is :set_aside(reason) { ": {reason}" } else { "" }

@@ -17,7 +17,7 @@ const rows = "A,700,3,,,100,\nB,1600,3,,,0,\nC,10,31,,,0,\nD,,,,,0,\n"
 fn run_table(table: Str, retry: Bool = false) {
   saved = Archive.open("out")
   setup = archive.setup_of(demo_source, demo(), "/ship", ["calc"])
-  var entries = resume(saved, cases.parse("{header}{table}", demo()), setup, retry)
+  var entries = resume(saved, cases.parse("{header}{table}", demo()), setup, demo(), retry)
   var talk = Session.new(demo(), Patience { timeout: 10s })
   run(saved, setup, edit talk, edit entries, 1)
 }
@@ -139,7 +139,7 @@ fn run_loads(grain: Str, coal: Str) {
   )
   table = cases.parse("case,loads\nA,Grain\nB,Coal", loads_demo(), listed)
   setup = archive.setup_of(loads_source, loads_demo(), "/ship", ["calc"])
-  var entries = resume(saved, table, setup, false)
+  var entries = resume(saved, table, setup, loads_demo(), false)
   var talk = Session.new(loads_demo(), Patience { timeout: 10s })
   run(saved, setup, edit talk, edit entries, 1)
 }

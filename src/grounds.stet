@@ -1,4 +1,5 @@
 // Decides whether a finished case can be kept after an edit to the description.
+import bytes { Bytes }
 import ./cases { Case }
 import ./description { Description }
 import ./evidence { Evidence }
@@ -13,6 +14,8 @@ pub data Grounds {
   standing_answers: List<StandingAnswer>,
   evidence: Evidence,
 }
+
+Grounds is Bytes { is_saved = true }
 
 // Blank cells are left out, so a new column that's blank changes nothing.
 pub data Row { used: Map<Text, Text>, ignored: Map<Text, Text> }

@@ -37,8 +37,9 @@ claim never uses listener.listen except [Session.await_question, Session.press]
 // A calculator is only started where it's then cleared.
 claim never uses Calculator.start except [operator.make_clear]
 
-// An outcome is only saved by the loop that claims it for its own case.
+// An outcome is only saved by the two functions that claim it for its own case.
 claim never uses Archive.save except [batch.run_pending]
+claim never uses Archive.keep except [batch.try_to_keep]
 
 // Types loading cases into an old stability calculator.
 type Subcommand =
@@ -123,7 +124,7 @@ fn run_batch(options: Run) -> List<Entry> {
     }
   }
 
-  var entries = batch.resume(saved, table, setup, options.retry)
+  var entries = batch.resume(saved, table, setup, described, options.retry)
   var talk = Session.new(described, Patience { timeout: options.timeout, silence: options.silence })
   batch.run(saved, setup, edit talk, edit entries, options.attempts)
   entries

@@ -71,7 +71,76 @@ test "a saved case is only run again after a change that could alter it" with sc
     expect cases_run("{run} other-ship") == "A:B:C:"
 
     write_file("calc.json", demo_source.replace("gm_m", "gm"))
+    expect cases_run(run) == "B:"
+    expect (read_file("out/results.csv") else "").contains(
+      ",gm,criteria,reason,transcript\nA,finished,3000.0,3.33,4.85,2.32,MET,"
+    )
+  })
+}
+
+test "an edit reruns the case that was set aside, and just those that it bears on" with scenarios {
+  (from, to, rerun) = each(
+    ("\n", "\n\n", "B:"),
+    (`"prompts": {`, `"prompts": { "code": "OVERRIDE CODE?",`, "B:"),
+    (`"Q<enter>", `, `"Q<enter>", "N<enter>", `, "B:"),
+    (`{hold_t}<enter>`, `{hold_t}.0<enter>`, "A:B:"),
+    (`{deck_t}<enter>`, `{deck_t}.0<enter>`, "B:"),
+    (`"case": [`, `"case": [{ "at": "main", "type": "4<enter>", "if": "hold_t" },`, "A:B:"),
+    (`"welcome", "type": "<enter>"`, `"welcome", "type": " <enter>"`, "A:B:C:"),
+    (`Y<enter>`, `Y <enter>`, "A:B:C:"),
+    (`"more": "<enter>"`, `"more": " <enter>"`, "A:B:C:"),
+    (`"*** {:text}"`, `"*** {:text}", "DISPLACEMENT 2000.0 T"`, "B:C:"),
+  )
+  with_batch(() => {
+    _ = run_command(run)
+    write_file("calc.json", demo_source.replace(from, to))
+    expect cases_run(run) == rerun and cases_run(run) == ""
+
+    _ = run_command(run.replace("--out out", "--out afresh"))
+    expect read_file("out/results.csv") == read_file("afresh/results.csv")
+  })
+}
+
+test "a standing answer that a case was kept with reruns it once it's changed or removed"
+    with scenarios {
+  added = demo_source
+    .replace(`"prompts": {`, `"prompts": { "sure": "SURE?",`)
+    .replace(`"standing_answers": {`, `"standing_answers": { "sure": "Y<enter>",`)
+  with_batch(() => {
+    _ = run_command(run)
+    write_file("calc.json", added)
+    expect cases_run(run) == "B:"
+
+    write_file("calc.json", added.replace(`"sure": "Y<enter>",`, each(`"sure": "N<enter>",`, "")))
     expect cases_run(run) == "A:B:C:"
+  })
+}
+
+// Expects each case to have a transcript that agrees with its status.
+fn expect_fitting_transcripts() {
+  for row in (read_file("out/results.csv") else "").lines()[1..] {
+    transcript = read_file("out/{row.cut_last(',').1 else ""}") else ""
+    expect transcript.starts_with("# case {row.cut(',').0}\n")
+    expect transcript.contains("# set aside") == row.contains(",set aside,")
+  }
+}
+
+test "whatever fails after an edit, the next run is right for either description" with scenarios {
+  // This keeps A with a new name for a result, and sets C aside.
+  edited = demo_source
+    .replace("gm_m", "gm")
+    .replace(`*** {:text}"`, `*** {:text}", "DISPLACEMENT 2000.0 T"`)
+  is_undone = each(false, true)
+  with_batch(() => {
+    _ = run_command(run)
+    write_file("calc.json", edited)
+    _ = simulate(() => run_command(run.replace("--out", "--attempts 1000 --out")))
+    if is_undone { write_file("calc.json", demo_source) }
+    expect not cases_run(run).contains("A:")
+    expect_fitting_transcripts()
+
+    _ = run_command(run.replace("--out out", "--out afresh"))
+    expect read_file("out/results.csv") == read_file("afresh/results.csv")
   })
 }
 
@@ -258,6 +327,18 @@ test "item-results.csv has resumed cases too, and nothing from an older table" w
     write_file("cases.csv", header)
     write_file("calc.json", demo_source)
     expect run_command(run).exit_code == 0 and read_file("out/item-results.csv") is none
+  })
+}
+
+test "if every case is kept, it has all its results" with scenarios {
+  with_loads(() => {
+    _ = run_command(loads_run)
+    results = read_file("out/results.csv")
+    write_file("calc.json", loads_source.replace("running_t", "so_far_t"))
+    expect run_command(loads_run) == CommandResult { stdout: "3 finished, 0 set aside\n" }
+    expect read_file("out/results.csv") == results
+    expect read_file("out/item-results.csv") == item_results.replace("running_t", "so_far_t")
+    expect_fitting_transcripts()
   })
 }
 
