@@ -117,6 +117,14 @@ pub fn Archive.save(
     under == key and text == transcript and Archive.forget(key: key) returned _
   }
 
+  // A finished case's record never stands beside an earlier run's grounds.
+  claim before Archive.save_record(_, _, _) {
+    outcome is :set_aside(_)
+      or any Archive.save_grounds(_, under, saved) returned _ {
+        under == key and identical(saved, grounds)
+      }
+  }
+
   claim if succeeds { Archive.save_record(key: key) returned _ }
 
   @forget(key)
@@ -134,6 +142,11 @@ pub fn Archive.keep(
   setup: Setup,
   grounds: Grounds,
 ) {
+  claim before Archive.save_grounds(_, under, saved) { under == key and identical(saved, grounds) }
+  claim before Archive.save_record(_, recorded, record) {
+    recorded == key and record.case == case.name and record.outcome == :finished(results)
+  }
+
   @save_grounds(key, grounds)
   @save_record(key, record_of(case, :finished(results), setup))
 }

@@ -1,6 +1,6 @@
 // Runs the cases that an earlier run hasn't, and saves each outcome as it comes.
 import system
-import ./archive { Archive, Key, Setup }
+import ./archive { Archive, Key, Record, Setup }
 import ./cases { Case }
 import ./description { Description }
 import ./grounds { Grounds }
@@ -60,7 +60,56 @@ spec fn is_key_of(key: Key, case: Case, setup: Setup) -> Bool {
   }
 }
 
+spec fn is_stamp_of(stamp: Key, case: Case, setup: Setup) -> Bool {
+  any archive.stamp_of(stamped, from) returned made {
+    identical(stamped, case) and from == setup and made == stamp
+  }
+}
+
+spec fn has_stamp_of(record: Record, case: Case, setup: Setup) -> Bool {
+  record.stamp is some(stamp) and is_stamp_of(Key(stamp), case, setup)
+}
+
+// Its outcome was saved for the very same inputs, by an earlier version or by this one.
+spec fn is_unedited(entry: Entry, setup: Setup) -> Bool {
+  any Archive.load(_, key) returned some(record) {
+    key == entry.key
+      and entry.outcome == record.outcome
+      and (is_stamp_of(key, entry.case, setup) or has_stamp_of(record, entry.case, setup))
+  }
+}
+
 fn find(saved: Archive, case: Case, setup: Setup, description: Description) -> Entry {
+  claim if succeeds {
+    identical(result.case, case)
+      and (is_key_of(result.key, case, setup)
+        or (is_stamp_of(result.key, case, setup) and result.outcome is not none))
+  }
+
+  // It only gets an outcome from its own record, and after an edit, only by being kept.
+  claim if succeeds and result.outcome is not none {
+    is_unedited(result, setup) or last try_to_keep(key: result.key) returned result.outcome
+  }
+
+  claim before try_to_keep(_, key, kept, from, described) {
+    identical(kept, case)
+      and from == setup
+      and identical(described, description)
+      and last Archive.load(_, key) returned some(record)
+      and record.outcome is :finished(_)
+  }
+
+  // If its record has its stamp, or is the earlier version's that's looked for second, it always
+  // gets that outcome.
+  claim if succeeds {
+    every Archive.load(_, key) returned loaded {
+      if loaded is some(record)
+          and (has_stamp_of(record, case, setup) or Archive.load.calls.size == 2) {
+        result.key == key and result.outcome == record.outcome
+      }
+    }
+  }
+
   (key, stamp) = (archive.key_of(case, setup), archive.stamp_of(case, setup))
   record = saved.load(key) else {
     // An earlier version may have saved it.
@@ -81,6 +130,24 @@ fn try_to_keep(
   setup: Setup,
   description: Description,
 ) -> Outcome? {
+  // The results are those that its own grounds give for it, and they're what's saved.
+  claim if succeeds and result is some(outcome) {
+    last Archive.load_grounds(_, key) returned some(loaded)
+      and last Grounds.results_for(judged, kept, described) returned some(results)
+      and identical(judged, loaded)
+      and identical(kept, case)
+      and identical(described, description)
+      and outcome == :finished(results)
+  }
+
+  claim before Archive.keep(_, under, kept, results, from, grounds) {
+    under == key
+      and identical(kept, case)
+      and from == setup
+      and last Grounds.results_for(judged, _, _) returned some(results)
+      and identical(grounds.evidence, judged.evidence)
+  }
+
   earlier = try saved.load_grounds(key)
   findings = try earlier.results_for(case, description)
 
@@ -151,14 +218,15 @@ fn run_pending(
       and any entry in old entries { identical(entry.case, case) and entry.outcome is none }
   }
 
-  // What's saved under a key is the outcome and the transcript of that key's case, just after it
-  // ran.
-  claim before Archive.save(_, key, case, outcome, transcript, from, _) {
+  // What's saved under a key is the outcome, the transcript and the replies of that key's case,
+  // just after it ran.
+  claim before Archive.save(_, key, case, outcome, transcript, from, grounds) {
     from == setup
       and any entry in old entries { entry.key == key and identical(entry.case, case) }
       and last operator.run_case(ran, typed, _) returned outcome
       and identical(typed, case)
       and ran.transcript == transcript
+      and identical(ran.recorder.evidence, grounds.evidence)
   }
 
   // Each entry keeps its case and its key, and the only outcome that it gets is the one saved for

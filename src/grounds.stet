@@ -28,6 +28,13 @@ pub fn Grounds.of(case: Case, description: Description, take evidence: Evidence)
 
 // Returns the case's results as they're now described, or none if it has to be run again.
 pub fn Grounds.results_for(self, case: Case, description: Description) -> List<Finding>? {
+  // A case is never kept if its steps would now type other keys, or if it drew a complaint.
+  claim if result is not none {
+    case.plan is :steps(own)
+      and recheck.has_same_keys(@evidence, own, description)
+      and recheck.drew_no_complaint(@evidence, description)
+  }
+
   :steps(planned) = case.plan else return none
   if not are_unchanged(@rows, rows_of(case)) { return none }
 

@@ -1,14 +1,46 @@
 // Tries a description on the replies that a finished case got, in place of typing the case again.
 import ./clearing
-import ./complaint
+import ./complaint { has_complaint }
 import ./description { Description, Prompt, Step }
 import ./evidence { Evidence, Page, Reply }
 import ./pattern { Pattern }
 import ./reply { Line }
 import ./steps { Finding, prompt_before }
 
+// The replies are to just these steps' keys, in this order.
+spec fn was_typed(replies: [Reply], planned: [Step]) -> Bool {
+  replies.size == planned.size and every at, step in planned {
+    replies[at].pages.first() is some(page) and page.keys == step.keys
+  }
+}
+
+pub spec fn has_same_keys(evidence: Evidence, planned: [Step], description: Description) -> Bool {
+  evidence.start.size > 0
+    and was_typed(evidence.start[1..], description.start)
+    and was_typed(evidence.clear, description.clear)
+    and was_typed(evidence.case, planned)
+}
+
+spec fn has_no_complaint(replies: [Reply], description: Description) -> Bool {
+  every answered in replies { not is_complaint(answered, description) }
+}
+
+// No reply has a complaint, on any try, and nor does the opening, apart from its banner.
+pub spec fn drew_no_complaint(evidence: Evidence, description: Description) -> Bool {
+  evidence.start.size > 0
+    and not is_complaint(evidence.start[0], description, description.banner)
+    and has_no_complaint(evidence.start[1..], description)
+    and has_no_complaint(evidence.clear, description)
+    and has_no_complaint(evidence.case, description)
+    and has_no_complaint(evidence.earlier_tries, description)
+}
+
 // Returns the case's results, if its steps have the keys that were typed and accept the replies.
 pub fn results(evidence: Evidence, planned: [Step], description: Description) -> List<Finding>? {
+  claim if result is not none {
+    has_same_keys(evidence, planned, description) and drew_no_complaint(evidence, description)
+  }
+
   opening = try evidence.start.first()
   if is_complaint(opening, description, description.banner)
       or not ends_at(opening, prompt_before(description.start, 0, description.home), description) {
@@ -29,6 +61,10 @@ fn follow(
   description: Description,
   is_clearing: Bool = false,
 ) -> List<Finding>? {
+  claim if result is not none {
+    was_typed(replies, planned) and has_no_complaint(replies, description)
+  }
+
   if replies.size != planned.size { return none }
   var findings = List<Finding>()
   for at, step in planned {
@@ -72,8 +108,13 @@ fn prompts_on(page: Page, description: Description) -> List<Prompt> {
 fn lines_of(page: Page) -> List<Line> { page.lines.filter(line => not line.is_fleeting) }
 
 fn is_complaint(answered: Reply, description: Description, banner: [Pattern] = []) -> Bool {
-  seen = answered.pages.flat_map(page => marked(page, description, banner))
-  complaint.find(seen, description.complaints) is not none
+  claim result == has_complaint(seen_in(answered, description, banner), description.complaints)
+
+  complaint.find(seen_in(answered, description, banner), description.complaints) is not none
+}
+
+fn seen_in(answered: Reply, description: Description, banner: [Pattern]) -> List<Line> {
+  answered.pages.flat_map(page => marked(page, description, banner))
 }
 
 fn marked(page: Page, description: Description, banner: [Pattern]) -> List<Line> {
