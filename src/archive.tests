@@ -90,6 +90,9 @@ test "a record is still found and read as it's saved today" {
   expect Archive.open("out").load(stamp_for("A,1,2,,,3,"))?.outcome == outcome
 }
 
+// And so would a change to how the keys are made.
+expect key_of(case_of("A,1,2,,,3,"), usual_setup()) == Key("A-bb8f31a1e0dda2d9")
+
 test "a record from before the working folder counted isn't found" {
   Fs.files["out/records/A-e36561de918e6977.json"] = `{"case":"A","outcome":{"finished":[]}}`.bytes
   expect Archive.open("out").load(stamp_for("A,1,2,,,3,")) is none

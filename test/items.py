@@ -173,12 +173,22 @@ for cases, extra_row, culprit in [
 # Each case has a long load of its own, whose rows are spread through the table.
 begin(WEIGHTS)
 loads = [[(7 * case + item) % 1500 for item in range(ITEMS)] for case in range(CASES)]
-run(
-    0,
+tables = (
     "case,loads\n" + "".join(f"c{case},L{case}\n" for case in range(CASES)),
     "load,kind,item,t,vcg\n"
     + "".join(f"L{case},weight,{item},{loads[case][item]},2\n" for item in range(ITEMS) for case in range(CASES)),
-    [" ".join(f"W{tonnes}/2" for tonnes in load) for load in loads],
 )
-with open("out/item-results.csv") as results:
-    assert [int(row["tonnes"]) for row in csv.DictReader(results)] == [tonnes for load in loads for tonnes in load]
+
+
+def expect_weights(column):
+    with open("out/item-results.csv") as results:
+        assert [int(row[column]) for row in csv.DictReader(results)] == [tonnes for load in loads for tonnes in load]
+
+
+run(0, *tables, [" ".join(f"W{tonnes}/2" for tonnes in load) for load in loads])
+expect_weights("tonnes")
+
+# They're all kept after an edit.
+Path("prompts.json").write_text(Path("prompts.json").read_text().replace("{tonnes}", "{added}"))
+assert run(0, *tables, []) == []
+expect_weights("added")
