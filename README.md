@@ -22,13 +22,13 @@ The output folder gets:
 - `item-results.csv`, if the cases are [built from items](#building-cases-from-items).
 - `transcripts/`, with one for each case. `|` marks what the calculator printed, `>` what was typed
   and `#` a remark.
-- `records/`, which is how the next run knows what's done.
+- `records/`, which is how the next run knows what's done, and what each finished case's replies were.
 
 **To resume, run the same command again.** A case is only run again if its row or its items have
-changed. A change to the description or the calculator's command runs them all again, and `--retry`
-reruns those that were set aside. The working folder counts as part of the command, by its full path
-with links resolved, but the output folder can be moved. If the ship's data changes, use a new output
-folder.
+changed, or after [some edits to the description](#editing-the-description). A change to the
+calculator's command runs them all again, and `--retry` reruns those that were set aside. The working
+folder counts as part of the command, by its full path with links resolved, but the output folder can
+be moved. If the ship's data changes, use a new output folder.
 
 The exit code is 0 if every case finished, 1 if some were set aside, 2 for a mistake in the input,
 and 3 if the batch had to stop. `loadrun run --help` lists the options.
@@ -151,6 +151,24 @@ ignored column or moving other loads' rows reruns nothing.
 
 The reason names the load, and any item. So does the reason for trouble in the reply to an item's keys.
 
+## Editing the description
+
+When a case is set aside at a question that you hadn't described, describe it and run the batch again.
+Any edit reruns the cases that were set aside. A finished case is kept if `start`, `clear` and its own
+steps still give the same keys in the same order, and the description still accepts the replies that it
+got. It keeps its transcript, and if every case is kept, the calculator isn't started.
+
+| The edit | The finished cases that run again |
+|-|-|
+| The layout, the escape keys or the menus, or a new prompt or standing answer | None |
+| Adding or removing a step of `case`, or changing its keys | Those that it's typed for. It may bring a new column to either table, if the others' cells in it are blank |
+| Changing the keys of `start` or `clear`, or changing or removing a standing answer | All |
+| `shows` | Those whose replies lack a line, or leave a doubt that the calculator was clear. The others' results are read again from their saved replies |
+| `complaints` or `banner` | Those that drew what's now a complaint, on any try, or ran on a calculator that opened with one |
+| A prompt's pattern, a step's `at`, or `home` | Those with a question that no longer fits its prompt |
+
+Cases that were saved by a version without this still resume, but run once more after the first edit.
+
 ## How it knows that a question is complete
 
 `WEIGHT (T)?` may be a prompt, or the first half of `WEIGHT (T)? WITH LASHINGS (Y/N)?`. So loadrun
@@ -172,7 +190,7 @@ Nothing warns of these, so check them for each calculator.
 | What happens | What you can do |
 |-|-|
 | **The ship's data changes** in the same folder, or the calculator does. The saved results are still reported | Use a new output folder |
-| **A saved case isn't checked again,** even by a later version that reads the calculator better | Use a new output folder after an upgrade |
+| **A saved case is only checked again after an edit to the description,** and its lines aren't read afresh, even by a later version that reads the calculator better | Use a new output folder after an upgrade |
 | **A wait with a time limit counts as waiting.** A calculator that listens for a key while it pauses in the middle of a line has that half answered. So may one behind ssh, a container or an emulator | Pass `--silence`, with a time that's longer than any pause |
 | **Moves between rows aren't followed.** A result that's erased by moving up to it still counts | Use the calculator's plain or teletype mode, or list what it prints in the result's place as a complaint |
 | **No time is allowed for a late complaint.** One that comes after a case's last question has been accepted doesn't count against that case | Pass `--silence`, with a time that's longer than the delay |
@@ -245,14 +263,20 @@ Nothing warns of these, so check them for each calculator.
 - What's saved under a case's key is that case's outcome, and the transcript that was taken while it
   ran, with nothing of another case's. The transcript is saved before the record. What a transcript
   says, and the names and format of the files, are only tested.
-- A resumed case only gets an outcome that was loaded by its own key, and isn't then run again, unless
-  `--retry` drops it for having been set aside. That a key changes with the row, the items, the
-  description, the command and the working folder is only tested.
+- A resumed case only gets an outcome from its own record, and isn't then run again, unless `--retry`
+  drops it for having been set aside. The record has to have the same hash of the inputs, or else be of
+  a finished case that's kept. That the hash changes with the row, the items and the description, and
+  that no record is found from another command or working folder, is only tested.
+- A case is only kept if its saved replies are to just the keys that `start`, `clear` and its own steps
+  now give, in order, and no complaint is found in them or in its calculator's opening. Recording those
+  replies with their keys, and marking their prompts and banner, are only tested. So are the checks of
+  its row, standing answers, prompts and `shows`, reading its results again, and that any case is kept
+  at all. For two dozen edits, those results are compared with typing the case again.
 - A batch that runs to its end leaves every case with an outcome, and changes none that it resumed.
 
 **Also only tested:** checking the input files, noticing hangs, ending processes, and writing
-the results. Resuming is tried after simulated kills, power cuts and disk errors, and from other
-folders. Both readings of a pattern are compared with slow models, and edited lines with a
+the results. Resuming is tried after simulated kills, power cuts and disk errors, also just after an
+edit, and from other folders. Both readings of a pattern are compared with slow models, and edited lines with a
 model of the screen. The scripts in test/ use real terminals, signals, pipelines, relays, calculators
 that fail to clear and lines of 1 MiB, and check hundreds of cases for leaked weights. Only x86-64 has
 been tried, though the system calls of ARM64 and RISC-V are listed too.
