@@ -167,6 +167,7 @@ got. It keeps its transcript, and if every case is kept, the calculator isn't st
 | `complaints` or `banner` | Those that drew what's now a complaint, on any try, or ran on a calculator that opened with one |
 | A prompt's pattern, a step's `at`, or `home` | Those with a question that no longer fits its prompt |
 
+Undoing an edit to a case's keys brings back the outcome that it had before, even if it was set aside.
 Cases that were saved by a version without this still resume, but run once more after the first edit.
 
 ## How it knows that a question is complete
