@@ -203,18 +203,26 @@ Nothing warns of these, so check them for each calculator.
 
 ## What's proved, and what's tested
 
-**Proved about what's typed:**
+The rules below are proved, except where they say otherwise. They rest on three jobs that are only tested:
 
-- What's typed for a case is the steps that were planned for that case. Each step's keys are typed only
-  at its prompt, and in order. All else that's typed is the steps that start and clear the
-  calculator, a standing answer at its own prompt, a menu's way out at that menu, or an escape key.
+- reading your description and tables;
+- turning the calculator's output into lines, and marking which are echoes, prompts or rubbed out. Some
+  cursor moves are read wrongly, which can give a false result, hide a complaint or leak a weight
+  (bug 2 in [REVIEWS.md](REVIEWS.md));
+- matching a line against a prompt, `shows` or `banner`.
+
+**About what's typed:**
+
+- A case's own steps are typed in order, each only once its prompt is showing. All else that's typed is
+  the steps that start and clear the calculator, a standing answer at its own prompt, a menu's way out
+  at that menu, or an escape key. But a step's keys are sent all at once, and nothing checks that its
+  prompt takes them all. Any that are left over answer the next question (bug 1 in REVIEWS.md).
 - A cell that fills a hole is unchanged, isn't blank and has no control key in it. The rest of filling
   in a step is only tested.
-- A prompt is accepted only after the calculator was reported to be reading, unless you pass
-  `--silence`, and had printed nothing more. Nothing is typed if more has arrived since. Whether that
-  report is right, which depends on reading /proc, is only tested.
-- The lines taken for a prompt fit that prompt and no other, and none is marked as an echo. Marking
-  echoes, and the strict reading of a pattern, are only tested.
+- A prompt is only accepted once the calculator is reported to be waiting for keys, unless you pass
+  `--silence`. Whether that report from /proc is right, and timing the silence, are only tested.
+- Nothing is typed if the calculator has printed more since its prompt.
+- The lines taken for a prompt fit that prompt and no other, and none is marked as an echo.
 
 **About items:**
 
@@ -241,42 +249,41 @@ Nothing warns of these, so check them for each calculator.
 
 **About complaints:**
 
-- A line fits a complaint's pattern just if there's a way to fill its holes. A complaint is found just
-  if its lines come one after another, apart from any that are marked as rubbed out, as a prompt or as
-  the echo of the latest answer. One of its lines that may be blank needn't come.
+- A line fits a complaint's pattern exactly when there's a way to fill its holes. A complaint is found
+  exactly when its lines come one after another. Rubbed-out text, a prompt or the latest answer's echo
+  may come between them, and a line that's only text holes may be missing.
 - All that's received in reply to a case's steps is searched, up to the next question, hang or crash.
   So is what comes after a question, if it's there before the next answer is typed. If a complaint is
-  in it on any try, the case doesn't finish in that run.
-- So is all that a fresh calculator prints up to its first question, on every page. If a complaint is
-  in that, no step is typed into it.
-- A line is excused as the banner just if it fits `banner`, and never after a step's keys. That it may
-  follow the echo of a pager's key is only tested.
-- Turning the terminal's bytes into those lines, with their marks, is only tested, here and for prompts,
-  clearing and results. What comes after a case's last question has been accepted isn't counted against
-  it.
+  in it on any try, the case doesn't finish in that run. What comes after a case's last question has
+  been accepted isn't counted against it.
+- All that a fresh calculator prints up to its first question is searched too, on every page. If a
+  complaint is in that, no step is typed into it.
+- Before the first step's keys, the lines that fit `banner` are excused, and no others. After them, none
+  is. That a banner may follow the echo of a pager's key is only tested.
 
 **About results and resuming:**
 
-- A case only finishes if each of its replies showed the lines that it should, and it ended at the home
-  menu. Its results are the values that were read from those lines, on its last try, and no line with
-  other values fitted too, unless it was marked as an echo or as rubbed out.
-- A pending case whose row can be typed is tried, and no more often than `--attempts` allows.
-- What's saved under a case's key is that case's outcome, and the transcript that was taken while it
-  ran, with nothing of another case's. The transcript is saved before the record. What a transcript
-  says, and the names and format of the files, are only tested.
-- A resumed case only gets an outcome from its own record, and isn't then run again, unless `--retry`
-  drops it for having been set aside. The record has to have the same hash of the inputs, or else be of
-  a finished case that's kept. That the hash changes with the row, the items and the description, and
-  that no record is found from another command or working folder, is only tested.
-- A case is only kept if its saved replies are to just the keys that `start`, `clear` and its own steps
-  now give, in order, and no complaint is found in them or in its calculator's opening. Recording those
-  replies with their keys, and marking their prompts and banner, are only tested. So are the checks of
-  its row, standing answers, prompts and `shows`, reading its results again, and that any case is kept
-  at all. For two dozen edits, those results are compared with typing the case again.
+- A case that's typed only finishes if each reply showed the lines that it should, and it ended at the
+  home menu. Its results are the values that were read from those lines, on its last try. No line of the
+  same reply fitted with other values, unless it was marked as an echo or as rubbed out.
+- A pending case whose row can be typed is tried, and no more often in one run than `--attempts` allows.
+- Each case is saved with its own outcome, and with the transcript that was taken while it ran. The
+  transcript is saved first. What it says, and the format of the files, are only tested.
+- A resumed case only gets an outcome from the record that's filed for it, and isn't then run again,
+  unless it was set aside and you pass `--retry`. The record has to have the same hash of the inputs, or
+  else be of a finished case that's kept after an edit.
+- Filing and finding those records is only tested. That covers finding each saved case again, keeping
+  different cases, commands and working folders apart, and changing the hash when the row, the items or
+  the description change.
+- After an edit, a case is only kept if `start`, `clear` and its own steps give the keys that were saved
+  for it, in order. Its saved replies, and its calculator's opening, also have to be free of complaints.
+- The rest of keeping a case is only tested: recording its keys and replies, checking its row, standing
+  answers, prompts and `shows`, reading its results again, and that any case is kept at all. For two
+  dozen edits, those results are compared with typing the case again.
 - A batch that runs to its end leaves every case with an outcome, and changes none that it resumed.
 
-**Also only tested:** checking the input files, noticing hangs, ending processes, and writing
-the results. Resuming is tried after simulated kills, power cuts and disk errors, also just after an
+**Also only tested:** noticing hangs, ending processes, and writing the results.
+Resuming is tried after simulated kills, power cuts and disk errors, also just after an
 edit, and from other folders. Both readings of a pattern are compared with slow models, and edited lines with a
 model of the screen. The scripts in test/ use real terminals, signals, pipelines, relays, calculators
 that fail to clear and lines of 1 MiB, and check hundreds of cases for leaked weights. Only x86-64 has
