@@ -122,3 +122,104 @@ Resuming after an upgrade wasn't tried.
   a note and skips the step. The ticket keeps a case that skips a new step, but the rule on untyped cells wins.
 - Time that loadrun spends suspended counts toward `--timeout`. With `--attempts 1`, a sound case was set aside,
   with a hint about `--silence` that didn't apply.
+
+## 2027-01-07, at b43f1c8
+
+The code is unchanged, so bugs 1 and 2 are still open. Two more were found. In both, a half-printed line is
+answered, and the case is `finished` with no warning. Both need an unusual calculator or wrapper.
+
+**Tried, with nothing wrong:**
+
+- Resuming a folder that was saved by 25181f1, and then `--retry`, an edit, its undoing and a changed row.
+- 2,400 cases in 24 batches at once on four cores, with lines that stall, alone and behind `cat` and `tee`.
+- 1,500 replies of random bytes and escape sequences, which were then kept after an edit. 300 complaints that came
+  just before a crash. 1,200 fresh calculators with 256 descriptors. Planning 1,000 cases of 300 items (1 s).
+- sqlite3, ed, Python and Node as the calculator. Arguments that look like loadrun's own, folders and arguments that
+  differ only in bytes that aren't UTF-8, and inputs from pipes.
+- SIGKILL and SIGQUIT to the whole process group, starting with signals ignored, and moving the output folder mid-run.
+
+The examples use the calc.sh, p.json and c.csv above, and a new output folder each time.
+
+### Bug 3: a wrapper that passes on the calculator's output isn't always waited for
+
+**Input.** calc.sh asks its question on standard error, where bash's `read -p` does, and all in one piece:
+
+```bash
+  W) printf 'WEIGHT? IN POUNDS? ' >&2; read -r t; s=$((s+t/2205));;
+```
+
+The command is `python3 wrap.py`, which passes that on at about the speed of a 1200-baud line:
+
+```python
+import os, subprocess, time
+calc = subprocess.Popen(["bash", "calc.sh"], stderr=subprocess.PIPE)
+while part := os.read(calc.stderr.fileno(), 8):
+    os.write(2, part)
+    time.sleep(0.07)
+```
+
+**Right answer.** A is set aside at `WEIGHT? IN POUNDS?`, as it is when the question and the wrapper both use
+standard output. That's rule 2, and NOTES.md says that a helper that reads the calculator's output has to be seen to
+wait too. README.md's warning about a relay that holds output back is given for one that the calculator runs behind,
+but here it reads loadrun's own terminal.
+
+**What it did.** It typed 700 at `WEIGHT?`, and A finished with **2000**. `IN POUNDS?` isn't in A's transcript. It
+turned up in B's, and B was set aside.
+
+These finished with 2000 too:
+
+- The same question on standard output, with a Node wrapper that paces it alike and starts the calculator by
+  `spawn("bash", ["calc.sh"], { stdio: ["inherit", "pipe", "inherit"] })`.
+- `*** WEIGHT IGNORED` on standard error, printed before `MENU?`, with a Python wrapper that takes 0.1 s to pass
+  on each line. The complaint was missed (rule 7). Without the wrapper, A is set aside for it.
+
+### Bug 4: a Go calculator that opens /dev/tty counts as waiting while it sleeps
+
+**Input.** The calculator is built from this:
+
+```go
+package main
+
+import ("fmt"; "os"; "time")
+
+func main() {
+	in, _ := os.Open("/dev/tty")
+	for c, s, t := "", 0, 0; ; {
+		fmt.Print("\nMENU? ")
+		if _, err := fmt.Fscanln(in, &c); err != nil { return }
+		switch c {
+		case "Z": s = 0; fmt.Println("ITEMS 0")
+		case "W":
+			fmt.Print("WEIGHT? "); time.Sleep(200 * time.Millisecond); fmt.Print("IN POUNDS? ")
+			fmt.Fscanln(in, &t); s += t / 2205
+		case "R": fmt.Println("DISPLACEMENT", 2000+s, "T")
+		}
+	}
+}
+```
+
+**Right answer.** Both cases are set aside at `WEIGHT? IN POUNDS?` (rule 2), as they are with `os.Stdin` for `in`.
+README.md says that it doesn't matter how long a line stalls. It leaves out a calculator that polls its keyboard or
+listens to it while it pauses, but nothing in this one's source or behavior would tell a user that it does.
+
+**What it did.** It typed the tonnes during the pause, and both cases finished with **2000**. With a pause of a
+second it typed the weight and then an escape key, before the question was complete. `--silence 500ms` avoids it.
+
+### For the owner to decide
+
+These aren't counted as bugs, but each was seen and could hurt a user. None of the first five is in
+README.md's list of what can still give a wrong result.
+
+- **Adding `--silence` reruns nothing.** It's that list's cure for a half-printed line and a late complaint, but the
+  cases that finished wrongly without it are still reported. Only a new output folder set them aside.
+- **A complaint can be missed just when the weight is large.** `WEIGHT {} T IGNORED` finds `WEIGHT 700 T IGNORED`,
+  but not `WEIGHT1650 T IGNORED` from a full field, or `WEIGHT ***** T IGNORED`. B finished with 2000.
+- **A figure can be read with the wrong size.** `DISPLACEMENT......{d}` reads `DISPLACEMENT......12700` rightly, but
+  gives **.2700** for the next case's `DISPLACEMENT.......2700`. `DISPLACEMENT {d} {:text}` gives **12** for
+  `DISPLACEMENT 12 700 T`.
+- **Words to the right of the cursor are dropped, though they're still on the screen.** `WEIGHT? ______ LB`, with
+  backspaces to the start of the field, had tonnes typed at it as `WEIGHT?`. The transcript doesn't show the `LB`.
+- **A complaint that isn't in UTF-8 is missed if it's listed as it's spelled.** `ÜBERLAST` didn't match that word in
+  Latin-1, and the case finished without its weight.
+- **A calculator that sleeps in poll(2), with no time limit, is never seen to wait.** Nor is gdb. The batch stops
+  after five timeouts, which is two and a half minutes by default, with the hint about `--silence`.
