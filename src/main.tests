@@ -184,8 +184,10 @@ test "wherever an input is kept in the output folder, it's left as it was" with 
     "item-results.csv",
     "failed-start.txt",
     "input",
+    "records-input",
     "records/input",
     "transcripts/input",
+    "transcripts/old/input",
   )
   program = each("calc", "broken")
   with_batch(() => {
@@ -193,7 +195,18 @@ test "wherever an input is kept in the output folder, it's left as it was" with 
     write_file("out/{name}", contents)
     ran = run_command(run.replace("out calc", "out {program}").replace(input, "out/{name}"))
     expect read_file("out/{name}") == contents
-    expect (ran.exit_code == 2) == not name.ends_with("input")
+    expect (ran.exit_code == 2) == (name is not "input" | "records-input")
+  })
+}
+
+test "a table isn't replaced by its own case's transcript" with scenarios {
+  with_batch(() => {
+    _ = run_command(run.replace("--out out", "--out trial"))
+    name = (read_file("trial/results.csv") else "").trim().cut_last(',').1 else ""
+    write_file("out/{name}", "{header}{rows}")
+    ran = run_command(run.replace("cases.csv", "out/{name}"))
+    expect read_file("out/{name}") == "{header}{rows}"
+    expect ran == refusal("out/{name} would be replaced by the results")
   })
 }
 
@@ -343,7 +356,7 @@ test "if every case is kept, it has all its results" with scenarios {
 }
 
 test "the table of items isn't replaced by the results" with scenarios {
-  name = each("results.csv", "item-results.csv", "failed-start.txt")
+  name = each("results.csv", "item-results.csv", "failed-start.txt", "records/a", "transcripts/a")
   with_loads(() => {
     write_file("out/{name}", loads_items)
     expect run_command(loads_run.replace("items.csv", "out/{name}"))

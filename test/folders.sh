@@ -61,3 +61,16 @@ mv first/out moved
 try '2900, 0 run' first "$top/moved"
 ln -s ../moved first/out
 try '2900, 0 run' first out
+
+# However it's reached, a table in the transcripts or the records is refused. One from a pipe isn't.
+cd first
+code_for() {
+  "$PROGRAM" run --cases "$1" --prompts prompts.json --out out sh calc.sh > /dev/null 2>&1 || echo $?
+}
+cp cases.csv out/transcripts/cases.csv
+ln -s out/transcripts/cases.csv inward.csv
+ln -s "$PWD/cases.csv" out/records/outward.csv
+for table in ../moved/records/../transcripts/cases.csv inward.csv out/records/outward.csv; do
+  [ "$(code_for $table)" = 2 ] || { echo "$table wasn't refused"; exit 1; }
+done
+[ -z "$(cat cases.csv | code_for /dev/stdin)" ] || { echo "a table from a pipe was refused"; exit 1; }
