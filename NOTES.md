@@ -84,7 +84,8 @@ README.md lists the settled limits that can give a wrong result.
   A case's transcript and record are replaced when it's run again with the same keys. Those from other
   keys stay there, so undoing an edit to the keys brings back the earlier outcome, even a setting aside.
 - A table or a description is refused if it's that folder's results.csv, item-results.csv or
-  failed-start.txt, with or without `--items`.
+  failed-start.txt, with or without `--items`, or is anywhere in its transcripts/ or records/. So is a
+  link that's there, or leads there.
 - Cases that were saved by a version that didn't count the working folder are run again.
 - An item with a blank `load`, `kind` or `item` is refused, and so is a block with a blank `each`.
   Kinds and items' names are matched exactly, as loads are.

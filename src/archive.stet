@@ -197,4 +197,17 @@ fn save_or_remove(path: Path, contents: Str?) {
 pub fn Archive.would_replace(self, input: Path) -> Bool {
   outputs = [@results_path(), @item_results_path(), @failed_start_path()]
   outputs.any(output => io.is_same_file(input, output))
+    or holds("{@folder}/transcripts", input)
+    or holds("{@folder}/records", input)
+}
+
+// Whether a file is anywhere in a folder, or has a link to it there.
+fn holds(folder: Path, file: Path) -> Bool {
+  io.is_within(file, folder) or io.list(folder).any(entry => {
+    // We may follow a link to an input, so one that's denied leads somewhere else.
+    entry.stat.kind is :link
+      and (io.is_same_file(file, "{folder}/{entry.name}") catch io.Error { reason: :denied, .. } {
+        false
+      })
+  })
 }
