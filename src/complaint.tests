@@ -26,6 +26,11 @@ test "a complaint's hole may hold the words that come after it" {
   expect complaint_in("{line}\nMENU?", complaint) == line
 }
 
+test "a complaint is found when its figure fills or overflows its field" {
+  line = each("WEIGHT 700 T", "WEIGHT1650 T", "WEIGHT**** T", "WEIGHT ***** T", "WEIGHT 1650T")
+  expect complaint_in("{line} IGNORED\nMENU?", `WEIGHT {} T IGNORED`) == "{line} IGNORED"
+}
+
 test "a complaint has to give the whole line" {
   line = each("NO ERROR: ALL IS WELL.", "ERROR: 0.0 T LOST. NONE")
   expect complaint_in(line, `ERROR: {:text}.`) is none

@@ -59,6 +59,8 @@ complains 'NO ROOM IN HOLD {}.' 'NO ROOM IN HOLD 2.'
 complains '*** {:text} ***' '*** WEIGHT ****** REJECTED ***'
 complains '{:text} {} IS FULL' 'HOLD NO 2 IS FULL'
 complains 'ERROR: {:text}' 'ERROR:'
+complains 'WEIGHT {} T IGNORED' 'WEIGHT1650 T IGNORED'
+complains 'WEIGHT {} T IGNORED' 'WEIGHT**** T IGNORED'
 try finished,3650, "echo 'NO ERROR: ALL IS WELL.'; echo 'ERROR: 0.0 T LOST. NONE'"
 
 complaint='ERROR\nTOO HEAVY'
