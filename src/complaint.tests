@@ -93,6 +93,23 @@ test "however a complaint's holes are filled, the line is a complaint" (
   }
 }
 
+// A figure as an old program prints it, in columns that take in the spaces around it.
+data Field { figure: i16, places: Places, width: Width, is_left_aligned: Bool, has_stars: Bool }
+type Places = Int where 0 <= it <= 2
+type Width = Int where 1 <= it <= 8
+
+fn Field.printed(self) -> Text {
+  figure = F64(@figure).to_fixed(u8(@places))
+  if @has_stars and figure.size > @width { return "*".repeat(@width) }
+  if @is_left_aligned { figure.pad_end(@width) } else { figure.pad_start(@width) }
+}
+
+test "a complaint is found however its figures fill their fields" (first: Field, second: Field) {
+  (before, between, after) = (each("", "HOLD"), each("", "TAKES"), each("", "T"))
+  line = "{before}{first.printed()}{between}{second.printed()}{after}"
+  expect complaint_in(line, "{before} \{} {between} \{} {after}") == pattern.squeeze(line)
+}
+
 // A slow model, which fills the holes in every way, and only then counts the spaces.
 fn can_fill(parts: [Part], line: Str, filled: Str = "") -> Bool {
   rest = line.strip_prefix(pattern.squeeze(filled)) else return false
