@@ -1,10 +1,8 @@
 # Notes
 
 ## Open questions
-- **Should a case that has the same keys be kept even if the edited description rejects its replies?**
-  It isn't, since that would break rule 1, 3, 5, 7, 9 or 11. So a case runs again if it drew a new
-  complaint, ran on a calculator that opened with one, lacks a line that it or its clearing now has to
-  show, or was asked a question that no longer fits its step's prompt. The others are kept.
+- **May the space after a complaint's number hole be missing too?** The ticket only names the one before
+  it. But a figure that's set to the left fills its field as in `WEIGHT 1650T IGNORED`, so by rule 13 it may.
 
 README.md lists the settled limits that can give a wrong result.
 
@@ -29,7 +27,9 @@ README.md lists the settled limits that can give a wrong result.
     exactly once, in order, since the calculator was last clear.
 11. **An item's results are what the calculator printed for that item,** on its case's last try, as
     my tables now have it.
-12. **A case is never kept if its steps would now type other keys.**
+12. **A case is never kept if its steps would now type other keys.** Nor is it if the edited
+    description rejects its replies.
+13. **A complaint is found however its figure fills its field.**
 
 ## Other rules
 - A known prompt out of turn, a complaint, and an expected line that's missing or has two different

@@ -75,7 +75,9 @@ both `GM = 1.20` and `GM =-11.20`. There are two readings of a pattern:
   way to fill the holes that gives the whole line. So `ERROR: {:text}.` matches
   `ERROR: 1650.0 T IS OVER THE LIMIT.`, and `{:text} {} IS FULL` matches `HOLD NO 2 IS FULL`.
   A text hole may be empty, so `TANK {:text} IS FULL` matches `TANK IS FULL`, and `*** {:text}`
-  matches `***` but not `*****`. A line counts even if it's then rubbed out or written over.
+  matches `***` but not `*****`. A number hole also takes a run of asterisks, and the spaces beside it
+  may be missing, so `WEIGHT {} T IGNORED` matches `WEIGHT1650 T IGNORED` and `WEIGHT**** T IGNORED`.
+  A line counts even if it's then rubbed out or written over.
 
 In both, a full stop that follows a whole number, with no digit after it, may be the pattern's own.
 So `TONNES ON BOARD: {d}.` reads `TONNES ON BOARD: 2900.` as `2900`. If the line also matches with

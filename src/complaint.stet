@@ -31,7 +31,7 @@ spec fn says(line: Line, pattern: Pattern) -> Bool {
 }
 
 spec fn is_filled(pattern: Pattern, text: [u8]) -> Bool {
-  generous.can_fill(pattern.parts, text, text.size)
+  generous.can_fill(pattern.parts, text, text.size, false)
 }
 
 // The harm: whatever comes before or after them, lines that spell out a complaint aren't missed.

@@ -31,6 +31,11 @@ test "a complaint is found when its figure fills or overflows its field" {
   expect complaint_in("{line} IGNORED\nMENU?", `WEIGHT {} T IGNORED`) == "{line} IGNORED"
 }
 
+test "a prompt, a result or a banner is still read strictly" {
+  line = each("WEIGHT1650 T", "WEIGHT **** T", "WEIGHT 1650T")
+  expect not Pattern.parse(`WEIGHT {} T`).matches(line)
+}
+
 test "a complaint has to give the whole line" {
   line = each("NO ERROR: ALL IS WELL.", "ERROR: 0.0 T LOST. NONE")
   expect complaint_in(line, `ERROR: {:text}.`) is none
@@ -53,6 +58,8 @@ test "its spaces still count, and a number hole still needs a number" {
     (`TANK {:text} IS FULL`, "TANKIS FULL"),
     (`ERROR: {:text}.`, "ERROR:."),
     (`HOLD {} IS FULL`, "HOLD IS FULL"),
+    (`HOLD {} IS FULL`, "HOLD2 ISFULL"),
+    (`HOLD {} IS FULL`, "HOLD 2* IS FULL"),
   )
   expect complaint_in("{line}\nMENU?", complaint) is none
 }
@@ -64,6 +71,7 @@ table Mark | written: Str {
   exponent | "E"
   minus    | "-"
   space    | " "
+  star     | "*"
   accented | "é"
 }
 
@@ -114,14 +122,32 @@ test "a complaint is found however its figures fill their fields" (first: Field,
 fn can_fill(parts: [Part], line: Str, filled: Str = "") -> Bool {
   rest = line.strip_prefix(pattern.squeeze(filled)) else return false
   first = parts.first() else return rest.is_empty()
-  if first is :literal(words) { return can_fill(parts[1..], line, "{filled}{words}") }
+  if first is :literal(words) {
+    // A figure may take the place of the space before it.
+    return can_fill(parts[1..], line, "{filled}{words}")
+      or (parts.get(1) is some(:hole(Hole { kind: :number, .. }))
+        and can_fill(parts[1..], line, "{filled}{words.trim_end()}"))
+  }
+
   for size in 0..=rest.size {
     piece = rest.bytes[..size].utf8() else continue
-    may_hold = first is :hole(Hole { kind: :text, .. }) or template.is_number(piece.trim_start())
-    if may_hold and can_fill(parts[1..], line, "{filled}{piece}") { return true }
+    is_number = first is :hole(Hole { kind: :number, .. })
+    if is_number and not is_figure(piece.trim_start()) { continue }
+    if can_fill(parts[1..], line, "{filled}{piece}") { return true }
+
+    // And of the space after it.
+    if is_number and parts.get(1) is some(:literal(words)) and words.starts_with(" ") {
+      closer = [Part.literal(words.trim_start())] + parts[2..]
+      if can_fill(closer, line, "{filled}{piece}") { return true }
+    }
   }
 
   false
+}
+
+fn is_figure(text: Str) -> Bool {
+  stars = text.trim_prefix("-")
+  template.is_number(text) or (not stars.is_empty() and stars.bytes.all(byte => byte == '*'))
 }
 
 test "a short line is a complaint just if there's a way to fill the holes" {
@@ -131,6 +157,7 @@ test "a short line is a complaint just if there's a way to fill the holes" {
     `-{}1`,
     `{}.{}`,
     `{} {}`,
+    `é {} é`,
     `{}E{:text}`,
     `{:text}.{:text}`,
     `{:text}1{}é`,

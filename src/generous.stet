@@ -3,21 +3,45 @@
 // Trying one way after another to fill the holes could take hours on a long line. So all of them
 // are followed at once, in a few passes over the line for each part of the pattern.
 import ./pattern { Pattern }
-import ./template { Part }
+import ./template { Hole, Part }
 
 // Whether the parts can be filled in to give the line up to `to`.
-pub spec fn can_fill(parts: [Part], line: [u8], to: Int) -> Bool {
+pub spec fn can_fill(parts: [Part], line: [u8], to: Int, is_before_field: Bool) -> Bool {
   last = parts.last() else return to == 0
+  earlier = parts[..parts.size - 1]
+  fields = Fields {
+    before: earlier.last() is some(:hole(Hole { kind: :number, .. })),
+    after: is_before_field,
+  }
+
   any from in 0..=to {
-    can_fill(parts[..parts.size - 1], line, from) and fills(last, line, from, to)
+    can_fill(earlier, line, from, last is :hole(Hole { kind: :number, .. }))
+      and fills(last, fields, line, from, to)
   }
 }
 
-spec fn fills(part: Part, line: [u8], from: Int, to: Int) -> Bool {
+// Which sides of a part have a number hole. A figure that fills its field leaves no space there.
+data Fields { before: Bool, after: Bool }
+
+spec fn fills(part: Part, fields: Fields, line: [u8], from: Int, to: Int) -> Bool {
   0 <= from <= to <= line.size and match part {
-    :literal(words) => spells(words.bytes, line, from, to)
-    :hole(hole) => hole.kind is :text or is_number(line, from, to)
+    :literal(words) => spells_between(words.bytes, fields, line, from, to)
+    :hole(hole) => hole.kind is :text or is_number(line, from, to) or is_overflow(line, from, to)
   }
+}
+
+spec fn spells_between(words: [u8], fields: Fields, line: [u8], from: Int, to: Int) -> Bool {
+  spells_before(words, fields.after, line, from, to)
+    or (fields.before
+      and words.first() is some(' ')
+      and spells_before(words[1..], fields.after, line, from, to))
+}
+
+spec fn spells_before(words: [u8], is_before_field: Bool, line: [u8], from: Int, to: Int) -> Bool {
+  spells(words, line, from, to)
+    or (is_before_field
+      and words.last() is some(' ')
+      and spells(words[..words.size - 1], line, from, to))
 }
 
 // Beside an empty hole, a space is squeezed out if it's last on the line, first, or after another.
@@ -42,6 +66,13 @@ spec fn is_number(line: [u8], from: Int, to: Int) -> Bool {
     is_lead(line, from, start) and any end in start..=to {
       is_decimal(line, start, end) and (end == to or is_exponent(line, end, to))
     }
+  }
+}
+
+// Fortran prints asterisks for a figure that's too wide for its field.
+spec fn is_overflow(line: [u8], from: Int, to: Int) -> Bool {
+  any start in from..to {
+    is_lead(line, from, start) and every at in start..to { line.get(at) is some('*') }
   }
 }
 
@@ -79,45 +110,81 @@ const exponent_letters = ascii_set("eEdD")
 
 // Whether there's any way to fill the pattern's holes that gives the whole of a squeezed line.
 pub fn fits(complaint: Pattern, line: [u8]) -> Bool {
-  claim result == can_fill(complaint.parts, line, line.size)
+  claim result == can_fill(complaint.parts, line, line.size, false)
 
+  parts = complaint.parts
   var ends = List.filled_by(line.size + 1, at => at == 0)
-  for done, part in complaint.parts {
-    invariant every to in 0..=line.size { ends[to] == can_fill(complaint.parts[..done], line, to) }
+  for done, part in parts {
+    invariant every to in 0..=line.size {
+      ends[to] == can_fill(parts[..done], line, to, is_field(parts, done))
+    }
 
     if not ends.has(true) {
-      proof stays_unfilled(complaint.parts, done, line)
+      proof stays_unfilled(parts, done, parts.size, line)
       return false
     }
 
-    ends = after_part(ends, line, part)
+    fields = Fields { before: is_field(parts, done - 1), after: is_field(parts, done + 1) }
+    ends = after_part(ends, line, part, fields)
   }
 
   ends[line.size]
 }
 
-proof fn stays_unfilled(parts: [Part], done: Int, line: [u8]) {
-  require 0 <= done <= parts.size
-  require every to in 0..=line.size { not can_fill(parts[..done], line, to) }
-  claim every to in 0..=line.size { not can_fill(parts, line, to) }
-
-  if done < parts.size { stays_unfilled(parts[..parts.size - 1], done, line) }
+fn is_field(parts: [Part], at: Int) -> Bool {
+  parts.get(at) is some(:hole(Hole { kind: :number, .. }))
 }
 
-fn after_part(starts: Ends, line: [u8], part: Part) -> Ends {
+proof fn stays_unfilled(parts: [Part], done: Int, count: Int, line: [u8]) {
+  require 0 <= done <= count <= parts.size
+  require every to in 0..=line.size {
+    not can_fill(parts[..done], line, to, parts.get(done) is some(:hole(Hole { kind: :number, .. })))
+  }
+  claim every to in 0..=line.size {
+    not can_fill(parts[..count], line, to, parts.get(count) is some(:hole(Hole { kind: :number, .. })))
+  }
+
+  if done < count { stays_unfilled(parts, done, count - 1, line) }
+}
+
+fn after_part(starts: Ends, line: [u8], part: Part, fields: Fields) -> Ends {
   require starts.size == line.size + 1
   claim result.size == starts.size
   claim every to in 0..=line.size {
-    result[to] == any from in 0..=to { starts[from] and fills(part, line, from, to) }
+    result[to] == any from in 0..=to { starts[from] and fills(part, fields, line, from, to) }
   }
 
   match part {
-    :literal(words) => after_words(starts, line, words)
+    :literal(words) => after_words_between(starts, line, words, fields)
     :hole(hole) => match hole.kind {
-      :number => after_number(starts, line)
+      :number => either(after_number(starts, line), after_overflow(starts, line))
       :text => after_text(starts)
     }
   }
+}
+
+fn after_words_between(starts: Ends, line: [u8], words: [u8], fields: Fields) -> Ends {
+  require starts.size == line.size + 1
+  claim result.size == starts.size
+  claim every to in 0..=line.size {
+    result[to] == any from in 0..=to { starts[from] and spells_between(words, fields, line, from, to) }
+  }
+
+  ends = after_words_before(starts, line, words, fields.after)
+  if not fields.before or words.first() is not some(' ') { return ends }
+  either(ends, after_words_before(starts, line, words[1..], fields.after))
+}
+
+fn after_words_before(starts: Ends, line: [u8], words: [u8], is_before_field: Bool) -> Ends {
+  require starts.size == line.size + 1
+  claim result.size == starts.size
+  claim every to in 0..=line.size {
+    result[to] == any from in 0..=to { starts[from] and spells_before(words, is_before_field, line, from, to) }
+  }
+
+  ends = after_words(starts, line, words)
+  if not is_before_field or words.last() is not some(' ') { return ends }
+  either(ends, after_words(starts, line, words[..words.size - 1]))
 }
 
 fn after_words(starts: Ends, line: [u8], words: [u8]) -> Ends {
@@ -172,6 +239,16 @@ fn after_number(starts: Ends, line: [u8]) -> Ends {
   either(decimal, after_exponent(decimal, line))
 }
 
+fn after_overflow(starts: Ends, line: [u8]) -> Ends {
+  require starts.size == line.size + 1
+  claim result.size == starts.size
+  claim every to in 0..=line.size {
+    result[to] == any from in 0..=to { starts[from] and is_overflow(line, from, to) }
+  }
+
+  after_run(after_lead(starts, line), line, "*")
+}
+
 fn after_lead(starts: Ends, line: [u8]) -> Ends {
   require starts.size == line.size + 1
   claim result.size == starts.size
@@ -219,8 +296,18 @@ fn after_digits(starts: Ends, line: [u8]) -> Ends {
     result[to] == any from in 0..to { starts[from] and are_digits(line, from, to) }
   }
 
+  after_run(starts, line, digits)
+}
+
+fn after_run(starts: Ends, line: [u8], set: AsciiSet) -> Ends {
+  require starts.size == line.size + 1
+  claim result.size == starts.size
+  claim every to in 0..=line.size {
+    result[to] == any from in 0..to { starts[from] and every at in from..to { set.has(line[at]) } }
+  }
+
   var ends = List.filled(starts.size, false)
-  for at, byte in line { ends[at + 1] = digits.has(byte) and (starts[at] or ends[at]) }
+  for at, byte in line { ends[at + 1] = set.has(byte) and (starts[at] or ends[at]) }
 
   ends
 }
