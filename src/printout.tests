@@ -48,6 +48,37 @@ test "what else is left of a longer line isn't read" {
   expect lines("WEIGHT? 0.0\u{8}\u{8}\u{8}") == ["WEIGHT?"]
 }
 
+// Here ^ stands for an escape.
+fn shown(output: Str) -> List<Text> { lines(output.replace("^", "\u{1b}")) }
+
+test "going back along a row counts as backspacing does" {
+  (save, back) = each(("^[s", "^[u"), ("^7", "^8"), ("", "^[4`"))
+  after = each("", "2700 T", "27", "^[K")
+  expect shown("GM {save}2000 T{back}{after}") == shown("GM 2000 T{"\u{8}".repeat(6)}{after}")
+}
+
+test "a move to another row begins a new line" {
+  expect shown("A{each("^E", "^D", "^M", "^[e", "^[L", "^[S")}B") == ["A", "B"]
+  expect shown("A^[s\nB^[uC^[uD") == ["A", "B", "D"]
+}
+
+test "what's erased, deleted, inserted or repeated is followed" {
+  (output, line) = each(
+    ("GM 2000 T\r^[40X", ""),
+    ("GM 2000 T^[2J", ""),
+    ("GM 2000 T^[?2K", ""),
+    ("GM 2000 T^[M", ""),
+    ("GM 2000 T^[6D^[4X2700", "GM 2700 T"),
+    ("GM 12700 T^[7D^[P", "GM 2700 T"),
+    ("GM 700 T^[5D^[@2", "GM 2700 T"),
+    ("GM 700 T^[5D^[4h2^[4l", "GM 2700 T"),
+    ("GM 270^[1b T", "GM 2700 T"),
+    ("GM\t2000^[9`2700 T", "GM      2700 T"),
+    ("^[5;11HGM 2000^[5;14H2700 T", "GM 2700 T"),
+  )
+  expect shown(output).last() == line
+}
+
 test "a wild move of the cursor doesn't make a huge line" {
   move = "\u{1b}[{"9".repeat(each(3, 18, 19))}{each("C", "G")}"
   expect lines("A{move}{move}B")[0].size <= columns + 2
