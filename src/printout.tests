@@ -49,17 +49,17 @@ test "what else is left of a longer line isn't read" {
 }
 
 // Here ^ stands for an escape.
-fn shown(output: Str) -> List<Text> { lines(output.replace("^", "\u{1b}")) }
+fn escaped(output: Str) -> List<Text> { lines(output.replace("^", "\u{1b}")) }
 
 test "going back along a row counts as backspacing does" {
   (save, back) = each(("^[s", "^[u"), ("^7", "^8"), ("", "^[4`"))
   after = each("", "2700 T", "27", "^[K")
-  expect shown("GM {save}2000 T{back}{after}") == shown("GM 2000 T{"\u{8}".repeat(6)}{after}")
+  expect escaped("GM {save}2000 T{back}{after}") == escaped("GM 2000 T{"\u{8}".repeat(6)}{after}")
 }
 
 test "a move to another row begins a new line" {
-  expect shown("A{each("^E", "^D", "^M", "^[e", "^[L", "^[S")}B") == ["A", "B"]
-  expect shown("A^[s\nB^[uC^[uD") == ["A", "B", "D"]
+  expect escaped("A{each("^E", "^D", "^M", "^[e", "^[L", "^[S")}B") == ["A", "B"]
+  expect escaped("A^[s\nB^[uC^[uD") == ["A", "B", "D"]
 }
 
 test "what's erased, deleted, inserted or repeated is followed" {
@@ -76,7 +76,7 @@ test "what's erased, deleted, inserted or repeated is followed" {
     ("GM\t2000^[9`2700 T", "GM      2700 T"),
     ("^[5;11HGM 2000^[5;14H2700 T", "GM 2700 T"),
   )
-  expect shown(output).last() == line
+  expect escaped(output).last() == line
 }
 
 test "a wild move of the cursor doesn't make a huge line" {
@@ -94,6 +94,16 @@ type Stroke =
   | to_column(Columns)
   | erase_to_end
   | erase_line
+  | save(is_dec: Bool)
+  | restore(is_dec: Bool)
+  | to_position(Columns)
+  | tab
+  | erase(Columns)
+  | delete(Columns)
+  | insert(Columns)
+  | repeat(Glyph, Columns)
+  | set_inserting(Bool)
+  | color
 
 table Glyph | char: Char {
   one       | '1'
@@ -106,7 +116,13 @@ type Columns = Int where 1 <= it <= 4
 type Strokes = List<Stroke> where it.size <= 20
 
 // A model of one row of a screen, and the output that has led to it.
-type Screen { cells: [Char; 81] = [' '; 81], cursor: Int = 0, output: Text = "" }
+type Screen {
+  cells: List<Char> = List.filled(200, ' '),
+  cursor: Int = 0,
+  saved: Int = 0,
+  is_inserting: Bool = false,
+  output: Text = "\u{1b}7",
+}
 
 fn Screen.apply(edit self, stroke: Stroke) {
   (output, cursor) = match stroke {
@@ -118,23 +134,44 @@ fn Screen.apply(edit self, stroke: Stroke) {
     :to_column(column) => ("\u{1b}[{column}G", column - 1)
     :erase_to_end => ("\u{1b}[K", @cursor)
     :erase_line => ("\u{1b}[2K", @cursor)
+    :save(is_dec) => ("\u{1b}{if is_dec { "7" } else { "[s" }}", @cursor)
+    :restore(is_dec) => ("\u{1b}{if is_dec { "8" } else { "[u" }}", @saved)
+    :to_position(column) => ("\u{1b}[{column}`", column - 1)
+    :tab => ("\t", (@cursor + 1).round_up(8))
+    :erase(count) => ("\u{1b}[{count}X", @cursor)
+    :delete(count) => ("\u{1b}[{count}P", @cursor)
+    :insert(count) => ("\u{1b}[{count}@", @cursor)
+    :repeat(glyph, count) => ("{glyph.char}\u{1b}[{count}b", @cursor + 1 + count)
+    :set_inserting(is_on) => ("\u{1b}[4{if is_on { "h" } else { "l" }}", @cursor)
+    :color => ("\u{1b}[1;31m", @cursor)
   }
 
-  if stroke is :print(glyph) { @cells[@cursor] = glyph.char }
-  for at, edit cell in @cells {
-    if stroke is :erase_line or (stroke is :erase_to_end and at >= @cursor) { cell = ' ' }
+  match stroke {
+    :print(glyph) | :repeat(glyph, _) => for at in @cursor..cursor {
+      if @is_inserting { @cells.insert(at, glyph.char) } else { @cells[at] = glyph.char }
+    }
+    :erase_to_end => for at in @cursor..@cells.size { @cells[at] = ' ' }
+    :erase_line => for edit cell in @cells { cell = ' ' }
+    :erase(count) => for at in @cursor..@cursor + count { @cells[at] = ' ' }
+    :delete(count) => @cells.remove_range(@cursor, @cursor + count)
+    :insert(count) => for _ in 0..count { @cells.insert(@cursor, ' ') }
+    :save(_) => @saved = @cursor
+    :set_inserting(is_on) => @is_inserting = is_on
+    else => {}
   }
 
   @output.add(output)
   @cursor = max(cursor, 0)
 }
 
+fn Screen.text(self) -> Text { pattern.squeeze(@cells.map(cell => "{cell}").join("")) }
+
 test "however a line is edited, what's read is on the screen, and no figure is cut short" (
   strokes: Strokes,
 ) {
   var screen = Screen {}
   for stroke in strokes { screen.apply(stroke) }
-  shown = pattern.squeeze(screen.cells.map(cell => "{cell}").join(""))
+  shown = screen.text()
   line = pattern.squeeze(lines("{screen.output}{each("", "\r\n")}").join(" "))
 
   expect shown.starts_with(line.replace("\u{fffd}", ""))
@@ -144,4 +181,15 @@ test "however a line is edited, what's read is on the screen, and no figure is c
 
   // All of it is read, unless the cursor has been left before some of it.
   if screen.cells[screen.cursor..].all(cell => cell == ' ') { expect line == shown }
+}
+
+test "however a line is edited, all that its last character left on the screen is searched" (
+  strokes: Strokes,
+  afterward: List<Columns>,
+) {
+  var screen = Screen {}
+  for stroke in strokes + [:print(:letter)] { screen.apply(stroke) }
+  printed = read("{screen.output}{"\u{8}".repeat(afterward.sum())}{each("", "\u{1b}[2K")}\r\n")
+  texts = printed.lines + printed.drafts.map(draft => draft.text)
+  expect texts.any(text => pattern.squeeze(text) == screen.text())
 }

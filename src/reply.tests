@@ -51,6 +51,49 @@ test "a result has to be printed by the calculator, with one value" {
   expect read_line(lines_of("GM 9 M\nGM **** M", ["GM 9 M\r", "4\r"]), gm) == :missing
 }
 
+// Escape sequences of each form, with every last character.
+fn sequences() -> List<Text> {
+  finals = List.filled_by(63, at => Char(u8(64 + at)))
+  openings = ["[2", "[?2", "[2 ", "[2'", "[1;1;24;80$", "[?1049", ""]
+  openings.flat_map(opening => finals.map(last => "\u{1b}{opening}{last}"))
+}
+
+test "whatever sequence follows a figure, it only stands if that can't have changed the row" {
+  // By ECMA-48 and xterm's manual, these can erase, shift or repeat it from inside or beside it.
+  changing = [
+    "[2@",
+    "[2J",
+    "[2K",
+    "[2M",
+    "[2N",
+    "[2O",
+    "[2P",
+    "[2X",
+    "[2b",
+    "[?2J",
+    "[?2K",
+    "[2 @",
+    "[2 A",
+    "[2'}",
+    "[2'~",
+    "[1;1;24;80$x",
+    "[1;1;24;80$z",
+    "[1;1;24;80$\{",
+    "[?1049h",
+    "[?1049l",
+    "c",
+  ]
+  harmless = ["[2m", "[?2h", "[?2l", "[2n", "[2 q", "[2t"]
+  for sequence in sequences() {
+    lines = lines_of("GM 2000\u{1b}[2D{sequence}", [])
+    stands = read_line(lines, Pattern.parse("GM 2000")) is :values(_)
+    is_prompt = ends_with(lines, Prompt { name: "gm", lines: [Pattern.parse("GM 2000")] })
+    if changing.has(sequence[1..]) { expect not stands and not is_prompt }
+    if harmless.has(sequence[1..]) { expect stands and is_prompt }
+    expect lines.any(line => line.text == "GM 2000")
+  }
+}
+
 test "the echo of two figures with a tab between them isn't a result" {
   pair = Pattern.parse(`{gm} {kg}`)
   expect read_line(lines_of("900\t3.5\r\nNO SOLUTION", ["900\t3.5\r"]), pair) == :missing
