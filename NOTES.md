@@ -30,6 +30,8 @@ README.md lists the settled limits that can give a wrong result.
 12. **A case is never kept if its steps would now type other keys.** Nor is it if the edited
     description rejects its replies.
 13. **A complaint is found however its figure fills its field.**
+14. **A figure that was erased or written over within its row is never a result,** and never confirms
+    a clearing.
 
 ## Other rules
 - A known prompt out of turn, a complaint, and an expected line that's missing or has two different
@@ -72,9 +74,16 @@ README.md lists the settled limits that can give a wrong result.
 - With `--silence`, a question is only called unfamiliar once `--timeout` has run out.
 - A calculator is ended by SIGHUP, and a second later by SIGKILL, along with all that it started.
 - Its terminal is 80 by 24, with TERM=dumb. Colors are ignored, and a move to another row begins a new
-  line, so full-screen forms aren't supported.
+  line, so full-screen forms aren't supported. A move to a numbered row counts as one, unless the line
+  was begun by a move to that number. Tab stops are eight columns apart.
 - Text is rubbed out once it's backspaced over, erased or written over, and so is the rest of its line.
   But a figure that's only partly written over is no number, and has U+FFFD where the two parts meet.
+  The whole row, as the screen shows it, is still searched for complaints.
+- Going back along a row by `\e[u`, `\e8` or ``\e[14` `` counts as backspacing. Characters that are erased,
+  deleted, inserted or repeated are followed as on the screen, and clearing the screen erases the cursor's row.
+- An unknown escape sequence garbles any text that's already on its row. So does a repeat of over 80, or
+  shifting a row that's longer than that. A garbled line is never a prompt, a result or a confirmation. It
+  can still be a complaint, contradict a result, or leave a doubt that the calculator is clear.
 - Cells are trimmed, and rows with only blank cells are skipped. A case is set aside if a cell has a
   control character, if a cell is filled in but its step is skipped, or if an answer is over the
   4,095 bytes that a terminal's line holds.

@@ -195,7 +195,9 @@ Nothing warns of these, so check them for each calculator.
 | **The ship's data changes** in the same folder, or the calculator does. The saved results are still reported | Use a new output folder |
 | **A saved case is only checked again after an edit to the description,** and its lines aren't read afresh, even by a later version that reads the calculator better | Use a new output folder after an upgrade |
 | **A wait with a time limit counts as waiting.** A calculator that listens for a key while it pauses in the middle of a line has that half answered. So may one behind ssh, a container or an emulator | Pass `--silence`, with a time that's longer than any pause |
-| **Moves between rows aren't followed.** A result that's erased by moving up to it still counts | Use the calculator's plain or teletype mode, or list what it prints in the result's place as a complaint |
+| **Moves between rows aren't followed.** A result or a confirmation still counts if it's erased after the cursor has left its row, or after a move to a row by its number. Columns are miscounted after a wide character, or once a line has wrapped | Use the calculator's plain or teletype mode, or list what it prints in the result's place as a complaint |
+| **Words to the right of a cursor that has backspaced are dropped,** so `WEIGHT? ____ LB` can be taken for `WEIGHT?` | Check such a question on the calculator's own screen |
+| **A figure that overflows as anything but asterisks,** such as `####` or `NaN`, doesn't fit a complaint's number hole | Use a text hole, as in `WEIGHT{:text}T IGNORED` |
 | **No time is allowed for a late complaint.** One that comes after a case's last question has been accepted doesn't count against that case | Pass `--silence`, with a time that's longer than the delay |
 | **A line that's like an answer is passed over.** If a result is a bare number that the case also typed, for any of its items, another bare number in that reply is taken for it | Read the result from a line that has words too, or else check it in the transcript |
 | **`ITEMS ***` doesn't contradict `ITEMS 0`,** since it has no figure. So a calculator that prints both counts as clear | List `ITEMS ***` as a complaint |
@@ -208,9 +210,7 @@ Nothing warns of these, so check them for each calculator.
 The rules below are proved, except where they say otherwise. They rest on three jobs that are only tested:
 
 - reading your description and tables;
-- turning the calculator's output into lines, and marking which are echoes, prompts or rubbed out. Some
-  cursor moves are read wrongly, which can give a false result, hide a complaint or leak a weight
-  (bug 2 in [REVIEWS.md](REVIEWS.md));
+- turning the calculator's output into lines, and marking which are echoes, prompts, rubbed out or garbled;
 - matching a line against a prompt, `shows` or `banner`.
 
 **About what's typed:**
@@ -224,7 +224,7 @@ The rules below are proved, except where they say otherwise. They rest on three 
 - A prompt is only accepted once the calculator is reported to be waiting for keys, unless you pass
   `--silence`. Whether that report from /proc is right, and timing the silence, are only tested.
 - Nothing is typed if the calculator has printed more since its prompt.
-- The lines taken for a prompt fit that prompt and no other, and none is marked as an echo.
+- The lines taken for a prompt fit that prompt and no other, and none is marked as an echo or as garbled.
 
 **About items:**
 

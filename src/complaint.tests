@@ -279,6 +279,11 @@ test "so does one of several lines, and what's rubbed out can't split it" {
   expect rubbed_complaint_in(output, "NO\nROOM") == "NO ROOM"
 }
 
+test "so does one that's pieced together, or has an unknown sequence before, in or after it" {
+  output = each("ROOM\r^[3@NO", "XX ROOM^[1`NO", "WAIT^[ZNO ROOM", "NO ^[ZROOM", "NO ROOM^[ZOK")
+  expect complaint_in("{output.replace("^", "\u{1b}")}\nMENU?", "NO ROOM") == "NO ROOM"
+}
+
 test "rubbing out doesn't make a complaint of a longer line, or of an echo" {
   expect rubbed_complaint_in(each("BADGE< << << << << <", "B<BA<AD<DG<GE<E"), "BAD") is none
   expect rubbed_complaint_in("BAD<<<\nMENU?", "BAD", ["BAD"]) is none

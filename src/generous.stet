@@ -138,10 +138,21 @@ fn is_field(parts: [Part], at: Int) -> Bool {
 proof fn stays_unfilled(parts: [Part], done: Int, count: Int, line: [u8]) {
   require 0 <= done <= count <= parts.size
   require every to in 0..=line.size {
-    not can_fill(parts[..done], line, to, parts.get(done) is some(:hole(Hole { kind: :number, .. })))
+    not can_fill(
+      parts[..done],
+      line,
+      to,
+      parts.get(done) is some(:hole(Hole { kind: :number, .. })),
+    )
   }
+
   claim every to in 0..=line.size {
-    not can_fill(parts[..count], line, to, parts.get(count) is some(:hole(Hole { kind: :number, .. })))
+    not can_fill(
+      parts[..count],
+      line,
+      to,
+      parts.get(count) is some(:hole(Hole { kind: :number, .. })),
+    )
   }
 
   if done < count { stays_unfilled(parts, done, count - 1, line) }
@@ -167,7 +178,9 @@ fn after_words_between(starts: Ends, line: [u8], words: [u8], fields: Fields) ->
   require starts.size == line.size + 1
   claim result.size == starts.size
   claim every to in 0..=line.size {
-    result[to] == any from in 0..=to { starts[from] and spells_between(words, fields, line, from, to) }
+    result[to] == any from in 0..=to {
+      starts[from] and spells_between(words, fields, line, from, to)
+    }
   }
 
   ends = after_words_before(starts, line, words, fields.after)
@@ -179,7 +192,9 @@ fn after_words_before(starts: Ends, line: [u8], words: [u8], is_before_field: Bo
   require starts.size == line.size + 1
   claim result.size == starts.size
   claim every to in 0..=line.size {
-    result[to] == any from in 0..=to { starts[from] and spells_before(words, is_before_field, line, from, to) }
+    result[to] == any from in 0..=to {
+      starts[from] and spells_before(words, is_before_field, line, from, to)
+    }
   }
 
   ends = after_words(starts, line, words)
@@ -303,7 +318,9 @@ fn after_run(starts: Ends, line: [u8], set: AsciiSet) -> Ends {
   require starts.size == line.size + 1
   claim result.size == starts.size
   claim every to in 0..=line.size {
-    result[to] == any from in 0..to { starts[from] and every at in from..to { set.has(line[at]) } }
+    result[to] == any from in 0..to {
+      starts[from] and every at in from..to { set.has(line[at]) }
+    }
   }
 
   var ends = List.filled(starts.size, false)

@@ -6,7 +6,7 @@ import tasks
 import ./calculator { Calculator }
 import ./description { Prompt }
 import ./pattern { Pattern }
-import ./printout
+import ./printout { Cursor }
 import ./reply { Line }
 
 pub data Patience {
@@ -35,6 +35,7 @@ pub data Heard {
   // Those and what was rubbed out, which are all searched for complaints.
   seen: List<Line>,
   ending: Ending,
+  cursor: Cursor,
 }
 
 // What's left for one answer's reply, including any further pages of it.
@@ -63,13 +64,14 @@ spec fn received_bytes() -> [u8] {
   })
 }
 
-// `so_far` is what has already been received.
+// `so_far` is what has already been received, since the cursor was at `cursor`.
 pub fn listen(
   prompts: [Prompt],
   banner: [Pattern],
   typed: [Text],
   patience: Patience,
   edit allowance: Allowance,
+  cursor: Cursor = Cursor {},
   so_far: [u8] = [],
 ) -> Heard {
   // A prompt is only reported if the calculator is reading, and has printed nothing more.
@@ -84,7 +86,7 @@ pub fn listen(
 
   // However the reply ends, no byte of it is left out of what's read and searched.
   claim if succeeds {
-    last interpret(output, _, _, _) returned heard
+    last interpret(output, _, _, _, _) returned heard
       and output == so_far + received_bytes()
       and identical(heard.seen, result.seen)
       and identical(heard.lines, result.lines)
@@ -108,7 +110,7 @@ pub fn listen(
       // It may have printed the rest of its question just before it began to read.
       received = Calculator.receive(0s)
       if received is :nothing {
-        heard = interpret(output, prompts, banner, typed)
+        heard = interpret(output, cursor, prompts, banner, typed)
         if heard.ending is not :unfamiliar { return heard }
         if patience.silence is none and Clock.monotonic() - quiet_since >= second_look {
           return heard
@@ -121,11 +123,11 @@ pub fn listen(
       :nothing => {}
       :timed_out | :canceled => fail Interrupted {}
       :malformed => return Heard {
-        ..interpret(output, prompts, banner, typed),
+        ..interpret(output, cursor, prompts, banner, typed),
         ending: :ended("lost its terminal"),
       }
       :ended(how) => return Heard {
-        ..interpret(output, prompts, banner, typed),
+        ..interpret(output, cursor, prompts, banner, typed),
         ending: :ended(how),
       }
       :output(bytes) => {
@@ -136,11 +138,11 @@ pub fn listen(
     }
 
     if allowance.bytes < 0 {
-      return Heard { ..interpret(output, prompts, banner, typed), ending: :runaway }
+      return Heard { ..interpret(output, cursor, prompts, banner, typed), ending: :runaway }
     }
 
     if Clock.monotonic() >= allowance.deadline {
-      heard = interpret(output, prompts, banner, typed)
+      heard = interpret(output, cursor, prompts, banner, typed)
       ending = ending_when_late(heard, patience, Clock.monotonic() - quiet_since)
       return Heard { ..heard, ending }
     }
@@ -156,8 +158,14 @@ fn seems_to_wait(patience: Patience, quiet: Duration) -> Bool {
 }
 
 // Takes the output to end with a question.
-fn interpret(output: [u8], prompts: [Prompt], banner: [Pattern], typed: [Text]) -> Heard {
-  printed = printout.read(output)
+fn interpret(
+  output: [u8],
+  cursor: Cursor,
+  prompts: [Prompt],
+  banner: [Pattern],
+  typed: [Text],
+) -> Heard {
+  printed = printout.read(output, cursor)
   unmarked = reply.mark_echoes(printed, typed)
   var seen = unmarked, ending = Ending.unfamiliar
   lines = seen.filter(line => not line.is_fleeting)
@@ -170,7 +178,7 @@ fn interpret(output: [u8], prompts: [Prompt], banner: [Pattern], typed: [Text]) 
   }
 
   reply.mark_banner(edit seen, banner)
-  Heard { printed: printed.lines, unmarked, lines, seen, ending }
+  Heard { printed: printed.lines, unmarked, lines, seen, ending, cursor: printed.cursor }
 }
 
 // When only silence can be judged, a long calculation looks just like an unfamiliar question. So

@@ -6,7 +6,7 @@ expect lines("A\r\n\r\n B? ") == ["A", "", " B?"]
 expect lines("ENTER VCG\r\n") == ["ENTER VCG", ""]
 expect lines("A\r\r\n10%\r20%\u{c}DONE\r") == ["A", "20%", "DONE"]
 expect lines("\u{1b}[1;33mW\u{8}WEIGHT\u{1b}[0m\u{1b}(B?\u{7}\u{0}") == ["WEIGHT?"]
-expect lines("A\u{1b}[5;1HB\u{1b}[2CC\tD\u{1b}[3") == ["A", "B  C D"]
+expect lines("A\u{1b}[5;1HB\u{1b}[2CC\tD\u{1b}[3") == ["A", "B  C    D"]
 expect lines("\u{1b}]0;CHOICE?\u{7}A\u{1b}]0;title\u{1b}\\B") == ["AB"]
 expect lines([0xc9, 'A', 0xc2, 0x9b]) == ["\u{fffd}A\u{fffd}"]
 
@@ -21,7 +21,8 @@ fn drafts(output: Str) -> List<Text> {
 }
 
 test "a line is kept as it was before each rubbing out" {
-  expect drafts(each("A\nBAD<<<OK", "A\nBAD< << << <", "A\nBAD<<<   <<<")) == ["1:BAD"]
+  expect drafts("A\nBAD<<<OK") == ["1:BAD", "1:OKD"]
+  expect drafts(each("A\nBAD< << << <", "A\nBAD<<<   <<<")) == ["1:BAD"]
   expect drafts("1%<<2%<<3%\n<") == ["0:1%", "0:2%"]
 }
 
@@ -33,7 +34,7 @@ test "a backspace rubs out a whole character" {
 
 test "drafts beyond the limit are known to be missing" {
   output = "ABC\u{8}D\u{8}"
-  expect not read(output, 6).lacks_drafts and read(output, 5).lacks_drafts
+  expect not read(output, draft_limit: 6).lacks_drafts and read(output, draft_limit: 5).lacks_drafts
 }
 
 test "a figure that's partly written over is marked, and its newest part is a draft" {
@@ -72,6 +73,7 @@ test "what's erased, deleted, inserted or repeated is followed" {
     ("GM 12700 T^[7D^[P", "GM 2700 T"),
     ("GM 700 T^[5D^[@2", "GM 2700 T"),
     ("GM 700 T^[5D^[4h2^[4l", "GM 2700 T"),
+    ("GM ^[4h2\u{8}2\r", "GM 22"),
     ("GM 270^[1b T", "GM 2700 T"),
     ("GM\t2000^[9`2700 T", "GM      2700 T"),
     ("^[5;11HGM 2000^[5;14H2700 T", "GM 2700 T"),
@@ -84,6 +86,18 @@ test "a wild move of the cursor doesn't make a huge line" {
   expect lines("A{move}{move}B")[0].size <= columns + 2
 }
 
+test "nor does a wild repeat or insertion, whose line is garbled" {
+  printed = read("AB\u{8}\u{1b}[65535{each("b", "@")}")
+  expect printed.lines[0].size <= columns + 2 and printed.garbled.has(0)
+}
+
+test "a reply goes on from where the last one left the cursor" {
+  asked = read("WEIGHT? \u{1b}7\u{1b}[4h").cursor
+  expect read("GM 1\u{8}2", asked).lines == ["GM 21"]
+  expect read("GM 2000\u{1b}[12`\u{1b}[K", asked).lines == ["GM"]
+  expect read("WAIT\u{1b}8\u{1b}[KGM 2", asked).lines == ["GM 2"]
+}
+
 // What a calculator can do within one line.
 type Stroke =
   | print(Glyph)
@@ -93,6 +107,7 @@ type Stroke =
   | right(Columns)
   | to_column(Columns)
   | erase_to_end
+  | erase_to_cursor
   | erase_line
   | save(is_dec: Bool)
   | restore(is_dec: Bool)
@@ -133,6 +148,7 @@ fn Screen.apply(edit self, stroke: Stroke) {
     :right(count) => ("\u{1b}[{count}C", @cursor + count)
     :to_column(column) => ("\u{1b}[{column}G", column - 1)
     :erase_to_end => ("\u{1b}[K", @cursor)
+    :erase_to_cursor => ("\u{1b}[1K", @cursor)
     :erase_line => ("\u{1b}[2K", @cursor)
     :save(is_dec) => ("\u{1b}{if is_dec { "7" } else { "[s" }}", @cursor)
     :restore(is_dec) => ("\u{1b}{if is_dec { "8" } else { "[u" }}", @saved)
@@ -151,6 +167,7 @@ fn Screen.apply(edit self, stroke: Stroke) {
       if @is_inserting { @cells.insert(at, glyph.char) } else { @cells[at] = glyph.char }
     }
     :erase_to_end => for at in @cursor..@cells.size { @cells[at] = ' ' }
+    :erase_to_cursor => for at in 0..=@cursor { @cells[at] = ' ' }
     :erase_line => for edit cell in @cells { cell = ' ' }
     :erase(count) => for at in @cursor..@cursor + count { @cells[at] = ' ' }
     :delete(count) => @cells.remove_range(@cursor, @cursor + count)

@@ -16,6 +16,8 @@ pub data Line {
   is_fleeting: Bool = false,
   // Whether it's listed as the calculator's banner, and came before the first step's keys.
   is_banner: Bool = false,
+  // Whether an unknown escape sequence may have changed it, so that it's no prompt or result.
+  is_garbled: Bool = false,
 }
 
 // Whether it opens the reply, and has nothing but the latest answer.
@@ -38,7 +40,9 @@ pub fn mark_echoes(printed: Printout, typed: [Text]) -> List<Line> {
     // A key that's pressed without Enter is echoed on the same line as what follows it.
     echo_size = if is_opening { leading_echo_size(lower, latest) } else { 0 }
     runs_on = row == 0 and echo_size > 0
-    lines.push(Line { text, may_be_echo: runs_on or echoes.has(lower), echo_size, is_fleeting })
+    may_be_echo = runs_on or echoes.has(lower)
+    is_garbled = printed.garbled.has(row)
+    lines.push(Line { text, may_be_echo, echo_size, is_fleeting, is_garbled })
     if not is_fleeting { is_opening = false }
   }
 
@@ -74,7 +78,9 @@ fn in_order(printed: Printout) -> List<(Size, Str, Bool)> {
 spec fn is_showing(lines: [Line], prompt: Prompt) -> Bool {
   start = lines.size - prompt.lines.size
   start >= 0 and every at in 0..prompt.lines.size {
-    not lines[start + at].may_be_echo and prompt.lines[at].matches(lines[start + at].text)
+    not lines[start + at].may_be_echo
+      and not lines[start + at].is_garbled
+      and prompt.lines[at].matches(lines[start + at].text)
   }
 }
 
@@ -85,7 +91,7 @@ pub fn ends_with(lines: [Line], prompt: Prompt) -> Bool {
   if start < 0 { return false }
   for at, expected in prompt.lines {
     line = lines[start + at]
-    if line.may_be_echo or not expected.matches(line.text) { return false }
+    if line.may_be_echo or line.is_garbled or not expected.matches(line.text) { return false }
   }
 
   true
@@ -137,24 +143,31 @@ pub type Reading = values(List<Value>) | missing | conflicting
 
 // Looks for an expected line. It may be printed twice, but not with different values.
 pub fn read_line(lines: [Line], expected: Pattern) -> Reading {
-  // The values come from a line of the calculator's own, and no such line has others.
+  // The values come from a line of the calculator's own that isn't garbled, and no line of its own
+  // has others.
   claim if result is :values(values) {
-    any line in lines { not line.may_be_echo and expected.read(line.text) == values }
+    any line in lines {
+      not line.may_be_echo and not line.is_garbled and expected.read(line.text) == values
+    }
       and every line in lines {
         if not line.may_be_echo and expected.read(line.text) is some(shown) { shown == values }
       }
   }
 
-  claim (result is :missing)
-    == every line in lines { line.may_be_echo or expected.read(line.text) is none }
-
-  var found: List<Value>? = none
-  for line in lines {
-    if line.may_be_echo { continue }
-    values = expected.read(line.text) else continue
-    if found is some(earlier) and earlier != values { return :conflicting }
-    found = values
+  claim (result is :missing) == every line in lines {
+    line.may_be_echo or line.is_garbled or expected.read(line.text) is none
   }
 
-  if found is some(values) { :values(values) } else { :missing }
+  sure = lines.first_where(line => {
+    not line.may_be_echo and not line.is_garbled and expected.read(line.text) is not none
+  }) else return :missing
+
+  values = expected.read(sure.text) else panic("it has just been read")
+  for line in lines {
+    if not line.may_be_echo and expected.read(line.text) is some(shown) and shown != values {
+      return :conflicting
+    }
+  }
+
+  :values(values)
 }

@@ -85,13 +85,19 @@ test "whatever sequence follows a figure, it only stands if that can't have chan
   ]
   harmless = ["[2m", "[?2h", "[?2l", "[2n", "[2 q", "[2t"]
   for sequence in sequences() {
-    lines = lines_of("GM 2000\u{1b}[2D{sequence}", [])
-    stands = read_line(lines, Pattern.parse("GM 2000")) is :values(_)
-    is_prompt = ends_with(lines, Prompt { name: "gm", lines: [Pattern.parse("GM 2000")] })
+    seen = lines_of("GM 2345\u{1b}[2D{sequence}", [])
+    lines = seen.filter(line => not line.is_fleeting)
+    stands = read_line(lines, Pattern.parse("GM 2345")) is :values(_)
+    is_prompt = ends_with(lines, Prompt { name: "gm", lines: [Pattern.parse("GM 2345")] })
     if changing.has(sequence[1..]) { expect not stands and not is_prompt }
     if harmless.has(sequence[1..]) { expect stands and is_prompt }
-    expect lines.any(line => line.text == "GM 2000")
+    expect seen.any(line => line.text == "GM 2345")
   }
+}
+
+test "a garbled line still hides an earlier prompt, and contradicts an earlier result" {
+  expect prompt_in("WEIGHT (T)?\nIN POUNDS?\u{1b}[Z") is none
+  expect read_line(lines_of("GM 1\nGM 2\u{1b}[Z", []), Pattern.parse(`GM {gm}`)) == :conflicting
 }
 
 test "the echo of two figures with a tab between them isn't a result" {

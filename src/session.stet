@@ -9,6 +9,7 @@ import ./evidence { Page, Recorder }
 import ./keys
 import ./listener { Allowance, Heard, Interrupted, Patience }
 import ./pattern { Pattern }
+import ./printout { Cursor }
 import ./reply { Line }
 
 pub type Position = stopped | prompt(name: Text) | unfamiliar(question: Text)
@@ -29,6 +30,7 @@ pub type Session {
   banner: List<Pattern> = [],
   // The answers in this case so far, whose echoes may come back.
   typed: List<Text> = [],
+  cursor: Cursor = Cursor {},
   pub readonly transcript: Text = "",
   pub recorder: Recorder = Recorder.new(),
 }
@@ -46,11 +48,14 @@ pub fn Session.restart(edit self) {
   claim identical(@seen, all_pages())
 
   // All that's excused in it is the banner that the user listed.
-  claim before listener.listen(_, banner, _, _, _, _) { identical(banner, old @description.banner) }
+  claim before listener.listen(_, banner, _, _, _, _, _) {
+    identical(banner, old @description.banner)
+  }
 
   @position = :stopped
   @seen.clear()
   @banner = @description.banner
+  @cursor = Cursor {}
   @recorder.begin_phase(:start)
   @recorder.begin_reply()
 
@@ -105,7 +110,7 @@ pub fn Session.answer(edit self, answer: Str) -> List<Line> {
   }
 
   // Once an answer has been typed, the banner excuses nothing.
-  claim before listener.listen(_, banner, _, _, _, _) {
+  claim before listener.listen(_, banner, _, _, _, _, _) {
     banner.is_empty() or (identical(banner, old @banner) and not Calculator.send called)
   }
 
@@ -127,7 +132,7 @@ fn Session.press(edit self, answer: Str) {
 
   // What it has printed is heard out from its first byte, in case it's a complaint.
   claim not Calculator.receive returned :output(_) or listener.listen called
-  claim before listener.listen(_, _, _, _, _, so_far) {
+  claim before listener.listen(_, _, _, _, _, _, so_far) {
     last Calculator.receive returned :output(bytes) and bytes == so_far
   }
 
@@ -136,7 +141,15 @@ fn Session.press(edit self, answer: Str) {
     :output(bytes) => {
       var allowance = Allowance.new(@patience)
       @record(
-        listener.listen(@description.prompts, @banner, @typed, @patience, edit allowance, bytes)
+        listener.listen(
+          @description.prompts,
+          @banner,
+          @typed,
+          @patience,
+          edit allowance,
+          @cursor,
+          bytes,
+        )
       )
       fail @give_up("the calculator printed more after it had asked its question")
     }
@@ -179,7 +192,8 @@ fn Session.await_question(edit self) -> List<Line> {
       heard_no_complaint(@description.complaints)
     }
 
-    heard = listener.listen(@description.prompts, @banner, @typed, @patience, edit allowance)
+    heard =
+      listener.listen(@description.prompts, @banner, @typed, @patience, edit allowance, @cursor)
     @record(heard)
     lines.extend(heard.lines)
     match heard.ending {
@@ -205,7 +219,8 @@ const passed_over = "(passed over as a possible echo)"
 
 fn Session.last_words(self, lines: [Line]) -> Text {
   if reply.doubtful_echo(lines, @typed) is some(line) { return "{line} {passed_over}" }
-  lines.last_where(line => not line.may_be_echo)?.text else "(nothing was printed)"
+  last = lines.last_where(line => not line.may_be_echo) else return "(nothing was printed)"
+  if last.is_garbled { "{last.text} (with an unknown escape sequence)" } else { last.text }
 }
 
 fn Session.describe_hang(self, showing: Text?, lines: [Line]) -> Text {
@@ -238,6 +253,7 @@ fn Session.record(edit self, heard: Heard) {
 
   proof complaint.survives_joining(@seen, heard.seen, @description.complaints)
   @seen.extend(heard.seen)
+  @cursor = heard.cursor
   @recorder.add_page(Page { keys: @typed.last() else "", lines: heard.unmarked })
   for at, line in heard.printed {
     if line.is_empty() and at == heard.printed.size - 1 { continue }

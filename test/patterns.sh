@@ -108,3 +108,8 @@ try "$complained $(eval "$ones") IS FULL" "$ones; echo ' IS FULL'"
 spin="yes \"\$(printf '\\b/\\b-')\" | tr -d '\\n' | head -c"
 try finished,3650, "printf %080d 1; $spin 1048000; echo"
 try 'set aside,,the calculator printed without end' "printf %0500000d 1; $spin 500000; echo"
+
+# Nor may the whole of an endless line be shifted again and again.
+shift="yes \"\$(printf '\\033[@\\033[P')\" | tr -d '\\n' | head -c"
+try finished,3650, "printf '%060d\\r' 1; $shift 1047996; echo"
+try 'set aside,,the calculator printed without end' "printf '%0500000d\\r' 1; $shift 499998; echo"

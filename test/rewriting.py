@@ -28,5 +28,5 @@ for printed, outcome in [
     expect([outcome])
 
 # With no echo, a reply goes on along its question's row, so its columns count from there.
-write([700], {"Z": "stty -echo; echo; echo 'ITEMS 0'", "R": r"printf 'DISPLACEMENT 2000 T\e[20`2700 T\n'"})
+write([700], {"W": "printf 'WEIGHT? '; read -r t; stty -echo", "R": r"printf 'DISPLACEMENT 2000 T\e[20`2700 T\n'"})
 expect(["2700"])
