@@ -125,6 +125,64 @@ test "however programs are chained, the first only counts if each is waiting for
   expect is_reading_terminal(:x86, 70) == chain.all(((_, doing)) => doing is :waiting)
 }
 
+// The ways for a wrapper to wait for its descriptor 3, whose lists are in `wrappers_memory`.
+table Way | syscall: Str {
+  read    | "0 0x3 0x7ffd 0x1"
+  recv    | "45 0x3 0x7ffd 0x1"
+  select  | "270 0x4 0x8 0x0"
+  poll    | "7 0x10 0x2 0xffffffff"
+  epoll   | "232 0x9 0x7f 0x4"
+}
+
+// At 8 is select's set of just 3. At 16 is poll's list, to read 5 and 3, and at 32 one to write 3.
+const wrappers_memory: [u8] = [
+  0, 0, 0, 0, 0, 0, 0, 0, 8, 0, 0, 0, 0, 0, 0, 0,
+  5, 0, 0, 0, 1, 0, 0, 0, 3, 0, 0, 0, 1, 0, 0, 0,
+  3, 0, 0, 0, 4, 0, 0, 0,
+]
+
+// It may be asleep in the same calls, for a time or for something else.
+table Pause     | syscall: Str {
+  sleep         | "230 0x0 0x0"
+  running       | "running"
+  child         | "61 0xffffffff 0x7ffd"
+  other_read    | "0 0x5 0x7ffd 0x1"
+  empty_select  | "270 0x0 0x0 0x0"
+  narrow_select | "270 0x3 0x8 0x0"
+  other_poll    | "7 0x10 0x1 0x46"
+  writing_poll  | "7 0x20 0x1 0x46"
+}
+
+data Wrapper { is_socket: Bool, way: Way, pause: Pause? }
+
+test "whatever wraps its output and its errors, it only counts if each wrapper is waiting" (
+  on_output: Wrapper?,
+  on_error: Wrapper?,
+  is_fed_by_socket: Bool,
+) {
+  add_process(70, "0 0x0 0x7ffd 0x1", children: "71 72 73")
+  add_process(71, "0 0x0 0x7ffd 0x1")
+  if is_fed_by_socket { open_file(71, 0, Link.socket.mount, 300, for_both) }
+  for (stream, wrapped) in [(1, on_output), (2, on_error)] {
+    wrapper = wrapped else continue
+    (pid, inode) = (71 + stream, 100 * stream)
+    add_process(pid, wrapper.pause?.syscall else wrapper.way.syscall)
+    Fs.files["/proc/{pid}/task/{pid}/mem"] = wrappers_memory
+    Fs.files["/proc/{pid}/task/{pid}/fdinfo/9"] = "{epoll}tfd: 3 events: 19 data: 0\n".bytes
+    if wrapper.is_socket {
+      open_file(71, stream, Link.socket.mount, inode, for_both)
+      open_file(pid, 3, Link.socket.mount, inode + 50, for_both)
+    } else {
+      open_pipe(71, stream, inode, for_writing)
+      open_pipe(pid, 3, inode, for_reading)
+    }
+  }
+
+  // If the calculator reads the terminal itself, nothing else does.
+  if not is_fed_by_socket { add_process(70, "61 0x47 0x7ffd", children: "71 72 73") }
+  expect is_reading_terminal(:x86, 70) == (on_output?.pause is none and on_error?.pause is none)
+}
+
 test "a relay doesn't count while one of its threads is passing output on" {
   state = each("S", "R")
   add_process(70, "0 0x0 0x7ffd 0x1", children: "71 72")

@@ -50,8 +50,17 @@ calc.wait()
 POUNDS = "unfamiliar question in place of weight: WEIGHT? IN POUNDS?"
 for link, way, *streams in [
     ("pipe", "read", "stderr"),
+    ("pipe", "Select", "stdout", "stderr"),
+    ("pipe", "Poll", "stderr", "stdout"),
     ("socket", "read", "stdout"),
+    ("socket", "recv", "stderr"),
+    ("socket", "read", "stderr", "stdout"),
+    ("socket", "Epoll", "stdout", "stderr"),
 ]:
     stream = 2 if streams[-1] == "stderr" else 1
     write([700, 700], {"W": f"""printf "WEIGHT? $units" >&{stream}; read -r t; s=$t units='IN POUNDS? '"""})
     expect(["2700", POUNDS], "python3", "wrap.py", link, way, *streams)
+
+# One that never reads its pipe has nothing to pass on.
+write([700])
+expect(["2700"], "python3", "wrap.py", "pipe", "never", "stderr")
