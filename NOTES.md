@@ -69,8 +69,10 @@ README.md lists the settled limits that can give a wrong result.
   end, in case it's a complaint. Lines of over 80 columns that are rubbed out and redrawn count as a
   hang once their versions add up to 40 MiB.
 - A calculator only counts as waiting if these helpers are seen to wait too: one whose input it writes
-  by a pipe, one that reads its output, and one whose input is a socket or a second terminal. With that
-  last kind, no helper may be running at that moment. If such a helper polls, it needs `--silence`.
+  by a pipe, one that reads its standard output or error, and one whose input is a socket or a second
+  terminal. With that last kind, no helper may be running at that moment. A wrapper that leaves a pipe
+  unread while it just waits for the calculator to end is let off. If such a helper keeps looking, and never
+  sleeps until there's input, it needs `--silence`.
 - With `--silence`, a question is only called unfamiliar once `--timeout` has run out.
 - A calculator is ended by SIGHUP, and a second later by SIGKILL, along with all that it started.
 - Its terminal is 80 by 24, with TERM=dumb. Colors are ignored, and a move to another row begins a new

@@ -178,7 +178,8 @@ Cases that were saved by a version without this still resume, but run once more 
 asks Linux, through /proc, whether the calculator is asleep waiting for its terminal, and only then
 looks at the text. It doesn't matter how long the line stalls. In a pipeline such as `cat | calc` or
 `calc | tee log`, each program has to be waiting for the one before it. So does one that the command
-starts behind a socket or a second terminal, though a relay that holds output back can still mislead.
+starts behind a socket or a second terminal, and a wrapper that reads the calculator's standard output
+or error, by a pipe or a socket.
 
 That doesn't work if the calculator runs elsewhere, as through ssh, a container or an emulator, or if
 it polls its keyboard or listens to it while it prints or pauses. Those seem to wait either always or
@@ -194,7 +195,8 @@ Nothing warns of these, so check them for each calculator.
 |-|-|
 | **The ship's data changes** in the same folder, or the calculator does. The saved results are still reported | Use a new output folder |
 | **A saved case is only checked again after an edit to the description,** and its lines aren't read afresh, even by a later version that reads the calculator better | Use a new output folder after an upgrade |
-| **A wait with a time limit counts as waiting.** A calculator that listens for a key while it pauses in the middle of a line has that half answered. So may one behind ssh, a container or an emulator | Pass `--silence`, with a time that's longer than any pause |
+| **A wait with a time limit counts as waiting.** A calculator that listens for a key while it pauses in the middle of a line has that half answered. So may one behind ssh, a container or an emulator, or a Go program that opens /dev/tty | Pass `--silence`, with a time that's longer than any pause |
+| **A wrapper that listens while it pauses can't be told from one that waits.** So half a question can be answered, or a complaint missed, if it holds output back by a timer, as Node, Go and asyncio programs do, or in a thread that doesn't do the reading, or while it calls select or poll on anything. The same goes for one that reads by a second terminal, or that reads by a socket and waits on a spare one too | Pass `--silence`, with a time that's longer than any pause |
 | **Moves between rows aren't followed.** A result or a confirmation still counts if it's erased after the cursor has left its row, or after a move to a row by its number. Columns are miscounted after a wide character, or once a line has wrapped | Use the calculator's plain or teletype mode, or list what it prints in the result's place as a complaint |
 | **Words to the right of a cursor that has backspaced are dropped,** so `WEIGHT? ____ LB` can be taken for `WEIGHT?` | Check such a question on the calculator's own screen |
 | **A figure that overflows as anything but asterisks,** such as `####` or `NaN`, doesn't fit a complaint's number hole | Use a text hole, as in `WEIGHT{:text}T IGNORED` |

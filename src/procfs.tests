@@ -75,7 +75,8 @@ test "the reader may be a child of a wrapper script" {
 
 test "a reader that feeds a pipeline only counts if all of that is waiting" {
   (reads, sleeps) = ("0 0x0 0x7ffd 0x1", "230 0x0 0x0")
-  (middle, last) = (each(reads, "running"), each(reads, sleeps, "0 0x5 0x7f"))
+  (middle, last) =
+    (each(reads, "running"), each(reads, sleeps, "0 0x5 0x7f", "7 0x7f 0x1", "270 0x6 0x7f"))
   add_process(70, reads, children: "71 72")
   open_pipe(70, each(1, 4), 101, for_writing)
   add_process(71, middle)
@@ -125,7 +126,7 @@ test "however programs are chained, the first only counts if each is waiting for
   expect is_reading_terminal(:x86, 70) == chain.all(((_, doing)) => doing is :waiting)
 }
 
-// The ways for a wrapper to wait for its descriptor 3, whose lists are in `wrappers_memory`.
+// The ways for a wrapper to wait for its descriptor 3.
 table Way | syscall: Str {
   read    | "0 0x3 0x7ffd 0x1"
   recv    | "45 0x3 0x7ffd 0x1"
@@ -133,13 +134,6 @@ table Way | syscall: Str {
   poll    | "7 0x10 0x2 0xffffffff"
   epoll   | "232 0x9 0x7f 0x4"
 }
-
-// At 8 is select's set of just 3. At 16 is poll's list, to read 5 and 3, and at 32 one to write 3.
-const wrappers_memory: [u8] = [
-  0, 0, 0, 0, 0, 0, 0, 0, 8, 0, 0, 0, 0, 0, 0, 0,
-  5, 0, 0, 0, 1, 0, 0, 0, 3, 0, 0, 0, 1, 0, 0, 0,
-  3, 0, 0, 0, 4, 0, 0, 0,
-]
 
 // It may be asleep in the same calls, for a time or for something else.
 table Pause     | syscall: Str {
@@ -149,8 +143,7 @@ table Pause     | syscall: Str {
   other_read    | "0 0x5 0x7ffd 0x1"
   empty_select  | "270 0x0 0x0 0x0"
   narrow_select | "270 0x3 0x8 0x0"
-  other_poll    | "7 0x10 0x1 0x46"
-  writing_poll  | "7 0x20 0x1 0x46"
+  empty_poll    | "7 0x10 0x0 0x46"
 }
 
 data Wrapper { is_socket: Bool, way: Way, pause: Pause? }
@@ -167,7 +160,6 @@ test "whatever wraps its output and its errors, it only counts if each wrapper i
     wrapper = wrapped else continue
     (pid, inode) = (71 + stream, 100 * stream)
     add_process(pid, wrapper.pause?.syscall else wrapper.way.syscall)
-    Fs.files["/proc/{pid}/task/{pid}/mem"] = wrappers_memory
     Fs.files["/proc/{pid}/task/{pid}/fdinfo/9"] = "{epoll}tfd: 3 events: 19 data: 0\n".bytes
     if wrapper.is_socket {
       open_file(71, stream, Link.socket.mount, inode, for_both)

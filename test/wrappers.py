@@ -4,8 +4,8 @@ from pathlib import Path
 
 from ship import expect, write
 
-IGNORED = "the calculator complained: *** WEIGHT IGNORED"
-
+# The complaint is passed on after the menu, and so comes on its row.
+IGNORED = "unfamiliar question in place of menu: MENU? *** WEIGHT IGNORED"
 write([700, 1650], {"W": """printf 'WEIGHT? '; read -r t
   if [ "$t" -gt 1500 ]; then echo '*** WEIGHT IGNORED' >&2; else s=$((s + t)); fi"""})
 Path("wrap.sh").write_text(r"""exec 3>&1
