@@ -6,6 +6,12 @@ import ./stabcalc { Action, Percent, Stabcalc }
 // One line that was typed, and the last line that was on the screen then.
 pub data Exchange { question: Text, answer: Text }
 
+// How a calculator that takes keys one at a time shows its field after each.
+pub type Showing = nothing | key | star | backspaced | redrawn | padded
+
+// It moves on by itself once it's full.
+pub data Field { width: Int, showing: Showing }
+
 pub type FakeCalculator {
   pub temper: Percent = 0,
   pub seed: Int = 0,
@@ -13,12 +19,16 @@ pub type FakeCalculator {
   pub next_replies: List<List<Action>> = [],
   pub is_missing: Bool = false,
   pub has_echo: Bool = true,
+  // With this, it takes keys one at a time.
+  pub field: Field? = none,
   pub exchanges: List<Exchange> = [],
   pub starts: Int = 0,
   pub running: Stabcalc? = none,
   pub pending: List<Action> = [],
   pause_end: MonotonicTime? = none,
   screen: Text = "",
+  question: Text = "",
+  entry: Text = "",
 }
 
 pub fn FakeCalculator.new(temper: Percent = 0, seed: u16 = 0) -> FakeCalculator {
@@ -32,6 +42,37 @@ pub fn FakeCalculator.scripted(next_replies: List<List<Action>>) -> FakeCalculat
 fn FakeCalculator.play(edit self, usual: List<Action>) {
   scripted: List<Action> = if @next_replies.is_empty() { [] } else { @next_replies.remove(0) }
   @pending.extend(if scripted.is_empty() { usual } else { scripted })
+}
+
+fn FakeCalculator.echo(edit self, text: Text) { @pending.push(:print(text)) }
+
+fn FakeCalculator.submit(edit self, answer: Str) {
+  @exchanges.push(Exchange { question: @question, answer })
+  @screen.clear()
+  edit running = @running else panic("keys were sent to no calculator")
+  @play(running.answer(answer.trim_suffix("\r")))
+}
+
+fn FakeCalculator.take_key(edit self, key: Char, field: Field) {
+  @entry.push_char(key)
+  shown = @entry.replace("\u{1b}", "")
+  label = if @question.ends_with("?") { "{@question} " } else { "" }
+  if key is not '\r' | '\u{1b}' {
+    match field.showing {
+      :nothing => {}
+      :key => @echo("{key}")
+      :star => @echo("*")
+      :backspaced => @echo("{"\u{8}".repeat(shown.size - 1)}{shown}")
+      :redrawn => @echo("\r\u{1b}[K{label}{shown}")
+      :padded => @echo("\r{label}[{shown.pad_start(field.width, '_')}]\u{8}")
+    }
+  }
+
+  if key == '\r' or @entry.size == field.width {
+    @echo("\r\n")
+    @submit(replace(edit @entry, ""))
+    @question = "(not yet shown)"
+  }
 }
 
 pub FakeCalculator is Calculator {
@@ -50,18 +91,20 @@ pub FakeCalculator is Calculator {
     @pending.clear()
     @pause_end = none
     @screen.clear()
+    @entry.clear()
     :stopped
   }
 
   fn send(edit self, keys: Str) -> Calculator.send {
     expect @pending.is_empty()  // Nothing is typed until it has finished printing, and is reading.
-    question = @screen.trim().lines().last() else ""
-    @exchanges.push(Exchange { question, answer: keys })
-    @screen.clear()
-    line = keys.trim_suffix("\r")
-    if @has_echo { @pending.push(:print("{line.replace("\u{1b}", "^[")}\r\n")) }
-    edit running = @running else panic("keys were sent to no calculator")
-    @play(running.answer(line))
+    if @entry.is_empty() { @question = @screen.trim().lines().last() else "" }
+    field = @field else {
+      if @has_echo { @echo("{keys.trim_suffix("\r").replace("\u{1b}", "^[")}\r\n") }
+      @submit(keys)
+      return :sent
+    }
+
+    for key in keys.chars { @take_key(key, field) }
     :sent
   }
 

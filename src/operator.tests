@@ -1,5 +1,5 @@
 import ./description { Description }
-import ./fake_calculator { FakeCalculator }
+import ./fake_calculator { FakeCalculator, Field, Showing }
 import ./listener { Patience }
 import ./samples { case_of, case_with, demo, demo_source, loads_demo }
 import ./session { CannotRun }
@@ -273,4 +273,32 @@ test "wherever it crashes, another try begins the whole case again" {
   outcome = run_case(edit talk, case_with(two_items), 2)
   expect outcome is :finished(_) and Calculator.starts == 2
   expect outcome == run_case(edit talk, case_with(two_items), 1)
+}
+
+type Width = Int where 2 <= it <= 5
+type Tonnes = Int where 0 <= it <= 2000
+
+test "however wide its fields are, no key answers a question that it wasn't meant for" (
+  weights: [Tonnes; 2],
+  width: Width,
+  showing: Showing,
+) {
+  Calculator.field = Field { width, showing }
+  var talk = new_session()
+  for tonnes in weights {
+    outcome = run_row(edit talk, "A,{tonnes},2,,,0,")
+    expect answers_to("not yet shown").is_empty()
+    if "{tonnes}".size >= width {
+      next = if tonnes > 1500 and width >= 4 { "OVERRIDE CODE?" } else { "KEEL (M)" }
+      expect outcome.contains("all of {tonnes}<enter>") and outcome.ends_with(next)
+    } else if tonnes > 1500 {
+      expect outcome.starts_with("unfamiliar question")
+    } else {
+      expect outcome == "{2000 + tonnes}.0"
+    }
+  }
+
+  // Only escape keys are typed where a case is set aside.
+  expect answers_to("OVERRIDE").all(answer => answer is "Q\r" | "\u{1b}\r")
+  expect answers_to("KEEL").all(answer => answer is "2\r" | "Q\r")
 }
