@@ -36,6 +36,13 @@ README.md lists the settled limits that can give a wrong result.
 ## Other rules
 - A known prompt out of turn, a complaint, and an expected line that's missing or has two different
   values all set the case aside, as an unfamiliar question does. So does one after the results.
+- A calculator takes keys one at a time if its terminal isn't in canonical mode when an answer begins. Each key
+  then waits until it's reading again, or for `--silence`, and has all of `--timeout`. One with no echo waits
+  200 ms. An escape sequence such as `<esc>[A` is one key, and an escape key is always sent whole.
+- Anything but the answer in its field counts as another question, even the expected prompt or the same one
+  again. The field may be padded, starred, scrolled or redrawn, along with its question and that one's page.
+- The rest of a standing answer or of a menu's way out isn't typed at another question either. A standing
+  answer then sets the case aside, unless only its Enter was left. Such a case isn't tried again in that run.
 - A reply that fits two prompts is unfamiliar, as `HOLD 2.` is with both `HOLD {}` and `HOLD {}.`.
   So is a line that repeats one of this case's answers, and with echoes off, one that opens the reply
   and begins as the latest answer does, such as `WEIGHT?` after `W<enter>`.

@@ -101,6 +101,12 @@ them. If the evidence is in doubt, the calculator is replaced.
 other text. The special keys are `<enter>`, `<esc>`, `<tab>`, `<ctrl-a>` to `<ctrl-z>`, and `<lt>`
 for `<`.
 
+**A calculator that takes keys one at a time gets them so.** If it asks another question before a step's
+keys are used up, as when a full field moves on by itself, the rest aren't typed and the case is set aside.
+So leave `<enter>` off a choice that takes a single key. Echoing or redrawing the answer is no question,
+but other words are, such as a running total. With `--silence`, each key takes that long. A calculator that
+takes whole lines gets each answer at once.
+
 ## Building cases from items
 
 With `--items`, you list each load once, and the cases name their loads:
@@ -197,6 +203,8 @@ Nothing warns of these, so check them for each calculator.
 | **A saved case is only checked again after an edit to the description,** and its lines aren't read afresh, even by a later version that reads the calculator better | Use a new output folder after an upgrade |
 | **A wait with a time limit counts as waiting.** A calculator that listens for a key while it pauses in the middle of a line has that half answered. So may one behind ssh, a container or an emulator, or a Go program that opens /dev/tty | Pass `--silence`, with a time that's longer than any pause |
 | **A wrapper that listens while it pauses can't be told from one that waits.** So half a question can be answered, or a complaint missed, if it holds output back by a timer, as Node, Go and asyncio programs do, or in a thread that doesn't do the reading, or while it calls select or poll on anything. The same goes for one that reads by a second terminal, or that reads by a socket and waits on a spare one too | Pass `--silence`, with a time that's longer than any pause |
+| **A calculator that takes whole lines may use part of one as its next answer,** such as the `Z` of the name `Hold Z`. So may one that takes single keys from behind `cat` or another relay that reads whole lines | Use names of one word, and keep each cell within its field |
+| **A field that moves on, or drops keys, without printing a question isn't noticed.** Nor is a question that looks like the answer in its field, or a calculator that only asks for single keys at moments | Keep each cell within its field, and have the step `show` the figure that was taken |
 | **Moves between rows aren't followed.** A result or a confirmation still counts if it's erased after the cursor has left its row, or after a move to a row by its number. Columns are miscounted after a wide character, or once a line has wrapped | Use the calculator's plain or teletype mode, or list what it prints in the result's place as a complaint |
 | **Words to the right of a cursor that has backspaced are dropped,** so `WEIGHT? ____ LB` can be taken for `WEIGHT?` | Check such a question on the calculator's own screen |
 | **A figure that overflows as anything but asterisks,** such as `####` or `NaN`, doesn't fit a complaint's number hole | Use a text hole, as in `WEIGHT{:text}T IGNORED` |
@@ -219,8 +227,10 @@ The rules below are proved, except where they say otherwise. They rest on three 
 
 - A case's own steps are typed in order, each only once its prompt is showing. All else that's typed is
   the steps that start and clear the calculator, a standing answer at its own prompt, a menu's way out
-  at that menu, or an escape key. But a step's keys are sent all at once, and nothing checks that its
-  prompt takes them all. Any that are left over answer the next question (bug 1 in REVIEWS.md).
+  at that menu, or an escape key.
+- If the terminal is reported to take keys one at a time, each key of an answer is only typed once all that
+  was printed for the earlier ones is judged to be their echo. A case only finishes if all of its steps' keys
+  were typed. That report, splitting an answer into keys, and telling an echo from a question are only tested.
 - A cell that fills a hole is unchanged, isn't blank and has no control key in it. The rest of filling
   in a step is only tested.
 - A prompt is only accepted once the calculator is reported to be waiting for keys, unless you pass

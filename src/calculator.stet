@@ -10,6 +10,9 @@ pub port Calculator {
   // Keys that can't be delivered are dropped. What's received next shows the end or the hang.
   send(keys: Str) within 5s -> sent
 
+  // Whether its terminal hands it whole lines, or each key as it comes.
+  input_mode() -> lines | keys
+
   // Returns output as soon as there is some, or `:nothing` once `wait` has passed.
   receive(wait: Duration) within forever -> output(List<u8>) | nothing | ended(how: Text)
 

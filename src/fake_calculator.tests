@@ -99,13 +99,20 @@ pub FakeCalculator is Calculator {
     expect @pending.is_empty()  // Nothing is typed until it has finished printing, and is reading.
     if @entry.is_empty() { @question = @screen.trim().lines().last() else "" }
     field = @field else {
-      if @has_echo { @echo("{keys.trim_suffix("\r").replace("\u{1b}", "^[")}\r\n") }
+      if @has_echo {
+        @echo("{keys.trim_suffix("\r").replace("\u{1b}", "^[")}\r\n")
+      }
+
       @submit(keys)
       return :sent
     }
 
     for key in keys.chars { @take_key(key, field) }
     :sent
+  }
+
+  fn input_mode(self) -> Calculator.input_mode {
+    if @field is none { :lines } else { :keys }
   }
 
   fn receive(edit self, wait: Duration) -> Calculator.receive {

@@ -72,6 +72,18 @@ pub fn show(keys: Str) -> Text {
   shown
 }
 
+// The size of the first key. An arrow or a function key is a whole escape sequence.
+pub fn first_size(keys: Str) -> Size {
+  if keys.bytes is [27, '[' | 'O', ..]
+      and keys.bytes[2..].find_where(key => key is not '0'..='?') is some(at)
+      and keys.bytes[2 + at] is '@'..='~' {
+    return 3 + at
+  }
+
+  (first, _) = keys.bytes.decode_char(0) else return 0
+  first.utf8_size()
+}
+
 // Some keys without the special ones.
 pub fn visible(keys: Str) -> Text { keys.bytes.filter(key => not is_control(key)).utf8_lossy() }
 

@@ -19,3 +19,8 @@ expect typed(`{a:text}<enter>`, each("", "a\nb", "a\r", "\u{3}", "\u{7f}")) fail
 expect typed(`{a}<enter>`, each("1,200", "12O", "12 t")) fails Mistake { .. }
 expect typed(`{a}<enter>`, "1".repeat(4094)).size == 4095
 expect typed(`{a}<enter>`, "1".repeat(4095)) fails Mistake { .. }
+
+test "a key is a whole character, or a whole escape sequence" {
+  key = each("1", "é", "\r", "\u{1b}", "\u{1b}[A", "\u{1b}OP", "\u{1b}[15~")
+  expect first_size("{key}{each("", "\r", "5A")}") == key.size
+}

@@ -5,6 +5,7 @@
 import tasks
 import ./calculator { Calculator }
 import ./description { Prompt }
+import ./echo { Question }
 import ./pattern { Pattern }
 import ./printout { Cursor }
 import ./reply { Line }
@@ -22,20 +23,23 @@ pub data Interrupted {}
 pub type Ending =
   | prompt(name: Text)
   | unfamiliar
+  // It's waiting in the middle of an answer. This is all that it has printed, which is yet to be
+  // read.
+  | took_key(output: List<u8>)
   | hung(showing: Text?)
   | runaway
   | ended(how: Text)
 
 pub data Heard {
-  printed: List<Text>,
+  printed: Question = Question {},
   // `seen`, before any prompt or banner was marked in it.
-  unmarked: List<Line>,
+  unmarked: List<Line> = [],
   // The lines that prompts and results are read from.
-  lines: List<Line>,
+  lines: List<Line> = [],
   // Those and what was rubbed out, which are all searched for complaints.
-  seen: List<Line>,
+  seen: List<Line> = [],
   ending: Ending,
-  cursor: Cursor,
+  cursor: Cursor = Cursor {},
 }
 
 // What's left for one answer's reply, including any further pages of it.
@@ -52,6 +56,9 @@ const settling_time = 10ms
 // question. So a question isn't called unfamiliar until it has stood for this long.
 const second_look = 500ms
 
+// For the same reason, a key that has no echo is given this long to arrive.
+const unechoed_key_time = 200ms
+
 pub fn Allowance.new(patience: Patience) -> Allowance {
   Allowance { deadline: Clock.monotonic() + patience.timeout, bytes: max_reply_bytes }
 }
@@ -64,7 +71,8 @@ spec fn received_bytes() -> [u8] {
   })
 }
 
-// `so_far` is what has already been received, since the cursor was at `cursor`.
+// `so_far` is what has already been received, since the cursor was at `cursor`. With
+// `is_mid_answer`, it only waits until the calculator has dealt with the latest key.
 pub fn listen(
   prompts: [Prompt],
   banner: [Pattern],
@@ -73,9 +81,10 @@ pub fn listen(
   edit allowance: Allowance,
   cursor: Cursor = Cursor {},
   so_far: [u8] = [],
+  is_mid_answer: Bool = false,
 ) -> Heard {
-  // A prompt is only reported if the calculator is reading, and has printed nothing more.
-  claim if succeeds and result.ending is :prompt(_) {
+  // A prompt or a key is only reported if the calculator is reading, and has printed nothing more.
+  claim if succeeds and result.ending is :prompt(_) | :took_key(_) {
     (patience.silence is not none or last Calculator.activity returned :reading)
       and last Calculator.receive returned :nothing
   }
@@ -84,8 +93,15 @@ pub fn listen(
     reply.recognize(result.lines, prompts) is some(at) and prompts[at].name == name
   }
 
-  // However the reply ends, no byte of it is left out of what's read and searched.
-  claim if succeeds {
+  // However the reply ends, no byte of it is left out of what's read and searched, or handed back.
+  claim if succeeds and result.ending is :took_key(output) {
+    is_mid_answer
+      and output == so_far + received_bytes()
+      and result.seen.is_empty()
+      and result.lines.is_empty()
+  }
+
+  claim if succeeds and result.ending is not :took_key(_) {
     last interpret(output, _, _, _, _) returned heard
       and output == so_far + received_bytes()
       and identical(heard.seen, result.seen)
@@ -102,6 +118,7 @@ pub fn listen(
   claim Calculator.send never called
 
   var output = copy so_far, quiet_since = Clock.monotonic()
+  allowance.bytes -= so_far.size
   loop {
     invariant output == so_far + received_bytes()
 
@@ -109,7 +126,11 @@ pub fn listen(
     if received is :nothing and seems_to_wait(patience, Clock.monotonic() - quiet_since) {
       // It may have printed the rest of its question just before it began to read.
       received = Calculator.receive(0s)
-      if received is :nothing {
+      if received is :nothing and is_mid_answer {
+        if output.size > so_far.size or Clock.monotonic() - quiet_since >= unechoed_key_time {
+          return Heard { ending: :took_key(output) }
+        }
+      } else if received is :nothing {
         heard = interpret(output, cursor, prompts, banner, typed)
         if heard.ending is not :unfamiliar { return heard }
         if patience.silence is none and Clock.monotonic() - quiet_since >= second_look {
@@ -178,7 +199,14 @@ fn interpret(
   }
 
   reply.mark_banner(edit seen, banner)
-  Heard { printed: printed.lines, unmarked, lines, seen, ending, cursor: printed.cursor }
+  Heard {
+    printed: Question { lines: printed.lines, row: printed.last_row },
+    unmarked,
+    lines,
+    seen,
+    ending,
+    cursor: printed.cursor,
+  }
 }
 
 // When only silence can be judged, a long calculation looks just like an unfamiliar question. So

@@ -1,7 +1,7 @@
 // These tests run the program on a simulated machine.
 import sim
 import server/scenarios { CommandResult, check_concurrent, read_file, run_command, write_file }
-import ./fake_calculator { FakeCalculator }
+import ./fake_calculator { FakeCalculator, Field }
 import ./samples { demo_source, header, items_header, loads_source }
 import ./stabcalc { Action }
 
@@ -15,6 +15,7 @@ fn main_with_fake() -> u8 {
   var fake = FakeCalculator.new()
   match options.program.text() {
     "missing" => fake.is_missing = true
+    "keyed" => fake.field = Field { width: 9, showing: :redrawn }
     "broken" => fake.next_replies = List.filled(5, [Action.pause(1s), :exit(127)])
     else => {}
   }
@@ -248,6 +249,17 @@ test "whatever fails, the next run completes the batch" with scenarios {
 
       expect transcript.starts_with("# case {row.cut(',').0}\n") and transcript.contains(verdict)
     }
+  })
+}
+
+test "whatever fails, a calculator that takes keys one at a time gives the same results"
+    with scenarios {
+  keyed = run.replace("out calc", "out keyed")
+  with_batch(() => {
+    write_file("cases.csv", "{header}C,,,,,50,\n")
+    _ = simulate(() => run_command(keyed.replace("--out", "--attempts 1000 --out")))
+    expect run_command(keyed).stdout == "1 finished, 0 set aside\n"
+    expect (read_file("out/results.csv") else "").contains("C,finished,2150.0,")
   })
 }
 

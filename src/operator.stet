@@ -178,6 +178,7 @@ fn start_fresh(edit talk: Session) {
   }
 
   steps.expect_no_complaint(talk)
+  steps.expect_keys_taken(talk)
   _ = steps.follow(edit talk, talk.description.start)
   talk.recorder.begin_phase(:clear)
   _ = steps.follow(edit talk, talk.description.clear, is_clearing: true)
@@ -187,9 +188,11 @@ fn start_fresh(edit talk: Session) {
 // once.
 fn back_out(edit talk: Session) {
   // All that it types is an escape key, or the way out of the menu that it's at.
-  claim before Session.answer(asking, typed) {
+  claim before Session.answer(asking, typed, purpose) {
     asking.description.escape_keys.has(typed)
-      or (asking.position is :prompt(name) and asking.description.menus.get(name) == typed)
+      or (asking.position is :prompt(name)
+        and asking.description.menus.get(name) == typed
+        and purpose is :answer)
   }
 
   if talk.position is :stopped { return }
@@ -201,7 +204,7 @@ fn back_out(edit talk: Session) {
     } else {
       key = talk.description.escape_keys.get(keys_tried) else break
       keys_tried += 1
-      _ = talk.answer(key)
+      _ = talk.answer(key, :escape)
     }
   }
 

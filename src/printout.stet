@@ -17,7 +17,12 @@ pub data Printout {
   garbled: Set<Size> = Set(),
   // Where the next output goes on from.
   cursor: Cursor = Cursor {},
+  last_row: Split = Split {},
+  has_left_row: Bool = false,
 }
+
+// All that's in a row on each side of the cursor, even if it's been backed over.
+pub data Split { before: Text = "", after: Text = "" }
 
 // What the terminal remembers from one reply to the next.
 pub data Cursor {
@@ -59,6 +64,11 @@ fn Row.from(column: Int) -> Row {
 
 fn Row.line(self) -> Text { text_of(@cells[min(@start, @end)..@end]).trim_end() }
 
+fn Row.split_at(self, column: Int) -> Split {
+  at = min(column, @cells.size)
+  Split { before: text_of(@cells[..at]), after: text_of(@cells[at..]) }
+}
+
 // What else a person could read in it, apart from its line.
 fn Row.other_readings(self) -> List<Text> {
   var readings = List<Text>()
@@ -93,6 +103,7 @@ pub fn read(
   }
 
   reader.end_line()
+  reader.printed.last_row = reader.row.split_at(reader.cursor.column)
   reader.printed.cursor = Cursor { ..reader.cursor, column: reader.cursor.column % columns }
   take reader.printed
 }
@@ -239,6 +250,7 @@ fn Reader.add_drafts(edit self, texts: [Text]) {
 
 fn Reader.begin_row(edit self, column: Int) {
   @end_line()
+  @printed.has_left_row = true
   start = min(column, columns - 1)
   @row = Row.from(start)
   @cursor = Cursor { ..@cursor, column: start, row_number: none, is_saved_on_this_row: false }

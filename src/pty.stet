@@ -61,6 +61,11 @@ pub Pty is Calculator {
     }
   }
 
+  fn input_mode(self) -> Calculator.input_mode {
+    running = @running else panic("only a calculator that's running has a terminal")
+    if Exec.modes(running.terminal) is :ok(modes) and modes.has(:icanon) { :lines } else { :keys }
+  }
+
   fn receive(self, wait: Duration) -> Calculator.receive {
     running = @running else panic("only a calculator that's running is listened to")
     var bytes = List<u8>()

@@ -5,6 +5,7 @@ import tasks
 import ./calculator { Calculator }
 import ./complaint { has_complaint }
 import ./description { Complaint, Description }
+import ./echo { Question }
 import ./evidence { Page, Recorder }
 import ./keys
 import ./listener { Allowance, Heard, Interrupted, Patience }
@@ -20,16 +21,25 @@ pub data Lost { reason: Text }
 // The command can't be run at all.
 pub data CannotRun { reason: Text }
 
+// Why some keys are typed. Any question may get an escape key, so those are sent all at once.
+pub type Purpose = answer | standing_answer | escape
+
+// The calculator asked a question before it had all of some keys, so the rest weren't typed.
+pub data CutShort { keys: Text, question: Text }
+
 pub type Session {
   pub readonly description: Description,
   pub readonly position: Position = :stopped,
   // Every page of the opening or the latest answer's reply, even if it ended in a hang or a crash.
   pub readonly seen: List<Line> = [],
+  // Whether that happened during the opening, or the latest answer and its reply.
+  pub readonly cut_short: CutShort? = none,
   patience: Patience,
   // The description's, until a fresh calculator has had its first step's keys.
   banner: List<Pattern> = [],
   // The answers in this case so far, whose echoes may come back.
   typed: List<Text> = [],
+  asked: Question = Question {},
   cursor: Cursor = Cursor {},
   pub readonly transcript: Text = "",
   pub recorder: Recorder = Recorder.new(),
@@ -48,12 +58,13 @@ pub fn Session.restart(edit self) {
   claim identical(@seen, all_pages())
 
   // All that's excused in it is the banner that the user listed.
-  claim before listener.listen(_, banner, _, _, _, _, _) {
+  claim before listener.listen(_, banner, _, _, _, _, _, _) {
     identical(banner, old @description.banner)
   }
 
   @position = :stopped
   @seen.clear()
+  @cut_short = none
   @banner = @description.banner
   @cursor = Cursor {}
   @recorder.begin_phase(:start)
@@ -67,7 +78,7 @@ pub fn Session.restart(edit self) {
 
   @note("starting a fresh calculator")
   match Calculator.start() {
-    :started => _ = @await_question()
+    :started => _ = @await_question([])
     :failed(reason) => fail CannotRun { reason }
     :malformed => fail CannotRun { reason: "the system didn't answer" }
     :timed_out | :canceled => fail Interrupted {}
@@ -93,13 +104,22 @@ spec fn lines_heard() -> [Line] {
 }
 
 // Answers the current question, and returns what's printed up to the next one.
-pub fn Session.answer(edit self, answer: Str) -> List<Line> {
+pub fn Session.answer(edit self, answer: Str, purpose: Purpose = :answer) -> List<Line> {
   require @position is not :stopped
+  proved require purpose is not :standing_answer
 
   // It types the answer once. Anything else is typed by `await_question`, under its own claim.
-  claim before Session.press(_, pressed) { pressed == answer or Session.press called }
-  claim before Session.await_question(_) { Session.press.calls.size == 1 }
-  claim after Session.await_question(_) returned _ { Session.press never called }
+  claim before Session.press(_, pressed, why) {
+    (pressed == answer and why == purpose) or Session.press called
+  }
+
+  claim before Session.await_question(_, so_far) {
+    Session.press.calls.size == 1 and last Session.press returned echoed and echoed == so_far
+  }
+
+  claim after Session.await_question(_, _) returned _ { Session.press never called }
+
+  claim if succeeds and @cut_short is none { keys_sent().starts_with(answer.bytes) }
 
   claim if succeeds { result == lines_heard() }
 
@@ -110,68 +130,193 @@ pub fn Session.answer(edit self, answer: Str) -> List<Line> {
   }
 
   // Once an answer has been typed, the banner excuses nothing.
-  claim before listener.listen(_, banner, _, _, _, _, _) {
+  claim before listener.listen(_, banner, _, _, _, _, _, _) {
     banner.is_empty() or (identical(banner, old @banner) and not Calculator.send called)
   }
 
   claim if succeeds { @banner.is_empty() }
 
   @seen.clear()
+  @cut_short = none
   @recorder.begin_reply()
-  @press(answer)
-  @banner.clear()
-  @await_question()
+  echoed = @press(answer, purpose)
+  @await_question(echoed)
 }
 
-fn Session.press(edit self, answer: Str) {
+spec fn keys_sent() -> [u8] { Calculator.send.calls.flat_map(call => call.args.keys.bytes) }
+
+// Types some keys, and returns the start of their reply, which came while they were being typed.
+fn Session.press(edit self, answer: Str, purpose: Purpose) -> List<u8> {
   // Time may have passed, as while a case was saved. If the calculator has printed anything since
   // its question, the keys could answer some other one.
   claim before Calculator.send(sent) {
-    sent == answer and last Calculator.receive returned :nothing
+    answer.bytes.starts_with(keys_sent() + sent.bytes) and last Calculator.receive returned :nothing
+  }
+
+  // A calculator that takes keys one at a time gets them so, and each only if all that it has
+  // printed for the others is their echo.
+  claim before Calculator.send(sent) {
+    if purpose is :escape or last Calculator.input_mode returned :lines {
+      sent == answer
+    } else {
+      last keys.first_size returned size and sent.size == size
+    }
+  }
+
+  claim before Calculator.send(_) {
+    not Calculator.send called
+      or (last listener.listen returned heard
+        and heard.ending is :took_key(output)
+        and last Session.other_question(_, judged, _) returned none
+        and judged == output)
+  }
+
+  // No key is left out unnoticed, apart from a standing answer's Enter.
+  claim if succeeds and @cut_short is none {
+    old @cut_short is none
+      and (keys_sent() == answer.bytes
+        or (purpose is :standing_answer and keys_sent() + ['\r'] == answer.bytes))
   }
 
   // What it has printed is heard out from its first byte, in case it's a complaint.
   claim not Calculator.receive returned :output(_) or listener.listen called
-  claim before listener.listen(_, _, _, _, _, _, so_far) {
-    last Calculator.receive returned :output(bytes) and bytes == so_far
+  claim before listener.listen(_, _, _, _, _, _, so_far, _) {
+    if Calculator.send called {
+      so_far == echo_so_far()
+    } else {
+      last Calculator.receive returned :output(bytes) and bytes == so_far
+    }
+  }
+
+  claim if succeeds { result == echo_so_far() }
+
+  // It only reads a page if it gives up.
+  claim identical(@seen, old @seen + all_pages()) and identical(@description, old @description)
+  claim if succeeds { all_pages().is_empty() and lines_heard().is_empty() }
+  claim if not has_complaint(@seen, @description.complaints) {
+    not has_complaint(old @seen, @description.complaints)
+      and heard_no_complaint(@description.complaints)
+  }
+
+  // The banner outlasts a standing answer, and no other keys.
+  claim if succeeds {
+    if purpose is :standing_answer { identical(@banner, old @banner) } else { @banner.is_empty() }
+  }
+
+  claim before listener.listen(_, banner, _, _, _, _, _, _) {
+    if purpose is :standing_answer or not Calculator.send called {
+      identical(banner, old @banner)
+    } else {
+      banner.is_empty()
+    }
   }
 
   match Calculator.receive(0s) {
     :nothing => {}
-    :output(bytes) => {
-      var allowance = Allowance.new(@patience)
-      @record(
-        listener.listen(
-          @description.prompts,
-          @banner,
-          @typed,
-          @patience,
-          edit allowance,
-          @cursor,
-          bytes,
-        )
-      )
-      fail @give_up("the calculator printed more after it had asked its question")
-    }
+    :output(bytes) =>
+      fail @hear_out(bytes, "the calculator printed more after it had asked its question")
     :ended(how) => fail @give_up("the calculator {how}")
     :malformed => fail @give_up("the calculator lost its terminal")
     :timed_out | :canceled => fail Interrupted {}
   }
 
-  @transcript.add("> {keys.show(answer)}\n")
+  if purpose is not :standing_answer { @banner.clear() }
   @typed.push(answer)
-  if Calculator.send(answer) is :sent { return }
+  @transcript.add("> \n")
+  is_at_once = purpose is :escape or Calculator.input_mode() is :lines
+  var done = 0, output = List<u8>()
+  loop {
+    invariant 0 <= done <= answer.size and keys_sent() == answer.bytes[..done]
+    invariant identical(@seen, old @seen) and all_pages().is_empty() and lines_heard().is_empty()
+
+    end = if is_at_once { answer.size } else { done + keys.first_size(answer[done..]) }
+    @send(answer[done..end], output)
+    done = end
+    if done == answer.size { return output }
+
+    output = @await_key(output)
+    question = @other_question(output, answer[..done]) else continue
+    if purpose is not :standing_answer or answer[done..] != "\r" {
+      @cut_short = @cut_short else CutShort { keys: answer, question }
+    }
+
+    return output
+  }
+}
+
+// All that has been printed for the keys so far.
+spec fn echo_so_far() -> [u8] {
+  if listener.listen.calls.last()?.result is some(heard) and heard.ending is :took_key(output) {
+    output
+  } else {
+    []
+  }
+}
+
+fn Session.send(edit self, pressed: Str, echoed: [u8]) {
+  @transcript.insert(@transcript.size - 1, keys.show(pressed))
+  if Calculator.send(pressed) is :sent { return }
   if tasks.is_canceled() { fail Interrupted {} }
-  fail @give_up("the calculator stopped taking keys")
+  reason = "the calculator stopped taking keys"
+  fail if echoed.is_empty() { @give_up(reason) } else { @hear_out(echoed, reason) }
+}
+
+// Each key has all of the timeout, since with --silence each takes that long.
+fn Session.await_key(edit self, so_far: [u8]) -> List<u8> {
+  var allowance = Allowance.new(@patience)
+  heard = listener.listen(
+    @description.prompts,
+    @banner,
+    @typed,
+    @patience,
+    edit allowance,
+    @cursor,
+    so_far,
+    is_mid_answer: true,
+  )
+  if heard.ending is :took_key(output) { return output }
+  @record(heard)
+  fail @give_up(@describe_loss(heard))
+}
+
+fn Session.other_question(self, output: [u8], typed: Str) -> Text? {
+  echo.other_question(printout.read(output, @cursor), @asked, typed)
+}
+
+// Gives up, once the reply has been heard to its end.
+fn Session.hear_out(edit self, so_far: [u8], reason: Text) -> Lost {
+  var allowance = Allowance.new(@patience)
+  @record(
+    listener.listen(
+      @description.prompts,
+      @banner,
+      @typed,
+      @patience,
+      edit allowance,
+      @cursor,
+      so_far,
+    )
+  )
+  @give_up(reason)
 }
 
 // Listens until there's a question that has no standing answer.
-fn Session.await_question(edit self) -> List<Line> {
+fn Session.await_question(edit self, echoed: [u8]) -> List<Line> {
   // All that's typed on the way is the standing answer to the prompt that was just heard.
-  claim before Session.press(session, answer) {
+  claim before Session.press(session, answer, purpose) {
     last listener.listen returned heard
       and heard.ending is :prompt(name)
       and session.description.standing_answers.get(name) == answer
+      and purpose is :standing_answer
+  }
+
+  // Each page is read from the echo of its keys on.
+  claim before Session.next_page(_, _, so_far) {
+    if Session.press called {
+      last Session.press returned output and output == so_far
+    } else {
+      so_far == echoed
+    }
   }
 
   // The calculator only counts as being at a prompt if that's the last thing that was heard.
@@ -179,39 +324,54 @@ fn Session.await_question(edit self) -> List<Line> {
     last listener.listen returned heard and heard.ending == :prompt(name)
   }
 
+  claim before listener.listen(_, banner, _, _, _, _, _, _) { identical(banner, old @banner) }
+  claim if succeeds { identical(@banner, old @banner) }
+  claim if succeeds and @cut_short is none { old @cut_short is none }
+
   claim if succeeds { result == lines_heard() }
   claim identical(@seen, old @seen + all_pages())
   claim if not has_complaint(@seen, @description.complaints) {
     heard_no_complaint(@description.complaints)
   }
 
-  var allowance = Allowance.new(@patience), lines = List<Line>()
+  var allowance = Allowance.new(@patience), lines = List<Line>(), so_far = copy echoed
   loop {
     invariant identical(@seen, old @seen + all_pages()) and lines == lines_heard()
     invariant if not has_complaint(@seen, @description.complaints) {
       heard_no_complaint(@description.complaints)
     }
 
-    heard =
-      listener.listen(@description.prompts, @banner, @typed, @patience, edit allowance, @cursor)
+    heard = @next_page(edit allowance, so_far)
     @record(heard)
     lines.extend(heard.lines)
     match heard.ending {
       :prompt(name) => {
         if @description.standing_answers.get(name) is some(answer) {
-          @press(answer)
+          so_far = @press(answer, :standing_answer)
           continue
         }
 
         @position = :prompt(name)
       }
       :unfamiliar => @position = :unfamiliar(@last_words(heard.lines))
-      :hung(showing) => fail @give_up(@describe_hang(showing, heard.lines))
-      :runaway => fail @give_up("the calculator printed without end")
-      :ended(how) => fail @give_up("the calculator {how}")
+      else => fail @give_up(@describe_loss(heard))
     }
 
     return lines
+  }
+}
+
+fn Session.next_page(self, edit allowance: Allowance, so_far: [u8]) -> Heard {
+  listener.listen(@description.prompts, @banner, @typed, @patience, edit allowance, @cursor, so_far)
+}
+
+fn Session.describe_loss(self, heard: Heard) -> Text {
+  match heard.ending {
+    :hung(showing) => @describe_hang(showing, heard.lines)
+    :runaway => "the calculator printed without end"
+    :ended(how) => "the calculator {how}"
+    // The time ran out in the middle of an answer.
+    :prompt(_) | :unfamiliar | :took_key(_) => @describe_hang(none, heard.lines)
   }
 }
 
@@ -253,10 +413,11 @@ fn Session.record(edit self, heard: Heard) {
 
   proof complaint.survives_joining(@seen, heard.seen, @description.complaints)
   @seen.extend(heard.seen)
+  @asked = heard.printed
   @cursor = heard.cursor
   @recorder.add_page(Page { keys: @typed.last() else "", lines: heard.unmarked })
-  for at, line in heard.printed {
-    if line.is_empty() and at == heard.printed.size - 1 { continue }
+  for at, line in heard.printed.lines {
+    if line.is_empty() and at == heard.printed.lines.size - 1 { continue }
     @transcript.add(if line.is_empty() { "|\n" } else { "| {line}\n" })
   }
 }

@@ -2,6 +2,7 @@
 import ./clearing
 import ./complaint { has_complaint }
 import ./description { Label, Step }
+import ./keys
 import ./pattern { Pattern, Value }
 import ./reply { Line }
 import ./session { Lost, Position, Session, heard_no_complaint }
@@ -22,10 +23,11 @@ pub spec fn is_content(session: Session) -> Bool {
 // `is_clearing`, no reply may leave a doubt that the calculator is clear.
 pub fn follow(edit session: Session, steps: [Step], is_clearing: Bool = false) -> List<Finding> {
   // The answers are the steps', in order, and each is typed at its own prompt.
-  claim before Session.answer(asking, typed) {
+  claim before Session.answer(asking, typed, purpose) {
     steps.get(Session.answer.calls.size) is some(step)
       and asking.position == :prompt(step.at)
       and typed == step.keys
+      and purpose is :answer
   }
 
   claim if succeeds { Session.answer.calls.size == steps.size }
@@ -70,8 +72,14 @@ pub fn follow(edit session: Session, steps: [Step], is_clearing: Bool = false) -
 
   // The same goes for one that runs from one page of a reply to the next.
   claim if succeeds or fails Lost(_) {
-    every Session.answer(asked, _) returned _ { is_content(asked) }
-      and every Session.answer(asked, _) failed _ { is_content(asked) }
+    every Session.answer(asked, _, _) returned _ { is_content(asked) }
+      and every Session.answer(asked, _, _) failed _ { is_content(asked) }
+  }
+
+  // And for a question that came before all of a step's keys had been typed.
+  claim if succeeds or fails Lost(_) {
+    every Session.answer(asked, _, _) returned _ { asked.cut_short is none }
+      and every Session.answer(asked, _, _) failed _ { asked.cut_short is none }
   }
 
   var findings = List<Finding>()
@@ -96,10 +104,12 @@ pub fn follow(edit session: Session, steps: [Step], is_clearing: Bool = false) -
 fn take_step(edit session: Session, step: Step, next: Str, is_clearing: Bool) -> List<Finding> {
   lines = session.answer(step.keys) catch Lost(lost) {
     expect_no_complaint(session)
+    expect_keys_taken(session)
     fail lost
   }
 
   expect_no_complaint(session)
+  expect_keys_taken(session)
   expect_prompt(session.position, next)
   findings = read_values(lines, step.shows, step.item)
   if is_clearing { expect_no_doubt(lines, step.shows) }
@@ -120,6 +130,13 @@ pub fn expect_no_complaint(session: Session) {
 
   if complaint.find(session.seen, session.description.complaints) is some(words) {
     fail Surprise { reason: "the calculator complained: {words}" }
+  }
+}
+
+pub fn expect_keys_taken(session: Session) {
+  cut = session.cut_short else return
+  fail Surprise {
+    reason: "the calculator asked a question before it had taken all of {keys.show(cut.keys)}: {cut.question}",
   }
 }
 

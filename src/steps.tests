@@ -1,6 +1,6 @@
 import ./calculator { Calculator }
 import ./description { Description }
-import ./fake_calculator { FakeCalculator }
+import ./fake_calculator { FakeCalculator, Field }
 import ./listener { Patience }
 import ./samples { case_of, demo }
 import ./session { Lost }
@@ -165,6 +165,70 @@ test "whatever was typed and printed, the reason has the last line, unless that'
   } else {
     expect reason == last
   }
+}
+
+// Types 1650 at a weight's field of four characters, which then gives these replies.
+fn fill_field(replies: List<List<Action>>) {
+  var fake = FakeCalculator.scripted(List.filled(3, []) + replies)
+  fake.field = Field { width: 4, showing: :key }
+  with Calculator = edit fake {
+    var talk = at_main_menu()
+    _ = talk.answer("2\r")
+    _ = follow(edit talk, [Step { at: "weight", keys: "1650\r", shows: [] }])
+  }
+}
+
+test "a question before the last key is a surprise, even a known one, and even if a hang follows" {
+  (question, sequel) = each<(Str, List<Action>)>(
+    ("SURE?", []),
+    (main_menu, []),
+    ("-- MORE --", [:print(main_menu)]),
+    ("-- MORE --", [:hang]),
+  )
+  quoted = question.trim().lines().last() else ""
+  expect fill_field([[:print(question)], sequel]) fails Surprise {
+    reason: "the calculator asked a question before it had taken all of 1650<enter>: {quoted}",
+  }
+}
+
+test "a complaint before the last key is heard, whatever follows it" {
+  sequel = each<Action>(:print("WEIGHT (T)? 1650"), :print(main_menu), :hang, :exit(1))
+  expect fill_field([[:print("*** NO ROOM\n"), sequel]]) fails Surprise {
+    reason: "the calculator complained: *** NO ROOM",
+  }
+}
+
+test "a hang or a crash before the last key is just that" {
+  expect fill_field([[each<Action>(:hang, :exit(1))]]) fails Lost { .. }
+}
+
+test "a key that has no echo is given time to arrive" {
+  var talk = at_main_menu()
+  Calculator.field = Field { width: 9, showing: :nothing }
+  began = Clock.monotonic()
+  _ = talk.answer("22\r")
+  expect Clock.monotonic() - began >= 400ms
+}
+
+test "if --timeout runs out before it could have, that's a hang" {
+  var talk = Session.new(demo(), Patience { timeout: 150ms, silence: 50ms })
+  talk.restart()
+  Calculator.field = Field { width: 9, showing: :padded }
+  expect talk.answer("2\u{1b}\r") fails Lost {
+    reason: "the calculator hung (no question within 150ms)",
+  }
+}
+
+test "a standing answer may lose its Enter to the next question, but no other key" {
+  answer = each("Y\r", "YES\r")
+  var talk =
+    at_main_menu(Description { ..demo(), standing_answers: Map.of_pairs([("more", answer)]) })
+  Calculator.field = Field { width: 1, showing: :key }
+  Calculator.next_replies = [[:print("-- MORE --")], [:print(main_menu)]]
+  _ = talk.answer("4")
+  expect Calculator.exchanges.last()?.answer == "Y" and talk.position == :prompt("main")
+  expect (talk.cut_short is none) == (answer == "Y\r")
+  expect talk.take_transcript().contains("> 4\n| 4\n| -- MORE --\n> Y\n")
 }
 
 test "a line that should be shown has to be" {

@@ -32,9 +32,9 @@ def write(weights, choices={}, **described):
     } | described))
 
 
-def resume(*command):
+def resume(*command, timeout="20s"):
     """Returns each case's displacement, or why it was set aside."""
-    options = "run --cases cases.csv --prompts prompts.json --out out --timeout 20s".split()
+    options = f"run --cases cases.csv --prompts prompts.json --out out --timeout {timeout}".split()
     batch = subprocess.run([os.environ["PROGRAM"], *options, *command], capture_output=True, text=True)
     assert batch.returncode < 2, batch
     with open("out/results.csv") as results:
@@ -43,8 +43,8 @@ def resume(*command):
     return [row["d"] or row["reason"] for row in rows]
 
 
-def expect(outcomes, *command):
+def expect(outcomes, *command, **options):
     """Runs the batch in a new output folder."""
     shutil.rmtree("out", ignore_errors=True)
-    got = resume(*(command or ["bash", "calc.sh"]))
+    got = resume(*(command or ["bash", "calc.sh"]), **options)
     assert got == outcomes, (got, outcomes, command, Path("calc.sh").read_text())
