@@ -79,6 +79,17 @@ test "a saved case is only run again after a change that could alter it" with sc
   })
 }
 
+fn with_silence(silence: Str) -> Text { run.replace("--out", "--silence {silence} --out") }
+
+test "--silence reruns the finished cases that were typed with less" with scenarios {
+  with_batch(() => {
+    expect cases_run(run) == "A:B:C:"
+    expect cases_run(with_silence("50ms")) == "A:C:"
+    expect cases_run(each(with_silence("50ms"), with_silence("49ms"), copy run)) == ""
+    expect cases_run(with_silence("50001us")) == "A:C:"
+  })
+}
+
 test "an edit reruns the case that was set aside, and just those that it bears on" with scenarios {
   (from, to, rerun) = each(
     ("\n", "\n\n", "B:"),
