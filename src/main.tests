@@ -90,6 +90,25 @@ test "--silence reruns the finished cases that were typed with less" with scenar
   })
 }
 
+type Silence = Int where 0 <= it <= 2
+data Rerun { silence: Silence, is_edited: Bool }
+type Reruns = List<Rerun> where it.size <= 4
+
+test "whatever edits it's kept through, a result is reported just if it had the silence asked for" (
+  reruns: Reruns,
+) with scenarios {
+  with_batch(() => {
+    write_file("cases.csv", "{header}A,,,,,0,\n")
+    var typed_with: Int = -1
+    for rerun in reruns {
+      write_file("calc.json", concat([demo_source, if rerun.is_edited { " " } else { "" }]))
+      command = if rerun.silence == 0 { copy run } else { with_silence("{rerun.silence}0ms") }
+      expect cases_run(command) == if rerun.silence > typed_with { "A:" } else { "" }
+      typed_with = max(typed_with, rerun.silence)
+    }
+  })
+}
+
 test "an edit reruns the case that was set aside, and just those that it bears on" with scenarios {
   (from, to, rerun) = each(
     ("\n", "\n\n", "B:"),
