@@ -32,6 +32,7 @@ README.md lists the settled limits that can give a wrong result.
 13. **A complaint is found however its figure fills its field.**
 14. **A figure that was erased or written over within its row is never a result,** and never confirms
     a clearing.
+15. **A result that was read with less silence than I now ask for is never reported.**
 
 ## Other rules
 - A known prompt out of turn, a complaint, and an expected line that's missing or has two different

@@ -26,7 +26,9 @@ The output folder gets:
 
 **To resume, run the same command again.** A case is only run again if its row or its items have
 changed, or after [some edits to the description](#editing-the-description). A change to the
-calculator's command runs them all again, and `--retry` reruns those that were set aside. The working
+calculator's command runs them all again, and `--retry` reruns those that were set aside. `--silence`
+reruns each finished case that was typed without it, or with a shorter time, even if it has been kept after
+an edit since. Those that a version without this rule saved count as typed without it. The working
 folder counts as part of the command, by its full path with links resolved, but the output folder can
 be moved. If the ship's data changes, use a new output folder.
 
@@ -284,8 +286,10 @@ The rules below are proved, except where they say otherwise. They rest on three 
 - Each case is saved with its own outcome, and with the transcript that was taken while it ran. The
   transcript is saved first. What it says, and the format of the files, are only tested.
 - A resumed case only gets an outcome from the record that's filed for it, and isn't then run again,
-  unless it was set aside and you pass `--retry`. The record has to have the same hash of the inputs, or
+  unless it was set aside and you pass `--retry`, or finished with too little silence. The record has to have the same hash of the inputs, or
   else be of a finished case that's kept after an edit.
+- With `--silence`, a finished case is only resumed if its record has at least that silence. A record has
+  the silence that its case was typed with, and keeping it after an edit doesn't change that.
 - Filing and finding those records is only tested. That covers finding each saved case again, keeping
   different cases, commands and working folders apart, and changing the hash when the row, the items or
   the description change.

@@ -6,6 +6,7 @@ import codec
 import io
 import json { Json }
 import sha256
+import time
 import ./cases { Case }
 import ./description { Description, Step }
 import ./grounds { Grounds }
@@ -17,14 +18,24 @@ pub type Key = distinct Text
 
 // Hashes of what all of a batch's cases have in common. Both cover the command and the working
 // folder. `typing` adds the keys of `start` and `clear`, and `exact` the whole description.
-pub type Setup { typing: Text, exact: Text }
+// `silence` is the option's.
+pub type Setup { typing: Text, exact: Text, pub readonly silence: Duration? }
 
 // `folder` is the full path that the command is run from, since the ship's data may be there.
-pub fn setup_of(source: [u8], description: Description, folder: Str, command: [Text]) -> Setup {
+pub fn setup_of(
+  source: [u8],
+  description: Description,
+  folder: Str,
+  command: [Text],
+  silence: Duration? = none,
+) -> Setup {
+  claim result.silence == silence
+
   place = "{json.quote(folder)}{json.encode(command)}"
   Setup {
     typing: hash("{place}{encode_keys(description.start)}{encode_keys(description.clear)}"),
     exact: hash(concat([place, source])),
+    silence,
   }
 }
 
@@ -59,8 +70,9 @@ fn encode_cells(row: Map<Text, Text>) -> Text {
 
 fn hash(bytes: [u8]) -> Text { codec.hex(sha256.sha256(bytes)) }
 
-// The outcome holds for the inputs that have this stamp. Earlier versions saved none.
-pub data Record { case: Text, outcome: Outcome, stamp: Text? = none }
+// The outcome holds for the inputs that have this stamp, and the case was typed with
+// this --silence. Earlier versions saved neither.
+pub data Record { case: Text, outcome: Outcome, stamp: Text? = none, silence: time.Seconds? = none }
 Record is Json { is_saved = true }
 
 pub data DamagedRecord { path: Text }
@@ -109,7 +121,10 @@ pub fn Archive.save(
   }
 
   claim before Archive.save_record(_, recorded, record) {
-    recorded == key and record.case == case.name and record.outcome == outcome
+    recorded == key
+      and record.case == case.name
+      and record.outcome == outcome
+      and record.silence == setup.silence
   }
 
   // Nor is an earlier run's record ever left with this run's transcript.
@@ -130,10 +145,11 @@ pub fn Archive.save(
   @forget(key)
   @save_transcript(key, transcript)
   if outcome is :finished(_) { @save_grounds(key, grounds) }
-  @save_record(key, record_of(case, outcome, setup))
+  @save_record(key, record_of(case, outcome, setup, setup.silence))
 }
 
-// Brings a finished case's files up to date with an edited description. Its transcript stays.
+// Brings a finished case's files up to date with an edited description. Its transcript stays, and
+// so does the silence that it was typed with.
 pub fn Archive.keep(
   self,
   key: Key,
@@ -141,18 +157,22 @@ pub fn Archive.keep(
   results: List<Finding>,
   setup: Setup,
   grounds: Grounds,
+  silence: Duration?,
 ) {
   claim before Archive.save_grounds(_, under, saved) { under == key and identical(saved, grounds) }
   claim before Archive.save_record(_, recorded, record) {
-    recorded == key and record.case == case.name and record.outcome == :finished(results)
+    recorded == key
+      and record.case == case.name
+      and record.outcome == :finished(results)
+      and record.silence == silence
   }
 
   @save_grounds(key, grounds)
-  @save_record(key, record_of(case, :finished(results), setup))
+  @save_record(key, record_of(case, :finished(results), setup, silence))
 }
 
-fn record_of(case: Case, outcome: Outcome, setup: Setup) -> Record {
-  Record { case: case.name, outcome, stamp: Text(stamp_of(case, setup)) }
+fn record_of(case: Case, outcome: Outcome, setup: Setup, silence: Duration?) -> Record {
+  Record { case: case.name, outcome, stamp: Text(stamp_of(case, setup)), silence }
 }
 
 fn Archive.save_grounds(self, key: Key, grounds: Grounds) {

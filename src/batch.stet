@@ -91,19 +91,29 @@ fn find(saved: Archive, case: Case, setup: Setup, description: Description) -> E
     is_unedited(result, setup) or last try_to_keep(key: result.key) returned result.outcome
   }
 
-  claim before try_to_keep(_, key, kept, from, described) {
+  // A result that was read with less silence than is now asked for is never reported.
+  claim if succeeds and result.outcome is some(:finished(_)) and setup.silence is some(asked) {
+    last Archive.load(_, key) returned some(record)
+      and key == result.key
+      and record.silence is some(had)
+      and had >= asked
+  }
+
+  claim before try_to_keep(_, key, kept, from, described, silence) {
     identical(kept, case)
       and from == setup
       and identical(described, description)
       and last Archive.load(_, key) returned some(record)
       and record.outcome is :finished(_)
+      and record.silence == silence
   }
 
   // If its record has its stamp, or is the earlier version's that's looked for second, it always
-  // gets that outcome.
+  // gets that outcome, unless it finished with too little silence.
   claim if succeeds {
     every Archive.load(_, key) returned loaded {
       if loaded is some(record)
+          and not lacks_silence(record, setup)
           and (has_stamp_of(record, case, setup) or Archive.load.calls.size == 2) {
         result.key == key and result.outcome == record.outcome
       }
@@ -113,13 +123,27 @@ fn find(saved: Archive, case: Case, setup: Setup, description: Description) -> E
   (key, stamp) = (archive.key_of(case, setup), archive.stamp_of(case, setup))
   record = saved.load(key) else {
     // An earlier version may have saved it.
-    outcome = saved.load(stamp)?.outcome
-    return Entry { case, key: if outcome is none { key } else { stamp }, outcome }
+    if saved.load(stamp) is some(earlier) and not lacks_silence(earlier, setup) {
+      return Entry { case, key: stamp, outcome: earlier.outcome }
+    }
+
+    return Entry { case, key, outcome: none }
   }
 
+  if lacks_silence(record, setup) { return Entry { case, key, outcome: none } }
   if record.stamp == Text(stamp) { return Entry { case, key, outcome: record.outcome } }
   if record.outcome is :set_aside(_) { return Entry { case, key, outcome: none } }
-  Entry { case, key, outcome: try_to_keep(saved, key, case, setup, description) }
+  Entry { case, key, outcome: try_to_keep(saved, key, case, setup, description, record.silence) }
+}
+
+fn lacks_silence(record: Record, setup: Setup) -> Bool {
+  claim if result { record.outcome is :finished(_) and setup.silence is not none }
+  claim if setup.silence is some(asked) and record.silence is some(had) and had >= asked {
+    not result
+  }
+
+  asked = setup.silence else return false
+  record.outcome is :finished(_) and (record.silence is not some(had) or had < asked)
 }
 
 // Returns the outcome of a case that finished before an edit, unless it has to be run again.
@@ -129,6 +153,7 @@ fn try_to_keep(
   case: Case,
   setup: Setup,
   description: Description,
+  silence: Duration?,
 ) -> Outcome? {
   // The results are those that its own grounds give for it, and they're what's saved.
   claim if succeeds and result is some(outcome) {
@@ -140,8 +165,9 @@ fn try_to_keep(
       and outcome == :finished(results)
   }
 
-  claim before Archive.keep(_, under, kept, results, from, grounds) {
+  claim before Archive.keep(_, under, kept, results, from, grounds, typed_with) {
     under == key
+      and typed_with == silence
       and identical(kept, case)
       and from == setup
       and last Grounds.results_for(judged, _, _) returned some(results)
@@ -152,7 +178,7 @@ fn try_to_keep(
   findings = try earlier.results_for(case, description)
 
   // The next edit is compared with this description, which may have more standing answers.
-  saved.keep(key, case, findings, setup, Grounds.of(case, description, earlier.evidence))
+  saved.keep(key, case, findings, setup, Grounds.of(case, description, earlier.evidence), silence)
   :finished(findings)
 }
 
@@ -163,7 +189,7 @@ pub fn run(
   edit entries: List<Entry>,
   attempts: Attempts,
 ) {
-  proved require talk.transcript.is_empty()
+  proved require talk.transcript.is_empty() and talk.patience.silence == setup.silence
 
   // Even a run that's killed mustn't leave results that belong to an older table.
   save_tables(saved, entries, talk.description)
@@ -210,7 +236,7 @@ fn run_pending(
   edit entries: List<Entry>,
   attempts: Attempts,
 ) {
-  proved require talk.transcript.is_empty()
+  proved require talk.transcript.is_empty() and talk.patience.silence == setup.silence
 
   // Only a case with no outcome is run, and it starts with an empty transcript.
   claim before operator.run_case(running, case, _) {
@@ -226,6 +252,7 @@ fn run_pending(
       and last operator.run_case(ran, typed, _) returned outcome
       and identical(typed, case)
       and ran.transcript == transcript
+      and ran.patience.silence == from.silence
       and identical(ran.recorder.evidence, grounds.evidence)
   }
 

@@ -14,11 +14,11 @@ with Calculator = FakeCalculator.new(),
 
 const rows = "A,700,3,,,100,\nB,1600,3,,,0,\nC,10,31,,,0,\nD,,,,,0,\n"
 
-fn run_table(table: Str, retry: Bool = false) {
+fn run_table(table: Str, retry: Bool = false, silence: Duration? = none) {
   saved = Archive.open("out")
-  setup = archive.setup_of(demo_source, demo(), "/ship", ["calc"])
+  setup = archive.setup_of(demo_source, demo(), "/ship", ["calc"], silence)
   var entries = resume(saved, cases.parse("{header}{table}", demo()), setup, demo(), retry)
-  var talk = Session.new(demo(), Patience { timeout: 10s })
+  var talk = Session.new(demo(), Patience { timeout: 10s, silence })
   run(saved, setup, edit talk, edit entries, 1)
 }
 
@@ -91,6 +91,31 @@ test "what an earlier version saved is resumed, with its transcript, until it's 
   run_table(rows, retry: true)
   run_table(rows)
   expect names_typed() == "CDBC" and result_rows()[2].contains("OVERRIDE CODE?")
+}
+
+test "what any earlier version finished counts as typed without --silence" {
+  (setup, case) =
+    (archive.setup_of(demo_source, demo(), "/ship", ["calc"]), samples.case_of("A,,,,,0,"))
+  stamp = Text(archive.stamp_of(case, setup))
+  (name, extra) = each<(Text, Text)>(
+    (copy stamp, ""),
+    (Text(archive.key_of(case, setup)), ",\"stamp\":\"{stamp}\""),
+  )
+  Fs.files["out/records/{name}.json"] =
+    concat([`{"case":"A","outcome":{"finished":[]}`, extra, "}"])
+  run_table("A,,,,,0,\n")
+  expect names_typed() == ""
+
+  run_table("A,,,,,0,\n", silence: 20ms)
+  run_table("A,,,,,0,\n", silence: 20ms)
+  expect names_typed() == "A"
+}
+
+test "a result that lacks the silence is gone, even if the calculator can't be run" {
+  run_table("A,700,3,,,100,\n")
+  Calculator.is_missing = true
+  expect run_table("A,700,3,,,100,\n", silence: 20ms) fails CannotRun { .. }
+  expect result_rows()[1] == "A,pending,,,,,,"
 }
 
 test "if the calculator never gets ready, the cases stay pending" {

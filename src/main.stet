@@ -108,7 +108,7 @@ fn run_batch(options: Run) -> List<Entry> {
   command = [copy options.program.text()] + options.arguments.texts()
   (described, setup) = load(options.prompts, text => {
     parsed = description.parse(text)
-    (parsed, archive.setup_of(text, parsed, folder, command))
+    (parsed, archive.setup_of(text, parsed, folder, command, options.silence))
   })
 
   listed = load_items(options, described)
@@ -125,7 +125,7 @@ fn run_batch(options: Run) -> List<Entry> {
   }
 
   var entries = batch.resume(saved, table, setup, described, options.retry)
-  var talk = Session.new(described, Patience { timeout: options.timeout, silence: options.silence })
+  var talk = Session.new(described, Patience { timeout: options.timeout, silence: setup.silence })
   batch.run(saved, setup, edit talk, edit entries, options.attempts)
   entries
 }

@@ -87,6 +87,7 @@ test "--silence reruns the finished cases that were typed with less" with scenar
     expect cases_run(with_silence("50ms")) == "A:C:"
     expect cases_run(each(with_silence("50ms"), with_silence("49ms"), copy run)) == ""
     expect cases_run(with_silence("50001us")) == "A:C:"
+    expect cases_run(with_silence("50001us")) == ""
   })
 }
 

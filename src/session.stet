@@ -34,7 +34,7 @@ pub type Session {
   pub readonly seen: List<Line> = [],
   // Whether that happened during the opening, or the latest answer and its reply.
   pub readonly cut_short: CutShort? = none,
-  patience: Patience,
+  pub readonly patience: Patience,
   // The description's, until a fresh calculator has had its first step's keys.
   banner: List<Pattern> = [],
   // The answers in this case so far, whose echoes may come back.
