@@ -133,6 +133,18 @@ test "an edit reruns the case that was set aside, and just those that it bears o
   })
 }
 
+test "a case that was set aside is tried again when an edit that finished it is undone"
+    with scenarios {
+  with_batch(() => {
+    _ = run_command(run)
+    write_file("calc.json", demo_source.replace(`{fuel_pct}<enter>`, `{fuel_pct}e-1<enter>`))
+    expect run_command(run).stdout == "3 finished, 0 set aside\n"
+
+    write_file("calc.json", demo_source)
+    expect cases_run(run) == "B:" and cases_run(run) == ""
+  })
+}
+
 test "a standing answer that a case was kept with reruns it once it's changed or removed"
     with scenarios {
   added = demo_source
