@@ -145,6 +145,40 @@ test "a case that was set aside is tried again when an edit that finished it is 
   })
 }
 
+// The level is too high in the first three, and the last types a tenth of it.
+table Version | level: Str      | suffix: Str | cell: Str {
+  usual       | `{fuel_pct}`    | ""          | "101"
+  relaid      | `{fuel_pct}`    | " "         | "101"
+  other_row   | `{fuel_pct}`    | ""          | "102"
+  other_keys  | `{fuel_pct}e-1` | ""          | "101"
+}
+
+data Visit { version: Version, has_other_command: Bool }
+type Visits = List<Visit> where it.size <= 5
+
+test "however edits are made and undone, a setting aside only stands until the next" (
+  visits: Visits,
+) with scenarios {
+  with_batch(() => {
+    // For each command, the version that it last ran with.
+    var latest = Map<Bool, Version>()
+    for visit in visits {
+      version = visit.version
+      write_file("calc.json", concat([
+        demo_source.replace(`{fuel_pct}`, version.level),
+        version.suffix,
+      ]))
+      write_file("cases.csv", "{header}B,,,,,{version.cell},\n")
+      typed = cases_run(if visit.has_other_command { "{run}2" } else { copy run })
+      if version is not :other_keys {
+        expect typed == if latest.get(visit.has_other_command) == version { "" } else { "B:" }
+      }
+
+      latest[visit.has_other_command] = version
+    }
+  })
+}
+
 test "a standing answer that a case was kept with reruns it once it's changed or removed"
     with scenarios {
   added = demo_source
