@@ -101,7 +101,9 @@ README.md lists the settled limits that can give a wrong result.
   as a formula. A result whose step was skipped is blank.
 - Only one run can use an output folder at a time, and the calculator can't be kept inside it.
   A case's transcript and record are replaced when it's run again with the same keys. Those from other
-  keys stay there, so undoing an edit to the keys brings back the earlier outcome, even a setting aside.
+  keys stay there, so undoing an edit to the keys brings back an earlier result.
+- A setting aside stands until a run of the same command, from the same folder, has other inputs for that
+  case, even if that run is stopped before it. Runs by a version that didn't note them don't count.
 - A table or a description is refused if it's that folder's results.csv, item-results.csv or
   failed-start.txt, with or without `--items`, or is anywhere in its transcripts/ or records/. So is a
   link that's there, or leads there.

@@ -177,7 +177,8 @@ got. It keeps its transcript, and if every case is kept, the calculator isn't st
 | `complaints` or `banner` | Those that drew what's now a complaint, on any try, or ran on a calculator that opened with one |
 | A prompt's pattern, a step's `at`, or `home` | Those with a question that no longer fits its prompt |
 
-Undoing an edit to a case's keys brings back the outcome that it had before, even if it was set aside.
+Undoing an edit, to the description or to a row, is an edit too: a case that's set aside is tried again. But a
+case that had finished with the earlier keys gets that result back.
 Cases that were saved by a version without this still resume, but run once more after the first edit.
 
 ## How it knows that a question is complete
@@ -286,12 +287,13 @@ The rules below are proved, except where they say otherwise. They rest on three 
 - Each case is saved with its own outcome, and with the transcript that was taken while it ran. The
   transcript is saved first. What it says, and the format of the files, are only tested.
 - A resumed case only gets an outcome from the record that's filed for it, and isn't then run again,
-  unless it was set aside and you pass `--retry`, or finished with too little silence. The record has to have the same hash of the inputs, or
+  unless it finished with too little silence, or was set aside. Then it is if you pass `--retry`, or the last run
+  is found to have had other inputs for it. The record has to have the same hash of the inputs, or
   else be of a finished case that's kept after an edit.
 - With `--silence`, a finished case is only resumed if its record has at least that silence. A record has
   the silence that its case was typed with, and keeping it after an edit doesn't change that.
 - Filing and finding those records is only tested. That covers finding each saved case again, keeping
-  different cases, commands and working folders apart, and changing the hash when the row, the items or
+  different cases, commands and working folders apart, comparing with the last run, and changing the hash when the row, the items or
   the description change.
 - After an edit, a case is only kept if `start`, `clear` and its own steps give the keys that were saved
   for it, in order. Its saved replies, and its calculator's opening, also have to be free of complaints.

@@ -16,10 +16,10 @@ import ./steps { Finding }
 // The name of a case's files.
 pub type Key = distinct Text
 
-// Hashes of what all of a batch's cases have in common. Both cover the command and the working
+// Hashes of what all of a batch's cases have in common. `place` covers the command and the working
 // folder. `typing` adds the keys of `start` and `clear`, and `exact` the whole description.
 // `silence` is the option's.
-pub type Setup { typing: Text, exact: Text, pub readonly silence: Duration? }
+pub type Setup { place: Text, typing: Text, exact: Text, pub readonly silence: Duration? }
 
 // `folder` is the full path that the command is run from, since the ship's data may be there.
 pub fn setup_of(
@@ -33,6 +33,7 @@ pub fn setup_of(
 
   place = "{json.quote(folder)}{json.encode(command)}"
   Setup {
+    place: hash(place),
     typing: hash("{place}{encode_keys(description.start)}{encode_keys(description.clear)}"),
     exact: hash(concat([place, source])),
     silence,
@@ -75,6 +76,15 @@ fn hash(bytes: [u8]) -> Text { codec.hex(sha256.sha256(bytes)) }
 pub data Record { case: Text, outcome: Outcome, stamp: Text? = none, silence: time.Seconds? = none }
 Record is Json { is_saved = true }
 
+// Each case's stamp on the last run from one place. A record's own stamp can't show that an edit
+// was made and undone.
+pub type LastRun { stamps: Map<Text, Text> = Map() }
+LastRun is Json { is_saved = true }
+
+pub fn LastRun.had_other_inputs(self, case: Case, setup: Setup) -> Bool {
+  @stamps.get(case.name) is some(stamp) and stamp != Text(stamp_of(case, setup))
+}
+
 pub data DamagedRecord { path: Text }
 
 pub type Archive { folder: Path, lock: io.Lock }
@@ -104,6 +114,25 @@ pub fn Archive.load_grounds(self, key: Key) -> Grounds? {
   saved = io.read(path) catch io.Error { reason: :missing, .. } { return none }
   grounds = bytes.try_decode<Grounds>(saved) else fail DamagedRecord { path: path.display() }
   grounds
+}
+
+fn Archive.last_run_path(self, setup: Setup) -> Path {
+  "{@folder}/records/{setup.place.first_bytes(16)}.run"
+}
+
+pub fn Archive.load_last_run(self, setup: Setup) -> LastRun {
+  path = @last_run_path(setup)
+  saved = io.read(path) catch io.Error { reason: :missing, .. } { return LastRun {} }
+  json.decode_saved<LastRun>(saved) catch _ { fail DamagedRecord { path: path.display() } }
+}
+
+// Cases that aren't in the table keep their stamps.
+pub fn Archive.note_run(self, earlier: LastRun, table: [Case], setup: Setup) {
+  var stamps = earlier.stamps
+  for case in table { stamps[case.name] = Text(stamp_of(case, setup)) }
+  if stamps != earlier.stamps {
+    io.save(@last_run_path(setup), "{json.encode(LastRun { stamps })}\n")
+  }
 }
 
 pub fn Archive.save(

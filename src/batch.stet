@@ -1,6 +1,6 @@
 // Runs the cases that an earlier run hasn't, and saves each outcome as it comes.
 import system
-import ./archive { Archive, Key, Record, Setup }
+import ./archive { Archive, Key, LastRun, Record, Setup }
 import ./cases { Case }
 import ./description { Description }
 import ./grounds { Grounds }
@@ -8,7 +8,8 @@ import ./operator { Attempts, NeverReady, Outcome }
 import ./results { Entry }
 import ./session { Session }
 
-// Returns the cases with their saved outcomes. With `retry`, those that were set aside lose theirs.
+// Returns the cases with their saved outcomes. Those that were set aside lose theirs with `retry`,
+// or if the last run had other inputs for them.
 pub fn resume(
   saved: Archive,
   table: [Case],
@@ -24,13 +25,21 @@ pub fn resume(
   }
 
   claim before Archive.forget(_, key) {
-    retry and last find returned found and found.key == key and found.outcome is some(:set_aside(_))
+    last find returned found
+      and found.key == key
+      and found.outcome is some(:set_aside(_))
+      and (retry
+        or last LastRun.had_other_inputs(_, case, _) returned true and identical(case, found.case))
   }
 
+  // An edit is only noted once it has had its effect, so that a kill can't lose that.
+  claim after Archive.note_run(_, _, _, _) returned _ { Archive.forget never called }
+
+  last_run = saved.load_last_run(setup)
   var entries = List<Entry>()
   for case in table {
     var entry = find(saved, case, setup, description)
-    if retry and entry.outcome is some(:set_aside(_)) {
+    if entry.outcome is some(:set_aside(_)) and (retry or last_run.had_other_inputs(case, setup)) {
       saved.forget(entry.key)
       entry = Entry { case, key: archive.key_of(case, setup), outcome: none }
     }
@@ -38,7 +47,14 @@ pub fn resume(
     entries.push(entry)
   }
 
+  saved.note_run(last_run, table, setup)
   entries
+}
+
+spec fn is_judged(case: Case, setup: Setup, is_edited: Bool) -> Bool {
+  any LastRun.had_other_inputs(_, judged, from) returned answer {
+    identical(judged, case) and from == setup and answer == is_edited
+  }
 }
 
 spec fn is_resumed(entry: Entry, setup: Setup, description: Description, retry: Bool) -> Bool {
@@ -46,10 +62,12 @@ spec fn is_resumed(entry: Entry, setup: Setup, description: Description, retry: 
     identical(case, entry.case)
       and from == setup
       and identical(described, description)
-      and if retry and found.outcome is some(:set_aside(_)) {
-        entry.outcome is none and is_key_of(entry.key, entry.case, setup)
-      } else {
+      and if found.outcome is not some(:set_aside(_)) {
         identical(entry, found)
+      } else if entry.outcome is none {
+        (retry or is_judged(case, setup, true)) and is_key_of(entry.key, entry.case, setup)
+      } else {
+        not retry and is_judged(case, setup, false) and identical(entry, found)
       }
   }
 }

@@ -128,6 +128,20 @@ test "if the calculator never gets ready, the cases stay pending" {
   expect not Fs.files.has("out/failed-start.txt")
 }
 
+test "an edit that's undone counts even if it was never typed, and a missing row doesn't" {
+  run_table("B,1600,3,,,0,\n")
+  run_table("")
+  run_table("B,1600,3,,,0,\n")
+  expect names_typed() == "B"
+
+  Calculator.is_missing = true
+  expect run_table("B,160,3,,,0,\n") fails CannotRun { .. }
+  expect run_table("B,1600,3,,,0,\n") fails CannotRun { .. }
+  Calculator.is_missing = false
+  run_table("B,1600,3,,,0,\n")
+  expect names_typed() == "BB"
+}
+
 test "a case that --retry didn't get to stays pending" {
   run_table(rows)
   Calculator.is_missing = true
@@ -142,7 +156,7 @@ test "an edited row's old result is gone before the calculator is started" {
   (_, early_rows) = tasks.all(
     () => run_table("A,800,3,,,100,\n"),
     () => {
-      _ = tasks.sleep(20ms)
+      while Calculator.start.calls.size == 1 { _ = tasks.sleep(100us) }
       result_rows()
     },
   )
@@ -176,7 +190,7 @@ test "the items' results are written when a run starts, and when it's interrupte
       expect tasks.limit_waits(6s, () => run_loads("800,3", "500,31")) fails Interrupted {}
     },
     () => {
-      _ = tasks.sleep(20ms)
+      while Calculator.start.calls.size == 1 { _ = tasks.sleep(100us) }
       expect file("item-results.csv").lines().size == 1
     },
   )
