@@ -283,6 +283,12 @@ fn after_decimal(starts: Ends, line: [u8]) -> Ends {
 
   whole = after_digits(starts, line)
   fraction = after_digits(after_one(either(starts, whole), line, "."), line)
+  prove every to in 0..=line.size {
+    if fraction[to] {
+      any from in 0..=to { starts[from] and is_decimal(line, from, to) }
+    }
+  }
+
   either(after_optional(whole, line, "."), fraction)
 }
 
