@@ -107,7 +107,7 @@ for `<`.
 keys are used up, as when a full field moves on by itself, the rest aren't typed and the case is set aside.
 So leave `<enter>` off a choice that takes a single key. Echoing or redrawing the answer is no question,
 but other words are, such as a running total. With `--silence`, each key takes that long. A calculator that
-takes whole lines gets each answer at once.
+takes whole lines gets each answer at once, unless it's behind a relay that takes single keys, such as ssh.
 
 ## Building cases from items
 
@@ -179,7 +179,7 @@ got. It keeps its transcript, and if every case is kept, the calculator isn't st
 
 Undoing an edit, to the description or to a row, is an edit too: a case that's set aside is tried again. But a
 case that had finished with the earlier keys gets that result back.
-Cases that were saved by a version without this still resume, but run once more after the first edit.
+Cases that were saved by a version that kept no replies still resume, but run once more after the first edit.
 
 ## How it knows that a question is complete
 
@@ -191,7 +191,8 @@ starts behind a socket or a second terminal, and a wrapper that reads the calcul
 or error, by a pipe or a socket.
 
 That doesn't work if the calculator runs elsewhere, as through ssh, a container or an emulator, or if
-it polls its keyboard or listens to it while it prints or pauses. Those seem to wait either always or
+it polls its keyboard or listens to it while it prints or pauses. Nor does it if the calculator, or a
+program in its pipeline, waits for standard input by poll(2). Those seem to wait either always or
 never. One that never does fails with a hint, but nothing warns of one that always does. For both, pass
 `--silence 2s`, with a time that's longer than any pause in the middle of a line. A known prompt
 then counts after that much silence, which is only as safe as the time that you chose.
@@ -207,7 +208,7 @@ Nothing warns of these, so check them for each calculator.
 | **A wait with a time limit counts as waiting.** A calculator that listens for a key while it pauses in the middle of a line has that half answered. So may one behind ssh, a container or an emulator, or a Go program that opens /dev/tty | Pass `--silence`, with a time that's longer than any pause |
 | **A wrapper that listens while it pauses can't be told from one that waits.** So half a question can be answered, or a complaint missed, if it holds output back by a timer, as Node, Go and asyncio programs do, or in a thread that doesn't do the reading, or while it calls select or poll on anything. The same goes for one that reads by a second terminal, or that reads by a socket and waits on a spare one too | Pass `--silence`, with a time that's longer than any pause |
 | **A calculator that takes whole lines may use part of one as its next answer,** such as the `Z` of the name `Hold Z`. So may one that takes single keys from behind `cat` or another relay that reads whole lines | Use names of one word, and keep each cell within its field |
-| **A field that moves on, or drops keys, without printing a question isn't noticed.** Nor is a question that looks like the answer in its field, or a calculator that only asks for single keys at moments | Keep each cell within its field, and have the step `show` the figure that was taken |
+| **A field that moves on, or drops keys, without printing a question isn't noticed.** Nor is a question that looks like the answer in its field, or a polling calculator that takes whole lines between its looks for a key | Keep each cell within its field, and have the step `show` the figure that was taken |
 | **Moves between rows aren't followed.** A result or a confirmation still counts if it's erased after the cursor has left its row, or after a move to a row by its number. Columns are miscounted after a wide character, or once a line has wrapped | Use the calculator's plain or teletype mode, or list what it prints in the result's place as a complaint |
 | **Words to the right of a cursor that has backspaced are dropped,** so `WEIGHT? ____ LB` can be taken for `WEIGHT?` | Check such a question on the calculator's own screen |
 | **A figure that overflows as anything but asterisks,** such as `####` or `NaN`, doesn't fit a complaint's number hole | Use a text hole, as in `WEIGHT{:text}T IGNORED` |
@@ -231,9 +232,10 @@ The rules below are proved, except where they say otherwise. They rest on three 
 - A case's own steps are typed in order, each only once its prompt is showing. All else that's typed is
   the steps that start and clear the calculator, a standing answer at its own prompt, a menu's way out
   at that menu, or an escape key.
-- If the terminal is reported to take keys one at a time, each key of an answer is only typed once all that
-  was printed for the earlier ones is judged to be their echo. A case only finishes if all of its steps' keys
-  were typed. That report, splitting an answer into keys, and telling an echo from a question are only tested.
+- If the terminal is reported to take keys one at a time, each key is only typed once all that was printed
+  for its answer's earlier ones is judged to be their echo. Escape keys are the exception. A case only
+  finishes if all of its steps' keys were typed. That report, splitting an answer into keys, and telling an
+  echo from a question are only tested.
 - A cell that fills a hole is unchanged, isn't blank and has no control key in it. The rest of filling
   in a step is only tested.
 - A prompt is only accepted once the calculator is reported to be waiting for keys, unless you pass
@@ -286,15 +288,15 @@ The rules below are proved, except where they say otherwise. They rest on three 
 - A pending case whose row can be typed is tried, and no more often in one run than `--attempts` allows.
 - Each case is saved with its own outcome, and with the transcript that was taken while it ran. The
   transcript is saved first. What it says, and the format of the files, are only tested.
-- A resumed case only gets an outcome from the record that's filed for it, and isn't then run again,
-  unless it finished with too little silence, or was set aside. Then it is if you pass `--retry`, or the last run
-  is found to have had other inputs for it. The record has to have the same hash of the inputs, or
-  else be of a finished case that's kept after an edit.
+- A resumed case only gets an outcome from the record that's filed for it. The record has to have the same
+  hash of the inputs, or else be of a finished case that's kept after an edit. With the same hash, a case is
+  only run again if it finished with too little silence, or if it was set aside and either you pass `--retry`
+  or the last run is found to have had other inputs for it.
 - With `--silence`, a finished case is only resumed if its record has at least that silence. A record has
   the silence that its case was typed with, and keeping it after an edit doesn't change that.
 - Filing and finding those records is only tested. That covers finding each saved case again, keeping
-  different cases, commands and working folders apart, comparing with the last run, and changing the hash when the row, the items or
-  the description change.
+  different cases, commands and working folders apart, noting and comparing the last run's inputs, and
+  changing the hash when the row, the items or the description change.
 - After an edit, a case is only kept if `start`, `clear` and its own steps give the keys that were saved
   for it, in order. Its saved replies, and its calculator's opening, also have to be free of complaints.
 - The rest of keeping a case is only tested: recording its keys and replies, checking its row, standing
@@ -305,8 +307,8 @@ The rules below are proved, except where they say otherwise. They rest on three 
 **Also only tested:** noticing hangs, ending processes, and writing the results.
 Resuming is tried after simulated kills, power cuts and disk errors, also just after an
 edit, and from other folders. Both readings of a pattern are compared with slow models, and edited lines with a
-model of the screen. The scripts in test/ use real terminals, signals, pipelines, relays, calculators
-that fail to clear and lines of 1 MiB, and check hundreds of cases for leaked weights. Only x86-64 has
+model of the screen. The scripts in test/ use real terminals, signals, pipelines, relays, slow wrappers,
+fields that move on by themselves, calculators that fail to clear and lines of 1 MiB, and check hundreds of cases for leaked weights. Only x86-64 has
 been tried, though the system calls of ARM64 and RISC-V are listed too.
 
 The proofs don't rule out a panic. Indexes and sizes that aren't proved are checked at run time, and a

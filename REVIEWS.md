@@ -1,5 +1,8 @@
 # Reviews
 
+Each review describes the program as it was then. Bugs 1 to 3 have since been fixed. README.md lists the limits
+that remain of them, and bug 4, under "What can still give a wrong result".
+
 ## 2027-01-06, at 543a7f7
 
 Two bugs were found. Both give a wrong result for a `finished` case, with exit code 0 and no warning.
