@@ -288,7 +288,10 @@ test "however wide its fields are, no key answers a question that it wasn't mean
   for tonnes in weights {
     outcome = run_row(edit talk, "A,{tonnes},2,,,0,")
     expect answers_to("not yet shown").is_empty()
-    if "{tonnes}".size >= width {
+    if showing is :star and min("{tonnes}".size, width) == 3 {
+      // That line fits the demo's complaint.
+      expect outcome == "the calculator complained: ***"
+    } else if "{tonnes}".size >= width {
       next = if tonnes > 1500 and width >= 4 { "OVERRIDE CODE?" } else { "KEEL (M)" }
       expect outcome.contains("all of {tonnes}<enter>") and outcome.ends_with(next)
     } else if tonnes > 1500 {
