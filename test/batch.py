@@ -1,12 +1,13 @@
 #!/usr/bin/env python3
 """Runs hundreds of cases through the temperamental calculator, interrupting and killing the batch."""
-import csv
 import os
 import random
 import signal
 import subprocess
 import sys
 import time
+
+import ship
 
 PROGRAM = os.environ["PROGRAM"]
 PROMPTS = os.path.join(os.path.dirname(os.path.abspath(__file__)), "..", "demo", "stabcalc.json")
@@ -62,8 +63,7 @@ last = subprocess.run(BATCH + CALCULATOR, capture_output=True, text=True)
 reported += [line.split()[0] for line in last.stderr.splitlines()]
 assert len(reported) == len(set(reported)), "a case was run twice"
 
-with open("out/results.csv") as results:
-    rows = list(csv.DictReader(results))
+rows = ship.rows()
 assert [row["case"] for row in rows] == list(expected)
 for row in rows:
     with open(os.path.join("out", row["transcript"])) as transcript:

@@ -3,7 +3,7 @@
 import time
 from pathlib import Path
 
-from ship import expect, step, write
+from ship import REPORT, expect, step, write
 
 LIMIT = "OVER THE LIMIT. KEEP IT (Y/N)?"
 
@@ -48,7 +48,7 @@ expect(["2700", "3650"])
 write([700, "0" * 150 + "1650"], {"W": "read -r -e -p 'WEIGHT? ' t; s=$((10#$t))"})
 expect(["2700", "3650"])
 write([700], {"W": "read -r -e -p 'WEIGHT? ' t; s=${t##* }"},
-      case=[step("menu", "W"), step("weight", "Grain in hold 1? " * 10 + "{t}"), step("menu", "R", "DISPLACEMENT {d} T")])
+      case=[step("menu", "W"), step("weight", "Grain in hold 1? " * 10 + "{t}"), REPORT])
 expect(["2700"])
 
 # A calculator that takes whole lines gets them at once. One key at a time, these would take minutes.

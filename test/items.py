@@ -1,39 +1,27 @@
 #!/usr/bin/env python3
 """Builds cases from loads, for a calculator that complains unless it was typed just what's expected."""
-import csv
-import json
-import os
-import shutil
-import subprocess
 import sys
 from pathlib import Path
+
+import ship
+from ship import REPORT, step
 
 # The size of the last batch.
 CASES, ITEMS = map(int, sys.argv[1:]) if len(sys.argv) > 1 else (2, 150)
 
-Path("calc.sh").write_text(r"""s=0; log=
-: > started
-while printf 'MENU? '; read -r c; do
-  case $c in
-    Z) s=0; log=; echo 'ITEMS 0';;
-    W) printf 'WEIGHT? '; read -r t
+ship.write_calculator({
+    "Z": "log=; " + ship.CHOICES["Z"],
+    "W": """printf 'WEIGHT? '; read -r t
        s=$((s + t))
        if [ "$t" -gt 1500 ]; then printf 'OVERRIDE CODE? '; read -r x; continue; fi
-       printf 'VCG? '; read -r v; log="$log W$t/$v"; echo "ADDED $t T, MOMENT $((t * v))";;
-    T) printf 'TANK? '; read -r n; printf 'PERCENT? '; read -r p
+       printf 'VCG? '; read -r v; log="$log W$t/$v"; echo "ADDED $t T, MOMENT $((t * v))" """,
+    "T": """printf 'TANK? '; read -r n; printf 'PERCENT? '; read -r p
        if [ "$p" -gt 100 ]; then echo '*** OUT OF RANGE'; continue; fi
        if [ "$p" = 13 ] && [ ! -e crashed ]; then : > crashed; exit 1; fi
-       s=$((s + 3 * p)); log="$log $n=$p"; echo "HOLDS $((3 * p)) T";;
-    D) printf 'TANK, DENSITY? '; read -r n; log="$log D$n";;
-    R) grep -qxF "typed:$log" expected || echo "*** NOT EXPECTED:$log"
-       echo "DISPLACEMENT $((2000 + s)) T";;
-  esac
-done
-""")
-
-
-def step(at, keys, *shows):
-    return {"at": at, "type": keys + "<enter>", "shows": shows}
+       s=$((s + 3 * p)); log="$log $n=$p"; echo "HOLDS $((3 * p)) T" """,
+    "D": """printf 'TANK, DENSITY? '; read -r n; log="$log D$n" """,
+    "R": """grep -qxF "typed:$log" expected || echo "*** NOT EXPECTED:$log"; """ + ship.CHOICES["R"],
+})
 
 
 def only_if(column, block):
@@ -49,30 +37,20 @@ DENSITIES = {"each": "tank", "steps": [step("menu", "D"), step("density", "{item
 
 def begin(*blocks):
     """Starts afresh, with a description that has these blocks."""
-    shutil.rmtree("out", ignore_errors=True)
-    Path("started").unlink(missing_ok=True)
-    Path("prompts.json").write_text(json.dumps({
-        "prompts": {"menu": "MENU?", "weight": "WEIGHT?", "vcg": "VCG?", "tank": "TANK?", "pct": "PERCENT?",
-                    "density": "TANK, DENSITY?"},
-        "home": "menu",
-        "escape_keys": ["Q<enter>"],
-        "complaints": ["*** {:text}"],
-        "clear": [step("menu", "Z", "ITEMS 0")],
-        "case": [*blocks, step("menu", "R", "DISPLACEMENT {d} T")],
-        "ignore_columns": ["notes"],
-    }))
+    ship.remove_results()
+    prompts = ship.PROMPTS | {"vcg": "VCG?", "tank": "TANK?", "pct": "PERCENT?", "density": "TANK, DENSITY?"}
+    ship.write_description(ship.described(prompts=prompts, case=[*blocks, REPORT], ignore_columns=["notes"]))
 
 
-def run(code, cases, items, typed):
-    """Returns the lines that were logged. `typed` has what each case may have on board."""
+def log_of(code, cases, items, typed):
+    """Runs these tables, and returns what was logged. `typed` has what each case may have on board."""
     Path("cases.csv").write_text(cases)
     Path("items.csv").write_text(items)
     Path("expected").write_text("".join(f"typed: {each}".strip() + "\n" for each in typed))
-    options = "--cases cases.csv --items items.csv --prompts prompts.json --out out sh calc.sh"
-    batch = subprocess.run([os.environ["PROGRAM"], "run", *options.split()], capture_output=True, text=True)
+    batch = ship.run("--items", "items.csv", "sh", "calc.sh")
     assert batch.returncode == code, batch
     print(batch.stderr)
-    return [line.split(" ", 1)[1] for line in batch.stderr.splitlines()]
+    return ship.logged(batch)
 
 
 begin(WEIGHTS, TANKS)
@@ -82,7 +60,7 @@ Grain out,Departure; Grain;,
 Grain in,Grain;Arrival,
 Mixed,Timber ; Grain ; Departure,deck cargo first
 """
-assert len(run(0, cases, """load,kind,item,t,vcg,pct,notes
+assert len(log_of(0, cases, """load,kind,item,t,vcg,pct,notes
 Grain,weight,Hold 2,700,4,,
 Departure,tank,FO1,,,98,
 Timber,weight,Deck,150,9,,
@@ -93,7 +71,7 @@ Departure,weight,Stores,20,7,,to be weighed
 """, ["", "W20/7 W700/4 W650/3 FO1=98", "W700/4 W650/3 FO1=10", "W150/9 W700/4 W650/3 W20/7 FO1=98"])) == 4
 
 # Only the case whose load has changed is run again.
-assert run(1, cases, """load,kind,item,t,vcg,pct,notes
+assert log_of(1, cases, """load,kind,item,t,vcg,pct,notes
 Arrival,tank,FO1,,,104,
 Timber,weight,Deck,150,9,,
 Departure,tank,FO1,,,98,
@@ -114,7 +92,7 @@ Mixed,Departure,weight,Stores,20,140
 """
 
 begin(WEIGHTS, only_if("pct", TANKS))
-logged = run(1, """case,loads
+logged = log_of(1, """case,loads
 No such load,grain
 One tank twice,Departure;Arrival
 One load twice,Grain;Grain
@@ -141,7 +119,7 @@ assert [line.split(": set aside: nothing was typed: ")[-1] for line in logged] =
 ]
 
 begin(WEIGHTS, TANKS, only_if("sea", DENSITIES))
-assert run(1, """case,loads,density
+assert log_of(1, """case,loads,density
 Crashes once,Grain;Ballast,1.025
 Over the limit,Grain;Project,
 In the river,Ballast,1.000
@@ -167,8 +145,8 @@ for cases, extra_row, culprit in [
     ("case,loads,vcg\nLoaded,Grain,5", "", "vcg"),
 ]:
     begin(WEIGHTS, TANKS)
-    [refusal] = run(2, cases, "load,kind,item,t,vcg,pct\nGrain,weight,Hold 1,700,4,\n" + extra_row, [])
-    assert culprit in refusal and not Path("started").exists()
+    [refusal] = log_of(2, cases, "load,kind,item,t,vcg,pct\nGrain,weight,Hold 1,700,4,\n" + extra_row, [])
+    assert culprit in refusal and ship.starts() == 0
 
 # Each case has a long load of its own, whose rows are spread through the table.
 begin(WEIGHTS)
@@ -178,17 +156,11 @@ tables = (
     "load,kind,item,t,vcg\n"
     + "".join(f"L{case},weight,{item},{loads[case][item]},2\n" for item in range(ITEMS) for case in range(CASES)),
 )
-
-
-def expect_weights(column):
-    with open("out/item-results.csv") as results:
-        assert [int(row[column]) for row in csv.DictReader(results)] == [tonnes for load in loads for tonnes in load]
-
-
-run(0, *tables, [" ".join(f"W{tonnes}/2" for tonnes in load) for load in loads])
-expect_weights("tonnes")
+weights = [str(tonnes) for load in loads for tonnes in load]
+log_of(0, *tables, [" ".join(f"W{tonnes}/2" for tonnes in load) for load in loads])
+assert ship.column("tonnes", "item-results.csv") == weights
 
 # They're all kept after an edit.
 Path("prompts.json").write_text(Path("prompts.json").read_text().replace("{tonnes}", "{added}"))
-assert run(0, *tables, []) == []
-expect_weights("added")
+assert log_of(0, *tables, []) == []
+assert ship.column("added", "item-results.csv") == weights

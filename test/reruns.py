@@ -2,7 +2,7 @@
 """Runs a batch again with --silence, or after an edit is undone, on a real terminal."""
 from pathlib import Path
 
-from ship import expect, resume, step, write
+from ship import PROMPTS, REPORT, WEIGH, expect, resume, step, write
 
 # It listens while it pauses, so only silence shows that its question isn't over.
 write([700], {"W": "printf 'WEIGHT? '; read -r -t 1 t; printf 'IN POUNDS? '; [ $t ] || read -r t; echo"})
@@ -18,12 +18,11 @@ def voyage(tank, closed):
         "W": """printf 'WEIGHT? '; read -r t
            if grep -qxF "$t" closed; then echo "*** $t T IS CLOSED"; else s=$((s + t)); fi""",
         "T|TANK": "printf 'PERCENT? '; read -r p; s=$((s + 3 * p))",
-    }, prompts={"menu": "MENU?", "weight": "WEIGHT?", "percent": "PERCENT?"}, case=[
-        step("menu", "W"),
-        step("weight", "{t}"),
+    }, prompts=PROMPTS | {"percent": "PERCENT?"}, case=[
+        *WEIGH,
         step("menu", tank) | {"if": "fuel"},
         step("percent", "{fuel}") | {"if": "fuel"},
-        step("menu", "R", "DISPLACEMENT {d} T"),
+        REPORT,
     ])
     Path("cases.csv").write_text("case,t,fuel\nLight,100,\nGrain,700,\nVoyage,900,98\n")
     Path("closed").write_text("".join(f"{t}\n" for t in closed))

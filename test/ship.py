@@ -1,4 +1,5 @@
-"""What several scripts share: a small calculator for a ship that weighs 2000 t empty."""
+"""What the scripts share: a small calculator for a ship that weighs 2000 t empty, its description, and
+ways to run a batch and read its results."""
 import csv
 import json
 import os
@@ -6,45 +7,94 @@ import shutil
 import subprocess
 from pathlib import Path
 
+# What the calculator does for each choice at its menu. `s` is the weight on board.
 CHOICES = {
     "Z": "s=0; echo 'ITEMS 0'",
     "W": "printf 'WEIGHT? '; read -r t; s=$((s + t))",
     "R": 'echo "DISPLACEMENT $((2000 + s)) T"',
 }
+PROMPTS = {"menu": "MENU?", "weight": "WEIGHT?"}
 
 
 def step(at, keys, *shows):
     return {"at": at, "type": keys + "<enter>", "shows": shows}
 
 
-def write(weights, choices={}, **described):
-    """Writes a case for each weight, with calc.sh and its description."""
-    Path("cases.csv").write_text("case,t\n" + "".join(f"c{at},{t}\n" for at, t in enumerate(weights)))
-    arms = "".join(f"  {choice}) {script};;\n" for choice, script in (CHOICES | choices).items())
-    Path("calc.sh").write_text(f"s=0\nwhile printf '\\nMENU? '; read -r c; do case $c in\n{arms}esac; done\n")
-    Path("prompts.json").write_text(json.dumps({
-        "prompts": {"menu": "MENU?", "weight": "WEIGHT?"},
+WEIGH = [step("menu", "W"), step("weight", "{t}")]
+REPORT = step("menu", "R", "DISPLACEMENT {d} T")
+
+
+def described(**fields):
+    """Returns the calculator's description, with these fields in place of the usual ones."""
+    return {
+        "prompts": dict(PROMPTS),
         "home": "menu",
         "escape_keys": ["Q<enter>"],
         "complaints": ["*** {:text}"],
         "clear": [step("menu", "Z", "ITEMS 0")],
-        "case": [step("menu", "W"), step("weight", "{t}"), step("menu", "R", "DISPLACEMENT {d} T")],
-    } | described))
+        "case": [*WEIGH, REPORT],
+    } | fields
 
 
-def resume(*command, timeout="20s"):
-    """Returns each case's displacement, or why it was set aside."""
+def write_description(description, **layout):
+    Path("prompts.json").write_text(json.dumps(description, **layout))
+
+
+def write_calculator(choices={}, opening=""):
+    """Writes calc.sh, which runs the script `opening` and then has these choices too."""
+    arms = "".join(f"  {choice}) {script};;\n" for choice, script in (CHOICES | choices).items())
+    menu = f"while printf '\\nMENU? '; read -r c; do case $c in\n{arms}esac; done\n"
+    Path("calc.sh").write_text(f"echo >> starts\ns=0\n{opening}\n{menu}")
+
+
+def write(weights, choices={}, opening="", **fields):
+    """Writes a case for each weight, with calc.sh and its description."""
+    Path("cases.csv").write_text("case,t\n" + "".join(f"c{at},{t}\n" for at, t in enumerate(weights)))
+    write_calculator(choices, opening)
+    write_description(described(**fields))
+
+
+def remove_results():
+    shutil.rmtree("out", ignore_errors=True)
+
+
+def run(*command, timeout="20s"):
+    """Runs the batch or resumes it. `command` is the calculator's, after any further options."""
+    Path("starts").write_text("")
     options = f"run --cases cases.csv --prompts prompts.json --out out --timeout {timeout}".split()
-    batch = subprocess.run([os.environ["PROGRAM"], *options, *command], capture_output=True, text=True)
+    arguments = [os.environ["PROGRAM"], *options, *(command or ["bash", "calc.sh"])]
+    return subprocess.run(arguments, capture_output=True, text=True)
+
+
+def starts():
+    """How many calculators the latest run started."""
+    return Path("starts").read_text().count("\n")
+
+
+def logged(batch):
+    """What a run printed on standard error, without the first word of each line."""
+    return [line.split(" ", 1)[1] for line in batch.stderr.splitlines()]
+
+
+def rows(table="results.csv"):
+    with open(f"out/{table}") as results:
+        return list(csv.DictReader(results))
+
+
+def column(name, table="results.csv"):
+    return [row[name] for row in rows(table)]
+
+
+def resume(*command, **options):
+    """Returns each case's displacement, or why it was set aside."""
+    batch = run(*command, **options)
     assert batch.returncode < 2, batch
-    with open("out/results.csv") as results:
-        rows = list(csv.DictReader(results))
-    assert batch.returncode == any(row["reason"] for row in rows), batch
-    return [row["d"] or row["reason"] for row in rows]
+    assert batch.returncode == any(column("reason")), batch
+    return [row["d"] or row["reason"] for row in rows()]
 
 
 def expect(outcomes, *command, **options):
     """Runs the batch in a new output folder."""
-    shutil.rmtree("out", ignore_errors=True)
-    got = resume(*(command or ["bash", "calc.sh"]), **options)
+    remove_results()
+    got = resume(*command, **options)
     assert got == outcomes, (got, outcomes, command, Path("calc.sh").read_text())
