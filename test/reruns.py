@@ -2,7 +2,7 @@
 """Runs a batch again with --silence, or after an edit is undone, on a real terminal."""
 from pathlib import Path
 
-from ship import PROMPTS, REPORT, WEIGH, expect, resume, step, write
+from ship import PROMPTS, REPORT, WEIGH, complained, expect, resume, step, write
 
 # It listens while it pauses, so only silence shows that its question isn't over.
 write([700], {"W": "printf 'WEIGHT? '; read -r -t 1 t; printf 'IN POUNDS? '; [ $t ] || read -r t; echo"})
@@ -29,7 +29,7 @@ def voyage(tank, closed):
 
 
 def closed(t):
-    return f"the calculator complained: *** {t} T IS CLOSED"
+    return complained(f"*** {t} T IS CLOSED")
 
 
 voyage("T", [900])

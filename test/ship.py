@@ -58,12 +58,12 @@ def remove_results():
     shutil.rmtree("out", ignore_errors=True)
 
 
-def run(*command, timeout="20s"):
+def run(*command, timeout="20s", max_seconds=None):
     """Runs the batch or resumes it. `command` is the calculator's, after any further options."""
     Path("starts").write_text("")
     options = f"run --cases cases.csv --prompts prompts.json --out out --timeout {timeout}".split()
     arguments = [os.environ["PROGRAM"], *options, *(command or ["bash", "calc.sh"])]
-    return subprocess.run(arguments, capture_output=True, text=True)
+    return subprocess.run(arguments, capture_output=True, text=True, timeout=max_seconds)
 
 
 def starts():
@@ -77,6 +77,7 @@ def logged(batch):
 
 
 def rows(table="results.csv"):
+    csv.field_size_limit(2 << 20)  # A reason may quote a line of 1 MiB.
     with open(f"out/{table}") as results:
         return list(csv.DictReader(results))
 
@@ -90,6 +91,8 @@ def resume(*command, **options):
     batch = run(*command, **options)
     assert batch.returncode < 2, batch
     assert batch.returncode == any(column("reason")), batch
+    for row in rows():
+        assert (row["status"], bool(row["d"])) == (("set aside", False) if row["reason"] else ("finished", True)), row
     return [row["d"] or row["reason"] for row in rows()]
 
 
@@ -98,3 +101,21 @@ def expect(outcomes, *command, **options):
     remove_results()
     got = resume(*command, **options)
     assert got == outcomes, (got, outcomes, command, Path("calc.sh").read_text())
+
+
+def expect_reply(outcome, script="", *, shown="DISPLACEMENT 3650 T", shows="DISPLACEMENT {d} T",
+                 asked="WEIGHT?", prompt="WEIGHT?", complaint="ERROR: {:text}.", opening=""):
+    """Runs one case of 1650 t. The calculator prints `asked` for its weight, and replies with `script` and
+    then the line `shown`. `prompt`, `shows` and `complaint` are the description's patterns."""
+    write([1650], {"W": f"printf '{asked} '; read -r t\n{script}\necho '{shown}'"}, opening,
+          prompts=PROMPTS | {"weight": prompt}, complaints=[complaint], escape_keys=[], clear=[],
+          case=[step("menu", "W"), step("weight", "{t}", shows)])
+    expect([outcome], "sh", "calc.sh", max_seconds=60)
+
+
+def complained(line):
+    return f"the calculator complained: {line}"
+
+
+def unshown(pattern="DISPLACEMENT {d} T"):
+    return f"the calculator didn't show {pattern}"
