@@ -1,6 +1,7 @@
 import system { FakeDisk }
 import ./description { Label }
-import ./evidence { Evidence }
+import ./evidence { Evidence, Page, Reply }
+import ./reply { Line }
 import ./samples { case_of, demo }
 import ./steps { Finding }
 
@@ -71,8 +72,40 @@ test "an outcome is kept, with its transcript, until it's forgotten" {
   expect archive.load(key) is none
 }
 
-// If this fails, an upgrade would lose the cases in the user's output folders.
-test "a record is still found and read as it's saved today" {
+// If any of the next three fails, an upgrade would lose the cases in the user's output folders.
+test "a record and the last run are still found and read as they're saved today" {
+  Fs.files["out/records/A-bb8f31a1e0dda2d9.json"] =
+    `{"case":"A","outcome":{"set_aside":"hung"},"stamp":"A-c7846f3291bc792b","silence":0.25}`.bytes
+  Fs.files["out/records/c5247587a1877657.run"] = `{"stamps":{"A":"A-c7846f3291bc792b"}}`.bytes
+
+  (archive, case) = (Archive.open("out"), case_of("A,1,2,,,3,"))
+  expect archive.load(key_of(case, usual_setup())) == Record {
+    case: "A",
+    outcome: :set_aside("hung"),
+    stamp: Text(stamp_for("A,1,2,,,3,")),
+    silence: 250ms,
+  }
+
+  last_run = archive.load_last_run(usual_setup())
+  expect not last_run.had_other_inputs(case, usual_setup())
+  expect last_run.had_other_inputs(case_of("A,1,2,,,4,"), usual_setup())
+}
+
+test "so are a finished case's grounds" {
+  lines: List<Line> = [
+    Line { text: "4", may_be_echo: true, echo_size: 1 },
+    Line { text: "GM 1", may_be_echo: false, echo_size: 0, is_fleeting: true },
+    Line { text: "GM 2", may_be_echo: false, echo_size: 0, is_garbled: true },
+  ]
+  evidence = Evidence { case: [Reply { pages: [Page { keys: "4\r", lines }] }] }
+  saved = "830879af993be26060844c4ef46194a320d06060a1012f3ea102d8c787f1a3069035c44a02abf4bf12d8d8"
+    + "f301000100004134000000000144474d2031000100000044474d203242340d60"
+  Fs.files["out/records/A.grounds"] = codec.from_hex(saved) else panic("it's in hex")
+  expect Archive.open("out").load_grounds(Key("A"))
+    == Grounds { rows: [], standing_answers: [], evidence }
+}
+
+test "an earlier version's record, which has its stamp for a name, is still found and read" {
   (saved, outcome) = each<(Str, Outcome)>(
     (
       `{"finished":[{"name":"gm_m","text":"2.32"}]}`,
@@ -89,9 +122,6 @@ test "a record is still found and read as it's saved today" {
   Fs.files["out/records/A-c7846f3291bc792b.json"] = "\{\"case\":\"A\",\"outcome\":{saved}}\n".bytes
   expect Archive.open("out").load(stamp_for("A,1,2,,,3,"))?.outcome == outcome
 }
-
-// And so would a change to how the keys are made.
-expect key_of(case_of("A,1,2,,,3,"), usual_setup()) == Key("A-bb8f31a1e0dda2d9")
 
 test "a record from before the working folder counted isn't found" {
   Fs.files["out/records/A-e36561de918e6977.json"] = `{"case":"A","outcome":{"finished":[]}}`.bytes
