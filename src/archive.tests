@@ -94,7 +94,7 @@ test "a record and the last run are still found and read as they're saved today"
 test "so are a finished case's grounds" {
   lines: List<Line> = [
     Line { text: "4", may_be_echo: true, echo_size: 1 },
-    Line { text: "GM 1", may_be_echo: false, echo_size: 0, is_fleeting: true },
+    Line { text: "GM 1", may_be_echo: false, echo_size: 0, is_rubbed_out: true },
     Line { text: "GM 2", may_be_echo: false, echo_size: 0, is_garbled: true },
   ]
   evidence = Evidence { case: [Reply { pages: [Page { keys: "4\r", lines }] }] }

@@ -2,32 +2,41 @@
 import ./description { Complaint }
 import ./generous
 import ./pattern { Pattern }
-import ./reply { Line }
+import ./reply { MarkedLine }
 
-pub spec fn has_complaint(lines: [Line], complaints: [Complaint]) -> Bool {
+pub spec fn has_complaint(lines: [MarkedLine], complaints: [Complaint]) -> Bool {
   any complaint in complaints {
     any at, line in lines { counts(line) and ends_with(lines[..at + 1], complaint.lines) }
   }
 }
 
-// Whether the last lines say what the patterns do, apart from fleeting ones and a bare echo. Blank
+// Whether the last lines say what the patterns do, apart from those that may come between. Blank
 // lines aren't kept, so a pattern that's only text holes needs none.
-spec fn ends_with(lines: [Line], patterns: [Pattern]) -> Bool {
+spec fn ends_with(lines: [MarkedLine], patterns: [Pattern]) -> Bool {
   pattern = patterns.last() else return true
   if is_filled(pattern, []) and ends_with(lines, patterns[..patterns.size - 1]) { return true }
   line = lines.last() else return false
   earlier = lines[..lines.size - 1]
   (says(line, pattern) and ends_with(earlier, patterns[..patterns.size - 1]))
-    or ((line.is_fleeting or line.echo_size >= line.text.size) and ends_with(earlier, patterns))
+    or (may_come_between(line) and ends_with(earlier, patterns))
 }
 
-spec fn counts(line: Line) -> Bool { line.echo_size < line.text.size and not line.is_banner }
+spec fn may_come_between(marked: MarkedLine) -> Bool {
+  marked.is_prompt or marked.line.is_rubbed_out or marked.line.echo_size >= marked.line.text.size
+}
 
-spec fn says(line: Line, pattern: Pattern) -> Bool {
-  text = line.text.bytes
-  counts(line)
+spec fn counts(marked: MarkedLine) -> Bool {
+  marked.line.echo_size < marked.line.text.size and not marked.is_banner
+}
+
+spec fn says(marked: MarkedLine, pattern: Pattern) -> Bool {
+  text = marked.line.text.bytes
+  echo_size = marked.line.echo_size
+  counts(marked)
     and (is_filled(pattern, text)
-      or (line.echo_size > 0 and is_filled(pattern, text[line.echo_size..].trim_start())))
+      or (echo_size > 0
+        and not marked.ends_in_banner
+        and is_filled(pattern, text[echo_size..].trim_start())))
 }
 
 spec fn is_filled(pattern: Pattern, text: [u8]) -> Bool {
@@ -36,7 +45,7 @@ spec fn is_filled(pattern: Pattern, text: [u8]) -> Bool {
 
 // The harm: whatever comes before or after them, lines that spell out a complaint aren't missed.
 pub proof fn none_is_missed(
-  lines: [Line],
+  lines: [MarkedLine],
   complaints: [Complaint],
   complaint: Complaint,
   start: Size,
@@ -51,7 +60,7 @@ pub proof fn none_is_missed(
 }
 
 // A complaint on one page is a complaint in the whole reply.
-pub proof fn survives_joining(earlier: [Line], later: [Line], complaints: [Complaint]) {
+pub proof fn survives_joining(earlier: [MarkedLine], later: [MarkedLine], complaints: [Complaint]) {
   claim if has_complaint(earlier, complaints) or has_complaint(later, complaints) {
     has_complaint(earlier + later, complaints)
   }
@@ -67,7 +76,7 @@ pub proof fn survives_joining(earlier: [Line], later: [Line], complaints: [Compl
   }
 }
 
-proof fn ignores_earlier(earlier: [Line], later: [Line], patterns: [Pattern]) {
+proof fn ignores_earlier(earlier: [MarkedLine], later: [MarkedLine], patterns: [Pattern]) {
   claim if ends_with(later, patterns) { ends_with(earlier + later, patterns) }
 
   if not later.is_empty() and not patterns.is_empty() {
@@ -81,7 +90,7 @@ proof fn ignores_earlier(earlier: [Line], later: [Line], patterns: [Pattern]) {
 }
 
 // Returns the words of the complaint that comes first.
-pub fn find(lines: [Line], complaints: [Complaint]) -> Text? {
+pub fn find(lines: [MarkedLine], complaints: [Complaint]) -> Text? {
   claim (result is not none) == has_complaint(lines, complaints)
 
   var first: Text? = none, searched = lines.size
@@ -102,7 +111,7 @@ pub fn find(lines: [Line], complaints: [Complaint]) -> Text? {
 }
 
 // For each position between the lines, whether the patterns can end there.
-fn ends_of(patterns: [Pattern], lines: [Line]) -> List<Bool> {
+fn ends_of(patterns: [Pattern], lines: [MarkedLine]) -> List<Bool> {
   claim result.size == lines.size + 1
   claim every end in 0..=lines.size { result[end] == ends_with(lines[..end], patterns) }
 
@@ -117,7 +126,7 @@ fn ends_of(patterns: [Pattern], lines: [Line]) -> List<Bool> {
       // The positions so far take in this pattern too.
       invariant every end in 0..=at { ends[end] == ends_with(lines[..end], patterns[..done + 1]) }
 
-      ends[at + 1] = (ends[at] and (line.is_fleeting or line.is_bare_echo()))
+      ends[at + 1] = (ends[at] and is_interruption(line))
         or (starts[at + 1] and is_optional)
         or (starts[at] and fitting_words(pattern, line) is not none)
     }
@@ -127,22 +136,28 @@ fn ends_of(patterns: [Pattern], lines: [Line]) -> List<Bool> {
 }
 
 fn may_be_blank(pattern: Pattern) -> Bool { generous.fits(pattern, []) }
-fn is_passed_over(line: Line) -> Bool { line.is_bare_echo() or line.is_banner }
+fn is_passed_over(marked: MarkedLine) -> Bool { marked.line.is_bare_echo() or marked.is_banner }
+
+// Whether it could come between two lines of one complaint, as a pager's prompt could.
+fn is_interruption(marked: MarkedLine) -> Bool {
+  marked.is_prompt or marked.line.is_rubbed_out or marked.line.is_bare_echo()
+}
 
 // A line that only may be an echo could be a complaint too, with or without the answer that it
 // begins with.
-fn fitting_words(pattern: Pattern, line: Line) -> Text? {
-  claim (result is not none) == says(line, pattern)
+fn fitting_words(pattern: Pattern, marked: MarkedLine) -> Text? {
+  claim (result is not none) == says(marked, pattern)
 
-  if is_passed_over(line) { return none }
+  line = marked.line
+  if is_passed_over(marked) { return none }
   if generous.fits(pattern, line.text) { return line.text }
-  if line.echo_size == 0 { return none }
+  if line.echo_size == 0 or marked.ends_in_banner { return none }
   after_echo = line.after_echo()
   if generous.fits(pattern, after_echo) { after_echo } else { none }
 }
 
 // The words of a complaint that's complete at `end`.
-fn quote(patterns: [Pattern], lines: [Line], end: Size) -> Text {
+fn quote(patterns: [Pattern], lines: [MarkedLine], end: Size) -> Text {
   // Its last lines may not be needed, but they say what's wrong.
   spare = patterns.size - 1 - (last_needed(patterns) else 0)
   var quoted = List<Text>(), left = patterns

@@ -2,18 +2,18 @@ import ./printout
 import ./samples { demo }
 import ./template { Hole, Part }
 
-fn lines_of(output: Str, typed: [Text]) -> List<Line> {
-  reply.mark_echoes(printout.read(output), typed)
+fn marked(output: Str, typed: [Text], banner: [Pattern] = []) -> List<MarkedLine> {
+  reply.mark(reply.mark_echoes(printout.read(output), typed), 0, banner)
 }
 
 test "a complaint is found anywhere in a reply, unless it was just typed" {
   complaints = demo().complaints
-  expect find(lines_of("*** BAD\nCHOICE?", []), complaints) == "*** BAD"
-  expect find(lines_of("*** worst\nCHOICE?", ["*** worst\r"]), complaints) is none
+  expect find(marked("*** BAD\nCHOICE?", []), complaints) == "*** BAD"
+  expect find(marked("*** worst\nCHOICE?", ["*** worst\r"]), complaints) is none
 }
 
 fn complaint_in(output: Str, complaint: Str, typed: [Text] = []) -> Text? {
-  find(lines_of(output, typed), description.parse_complaint(complaint))
+  find(marked(output, typed), description.parse_complaint(complaint))
 }
 
 test "a complaint's hole may hold the words that come after it" {
@@ -173,7 +173,7 @@ test "a short line is a complaint just if there's a way to fill the holes" {
   for _ in 0..5 {
     lines = lines.flat_map(line => Mark.all.map(mark => "{line}{mark.written}"))
     for line in lines.filter(line => line == pattern.squeeze(line)) {
-      found = find(lines_of(line, []), complaints)
+      found = find(marked(line, []), complaints)
       expect found == if can_fill(parts, line) { line } else { none }
     }
   }
@@ -260,7 +260,7 @@ test "all of its lines have to come, one after another" {
 
 test "of several complaints, the one that's printed first is reported" {
   complaints = ["B", "A", "C"].flat_map(source => description.parse_complaint(source))
-  expect find(lines_of("OK\nA\nB\nC", []), complaints) == "A"
+  expect find(marked("OK\nA\nB\nC", []), complaints) == "A"
 }
 
 // Here < stands for a backspace.
@@ -297,7 +297,5 @@ test "a banner may follow a key's echo, but doesn't excuse a line that only ends
     ("Y", "Y2 FILES LOST", "2 FILES LOST"),
     ("1", "10 FILES LOST", "10 FILES LOST"),
   )
-  var lines = lines_of(line, [key])
-  reply.mark_banner(edit lines, [banner])
-  expect find(lines, complaints) == expected
+  expect find(marked(line, [key], [banner]), complaints) == expected
 }

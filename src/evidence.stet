@@ -1,7 +1,7 @@
 // What the calculator printed for a case, in a form that an edited description can be tried on.
 import ./reply { Line }
 
-// What was printed after some keys, with its echoes marked but not its prompt or its banner.
+// What was printed after some keys, including what was rubbed out.
 pub data Page { keys: Text, lines: List<Line> }
 
 // Its first page follows a step's keys, and each of the others a standing answer.

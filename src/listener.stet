@@ -5,10 +5,9 @@
 import tasks
 import ./calculator { Calculator }
 import ./description { Prompt }
-import ./echo { Question }
 import ./pattern { Pattern }
-import ./printout { Cursor }
-import ./reply { Line }
+import ./printout { Cursor, Printout }
+import ./reply { Line, MarkedLine }
 
 pub data Patience {
   // How long the calculator may take to get from an answer to its next question.
@@ -31,16 +30,15 @@ pub type Ending =
   | ended(how: Text)
 
 pub data Heard {
-  printed: Question = Question {},
-  // `seen`, before any prompt or banner was marked in it.
-  unmarked: List<Line> = [],
-  // The lines that prompts and results are read from.
-  lines: List<Line> = [],
-  // Those and what was rubbed out, which are all searched for complaints.
-  seen: List<Line> = [],
+  // What a person would have seen.
+  printed: Printout = Printout {},
+  // Its lines that aren't blank, and those that were rubbed out. All are searched for complaints.
+  lines: List<MarkedLine> = [],
   ending: Ending,
-  cursor: Cursor = Cursor {},
 }
+
+pub fn Heard.unmarked(self) -> List<Line> { @lines.map(marked => marked.line) }
+pub fn Heard.standing(self) -> List<Line> { reply.left_standing(@unmarked()) }
 
 // What's left for one answer's reply, including any further pages of it.
 pub type Allowance { deadline: MonotonicTime, bytes: Int }
@@ -90,28 +88,24 @@ pub fn listen(
   }
 
   claim if succeeds and result.ending is :prompt(name) {
-    reply.recognize(result.lines, prompts) is some(at) and prompts[at].name == name
+    reply.recognize(result.standing(), prompts) is some(at) and prompts[at].name == name
   }
 
   // However the reply ends, no byte of it is left out of what's read and searched, or handed back.
   claim if succeeds and result.ending is :took_key(output) {
-    is_mid_answer
-      and output == so_far + received_bytes()
-      and result.seen.is_empty()
-      and result.lines.is_empty()
+    is_mid_answer and output == so_far + received_bytes() and result.lines.is_empty()
   }
 
   claim if succeeds and result.ending is not :took_key(_) {
     last interpret(output, _, _, _, _) returned heard
       and output == so_far + received_bytes()
-      and identical(heard.seen, result.seen)
       and identical(heard.lines, result.lines)
   }
 
   // A line is marked as the banner just if it fits one of its patterns.
   claim if succeeds {
-    every line in result.seen {
-      line.is_banner == banner.any(listed => listed.matches(line.text))
+    every marked in result.lines {
+      marked.is_banner == banner.any(listed => listed.matches(marked.line.text))
     }
   }
 
@@ -187,26 +181,17 @@ fn interpret(
   typed: [Text],
 ) -> Heard {
   printed = printout.read(output, cursor)
-  unmarked = reply.mark_echoes(printed, typed)
-  var seen = unmarked, ending = Ending.unfamiliar
-  lines = seen.filter(line => not line.is_fleeting)
+  lines = reply.mark_echoes(printed, typed)
+  var ending = Ending.unfamiliar, prompt_size: Size = 0
   if printed.lacks_drafts {
     // One of them could have been a complaint.
     ending = :runaway
-  } else if reply.recognize(lines, prompts) is some(at) {
-    reply.mark_prompt(edit seen, prompts[at])
+  } else if reply.recognize(reply.left_standing(lines), prompts) is some(at) {
     ending = :prompt(prompts[at].name)
+    prompt_size = prompts[at].lines.size
   }
 
-  reply.mark_banner(edit seen, banner)
-  Heard {
-    printed: Question { lines: printed.lines, row: printed.last_row },
-    unmarked,
-    lines,
-    seen,
-    ending,
-    cursor: printed.cursor,
-  }
+  Heard { printed, lines: reply.mark(lines, prompt_size, banner), ending }
 }
 
 // When only silence can be judged, a long calculation looks just like an unfamiliar question. So
@@ -217,7 +202,7 @@ fn ending_when_late(heard: Heard, patience: Patience, quiet: Duration) -> Ending
     return :hung(if quiet >= second_look { name } else { none })
   }
 
-  has_spoken = heard.lines.any(line => not line.may_be_echo)
+  has_spoken = heard.standing().any(line => not line.may_be_echo)
   if patience.silence is some(silence) and quiet >= silence and has_spoken { return :unfamiliar }
   :hung(none)
 }

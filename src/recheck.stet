@@ -4,7 +4,7 @@ import ./complaint { has_complaint }
 import ./description { Description, Prompt, Step }
 import ./evidence { Evidence, Page, Reply }
 import ./pattern { Pattern }
-import ./reply { Line }
+import ./reply { MarkedLine }
 import ./steps { Finding, prompt_before }
 
 // The replies are to just these steps' keys, in this order.
@@ -75,7 +75,7 @@ fn follow(
       return none
     }
 
-    lines = answered.pages.flat_map(page => lines_of(page))
+    lines = answered.pages.flat_map(page => reply.left_standing(page.lines))
     if is_clearing and clearing.find_doubt(lines, step.shows) is not none { return none }
     shown = steps.read_values(lines, step.shows, step.item) catch _ { return none }
     findings.append(shown)
@@ -101,11 +101,9 @@ fn ends_at(answered: Reply, name: Str, description: Description) -> Bool {
 
 // A prompt that's been added since may fit too, but that doesn't make the earlier answer a guess.
 fn prompts_on(page: Page, description: Description) -> List<Prompt> {
-  lines = lines_of(page)
+  lines = reply.left_standing(page.lines)
   description.prompts.filter(prompt => reply.ends_with(lines, prompt))
 }
-
-fn lines_of(page: Page) -> List<Line> { page.lines.filter(line => not line.is_fleeting) }
 
 fn is_complaint(answered: Reply, description: Description, banner: [Pattern] = []) -> Bool {
   claim result == has_complaint(seen_in(answered, description, banner), description.complaints)
@@ -113,16 +111,11 @@ fn is_complaint(answered: Reply, description: Description, banner: [Pattern] = [
   complaint.find(seen_in(answered, description, banner), description.complaints) is not none
 }
 
-fn seen_in(answered: Reply, description: Description, banner: [Pattern]) -> List<Line> {
+fn seen_in(answered: Reply, description: Description, banner: [Pattern]) -> List<MarkedLine> {
   answered.pages.flat_map(page => marked(page, description, banner))
 }
 
-fn marked(page: Page, description: Description, banner: [Pattern]) -> List<Line> {
-  var lines = page.lines
-  if prompts_on(page, description).max_by(prompt => prompt.lines.size) is some(longest) {
-    reply.mark_prompt(edit lines, longest)
-  }
-
-  reply.mark_banner(edit lines, banner)
-  lines
+fn marked(page: Page, description: Description, banner: [Pattern]) -> List<MarkedLine> {
+  longest = prompts_on(page, description).map(prompt => prompt.lines.size).max() else 0
+  reply.mark(page.lines, longest, banner)
 }

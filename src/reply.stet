@@ -1,5 +1,6 @@
 // What the calculator has printed since something was last typed, and what that means. Earlier
 // output is never looked at again, so an old prompt can't pass for a new one.
+import bytes { Bytes }
 import ./description { Prompt }
 import ./keys
 import ./pattern { Pattern, Value }
@@ -11,13 +12,27 @@ pub data Line {
   may_be_echo: Bool,
   // The size of the latest answer's echo, if this line opens the reply and begins with it.
   echo_size: Size,
-  // Whether it could come between two lines that belong together, as one that's rubbed out could,
-  // or a pager's prompt.
-  is_fleeting: Bool = false,
-  // Whether it's listed as the calculator's banner, and came before the first step's keys.
-  is_banner: Bool = false,
+  // Whether it was erased, backspaced over or written over, so that it can only be a complaint.
+  is_rubbed_out: Bool = false,
   // Whether an unknown escape sequence may have changed it, so that it's no prompt or result.
   is_garbled: Bool = false,
+}
+
+// Earlier versions saved these names. `is_banner` was always false.
+pub Line is Bytes {
+  is_rubbed_out as "is_fleeting"
+  removed = ["is_banner"]
+}
+
+// A line, and what the description makes of it. The marks aren't saved, since that may be edited.
+pub data MarkedLine {
+  line: Line,
+  // Whether it's part of the prompt that its page ends with.
+  is_prompt: Bool = false,
+  // Whether it's listed as the calculator's banner, and came before the first step's keys.
+  is_banner: Bool = false,
+  // Whether the same goes for what follows its echo, as it may a pager key's.
+  ends_in_banner: Bool = false,
 }
 
 // Whether it opens the reply, and has nothing but the latest answer.
@@ -25,14 +40,14 @@ pub fn Line.is_bare_echo(self) -> Bool { @echo_size >= @text.size }
 
 pub fn Line.after_echo(self) -> Str { @text[@echo_size..].trim_start() }
 
-// Returns the lines, with each one's drafts before it as fleeting lines. `typed` has the keys of
+// Returns the lines, with each one's drafts before it as rubbed-out lines. `typed` has the keys of
 // each answer so far in this case, since a calculator may repeat any of them, as it does a title.
 pub fn mark_echoes(printed: Printout, typed: [Text]) -> List<Line> {
   echoes = Set.of(typed.flat_map(answer => echoes_of(answer)))
   latest = echoes_of(typed.last() else "")
   caret = keys.caret_echo(typed.last() else "") else ""
   var lines = List<Line>(), is_opening = true
-  for (row, raw, is_fleeting) in in_order(printed) {
+  for (row, raw, is_rubbed_out) in in_order(printed) {
     text = pattern.squeeze(if row == 0 { raw.trim_prefix(caret) } else { raw })
     if text.is_empty() { continue }
     lower = text.lower_ascii()
@@ -42,12 +57,15 @@ pub fn mark_echoes(printed: Printout, typed: [Text]) -> List<Line> {
     runs_on = row == 0 and echo_size > 0
     may_be_echo = runs_on or echoes.has(lower)
     is_garbled = printed.garbled.has(row)
-    lines.push(Line { text, may_be_echo, echo_size, is_fleeting, is_garbled })
-    if not is_fleeting { is_opening = false }
+    lines.push(Line { text, may_be_echo, echo_size, is_rubbed_out, is_garbled })
+    if not is_rubbed_out { is_opening = false }
   }
 
   lines
 }
+
+// The lines that prompts and results are read from.
+pub fn left_standing(lines: [Line]) -> List<Line> { lines.filter(line => not line.is_rubbed_out) }
 
 // Returns the last line if it's marked as an echo, though it's more than the latest answer.
 pub fn doubtful_echo(lines: [Line], typed: [Text]) -> Text? {
@@ -119,24 +137,29 @@ pub fn recognize(lines: [Line], prompts: [Prompt]) -> Size? {
   found
 }
 
-// Marks the lines of the prompt that a reply ends with as fleeting.
-pub fn mark_prompt(edit lines: List<Line>, prompt: Prompt) {
-  var unmarked = prompt.lines.size
-  for edit line in reverse lines {
-    if unmarked == 0 { break }
-    if not replace(edit line.is_fleeting, true) { unmarked -= 1 }
+// Marks a page's banner, and its last `prompt_size` lines that stand as its prompt.
+pub fn mark(take lines: List<Line>, prompt_size: Size, banner: [Pattern]) -> List<MarkedLine> {
+  claim result.map(each => each.line) == old lines
+  claim every each in result {
+    each.is_banner == banner.any(listed => listed.matches(each.line.text))
   }
-}
 
-// Marks the lines that fit the banner's patterns.
-pub fn mark_banner(edit lines: List<Line>, banner: [Pattern]) {
-  for edit line in lines {
-    line.is_banner = banner.any(listed => listed.matches(line.text))
-
-    // If the banner follows what may be a pager key's echo, only the whole line could be a
-    // complaint.
-    if banner.any(listed => listed.matches(line.after_echo())) { line.echo_size = 0 }
+  var marked = List<MarkedLine>()
+  for line in take lines {
+    is_banner = banner.any(listed => listed.matches(line.text))
+    ends_in_banner = banner.any(listed => listed.matches(line.after_echo()))
+    marked.push(MarkedLine { line, is_banner, ends_in_banner })
   }
+
+  var left = prompt_size
+  for edit last in reverse marked {
+    if left == 0 { break }
+    if last.line.is_rubbed_out { continue }
+    last.is_prompt = true
+    left -= 1
+  }
+
+  marked
 }
 
 pub type Reading = values(List<Value>) | missing | conflicting

@@ -86,7 +86,7 @@ test "whatever sequence follows a figure, it only stands if that can't have chan
   harmless = ["[2m", "[?2h", "[?2l", "[2n", "[2 q", "[2t"]
   for sequence in sequences() {
     seen = lines_of("GM 2345\u{1b}[2D{sequence}", [])
-    lines = seen.filter(line => not line.is_fleeting)
+    lines = left_standing(seen)
     stands = read_line(lines, Pattern.parse("GM 2345")) is :values(_)
     is_prompt = ends_with(lines, Prompt { name: "gm", lines: [Pattern.parse("GM 2345")] })
     if changing.has(sequence[1..]) { expect not stands and not is_prompt }

@@ -11,7 +11,7 @@ import ./keys
 import ./listener { Allowance, Heard, Interrupted, Patience }
 import ./pattern { Pattern }
 import ./printout { Cursor }
-import ./reply { Line }
+import ./reply { Line, MarkedLine }
 
 pub type Position = stopped | prompt(name: Text) | unfamiliar(question: Text)
 
@@ -31,7 +31,7 @@ pub type Session {
   pub readonly description: Description,
   pub readonly position: Position = :stopped,
   // Every page of the opening or the latest answer's reply, even if it ended in a hang or a crash.
-  pub readonly seen: List<Line> = [],
+  pub readonly seen: List<MarkedLine> = [],
   // Whether that happened during the opening, or the latest answer and its reply.
   pub readonly cut_short: CutShort? = none,
   pub readonly patience: Patience,
@@ -92,15 +92,19 @@ pub fn Session.stop(edit self) {
 
 // Whether nothing that was heard while waiting for a question had a complaint in it.
 pub spec fn heard_no_complaint(complaints: [Complaint]) -> Bool {
-  every listener.listen returned heard { not has_complaint(heard.seen, complaints) }
+  every listener.listen returned heard { not has_complaint(heard.lines, complaints) }
 }
 
-spec fn all_pages() -> [Line] {
-  listener.listen.calls.flat_map(call => if call.result is some(heard) { heard.seen } else { [] })
+spec fn all_pages() -> [MarkedLine] {
+  listener.listen.calls.flat_map(call => if call.result is some(heard) { heard.lines } else { [] })
 }
 
 spec fn lines_heard() -> [Line] {
-  listener.listen.calls.flat_map(call => if call.result is some(heard) { heard.lines } else { [] })
+  listener.listen.calls.flat_map(call => if call.result is some(heard) {
+    heard.standing()
+  } else {
+    []
+  })
 }
 
 // Answers the current question, and returns what's printed up to the next one.
@@ -343,7 +347,7 @@ fn Session.await_question(edit self, echoed: [u8]) -> List<Line> {
 
     heard = @next_page(edit allowance, so_far)
     @record(heard)
-    lines.extend(heard.lines)
+    lines.extend(heard.standing())
     match heard.ending {
       :prompt(name) => {
         if @description.standing_answers.get(name) is some(answer) {
@@ -353,7 +357,7 @@ fn Session.await_question(edit self, echoed: [u8]) -> List<Line> {
 
         @position = :prompt(name)
       }
-      :unfamiliar => @position = :unfamiliar(@last_words(heard.lines))
+      :unfamiliar => @position = :unfamiliar(@last_words(heard.standing()))
       else => fail @give_up(@describe_loss(heard))
     }
 
@@ -367,11 +371,11 @@ fn Session.next_page(self, edit allowance: Allowance, so_far: [u8]) -> Heard {
 
 fn Session.describe_loss(self, heard: Heard) -> Text {
   match heard.ending {
-    :hung(showing) => @describe_hang(showing, heard.lines)
+    :hung(showing) => @describe_hang(showing, heard.standing())
     :runaway => "the calculator printed without end"
     :ended(how) => "the calculator {how}"
     // The time ran out in the middle of an answer.
-    :prompt(_) | :unfamiliar | :took_key(_) => @describe_hang(none, heard.lines)
+    :prompt(_) | :unfamiliar | :took_key(_) => @describe_hang(none, heard.standing())
   }
 }
 
@@ -405,17 +409,17 @@ fn Session.give_up(edit self, reason: Text) -> Lost {
 }
 
 fn Session.record(edit self, heard: Heard) {
-  claim identical(@description, old @description) and identical(@seen, old @seen + heard.seen)
+  claim identical(@description, old @description) and identical(@seen, old @seen + heard.lines)
   claim if not has_complaint(@seen, @description.complaints) {
     not has_complaint(old @seen, @description.complaints)
-      and not has_complaint(heard.seen, @description.complaints)
+      and not has_complaint(heard.lines, @description.complaints)
   }
 
-  proof complaint.survives_joining(@seen, heard.seen, @description.complaints)
-  @seen.extend(heard.seen)
-  @asked = heard.printed
-  @cursor = heard.cursor
-  @recorder.add_page(Page { keys: @typed.last() else "", lines: heard.unmarked })
+  proof complaint.survives_joining(@seen, heard.lines, @description.complaints)
+  @seen.extend(heard.lines)
+  @asked = Question { lines: heard.printed.lines, row: heard.printed.last_row }
+  @cursor = heard.printed.cursor
+  @recorder.add_page(Page { keys: @typed.last() else "", lines: heard.unmarked() })
   for at, line in heard.printed.lines {
     if line.is_empty() and at == heard.printed.lines.size - 1 { continue }
     @transcript.add(if line.is_empty() { "|\n" } else { "| {line}\n" })
