@@ -1,4 +1,4 @@
-// Waits until the calculator asks something.
+// Waits until the calculator asks something, or has dealt with a key.
 //
 // Text can't show that a line is finished: "WEIGHT?" may go on with " IN POUNDS" a minute later.
 // So a question only counts once the system reports that the calculator is reading its terminal.
@@ -16,25 +16,34 @@ pub data Patience {
   silence: Duration? = none,
 }
 
+// All that it takes to wait for the next output and read it.
+pub data Listener {
+  patience: Patience,
+  prompts: [Prompt],
+  banner: [Pattern],
+  // The answers whose echoes may come back.
+  typed: [Text],
+  // Where the output goes on from.
+  cursor: Cursor,
+}
+
 // The batch was told to stop.
 pub data Interrupted {}
 
-pub type Ending =
-  | prompt(name: Text)
-  | unfamiliar
-  // It's waiting in the middle of an answer. This is all that it has printed, which is yet to be
-  // read.
-  | took_key(output: List<u8>)
-  | hung(showing: Text?)
-  | runaway
-  | ended(how: Text)
+// Why the calculator is of no more use. One that has hung may be showing a known prompt.
+pub type Loss = hung(showing: Text?) | runaway | ended(how: Text)
 
+pub type Ending = prompt(name: Text) | unfamiliar | lost(Loss)
+
+// `echoed` is all that has been printed for the answer so far, which is yet to be read.
+pub type AfterKey = taken(echoed: List<u8>) | lost(Heard, Loss)
+
+// One page of a reply.
 pub data Heard {
   // What a person would have seen.
-  printed: Printout = Printout {},
+  printed: Printout,
   // Its lines that aren't blank, and those that were rubbed out. All are searched for complaints.
-  lines: List<MarkedLine> = [],
-  ending: Ending,
+  lines: List<MarkedLine>,
 }
 
 pub fn Heard.unmarked(self) -> List<Line> { @lines.map(marked => marked.line) }
@@ -69,99 +78,101 @@ spec fn received_bytes() -> [u8] {
   })
 }
 
-// `so_far` is what has already been received, since the cursor was at `cursor`. With
-// `is_mid_answer`, it only waits until the calculator has dealt with the latest key.
-pub fn listen(
-  prompts: [Prompt],
-  banner: [Pattern],
-  typed: [Text],
-  patience: Patience,
-  edit allowance: Allowance,
-  cursor: Cursor = Cursor {},
-  so_far: [u8] = [],
-  is_mid_answer: Bool = false,
-) -> Heard {
-  // A prompt or a key is only reported if the calculator is reading, and has printed nothing more.
-  claim if succeeds and result.ending is :prompt(_) | :took_key(_) {
-    (patience.silence is not none or last Calculator.activity returned :reading)
-      and last Calculator.receive returned :nothing
-  }
+// The calculator is reading, and has printed nothing more.
+spec fn is_waiting(patience: Patience) -> Bool {
+  (patience.silence is not none or last Calculator.activity returned :reading)
+    and last Calculator.receive returned :nothing
+}
 
-  claim if succeeds and result.ending is :prompt(name) {
-    reply.recognize(result.standing(), prompts) is some(at) and prompts[at].name == name
-  }
-
-  // However the reply ends, no byte of it is left out of what's read and searched, or handed back.
-  claim if succeeds and result.ending is :took_key(output) {
-    is_mid_answer and output == so_far + received_bytes() and result.lines.is_empty()
-  }
-
-  claim if succeeds and result.ending is not :took_key(_) {
-    last interpret(output, _, _, _, _) returned heard
-      and output == so_far + received_bytes()
-      and identical(heard.lines, result.lines)
-  }
-
-  // A line is marked as the banner just if it fits one of its patterns.
-  claim if succeeds {
-    every marked in result.lines {
+// No byte is left out of what's read and searched, and a line is marked as the banner just if it
+// fits one of its patterns.
+spec fn has_all_output(heard: Heard, so_far: [u8], banner: [Pattern]) -> Bool {
+  last Listener.interpret(_, output) returned (whole, _)
+    and output == so_far + received_bytes()
+    and identical(whole.lines, heard.lines)
+    and every marked in heard.lines {
       marked.is_banner == banner.any(listed => listed.matches(marked.line.text))
+    }
+}
+
+// Listens up to the next question. `so_far` is the output that has already been received.
+pub fn Listener.await_question(self, edit allowance: Allowance, so_far: [u8]) -> (Heard, Ending) {
+  claim if succeeds and result is (heard, :prompt(name)) {
+    is_waiting(@patience)
+      and reply.recognize(heard.standing(), @prompts) is some(at)
+      and @prompts[at].name == name
+  }
+
+  claim if succeeds { has_all_output(result.0, so_far, @banner) }
+  claim Calculator.send never called
+
+  var intake = Intake.new(so_far, edit allowance)
+  loop {
+    invariant intake.output == so_far + received_bytes()
+
+    (received, seems_ready) = look(@patience, intake)
+    if seems_ready {
+      (heard, ending) = @interpret(intake.output)
+      is_settled = @patience.silence is none and intake.quiet() >= second_look
+      if ending is not :unfamiliar or is_settled { return (heard, ending) }
+    }
+
+    cutoff = intake.add(received, edit allowance) else continue
+    (heard, ending) = @interpret(intake.output)
+    if cutoff is :out_of_time and ending is :unfamiliar and @has_fallen_silent(heard, intake) {
+      return (heard, :unfamiliar)
+    }
+
+    return (heard, :lost(loss_at(cutoff, ending, intake.quiet())))
+  }
+}
+
+// When only silence can be judged, a long calculation looks just like an unfamiliar question. So
+// this is only asked once it has had all of its time.
+fn Listener.has_fallen_silent(self, heard: Heard, intake: Intake) -> Bool {
+  @patience.silence is some(silence)
+    and intake.quiet() >= silence
+    and heard.standing().any(line => not line.may_be_echo)
+}
+
+// Listens until the calculator has dealt with a key in the middle of an answer. `so_far` is what it
+// printed for the earlier ones. Each key has all of the timeout, since with --silence each takes
+// that long.
+pub fn Listener.await_key(self, so_far: [u8]) -> AfterKey {
+  claim if succeeds {
+    match result {
+      :taken(echoed) => is_waiting(@patience) and echoed == so_far + received_bytes()
+      :lost(heard, _) => has_all_output(heard, so_far, @banner)
     }
   }
 
   claim Calculator.send never called
 
-  var output = copy so_far, quiet_since = Clock.monotonic()
-  allowance.bytes -= so_far.size
+  var allowance = Allowance.new(@patience), intake = Intake.new(so_far, edit allowance)
   loop {
-    invariant output == so_far + received_bytes()
+    invariant intake.output == so_far + received_bytes()
 
-    var received = Calculator.receive(settling_time)
-    if received is :nothing and seems_to_wait(patience, Clock.monotonic() - quiet_since) {
-      // It may have printed the rest of its question just before it began to read.
-      received = Calculator.receive(0s)
-      if received is :nothing and is_mid_answer {
-        if output.size > so_far.size or Clock.monotonic() - quiet_since >= unechoed_key_time {
-          return Heard { ending: :took_key(output) }
-        }
-      } else if received is :nothing {
-        heard = interpret(output, cursor, prompts, banner, typed)
-        if heard.ending is not :unfamiliar { return heard }
-        if patience.silence is none and Clock.monotonic() - quiet_since >= second_look {
-          return heard
-        }
-      }
+    (received, seems_ready) = look(@patience, intake)
+    if seems_ready and (intake.output.size > so_far.size or intake.quiet() >= unechoed_key_time) {
+      return :taken(intake.output)
     }
 
-    if tasks.is_canceled() { fail Interrupted {} }
-    match received {
-      :nothing => {}
-      :timed_out | :canceled => fail Interrupted {}
-      :malformed => return Heard {
-        ..interpret(output, cursor, prompts, banner, typed),
-        ending: :ended("lost its terminal"),
-      }
-      :ended(how) => return Heard {
-        ..interpret(output, cursor, prompts, banner, typed),
-        ending: :ended(how),
-      }
-      :output(bytes) => {
-        output.extend(bytes)
-        allowance.bytes -= bytes.size
-        quiet_since = Clock.monotonic()
-      }
-    }
-
-    if allowance.bytes < 0 {
-      return Heard { ..interpret(output, cursor, prompts, banner, typed), ending: :runaway }
-    }
-
-    if Clock.monotonic() >= allowance.deadline {
-      heard = interpret(output, cursor, prompts, banner, typed)
-      ending = ending_when_late(heard, patience, Clock.monotonic() - quiet_since)
-      return Heard { ..heard, ending }
-    }
+    cutoff = intake.add(received, edit allowance) else continue
+    (heard, ending) = @interpret(intake.output)
+    return :lost(heard, loss_at(cutoff, ending, intake.quiet()))
   }
+}
+
+// Returns what has come, and whether the calculator seems to be waiting with nothing more to say.
+fn look(patience: Patience, intake: Intake) -> (Calculator.receive, Bool) {
+  received = Calculator.receive(settling_time)
+  if received is not :nothing or not seems_to_wait(patience, intake.quiet()) {
+    return (received, false)
+  }
+
+  // It may have printed the rest of its question just before it began to read.
+  rest = Calculator.receive(0s)
+  (rest, rest is :nothing)
 }
 
 fn seems_to_wait(patience: Patience, quiet: Duration) -> Bool {
@@ -172,37 +183,60 @@ fn seems_to_wait(patience: Patience, quiet: Duration) -> Bool {
   }
 }
 
+// The output that one wait has collected.
+type Intake { output: List<u8>, quiet_since: MonotonicTime }
+
+// Why a wait can't go on.
+type Cutoff = out_of_time | too_long | ended(how: Text)
+
+fn Intake.new(so_far: [u8], edit allowance: Allowance) -> Intake {
+  allowance.bytes -= so_far.size
+  Intake { output: so_far, quiet_since: Clock.monotonic() }
+}
+
+fn Intake.quiet(self) -> Duration { Clock.monotonic() - @quiet_since }
+
+fn Intake.add(edit self, received: Calculator.receive, edit allowance: Allowance) -> Cutoff? {
+  if tasks.is_canceled() { fail Interrupted {} }
+  match received {
+    :nothing => {}
+    :timed_out | :canceled => fail Interrupted {}
+    :malformed => return :ended("lost its terminal")
+    :ended(how) => return :ended(how)
+    :output(bytes) => {
+      @output.extend(bytes)
+      allowance.bytes -= bytes.size
+      @quiet_since = Clock.monotonic()
+    }
+  }
+
+  if allowance.bytes < 0 { return :too_long }
+  if Clock.monotonic() >= allowance.deadline { :out_of_time } else { none }
+}
+
+// `ending` is what the output would have meant, had the calculator been waiting after it.
+fn loss_at(cutoff: Cutoff, ending: Ending, quiet: Duration) -> Loss {
+  match (cutoff, ending) {
+    (:ended(how), _) => :ended(how)
+    (:too_long, _) => :runaway
+    (:out_of_time, :lost(loss)) => loss
+    (:out_of_time, :prompt(name)) if quiet >= second_look => :hung(name)
+    (:out_of_time, _) => :hung(none)
+  }
+}
+
 // Takes the output to end with a question.
-fn interpret(
-  output: [u8],
-  cursor: Cursor,
-  prompts: [Prompt],
-  banner: [Pattern],
-  typed: [Text],
-) -> Heard {
-  printed = printout.read(output, cursor)
-  lines = reply.mark_echoes(printed, typed)
+fn Listener.interpret(self, output: [u8]) -> (Heard, Ending) {
+  printed = printout.read(output, @cursor)
+  lines = reply.mark_echoes(printed, @typed)
   var ending = Ending.unfamiliar, prompt_size: Size = 0
   if printed.lacks_drafts {
     // One of them could have been a complaint.
-    ending = :runaway
-  } else if reply.recognize(reply.left_standing(lines), prompts) is some(at) {
-    ending = :prompt(prompts[at].name)
-    prompt_size = prompts[at].lines.size
+    ending = :lost(:runaway)
+  } else if reply.recognize(reply.left_standing(lines), @prompts) is some(at) {
+    ending = :prompt(@prompts[at].name)
+    prompt_size = @prompts[at].lines.size
   }
 
-  Heard { printed, lines: reply.mark(lines, prompt_size, banner), ending }
-}
-
-// When only silence can be judged, a long calculation looks just like an unfamiliar question. So
-// it gets all of its time before any escape key is tried.
-fn ending_when_late(heard: Heard, patience: Patience, quiet: Duration) -> Ending {
-  if heard.ending is :runaway { return :runaway }
-  if heard.ending is :prompt(name) {
-    return :hung(if quiet >= second_look { name } else { none })
-  }
-
-  has_spoken = heard.standing().any(line => not line.may_be_echo)
-  if patience.silence is some(silence) and quiet >= silence and has_spoken { return :unfamiliar }
-  :hung(none)
+  (Heard { printed, lines: reply.mark(lines, prompt_size, @banner) }, ending)
 }

@@ -6,7 +6,9 @@ fn next_ending(silence: Duration? = none) -> Ending {
   _ = Calculator.start()
   patience = Patience { timeout: 30s, silence }
   var allowance = Allowance.new(patience)
-  listen(demo().prompts, [], [], patience, edit allowance).ending
+  prompts = demo().prompts
+  listener = Listener { patience, prompts, banner: [], typed: [], cursor: Cursor {} }
+  listener.await_question(edit allowance, []).1
 }
 
 fn ending_of(actions: List<Action>, silence: Duration? = none) -> Ending {
@@ -36,18 +38,18 @@ test "a calculator that's still reading for its last question gets a second look
 }
 
 test "a calculator that never reads has hung, even if it shows a prompt" {
-  expect ending_of([:print("WEIGHT (T)? "), :hang]) == :hung("weight")
+  expect ending_of([:print("WEIGHT (T)? "), :hang]) == :lost(:hung("weight"))
 }
 
 test "one that keeps printing has hung too" {
   dots = List.filled(40, [Action.print("."), :pause(1s)]).flat_map(pair => copy pair[..])
-  expect ending_of(dots) == :hung(none)
+  expect ending_of(dots) == :lost(:hung(none))
 }
 
 test "a flood is cut off" {
   padding = Action.print("\u{0}".repeat((1 << 20) - "WEIGHT (T)?".size))
   expect ending_of([padding, :print("WEIGHT (T)?")]) == :prompt("weight")
-  expect ending_of([padding, :print("WEIGHT (T)? ")]) == :runaway
+  expect ending_of([padding, :print("WEIGHT (T)? ")]) == :lost(:runaway)
 }
 
 test "a prompt that has been rubbed out isn't one" {
@@ -56,7 +58,7 @@ test "a prompt that has been rubbed out isn't one" {
 }
 
 test "a prompt from a calculator that then exits isn't one" {
-  expect ending_of([:print("WEIGHT (T)? "), :exit(1)]) == :ended("exited with code 1")
+  expect ending_of([:print("WEIGHT (T)? "), :exit(1)]) == :lost(:ended("exited with code 1"))
 }
 
 test "with --silence, quiet takes the place of the system's word" {
@@ -64,7 +66,7 @@ test "with --silence, quiet takes the place of the system's word" {
     ([:print("WEIGHT (T)? "), :hang], :prompt("weight")),
     ([:print("WEIGHT (T)? "), :pause(1s), :print("IN LB? "), :hang], :unfamiliar),
     ([:print("COMPUTING"), :pause(20s), :print("\nWEIGHT (T)? "), :hang], :prompt("weight")),
-    ([:hang], :hung(none)),
+    ([:hang], :lost(:hung(none))),
   )
   expect ending_of(actions, 2s) == expected
 }

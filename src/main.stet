@@ -11,7 +11,7 @@ import ./calculator { Calculator }
 import ./cases
 import ./description { Description }
 import ./items { ItemTable }
-import ./listener { Interrupted, Patience }
+import ./listener { Interrupted, Listener, Patience }
 import ./operator { Attempts, NeverReady }
 import ./pretend
 import ./procfs { Processor }
@@ -31,8 +31,14 @@ claim never uses operator.enter_case except [operator.run_case]
 claim never uses operator.run_case except [batch.run_pending]
 
 // Nor is there another way to take what the calculator has printed, which could lose a complaint.
-claim never uses Calculator.receive except [listener.listen, Session.press]
-claim never uses listener.listen except [Session.await_question, Session.press]
+claim never uses Calculator.receive except [
+  Listener.await_question,
+  Listener.await_key,
+  Session.press,
+]
+
+claim never uses Listener.await_question except [Session.await_question, Session.press]
+claim never uses Listener.await_key except [Session.press]
 
 // A calculator is only started where it's then cleared.
 claim never uses Calculator.start except [operator.make_clear]

@@ -8,7 +8,7 @@ import ./description { Complaint, Description }
 import ./echo { Question }
 import ./evidence { Page, Recorder }
 import ./keys
-import ./listener { Allowance, Heard, Interrupted, Patience }
+import ./listener { Allowance, Ending, Heard, Interrupted, Listener, Loss, Patience }
 import ./pattern { Pattern }
 import ./printout { Cursor }
 import ./reply { Line, MarkedLine }
@@ -32,7 +32,7 @@ pub type Session {
   pub readonly position: Position = :stopped,
   // Every page of the opening or the latest answer's reply, even if it ended in a hang or a crash.
   pub readonly seen: List<MarkedLine> = [],
-  // Whether that happened during the opening, or the latest answer and its reply.
+  // The first question in those pages that came before all of some keys had been typed.
   pub readonly cut_short: CutShort? = none,
   pub readonly patience: Patience,
   // The description's, until a fresh calculator has had its first step's keys.
@@ -58,8 +58,12 @@ pub fn Session.restart(edit self) {
   claim identical(@seen, all_pages())
 
   // All that's excused in it is the banner that the user listed.
-  claim before listener.listen(_, banner, _, _, _, _, _, _) {
-    identical(banner, old @description.banner)
+  claim before Listener.await_question(listener, _, _) {
+    identical(listener.banner, old @description.banner)
+  }
+
+  claim before Listener.await_key(listener, _) {
+    identical(listener.banner, old @description.banner)
   }
 
   @position = :stopped
@@ -90,18 +94,36 @@ pub fn Session.stop(edit self) {
   @position = :stopped
 }
 
-// Whether nothing that was heard while waiting for a question had a complaint in it.
+// Whether nothing that was heard while waiting for a question or a key had a complaint in it.
 pub spec fn heard_no_complaint(complaints: [Complaint]) -> Bool {
-  every listener.listen returned heard { not has_complaint(heard.lines, complaints) }
+  every Listener.await_question returned page { not has_complaint(page.0.lines, complaints) }
+    and every Listener.await_key returned after_key {
+      after_key is not :lost(heard, _) or not has_complaint(heard.lines, complaints)
+    }
 }
 
-spec fn all_pages() -> [MarkedLine] {
-  listener.listen.calls.flat_map(call => if call.result is some(heard) { heard.lines } else { [] })
+// Nothing is heard after the calculator is lost in the middle of an answer, so that page is last.
+spec fn all_pages() -> [MarkedLine] { question_pages() + page_at_lost_key() }
+
+spec fn question_pages() -> [MarkedLine] {
+  Listener.await_question.calls.flat_map(call => if call.result is some(page) {
+    page.0.lines
+  } else {
+    []
+  })
+}
+
+spec fn page_at_lost_key() -> [MarkedLine] {
+  Listener.await_key.calls.flat_map(call => if call.result is some(:lost(heard, _)) {
+    heard.lines
+  } else {
+    []
+  })
 }
 
 spec fn lines_heard() -> [Line] {
-  listener.listen.calls.flat_map(call => if call.result is some(heard) {
-    heard.standing()
+  Listener.await_question.calls.flat_map(call => if call.result is some(page) {
+    page.0.standing()
   } else {
     []
   })
@@ -134,9 +156,12 @@ pub fn Session.answer(edit self, answer: Str, purpose: Purpose = :answer) -> Lis
   }
 
   // Once an answer has been typed, the banner excuses nothing.
-  claim before listener.listen(_, banner, _, _, _, _, _, _) {
-    banner.is_empty() or (identical(banner, old @banner) and not Calculator.send called)
+  claim before Listener.await_question(listener, _, _) {
+    listener.banner.is_empty()
+      or (identical(listener.banner, old @banner) and not Calculator.send called)
   }
+
+  claim before Listener.await_key(listener, _) { listener.banner.is_empty() }
 
   claim if succeeds { @banner.is_empty() }
 
@@ -169,8 +194,7 @@ fn Session.press(edit self, answer: Str, purpose: Purpose) -> List<u8> {
 
   claim before Calculator.send(_) {
     not Calculator.send called
-      or (last listener.listen returned heard
-        and heard.ending is :took_key(output)
+      or (last Listener.await_key returned :taken(output)
         and last Session.other_question(_, judged, _) returned none
         and judged == output)
   }
@@ -183,8 +207,11 @@ fn Session.press(edit self, answer: Str, purpose: Purpose) -> List<u8> {
   }
 
   // What it has printed is heard out from its first byte, in case it's a complaint.
-  claim not Calculator.receive returned :output(_) or listener.listen called
-  claim before listener.listen(_, _, _, _, _, _, so_far, _) {
+  claim not Calculator.receive returned :output(_)
+    or Listener.await_question called
+    or Listener.await_key called
+  claim before Listener.await_key(_, so_far) { so_far == echo_so_far() }
+  claim before Listener.await_question(_, _, so_far) {
     if Calculator.send called {
       so_far == echo_so_far()
     } else {
@@ -207,13 +234,11 @@ fn Session.press(edit self, answer: Str, purpose: Purpose) -> List<u8> {
     if purpose is :standing_answer { identical(@banner, old @banner) } else { @banner.is_empty() }
   }
 
-  claim before listener.listen(_, banner, _, _, _, _, _, _) {
-    if purpose is :standing_answer or not Calculator.send called {
-      identical(banner, old @banner)
-    } else {
-      banner.is_empty()
-    }
+  claim before Listener.await_question(listener, _, _) {
+    is_banner_for(listener, purpose, old @banner)
   }
+
+  claim before Listener.await_key(listener, _) { is_banner_for(listener, purpose, old @banner) }
 
   match Calculator.receive(0s) {
     :nothing => {}
@@ -238,7 +263,14 @@ fn Session.press(edit self, answer: Str, purpose: Purpose) -> List<u8> {
     done = end
     if done == answer.size { return output }
 
-    output = @await_key(output)
+    output = match @listener().await_key(output) {
+      :taken(echoed) => echoed
+      :lost(heard, loss) => {
+        @record(heard)
+        fail @give_up(@describe_loss(loss, heard))
+      }
+    }
+
     question = @other_question(output, answer[..done]) else continue
     if purpose is not :standing_answer or answer[done..] != "\r" {
       @cut_short = @cut_short else CutShort { keys: answer, question }
@@ -248,13 +280,17 @@ fn Session.press(edit self, answer: Str, purpose: Purpose) -> List<u8> {
   }
 }
 
+spec fn is_banner_for(listener: Listener, purpose: Purpose, banner: [Pattern]) -> Bool {
+  if purpose is :standing_answer or not Calculator.send called {
+    identical(listener.banner, banner)
+  } else {
+    listener.banner.is_empty()
+  }
+}
+
 // All that has been printed for the keys so far.
 spec fn echo_so_far() -> [u8] {
-  if listener.listen.calls.last()?.result is some(heard) and heard.ending is :took_key(output) {
-    output
-  } else {
-    []
-  }
+  if Listener.await_key.calls.last()?.result is some(:taken(echoed)) { echoed } else { [] }
 }
 
 fn Session.send(edit self, pressed: Str, echoed: [u8]) {
@@ -265,22 +301,14 @@ fn Session.send(edit self, pressed: Str, echoed: [u8]) {
   fail if echoed.is_empty() { @give_up(reason) } else { @hear_out(echoed, reason) }
 }
 
-// Each key has all of the timeout, since with --silence each takes that long.
-fn Session.await_key(edit self, so_far: [u8]) -> List<u8> {
-  var allowance = Allowance.new(@patience)
-  heard = listener.listen(
-    @description.prompts,
-    @banner,
-    @typed,
-    @patience,
-    edit allowance,
-    @cursor,
-    so_far,
-    is_mid_answer: true,
-  )
-  if heard.ending is :took_key(output) { return output }
-  @record(heard)
-  fail @give_up(@describe_loss(heard))
+fn Session.listener(self) -> Listener {
+  Listener {
+    patience: @patience,
+    prompts: @description.prompts,
+    banner: @banner,
+    typed: @typed,
+    cursor: @cursor,
+  }
 }
 
 fn Session.other_question(self, output: [u8], typed: Str) -> Text? {
@@ -290,17 +318,8 @@ fn Session.other_question(self, output: [u8], typed: Str) -> Text? {
 // Gives up, once the reply has been heard to its end.
 fn Session.hear_out(edit self, so_far: [u8], reason: Text) -> Lost {
   var allowance = Allowance.new(@patience)
-  @record(
-    listener.listen(
-      @description.prompts,
-      @banner,
-      @typed,
-      @patience,
-      edit allowance,
-      @cursor,
-      so_far,
-    )
-  )
+  (heard, _) = @listener().await_question(edit allowance, so_far)
+  @record(heard)
   @give_up(reason)
 }
 
@@ -308,8 +327,7 @@ fn Session.hear_out(edit self, so_far: [u8], reason: Text) -> Lost {
 fn Session.await_question(edit self, echoed: [u8]) -> List<Line> {
   // All that's typed on the way is the standing answer to the prompt that was just heard.
   claim before Session.press(session, answer, purpose) {
-    last listener.listen returned heard
-      and heard.ending is :prompt(name)
+    last Listener.await_question returned (_, :prompt(name))
       and session.description.standing_answers.get(name) == answer
       and purpose is :standing_answer
   }
@@ -325,10 +343,11 @@ fn Session.await_question(edit self, echoed: [u8]) -> List<Line> {
 
   // The calculator only counts as being at a prompt if that's the last thing that was heard.
   claim if succeeds and @position is :prompt(name) {
-    last listener.listen returned heard and heard.ending == :prompt(name)
+    last Listener.await_question returned (_, ending) and ending == :prompt(name)
   }
 
-  claim before listener.listen(_, banner, _, _, _, _, _, _) { identical(banner, old @banner) }
+  claim before Listener.await_question(listener, _, _) { identical(listener.banner, old @banner) }
+  claim before Listener.await_key(listener, _) { identical(listener.banner, old @banner) }
   claim if succeeds { identical(@banner, old @banner) }
   claim if succeeds and @cut_short is none { old @cut_short is none }
 
@@ -340,15 +359,15 @@ fn Session.await_question(edit self, echoed: [u8]) -> List<Line> {
 
   var allowance = Allowance.new(@patience), lines = List<Line>(), so_far = copy echoed
   loop {
-    invariant identical(@seen, old @seen + all_pages()) and lines == lines_heard()
+    invariant identical(@seen, old @seen + question_pages()) and page_at_lost_key().is_empty()
+    invariant lines == lines_heard()
     invariant if not has_complaint(@seen, @description.complaints) {
       heard_no_complaint(@description.complaints)
     }
 
-    heard = @next_page(edit allowance, so_far)
-    @record(heard)
+    (heard, ending) = @next_page(edit allowance, so_far)
     lines.extend(heard.standing())
-    match heard.ending {
+    match ending {
       :prompt(name) => {
         if @description.standing_answers.get(name) is some(answer) {
           so_far = @press(answer, :standing_answer)
@@ -358,24 +377,24 @@ fn Session.await_question(edit self, echoed: [u8]) -> List<Line> {
         @position = :prompt(name)
       }
       :unfamiliar => @position = :unfamiliar(@last_words(heard.standing()))
-      else => fail @give_up(@describe_loss(heard))
+      :lost(loss) => fail @give_up(@describe_loss(loss, heard))
     }
 
     return lines
   }
 }
 
-fn Session.next_page(self, edit allowance: Allowance, so_far: [u8]) -> Heard {
-  listener.listen(@description.prompts, @banner, @typed, @patience, edit allowance, @cursor, so_far)
+fn Session.next_page(edit self, edit allowance: Allowance, so_far: [u8]) -> (Heard, Ending) {
+  (heard, ending) = @listener().await_question(edit allowance, so_far)
+  @record(heard)
+  (heard, ending)
 }
 
-fn Session.describe_loss(self, heard: Heard) -> Text {
-  match heard.ending {
+fn Session.describe_loss(self, loss: Loss, heard: Heard) -> Text {
+  match loss {
     :hung(showing) => @describe_hang(showing, heard.standing())
     :runaway => "the calculator printed without end"
     :ended(how) => "the calculator {how}"
-    // The time ran out in the middle of an answer.
-    :prompt(_) | :unfamiliar | :took_key(_) => @describe_hang(none, heard.standing())
   }
 }
 
