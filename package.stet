@@ -6,4 +6,4 @@ limits src/main.stet
   may edit $--out
   may run $1 *
   only src/pty may use programs, exec.any_program
-  only src/session may use src/calculator.Calculator.send
+  only src/typist may use src/calculator.Calculator.send

@@ -21,9 +21,11 @@ import ./session { CannotRun, Session }
 import ./stabcalc { Percent }
 import ./steps
 import ./template { Mistake }
+import ./typist
 
 // Each way of typing has claims of its own about what it may type, and there's no other way.
-claim never uses Calculator.send except [Session.press]
+claim never uses Calculator.send except [typist.enter]
+claim never uses typist.enter except [Session.press]
 claim never uses Session.press except [Session.answer, Session.await_question]
 claim never uses Session.answer except [steps.follow, operator.back_out]
 claim never uses steps.follow except [operator.enter_case, operator.make_clear]

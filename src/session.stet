@@ -1,7 +1,6 @@
 // A conversation with the calculator, and its transcript. Between calls, the calculator is either
 // waiting at a question or stopped, so nothing is ever typed ahead.
 import printf
-import tasks
 import ./calculator { Calculator }
 import ./complaint { has_complaint }
 import ./description { Complaint, Description }
@@ -12,6 +11,7 @@ import ./listener { Allowance, Ending, Heard, Interrupted, Listener, Loss, Patie
 import ./pattern { Pattern }
 import ./printout { Cursor }
 import ./reply { Line, MarkedLine }
+import ./typist { Purpose, Typed, echo_so_far, keys_sent }
 
 pub type Position = stopped | prompt(name: Text) | unfamiliar(question: Text)
 
@@ -20,9 +20,6 @@ pub data Lost { reason: Text }
 
 // The command can't be run at all.
 pub data CannotRun { reason: Text }
-
-// Why some keys are typed. Any question may get an escape key, so those are sent all at once.
-pub type Purpose = answer | standing_answer | escape
 
 // The calculator asked a question before it had all of some keys, so the rest weren't typed.
 pub data CutShort { keys: Text, question: Text }
@@ -172,32 +169,24 @@ pub fn Session.answer(edit self, answer: Str, purpose: Purpose = :answer) -> Lis
   @await_question(echoed)
 }
 
-spec fn keys_sent() -> [u8] { Calculator.send.calls.flat_map(call => call.args.keys.bytes) }
+// It has kept all that it has heard since it was `was`, to be searched.
+spec fn has_kept_pages(session: Session, was: Session) -> Bool {
+  identical(session.seen, was.seen + all_pages())
+    and identical(session.description, was.description)
+    and if not has_complaint(session.seen, session.description.complaints) {
+      not has_complaint(was.seen, was.description.complaints)
+        and heard_no_complaint(was.description.complaints)
+    }
+}
 
 // Types some keys, and returns the start of their reply, which came while they were being typed.
 fn Session.press(edit self, answer: Str, purpose: Purpose) -> List<u8> {
-  // Time may have passed, as while a case was saved. If the calculator has printed anything since
-  // its question, the keys could answer some other one.
-  claim before Calculator.send(sent) {
-    answer.bytes.starts_with(keys_sent() + sent.bytes) and last Calculator.receive returned :nothing
+  // These keys are typed once, and only if nothing has come since the question.
+  claim before typist.enter(entered, why, _, _) {
+    entered == answer and why == purpose and not Calculator.send called
   }
 
-  // A calculator that takes keys one at a time gets them so, and each only if all that it has
-  // printed for the others is their echo.
-  claim before Calculator.send(sent) {
-    if purpose is :escape or last Calculator.input_mode returned :lines {
-      sent == answer
-    } else {
-      last keys.first_size returned size and sent.size == size
-    }
-  }
-
-  claim before Calculator.send(_) {
-    not Calculator.send called
-      or (last Listener.await_key returned :taken(output)
-        and last Session.other_question(_, judged, _) returned none
-        and judged == output)
-  }
+  claim before Calculator.send(_) { last Calculator.receive returned :nothing }
 
   // No key is left out unnoticed, apart from a standing answer's Enter.
   claim if succeeds and @cut_short is none {
@@ -206,39 +195,70 @@ fn Session.press(edit self, answer: Str, purpose: Purpose) -> List<u8> {
         or (purpose is :standing_answer and keys_sent() + ['\r'] == answer.bytes))
   }
 
-  // What it has printed is heard out from its first byte, in case it's a complaint.
+  // What's printed meanwhile is handed back, or else heard out from its first byte.
+  claim if succeeds {
+    result == echo_so_far() and all_pages().is_empty() and lines_heard().is_empty()
+  }
+
   claim not Calculator.receive returned :output(_)
     or Listener.await_question called
     or Listener.await_key called
-  claim before Listener.await_key(_, so_far) { so_far == echo_so_far() }
   claim before Listener.await_question(_, _, so_far) {
-    if Calculator.send called {
-      so_far == echo_so_far()
-    } else {
-      last Calculator.receive returned :output(bytes) and bytes == so_far
-    }
+    not Calculator.send called or so_far == echo_so_far()
   }
 
-  claim if succeeds { result == echo_so_far() }
-
-  // It only reads a page if it gives up.
-  claim identical(@seen, old @seen + all_pages()) and identical(@description, old @description)
-  claim if succeeds { all_pages().is_empty() and lines_heard().is_empty() }
-  claim if not has_complaint(@seen, @description.complaints) {
-    not has_complaint(old @seen, @description.complaints)
-      and heard_no_complaint(@description.complaints)
-  }
+  claim has_kept_pages(self, old self)
 
   // The banner outlasts a standing answer, and no other keys.
-  claim if succeeds {
-    if purpose is :standing_answer { identical(@banner, old @banner) } else { @banner.is_empty() }
-  }
-
+  claim if succeeds { is_banner_for(purpose, @banner, old @banner) }
   claim before Listener.await_question(listener, _, _) {
-    is_banner_for(listener, purpose, old @banner)
+    is_banner_for(purpose, listener.banner, old @banner)
   }
 
-  claim before Listener.await_key(listener, _) { is_banner_for(listener, purpose, old @banner) }
+  claim before Listener.await_key(listener, _) {
+    is_banner_for(purpose, listener.banner, old @banner)
+  }
+
+  @expect_no_late_output()
+  if purpose is not :standing_answer { @banner.clear() }
+  @typed.push(answer)
+  typed = typist.enter(answer, purpose, @asked, @listener())
+  @transcript.add("> {keys.show(answer[..typed.size])}\n")
+  @handle_stop(typed, answer, purpose)
+  typed.echoed
+}
+
+// Deals with whatever kept the rest of an answer from being typed.
+fn Session.handle_stop(edit self, typed: Typed, answer: Str, purpose: Purpose) {
+  stop = typed.stop else return
+  match stop {
+    :other_question(_) if purpose is :standing_answer and answer[typed.size..] == "\r" => {}
+    :other_question(question) => @cut_short = @cut_short else CutShort { keys: answer, question }
+    :refused => {
+      reason = "the calculator stopped taking keys"
+      fail if typed.echoed.is_empty() { @give_up(reason) } else { @hear_out(typed.echoed, reason) }
+    }
+    :lost(heard, loss) => {
+      @record(heard)
+      fail @give_up(@describe_loss(loss, heard))
+    }
+  }
+}
+
+spec fn is_banner_for(purpose: Purpose, banner: [Pattern], was: [Pattern]) -> Bool {
+  if purpose is :standing_answer or not Calculator.send called {
+    identical(banner, was)
+  } else {
+    banner.is_empty()
+  }
+}
+
+// Time may have passed, as while a case was saved. If the calculator has printed anything since its
+// question, the keys could answer some other one.
+fn Session.expect_no_late_output(edit self) {
+  claim before Listener.await_question(_, _, so_far) {
+    last Calculator.receive returned :output(bytes) and bytes == so_far
+  }
 
   match Calculator.receive(0s) {
     :nothing => {}
@@ -248,57 +268,6 @@ fn Session.press(edit self, answer: Str, purpose: Purpose) -> List<u8> {
     :malformed => fail @give_up("the calculator lost its terminal")
     :timed_out | :canceled => fail Interrupted {}
   }
-
-  if purpose is not :standing_answer { @banner.clear() }
-  @typed.push(answer)
-  @transcript.add("> \n")
-  is_at_once = purpose is :escape or Calculator.input_mode() is :lines
-  var done = 0, output = List<u8>()
-  loop {
-    invariant 0 <= done <= answer.size and keys_sent() == answer.bytes[..done]
-    invariant identical(@seen, old @seen) and all_pages().is_empty() and lines_heard().is_empty()
-
-    end = if is_at_once { answer.size } else { done + keys.first_size(answer[done..]) }
-    @send(answer[done..end], output)
-    done = end
-    if done == answer.size { return output }
-
-    output = match @listener().await_key(output) {
-      :taken(echoed) => echoed
-      :lost(heard, loss) => {
-        @record(heard)
-        fail @give_up(@describe_loss(loss, heard))
-      }
-    }
-
-    question = @other_question(output, answer[..done]) else continue
-    if purpose is not :standing_answer or answer[done..] != "\r" {
-      @cut_short = @cut_short else CutShort { keys: answer, question }
-    }
-
-    return output
-  }
-}
-
-spec fn is_banner_for(listener: Listener, purpose: Purpose, banner: [Pattern]) -> Bool {
-  if purpose is :standing_answer or not Calculator.send called {
-    identical(listener.banner, banner)
-  } else {
-    listener.banner.is_empty()
-  }
-}
-
-// All that has been printed for the keys so far.
-spec fn echo_so_far() -> [u8] {
-  if Listener.await_key.calls.last()?.result is some(:taken(echoed)) { echoed } else { [] }
-}
-
-fn Session.send(edit self, pressed: Str, echoed: [u8]) {
-  @transcript.insert(@transcript.size - 1, keys.show(pressed))
-  if Calculator.send(pressed) is :sent { return }
-  if tasks.is_canceled() { fail Interrupted {} }
-  reason = "the calculator stopped taking keys"
-  fail if echoed.is_empty() { @give_up(reason) } else { @hear_out(echoed, reason) }
 }
 
 fn Session.listener(self) -> Listener {
@@ -311,11 +280,7 @@ fn Session.listener(self) -> Listener {
   }
 }
 
-fn Session.other_question(self, output: [u8], typed: Str) -> Text? {
-  echo.other_question(printout.read(output, @cursor), @asked, typed)
-}
-
-// Gives up, once the reply has been heard to its end.
+// Gives up, once the reply has been heard to its end, in case it's a complaint.
 fn Session.hear_out(edit self, so_far: [u8], reason: Text) -> Lost {
   var allowance = Allowance.new(@patience)
   (heard, _) = @listener().await_question(edit allowance, so_far)
