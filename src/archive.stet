@@ -16,27 +16,20 @@ import ./steps { Finding }
 // The name of a case's files.
 pub type Key = distinct Text
 
+// A hash of all of a case's inputs, which shows whether any has been edited.
+pub type Stamp = distinct Text
+
 // Hashes of what all of a batch's cases have in common. `place` covers the command and the working
 // folder. `typing` adds the keys of `start` and `clear`, and `exact` the whole description.
-// `silence` is the option's.
-pub type Setup { place: Text, typing: Text, exact: Text, pub readonly silence: Duration? }
+pub type Setup { place: Text, typing: Text, exact: Text }
 
 // `folder` is the full path that the command is run from, since the ship's data may be there.
-pub fn setup_of(
-  source: [u8],
-  description: Description,
-  folder: Str,
-  command: [Text],
-  silence: Duration? = none,
-) -> Setup {
-  claim result.silence == silence
-
+pub fn setup_of(source: [u8], description: Description, folder: Str, command: [Text]) -> Setup {
   place = "{json.quote(folder)}{json.encode(command)}"
   Setup {
     place: hash(place),
     typing: hash("{place}{encode_keys(description.start)}{encode_keys(description.clear)}"),
     exact: hash(concat([place, source])),
-    silence,
   }
 }
 
@@ -44,23 +37,26 @@ pub fn setup_of(
 // its record is still found after an edit that could keep it.
 pub fn key_of(case: Case, setup: Setup) -> Key {
   typed = if case.plan is :steps(planned) { encode_keys(planned) } else { "" }
-  named(case, hash("{setup.typing}{json.quote(case.name)}{typed}"))
+  Key(named(case, hash("{setup.typing}{json.quote(case.name)}{typed}")))
 }
 
 // It changes with the case's row, its items, the command, the working folder or any byte of the
-// description. Earlier versions named the case's files by it.
-pub fn stamp_of(case: Case, setup: Setup) -> Key {
+// description.
+pub fn stamp_of(case: Case, setup: Setup) -> Stamp {
   items = case.items.map(item => encode_cells(item.cells)).join("")
-  named(case, hash("{setup.exact}{encode_cells(case.row)}{items}"))
+  Stamp(named(case, hash("{setup.exact}{encode_cells(case.row)}{items}")))
 }
 
-fn named(case: Case, digest: Str) -> Key {
+// Earlier versions named a case's files by its stamp.
+pub fn earlier_key_of(case: Case, setup: Setup) -> Key { Key(Text(stamp_of(case, setup))) }
+
+fn named(case: Case, digest: Str) -> Text {
   var readable = ""
   for byte in case.name.bytes.first_items(40) {
     readable.push_char(if byte.is_letter() or byte.is_digit() { Char(byte) } else { '_' })
   }
 
-  Key("{readable}-{digest.first_bytes(16)}")
+  "{readable}-{digest.first_bytes(16)}"
 }
 
 fn encode_keys(steps: [Step]) -> Text { json.encode(steps.map(step => step.keys)) }
@@ -73,16 +69,22 @@ fn hash(bytes: [u8]) -> Text { codec.hex(sha256.sha256(bytes)) }
 
 // The outcome holds for the inputs that have this stamp, and the case was typed with
 // this --silence. Earlier versions saved neither.
-pub data Record { case: Text, outcome: Outcome, stamp: Text? = none, silence: time.Seconds? = none }
+pub data Record {
+  case: Text,
+  outcome: Outcome,
+  stamp: Stamp? = none,
+  silence: time.Seconds? = none,
+}
+
 Record is Json { is_saved = true }
 
 // Each case's stamp on the last run from one place. A record's own stamp can't show that an edit
 // was made and undone.
-pub type LastRun { stamps: Map<Text, Text> = Map() }
+pub type LastRun { stamps: Map<Text, Stamp> = Map() }
 LastRun is Json { is_saved = true }
 
 pub fn LastRun.had_other_inputs(self, case: Case, setup: Setup) -> Bool {
-  @stamps.get(case.name) is some(stamp) and stamp != Text(stamp_of(case, setup))
+  @stamps.get(case.name) is some(stamp) and stamp != stamp_of(case, setup)
 }
 
 pub data DamagedRecord { path: Text }
@@ -99,37 +101,41 @@ pub fn Archive.open(folder: Path) -> Archive {
 // Where a case's transcript is, from the output folder.
 pub fn transcript_name(key: Key) -> Text { "transcripts/{Text(key)}.txt" }
 
+fn Archive.transcript_path(self, key: Key) -> Path {
+  @folder.inside(transcript_name(key)) else panic("a key is a plain name")
+}
+
 fn Archive.record_path(self, key: Key) -> Path { "{@folder}/records/{Text(key)}.json" }
-
-pub fn Archive.load(self, key: Key) -> Record? {
-  path = @record_path(key)
-  saved = io.read(path) catch io.Error { reason: :missing, .. } { return none }
-  json.decode_saved<Record>(saved) catch _ { fail DamagedRecord { path: path.display() } }
-}
-
 fn Archive.grounds_path(self, key: Key) -> Path { "{@folder}/records/{Text(key)}.grounds" }
-
-pub fn Archive.load_grounds(self, key: Key) -> Grounds? {
-  path = @grounds_path(key)
-  saved = io.read(path) catch io.Error { reason: :missing, .. } { return none }
-  grounds = bytes.try_decode<Grounds>(saved) else fail DamagedRecord { path: path.display() }
-  grounds
-}
 
 fn Archive.last_run_path(self, setup: Setup) -> Path {
   "{@folder}/records/{setup.place.first_bytes(16)}.run"
 }
 
+pub fn Archive.load(self, key: Key) -> Record? {
+  load_file(@record_path(key), saved => json.decode_saved<Record>(saved) catch _ { none })
+}
+
+pub fn Archive.load_grounds(self, key: Key) -> Grounds? {
+  load_file(@grounds_path(key), saved => bytes.try_decode<Grounds>(saved))
+}
+
 pub fn Archive.load_last_run(self, setup: Setup) -> LastRun {
   path = @last_run_path(setup)
-  saved = io.read(path) catch io.Error { reason: :missing, .. } { return LastRun {} }
-  json.decode_saved<LastRun>(saved) catch _ { fail DamagedRecord { path: path.display() } }
+  load_file(path, saved => json.decode_saved<LastRun>(saved) catch _ { none }) else LastRun {}
+}
+
+// Returns none if the file is missing. One that can't be decoded is damaged.
+fn load_file<T: Owned>(path: Path, decode: fn([u8]) -> T?) -> T? {
+  saved = io.read(path) catch io.Error { reason: :missing, .. } { return none }
+  value = decode(saved) else fail DamagedRecord { path: path.display() }
+  value
 }
 
 // Cases that aren't in the table keep their stamps.
 pub fn Archive.note_run(self, earlier: LastRun, table: [Case], setup: Setup) {
   var stamps = earlier.stamps
-  for case in table { stamps[case.name] = Text(stamp_of(case, setup)) }
+  for case in table { stamps[case.name] = stamp_of(case, setup) }
   if stamps != earlier.stamps {
     io.save(@last_run_path(setup), "{json.encode(LastRun { stamps })}\n")
   }
@@ -143,6 +149,7 @@ pub fn Archive.save(
   transcript: Str,
   setup: Setup,
   grounds: Grounds,
+  silence: Duration?,
 ) {
   // A case only counts as over once its transcript is safely on the disk.
   claim before Archive.save_record(_, recorded, _) {
@@ -153,7 +160,7 @@ pub fn Archive.save(
     recorded == key
       and record.case == case.name
       and record.outcome == outcome
-      and record.silence == setup.silence
+      and record.silence == silence
   }
 
   // Nor is an earlier run's record ever left with this run's transcript.
@@ -174,7 +181,7 @@ pub fn Archive.save(
   @forget(key)
   @save_transcript(key, transcript)
   if outcome is :finished(_) { @save_grounds(key, grounds) }
-  @save_record(key, record_of(case, outcome, setup, setup.silence))
+  @save_record(key, record_of(case, outcome, setup, silence))
 }
 
 // Brings a finished case's files up to date with an edited description. Its transcript stays, and
@@ -201,7 +208,7 @@ pub fn Archive.keep(
 }
 
 fn record_of(case: Case, outcome: Outcome, setup: Setup, silence: Duration?) -> Record {
-  Record { case: case.name, outcome, stamp: Text(stamp_of(case, setup)), silence }
+  Record { case: case.name, outcome, stamp: stamp_of(case, setup), silence }
 }
 
 fn Archive.save_grounds(self, key: Key, grounds: Grounds) {
@@ -212,7 +219,7 @@ fn Archive.save_transcript(self, key: Key, text: Str) {
   claim before io.save(_, saved, _) { saved == text.bytes }
   claim if succeeds { io.save returned _ }
 
-  io.save("{@folder}/transcripts/{Text(key)}.txt", text)
+  io.save(@transcript_path(key), text)
 }
 
 fn Archive.save_record(self, key: Key, record: Record) {

@@ -12,7 +12,7 @@ fn stamp_for(
   description: Str = "\{}",
   folder: Str = "/ship",
   command: List<Text> = ["calc", "a"],
-) -> Key {
+) -> Stamp {
   stamp_of(case_of(row), setup_of(description, demo(), folder, command))
 }
 
@@ -23,14 +23,14 @@ fn with_columns_reversed(case: Case) -> Case {
 }
 
 test "a stamp changes with anything that could change the results" {
-  key = stamp_for("A,1,2,,,3,")
-  expect key == stamp_for("A, 1,2,,,3,")
-  expect key == stamp_of(with_columns_reversed(case_of("A,1,2,,,3,")), usual_setup())
-  expect key != stamp_for(each("a,1,2,,,3,", "A,1,2,,,4,", "A,,,1,2,3,", "A,1,2,,,3,0"))
-  expect key != stamp_for("A,1,2,,,3,", description: "[]")
-  expect key != stamp_for("A,1,2,,,3,", command: ["calc a"])
-  expect key != stamp_for("A,1,2,,,3,", folder: "/sister")
-  expect key != stamp_for("A,1,2,,,3,", folder: "/shipcalc", command: ["a"])
+  stamp = stamp_for("A,1,2,,,3,")
+  expect stamp == stamp_for("A, 1,2,,,3,")
+  expect stamp == stamp_of(with_columns_reversed(case_of("A,1,2,,,3,")), usual_setup())
+  expect stamp != stamp_for(each("a,1,2,,,3,", "A,1,2,,,4,", "A,,,1,2,3,", "A,1,2,,,3,0"))
+  expect stamp != stamp_for("A,1,2,,,3,", description: "[]")
+  expect stamp != stamp_for("A,1,2,,,3,", command: ["calc a"])
+  expect stamp != stamp_for("A,1,2,,,3,", folder: "/sister")
+  expect stamp != stamp_for("A,1,2,,,3,", folder: "/shipcalc", command: ["a"])
 }
 
 test "a key changes with what's typed and where, but not with how that's described" {
@@ -63,9 +63,9 @@ test "an outcome is kept, with its transcript, until it's forgotten" {
   expect archive.load(key) is none
 
   grounds = Grounds.of(case_of("A,,,,,3,"), demo(), Evidence {})
-  archive.save(key, case_of("A,,,,,3,"), outcome, "> 4<enter>\n", usual_setup(), grounds)
+  archive.save(key, case_of("A,,,,,3,"), outcome, "> 4<enter>\n", usual_setup(), grounds, none)
   expect archive.load_grounds(key) == if outcome is :finished(_) { grounds } else { none }
-  expect archive.load(key) == Record { case: "A", outcome, stamp: Text(stamp_for("A,,,,,3,")) }
+  expect archive.load(key) == Record { case: "A", outcome, stamp: stamp_for("A,,,,,3,") }
   expect Fs.files["out/{transcript_name(key)}"] == "> 4<enter>\n"
 
   archive.forget(key)
@@ -82,7 +82,7 @@ test "a record and the last run are still found and read as they're saved today"
   expect archive.load(key_of(case, usual_setup())) == Record {
     case: "A",
     outcome: :set_aside("hung"),
-    stamp: Text(stamp_for("A,1,2,,,3,")),
+    stamp: stamp_for("A,1,2,,,3,"),
     silence: 250ms,
   }
 
@@ -120,22 +120,26 @@ test "an earlier version's record, which has its stamp for a name, is still foun
     (`{"set_aside":"hung"}`, :set_aside("hung")),
   )
   Fs.files["out/records/A-c7846f3291bc792b.json"] = "\{\"case\":\"A\",\"outcome\":{saved}}\n".bytes
-  expect Archive.open("out").load(stamp_for("A,1,2,,,3,"))?.outcome == outcome
+  expect Archive.open("out").load(earlier_key_of(case_of("A,1,2,,,3,"), usual_setup()))?.outcome
+    == outcome
 }
 
 test "a record from before the working folder counted isn't found" {
   Fs.files["out/records/A-e36561de918e6977.json"] = `{"case":"A","outcome":{"finished":[]}}`.bytes
-  expect Archive.open("out").load(stamp_for("A,1,2,,,3,")) is none
+  expect Archive.open("out").load(earlier_key_of(case_of("A,1,2,,,3,"), usual_setup())) is none
 }
 
 test "a damaged record isn't taken for a missing one" {
   archive = Archive.open("out")
-  key = stamp_for("A,,,,,3,")
+  key = key_of(case_of("A,,,,,3,"), usual_setup())
   Fs.files["out/records/{Text(key)}.json"] = copy "\{".bytes
   expect archive.load(key) fails DamagedRecord { .. }
 
   Fs.files["out/records/{Text(key)}.grounds"] = []
   expect archive.load_grounds(key) fails DamagedRecord { .. }
+
+  Fs.files["out/records/c5247587a1877657.run"] = []
+  expect archive.load_last_run(usual_setup()) fails DamagedRecord { .. }
 }
 
 test "two runs can't share a folder" {

@@ -16,6 +16,7 @@ pub fn resume(
   setup: Setup,
   description: Description,
   retry: Bool,
+  silence: Duration?,
 ) -> List<Entry> {
   // There's an entry for each row, with no outcome but the one that was found for that row.
   claim if succeeds {
@@ -24,6 +25,7 @@ pub fn resume(
     }
   }
 
+  claim before find(_, _, _, _, asked) { asked == silence }
   claim before Archive.forget(_, key) {
     last find returned found
       and found.key == key
@@ -38,7 +40,7 @@ pub fn resume(
   last_run = saved.load_last_run(setup)
   var entries = List<Entry>()
   for case in table {
-    var entry = find(saved, case, setup, description)
+    var entry = find(saved, case, setup, description, silence)
     if entry.outcome is some(:set_aside(_)) and (retry or last_run.had_other_inputs(case, setup)) {
       saved.forget(entry.key)
       entry = Entry { case, key: archive.key_of(case, setup), outcome: none }
@@ -78,14 +80,16 @@ spec fn is_key_of(key: Key, case: Case, setup: Setup) -> Bool {
   }
 }
 
-spec fn is_stamp_of(stamp: Key, case: Case, setup: Setup) -> Bool {
-  any archive.stamp_of(stamped, from) returned made {
-    identical(stamped, case) and from == setup and made == stamp
+spec fn is_earlier_key_of(key: Key, case: Case, setup: Setup) -> Bool {
+  any archive.earlier_key_of(keyed, from) returned made {
+    identical(keyed, case) and from == setup and made == key
   }
 }
 
 spec fn has_stamp_of(record: Record, case: Case, setup: Setup) -> Bool {
-  record.stamp is some(stamp) and is_stamp_of(Key(stamp), case, setup)
+  any archive.stamp_of(stamped, from) returned made {
+    identical(stamped, case) and from == setup and record.stamp == made
+  }
 }
 
 // Its outcome was saved for the very same inputs, by an earlier version or by this one.
@@ -93,15 +97,21 @@ spec fn is_unedited(entry: Entry, setup: Setup) -> Bool {
   any Archive.load(_, key) returned some(record) {
     key == entry.key
       and entry.outcome == record.outcome
-      and (is_stamp_of(key, entry.case, setup) or has_stamp_of(record, entry.case, setup))
+      and (is_earlier_key_of(key, entry.case, setup) or has_stamp_of(record, entry.case, setup))
   }
 }
 
-fn find(saved: Archive, case: Case, setup: Setup, description: Description) -> Entry {
+fn find(
+  saved: Archive,
+  case: Case,
+  setup: Setup,
+  description: Description,
+  silence: Duration?,
+) -> Entry {
   claim if succeeds {
     identical(result.case, case)
       and (is_key_of(result.key, case, setup)
-        or (is_stamp_of(result.key, case, setup) and result.outcome is not none))
+        or (is_earlier_key_of(result.key, case, setup) and result.outcome is not none))
   }
 
   // It only gets an outcome from its own record, and after an edit, only by being kept.
@@ -110,57 +120,60 @@ fn find(saved: Archive, case: Case, setup: Setup, description: Description) -> E
   }
 
   // A result that was read with less silence than is now asked for is never reported.
-  claim if succeeds and result.outcome is some(:finished(_)) and setup.silence is some(asked) {
+  claim if succeeds and result.outcome is some(:finished(_)) and silence is some(asked) {
     last Archive.load(_, key) returned some(record)
       and key == result.key
       and record.silence is some(had)
       and had >= asked
   }
 
-  claim before try_to_keep(_, key, kept, from, described, silence) {
+  claim before try_to_keep(_, key, kept, from, described, typed_with) {
     identical(kept, case)
       and from == setup
       and identical(described, description)
       and last Archive.load(_, key) returned some(record)
       and record.outcome is :finished(_)
-      and record.silence == silence
+      and record.silence == typed_with
   }
 
-  // If its record has its stamp, or is the earlier version's that's looked for second, it always
-  // gets that outcome, unless it finished with too little silence.
+  // A record that's for these very inputs always gives its outcome, unless it lacks the silence.
   claim if succeeds {
     every Archive.load(_, key) returned loaded {
       if loaded is some(record)
-          and not lacks_silence(record, setup)
-          and (has_stamp_of(record, case, setup) or Archive.load.calls.size == 2) {
+          and not lacks_silence(record, silence)
+          and (has_stamp_of(record, case, setup) or is_earlier_key_of(key, case, setup)) {
         result.key == key and result.outcome == record.outcome
       }
     }
   }
 
-  (key, stamp) = (archive.key_of(case, setup), archive.stamp_of(case, setup))
+  key = archive.key_of(case, setup)
   record = saved.load(key) else {
-    // An earlier version may have saved it.
-    if saved.load(stamp) is some(earlier) and not lacks_silence(earlier, setup) {
-      return Entry { case, key: stamp, outcome: earlier.outcome }
-    }
-
-    return Entry { case, key, outcome: none }
+    return find_earlier(saved, case, setup, silence) else Entry { case, key, outcome: none }
   }
 
-  if lacks_silence(record, setup) { return Entry { case, key, outcome: none } }
-  if record.stamp == Text(stamp) { return Entry { case, key, outcome: record.outcome } }
-  if record.outcome is :set_aside(_) { return Entry { case, key, outcome: none } }
-  Entry { case, key, outcome: try_to_keep(saved, key, case, setup, description, record.silence) }
+  outcome: Outcome? = match record.outcome {
+    _ if lacks_silence(record, silence) => none
+    _ if record.stamp == archive.stamp_of(case, setup) => record.outcome
+    :set_aside(_) => none
+    :finished(_) => try_to_keep(saved, key, case, setup, description, record.silence)
+  }
+
+  Entry { case, key, outcome }
 }
 
-fn lacks_silence(record: Record, setup: Setup) -> Bool {
-  claim if result { record.outcome is :finished(_) and setup.silence is not none }
-  claim if setup.silence is some(asked) and record.silence is some(had) and had >= asked {
-    not result
-  }
+// Looks for what an earlier version saved. It kept no replies, so that can't outlast an edit.
+fn find_earlier(saved: Archive, case: Case, setup: Setup, silence: Duration?) -> Entry? {
+  key = archive.earlier_key_of(case, setup)
+  record = try saved.load(key)
+  if lacks_silence(record, silence) { none } else { Entry { case, key, outcome: record.outcome } }
+}
 
-  asked = setup.silence else return false
+fn lacks_silence(record: Record, silence: Duration?) -> Bool {
+  claim if result { record.outcome is :finished(_) and silence is not none }
+  claim if silence is some(asked) and record.silence is some(had) and had >= asked { not result }
+
+  asked = silence else return false
   record.outcome is :finished(_) and (record.silence is not some(had) or had < asked)
 }
 
@@ -207,7 +220,7 @@ pub fn run(
   edit entries: List<Entry>,
   attempts: Attempts,
 ) {
-  proved require talk.transcript.is_empty() and talk.patience.silence == setup.silence
+  proved require talk.transcript.is_empty()
 
   // Even a run that's killed mustn't leave results that belong to an older table.
   save_tables(saved, entries, talk.description)
@@ -242,7 +255,7 @@ spec fn is_kept_or_saved(entry: Entry, was: Entry) -> Bool {
   identical(entry.case, was.case)
     and entry.key == was.key
     and (entry.outcome == was.outcome
-      or any Archive.save(_, key, case, outcome, _, _, _) returned _ {
+      or any Archive.save(_, key, case, outcome, _, _, _, _) returned _ {
         key == entry.key and identical(case, entry.case) and entry.outcome == outcome
       })
 }
@@ -254,7 +267,7 @@ fn run_pending(
   edit entries: List<Entry>,
   attempts: Attempts,
 ) {
-  proved require talk.transcript.is_empty() and talk.patience.silence == setup.silence
+  proved require talk.transcript.is_empty()
 
   // Only a case with no outcome is run, and it starts with an empty transcript.
   claim before operator.run_case(running, case, _) {
@@ -264,13 +277,13 @@ fn run_pending(
 
   // What's saved under a key is the outcome, the transcript and the replies of that key's case,
   // just after it ran.
-  claim before Archive.save(_, key, case, outcome, transcript, from, grounds) {
+  claim before Archive.save(_, key, case, outcome, transcript, from, grounds, silence) {
     from == setup
       and any entry in old entries { entry.key == key and identical(entry.case, case) }
       and last operator.run_case(ran, typed, _) returned outcome
       and identical(typed, case)
       and ran.transcript == transcript
-      and ran.patience.silence == from.silence
+      and ran.patience.silence == silence
       and identical(ran.recorder.evidence, grounds.evidence)
   }
 
@@ -298,7 +311,8 @@ fn run_pending(
     if entry.outcome is not none { continue }
     outcome = operator.run_case(edit talk, entry.case, attempts)
     grounds = Grounds.of(entry.case, talk.description, copy talk.recorder.evidence)
-    saved.save(entry.key, entry.case, outcome, talk.take_transcript(), setup, grounds)
+    transcript = talk.take_transcript()
+    saved.save(entry.key, entry.case, outcome, transcript, setup, grounds, talk.patience.silence)
     entry.outcome = outcome
 
     why = if outcome is :set_aside(reason) { ": {reason}" } else { "" }

@@ -16,8 +16,8 @@ const rows = "A,700,3,,,100,\nB,1600,3,,,0,\nC,10,31,,,0,\nD,,,,,0,\n"
 
 fn run_table(table: Str, retry: Bool = false, silence: Duration? = none) {
   saved = Archive.open("out")
-  setup = archive.setup_of(demo_source, demo(), "/ship", ["calc"], silence)
-  var entries = resume(saved, cases.parse("{header}{table}", demo()), setup, demo(), retry)
+  setup = archive.setup_of(demo_source, demo(), "/ship", ["calc"])
+  var entries = resume(saved, cases.parse("{header}{table}", demo()), setup, demo(), retry, silence)
   var talk = Session.new(demo(), Patience { timeout: 10s, silence })
   run(saved, setup, edit talk, edit entries, 1)
 }
@@ -79,7 +79,7 @@ test "--retry runs only the cases that were set aside" {
 test "what an earlier version saved is resumed, with its transcript, until it's retried" {
   setup = archive.setup_of(demo_source, demo(), "/ship", ["calc"])
   [a, b] = cases.parse("{header}{rows}", demo())[..2]
-      .map(case => Text(archive.stamp_of(case, setup)))
+      .map(case => Text(archive.earlier_key_of(case, setup)))
     else panic("there are two")
   Fs.files["out/records/{a}.json"] = `{"case":"A","outcome":{"finished":[]}}`.bytes
   Fs.files["out/records/{b}.json"] = `{"case":"B","outcome":{"set_aside":"hung"}}`.bytes
@@ -178,7 +178,7 @@ fn run_loads(grain: Str, coal: Str) {
   )
   table = cases.parse("case,loads\nA,Grain\nB,Coal", loads_demo(), listed)
   setup = archive.setup_of(loads_source, loads_demo(), "/ship", ["calc"])
-  var entries = resume(saved, table, setup, loads_demo(), false)
+  var entries = resume(saved, table, setup, loads_demo(), false, none)
   var talk = Session.new(loads_demo(), Patience { timeout: 10s })
   run(saved, setup, edit talk, edit entries, 1)
 }

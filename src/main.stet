@@ -112,11 +112,15 @@ fn load_items(options: Run, described: Description) -> ItemTable {
 }
 
 fn run_batch(options: Run) -> List<Entry> {
+  // Cases are resumed and typed with the same silence.
+  claim before batch.resume(_, _, _, _, _, silence) { silence == options.silence }
+  claim before batch.run(_, _, talk, _, _) { talk.patience.silence == options.silence }
+
   folder = io.real_path(".")
   command = [copy options.program.text()] + options.arguments.texts()
   (described, setup) = load(options.prompts, text => {
     parsed = description.parse(text)
-    (parsed, archive.setup_of(text, parsed, folder, command, options.silence))
+    (parsed, archive.setup_of(text, parsed, folder, command))
   })
 
   listed = load_items(options, described)
@@ -132,8 +136,8 @@ fn run_batch(options: Run) -> List<Entry> {
     }
   }
 
-  var entries = batch.resume(saved, table, setup, described, options.retry)
-  var talk = Session.new(described, Patience { timeout: options.timeout, silence: setup.silence })
+  var entries = batch.resume(saved, table, setup, described, options.retry, options.silence)
+  var talk = Session.new(described, Patience { timeout: options.timeout, silence: options.silence })
   batch.run(saved, setup, edit talk, edit entries, options.attempts)
   entries
 }
