@@ -1,11 +1,11 @@
-import ./keys
+import ./echo
 import ./samples { demo, demo_source, header, items_header, loads_source }
 
 // Returns all that would be typed for one row, or why nothing would be.
 fn typed_for(row: Str) -> Text {
   [case] = parse("{header}{row}", demo()) else panic("there's one row")
   match case.plan {
-    :steps(steps) => steps.map(step => keys.visible(step.keys)).join("|")
+    :steps(steps) => steps.map(step => echo.visible(step.keys)).join("|")
     :untypable(reason) => reason
   }
 }
@@ -119,7 +119,7 @@ test "a block may name either table's columns, and other steps only the cases'" 
     "load,kind,item,t,tank_no,pct,notes\nL,weight,H,700,,,y",
   ) else panic("there's one row")
   expect case.plan is :steps(steps)
-    and steps.map(step => keys.visible(step.keys)).join("|") == "1|A|2|700|3.5|4|4"
+    and steps.map(step => echo.visible(step.keys)).join("|") == "1|A|2|700|3.5|4|4"
 
   source = loads_source.replace(`{case:text}`, `{t}`)
   expect with_items("case,loads", items_header, source) fails Mistake {

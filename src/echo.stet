@@ -1,8 +1,75 @@
-// Tells the echo of a half-typed answer from another question. Whatever doesn't look like the
-// answer in its field is taken for one, since the harm is in typing on.
+// What counts as an echo: of a whole answer among a reply's lines, and of a half-typed one in its
+// field.
 import ./keys
 import ./pattern
 import ./printout { Printout, Split }
+
+// A terminal shows each special key but Enter, as it does ^C.
+fn by_terminal(typed: Str) -> Text {
+  shown = typed.replace("\t", " ").bytes
+    .flat_map(key => if caret_form(key) is some(form) { copy form.bytes } else { [key] })
+
+  shown.utf8_lossy()
+}
+
+fn caret_form(key: u8) -> Text? {
+  if key < 32 and key is not '\r' | '\n' | '\t' { "^{Char(key + 64)}" } else { none }
+}
+
+// A terminal's echo of an answer's first key, if that's a special one.
+fn leading_caret(answer: Str) -> Text { caret_form(answer.bytes.first() else return "") else "" }
+
+// Some keys without the special ones.
+pub fn visible(typed: Str) -> Text {
+  typed.bytes.filter(key => not keys.is_control(key)).utf8_lossy()
+}
+
+// The lines that an answer's echo may be read as, after any leading caret, squeezed and in lower
+// case. A calculator that does its own echoing may show only the tabs of its special keys, or none.
+fn forms_of(answer: Str) -> List<Text> {
+  in_full = copy by_terminal(answer).trim_prefix(leading_caret(answer))
+  [in_full, visible(answer.replace("\t", " ")), visible(answer)].map(
+    form => pattern.squeeze(printout.read(form).lines[0]).lower_ascii()
+  )
+}
+
+// What may come back of a case's answers so far.
+pub type Echoes { of_any: Set<Text>, of_latest: List<Text>, caret: Text }
+
+pub fn Echoes.of(typed: [Text]) -> Echoes {
+  latest = typed.last() else ""
+  Echoes {
+    of_any: Set.of(typed.flat_map(answer => forms_of(answer))),
+    of_latest: forms_of(latest),
+    caret: leading_caret(latest),
+  }
+}
+
+// The echo of a control key is left off a reply's first row, so that it can't hide a prompt.
+pub fn Echoes.without_caret(self, first_row: Str) -> Str {
+  from first_row
+
+  first_row.trim_prefix(@caret)
+}
+
+// Returns whether a squeezed line may be an echo, and how much of its start is the latest answer's.
+// Only the line that opens a reply can begin with that.
+pub fn Echoes.judge(self, text: Str, row: Size, is_opening: Bool) -> (Bool, Size) {
+  lower = text.lower_ascii()
+  size = if is_opening { @leading_size(lower) } else { 0 }
+
+  // A key that's pressed without Enter is echoed on the same line as what follows it.
+  runs_on = row == 0 and size > 0
+  (runs_on or @of_any.has(lower), size)
+}
+
+fn Echoes.leading_size(self, lower: Str) -> Size {
+  @of_latest.filter(form => lower.starts_with(form)).map(form => form.size).max() else 0
+}
+
+pub fn is_of_latest(text: Str, typed: [Text]) -> Bool {
+  forms_of(typed.last() else "").has(text.lower_ascii())
+}
 
 // The page that the answer is to, and the row that it left the cursor on.
 pub data Question { lines: List<Text> = [], row: Split = Split {} }
@@ -11,6 +78,8 @@ pub data Question { lines: List<Text> = [], row: Split = Split {} }
 const padding = ascii_set(" _.,-#|<[]0")
 
 // Returns the last line that's printed since `typed` was begun, apart from those that show it.
+// Whatever doesn't look like the answer in its field is taken for a question, since the harm is in
+// typing on.
 pub fn other_question(printed: Printout, asked: Question, typed: Str) -> Text? {
   // A question still counts if the cursor has backed over it.
   last_row = "{printed.last_row.before}{printed.last_row.after}"
@@ -20,37 +89,70 @@ pub fn other_question(printed: Printout, asked: Question, typed: Str) -> Text? {
   last = try rows.last()
 
   // On another row, only the whole answer will do.
-  if not shows_answer(last, asked.row, typed, is_whole: printed.has_left_row) { return last }
+  is_answer = if printed.has_left_row {
+    shows_whole_answer(last, asked.row, typed)
+  } else {
+    may_show_answer(last, asked.row, typed)
+  }
 
+  if not is_answer { return last }
   page = Set.of(asked.lines.map(line => pattern.squeeze(line)))
-  rows.last_where(row => not page.has(row) and not shows_answer(row, asked.row, typed, false))
+  rows.last_where(row => not page.has(row) and not may_show_answer(row, asked.row, typed))
 }
 
-// Whether a row has the field, and perhaps the question's words before it and after it.
-fn shows_answer(row: Str, asked: Split, typed: Str, is_whole: Bool) -> Bool {
-  (line, answer) = (fold(row), fold(keys.visible(typed)))
+// Whether a row could be the answer's field, which may have dropped keys or hidden them.
+fn may_show_answer(row: Str, asked: Split, typed: Str) -> Bool {
+  field = Field.in_row(row, asked)
+  field.is_scrolled(typed)
+    or field.is_starred(typed)
+    or (field.has_only(typed) and not field.is_asked_again(typed))
+}
+
+// Stars alone could be anything, so they only count after the question's words.
+fn shows_whole_answer(row: Str, asked: Split, typed: Str) -> Bool {
+  field = Field.in_row(row, asked)
+  if field.is_starred(typed) { return field.has_label }
+  field.has_only(typed) and field.has_all(typed) and not fold(visible(typed)).is_empty()
+}
+
+// A field may leave out any of this, so the forms that a calculator echoes needn't be tried too.
+fn fullest_echo(typed: Str) -> List<u8> { unpadded(fold(by_terminal(typed))) }
+
+// A row, read as the answer's field.
+type Field {
+  line: List<u8>,
+  // The question's words before the field, and whether the line begins with them.
+  label: List<u8>,
+  has_label: Bool,
+  after_label: List<u8>,
+  // That without its padding, or any of the question's words that come after the field.
+  contents: List<u8>,
+}
+
+fn Field.in_row(row: Str, asked: Split) -> Field {
+  line = fold(row)
   label = label_in(line, fold(asked.before))
-  echoed = unpadded(fold("{keys.caret_echo(typed) else ""}{keys.echoes(typed)[0]}"))
-
-  // A line editor marks a long answer that it has scrolled.
-  if line.starts_with("<")
-      and not is_whole
-      and (unpadded(label) + echoed).ends_with(unpadded(line)) {
-    return true
-  }
-
   has_label = not label.is_empty() and line.starts_with(label)
-  rest = if has_label { line[label.size..] } else { line[..] }
-  field = without_ending(unpadded(rest), unpadded(fold(asked.after)))
-  if not field.is_empty() and field.size <= typed.size and field.all(byte => byte == '*') {
-    return has_label or not is_whole
-  }
+  after_label = if has_label { line[label.size..] } else { line[..] }
+  contents = without_ending(unpadded(after_label), unpadded(fold(asked.after)))
+  Field { line, label, has_label, after_label, contents }
+}
 
-  if not is_among(field, echoed) { return false }
-  if is_whole { return not answer.is_empty() and rest.contains(answer) }
+// A line editor shows the end of a long answer, after a <.
+fn Field.is_scrolled(self, typed: Str) -> Bool {
+  @line.starts_with("<") and (unpadded(@label) + fullest_echo(typed)).ends_with(unpadded(@line))
+}
 
-  // The same question with an empty field is being asked again.
-  not has_label or not field.is_empty() or rest.contains(answer)
+fn Field.is_starred(self, typed: Str) -> Bool {
+  0 < @contents.size <= typed.size and @contents.all(byte => byte == '*')
+}
+
+fn Field.has_only(self, typed: Str) -> Bool { is_among(@contents, fullest_echo(typed)) }
+fn Field.has_all(self, typed: Str) -> Bool { @after_label.contains(fold(visible(typed))) }
+
+// It's the same question with an empty field, unless the answer looks like padding, as 0 does.
+fn Field.is_asked_again(self, typed: Str) -> Bool {
+  @has_label and @contents.is_empty() and not @has_all(typed)
 }
 
 fn fold(text: Str) -> List<u8> { pattern.squeeze(text).lower_ascii().into_bytes() }

@@ -7,6 +7,8 @@ fn question_in(page: Str, typed: Str, output: Str) -> Text? {
   other_question(printout.read(decoded(output), shown.cursor), asked, typed)
 }
 
+expect visible("\u{1b}Q é\r") == "Q é"
+
 test "an echo or a redrawing of the answer isn't a question" {
   output = each(
     "",

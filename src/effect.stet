@@ -10,7 +10,9 @@ pub type Effect =
   | backspace
   | tab
   | move_by(Int)
+  // As after a carriage return, the text stands until it's written over.
   | move_to(column: Int)
+  // As after backspaces, any text from that column on is rubbed out at once.
   | back_to(column: Int)
   | save
   | restore
@@ -100,6 +102,8 @@ fn of_standard(last: u8, numbers: [Int]) -> Effect {
     'H' | 'f' => :go_to(count, max(numbers.get(1) else 1, 1) - 1)
     'C' | 'a' => :move_by(count)
     'D' | 'j' => :move_by(-count)
+    // A terminal treats these two alike. But G is what line editors use to put the cursor back in a
+    // line that's still to be read. Going back by ` counts as backspacing, by a rule in NOTES.md.
     'G' => :move_to(count - 1)
     '`' => :back_to(count - 1)
     's' => :save

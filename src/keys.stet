@@ -28,7 +28,7 @@ pub fn Keys.parse(source: Str) -> Keys {
 }
 
 fn is_enter(key: u8) -> Bool { key is '\r' | '\n' }
-fn is_control(key: u8) -> Bool { key < 32 or key == 127 }
+pub fn is_control(key: u8) -> Bool { key < 32 or key == 127 }
 
 fn decode_key_names(source: Str) -> Text {
   var keys = "", rest = source
@@ -82,29 +82,6 @@ pub fn first_size(keys: Str) -> Size {
 
   (first, _) = keys.bytes.decode_char(0) else return 0
   first.utf8_size()
-}
-
-// Some keys without the special ones.
-pub fn visible(keys: Str) -> Text { keys.bytes.filter(key => not is_control(key)).utf8_lossy() }
-
-// What some keys may be echoed as, after any `caret_echo`. A terminal shows each special key, but a
-// calculator that does its own echoing may only show the tabs, or none of them.
-pub fn echoes(keys: Str) -> List<Text> {
-  spaced = keys.replace("\t", " ")
-  in_full = spaced.bytes.flat_map(key => if caret_form(key) is some(form) {
-    copy form.bytes
-  } else {
-    [key]
-  })
-
-  [copy in_full.utf8_lossy().trim_prefix(caret_echo(keys) else ""), visible(spaced), visible(keys)]
-}
-
-// How a terminal echoes a control key that's pressed by itself or first, such as ^C.
-pub fn caret_echo(keys: Str) -> Text? { caret_form(try keys.bytes.first()) }
-
-fn caret_form(key: u8) -> Text? {
-  if key < 32 and key is not '\r' | '\n' | '\t' { "^{Char(key + 64)}" } else { none }
 }
 
 pub fn Keys.columns(self) -> List<Text> { template.hole_names(@parts) }

@@ -4,7 +4,6 @@ fn typed(source: Str, cell: Str = "") -> Text {
 
 expect typed("<esc><ctrl-c><tab><lt>é<enter>") == "\u{1b}\u{3}\t<é\r"
 expect show("\u{1b}\u{3}\t<é\r") == "<esc><ctrl-c><tab><lt>é<enter>"
-expect visible("\u{1b}Q é\r") == "Q é"
 expect typed(`W {a}<enter>`, "-1.50") == "W -1.50\r"
 
 // A cell is data, so it has no key names or holes.

@@ -2,7 +2,7 @@
 // output is never looked at again, so an old prompt can't pass for a new one.
 import bytes { Bytes }
 import ./description { Prompt }
-import ./keys
+import ./echo { Echoes }
 import ./pattern { Pattern, Value }
 import ./printout { Printout }
 
@@ -43,19 +43,12 @@ pub fn Line.after_echo(self) -> Str { @text[@echo_size..].trim_start() }
 // Returns the lines, with each one's drafts before it as rubbed-out lines. `typed` has the keys of
 // each answer so far in this case, since a calculator may repeat any of them, as it does a title.
 pub fn mark_echoes(printed: Printout, typed: [Text]) -> List<Line> {
-  echoes = Set.of(typed.flat_map(answer => echoes_of(answer)))
-  latest = echoes_of(typed.last() else "")
-  caret = keys.caret_echo(typed.last() else "") else ""
+  echoes = Echoes.of(typed)
   var lines = List<Line>(), is_opening = true
   for (row, raw, is_rubbed_out) in in_order(printed) {
-    text = pattern.squeeze(if row == 0 { raw.trim_prefix(caret) } else { raw })
+    text = pattern.squeeze(if row == 0 { echoes.without_caret(raw) } else { raw })
     if text.is_empty() { continue }
-    lower = text.lower_ascii()
-
-    // A key that's pressed without Enter is echoed on the same line as what follows it.
-    echo_size = if is_opening { leading_echo_size(lower, latest) } else { 0 }
-    runs_on = row == 0 and echo_size > 0
-    may_be_echo = runs_on or echoes.has(lower)
+    (may_be_echo, echo_size) = echoes.judge(text, row, is_opening)
     is_garbled = printed.garbled.has(row)
     lines.push(Line { text, may_be_echo, echo_size, is_rubbed_out, is_garbled })
     if not is_rubbed_out { is_opening = false }
@@ -70,17 +63,7 @@ pub fn left_standing(lines: [Line]) -> List<Line> { lines.filter(line => not lin
 // Returns the last line if it's marked as an echo, though it's more than the latest answer.
 pub fn doubtful_echo(lines: [Line], typed: [Text]) -> Text? {
   last = try lines.last()
-  is_latest = echoes_of(typed.last() else "").has(last.text.lower_ascii())
-  if last.may_be_echo and not is_latest { last.text } else { none }
-}
-
-// The lines that an answer's echo may be read as, squeezed and in lower case.
-fn echoes_of(answer: Str) -> List<Text> {
-  keys.echoes(answer).map(echo => pattern.squeeze(printout.read(echo).lines[0]).lower_ascii())
-}
-
-fn leading_echo_size(line: Str, echoes: [Text]) -> Size {
-  echoes.filter(echo => line.starts_with(echo)).map(echo => echo.size).max() else 0
+  if last.may_be_echo and not echo.is_of_latest(last.text, typed) { last.text } else { none }
 }
 
 // Each text with its row, and whether it's a draft.
