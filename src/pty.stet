@@ -3,6 +3,7 @@ import exec
 import net
 import tasks
 import ./calculator { Calculator }
+import ./pipeline
 import ./printout
 import ./procfs { Processor }
 
@@ -84,7 +85,7 @@ pub Pty is Calculator {
 
   fn activity(self) -> Calculator.activity {
     (some(running), some(processor)) = (@running, @processor) else return :busy
-    if procfs.is_reading_terminal(processor, Exec.pid(running.child)) { :reading } else { :busy }
+    if pipeline.is_reading_terminal(processor, Exec.pid(running.child)) { :reading } else { :busy }
   }
 }
 
