@@ -4,7 +4,7 @@ import ./calculator { Calculator }
 import ./fake_calculator { FakeCalculator }
 import ./items
 import ./listener { Interrupted, Patience }
-import ./samples { demo, demo_source, header, items_header, loads_demo, loads_source }
+import ./samples { demo, demo_source, header, items_header, loads_demo, loads_source, new_session }
 import ./session { CannotRun }
 import ./stabcalc { Action }
 
@@ -179,7 +179,7 @@ fn run_loads(grain: Str, coal: Str) {
   table = cases.parse("case,loads\nA,Grain\nB,Coal", loads_demo(), listed)
   setup = archive.setup_of(loads_source, loads_demo(), "/ship", ["calc"])
   var entries = resume(saved, table, setup, loads_demo(), false, none)
-  var talk = Session.new(loads_demo(), Patience { timeout: 10s })
+  var talk = new_session(loads_demo(), 10s)
   run(saved, setup, edit talk, edit entries, 1)
 }
 

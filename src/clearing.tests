@@ -1,8 +1,7 @@
-import ./printout
+import ./samples { lines_of }
 
 fn doubt_in(output: Str, shows: [Text], typed: [Text] = []) -> Text? {
-  lines = reply.mark_echoes(printout.read(output), typed)
-  find_doubt(lines, shows.map(source => Pattern.parse(source)))
+  find_doubt(lines_of(output, typed), shows.map(source => Pattern.parse(source)))
 }
 
 test "a count has to be zero" {

@@ -1,9 +1,8 @@
-import ./printout
-import ./samples { demo }
+import ./samples { decoded, demo, lines_of }
 import ./template { Hole, Part }
 
 fn marked(output: Str, typed: [Text], banner: [Pattern] = []) -> List<MarkedLine> {
-  reply.mark(reply.mark_echoes(printout.read(output), typed), 0, banner)
+  reply.mark(lines_of(output, typed), 0, banner)
 }
 
 test "a complaint is found anywhere in a reply, unless it was just typed" {
@@ -263,30 +262,25 @@ test "of several complaints, the one that's printed first is reported" {
   expect find(marked("OK\nA\nB\nC", []), complaints) == "A"
 }
 
-// Here < stands for a backspace.
-fn rubbed_complaint_in(output: Str, complaint: Str, typed: [Text] = []) -> Text? {
-  complaint_in(output.replace("<", "\u{8}"), complaint, typed)
-}
-
 test "a complaint counts though it's rubbed out" {
   rubbing = each("<<<", "< << << <", "<<<   <<<", "<<<OK", "<<<<<<", "\rOK", "\u{1b}[2K")
   opening = each("", "Y", "Y\n", "Y\nWAIT<<<<", "YWAIT<<<<")
-  expect rubbed_complaint_in("{opening}BAD{rubbing}\nMENU?", "BAD", ["Y"]) == "BAD"
+  expect complaint_in(decoded("{opening}BAD{rubbing}\nMENU?"), "BAD", ["Y"]) == "BAD"
 }
 
 test "so does one of several lines, and what's rubbed out can't split it" {
   output = each("NO<<\nROOM", "NO\nROOM<<<<", "NO<<ROOM", "NO\n/<-<\nROOM", "NO\nWAIT<<<<ROOM")
-  expect rubbed_complaint_in(output, "NO\nROOM") == "NO ROOM"
+  expect complaint_in(decoded(output), "NO\nROOM") == "NO ROOM"
 }
 
 test "so does one that's pieced together, or has an unknown sequence before, in or after it" {
   output = each("ROOM\r^[3@NO", "XX ROOM^[1`NO", "WAIT^[ZNO ROOM", "NO ^[ZROOM", "NO ROOM^[ZOK")
-  expect complaint_in("{output.replace("^", "\u{1b}")}\nMENU?", "NO ROOM") == "NO ROOM"
+  expect complaint_in(decoded("{output}\nMENU?"), "NO ROOM") == "NO ROOM"
 }
 
 test "rubbing out doesn't make a complaint of a longer line, or of an echo" {
-  expect rubbed_complaint_in(each("BADGE< << << << << <", "B<BA<AD<DG<GE<E"), "BAD") is none
-  expect rubbed_complaint_in("BAD<<<\nMENU?", "BAD", ["BAD"]) is none
+  expect complaint_in(decoded(each("BADGE< << << << << <", "B<BA<AD<DG<GE<E")), "BAD") is none
+  expect complaint_in(decoded("BAD<<<\nMENU?"), "BAD", ["BAD"]) is none
 }
 
 test "a banner may follow a key's echo, but doesn't excuse a line that only ends like it" {

@@ -1,5 +1,4 @@
-// Here ^ stands for an escape, and < for a backspace.
-fn decoded(output: Str) -> Text { output.replace("^", "\u{1b}").replace("<", "\u{8}") }
+import ./samples { decoded }
 
 fn question_in(page: Str, typed: Str, output: Str) -> Text? {
   shown = printout.read(decoded(page))

@@ -1,14 +1,11 @@
 import ./calculator { Calculator }
 import ./fake_calculator { FakeCalculator }
-import ./listener { Patience }
 import ./operator
-import ./samples { case_of, demo }
+import ./samples { case_of, new_session }
 import ./session { Session }
 import ./stabcalc { Action }
 
 with Calculator = FakeCalculator.new()
-
-fn new_session() -> Session { Session.new(demo(), Patience { timeout: 2s }) }
 
 fn finish(edit talk: Session, row: Str) -> Evidence {
   expect operator.run_case(edit talk, case_of(row), 2) is :finished(_)

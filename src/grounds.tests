@@ -1,10 +1,8 @@
 import ./calculator { Calculator }
 import ./fake_calculator { FakeCalculator }
 import ./items
-import ./listener { Patience }
 import ./operator
-import ./samples { loads_source }
-import ./session { Session }
+import ./samples { loads_source, new_session }
 
 with Calculator = FakeCalculator.new()
 
@@ -32,7 +30,7 @@ fn Inputs.parsed(self) -> (Case, Description) {
 
 fn is_kept(before: Inputs, after: Inputs) -> Bool {
   (case, described) = before.parsed()
-  var talk = Session.new(described, Patience { timeout: 2s })
+  var talk = new_session(described)
   expect operator.run_case(edit talk, case, 1) is :finished(_)
   talk.stop()
 

@@ -1,17 +1,12 @@
 import ./description { Description }
 import ./fake_calculator { FakeCalculator, Field, Showing }
-import ./listener { Patience }
-import ./samples { case_of, case_with, demo, demo_source, loads_demo }
+import ./samples { case_of, case_with, demo, demo_source, loads_demo, main_menu, new_session }
 import ./session { CannotRun }
 import ./stabcalc { Action, Percent }
 
 with Calculator = FakeCalculator.new()
 
 const light = "light,,,,,0,"
-
-fn new_session(described: Description = demo()) -> Session {
-  Session.new(described, Patience { timeout: 2s })
-}
 
 // Returns the case's displacement, or why it was set aside.
 fn run_row(edit talk: Session, row: Str) -> Text {
@@ -63,8 +58,7 @@ test "a menu that won't be left is given up on" {
 test "a calculator that doesn't confirm that it's clear is replaced" {
   var talk = new_session()
   _ = run_row(edit talk, "A,700,3,,,100,")
-  trouble =
-    each<Action>(:print("4 COMPUTE 5 CLEAR 9 EXIT\nCHOICE?"), :print("SURE?"), :hang, :exit(1))
+  trouble = each<Action>(:print(main_menu), :print("SURE?"), :hang, :exit(1))
   Calculator.next_replies = [[], [trouble]]
   expect run_row(edit talk, light) == "2000.0" and Calculator.starts == 2
 }

@@ -1,4 +1,5 @@
 import ./pattern
+import ./samples { decoded }
 
 fn lines(output: [u8]) -> List<Text> { read(output).lines }
 
@@ -15,9 +16,8 @@ test "no line has a control character" (output: List<u8>) {
   expect texts.all(line => line.bytes.all(byte => byte >= ' ' and byte != 127))
 }
 
-// Here < stands for a backspace.
 fn drafts(output: Str) -> List<Text> {
-  read(output.replace("<", "\u{8}")).drafts.map(draft => "{draft.row}:{draft.text}")
+  read(decoded(output)).drafts.map(draft => "{draft.row}:{draft.text}")
 }
 
 test "a line is kept as it was before each rubbing out" {
@@ -49,8 +49,7 @@ test "what else is left of a longer line isn't read" {
   expect lines("WEIGHT? 0.0\u{8}\u{8}\u{8}") == ["WEIGHT?"]
 }
 
-// Here ^ stands for an escape.
-fn escaped(output: Str) -> List<Text> { lines(output.replace("^", "\u{1b}")) }
+fn escaped(output: Str) -> List<Text> { lines(decoded(output)) }
 
 test "going back along a row counts as backspacing does" {
   (save, back) = each(("^[s", "^[u"), ("^7", "^8"), ("", "^[4`"))

@@ -1,22 +1,19 @@
 import ./calculator { Calculator }
 import ./cases { Case }
 import ./fake_calculator { FakeCalculator }
-import ./listener { Patience }
 import ./operator { NeverReady, Outcome }
-import ./samples { case_with, demo_source, header, loads_demo }
-import ./session { Session }
+import ./samples { case_with, demo_source, header, loads_demo, main_menu, new_session }
 import ./stabcalc { Action, Percent }
 
 with Calculator = FakeCalculator.new()
 
 const row = "A,700,3,,,100,"
-const main_menu = "4 COMPUTE 5 CLEAR 9 EXIT\nCHOICE?"
 
 fn case_under(described: Description) -> Case { cases.parse("{header}{row}", described)[0] }
 
 // Returns the results of a case that finishes, and its evidence.
 fn type_case(case: Case, described: Description) -> (List<Finding>?, Evidence) {
-  var talk = Session.new(described, Patience { timeout: 2s })
+  var talk = new_session(described)
   outcome = operator.run_case(edit talk, case, 2) catch NeverReady(e) {
     Outcome.set_aside(e.reason)
   }
@@ -139,7 +136,7 @@ test "whatever its temper, the same description reads the same results from the 
 ) with Calculator = FakeCalculator.new(temper, seed) {
   case = case_with("L,weight,Hold,700,4,,\nL,tank,Fuel,,,1,100\nL,weight,Deck,20,7,,")
   :steps(planned) = case.plan else panic("the case can be typed")
-  var talk = Session.new(loads_demo(), Patience { timeout: 2s })
+  var talk = new_session(loads_demo())
   for _ in 0..3 {
     outcome = operator.run_case(edit talk, case, 3)
     _ = talk.take_transcript()

@@ -1,7 +1,4 @@
-import ./printout
-import ./samples { demo }
-
-fn lines_of(output: Str, typed: [Text]) -> List<Line> { mark_echoes(printout.read(output), typed) }
+import ./samples { demo, lines_of }
 
 fn prompt_in(output: Str, typed: [Text] = []) -> Text? {
   prompts = demo().prompts

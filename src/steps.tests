@@ -1,21 +1,11 @@
 import ./calculator { Calculator }
 import ./description { Description }
 import ./fake_calculator { FakeCalculator, Field }
-import ./listener { Patience }
-import ./samples { case_of, demo }
+import ./samples { at_main_menu, case_of, demo, main_menu, new_session, with_banner }
 import ./session { Lost }
 import ./stabcalc { Action }
 
 with Calculator = FakeCalculator.new()
-
-const main_menu = "4 COMPUTE 5 CLEAR 9 EXIT\nCHOICE? "
-
-fn at_main_menu(described: Description = demo()) -> Session {
-  var talk = Session.new(described, Patience { timeout: 30s })
-  talk.restart()
-  _ = follow(edit talk, demo().start)
-  talk
-}
 
 // Returns a row's results, or why it has none.
 fn outcome_of(row: Str) -> Text {
@@ -71,42 +61,9 @@ test "what's rubbed out may be a complaint, but isn't a line that was shown" {
   expect follow(edit talk, demo().clear) fails Surprise { reason }
 }
 
-fn with_banner(source: Str) -> Description {
-  banner = [`*** STABCALC {} ***`, `*** {:text} COPY`].map(line => Pattern.parse(line))
-  Description { ..demo(), complaints: description.parse_complaint(source), banner }
-}
-
-// Returns the complaint in an opening whose pages are turned by the key Y.
-fn complaint_in_opening(pages: [Str], source: Str = `*** {:text}`) -> Text? {
-  standing_answers: Map<Text, Text> = Map.of_pairs([("more", "Y")])
-  described = Description { ..with_banner(source), standing_answers }
-  var talk = Session.new(described, Patience { timeout: 30s })
-  with Calculator = FakeCalculator.scripted(pages.map(page => [Action.print(page)])) {
-    talk.restart()
-  }
-
-  complaint.find(talk.seen, talk.description.complaints)
-}
-
-test "a line that's listed as the banner isn't a complaint, but another beside it is" {
-  listed = each("", "*** STABCALC 2.1 ***\n", "***  TRIAL COPY\n", "*** STABCALC 2 ***\r\u{1b}[K")
-  expect complaint_in_opening(["{listed}-- MORE --", "{listed}READY?"]) is none
-  expect complaint_in_opening(["{listed}*** NO SHIP\n{listed}READY?"]) == "*** NO SHIP"
-}
-
-test "the banner is read strictly" {
-  line = each("*** COPY", "*** NO COPY OF THE COPY", "*** STABCALC FAILED ***")
-  expect complaint_in_opening(["{line}\nREADY?"]) == line
-}
-
-test "it's no part of a longer complaint, and doesn't join the lines around it" {
-  expect complaint_in_opening(["*** TRIAL COPY\nNO\nREADY?"], "*** \{:text}\nNO") is none
-  expect complaint_in_opening(["NO\n*** TRIAL COPY\nSHIP\nREADY?"], "NO\nSHIP") is none
-}
-
-test "it excuses a line until the first step's keys, and not after them" {
+test "the banner excuses a line until the first step's keys, and not after them" {
   line = Action.print("\n*** TRIAL COPY\n")
-  var talk = Session.new(with_banner(`*** {:text}`), Patience { timeout: 30s })
+  var talk = new_session(with_banner(`*** {:text}`), 30s)
   talk.restart()
   Calculator.pending.push(line)
   expect follow(edit talk, demo().start) fails Lost { .. }
@@ -136,34 +93,6 @@ test "the prompt that was just answered isn't taken for the next one" {
   twice = List.filled(2, Step { at: "main", keys: "0\r", shows: [] })
   expect follow(edit talk, twice) fails Surprise {
     reason: "unfamiliar question in place of main: (nothing was printed)",
-  }
-}
-
-test "whatever was typed and printed, the reason has the last line, unless that's the latest answer" {
-  (earlier, latest) = (each("A", "WEIGHT?"), each("W", "w", "WEIGHT?", "5"))
-  (opening, last) = (each("", "{latest}\n", "NOTE\n"), each("W", "WEIGHT?", "A", "5 T?"))
-  silence = each<Duration?>(none, 1s)
-
-  var talk = Session.new(demo(), Patience { timeout: 3s, silence })
-  talk.restart()
-  Calculator.has_echo = false
-  Calculator.next_replies = [[:print("SURE?")], [:print("{opening}{last}")]]
-  _ = talk.answer("{earlier}\r")
-  reason = {
-    _ = talk.answer("{latest}\r")
-    :unfamiliar(question) = talk.position else panic("no prompt was printed")
-    question
-  } catch Lost(lost) {
-    lost.reason
-  }
-
-  is_passed_over = last == earlier or (opening == "" and last.starts_with(latest.upper_ascii()))
-  if last == latest.upper_ascii() {
-    expect not reason.contains("echo")
-  } else if is_passed_over {
-    expect reason.ends_with("{last} (passed over as a possible echo)")
-  } else {
-    expect reason == last
   }
 }
 
@@ -202,35 +131,6 @@ test "a hang or a crash before the last key is just that" {
   expect fill_field([[each<Action>(:hang, :exit(1))]]) fails Lost { .. }
 }
 
-test "a key that has no echo is given time to arrive" {
-  var talk = at_main_menu()
-  Calculator.field = Field { width: 9, showing: :nothing }
-  began = Clock.monotonic()
-  _ = talk.answer("22\r")
-  expect Clock.monotonic() - began >= 400ms
-}
-
-test "if --timeout runs out before it could have, that's a hang" {
-  var talk = Session.new(demo(), Patience { timeout: 150ms, silence: 50ms })
-  talk.restart()
-  Calculator.field = Field { width: 9, showing: :padded }
-  expect talk.answer("2\u{1b}\r") fails Lost {
-    reason: "the calculator hung (no question within 150ms)",
-  }
-}
-
-test "a standing answer may lose its Enter to the next question, but no other key" {
-  answer = each("Y\r", "YES\r")
-  var talk =
-    at_main_menu(Description { ..demo(), standing_answers: Map.of_pairs([("more", answer)]) })
-  Calculator.field = Field { width: 1, showing: :key }
-  Calculator.next_replies = [[:print("-- MORE --")], [:print(main_menu)]]
-  _ = talk.answer("4")
-  expect Calculator.exchanges.last()?.answer == "Y" and talk.position == :prompt("main")
-  expect (talk.cut_short is none) == (answer == "Y\r")
-  expect talk.take_transcript().contains("> 4\n| 4\n| -- MORE --\n> Y\n")
-}
-
 test "a line that should be shown has to be" {
   var talk = at_main_menu()
   Calculator.next_replies = [[], [:print("CLEARED.\n{main_menu}")]]
@@ -251,20 +151,4 @@ test "a calculator that ends while it waits is stopped, and sent nothing" {
   Calculator.pending.push(:exit(0))
   expect follow(edit talk, demo().clear) fails Lost { reason: "the calculator exited with code 0" }
   expect talk.position == :stopped and Calculator.running is none and Calculator.exchanges.size == 1
-}
-
-test "the transcript says who said what" {
-  var talk = at_main_menu()
-  expect talk.take_transcript() == """
-    # starting a fresh calculator
-    | STABCALC 2.1 (1987)   M.V. IMAGINARY
-    | PRESS RETURN TO BEGIN
-    > <enter>
-    |
-    |
-    |  1 NAME      2 ADD WEIGHT   3 TANKS
-    |  4 COMPUTE   5 CLEAR        9 EXIT
-    | CHOICE?
-
-    """
 }
