@@ -3,7 +3,6 @@ import ./fake_calculator { FakeCalculator }
 import ./operator
 import ./samples { case_of, new_session }
 import ./session { Session }
-import ./stabcalc { Action }
 
 with Calculator = FakeCalculator.new()
 
@@ -30,7 +29,7 @@ test "a case has its own replies, those that cleared for it, and its calculator'
 
 test "a try that crashed is kept apart, and only for its own case" {
   var talk = new_session()
-  Calculator.next_replies = List.filled(5, []) + [[Action.print("OUCH\n"), :exit(1)]]
+  Calculator.reply_to(["1", "A"], [[:print("OUCH\n"), :exit(1)]])
   crashed = finish(edit talk, "A,,,,,50,")
   expect keys_of(crashed.case) == "1/|A/|3/|1/|50/|0/|4//"
   expect keys_of(crashed.earlier_tries) == "1/|A/"
@@ -42,6 +41,9 @@ test "nothing is kept from a calculator that was replaced before the case was ty
   var talk = new_session()
   usual = finish(edit talk, "A,,,,,50,")
   talk = new_session()
-  Calculator.next_replies = List.filled(each(0..4), []) + [[Action.print("*** NO SHIP\nSURE?")]]
-  expect finish(edit talk, "A,,,,,50,") == usual
+
+  // The trouble comes in the opening, or in reply to one of the answers that start and clear it.
+  readying: List<Text> = ["", "5", "Y"]
+  Calculator.reply_to(readying[..each(0..=readying.size)], [[:print("*** NO SHIP\nSURE?")]])
+  expect finish(edit talk, "A,,,,,50,") == usual and Calculator.starts == 3
 }

@@ -25,6 +25,8 @@ pub type FakeCalculator {
   pub starts: Int = 0,
   pub running: Stabcalc? = none,
   pub pending: List<Action> = [],
+  // `next_replies` are held back until these are the latest answers.
+  cue: List<Text> = [],
   pause_end: MonotonicTime? = none,
   screen: Text = "",
   question: Text = "",
@@ -39,8 +41,16 @@ pub fn FakeCalculator.scripted(next_replies: List<List<Action>>) -> FakeCalculat
   FakeCalculator { next_replies }
 }
 
+// It behaves as usual until it has had these answers in a row, which are given without their Enter.
+// The first of `replies` is then to the last of them.
+pub fn FakeCalculator.reply_to(edit self, answers: [Text], replies: List<List<Action>>) {
+  @cue = answers
+  @next_replies = replies
+}
+
 fn FakeCalculator.play(edit self, usual: List<Action>) {
-  scripted: List<Action> = if @next_replies.is_empty() { [] } else { @next_replies.remove(0) }
+  is_scripted = @cue.is_empty() and not @next_replies.is_empty()
+  scripted: List<Action> = if is_scripted { @next_replies.remove(0) } else { [] }
   @pending.extend(if scripted.is_empty() { usual } else { scripted })
 }
 
@@ -48,6 +58,8 @@ fn FakeCalculator.echo(edit self, text: Text) { @pending.push(:print(text)) }
 
 fn FakeCalculator.submit(edit self, answer: Str) {
   @exchanges.push(Exchange { question: @question, answer })
+  latest = @exchanges.last_items(@cue.size).map(each => copy each.answer.trim_suffix("\r"))
+  if latest == @cue { @cue.clear() }
   @screen.clear()
   edit running = @running else panic("keys were sent to no calculator")
   @play(running.answer(answer.trim_suffix("\r")))

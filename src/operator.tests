@@ -59,7 +59,7 @@ test "a calculator that doesn't confirm that it's clear is replaced" {
   var talk = new_session()
   _ = run_row(edit talk, "A,700,3,,,100,")
   trouble = each<Action>(:print(main_menu), :print("SURE?"), :hang, :exit(1))
-  Calculator.next_replies = [[], [trouble]]
+  Calculator.reply_to(["5", "Y"], [[trouble]])
   expect run_row(edit talk, light) == "2000.0" and Calculator.starts == 2
 }
 
@@ -86,21 +86,21 @@ test "with no way to clear, each case gets a fresh calculator" {
 
 test "after a hang or a crash, the case is tried again on a fresh calculator" {
   var talk = new_session()
-  Calculator.next_replies = List.filled(8, []) + [[each<Action>(:hang, :exit(1))]]
+  Calculator.reply_to(["700", "3"], [[each<Action>(:hang, :exit(1))]])
   expect run_row(edit talk, "A,700,3,,,100,") == "3000.0" and Calculator.starts == 2
 }
 
 test "a case that drew a complaint isn't tried again, though a hang or a crash follows" {
   var talk = new_session()
   trouble = each<Action>(:hang, :exit(1))
-  Calculator.next_replies = List.filled(8, []) + [[Action.print("*** NO ROOM\n"), trouble]]
+  Calculator.reply_to(["700", "3"], [[Action.print("*** NO ROOM\n"), trouble]])
   expect run_row(edit talk, "A,700,3,,,100,") == "the calculator complained: *** NO ROOM"
   expect Calculator.starts == 1 and run_row(edit talk, light) == "2000.0"
 }
 
 test "a complaint sets a case aside, whichever answer it's to and whatever follows it" {
-  // Four replies get the calculator ready, and the case has eleven.
-  usual = List.filled(4 + each(0..11), List<Action>())
+  answers: List<Text> = ["1", "A", "2", "700", "3", "3", "1", "100", "0", "4", ""]
+  reached = answers[..each(1..=answers.size)]
   complaint = Action.print("*** NO ROOM\n")
   sequel = each<Action>(:print("SURE?"), :print("WEIGHT (T)?"), :hang, :exit(1))
   replies = each<List<List<Action>>>(
@@ -110,7 +110,7 @@ test "a complaint sets a case aside, whichever answer it's to and whatever follo
   )
 
   var talk = new_session()
-  Calculator.next_replies = usual + replies
+  Calculator.reply_to(reached, replies)
   expect run_row(edit talk, "A,700,3,,,100,") == "the calculator complained: *** NO ROOM"
 }
 
@@ -168,31 +168,44 @@ test "a calculator that opens with a complaint is replaced, whatever comes befor
 test "so is one whose complaint is like the last answer that another was given" {
   var talk = new_session(Description { ..demo(), complaints: description.parse_complaint("1") })
 
-  // The first crashes at the case's first answer, which is 1.
-  Calculator.next_replies = List.filled(4, []) + [[:exit(1)], [:print("1\nPRESS RETURN TO BEGIN")]]
+  // The first crashes at the case's first answer.
+  Calculator.reply_to(["1"], [[:exit(1)], [:print("1\nPRESS RETURN TO BEGIN")]])
   expect run_row(edit talk, light) == "2000.0" and Calculator.starts == 3
 }
 
-// Six replies come before its items. Then the tank has six, the weight five and the report two.
 const two_items = "L,weight,Hold,700,4,,\nL,tank,Fuel,,,1,100"
 
+// What's typed for that case, in order. The blank answers are the pager's.
+table Part | answers: List<Text> {
+  name     | ["1", "A"]
+  tank     | ["3", "1", "100", "0", "4", ""]
+  weight   | ["2", "700", "4", "4", ""]
+  report   | ["4", ""]
+}
+
+// The case's answers, up to each of a part's in turn.
+fn answers_into(part: Part) -> List<Text> {
+  earlier = Part.all[..Int(part)].flat_map(before => copy before.answers[..])
+  earlier + part.answers[..each(1..=part.answers.size)]
+}
+
 test "trouble in the reply to an item's keys names that item, and other trouble names none" {
-  replies = each(4..19)
+  part = each(Part.all)
   trouble = each<Action>(:print("*** NO ROOM\n"), :print("SURE?"), :hang, :exit(1))
   var talk = new_session(loads_demo())
-  Calculator.next_replies = List.filled(replies, []) + [[trouble]]
+  Calculator.reply_to(answers_into(part), [[trouble]])
   :set_aside(reason) = run_case(edit talk, case_with(two_items), 1) else panic("it can't finish")
 
-  match replies {
-    6..=11 => expect reason.starts_with("tank Fuel of load L: ")
-    12..=16 => expect reason.starts_with("weight Hold of load L: ")
-    else => expect not reason.contains("load")
+  match part {
+    :tank => expect reason.starts_with("tank Fuel of load L: ")
+    :weight => expect reason.starts_with("weight Hold of load L: ")
+    :name | :report => expect not reason.contains("load")
   }
 }
 
 test "so does a line that the reply lacks" {
   var talk = new_session(loads_demo())
-  Calculator.next_replies = List.filled(10, []) + [[Action.print("-- MORE --")]]
+  Calculator.reply_to(["100", "0", "4"], [[:print("-- MORE --")]])
   expect run_case(edit talk, case_with(two_items), 1)
     == :set_aside(`tank Fuel of load L: the calculator didn't show DISPLACEMENT {running_t} T`)
 }
@@ -263,7 +276,7 @@ test "whatever its temper, each item is on board once, and its results are from 
 
 test "wherever it crashes, another try begins the whole case again" {
   var talk = new_session(loads_demo())
-  Calculator.next_replies = List.filled(each(4..19), []) + [[Action.exit(1)]]
+  Calculator.reply_to(answers_into(each(Part.all)), [[:exit(1)]])
   outcome = run_case(edit talk, case_with(two_items), 2)
   expect outcome is :finished(_) and Calculator.starts == 2
   expect outcome == run_case(edit talk, case_with(two_items), 1)

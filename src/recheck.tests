@@ -107,8 +107,7 @@ test "a new complaint counts if it was rubbed out, ran over a page, or came on a
     [[:print("NO ROOM\n"), :hang]],
   )
 
-  // These are in reply to the case's name.
-  Calculator.next_replies = List.filled(5, []) + replies
+  Calculator.reply_to(["1", "A"], replies)
   evidence = evidence_under(demo_source)
   expect results_under(with_complaint(`NO\nROOM`), evidence) is none
   expect results_under(with_complaint(`NO\nSHIP`), evidence) is not none

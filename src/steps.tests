@@ -57,7 +57,7 @@ test "what's rubbed out may be a complaint, but isn't a line that was shown" {
     ("ON BOARD: 0 WEIGHTS, 0 TANKS", "the calculator didn't show ON BOARD: 0 WEIGHTS, 0 TANKS"),
   )
   var talk = at_main_menu()
-  Calculator.next_replies = [[], [:print("{line}{"\u{8}".repeat(line.size)}{main_menu}")]]
+  Calculator.reply_to(["5", "Y"], [[:print("{line}{"\u{8}".repeat(line.size)}{main_menu}")]])
   expect follow(edit talk, demo().clear) fails Surprise { reason }
 }
 
@@ -98,7 +98,8 @@ test "the prompt that was just answered isn't taken for the next one" {
 
 // Types 1650 at a weight's field of four characters, which then gives these replies.
 fn fill_field(replies: List<List<Action>>) {
-  var fake = FakeCalculator.scripted(List.filled(3, []) + replies)
+  var fake = FakeCalculator.new()
+  fake.reply_to(["1650"], replies)
   fake.field = Field { width: 4, showing: :key }
   with Calculator = edit fake {
     var talk = at_main_menu()
@@ -133,7 +134,7 @@ test "a hang or a crash before the last key is just that" {
 
 test "a line that should be shown has to be" {
   var talk = at_main_menu()
-  Calculator.next_replies = [[], [:print("CLEARED.\n{main_menu}")]]
+  Calculator.reply_to(["5", "Y"], [[:print("CLEARED.\n{main_menu}")]])
   expect follow(edit talk, demo().clear) fails Surprise {
     reason: "the calculator didn't show ON BOARD: 0 WEIGHTS, 0 TANKS",
   }
