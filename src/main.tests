@@ -8,6 +8,28 @@ import ./stabcalc { Action }
 const rows = "A,700,3,,,100,\nB,,,,,101,\nC,,,,,0,\n"
 const run = "run --cases cases.csv --prompts calc.json --out out calc"
 
+const loads_run = run.replace("--prompts", "--items items.csv --prompts")
+const loads_cases = "case,loads\nA,Grain;Departure\nB,Arrival;Grain\nC,\n"
+const loads_items = """
+  load,kind,item,t,vcg,tank_no,pct,notes
+  Grain,weight,Hold 1,700,4,,,
+  Grain,weight,Hold 2,650,3,,,
+  Departure,tank,Fuel,,,1,98,sounded
+  Arrival,tank,Fuel,,,1,10,
+
+  """
+
+const item_results = """
+  case,load,kind,item,running_t,running_gm_m
+  A,Grain,weight,Hold 1,2994.0,2.08
+  A,Grain,weight,Hold 2,3644.0,1.87
+  A,Departure,tank,Fuel,2294.0,
+  B,Arrival,tank,Fuel,2030.0,
+  B,Grain,weight,Hold 1,2730.0,2.10
+  B,Grain,weight,Hold 2,3380.0,1.81
+
+  """
+
 // The same as main, but with the pretend calculator in place of a child process.
 fn main_with_fake() -> u8 {
   command = cli.read<Subcommand>("loadrun") catch e { return cli.report(e) }
@@ -23,15 +45,53 @@ fn main_with_fake() -> u8 {
   with Calculator = edit fake { run_and_report(options) }
 }
 
-fn with_batch(scene: fn()) {
+fn with_inputs(has_items: Bool, scene: fn()) {
   table = "{header}{rows}"
-  files: [(Str, [u8])] = [("cases.csv", table), ("calc.json", demo_source)]
-  scenarios.run(main_with_fake, autostart: false, files: files, scene)
+  plain: [(Str, [u8])] = [("cases.csv", table), ("calc.json", demo_source)]
+  loads: [(Str, [u8])] = [
+    ("cases.csv", loads_cases),
+    ("items.csv", loads_items),
+    ("calc.json", loads_source),
+  ]
+  scenarios.run(
+    main_with_fake,
+    autostart: false,
+    files: if has_items { loads } else { plain },
+    scene,
+  )
 }
+
+fn with_batch(scene: fn()) { with_inputs(false, scene) }
+fn with_loads(scene: fn()) { with_inputs(true, scene) }
 
 fn refusal(message: Str) -> CommandResult {
   CommandResult { exit_code: 2, stderr: "loadrun: {message}\n" }
 }
+
+// The names of the cases that a command runs.
+fn cases_run(command: Str) -> Text {
+  run_command(command).stderr.lines().map(line => copy line.words().get(1) else "?").join("")
+}
+
+fn with_silence(silence: Str) -> Text { run.replace("--out", "--silence {silence} --out") }
+
+fn items_in_order(order: [Int]) -> Text { order.map(at => copy loads_items.lines()[at]).join("\n") }
+
+// The path of the last case's transcript, from an output folder.
+fn last_transcript_name(folder: Str) -> Text {
+  (read_file("{folder}/results.csv") else "").trim().cut_last(',').1 else ""
+}
+
+// Expects each case to have a transcript that agrees with its status.
+fn expect_fitting_transcripts() {
+  for row in (read_file("out/results.csv") else "").lines()[1..] {
+    transcript = read_file("out/{row.cut_last(',').1 else ""}") else ""
+    expect transcript.starts_with("# case {row.cut(',').0}\n")
+    expect transcript.contains("# set aside") == row.contains(",set aside,")
+  }
+}
+
+// --- The commands, their options and their exit codes ---
 
 test "the pretend calculator talks on standard input and output" with scenarios {
   scenarios.run(main, autostart: false, () => {
@@ -58,10 +118,86 @@ test "the exit code says whether any case was set aside" with scenarios {
   })
 }
 
-// The names of the cases that a command runs.
-fn cases_run(command: Str) -> Text {
-  run_command(command).stderr.lines().map(line => copy line.words().get(1) else "?").join("")
+test "a case that hangs gets as many tries as were asked for" with scenarios {
+  (option, retries) = each(("", 1), ("--attempts 1", 0), ("--attempts 3", 2))
+  with_batch(() => {
+    write_file("cases.csv", "{header}A,10,31,,,0,\n")
+    expect run_command(run.replace("--out", "{option} --timeout 1s --out")).exit_code == 1
+    name = last_transcript_name("out")
+    expect (read_file("out/{name}") else "").count("so the case is tried again") == retries
+  })
 }
+
+test "a calculator that won't run stops the batch" with scenarios {
+  with_batch(() => {
+    expect run_command(run.replace("out calc", "out missing")) == CommandResult {
+      exit_code: 3,
+      stderr: "loadrun: can't run missing: no such file or folder\n",
+    }
+
+    broken = run_command(run.replace("out calc", "out broken"))
+    expect broken.exit_code == 3
+      and broken.stderr.contains("exited with code 127. See failed-start.txt")
+  })
+}
+
+// --- Inputs that are refused ---
+
+test "bad input is refused before anything is typed" with scenarios {
+  with_batch(() => {
+    expect run_command(run.replace("calc.json", "x")) == refusal("x: no such file or folder")
+    expect run_command(run.replace("--out", "--silence 1m --out")).exit_code == 2
+    expect run_command(run.replace("--out", "--attempts 0 --out")).exit_code == 2
+
+    write_file("cases.csv", "case\n")
+    expect run_command(run) == refusal("cases.csv: the table needs one column called hold_t")
+  })
+}
+
+test "--items and blocks are refused without each other" with scenarios {
+  with_loads(() => {
+    expect run_command(run) == refusal(`calc.json has a block with "each", which needs --items`)
+
+    write_file("items.csv", "{items_header},tank,Fuel,,,1,98")
+    expect run_command(loads_run) == refusal("items.csv: row 2 has no load")
+
+    write_file("calc.json", demo_source)
+    expect run_command(loads_run) == refusal(`--items needs a block with "each" in calc.json`)
+  })
+}
+
+test "wherever an input is kept in the output folder, it's left as it was" with scenarios {
+  (has_items, input) = each((false, "cases.csv"), (false, "calc.json"), (true, "items.csv"))
+  place = each<Text?>(
+    "results.csv",
+    "item-results.csv",
+    "failed-start.txt",
+    "input",
+    "records-input",
+    "records/input",
+    "transcripts/input",
+    "transcripts/old/input",
+    none,  // This stands for the transcript of one of its own cases.
+  )
+  program = each("calc", "broken")
+  with_inputs(has_items, () => {
+    command = if has_items { copy loads_run } else { copy run }
+    _ = run_command(command.replace("--out out", "--out trial"))
+    path = "out/{place else last_transcript_name("trial")}"
+    contents = read_file(input) else panic("the batch has it")
+    write_file(path, contents)
+
+    ran = run_command(command.replace("out calc", "out {program}").replace(input, path))
+    expect read_file(path) == contents
+    if place is some("input" | "records-input") {
+      expect ran.exit_code != 2
+    } else {
+      expect ran == refusal("{path} would be replaced by the results")
+    }
+  })
+}
+
+// --- Which cases are run again ---
 
 test "a saved case is only run again after a change that could alter it" with scenarios {
   with_batch(() => {
@@ -79,7 +215,48 @@ test "a saved case is only run again after a change that could alter it" with sc
   })
 }
 
-fn with_silence(silence: Str) -> Text { run.replace("--out", "--silence {silence} --out") }
+test "a case is run again just if its items or their order change" with scenarios {
+  (edited, rerun) = each<(Text, Str)>(
+    (loads_items.replace("98", "97"), "A:"),
+    (loads_items.replace("Hold 2", "Hold 3"), "A:B:"),
+    ("{loads_items}Arrival,tank,Ballast,,,3,50,", "B:"),
+    (items_in_order([0, 1, 3, 4]), "A:B:"),
+    (items_in_order([0, 1, 2, 3]), "B:"),
+    (items_in_order([0, 2, 1, 3, 4]), "A:B:"),
+    (items_in_order([0, 4, 1, 3, 2]), ""),
+    (loads_items.replace("sounded", "guessed"), ""),
+  )
+  with_loads(() => {
+    expect run_command(loads_run).stdout == "3 finished, 0 set aside\n"
+    write_file("items.csv", edited)
+    expect cases_run(loads_run) == rerun
+  })
+}
+
+test "a case that couldn't be typed is run once its load is corrected" with scenarios {
+  faulty =
+    each<Text>(loads_items.replace("Fuel,,,1,10", "Fuel,30,,1,10"), items_in_order([0, 1, 2, 3]))
+  with_loads(() => {
+    write_file("items.csv", faulty)
+    expect run_command(loads_run).stdout == "2 finished, 1 set aside\n"
+    write_file("items.csv", loads_items)
+    expect run_command(loads_run).stderr == "[2/3] B: finished\n"
+  })
+}
+
+test "item-results.csv has resumed cases too, and nothing from an older table" with scenarios {
+  with_loads(() => {
+    expect cases_run(loads_run) == "A:B:C:" and read_file("out/item-results.csv") == item_results
+
+    write_file("items.csv", items_in_order([0, 4, 1, 3, 2]).replace(",10,", ",101,"))
+    expect cases_run(loads_run) == "B:"
+    expect read_file("out/item-results.csv") == item_results.cut_text("B,").0
+
+    write_file("cases.csv", header)
+    write_file("calc.json", demo_source)
+    expect run_command(run).exit_code == 0 and read_file("out/item-results.csv") is none
+  })
+}
 
 test "--silence reruns the finished cases that were typed with less" with scenarios {
   with_batch(() => {
@@ -110,6 +287,8 @@ test "whatever edits it's kept through, a result is reported just if it had the 
   })
 }
 
+// --- Edits to the description ---
+
 test "an edit reruns the case that was set aside, and just those that it bears on" with scenarios {
   (from, to, rerun) = each(
     ("\n", "\n\n", "B:"),
@@ -130,6 +309,33 @@ test "an edit reruns the case that was set aside, and just those that it bears o
 
     _ = run_command(run.replace("--out out", "--out afresh"))
     expect read_file("out/results.csv") == read_file("afresh/results.csv")
+  })
+}
+
+test "if every case is kept, it has all its results" with scenarios {
+  with_loads(() => {
+    _ = run_command(loads_run)
+    results = read_file("out/results.csv")
+    write_file("calc.json", loads_source.replace("running_t", "so_far_t"))
+    expect run_command(loads_run) == CommandResult { stdout: "3 finished, 0 set aside\n" }
+    expect read_file("out/results.csv") == results
+    expect read_file("out/item-results.csv") == item_results.replace("running_t", "so_far_t")
+    expect_fitting_transcripts()
+  })
+}
+
+test "a standing answer that a case was kept with reruns it once it's changed or removed"
+    with scenarios {
+  added = demo_source
+    .replace(`"prompts": {`, `"prompts": { "sure": "SURE?",`)
+    .replace(`"standing_answers": {`, `"standing_answers": { "sure": "Y<enter>",`)
+  with_batch(() => {
+    _ = run_command(run)
+    write_file("calc.json", added)
+    expect cases_run(run) == "B:"
+
+    write_file("calc.json", added.replace(`"sure": "Y<enter>",`, each(`"sure": "N<enter>",`, "")))
+    expect cases_run(run) == "A:B:C:"
   })
 }
 
@@ -179,127 +385,7 @@ test "however edits are made and undone, a setting aside only stands until the n
   })
 }
 
-test "a standing answer that a case was kept with reruns it once it's changed or removed"
-    with scenarios {
-  added = demo_source
-    .replace(`"prompts": {`, `"prompts": { "sure": "SURE?",`)
-    .replace(`"standing_answers": {`, `"standing_answers": { "sure": "Y<enter>",`)
-  with_batch(() => {
-    _ = run_command(run)
-    write_file("calc.json", added)
-    expect cases_run(run) == "B:"
-
-    write_file("calc.json", added.replace(`"sure": "Y<enter>",`, each(`"sure": "N<enter>",`, "")))
-    expect cases_run(run) == "A:B:C:"
-  })
-}
-
-// Expects each case to have a transcript that agrees with its status.
-fn expect_fitting_transcripts() {
-  for row in (read_file("out/results.csv") else "").lines()[1..] {
-    transcript = read_file("out/{row.cut_last(',').1 else ""}") else ""
-    expect transcript.starts_with("# case {row.cut(',').0}\n")
-    expect transcript.contains("# set aside") == row.contains(",set aside,")
-  }
-}
-
-test "whatever fails after an edit, the next run is right for either description" with scenarios {
-  // This keeps A with a new name for a result, and sets C aside.
-  edited = demo_source
-    .replace("gm_m", "gm")
-    .replace(`*** {:text}"`, `*** {:text}", "DISPLACEMENT 2000.0 T"`)
-  is_undone = each(false, true)
-  with_batch(() => {
-    _ = run_command(run)
-    write_file("calc.json", edited)
-    _ = simulate(() => run_command(run.replace("--out", "--attempts 1000 --out")))
-    if is_undone { write_file("calc.json", demo_source) }
-    expect not cases_run(run).contains("A:")
-    expect_fitting_transcripts()
-
-    _ = run_command(run.replace("--out out", "--out afresh"))
-    expect read_file("out/results.csv") == read_file("afresh/results.csv")
-  })
-}
-
-test "a case that hangs gets as many tries as were asked for" with scenarios {
-  (option, retries) = each(("", 1), ("--attempts 1", 0), ("--attempts 3", 2))
-  with_batch(() => {
-    write_file("cases.csv", "{header}A,10,31,,,0,\n")
-    expect run_command(run.replace("--out", "{option} --timeout 1s --out")).exit_code == 1
-    name = (read_file("out/results.csv") else "").trim().cut_last(',').1 else ""
-    expect (read_file("out/{name}") else "").count("so the case is tried again") == retries
-  })
-}
-
-test "bad input is refused before anything is typed" with scenarios {
-  with_batch(() => {
-    expect run_command(run.replace("calc.json", "x")) == refusal("x: no such file or folder")
-    expect run_command(run.replace("--out", "--silence 1m --out")).exit_code == 2
-    expect run_command(run.replace("--out", "--attempts 0 --out")).exit_code == 2
-
-    write_file("out/results.csv", header)
-    expect run_command(run.replace("cases.csv", "out/results.csv"))
-      == refusal("out/results.csv would be replaced by the results")
-
-    write_file("cases.csv", "case\n")
-    expect run_command(run) == refusal("cases.csv: the table needs one column called hold_t")
-  })
-}
-
-test "a description isn't replaced by the results" with scenarios {
-  with_batch(() => {
-    write_file("out/results.csv", demo_source)
-    expect run_command(run.replace("calc.json", "out/results.csv"))
-      == refusal("out/results.csv would be replaced by the results")
-  })
-}
-
-test "wherever an input is kept in the output folder, it's left as it was" with scenarios {
-  input = each("cases.csv", "calc.json")
-  name = each(
-    "results.csv",
-    "item-results.csv",
-    "failed-start.txt",
-    "input",
-    "records-input",
-    "records/input",
-    "transcripts/input",
-    "transcripts/old/input",
-  )
-  program = each("calc", "broken")
-  with_batch(() => {
-    contents = read_file(input) else panic("the batch has both")
-    write_file("out/{name}", contents)
-    ran = run_command(run.replace("out calc", "out {program}").replace(input, "out/{name}"))
-    expect read_file("out/{name}") == contents
-    expect (ran.exit_code == 2) == (name is not "input" | "records-input")
-  })
-}
-
-test "a table isn't replaced by its own case's transcript" with scenarios {
-  with_batch(() => {
-    _ = run_command(run.replace("--out out", "--out trial"))
-    name = (read_file("trial/results.csv") else "").trim().cut_last(',').1 else ""
-    write_file("out/{name}", "{header}{rows}")
-    ran = run_command(run.replace("cases.csv", "out/{name}"))
-    expect read_file("out/{name}") == "{header}{rows}"
-    expect ran == refusal("out/{name} would be replaced by the results")
-  })
-}
-
-test "a calculator that won't run stops the batch" with scenarios {
-  with_batch(() => {
-    expect run_command(run.replace("out calc", "out missing")) == CommandResult {
-      exit_code: 3,
-      stderr: "loadrun: can't run missing: no such file or folder\n",
-    }
-
-    broken = run_command(run.replace("out calc", "out broken"))
-    expect broken.exit_code == 3
-      and broken.stderr.contains("exited with code 127. See failed-start.txt")
-  })
-}
+// --- Faults, and two runs at once ---
 
 test "whatever fails, the next run completes the batch" with scenarios {
   with_batch(() => {
@@ -329,6 +415,14 @@ test "whatever fails, the next run completes the batch" with scenarios {
   })
 }
 
+test "whatever fails, the next run gives each item its own results" with scenarios {
+  with_loads(() => {
+    _ = simulate(() => run_command(loads_run.replace("--out", "--attempts 1000 --out")))
+    expect run_command(loads_run).exit_code == 0
+    expect read_file("out/item-results.csv") == item_results
+  })
+}
+
 test "whatever fails, a calculator that takes keys one at a time gives the same results"
     with scenarios {
   keyed = run.replace("out calc", "out keyed")
@@ -340,124 +434,25 @@ test "whatever fails, a calculator that takes keys one at a time gives the same 
   })
 }
 
+test "whatever fails after an edit, the next run is right for either description" with scenarios {
+  // This keeps A with a new name for a result, and sets C aside.
+  edited = demo_source
+    .replace("gm_m", "gm")
+    .replace(`*** {:text}"`, `*** {:text}", "DISPLACEMENT 2000.0 T"`)
+  is_undone = each(false, true)
+  with_batch(() => {
+    _ = run_command(run)
+    write_file("calc.json", edited)
+    _ = simulate(() => run_command(run.replace("--out", "--attempts 1000 --out")))
+    if is_undone { write_file("calc.json", demo_source) }
+    expect not cases_run(run).contains("A:")
+    expect_fitting_transcripts()
+
+    _ = run_command(run.replace("--out out", "--out afresh"))
+    expect read_file("out/results.csv") == read_file("afresh/results.csv")
+  })
+}
+
 test "two runs at once don't share a folder" with scenarios {
   with_batch(() => check_concurrent(run, run, busy: ["another run is using"]))
-}
-
-const loads_run = run.replace("--prompts", "--items items.csv --prompts")
-const loads_cases = "case,loads\nA,Grain;Departure\nB,Arrival;Grain\nC,\n"
-const loads_items = """
-  load,kind,item,t,vcg,tank_no,pct,notes
-  Grain,weight,Hold 1,700,4,,,
-  Grain,weight,Hold 2,650,3,,,
-  Departure,tank,Fuel,,,1,98,sounded
-  Arrival,tank,Fuel,,,1,10,
-
-  """
-
-fn with_loads(scene: fn()) {
-  files: [(Str, [u8])] = [
-    ("cases.csv", loads_cases),
-    ("items.csv", loads_items),
-    ("calc.json", loads_source),
-  ]
-  scenarios.run(main_with_fake, autostart: false, files: files, scene)
-}
-
-test "--items and blocks are refused without each other" with scenarios {
-  with_loads(() => {
-    expect run_command(run) == refusal(`calc.json has a block with "each", which needs --items`)
-
-    write_file("items.csv", "{items_header},tank,Fuel,,,1,98")
-    expect run_command(loads_run) == refusal("items.csv: row 2 has no load")
-
-    write_file("calc.json", demo_source)
-    expect run_command(loads_run) == refusal(`--items needs a block with "each" in calc.json`)
-  })
-}
-
-fn items_in_order(order: [Int]) -> Text { order.map(at => copy loads_items.lines()[at]).join("\n") }
-
-test "a case is run again just if its items or their order change" with scenarios {
-  (edited, rerun) = each<(Text, Str)>(
-    (loads_items.replace("98", "97"), "A:"),
-    (loads_items.replace("Hold 2", "Hold 3"), "A:B:"),
-    ("{loads_items}Arrival,tank,Ballast,,,3,50,", "B:"),
-    (items_in_order([0, 1, 3, 4]), "A:B:"),
-    (items_in_order([0, 1, 2, 3]), "B:"),
-    (items_in_order([0, 2, 1, 3, 4]), "A:B:"),
-    (items_in_order([0, 4, 1, 3, 2]), ""),
-    (loads_items.replace("sounded", "guessed"), ""),
-  )
-  with_loads(() => {
-    expect run_command(loads_run).stdout == "3 finished, 0 set aside\n"
-    write_file("items.csv", edited)
-    expect cases_run(loads_run) == rerun
-  })
-}
-
-test "a case that couldn't be typed is run once its load is corrected" with scenarios {
-  faulty =
-    each<Text>(loads_items.replace("Fuel,,,1,10", "Fuel,30,,1,10"), items_in_order([0, 1, 2, 3]))
-  with_loads(() => {
-    write_file("items.csv", faulty)
-    expect run_command(loads_run).stdout == "2 finished, 1 set aside\n"
-    write_file("items.csv", loads_items)
-    expect run_command(loads_run).stderr == "[2/3] B: finished\n"
-  })
-}
-
-const item_results = """
-  case,load,kind,item,running_t,running_gm_m
-  A,Grain,weight,Hold 1,2994.0,2.08
-  A,Grain,weight,Hold 2,3644.0,1.87
-  A,Departure,tank,Fuel,2294.0,
-  B,Arrival,tank,Fuel,2030.0,
-  B,Grain,weight,Hold 1,2730.0,2.10
-  B,Grain,weight,Hold 2,3380.0,1.81
-
-  """
-
-test "item-results.csv has resumed cases too, and nothing from an older table" with scenarios {
-  with_loads(() => {
-    expect cases_run(loads_run) == "A:B:C:" and read_file("out/item-results.csv") == item_results
-
-    write_file("items.csv", items_in_order([0, 4, 1, 3, 2]).replace(",10,", ",101,"))
-    expect cases_run(loads_run) == "B:"
-    expect read_file("out/item-results.csv") == item_results.cut_text("B,").0
-
-    write_file("cases.csv", header)
-    write_file("calc.json", demo_source)
-    expect run_command(run).exit_code == 0 and read_file("out/item-results.csv") is none
-  })
-}
-
-test "if every case is kept, it has all its results" with scenarios {
-  with_loads(() => {
-    _ = run_command(loads_run)
-    results = read_file("out/results.csv")
-    write_file("calc.json", loads_source.replace("running_t", "so_far_t"))
-    expect run_command(loads_run) == CommandResult { stdout: "3 finished, 0 set aside\n" }
-    expect read_file("out/results.csv") == results
-    expect read_file("out/item-results.csv") == item_results.replace("running_t", "so_far_t")
-    expect_fitting_transcripts()
-  })
-}
-
-test "the table of items isn't replaced by the results" with scenarios {
-  name = each("results.csv", "item-results.csv", "failed-start.txt", "records/a", "transcripts/a")
-  with_loads(() => {
-    write_file("out/{name}", loads_items)
-    expect run_command(loads_run.replace("items.csv", "out/{name}"))
-      == refusal("out/{name} would be replaced by the results")
-    expect read_file("out/{name}") == loads_items
-  })
-}
-
-test "whatever fails, the next run gives each item its own results" with scenarios {
-  with_loads(() => {
-    _ = simulate(() => run_command(loads_run.replace("--out", "--attempts 1000 --out")))
-    expect run_command(loads_run).exit_code == 0
-    expect read_file("out/item-results.csv") == item_results
-  })
 }
