@@ -1,28 +1,67 @@
 # loadrun
 
-Types a table of loading cases into an old stability calculator that only takes answers at a
-terminal, and collects the results. It backs out of questions that it doesn't know, restarts a
-calculator that hangs, and resumes an interrupted batch. It needs Linux 5.14 or later.
+loadrun is for a naval architect who has hundreds of loading cases, and an old stability calculator that
+only takes answers at a terminal. You give it the calculator's command, a table of the cases and a
+description of the calculator's questions. It waits for each question, types the answer from your table,
+and collects the results in a CSV file.
+
+It never guesses. If the calculator asks something that you haven't described, loadrun backs out, sets that
+case aside with a transcript, and goes on to the next. It also restarts a calculator that hangs, and resumes
+a batch that was interrupted. It needs Linux 5.14 or later.
 
 ## Try it
 
+A pretend calculator with made-up figures is built in. From this folder, these commands build loadrun and
+type the ten cases of demo/cases.csv into it. The calculator's command comes last.
+
     stet build -o tmp/loadrun
     tmp/loadrun run --cases demo/cases.csv --prompts demo/stabcalc.json --out tmp/demo --timeout 3s \
-      tmp/loadrun pretend
+      tmp/loadrun pretend --temper 0
 
-The calculator's command comes last. Here it's the pretend one, whose figures are made up, and which
-you can also try by hand. Five of the demo's cases always go wrong, each in its own way. Its temper
-adds trouble at random: it stalls on half a line, asks odd questions, hangs, crashes, and says
-CLEARED while it keeps a weight. `pretend --temper 0` is calm, and `--temper 30` is dreadful.
+The batch takes about ten seconds, and prints this:
 
-The output folder gets:
+    [1/10] Ballast departure: finished
+    [2/10] Ballast arrival: finished
+    [3/10] Grain departure: finished
+    [4/10] Heavy lift: set aside: unfamiliar question in place of height: OVER THE DECK LIMIT. OVERRIDE CODE?
+    [5/10] Timber on deck: finished
+    [6/10] Overfilled: set aside: the calculator complained: *** LEVEL OUT OF RANGE. IGNORED
+    [7/10] Crane at full reach: set aside: the calculator hung (no question within 3s)
+    [8/10] Top heavy: set aside: unfamiliar question in place of main: NEGATIVE GM. FIND ANGLE OF LOLL (Y/N)?
+    [9/10] Typing slip: set aside: nothing was typed: hold_t isn't a number: 1,200
+    [10/10] Grain arrival: finished
+    5 finished, 5 set aside
 
-- `results.csv`, with a row for each case: `finished` with its results, `set aside` with the reason,
-  or `pending` if the batch was stopped. It's written when a run starts and when it ends.
-- `item-results.csv`, if the cases are [built from items](#building-cases-from-items).
-- `transcripts/`, with one for each case. `|` marks what the calculator printed, `>` what was typed
+That means that it worked. Five of the cases are meant to go wrong, each in its own way, so the exit code
+is 1. The results are in tmp/demo/results.csv, and `cut -d, -f1-7 tmp/demo/results.csv | head -n 5` shows the
+first of them:
+
+    case,status,displacement_t,draft_m,kg_m,gm_m,criteria
+    Ballast departure,finished,2894.0,3.22,4.46,2.84,MET
+    Ballast arrival,finished,2630.0,2.92,4.76,2.95,MET
+    Grain departure,finished,3694.0,4.10,4.81,1.75,MET
+    Heavy lift,set aside,,,,,
+
+Two more columns give the reason for setting a case aside, and the path of its transcript.
+
+You can try the calculator by hand with `tmp/loadrun pretend`. Without `--temper 0` it adds trouble at random,
+and `--temper 30` adds a great deal. It stalls on half a line, asks odd questions, hangs, crashes, and says
+CLEARED while it keeps a weight.
+
+## Running your own batch
+
+Write [a table of your cases](#the-table) and [a description of your calculator](#describing-a-calculator).
+Then run the same command with your own files, and with your calculator's command at its end. Before you
+trust the figures, read [what can still give a wrong result](#what-can-still-give-a-wrong-result).
+
+The folder that `--out` names gets these files:
+
+- `results.csv` has a row for each case. It says `finished` and has the results, or `set aside` and has the
+  reason, or `pending` if the batch was stopped. It's written when a run starts and when it ends.
+- `item-results.csv` is there too if the cases are [built from items](#building-cases-from-items).
+- `transcripts/` has a transcript for each case. `|` marks what the calculator printed, `>` what was typed
   and `#` a remark.
-- `records/`, which is how the next run knows what's done, and what each finished case's replies were.
+- `records/` tells the next run what's done, and what each finished case's replies were.
 
 **To resume, run the same command again.** A case is only run again if its row or its items have
 changed, or after [some edits to the description](#editing-the-description). A change to the
@@ -204,6 +243,8 @@ Nothing warns of these, so check them for each calculator.
 | What happens | What you can do |
 |-|-|
 | **The ship's data changes** in the same folder, or the calculator does. The saved results are still reported | Use a new output folder |
+| **A changed environment variable reruns nothing,** even if the calculator reads it | Use a new output folder, or set it in the command, as in `env SHIP=2 calc` |
+| **A new prompt keeps a case that answered that very question as another.** If `WEIGHT {:text}?` had tonnes typed at `WEIGHT (LB)?`, giving that question its own prompt doesn't rerun the case | Use a new output folder |
 | **A saved case is only checked again after an edit to the description,** and its lines aren't read afresh, even by a later version that reads the calculator better | Use a new output folder after an upgrade |
 | **A wait with a time limit counts as waiting.** A calculator that listens for a key while it pauses in the middle of a line has that half answered. So may one behind ssh, a container or an emulator, or a Go program that opens /dev/tty | Pass `--silence`, with a time that's longer than any pause |
 | **A wrapper that listens while it pauses can't be told from one that waits.** So half a question can be answered, or a complaint missed, if it holds output back by a timer, as Node, Go and asyncio programs do, or in a thread that doesn't do the reading, or while it calls select or poll on anything. The same goes for one that reads by a second terminal, or that reads by a socket and waits on a spare one too | Pass `--silence`, with a time that's longer than any pause |
@@ -212,6 +253,10 @@ Nothing warns of these, so check them for each calculator.
 | **Moves between rows aren't followed.** A result or a confirmation still counts if it's erased after the cursor has left its row, or after a move to a row by its number. Columns are miscounted after a wide character, or once a line has wrapped | Use the calculator's plain or teletype mode, or list what it prints in the result's place as a complaint |
 | **Words to the right of a cursor that has backspaced are dropped,** so `WEIGHT? ____ LB` can be taken for `WEIGHT?` | Check such a question on the calculator's own screen |
 | **A figure that overflows as anything but asterisks,** such as `####` or `NaN`, doesn't fit a complaint's number hole | Use a text hole, as in `WEIGHT{:text}T IGNORED` |
+| **A complaint needs the spaces beside a text hole.** `ERROR: {:text} {} T` finds `ERROR: 900 T`, but not `ERROR:1650 T` | Leave the space out, as in `ERROR:{:text}` |
+| **A complaint that's listed as `ÜBERLAST` is missed if it isn't printed in UTF-8** | Put a text hole in place of such a letter, as in `{:text}BERLAST` |
+| **A result that overflows loses to an earlier figure.** `DISPLACEMENT ****** T` after `DISPLACEMENT 2000 T` gives 2000 | List the overflow as a complaint, as in `DISPLACEMENT *{:text} T` |
+| **A figure can be read with the wrong size.** A dot leader can turn 2700 into .2700, and `DISPLACEMENT {d} {:text}` reads `12 700 T` as 12 | Read it with a text hole, as in `DISPLACEMENT {d:text} T`, and check it against the transcript |
 | **No time is allowed for a late complaint.** One that comes after a case's last question has been accepted doesn't count against that case | Pass `--silence`, with a time that's longer than the delay |
 | **A line that's like an answer is passed over.** If a result is a bare number that the case also typed, for any of its items, another bare number in that reply is taken for it | Read the result from a line that has words too, or else check it in the transcript |
 | **`ITEMS ***` doesn't contradict `ITEMS 0`,** since it has no figure. So a calculator that prints both counts as clear | List `ITEMS ***` as a complaint |
@@ -219,97 +264,127 @@ Nothing warns of these, so check them for each calculator.
 | **Items are only told apart by their kinds and names.** If two loads call one tank `FO1` and `FO 1`, it's filled twice | Give a tank one name in every load, or have the block type `{item:text}` |
 | **A block whose kind is misspelled has no items,** so it's skipped. If the kind has another block, its items may finish without those steps | Give each block a result, and look for a blank column in item-results.csv |
 
+## What can cost you time
+
+- A slip in `shows` replaces finished results, since those cases are run again and set aside. Mending it
+  then retypes them once more. So try such an edit on a copy of the output folder.
+- Time that loadrun spends suspended, as by Ctrl-Z, counts toward `--timeout`, so a sound case can seem to
+  hang. To pause a batch, stop it with Ctrl-C and resume it later.
+
 ## What's proved, and what's tested
 
-The rules below are proved, except where they say otherwise. They rest on three jobs that are only tested:
+Within the limits above, you can rely on these five things:
+
+1. A step's keys are only typed at the question that you gave for them.
+2. A case is only typed into a calculator that has just confirmed that it's clear, or into a fresh one if you
+   gave no way to clear it. Each of its items then goes through each of its blocks once.
+3. A case doesn't finish if the calculator answered it with one of your complaints.
+4. A finished case's results were read from the replies to that case.
+5. A batch that runs to its end leaves every case finished or set aside. A later run only reuses a result if
+   the inputs are the same, or if an edit has left that case's keys as they were.
+
+The decisions behind each are proved, which means that the compiler has checked them for every input.
+**How loadrun reads the world is only tested,** on examples and generated inputs. That covers:
 
 - reading your description and tables;
+- asking Linux whether the calculator is waiting, timing `--silence` and noticing a hang;
 - turning the calculator's output into lines, and marking which are echoes, prompts, rubbed out or garbled;
-- matching a line against a prompt, `shows` or `banner`.
+- matching a line against a prompt, `shows` or `banner`;
+- filing the saved cases, and finding them again.
 
-**About what's typed:**
+The rest of this section takes the five in turn. What it says is proved, unless it says otherwise.
 
-- A case's own steps are typed in order, each only once its prompt is showing. All else that's typed is
-  the steps that start and clear the calculator, a standing answer at its own prompt, a menu's way out
-  at that menu, or an escape key.
-- If the terminal is reported to take keys one at a time, each key is only typed once all that was printed
-  for its answer's earlier ones is judged to be their echo. Escape keys are the exception. A case only
-  finishes if all of its steps' keys were typed. That report, splitting an answer into keys, and telling an
-  echo from a question are only tested.
-- A cell that fills a hole is unchanged, isn't blank and has no control key in it. The rest of filling
-  in a step is only tested.
-- A prompt is only accepted once the calculator is reported to be waiting for keys, unless you pass
-  `--silence`. Whether that report from /proc is right, and timing the silence, are only tested.
-- Nothing is typed if the calculator has printed more since its prompt.
-- The lines taken for a prompt fit that prompt and no other, and none is marked as an echo or as garbled.
+### 1. Typing
 
-**About items:**
+A case's steps are typed in order, each only once its prompt is showing. All else that's typed is the steps
+that start and clear the calculator, a standing answer at its own prompt, a menu's way out at that menu, or
+an escape key.
 
-- A case's items are the rows of its loads, in order, and no others. Splitting `loads` into names is
-  only tested.
-- The steps that are planned for it take each of those items through each block of its kind once, in
-  order, leaving out just the steps whose `if` is blank. That's proved of each step's prompt and item.
-  That its keys have that item's cells, and that its `shows` are the block's, is only tested.
-- In such a plan every item has a step, no step is for any other item, and no two items have the same
-  kind and name. The other reasons for setting a case aside, and that a sound case gets a plan at all,
-  are only tested.
-- A value is kept for the item whose step's reply it was read from. Finding it again for that item's
-  row of item-results.csv is only tested.
+A prompt only counts once the calculator is reported to be waiting for keys, unless you pass `--silence`. Its
+lines fit that prompt and no other, and none is marked as an echo or as garbled. Nothing is typed if the
+calculator has printed more since.
 
-**About clearing:**
+If the terminal is reported to take keys one at a time, each key is only typed once all that was printed for
+its answer's earlier ones is judged to be their echo. Escape keys are the exception. A case only finishes if all
+of its steps' keys were typed. A cell that fills a hole is unchanged, isn't blank and has no control key in it.
 
-- Each try at a case comes straight after the clearing steps went as described, on the same
-  calculator. If there are none, it was started for that try.
-- In each of their replies, every count was zero, and no unlisted line was like an expected one. That
-  leaves out an echo, and what was rubbed out.
-  Reading a number as zero, and telling that two lines differ only in their figures, are only tested.
-  That the lines you chose mean that the calculator is empty is up to you.
-- No description is accepted if its clearing steps' `shows` have a text hole.
+*Only tested:* that report on the terminal, splitting an answer into keys, telling an echo from a question,
+and the rest of filling in a step.
 
-**About complaints:**
+### 2. Clearing and items
 
-- A line fits a complaint's pattern exactly when there's a way to fill its holes. A complaint is found
-  exactly when its lines come one after another. Rubbed-out text, a prompt or the latest answer's echo
-  may come between them, and a line that's only text holes may be missing.
-- All that's received in reply to a case's steps is searched, up to the next question, hang or crash.
-  So is what comes after a question, if it's there before the next answer is typed. If a complaint is
-  in it on any try, the case doesn't finish in that run. What comes after a case's last question has
-  been accepted isn't counted against it.
-- All that a fresh calculator prints up to its first question is searched too, on every page. If a
-  complaint is in that, no step is typed into it.
-- Before the first step's keys, the lines that fit `banner` are excused, and no others. After them, none
-  is. That a banner may follow the echo of a pager's key is only tested.
+Each try at a case comes straight after the clearing steps went as described, on the same calculator. If there
+are none, it was started for that try. In their replies every count was zero, and no unlisted line was like an
+expected one, leaving out an echo and what was rubbed out. A description is refused if their `shows` have a
+text hole. It's up to you to choose lines that really mean that the calculator is empty.
 
-**About results and resuming:**
+A case's items are the rows of its loads, in order, and no others. The steps that are planned for it take each
+item through each block of its kind once, in order, leaving out just those whose `if` is blank. That's proved of
+each step's prompt and item. Every item has a step, no step is for any other item, and no two items have the
+same kind and name.
 
-- A case that's typed only finishes if each reply showed the lines that it should, and it ended at the
-  home menu. Its results are the values that were read from those lines, on its last try. No line of the
-  same reply fitted with other values, unless it was marked as an echo or as rubbed out.
-- A pending case whose row can be typed is tried, and no more often in one run than `--attempts` allows.
-- Each case is saved with its own outcome, and with the transcript that was taken while it ran. The
-  transcript is saved first. What it says, and the format of the files, are only tested.
-- A resumed case only gets an outcome from the record that's filed for it. The record has to have the same
-  hash of the inputs, or else be of a finished case that's kept after an edit. With the same hash, a case is
-  only run again if it finished with too little silence, or if it was set aside and either you pass `--retry`
-  or the last run is found to have had other inputs for it.
-- With `--silence`, a finished case is only resumed if its record has at least that silence. A record has
-  the silence that its case was typed with, and keeping it after an edit doesn't change that.
-- Filing and finding those records is only tested. That covers finding each saved case again, keeping
-  different cases, commands and working folders apart, noting and comparing the last run's inputs, and
-  changing the hash when the row, the items or the description change.
-- After an edit, a case is only kept if `start`, `clear` and its own steps give the keys that were saved
-  for it, in order. Its saved replies, and its calculator's opening, also have to be free of complaints.
-- The rest of keeping a case is only tested: recording its keys and replies, checking its row, standing
-  answers, prompts and `shows`, reading its results again, and that any case is kept at all. For two
-  dozen edits, those results are compared with typing the case again.
-- A batch that runs to its end leaves every case with an outcome, and changes none that it resumed.
+*Only tested:* reading a number as zero, telling that two lines differ only in their figures, and splitting
+`loads` into names. So is that an item's steps have its own cells and the block's `shows`, that a sound case gets
+a plan at all, and the other reasons for setting one aside untyped.
 
-**Also only tested:** noticing hangs, ending processes, and writing the results.
-Resuming is tried after simulated kills, power cuts and disk errors, also just after an
-edit, and from other folders. Both readings of a pattern are compared with slow models, and edited lines with a
-model of the screen. The scripts in test/ use real terminals, signals, pipelines, relays, slow wrappers,
-fields that move on by themselves, calculators that fail to clear and lines of 1 MiB, and check hundreds of cases for leaked weights. Only x86-64 has
-been tried, though the system calls of ARM64 and RISC-V are listed too.
+### 3. Complaints
+
+All that's received in reply to a case's steps is searched, up to the next question, hang or crash. So is what
+comes after a question, if it's there before the next answer is typed. If a complaint is in it on any try, the
+case doesn't finish in that run. What comes after a case's last question has been accepted isn't counted
+against it.
+
+All that a fresh calculator prints up to its first question is searched too, on every page, and if it has a
+complaint, no step is typed into that calculator. Before the first step's keys, the lines that fit `banner` are
+excused, and no others. After them, none is.
+
+A line fits a complaint's pattern exactly when there's a way to fill its holes, and a complaint is found exactly
+when its lines come one after another. Rubbed-out text, a prompt or the latest answer's echo may come between
+them, and a line that's only text holes may be missing.
+
+*Only tested:* that a banner may follow the echo of a pager's key.
+
+### 4. Results
+
+A case that's typed only finishes if each reply showed the lines that it should, and it ended at the home menu.
+Its results are the values that were read from those lines on its last try, and each is kept for the item whose
+step drew the reply. No line of the same reply fitted with other values, unless it was marked as an echo or as
+rubbed out.
+
+*Only tested:* writing results.csv and item-results.csv, which includes finding each item's values for its row.
+
+### 5. Saving and resuming
+
+A pending case whose row can be typed is tried, and no more often in one run than `--attempts` allows. It's
+saved with its own outcome, and with the transcript that was taken while it ran, which is saved first. A batch
+that runs to its end leaves every case with an outcome, and changes none that it resumed.
+
+A resumed case only gets an outcome from the record that's filed for it. The record has to have the same hash
+of the inputs, or else be of a finished case that's kept after an edit. With the same hash, a case is only run
+again if it finished with too little silence, or if it was set aside and either you pass `--retry` or the last
+run is found to have had other inputs for it.
+
+With `--silence`, a finished case is only resumed if it was typed with at least that silence, even if it has been
+kept after an edit since. It's only kept if `start`, `clear` and its own steps give the keys that were saved for
+it, in order, and if its saved replies and its calculator's opening are free of complaints.
+
+*Only tested:* what a transcript says, and the format of the files. So is keeping different cases, commands and
+working folders apart, noting and comparing the last run's inputs, and changing the hash when the row, the items
+or the description change. So is the rest of keeping a case: recording its keys and replies, checking its row,
+standing answers, prompts and `shows`, reading its results again, and that any case is kept at all.
+
+### How the rest is tested
+
+Resuming is tried after simulated kills, power cuts and disk errors, also just after an edit, and from other
+folders. For two dozen edits, a kept case's results are compared with typing it again. Both readings of a pattern
+are compared with slow models, and edited lines with a model of the screen.
+
+The scripts in test/ use real terminals, signals, pipelines, relays, slow wrappers, fields that move on by
+themselves, calculators that fail to clear and lines of 1 MiB. They check that no process is left running, and
+that no weight leaks among hundreds of cases. Only x86-64 has been tried, though the system calls of ARM64 and
+RISC-V are listed too.
 
 The proofs don't rule out a panic. Indexes and sizes that aren't proved are checked at run time, and a
 failed check would stop the batch, with its saved cases kept.
+
+To check all this yourself, run `stet prove --thorough` and then `stet test --thorough --scripts`.
