@@ -40,14 +40,20 @@ pub type AfterKey = taken(echoed: List<u8>) | lost(Heard, Loss)
 
 // One page of a reply.
 pub data Heard {
-  // What a person would have seen.
+  // What a person would have seen. Its drafts have been moved to `lines`.
   printed: Printout,
   // Its lines that aren't blank, and those that were rubbed out. All are searched for complaints.
   lines: List<MarkedLine>,
 }
 
 pub fn Heard.unmarked(self) -> List<Line> { @lines.map(marked => marked.line) }
-pub fn Heard.standing(self) -> List<Line> { reply.left_standing(@unmarked()) }
+
+// The lines that prompts and results are read from.
+pub fn Heard.standing(self) -> List<Line> {
+  claim result == reply.left_standing(@unmarked())
+
+  @lines.filter_map(marked => if marked.line.is_rubbed_out { none } else { marked.line })
+}
 
 // What's left for one answer's reply, including any further pages of it.
 pub type Allowance { deadline: MonotonicTime, bytes: Int }
@@ -227,8 +233,9 @@ fn loss_at(cutoff: Cutoff, ending: Ending, quiet: Duration) -> Loss {
 
 // Takes the output to end with a question.
 fn Listener.interpret(self, output: [u8]) -> (Heard, Ending) {
-  printed = printout.read(output, @cursor)
+  var printed = printout.read(output, @cursor)
   lines = reply.mark_echoes(printed, @typed)
+  printed.drafts = []
   var ending = Ending.unfamiliar, prompt_size: Size = 0
   if printed.lacks_drafts {
     // One of them could have been a complaint.

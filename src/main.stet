@@ -36,7 +36,7 @@ claim never uses operator.run_case except [batch.run_pending]
 claim never uses Calculator.receive except [
   Listener.await_question,
   Listener.await_key,
-  Session.press,
+  Session.expect_no_late_output,
 ]
 
 claim never uses Listener.await_question except [Session.await_question, Session.press]

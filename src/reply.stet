@@ -128,6 +128,7 @@ pub fn mark(take lines: List<Line>, prompt_size: Size, banner: [Pattern]) -> Lis
   }
 
   var marked = List<MarkedLine>()
+  marked.reserve(lines.size)
   for line in take lines {
     is_banner = banner.any(listed => listed.matches(line.text))
     ends_in_banner = banner.any(listed => listed.matches(line.after_echo()))

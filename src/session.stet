@@ -169,7 +169,7 @@ pub fn Session.answer(edit self, answer: Str, purpose: Purpose = :answer) -> Lis
   @await_question(echoed)
 }
 
-// It has kept all that it has heard since it was `was`, to be searched.
+// Every page that has been heard since the state `was` has been kept, to be searched.
 spec fn has_kept_pages(session: Session, was: Session) -> Bool {
   identical(session.seen, was.seen + all_pages())
     and identical(session.description, was.description)
@@ -200,9 +200,6 @@ fn Session.press(edit self, answer: Str, purpose: Purpose) -> List<u8> {
     result == echo_so_far() and all_pages().is_empty() and lines_heard().is_empty()
   }
 
-  claim not Calculator.receive returned :output(_)
-    or Listener.await_question called
-    or Listener.await_key called
   claim before Listener.await_question(_, _, so_far) {
     not Calculator.send called or so_far == echo_so_far()
   }
@@ -256,6 +253,8 @@ spec fn is_banner_for(purpose: Purpose, banner: [Pattern], was: [Pattern]) -> Bo
 // Time may have passed, as while a case was saved. If the calculator has printed anything since its
 // question, the keys could answer some other one.
 fn Session.expect_no_late_output(edit self) {
+  // Any such output is heard out from its first byte.
+  claim not Calculator.receive returned :output(_) or Listener.await_question called
   claim before Listener.await_question(_, _, so_far) {
     last Calculator.receive returned :output(bytes) and bytes == so_far
   }
@@ -325,7 +324,7 @@ fn Session.await_question(edit self, echoed: [u8]) -> List<Line> {
   var allowance = Allowance.new(@patience), lines = List<Line>(), so_far = copy echoed
   loop {
     invariant identical(@seen, old @seen + question_pages()) and page_at_lost_key().is_empty()
-    invariant lines == lines_heard()
+    invariant lines == lines_heard() and (old @cut_short is none or @cut_short is not none)
     invariant if not has_complaint(@seen, @description.complaints) {
       heard_no_complaint(@description.complaints)
     }

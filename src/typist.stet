@@ -27,6 +27,13 @@ pub spec fn echo_so_far() -> [u8] {
   if Listener.await_key.calls.last()?.result is some(:taken(echoed)) { echoed } else { [] }
 }
 
+spec fn has_only_echoed() -> Bool {
+  not Calculator.send called
+    or (last Listener.await_key returned :taken(output)
+      and last other_question(judged, _, _, _) returned none
+      and judged == output)
+}
+
 pub fn enter(answer: Str, purpose: Purpose, asked: Question, listener: Listener) -> Typed {
   // It types the answer in order, and no key is left out unnoticed.
   claim before Calculator.send(sent) { answer.bytes.starts_with(keys_sent() + sent.bytes) }
@@ -45,6 +52,13 @@ pub fn enter(answer: Str, purpose: Purpose, asked: Question, listener: Listener)
     }
   }
 
+  // Each key is only typed if all that has been printed for the others is their echo.
+  claim before Calculator.send(_) { has_only_echoed() }
+
+  // None of that output is dropped.
+  claim before Listener.await_key(_, so_far) { so_far == echo_so_far() }
+  claim if succeeds and result.stop is not some(:lost(_, _)) { result.echoed == echo_so_far() }
+
   // Any question may get an escape key, so there's no need to look for another in the middle of
   // one.
   if purpose is :escape or Calculator.input_mode() is :lines {
@@ -55,21 +69,10 @@ pub fn enter(answer: Str, purpose: Purpose, asked: Question, listener: Listener)
 }
 
 fn key_by_key(answer: Str, asked: Question, listener: Listener) -> Typed {
-  // Each key is only typed if all that has been printed for the others is their echo.
-  claim before Calculator.send(_) {
-    not Calculator.send called
-      or (last Listener.await_key returned :taken(output)
-        and last other_question(judged, _, _, _) returned none
-        and judged == output)
-  }
-
-  // None of that output is dropped.
-  claim before Listener.await_key(_, so_far) { so_far == echo_so_far() }
-  claim if succeeds and result.stop is not some(:lost(_, _)) { result.echoed == echo_so_far() }
-
   var size: Size = 0, echoed = List<u8>()
   loop {
     invariant size <= answer.size and keys_sent() == answer.bytes[..size]
+    invariant has_only_echoed() and echoed == echo_so_far()
 
     start = size
     size += keys.first_size(answer[start..])
